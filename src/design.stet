@@ -1,0 +1,56 @@
+// What the designer supplies: the reducer's sizes, and how far off the shop may make them.
+import math { pi }
+
+// Sizes are exact, so that a design on the edge of a rule falls on the side that its digits say.
+pub type Millimeters = Decimal(6)
+
+// The accuracy that's stated for gaps is tested up to these limits.
+pub type PinCount = Int where 3 <= it <= 1000, "has to be from 3 to 1000"
+pub type Length = Millimeters where 0 < it <= 10_000, "has to be above 0 and at most 10000 mm"
+pub type Tolerance = Millimeters where 0 <= it <= 10_000, "has to be from 0 to 10000 mm"
+
+// Each size may be off by this much, either way.
+pub data Tolerances {
+  ring: Tolerance,
+  pin: Tolerance,
+  offset: Tolerance,
+  profile: Tolerance,  // This is measured square to the disc's outline.
+}
+
+pub data Sizes {
+  pins: PinCount,
+  ring_radius: Length,  // The pins' centers lie on this circle.
+  pin_radius: Length,
+  offset: Length,  // This is the eccentricity, from the ring's center to the disc's.
+  tolerances: Tolerances,
+}
+
+// Sizes that describe a reducer at every tolerance.
+pub type Design = Sizes where it.flaw() is none
+
+pub table Flaw    | message: LogLine {
+  pin_vanishes    | "the pin radius has to be above its tolerance"
+  offset_vanishes | "the offset has to be above its tolerance"
+  path_loops      | "offset x pins has to be below the ring radius, at every tolerance"
+  pins_overlap    | "the pins are too large to fit around the ring, at some tolerance"
+}
+
+pub fn Sizes.flaw(self) -> Flaw? {
+  if @tolerances.pin >= @pin_radius { return :pin_vanishes }
+  if @tolerances.offset >= @offset { return :offset_vanishes }
+
+  smallest_ring = @ring_radius - @tolerances.ring
+  if (@offset + @tolerances.offset) * @pins >= smallest_ring { return :path_loops }
+
+  room = F64(smallest_ring) * (pi / F64(@pins)).sin()
+  if F64(@pin_radius + @tolerances.pin) > room { return :pins_overlap }
+  none
+}
+
+pub fn Sizes.checked(self) -> Design {
+  if @flaw() is some(flaw) { fail flaw }
+  self
+}
+
+// The number of lobes is also the reduction ratio.
+pub fn Sizes.lobes(self) -> Int { @pins - 1 }

@@ -1,0 +1,43 @@
+// The command line. This is the only module that prints or uses files.
+import cli
+import ./design { Length, PinCount, Sizes, Tolerance, Tolerances }
+
+// Shapes the disc of a cycloidal reducer. All lengths are in millimeters.
+data Options {
+  pins: PinCount,                 // how many pins the ring has
+  ring_radius: Length,            // radius of the circle through the pins' centers
+  pin_radius: Length,             // radius of a pin
+  offset: Length,                 // eccentricity of the input shaft
+  tolerance: Tolerance,           // how far off each size may be, either way
+  ring_tolerance: Tolerance?,     // replaces --tolerance for the ring radius
+  pin_tolerance: Tolerance?,      // replaces --tolerance for the pin radius
+  offset_tolerance: Tolerance?,   // replaces --tolerance for the offset
+  profile_tolerance: Tolerance?,  // replaces --tolerance for the disc's outline
+}
+
+Options is cli.Cli
+
+fn Options.sizes(self) -> Sizes {
+  Sizes {
+    pins: @pins,
+    ring_radius: @ring_radius,
+    pin_radius: @pin_radius,
+    offset: @offset,
+    tolerances: Tolerances {
+      ring: @ring_tolerance else @tolerance,
+      pin: @pin_tolerance else @tolerance,
+      offset: @offset_tolerance else @tolerance,
+      profile: @profile_tolerance else @tolerance,
+    },
+  }
+}
+
+fn main() -> u8 {
+  options = cli.read<Options>("disc") catch e { return cli.report(e) }
+  design = options.sizes().checked() catch flaw {
+    return cli.report(cli.invalid("disc", flaw.message))
+  }
+
+  Console.print("{design.pins} pins, {design.lobes()} lobes, ratio {design.lobes()}:1")
+  0
+}

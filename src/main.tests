@@ -1,0 +1,32 @@
+// These tests run the real main on a simulated machine.
+import server/scenarios { CommandResult, run_command }
+
+const twelve_pins = "--pins 12 --ring-radius 50 --pin-radius 5 --offset 2.5 --tolerance 0.005"
+
+fn with_tool(scene: fn()) { scenarios.run(main, autostart: false, scene) }
+
+test "a design is reported" with scenarios {
+  with_tool(() => {
+    expect run_command(twelve_pins) == CommandResult { stdout: "12 pins, 11 lobes, ratio 11:1\n" }
+  })
+}
+
+fn expect_refusal(arguments: Str, message: Str) {
+  refusal = run_command(arguments)
+  expect refusal.exit_code == 2 and refusal.stdout == ""
+  expect refusal.stderr.contains(message)
+}
+
+test "sizes that describe no reducer are refused" with scenarios {
+  with_tool(() => {
+    expect_refusal("", "--pins")
+    expect_refusal(twelve_pins.replace("--pins 12", "--pins 2"), "from 3 to 1000")
+    expect_refusal(twelve_pins.replace("2.5", "0"), "above 0")
+    expect_refusal(twelve_pins.replace("2.5", "nan"), "--offset")
+    expect_refusal(twelve_pins.replace("0.005", "-0.005"), "from 0 to")
+    expect_refusal("{twelve_pins} --pin-tolerance 5", "pin radius has to be above")
+    expect_refusal("{twelve_pins} --offset-tolerance 2.5", "offset has to be above")
+    expect_refusal("{twelve_pins} --ring-tolerance 20", "below the ring radius")
+    expect_refusal(twelve_pins.replace("--pin-radius 5", "--pin-radius 13"), "too large to fit")
+  })
+}
