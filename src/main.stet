@@ -1,6 +1,8 @@
 // The command line. This is the only module that prints or uses files.
 import cli
+import io
 import ./design { Length, PinCount, Sizes, Tolerance, Tolerances }
+import ./profile { Change, Profile }
 
 // Shapes the disc of a cycloidal reducer. All lengths are in millimeters.
 data Options {
@@ -36,6 +38,10 @@ fn main() -> u8 {
   options = cli.read<Options>("disc") catch e { return cli.report(e) }
   design = options.sizes().checked() catch flaw {
     return cli.report(cli.invalid("disc", flaw.message))
+  }
+
+  if Profile.of(design, Change { shrink: 0, trim: 0 }) is none {
+    return io.report(1, "disc: the profile folds over itself")
   }
 
   Console.print("{design.pins} pins, {design.lobes()} lobes, ratio {design.lobes()}:1")

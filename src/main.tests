@@ -30,3 +30,10 @@ test "sizes that describe no reducer are refused" with scenarios {
     expect_refusal(twelve_pins.replace("--pin-radius 5", "--pin-radius 13"), "too large to fit")
   })
 }
+
+test "a disc that would fold is refused" with scenarios {
+  with_tool(() => {
+    expect run_command(twelve_pins.replace("2.5", "4.1"))
+      == CommandResult { exit_code: 1, stderr: "disc: the profile folds over itself\n" }
+  })
+}

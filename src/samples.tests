@@ -1,5 +1,7 @@
 // Designs for the tests of every module.
-import ./design { Design, Sizes, Tolerance, Tolerances }
+import math { pi }
+import ./design { Design, Millimeters, PinCount, Sizes, Tolerance, Tolerances }
+import ./profile { Change }
 
 pub fn all_within(tolerance: Tolerance) -> Tolerances {
   Tolerances { ring: tolerance, pin: tolerance, offset: tolerance, profile: tolerance }
@@ -8,4 +10,58 @@ pub fn all_within(tolerance: Tolerance) -> Tolerances {
 // The design in README.md.
 pub fn twelve_pins() -> Design {
   Sizes { pins: 12, ring_radius: 50, pin_radius: 5, offset: 2.5, tolerances: all_within(0.005) }
+}
+
+table Scale | ring_radius: F64 {
+  usual     | 50.0
+  watch     | 2.0
+  largest   | 10_000.0
+}
+
+type Percent = Int where 1 <= it <= 99
+type Share = Int where 0 <= it <= 10
+
+// Generated sizes would seldom make a design, so tests generate these proportions instead.
+pub data Recipe {
+  pins: PinCount,
+  scale: Scale,
+  offset: Percent,                           // of the offset at which the track loops
+  pin_radius: Percent,                       // of the radius at which the pins touch
+  tolerances: (Share, Share, Share, Share),  // in grains
+  amounts: (Share, Share),                   // of shrink and trim, in threes of grains
+}
+
+fn millimeters(length: F64) -> Millimeters {
+  Millimeters.from_float(length, :half_even) else panic("the length is in range")
+}
+
+fn Recipe.offset_size(self) -> F64 { @scale.ring_radius / F64(@pins) * F64(@offset) / 100.0 }
+
+fn Recipe.pin_size(self) -> F64 {
+  @scale.ring_radius * (pi / F64(@pins)).sin() * F64(@pin_radius) / 100.0
+}
+
+// A length that's small enough for any of the recipe's tolerances to leave a design.
+pub fn Recipe.grain(self) -> Millimeters {
+  room = F64(100 - max(@offset, @pin_radius)) / 100.0
+  millimeters(min(@offset_size(), @pin_size()) * room / 50.0)
+}
+
+pub fn Recipe.design(self) -> Design {
+  Sizes {
+    pins: @pins,
+    ring_radius: millimeters(@scale.ring_radius),
+    pin_radius: millimeters(@pin_size()),
+    offset: millimeters(@offset_size()),
+    tolerances: Tolerances {
+      ring: @grain() * @tolerances.0,
+      pin: @grain() * @tolerances.1,
+      offset: @grain() * @tolerances.2,
+      profile: @grain() * @tolerances.3,
+    },
+  }
+}
+
+pub fn Recipe.change(self) -> Change {
+  Change { shrink: @grain() * 3 * @amounts.0, trim: @grain() * 3 * (@amounts.1 - 3) }
 }

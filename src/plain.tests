@@ -1,0 +1,47 @@
+// The plain version: the textbook's formulas, with trigonometry at every point and no use of
+// symmetry. It shares no arithmetic with the program.
+import ./design { Design }
+import ./profile { Change }
+
+pub data Spot { x: F64, y: F64 }
+
+pub fn Spot.distance_to(self, other: Spot) -> F64 { (@x - other.x).hypot(@y - other.y) }
+
+// The disc that rolls exactly inside `pins` pins of radius `roller`.
+pub data Disc { pins: F64, ring: F64, roller: F64, offset: F64 }
+
+// `error` is how far the cut outline stands outside the drawn one.
+pub fn Disc.of(design: Design, change: Change, error: F64 = 0.0) -> Disc {
+  Disc {
+    pins: F64(design.pins),
+    ring: F64(design.ring_radius) - F64(change.shrink),
+    roller: F64(design.pin_radius) + F64(change.trim) - error,
+    offset: F64(design.offset),
+  }
+}
+
+// The outline goes round once as `t` runs from 0 to 2 pi.
+pub fn Disc.at(self, t: F64) -> Spot {
+  lag = (1.0 - @pins) * t
+  contact = (lag.sin() / (@ring / (@offset * @pins) - lag.cos())).atan()
+  Spot {
+    x: @ring * t.cos() - @roller * (t + contact).cos() - @offset * (@pins * t).cos(),
+    y: @ring * t.sin() - @roller * (t + contact).sin() - @offset * (@pins * t).sin(),
+  }
+}
+
+// Returns whether the outline runs backward anywhere, compared with the path of the pins' centers.
+pub fn Disc.runs_backward(self, samples: Int) -> Bool {
+  path = Disc { ..self, roller: 0.0 }
+  step = 6.283185307179586 / (@pins - 1.0) / F64(samples)
+  for sample in 0..samples {
+    t = F64(sample) * step
+    (from, to) = (@at(t - 1e-7), @at(t + 1e-7))
+    (path_from, path_to) = (path.at(t - 1e-7), path.at(t + 1e-7))
+    along =
+      (to.x - from.x) * (path_to.x - path_from.x) + (to.y - from.y) * (path_to.y - path_from.y)
+    if along <= 0.0 { return true }
+  }
+
+  false
+}

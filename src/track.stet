@@ -1,0 +1,84 @@
+// The track is the curve that a pin's center follows, as seen from the turning disc. The disc's
+// outline runs beside it, about one pin radius further in.
+//
+// A place on the track is given by its phase, which is 0 at a lobe's root and pi at its tip. With N
+// pins, ring radius R and offset e, the place is this complex number:
+//
+//     exp(i phase / (N - 1)) * (R - e exp(i phase))
+//
+// The first factor is the "frame". The methods here leave it out and take `phase` as a unit vector,
+// so they need no trigonometry, and a loop over them can be vectorized.
+import vectors { Vec2, vec2 }
+import ./design { Design, Millimeters }
+
+pub type Vector = Vec2<F64>
+
+pub fn unit(angle: F64) -> Vector { vec2(angle.cos(), angle.sin()) }
+
+// Turns `point` counterclockwise through the angle of the unit vector `turn`.
+pub inline fn turned(point: Vector, turn: Vector) -> Vector {
+  vec2(point.x.mul_add(turn.x, -point.y * turn.y), point.x.mul_add(turn.y, point.y * turn.x))
+}
+
+pub inline fn mirrored(point: Vector) -> Vector { vec2(point.x, -point.y) }
+
+pub type Track {
+  pub readonly lobes: Int,
+  pub readonly radius: F64,
+  pub readonly offset: F64,
+  k: F64,  // This is e N / R, which textbooks call the short-width coefficient. It's below 1.
+}
+
+// Returns the track of a ring that's smaller than the design's by `shrink`, or none if it has loops
+// or cusps.
+pub fn Track.shrunk(design: Design, shrink: Millimeters) -> Track? {
+  radius = design.ring_radius - shrink
+  if design.offset * design.pins >= radius { return none }
+
+  Track {
+    lobes: design.lobes(),
+    radius: F64(radius),
+    offset: F64(design.offset),
+    k: F64(design.offset * design.pins) / F64(radius),
+  }
+}
+
+pub inline fn Track.place(self, phase: Vector) -> Vector {
+  vec2(@radius - @offset * phase.x, -@offset * phase.y)
+}
+
+// Points away from the disc, square to the track. Its length runs from 1 - k to 1 + k, and is
+// proportional to the speed of a pin along the track.
+pub inline fn Track.outward(self, phase: Vector) -> Vector {
+  vec2(1.0 - @k * phase.x, -@k * phase.y)
+}
+
+pub inline fn Track.speed(self, phase: Vector) -> F64 {
+  outward = @outward(phase)
+  outward.dot(outward).sqrt()
+}
+
+pub inline fn Track.normal(self, phase: Vector) -> Vector {
+  @outward(phase).scale(1.0 / @speed(phase))
+}
+
+// The curvature depends only on the speed. It's positive where the track bulges outward.
+pub inline fn Track.curvature(self, speed: F64) -> F64 {
+  lobes = F64(@lobes)
+  ((lobes + 2.0) * speed * speed - lobes * (1.0 - @k * @k))
+    / (2.0 * @radius * speed * speed * speed)
+}
+
+// Returns whether the curve that runs `depth` inside the track has a cusp or crosses itself, which
+// happens when the depth reaches the radius of a bend. This uses the exact extremes of the
+// curvature, since samples could miss a narrow peak.
+pub fn Track.folds_at(self, depth: F64) -> Bool {
+  lobes = F64(@lobes)
+  speed_at_root = 1.0 - @k
+  speed_at_peak = (3.0 * lobes * (1.0 - @k * @k) / (lobes + 2.0)).sqrt()
+
+  // The curvature rises from the root, and peaks at the tip if it hasn't done so sooner. A negative
+  // depth is outside the track, where it's the hollow at the root that folds first.
+  sharpest = if depth < 0.0 { speed_at_root } else { min(speed_at_peak, 1.0 + @k) }
+  depth * @curvature(sharpest) >= 1.0
+}
