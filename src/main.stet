@@ -2,6 +2,7 @@
 import cli
 import io
 import ./design { Length, PinCount, Sizes, Tolerance, Tolerances }
+import ./outline { Outline }
 import ./profile { Change, Profile }
 
 // Shapes the disc of a cycloidal reducer. All lengths are in millimeters.
@@ -15,9 +16,10 @@ data Options {
   pin_tolerance: Tolerance?,      // replaces --tolerance for the pin radius
   offset_tolerance: Tolerance?,   // replaces --tolerance for the offset
   profile_tolerance: Tolerance?,  // replaces --tolerance for the disc's outline
+  out: cli.File,                  // folder to write outline.csv in
 }
 
-Options is cli.Cli
+Options is cli.Cli { out as "-o --out FOLDER" }
 
 fn Options.sizes(self) -> Sizes {
   Sizes {
@@ -34,15 +36,20 @@ fn Options.sizes(self) -> Sizes {
   }
 }
 
+fn save(folder: Path, outline: Outline) {
+  io.make_folders(folder)
+  io.save("{folder}/outline.csv", outline.csv())
+}
+
 fn main() -> u8 {
   options = cli.read<Options>("disc") catch e { return cli.report(e) }
   design = options.sizes().checked() catch flaw {
     return cli.report(cli.invalid("disc", flaw.message))
   }
 
-  if Profile.of(design, Change { shrink: 0, trim: 0 }) is none {
-    return io.report(1, "disc: the profile folds over itself")
-  }
+  profile = Profile.of(design, Change { shrink: 0, trim: 0 })
+    else return io.report(1, "disc: the profile folds over itself")
+  save(options.out.path(), Outline.of(profile)) catch e { return io.report(3, "disc: {e}") }
 
   Console.print("{design.pins} pins, {design.lobes()} lobes, ratio {design.lobes()}:1")
   0

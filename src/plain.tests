@@ -45,3 +45,29 @@ pub fn Disc.runs_backward(self, samples: Int) -> Bool {
 
   false
 }
+
+// Returns the least value of `f` between `low` and `high`. It scans for dips, and narrows each.
+fn least(low: F64, high: F64, f: fn(F64) -> F64) -> F64 {
+  step = (high - low) / 120.0
+  scan = List.filled_by(121, i => f(low + step * F64(i)))
+  var best = F64.infinity()
+  for i in 1..120 {
+    if scan[i] > scan[i - 1] or scan[i] > scan[i + 1] { continue }
+    var left = low + step * F64(i - 1), right = low + step * F64(i + 1)
+    for _ in 0..60 {
+      third = (right - left) / 3.0
+      if f(left + third) < f(right - third) { right -= third } else { left += third }
+    }
+
+    best = min(best, f(left))
+  }
+
+  best
+}
+
+// Returns the distance from a spot to the nearest part of the outline.
+pub fn Disc.distance_to(self, spot: Spot) -> F64 {
+  bearing = spot.y.atan2(spot.x)
+  pitch = 6.283185307179586 / (@pins - 1.0)
+  least(bearing - pitch, bearing + pitch, t => @at(t).distance_to(spot))
+}

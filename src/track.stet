@@ -8,19 +8,9 @@
 //
 // The first factor is the "frame". The methods here leave it out and take `phase` as a unit vector,
 // so they need no trigonometry, and a loop over them can be vectorized.
-import vectors { Vec2, vec2 }
+import vectors { vec2 }
 import ./design { Design, Millimeters }
-
-pub type Vector = Vec2<F64>
-
-pub fn unit(angle: F64) -> Vector { vec2(angle.cos(), angle.sin()) }
-
-// Turns `point` counterclockwise through the angle of the unit vector `turn`.
-pub inline fn turned(point: Vector, turn: Vector) -> Vector {
-  vec2(point.x.mul_add(turn.x, -point.y * turn.y), point.x.mul_add(turn.y, point.y * turn.x))
-}
-
-pub inline fn mirrored(point: Vector) -> Vector { vec2(point.x, -point.y) }
+import ./plane { Vector }
 
 pub type Track {
   pub readonly lobes: Int,

@@ -18,8 +18,9 @@ expect_text() {
   grep -qF -- "$2" "$1" || { echo "expected '$2' in $1, but got: $(cat "$1")"; exit 1; }
 }
 
-expect_exit 0 "$PROGRAM" --pins 12 --ring-radius 50 --pin-radius 5 --offset 2.5 --tolerance 0.005
+expect_exit 0 "$PROGRAM" --pins 12 --ring-radius 50 --pin-radius 5 --offset 2.5 --tolerance 0.005 -o disc
 expect_text out '11 lobes'
+expect_text disc/outline.csv x_mm
 
 expect_exit 2 "$PROGRAM" --pins 12
 expect_text err 'ring-radius'

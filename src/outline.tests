@@ -1,0 +1,80 @@
+import ./design { Sizes }
+import ./plain { Disc, Spot }
+import ./profile { Change }
+import ./samples { Recipe, twelve_pins }
+
+const unchanged = Change { shrink: 0, trim: 0 }
+
+fn twelve_pin_outline() -> Outline {
+  Outline.of(Profile.of(twelve_pins(), unchanged) else panic("it doesn't fold"))
+}
+
+// Checks that the outline goes round its center once without turning back, so that it can't cross
+// itself, and returns how many times its radius peaks on the way.
+fn count_lobes(outline: Outline) -> Int {
+  places = outline.points.map(point => point.place)
+  expect places.first() == places.last()
+
+  var swept = 0.0, peaks = 0, is_rising = false, always_advances = true
+  for i in 1..places.size {
+    advance = places[i - 1].cross(places[i]).atan2(places[i - 1].dot(places[i]))
+    if advance <= 0.0 { always_advances = false }
+    swept += advance
+
+    rises = places[i].length_squared() > places[i - 1].length_squared()
+    if is_rising and not rises { peaks += 1 }
+    is_rising = rises
+  }
+
+  expect always_advances and swept.is_near(tau, 1e-9)
+  peaks
+}
+
+test "the outline closes, with one lobe fewer than there are pins" (recipe: Recipe) {
+  set_time_limit(120s)
+  design = recipe.design()
+  profile = Profile.of(design, recipe.change()) else return
+  expect count_lobes(Outline.of(profile)) == design.pins - 1
+}
+
+test "so does one that's about to fold" {
+  design = Sizes { ..twelve_pins(), offset: 4, pin_radius: 5.1424 }.checked()
+  expect count_lobes(Outline.of(Profile.of(design, unchanged) else panic("it's just safe"))) == 11
+}
+
+test "its points are on the plain outline, and its sides are close to it" (
+  recipe: Recipe,
+  pick: u32,
+) {
+  set_time_limit(120s)
+  profile = Profile.of(recipe.design(), recipe.change()) else return
+  points = Outline.of(profile).points
+  disc = Disc.of(recipe.design(), recipe.change())
+  for attempt in 0..10 {
+    i = (Int(pick) + attempt * 7919) % (points.size - 1)
+    (from, to) = (points[i].place, points[i + 1].place)
+    expect disc.distance_to(Spot { x: from.x, y: from.y }) < 1e-6
+    expect disc.distance_to(Spot { x: (from.x + to.x) / 2.0, y: (from.y + to.y) / 2.0 }) < 0.000_05
+  }
+}
+
+test "the curvature is that of a circle through three close points of the plain outline" {
+  profile = Profile.of(twelve_pins(), unchanged) else panic("it doesn't fold")
+  disc = Disc.of(twelve_pins(), unchanged)
+  angles = List.filled_by(100, i => tau * F64(i) / 100.0)
+  frames = Vectors.of(angles.map(angle => unit(angle / 11.0)))
+  samples = sample(profile.track, profile.depth, Vectors.of(angles.map(unit)), frames)
+  for i, angle in angles {
+    (a, b, c) = (disc.at(angle / 11.0 - 2e-5), disc.at(angle / 11.0), disc.at(angle / 11.0 + 2e-5))
+    twice_area = (b.x - a.x) * (c.y - b.y) - (b.y - a.y) * (c.x - b.x)
+    circle = 2.0 * twice_area / (a.distance_to(b) * b.distance_to(c) * a.distance_to(c))
+    expect samples.curvatures[i].is_near(circle, 1e-6)
+  }
+}
+
+test "the CSV starts and ends at a root" {
+  // A root is 50 - 2.5 - 5 from the center. Its radius is 5 + 50 x 0.4^2 / (12 x 0.6 - 1).
+  csv = twelve_pin_outline().csv()
+  expect csv.starts_with("x_mm,y_mm,curvature_per_mm\n42.500000000,0.000000000,-0.158974359\n")
+  expect csv.ends_with("\n42.500000000,0.000000000,-0.158974359\n")
+}
