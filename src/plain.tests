@@ -71,3 +71,39 @@ pub fn Disc.distance_to(self, spot: Spot) -> F64 {
   pitch = 6.283185307179586 / (@pins - 1.0)
   least(bearing - pitch, bearing + pitch, t => @at(t).distance_to(spot))
 }
+
+// A disc in its ring of pins.
+pub data Reducer { disc: Disc, ring: F64, pin_radius: F64, offset: F64 }
+
+pub data Errors { ring: F64 = 0.0, pin: F64 = 0.0, offset: F64 = 0.0, profile: F64 = 0.0 }
+
+pub fn Reducer.of(design: Design, change: Change, errors: Errors = Errors {}) -> Reducer {
+  Reducer {
+    disc: Disc.of(design, change, errors.profile),
+    ring: F64(design.ring_radius) + errors.ring,
+    pin_radius: F64(design.pin_radius) + errors.pin,
+    offset: F64(design.offset) + errors.offset,
+  }
+}
+
+// Every combination of each size as drawn, too small and too large.
+pub fn every_error(design: Design) -> List<Errors> {
+  List.filled_by(81, i => Errors {
+    ring: F64(i % 3 - 1) * F64(design.tolerances.ring),
+    pin: F64(i / 3 % 3 - 1) * F64(design.tolerances.pin),
+    offset: F64(i / 9 % 3 - 1) * F64(design.tolerances.offset),
+    profile: F64(i / 27 - 1) * F64(design.tolerances.profile),
+  })
+}
+
+// `turns` is how far the shaft has gone counterclockwise, and `twist` is how many radians the disc
+// is counterclockwise of where it ideally would be.
+pub fn Reducer.gap(self, turns: F64, pin: Int, twist: F64 = 0.0) -> F64 {
+  shaft = 6.283185307179586 * turns
+  seat = 6.283185307179586 * F64(pin) / @disc.pins
+  x = @ring * seat.cos() - @offset * shaft.cos()
+  y = @ring * seat.sin() - @offset * shaft.sin()
+  spin = twist - shaft / (@disc.pins - 1.0)
+  center = Spot { x: x * spin.cos() + y * spin.sin(), y: y * spin.cos() - x * spin.sin() }
+  @disc.distance_to(center) - @pin_radius
+}

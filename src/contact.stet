@@ -1,0 +1,83 @@
+// The hot loops, which measure many positions of a pin against a track.
+//
+// Every pin is given in the sector of the first flank, between the first root and the first tip.
+// The track is mirrored at both, so whatever part of it is closest to the pin is on that flank too.
+// The loops find it by halving the flank. Newton's method takes fewer steps, but it goes astray in
+// a deep root, whose radius can be smaller than the change to the profile.
+import math { pi }
+import vectors { vec2 }
+import ./plane { Vector, Vectors, mirrored, turned, unit }
+import ./track { Track }
+
+// The loops work on this many pins side by side, and need at least that many. Each step of a search
+// waits for the last, so it takes several vectors to keep the processor busy.
+pub const lanes = 32
+
+// This finds a phase to within 4e-10.
+const halvings = 32
+
+type Row = [F64; lanes]
+
+// The search moves by turning its two unit vectors through these fixed angles, so it has no
+// trigonometry and no branches. The first move is from the root to the middle of the flank.
+data Move { phase: Vector, frame: Vector }
+
+fn moves_along(track: Track) -> List<Move> {
+  List.filled_by(halvings + 1, i => {
+    angle = pi.ldexp(-i - 1)
+    Move { phase: unit(angle), frame: unit(angle / F64(track.lobes)) }
+  })
+}
+
+// A place on the flank for each lane.
+data Places { phase_x: Row, phase_y: Row, frame_x: Row, frame_y: Row }
+
+inline fn Places.phase(self, lane: Int) -> Vector { vec2(@phase_x[lane], @phase_y[lane]) }
+inline fn Places.frame(self, lane: Int) -> Vector { vec2(@frame_x[lane], @frame_y[lane]) }
+
+// Finds, in each lane, the place where `is_short(lane, phase, frame)` turns from true to false.
+inline fn bisect(moves: [Move], is_short: fn(Int, Vector, Vector) -> Bool) -> Places {
+  var phase_x = [moves[0].phase.x; lanes], phase_y = [moves[0].phase.y; lanes]
+  var frame_x = [moves[0].frame.x; lanes], frame_y = [moves[0].frame.y; lanes]
+  for move in moves[1..] {
+    for lane in 0..lanes {
+      phase = vec2(phase_x[lane], phase_y[lane])
+      frame = vec2(frame_x[lane], frame_y[lane])
+      goes_on = is_short(lane, phase, frame)
+      next_phase =
+        turned(phase, vec2(move.phase.x, if goes_on { move.phase.y } else { -move.phase.y }))
+      next_frame =
+        turned(frame, vec2(move.frame.x, if goes_on { move.frame.y } else { -move.frame.y }))
+      (phase_x[lane], phase_y[lane]) = (next_phase.x, next_phase.y)
+      (frame_x[lane], frame_y[lane]) = (next_frame.x, next_frame.y)
+    }
+  }
+
+  Places { phase_x, phase_y, frame_x, frame_y }
+}
+
+// Returns the way from a place on the track to a pin, in that place's frame.
+inline fn toward(track: Track, phase: Vector, frame: Vector, pin: Vector) -> Vector {
+  turned(pin, mirrored(frame)) - track.place(phase)
+}
+
+// Returns how far each pin's center stands outside the track, which is negative if it's inside.
+pub simd fn standoffs(track: Track, pins: Vectors) -> List<F64> {
+  require pins.size() >= lanes
+
+  moves = moves_along(track)
+  var distances = List.filled(pins.size(), 0.0)
+  for start in 0..pins.size() by lanes {
+    first = min(start, pins.size() - lanes)  // The last group overlaps the one before it.
+    nearest = bisect(moves, (lane, phase, frame) => {
+      track.outward(phase).cross(toward(track, phase, frame, pins.at(first + lane))) > 0.0
+    })
+
+    for lane in 0..lanes {
+      way = toward(track, nearest.phase(lane), nearest.frame(lane), pins.at(first + lane))
+      distances[first + lane] = way.dot(track.normal(nearest.phase(lane)))
+    }
+  }
+
+  distances
+}

@@ -1,0 +1,79 @@
+// Turns the input shaft, at each tested tolerance, and measures the pins against the disc.
+//
+// Every pin goes through the same motion, each a pitch after the last, and the second half of that
+// motion mirrors the first. So half a turn of one pin gives every pin at every shaft angle.
+import math { tau }
+import vectors { vec2 }
+import ./contact
+import ./design { Design, Millimeters, Tolerance }
+import ./plane { Vectors, turned, unit }
+import ./track { Track }
+
+pub type AngleCount = Int where 2 * contact.lanes <= it <= 1_000_000
+
+// The tested shaft angles, which are evenly spaced around one turn.
+pub type Shaft { pub readonly pins: Int, pub readonly pitch: Int }
+
+// Rounds the count up, so that every pin meets both a root and a tip at a tested angle.
+pub fn Shaft.new(design: Design, at_least: AngleCount) -> Shaft {
+  Shaft { pins: design.pins, pitch: 2 * at_least.ceil_div(2 * design.pins) }
+}
+
+pub fn Shaft.angles(self) -> Int { @pins * @pitch }
+
+// A pin's lead is how many tested angles the shaft has still to turn before it points at that pin.
+// The pin is in a root when that's 0, and on a tip at half a turn.
+pub fn Shaft.lead(self, angle: Int, pin: Int) -> Int { (pin * @pitch - angle).floor_mod(@angles()) }
+
+// Returns the lead in the first half turn that mirrors this one, or else the lead itself.
+pub fn Shaft.folded(self, lead: Int) -> Int { min(lead, @angles() - lead) }
+
+// A ring and a shaft as the shop might make them.
+pub type Assembly {
+  pub readonly ring_error: Millimeters,
+  pub readonly offset_error: Millimeters,
+
+  // A pin's center for each lead up to half a turn, as seen from the disc. The picture is mirrored,
+  // to put these on the track's first flank.
+  centers: Vectors,
+}
+
+// The errors in the pin's radius and in the outline aren't here, since they only add to each gap.
+pub type Mesh {
+  pub readonly design: Design,
+  pub readonly shaft: Shaft,
+  pub readonly assemblies: List<Assembly>,
+}
+
+// Each size is tested as drawn, and at both ends of its tolerance.
+pub fn tested_errors(tolerance: Tolerance) -> List<Millimeters> {
+  if tolerance == 0 { [0] } else { [0, -tolerance, tolerance] }
+}
+
+pub fn Mesh.new(design: Design, angles: AngleCount) -> Mesh {
+  shaft = Shaft.new(design, angles)
+  leads = List.filled_by(shaft.angles() / 2 + 1, lead => tau * F64(lead) / F64(shaft.angles()))
+  phases = leads.map(unit)
+  frames = leads.map(lead => unit(lead / F64(design.lobes())))
+
+  var assemblies = List<Assembly>()
+  for ring_error in tested_errors(design.tolerances.ring) {
+    for offset_error in tested_errors(design.tolerances.offset) {
+      ring = vec2(F64(design.ring_radius + ring_error), 0.0)
+      offset = F64(design.offset + offset_error)
+      centers = List.filled_by(leads.size, i => turned(ring - phases[i].scale(offset), frames[i]))
+      assemblies.push(Assembly { ring_error, offset_error, centers: Vectors.of(centers) })
+    }
+  }
+
+  Mesh { design, shaft, assemblies }
+}
+
+// Returns how far a pin's center stands outside the track, for each folded lead.
+pub fn Assembly.standoffs(self, track: Track) -> List<F64> { contact.standoffs(track, @centers) }
+
+// Returns the gap between a pin and the outline. `excess` is the metal that the two have beyond
+// their drawings, which is the pin's error plus the profile's.
+pub fn gap(standoff: F64, trim: Millimeters, excess: Millimeters) -> F64 {
+  standoff + F64(trim - excess)
+}

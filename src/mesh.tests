@@ -1,0 +1,72 @@
+import ./design { Sizes }
+import ./plain { Errors, Reducer }
+import ./profile { Change, Profile }
+import ./samples { Recipe, all_within, twelve_pins }
+
+const stated_tolerance = 0.000_001
+
+// Compares the gaps of the given pins, at the given shaft angles, in one assembly.
+fn compare_gaps(mesh: Mesh, profile: Profile, assembly: Assembly, cases: [(Int, Int)]) {
+  tolerances = mesh.design.tolerances
+  standoffs = assembly.standoffs(profile.track)
+  for i, (angle, pin) in cases {
+    pin_error = tolerances.pin * (i % 3 - 1)
+    profile_error = tolerances.profile * (i / 3 % 3 - 1)
+    errors = Errors {
+      ring: F64(assembly.ring_error),
+      pin: F64(pin_error),
+      offset: F64(assembly.offset_error),
+      profile: F64(profile_error),
+    }
+
+    reducer = Reducer.of(mesh.design, profile.change, errors)
+    standoff = standoffs[mesh.shaft.folded(mesh.shaft.lead(angle, pin))]
+    expect gap(standoff, profile.change.trim, pin_error + profile_error)
+      .is_near(reducer.gap(F64(angle) / F64(mesh.shaft.angles()), pin), stated_tolerance)
+  }
+}
+
+test "every pin's gap at every angle agrees with the plain version" {
+  mesh = Mesh.new(twelve_pins(), 64)
+  profile = Profile.of(twelve_pins(), Change { shrink: 0.04, trim: -0.02 }) else panic("it's sound")
+  cases = List.filled_by(72 * 12, i => (i / 12, i % 12))
+  for assembly in mesh.assemblies { compare_gaps(mesh, profile, assembly, cases) }
+}
+
+test "so do gaps in generated designs" (recipe: Recipe, pick: u32) {
+  profile = Profile.of(recipe.design(), recipe.change()) else return
+  mesh = Mesh.new(recipe.design(), 200)
+  angles = mesh.shaft.angles()
+  var cases: List<(Int, Int)> = [(0, 0), (1, 0), (angles / 2, 0), (angles - 1, 0)]
+  for i in 1..=14 {
+    cases.push(((Int(pick) + i * 7919) % angles, (Int(pick) / 7 + i) % mesh.shaft.pins))
+  }
+
+  compare_gaps(mesh, profile, mesh.assemblies[Int(pick) % mesh.assemblies.size], cases)
+}
+
+test "so do gaps in a root that's too narrow for the pin to reach its bottom" {
+  // This root's radius is 0.005 above the pin's, and the trim takes 0.06 from that.
+  design = Sizes { ..twelve_pins(), offset: 4, pin_radius: 3 }.checked()
+  profile = Profile.of(design, Change { shrink: 0.4, trim: -0.06 }) else panic("it's sound")
+  mesh = Mesh.new(design, 4096)
+  for assembly in mesh.assemblies {
+    compare_gaps(mesh, profile, assembly, List.filled_by(40, i => (i, 0)))
+  }
+
+  expect mesh.assemblies[0].standoffs(profile.track)[0] < 0.35
+}
+
+test "the ideal disc touches every ideal pin" {
+  design = Sizes { ..twelve_pins(), tolerances: all_within(0) }.checked()
+  track = Track.shrunk(design, 0) else panic("it has no loops")
+  mesh = Mesh.new(design, 1000)
+  expect mesh.assemblies.size == 1 and mesh.shaft.angles() == 1008
+  expect mesh.assemblies[0].standoffs(track).all(standoff => standoff.abs() < 1e-12)
+}
+
+test "the ring and the offset are tested in every combination" {
+  tested = Mesh.new(twelve_pins(), 64).assemblies.map(each => (each.ring_error, each.offset_error))
+  errors: List<Millimeters> = [-0.005, 0, 0.005]
+  expect tested.size == 9 and errors.all(ring => errors.all(offset => tested.has((ring, offset))))
+}
