@@ -13,8 +13,8 @@ import ./track { Track }
 // waits for the last, so it takes several vectors to keep the processor busy.
 pub const lanes = 32
 
-// This finds a phase to within 4e-10.
-const halvings = 32
+// This finds a phase to within 3e-11, which is less than a nanometer along the largest track.
+const halvings = 36
 
 type Row = [F64; lanes]
 
@@ -80,4 +80,54 @@ pub simd fn standoffs(track: Track, pins: Vectors) -> List<F64> {
   }
 
   distances
+}
+
+// The twist of a pin that would pass over the tip.
+pub const endless = F64.infinity()
+
+// What happens to each pin if the disc is twisted about its own center until the two touch. A twist
+// is given as the tangent of half its angle, which sorts as the angle does and needs no
+// trigonometry.
+pub data Touches {
+  uphill: List<F64>,       // The twist that takes the pin up its flank.
+  across_root: List<F64>,  // The twist the other way, over the root and up the neighboring flank.
+  levers: List<F64>,       // How far the line of the touch's force passes from the disc's center.
+}
+
+// A pin touches the disc when its center is `depth` inside the track. None may be deeper already.
+pub simd fn touches(track: Track, depth: F64, pins: Vectors) -> Touches {
+  require pins.size() >= lanes
+
+  moves = moves_along(track)
+  tip = track.radius + track.offset - depth
+  var uphill = List.filled(pins.size(), 0.0), across_root = List.filled(pins.size(), 0.0)
+  var levers = List.filled(pins.size(), 0.0)
+  for start in 0..pins.size() by lanes {
+    first = min(start, pins.size() - lanes)
+
+    // A twist keeps a pin's distance from the center, so look for the place that's just as far.
+    // This is |place - depth * normal| < |pin|, squared and multiplied out to save a division.
+    found = bisect(moves, (lane, phase, _) => {
+      (pin, place) = (pins.at(first + lane), track.place(phase))
+      (place.dot(place) + depth * depth - pin.dot(pin)) * track.speed(phase)
+        < 2.0 * depth * place.dot(track.outward(phase))
+    })
+
+    for lane in 0..lanes {
+      pin = pins.at(first + lane)
+      (place, normal) = (track.place(found.phase(lane)), track.normal(found.phase(lane)))
+      touch = turned(place - normal.scale(depth), found.frame(lane))
+      misses = pin.dot(pin) >= tip * tip
+      uphill[first + lane] = if misses { endless } else { half_tangent(pin, touch) }
+      across_root[first + lane] = if misses { endless } else { half_tangent(mirrored(pin), touch) }
+      levers[first + lane] = normal.cross(place)
+    }
+  }
+
+  Touches { uphill, across_root, levers }
+}
+
+// Returns the tangent of half the angle between two vectors of the same length.
+inline fn half_tangent(from: Vector, to: Vector) -> F64 {
+  from.cross(to) / (from.dot(from) + from.dot(to))
 }

@@ -17,6 +17,9 @@ pub data Tolerances {
   profile: Tolerance,  // This is measured square to the disc's outline.
 }
 
+// The most metal that a pin and the outline can have beyond their drawings, or lack.
+pub fn Tolerances.excess(self) -> Millimeters { @pin + @profile }
+
 pub data Sizes {
   pins: PinCount,
   ring_radius: Length,  // The pins' centers lie on this circle.

@@ -35,7 +35,7 @@ pub type Assembly {
 
   // A pin's center for each lead up to half a turn, as seen from the disc. The picture is mirrored,
   // to put these on the track's first flank.
-  centers: Vectors,
+  pub readonly centers: Vectors,
 }
 
 // The errors in the pin's radius and in the outline aren't here, since they only add to each gap.
@@ -68,6 +68,8 @@ pub fn Mesh.new(design: Design, angles: AngleCount) -> Mesh {
 
   Mesh { design, shaft, assemblies }
 }
+
+pub fn Mesh.as_drawn(self) -> read Assembly { @assemblies[0] }
 
 // Returns how far a pin's center stands outside the track, for each folded lead.
 pub fn Assembly.standoffs(self, track: Track) -> List<F64> { contact.standoffs(track, @centers) }

@@ -107,3 +107,30 @@ pub fn Reducer.gap(self, turns: F64, pin: Int, twist: F64 = 0.0) -> F64 {
   center = Spot { x: x * spin.cos() + y * spin.sin(), y: y * spin.cos() - x * spin.sin() }
   @disc.distance_to(center) - @pin_radius
 }
+
+pub fn Reducer.least_gap(self, turns: F64, twist: F64 = 0.0) -> F64 {
+  var gap = F64.infinity(), pin = 0
+  while F64(pin) < @disc.pins {
+    gap = min(gap, @gap(turns, pin, twist))
+    pin += 1
+  }
+
+  gap
+}
+
+// Twists the disc each way until it meets a pin. No pin is further from the disc's center than the
+// ring radius plus the offset, so a step of the gap over that can't pass through one.
+pub fn Reducer.play(self, turns: F64) -> F64 {
+  var play = 0.0
+  for direction in [1.0, -1.0] {
+    var twist = 0.0, gap = @least_gap(turns)
+    while gap > 1e-8 {
+      twist += gap / (@ring + @offset)
+      gap = @least_gap(turns, direction * twist)
+    }
+
+    play += twist
+  }
+
+  play
+}

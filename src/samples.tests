@@ -12,10 +12,10 @@ pub fn twelve_pins() -> Design {
   Sizes { pins: 12, ring_radius: 50, pin_radius: 5, offset: 2.5, tolerances: all_within(0.005) }
 }
 
-table Scale | ring_radius: F64 {
-  usual     | 50.0
-  watch     | 2.0
-  largest   | 10_000.0
+pub table Scale | ring_radius: F64 {
+  usual         | 50.0
+  watch         | 2.0
+  largest       | 10_000.0
 }
 
 type Percent = Int where 1 <= it <= 99
