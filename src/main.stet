@@ -2,8 +2,12 @@
 import cli
 import io
 import ./design { Length, PinCount, Sizes, Tolerance, Tolerances }
+import ./mesh { Mesh }
 import ./outline { Outline }
-import ./profile { Change, Profile }
+import ./report { report }
+import ./search { Grid, Search }
+
+type Angles = Int where 1000 <= it <= 100_000, "has to be from 1000 to 100000"
 
 // Shapes the disc of a cycloidal reducer. All lengths are in millimeters.
 data Options {
@@ -16,6 +20,9 @@ data Options {
   pin_tolerance: Tolerance?,      // replaces --tolerance for the pin radius
   offset_tolerance: Tolerance?,   // replaces --tolerance for the offset
   profile_tolerance: Tolerance?,  // replaces --tolerance for the disc's outline
+  step: Length = 0.001,           // difference between the changes that are tried
+  max_change: Tolerance = 0.1,    // largest shrink or trim to try
+  angles: Angles = 4096,          // how many shaft angles to test, at least
   out: cli.File,                  // folder to write outline.csv in
 }
 
@@ -47,10 +54,15 @@ fn main() -> u8 {
     return cli.report(cli.invalid("disc", flaw.message))
   }
 
-  profile = Profile.of(design, Change { shrink: 0, trim: 0 })
-    else return io.report(1, "disc: the profile folds over itself")
-  save(options.out.path(), Outline.of(profile)) catch e { return io.report(3, "disc: {e}") }
+  grid = Grid.up_to(options.max_change, options.step)
+    else return cli.report(cli.invalid("disc", "--max-change can be at most 10000 steps"))
 
-  Console.print("{design.pins} pins, {design.lobes()} lobes, ratio {design.lobes()}:1")
+  mesh = Mesh.new(design, options.angles)
+  search = Search.run(mesh, grid) catch fault { return io.report(1, "disc: {fault.advice}") }
+  save(options.out.path(), Outline.of(search.best.profile)) catch e {
+    return io.report(3, "disc: {e}")
+  }
+
+  io.write_stdout(report(mesh, grid, search)) catch e { return io.report(3, "disc: {e}") }
   0
 }

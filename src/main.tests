@@ -6,10 +6,32 @@ const twelve_pins =
 
 fn with_tool(scene: fn()) { scenarios.run(main, autostart: false, scene) }
 
-test "a design is reported, and its outline is written" with scenarios {
+// A small search, since tests run unoptimized.
+const quickly = "--angles 1000 --step 0.01"
+
+test "the profiles are compared, and the best one's outline is written" with scenarios {
   with_tool(() => {
-    expect run_command(twelve_pins) == CommandResult { stdout: "12 pins, 11 lobes, ratio 11:1\n" }
-    expect read_file("out/outline.csv") is some(csv) and csv.contains("\n42.500000000,0.000000000,")
+    expect run_command("{twelve_pins} {quickly} --max-change 0.04") == CommandResult {
+      stdout: """
+        12 pins, 11 lobes, ratio 11:1
+        Tried 5 shrinks, each with the least trim that runs, at 1008 shaft angles.
+
+            shrink       trim  least gap drawn play worst play
+                um         um         um     arcmin     arcmin
+                 0         30      10.00       7.63      11.29
+                10         20      10.00       7.14      10.80
+                20         10       9.98       6.65      10.31
+                30          0       8.85       6.16       9.81
+                40        -10       7.18       5.67       9.32  <- best
+
+        Recommended: shrink 40 um and trim -10 um, for at most 9.32 arcmin of free play.
+        That's the largest shrink tried, so a larger --max-change may do better.
+
+        """,
+    }
+
+    // A root is 50 - 2.5 - 5 from the center, less the shrink and the trim.
+    expect read_file("out/outline.csv") is some(csv) and csv.contains("\n42.470000000,0.000000000,")
   })
 }
 
@@ -26,6 +48,8 @@ test "sizes that describe no reducer are refused" with scenarios {
     expect_refusal(twelve_pins.replace("2.5", "0"), "above 0")
     expect_refusal(twelve_pins.replace("2.5", "nan"), "--offset")
     expect_refusal(twelve_pins.replace("0.005", "-0.005"), "from 0 to")
+    expect_refusal("{twelve_pins} --angles 999", "from 1000 to 100000")
+    expect_refusal("{twelve_pins} --step 0.000001", "at most 10000 steps")
     expect_refusal("{twelve_pins} --pin-tolerance 5", "pin radius has to be above")
     expect_refusal("{twelve_pins} --offset-tolerance 2.5", "offset has to be above")
     expect_refusal("{twelve_pins} --ring-tolerance 20", "below the ring radius")
@@ -33,10 +57,25 @@ test "sizes that describe no reducer are refused" with scenarios {
   })
 }
 
-test "a disc that would fold is refused" with scenarios {
+test "nothing is written if no profile runs" with scenarios {
+  (arguments, message) = each(
+    (
+      twelve_pins.replace("2.5", "4.1"),
+      "the profile folds over itself; try smaller pins or a smaller offset",
+    ),
+    (
+      twelve_pins.replace("0.005", "0.1"),
+      "no profile runs without binding; try tighter tolerances or a larger --max-change",
+    ),
+    (
+      twelve_pins.replace("2.5", "0.01"),
+      "the lobes slip past the pins; try tighter tolerances or a larger offset",
+    ),
+  )
+
   with_tool(() => {
-    expect run_command(twelve_pins.replace("2.5", "4.1"))
-      == CommandResult { exit_code: 1, stderr: "disc: the profile folds over itself\n" }
+    expect run_command("{arguments} {quickly}")
+      == CommandResult { exit_code: 1, stderr: "disc: {message}\n" }
     expect read_file("out/outline.csv") is none
   })
 }
@@ -44,7 +83,7 @@ test "a disc that would fold is refused" with scenarios {
 test "a folder that can't be written is reported" with scenarios {
   with_tool(() => {
     write_file("out", "a file is in the way")
-    failure = run_command(twelve_pins)
+    failure = run_command("{twelve_pins} {quickly}")
     expect failure.exit_code == 3 and failure.stdout == "" and failure.stderr.contains("out")
   })
 }

@@ -1,0 +1,63 @@
+// The text that compares the profiles.
+import ./design { Millimeters }
+import ./mesh { Mesh }
+import ./play { Slack }
+import ./search { Candidate, Grid, Search, Trial }
+
+pub fn report(mesh: Mesh, grid: Grid, search: Search) -> Text {
+  design = mesh.design
+  best = search.best
+  var text = """
+    {design.pins} pins, {design.lobes()} lobes, ratio {design.lobes()}:1
+    Tried {search.trials.size.with_noun("shrink", "shrinks")}, each with the least trim that runs, at {mesh.shaft.angles()} shaft angles.
+
+    {columns(["shrink", "trim", "least gap", "drawn play", "worst play"])}
+    {columns(["um", "um", "um", "arcmin", "arcmin"])}
+
+    """
+
+  // About ten evenly spaced trials are enough to show the trend.
+  spacing = max(grid.steps.ceil_div(10), 1)
+  for steps, trial in search.trials {
+    shrink = grid.step * steps
+    is_best = shrink == best.profile.change.shrink
+    if is_best or steps % spacing == 0 {
+      text.add("{row(mesh, shrink, trial)}{if is_best { "  <- best" } else { "" }}\n")
+    }
+  }
+
+  text.add("\nRecommended: {describe(best)}.\n")
+  if best.profile.change.shrink == grid.max_change() {
+    text.add("That's the largest shrink tried, so a larger --max-change may do better.\n")
+  }
+
+  text
+}
+
+pub fn describe(candidate: Candidate) -> Text {
+  change = candidate.profile.change
+  "shrink {micrometers(change.shrink)} um and trim {micrometers(change.trim)} um, "
+    + "for at most {arcminutes(candidate.play)} arcmin of free play"
+}
+
+fn row(mesh: Mesh, shrink: Millimeters, trial: Trial) -> Text {
+  match trial {
+    :rejected(fault) => columns([micrometers(shrink), fault.name])
+    :runs(candidate) => {
+      slack = Slack.of(mesh.shaft, mesh.as_drawn(), candidate.profile, 0)
+      drawn_play = slack.play() else panic("a candidate doesn't slip, even with less metal")
+      columns([
+        micrometers(shrink),
+        micrometers(candidate.profile.change.trim),
+        (candidate.least_gap * 1000.0).to_fixed(2),
+        arcminutes(drawn_play),
+        arcminutes(candidate.play),
+      ])
+    }
+  }
+}
+
+fn columns(cells: [Text]) -> Text { cells.map(cell => cell.pad_start(10)).join(" ") }
+
+fn micrometers(length: Millimeters) -> Text { (length * 1000).text().without_trailing_zeros() }
+fn arcminutes(radians: F64) -> Text { (radians.to_degrees() * 60.0).to_fixed(2) }

@@ -1,0 +1,99 @@
+// Tries small changes to the profile, and picks the one that runs with the least free play.
+import parallel
+import ./design { Length, Millimeters }
+import ./mesh { Mesh, gap }
+import ./play { worst_play }
+import ./profile { Change, Profile }
+import ./track { Track }
+
+// A smaller gap than this counts as binding. It covers the error in a gap, and the metal that the
+// written outline's straight sides add in a hollow.
+pub const min_gap = 0.000_1
+
+pub type StepCount = Int where 0 <= it <= 10_000
+
+// Shrinks run from 0 to `steps` steps, and trims as far as that either way.
+pub data Grid { step: Length, steps: StepCount }
+
+// Returns none if it would take too many steps.
+pub fn Grid.up_to(max_change: Millimeters, step: Length) -> Grid? {
+  Grid { step, steps: try StepCount.of(max_change.units / step.units) }
+}
+
+pub fn Grid.max_change(self) -> Millimeters { @step * @steps }
+
+// A profile that runs. The gap and the play are the worst at any tested tolerance and angle.
+pub type Candidate {
+  pub readonly profile: Profile,
+  pub readonly least_gap: F64,
+  pub readonly play: F64,
+}
+
+pub table Fault | advice: LogLine {
+  binds         | "no profile runs without binding; try tighter tolerances or a larger --max-change"
+  folds         | "the profile folds over itself; try smaller pins or a smaller offset"
+  slips         | "the lobes slip past the pins; try tighter tolerances or a larger offset"
+}
+
+// What came of one shrink.
+pub type Trial = runs(Candidate) | rejected(Fault)
+
+pub type Search {
+  pub readonly trials: List<Trial>,  // There's one for each shrink, in order.
+  pub readonly best: Candidate,
+}
+
+// Fails with the reason if no change on the grid gives a profile that runs.
+pub fn Search.run(mesh: Mesh, grid: Grid) -> Search {
+  trials = parallel.filled_by(grid.steps + 1, steps => try_shrink(mesh, grid, grid.step * steps))
+  best = least_play(trials) else fail main_fault(trials)
+  Search { trials, best }
+}
+
+// A deeper trim can only add play, so the first one that runs stands for all the rest.
+fn try_shrink(mesh: Mesh, grid: Grid, shrink: Millimeters) -> Trial {
+  track = Track.shrunk(mesh.design, shrink) else return :rejected(:folds)
+  closest = closest_standoff(mesh, track)
+
+  var fault = Fault.binds
+  for steps in -grid.steps..=grid.steps {
+    trim = grid.step * steps
+    least_gap = gap(closest, trim, mesh.design.tolerances.excess())
+    if least_gap >= min_gap {
+      fault = :folds
+      profile = Profile.of(mesh.design, Change { shrink, trim }) else continue
+      play = worst_play(mesh, profile) else return :rejected(:slips)
+      return :runs(Candidate { profile, least_gap, play })
+    }
+  }
+
+  :rejected(fault)
+}
+
+fn closest_standoff(mesh: Mesh, track: Track) -> F64 {
+  var closest = F64.infinity()
+  for assembly in mesh.assemblies {
+    closest = min(closest, assembly.standoffs(track).min() else panic("a shaft has angles"))
+  }
+
+  closest
+}
+
+// A tie goes to the earlier trial, which has the smaller shrink.
+fn least_play(trials: [Trial]) -> Candidate? {
+  var best: Candidate? = none
+  for trial in trials {
+    :runs(candidate) = trial else continue
+    if best is some(earlier) and earlier.play <= candidate.play { continue }
+    best = candidate
+  }
+
+  best
+}
+
+// Returns the fault of the trial that came nearest to running. One that slips has neither bound nor
+// folded. One that folds may only have been shrunk too far, so it's blamed only if the first did.
+fn main_fault(trials: [Trial]) -> Fault {
+  if trials.any(trial => trial is :rejected(:slips)) { return :slips }
+  if trials[0] is :rejected(:folds) { :folds } else { :binds }
+}

@@ -1,0 +1,129 @@
+import ./design { Design, Sizes }
+import ./plain { Disc, Reducer, every_error }
+import ./samples { Recipe, all_within, twelve_pins }
+
+const coarse = Grid { step: 0.005, steps: 12 }
+
+fn search_for(sizes: Sizes, grid: Grid = coarse) -> Search {
+  Search.run(Mesh.new(sizes.checked(), 64), grid)
+}
+
+fn change_for(sizes: Sizes, grid: Grid = coarse) -> Change {
+  search_for(sizes, grid).best.profile.change
+}
+
+// Returns the plain version's least gap at any tolerance, as one pin goes through half a turn.
+fn plain_least_gap(design: Design, change: Change, angles: Int, stride: Int = 1) -> F64 {
+  var least = F64.infinity()
+  for errors in every_error(design) {
+    reducer = Reducer.of(design, change, errors)
+    for angle in 0..=angles / 2 by stride {
+      least = min(least, reducer.gap(F64(angle) / F64(angles), 0))
+    }
+  }
+
+  least
+}
+
+test "the least gap is the plain version's, and a step less of trim would bind" {
+  set_time_limit(120s)
+  best = search_for(twelve_pins()).best
+  expect plain_least_gap(twelve_pins(), best.profile.change, 72).is_near(best.least_gap, 1e-6)
+  expect 0.000_1 <= best.least_gap < 0.005_1
+}
+
+test "the plain version finds no binding and no fold in a recommendation" (recipe: Recipe) {
+  set_time_limit(120s)
+  design = recipe.design()
+  mesh = Mesh.new(design, 64)
+  search = Search.run(mesh, Grid { step: recipe.grain() * 8 + 0.000_05, steps: 8 }) catch _ {
+    return
+  }
+
+  change = search.best.profile.change
+  angles = mesh.shaft.angles()
+  expect plain_least_gap(design, change, angles, angles / 10) > 0.000_099
+  for error in [-1.0, 0.0, 1.0] {
+    expect not Disc.of(design, change, error * F64(design.tolerances.profile)).runs_backward(500)
+  }
+}
+
+// Tries every change on the grid, at every tolerance, with none of the search's shortcuts.
+fn least_play_of_all(mesh: Mesh, grid: Grid) -> F64? {
+  var plays = List<F64>()
+  for shrink in 0..=grid.steps {
+    for trim in -grid.steps..=grid.steps {
+      change = Change { shrink: grid.step * shrink, trim: grid.step * trim }
+      profile = Profile.of(mesh.design, change) else continue
+      if not binds_anywhere(mesh, profile) and worst_play(mesh, profile) is some(play) {
+        plays.push(play)
+      }
+    }
+  }
+
+  plays.min()
+}
+
+fn binds_anywhere(mesh: Mesh, profile: Profile) -> Bool {
+  tolerances = mesh.design.tolerances
+  for assembly in mesh.assemblies {
+    standoffs = assembly.standoffs(profile.track)
+    for i in 0..9 {
+      excess = tolerances.pin * (i % 3 - 1) + tolerances.profile * (i / 3 - 1)
+      if standoffs.any(standoff => gap(standoff, profile.change.trim, excess) < 0.000_1) {
+        return true
+      }
+    }
+  }
+
+  false
+}
+
+test "no change on the grid runs with less play, and it fails only if none runs" (recipe: Recipe) {
+  set_time_limit(120s)
+  mesh = Mesh.new(recipe.design(), 64)
+  grid = Grid { step: recipe.grain() * 6 + 0.000_05, steps: 3 }
+  least = least_play_of_all(mesh, grid)
+  if least is some(play) {
+    expect Search.run(mesh, grid).best.play == play
+  } else {
+    expect Search.run(mesh, grid) fails _
+  }
+}
+
+test "a shrink with a negative trim beats any trim alone" {
+  search = search_for(twelve_pins())
+  expect search.best.profile.change.trim < 0
+  expect search.best.play == least_play_of_all(Mesh.new(twelve_pins(), 64), coarse)
+  expect search.trials[0] is :runs(trim_only) and search.best.play < 0.9 * trim_only.play
+}
+
+test "a perfect reducer gets a small gap, and not none" {
+  perfect = Sizes { ..twelve_pins(), tolerances: all_within(0) }
+
+  // A shrink opens the flank by sqrt(1 - 0.6^2) of itself, so this leaves 0.000108.
+  expect change_for(perfect, Grid { step: 0.000_06, steps: 2 })
+    == Change { shrink: 0.000_06, trim: 0.000_06 }
+  expect search_for(perfect, Grid { step: 0.000_01, steps: 4 }) fails Fault.binds
+  expect search_for(perfect, Grid { step: 1, steps: 0 }) fails Fault.binds
+}
+
+test "a profile that would have less play is passed over if it folds" {
+  // The sharpest bend's radius is 5.1474, and a shrink takes more than its own size from that.
+  roomy = search_for(Sizes { ..twelve_pins(), offset: 4, pin_radius: 5 })
+  tight = search_for(Sizes { ..twelve_pins(), offset: 4, pin_radius: 5.115 })
+  expect tight.trials[0] is :runs(_) and tight.trials[12] is :rejected(:folds)
+  expect tight.best.profile.change.shrink < roomy.best.profile.change.shrink
+}
+
+test "it says why nothing runs" {
+  expect search_for(Sizes { ..twelve_pins(), tolerances: all_within(0.05) }) fails Fault.binds
+  expect search_for(Sizes { ..twelve_pins(), offset: 4.1 }) fails Fault.folds
+  expect search_for(Sizes { ..twelve_pins(), offset: 0.01 }) fails Fault.slips
+}
+
+test "a grid stops at or below the largest change" {
+  expect Grid.up_to(0.1, 0.03) == Grid { step: 0.03, steps: 3 }
+  expect Grid.up_to(0.1, 0.000_01) == Grid { step: 0.000_01, steps: 10_000 }
+  expect Grid.up_to(0.100_01, 0.000_01) is none
+}
