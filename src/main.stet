@@ -2,6 +2,7 @@
 import cli
 import io
 import ./design { Length, PinCount, Sizes, Tolerance, Tolerances }
+import ./load { Duty, Positive }
 import ./mesh { Mesh }
 import ./outline { Outline }
 import ./report { report }
@@ -20,6 +21,8 @@ data Options {
   pin_tolerance: Tolerance?,      // replaces --tolerance for the pin radius
   offset_tolerance: Tolerance?,   // replaces --tolerance for the offset
   profile_tolerance: Tolerance?,  // replaces --tolerance for the disc's outline
+  torque: Positive = 20.0,        // output torque on this disc, in N m
+  stiffness: Positive = 500.0,    // stiffness of one pin's contact, in N/um
   step: Length = 0.001,           // difference between the changes that are tried
   max_change: Tolerance = 0.1,    // largest shrink or trim to try
   angles: Angles = 4096,          // how many shaft angles to test, at least
@@ -57,12 +60,13 @@ fn main() -> u8 {
   grid = Grid.up_to(options.max_change, options.step)
     else return cli.report(cli.invalid("disc", "--max-change can be at most 10000 steps"))
 
+  duty = Duty { torque: options.torque, stiffness: options.stiffness }
   mesh = Mesh.new(design, options.angles)
   search = Search.run(mesh, grid) catch fault { return io.report(1, "disc: {fault.advice}") }
   save(options.out.path(), Outline.of(search.best.profile)) catch e {
     return io.report(3, "disc: {e}")
   }
 
-  io.write_stdout(report(mesh, grid, search)) catch e { return io.report(3, "disc: {e}") }
+  io.write_stdout(report(mesh, grid, duty, search)) catch e { return io.report(3, "disc: {e}") }
   0
 }

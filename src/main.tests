@@ -15,14 +15,15 @@ test "the profiles are compared, and the best one's outline is written" with sce
       stdout: """
         12 pins, 11 lobes, ratio 11:1
         Tried 5 shrinks, each with the least trim that runs, at 1008 shaft angles.
+        Loads are for 20 N m, on contacts of 500 N/um.
 
-            shrink       trim  least gap drawn play worst play
-                um         um         um     arcmin     arcmin
-                 0         30      10.00       7.63      11.29
-                10         20      10.00       7.14      10.80
-                20         10       9.98       6.65      10.31
-                30          0       8.85       6.16       9.81
-                40        -10       7.18       5.67       9.32  <- best
+            shrink       trim  least gap drawn play worst play     loaded peak force
+                um         um         um     arcmin     arcmin       pins          N
+                 0         30      10.00       7.63      11.29        1-2      741.7
+                10         20      10.00       7.14      10.80        1-2      741.8
+                20         10       9.98       6.65      10.31        1-2      742.7
+                30          0       8.85       6.16       9.81        1-2      742.8
+                40        -10       7.18       5.67       9.32        1-2      743.8  <- best
 
         Recommended: shrink 40 um and trim -10 um, for at most 9.32 arcmin of free play.
         That's the largest shrink tried, so a larger --max-change may do better.
@@ -48,6 +49,7 @@ test "sizes that describe no reducer are refused" with scenarios {
     expect_refusal(twelve_pins.replace("2.5", "0"), "above 0")
     expect_refusal(twelve_pins.replace("2.5", "nan"), "--offset")
     expect_refusal(twelve_pins.replace("0.005", "-0.005"), "from 0 to")
+    expect_refusal("{twelve_pins} --torque 0", "from 1e-9 to 1e9")
     expect_refusal("{twelve_pins} --angles 999", "from 1000 to 100000")
     expect_refusal("{twelve_pins} --step 0.000001", "at most 10000 steps")
     expect_refusal("{twelve_pins} --pin-tolerance 5", "pin radius has to be above")

@@ -1,18 +1,21 @@
 // The text that compares the profiles.
 import ./design { Millimeters }
+import ./load { Duty, Loads }
 import ./mesh { Mesh }
 import ./play { Slack }
 import ./search { Candidate, Grid, Search, Trial }
 
-pub fn report(mesh: Mesh, grid: Grid, search: Search) -> Text {
+pub fn report(mesh: Mesh, grid: Grid, duty: Duty, search: Search) -> Text {
   design = mesh.design
   best = search.best
+  shrinks = search.trials.size.with_noun("shrink", "shrinks")
   var text = """
     {design.pins} pins, {design.lobes()} lobes, ratio {design.lobes()}:1
-    Tried {search.trials.size.with_noun("shrink", "shrinks")}, each with the least trim that runs, at {mesh.shaft.angles()} shaft angles.
+    Tried {shrinks}, each with the least trim that runs, at {mesh.shaft.angles()} shaft angles.
+    Loads are for {duty.torque} N m, on contacts of {duty.stiffness} N/um.
 
-    {columns(["shrink", "trim", "least gap", "drawn play", "worst play"])}
-    {columns(["um", "um", "um", "arcmin", "arcmin"])}
+    {columns(["shrink", "trim", "least gap", "drawn play", "worst play", "loaded", "peak force"])}
+    {columns(["um", "um", "um", "arcmin", "arcmin", "pins", "N"])}
 
     """
 
@@ -22,7 +25,7 @@ pub fn report(mesh: Mesh, grid: Grid, search: Search) -> Text {
     shrink = grid.step * steps
     is_best = shrink == best.profile.change.shrink
     if is_best or steps % spacing == 0 {
-      text.add("{row(mesh, shrink, trial)}{if is_best { "  <- best" } else { "" }}\n")
+      text.add("{row(mesh, duty, shrink, trial)}{if is_best { "  <- best" } else { "" }}\n")
     }
   }
 
@@ -40,18 +43,21 @@ pub fn describe(candidate: Candidate) -> Text {
     + "for at most {arcminutes(candidate.play)} arcmin of free play"
 }
 
-fn row(mesh: Mesh, shrink: Millimeters, trial: Trial) -> Text {
+fn row(mesh: Mesh, duty: Duty, shrink: Millimeters, trial: Trial) -> Text {
   match trial {
     :rejected(fault) => columns([micrometers(shrink), fault.name])
     :runs(candidate) => {
       slack = Slack.of(mesh.shaft, mesh.as_drawn(), candidate.profile, 0)
       drawn_play = slack.play() else panic("a candidate doesn't slip, even with less metal")
+      loads = Loads.of(mesh, candidate.profile, duty)
       columns([
         micrometers(shrink),
         micrometers(candidate.profile.change.trim),
         (candidate.least_gap * 1000.0).to_fixed(2),
         arcminutes(drawn_play),
         arcminutes(candidate.play),
+        loads.pins_text(),
+        loads.peak_force().to_fixed(1),
       ])
     }
   }

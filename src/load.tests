@@ -1,0 +1,91 @@
+import ./design { Sizes }
+import ./plain { Reducer }
+import ./profile { Change }
+import ./samples { Recipe, all_within, twelve_pins }
+
+const usual = Duty { torque: 20.0, stiffness: 500.0 }
+
+fn twelve_pin_loads(change: Change, duty: Duty = usual) -> Loads {
+  profile = Profile.of(twelve_pins(), change) else panic("it doesn't fold")
+  Loads.of(Mesh.new(twelve_pins(), 240), profile, duty)
+}
+
+test "the pins carry the whole torque, and none pulls" (recipe: Recipe, duty: Duty) {
+  design = recipe.design()
+  change = Change { ..recipe.change(), trim: recipe.change().trim.abs() + 0.000_001 }
+  profile = Profile.of(design, change) else return
+  mesh = Mesh.new(design, 200)
+  slack = Slack.of(mesh.shaft, mesh.as_drawn(), profile, 0)
+  if slack.play() is none { return }
+
+  loads = Loads.of(mesh, profile, duty)
+  expect loads.by_lead.all(burden => burden.force >= 0.0 and burden.share >= 0.0)
+  for angle in 0..mesh.shaft.pitch {
+    var torque = 0.0, shares = 0.0, loaded = 0
+    for pin in 0..design.pins {
+      burden = loads.at(angle, pin)
+      torque += burden.force * slack.lever(mesh.shaft.lead(angle, pin)) / 1000.0
+      shares += burden.share
+      if burden.force > 0.0 { loaded += 1 }
+    }
+
+    expect (torque / duty.torque).is_near(1.0, 1e-9) and shares.is_near(1.0, 1e-9)
+    expect 1 <= loads.fewest_pins <= loaded <= loads.most_pins
+  }
+}
+
+test "with no gaps, the peak force is the textbook's" {
+  // That's 4 T / (e (N - 1) N), borne by the half of the pins that are ahead of the shaft.
+  design = Sizes {
+    pins: 40,
+    ring_radius: 64,
+    pin_radius: 3,
+    offset: 1,
+    tolerances: all_within(0),
+  }.checked()
+
+  profile = Profile.of(design, Change { shrink: 0, trim: 0.000_001 }) else panic("it doesn't fold")
+  loads = Loads.of(Mesh.new(design, 1000), profile, Duty { torque: 390.0, stiffness: 100.0 })
+  expect loads.peak_force().is_near(1000.0, 1.0)
+  expect loads.at(0, 6).force > 900.0 and loads.at(0, 34).force == 0.0
+
+  // The twist can also carry one more pin across its root, to touch lightly on the far side.
+  expect loads.most_pins == 21
+}
+
+test "each force matches how far the plain disc presses into that pin" {
+  change = Change { shrink: 0.04, trim: -0.02 }
+  loads = twelve_pin_loads(change, Duty { torque: 100.0, stiffness: 500.0 })
+  reducer = Reducer.of(twelve_pins(), change)
+  angle = each(0, 7, 133)
+  turns = F64(angle) / 240.0
+
+  // Find the twist from the pin with the most force, and then try it on the others.
+  forces = List.filled_by(12, pin => loads.at(angle, pin).force)
+  busiest = forces.find_max_by(force => force) else panic("there are pins")
+  var twist = 0.0
+  for _ in 0..40 {
+    twist += (reducer.gap(turns, busiest, twist) + forces[busiest] / 500_000.0) / 30.0
+  }
+
+  expect forces.count(force => force > 0.0) >= 2
+  for pin, force in forces {
+    expect force.is_near(
+      max(-reducer.gap(turns, pin, twist), 0.0) * 500_000.0,
+      0.01 * forces[busiest],
+    )
+  }
+}
+
+test "more torque brings in more pins, and more shrink leaves fewer" {
+  trimmed = Change { shrink: 0, trim: 0.02 }
+  heavy = Duty { ..usual, torque: 500.0 }
+  expect twelve_pin_loads(trimmed, Duty { ..usual, torque: 1e-6 }).pins_text() == "1"
+
+  // The disc gives about 0.016, which closes the gaps over 114 degrees of the ring.
+  even = twelve_pin_loads(trimmed, heavy)
+  expect even.pins_text() == "3-4"
+
+  shrunk = twelve_pin_loads(Change { shrink: 0.4, trim: -0.3 }, heavy)
+  expect shrunk.most_pins < even.most_pins and shrunk.peak_force() > even.peak_force()
+}
