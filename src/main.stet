@@ -1,6 +1,7 @@
 // The command line. This is the only module that prints or uses files.
 import cli
 import io
+import ./chart { chart }
 import ./design { Length, PinCount, Sizes, Tolerance, Tolerances }
 import ./load { Duty, Positive }
 import ./mesh { Mesh }
@@ -26,7 +27,7 @@ data Options {
   step: Length = 0.001,           // difference between the changes that are tried
   max_change: Tolerance = 0.1,    // largest shrink or trim to try
   angles: Angles = 4096,          // how many shaft angles to test, at least
-  out: cli.File,                  // folder to write outline.csv in
+  out: cli.File,                  // folder to write outline.csv and load.svg in
 }
 
 Options is cli.Cli { out as "-o --out FOLDER" }
@@ -46,9 +47,10 @@ fn Options.sizes(self) -> Sizes {
   }
 }
 
-fn save(folder: Path, outline: Outline) {
+fn save(folder: Path, csv: Str, svg: Str) {
   io.make_folders(folder)
-  io.save("{folder}/outline.csv", outline.csv())
+  io.save("{folder}/outline.csv", csv)
+  io.save("{folder}/load.svg", svg)
 }
 
 fn main() -> u8 {
@@ -63,7 +65,8 @@ fn main() -> u8 {
   duty = Duty { torque: options.torque, stiffness: options.stiffness }
   mesh = Mesh.new(design, options.angles)
   search = Search.run(mesh, grid) catch fault { return io.report(1, "disc: {fault.advice}") }
-  save(options.out.path(), Outline.of(search.best.profile)) catch e {
+  outline = Outline.of(search.best.profile)
+  save(options.out.path(), outline.csv(), chart(mesh, duty, search, outline)) catch e {
     return io.report(3, "disc: {e}")
   }
 

@@ -9,7 +9,7 @@ fn with_tool(scene: fn()) { scenarios.run(main, autostart: false, scene) }
 // A small search, since tests run unoptimized.
 const quickly = "--angles 1000 --step 0.01"
 
-test "the profiles are compared, and the best one's outline is written" with scenarios {
+test "the profiles are compared, and the best one's outline and chart are written" with scenarios {
   with_tool(() => {
     expect run_command("{twelve_pins} {quickly} --max-change 0.04") == CommandResult {
       stdout: """
@@ -33,6 +33,7 @@ test "the profiles are compared, and the best one's outline is written" with sce
 
     // A root is 50 - 2.5 - 5 from the center, less the shrink and the trim.
     expect read_file("out/outline.csv") is some(csv) and csv.contains("\n42.470000000,0.000000000,")
+    expect read_file("out/load.svg") is some(svg) and svg.contains("shrink 40 um and trim -10 um")
   })
 }
 
@@ -78,7 +79,7 @@ test "nothing is written if no profile runs" with scenarios {
   with_tool(() => {
     expect run_command("{arguments} {quickly}")
       == CommandResult { exit_code: 1, stderr: "disc: {message}\n" }
-    expect read_file("out/outline.csv") is none
+    expect read_file("out/outline.csv") is none and read_file("out/load.svg") is none
   })
 }
 
