@@ -54,6 +54,10 @@ fn save(folder: Path, csv: Str, svg: Str) {
 }
 
 fn main() -> u8 {
+  // Nothing is written unless a profile runs.
+  claim before save(_, _, _) { Search.run returned _ }
+  claim never uses files except [save]
+
   options = cli.read<Options>("disc") catch e { return cli.report(e) }
   design = options.sizes().checked() catch flaw {
     return cli.report(cli.invalid("disc", flaw.message))

@@ -12,13 +12,25 @@ pub data Change {
 }
 
 // A profile that doesn't fold over itself, however it's cut within the profile tolerance.
-pub type Profile { pub readonly change: Change, pub readonly track: Track, pub readonly depth: F64 }
+pub type Profile {
+  pub readonly change: Change,
+  pub readonly track: Track,
+  pub readonly depth: F64,  // This is how far the outline runs inside the track.
+}
 
 // Returns none if the profile would fold.
 pub fn Profile.of(design: Design, change: Change) -> Profile? {
+  claim if result is some(profile) { profile.change == change and profile.never_folds(design) }
+
   track = try Track.shrunk(design, change.shrink)
-  depth = design.pin_radius + change.trim
-  error = design.tolerances.profile
-  if track.folds_at(F64(depth + error)) or track.folds_at(F64(depth - error)) { return none }
-  Profile { change, track, depth: F64(depth) }
+  depth = F64(design.pin_radius + change.trim)
+  error = F64(design.tolerances.profile)
+  if track.folds_at(depth + error) or track.folds_at(depth - error) { return none }
+  Profile { change, track, depth }
+}
+
+// The profile doesn't fold when it's cut to either end of its tolerance.
+pub spec fn Profile.never_folds(self, design: Design) -> Bool {
+  error = F64(design.tolerances.profile)
+  not @track.folds_at(@depth + error) and not @track.folds_at(@depth - error)
 }

@@ -22,11 +22,13 @@ pub fn Grid.up_to(max_change: Millimeters, step: Length) -> Grid? {
 
 pub fn Grid.max_change(self) -> Millimeters { @step * @steps }
 
+pub type Radians = F64 where it >= 0.0
+
 // A profile that runs. The gap and the play are the worst at any tested tolerance and angle.
 pub type Candidate {
   pub readonly profile: Profile,
   pub readonly least_gap: F64,
-  pub readonly play: F64,
+  pub readonly play: Radians,
 }
 
 pub table Fault | advice: LogLine {
@@ -45,24 +47,53 @@ pub type Search {
 
 // Fails with the reason if no change on the grid gives a profile that runs.
 pub fn Search.run(mesh: Mesh, grid: Grid) -> Search {
+  claim if succeeds { result.trials.size == grid.steps + 1 }
+  claim if succeeds { result.best.profile.never_folds(mesh.design) }
+  claim if succeeds { never_binds(mesh, result.best.profile) }
+  claim if succeeds {
+    every trial in result.trials {
+      if trial is :runs(other) { result.best.play <= other.play }
+    }
+  }
+
   trials = parallel.filled_by(grid.steps + 1, steps => try_shrink(mesh, grid, grid.step * steps))
   best = least_play(trials) else fail main_fault(trials)
   Search { trials, best }
 }
 
+// Every gap is wide enough, in every assembly, with the largest pins and the fullest outline.
+spec fn never_binds(mesh: Mesh, profile: Profile) -> Bool {
+  every assembly in mesh.assemblies {
+    every standoff in assembly.standoffs(profile.track) {
+      gap(standoff, profile.change.trim, mesh.design.tolerances.excess()) >= min_gap
+    }
+  }
+}
+
 // A deeper trim can only add play, so the first one that runs stands for all the rest.
 fn try_shrink(mesh: Mesh, grid: Grid, shrink: Millimeters) -> Trial {
+  claim if result is :runs(candidate) {
+    candidate.profile.never_folds(mesh.design) and never_binds(mesh, candidate.profile)
+  }
+
   track = Track.shrunk(mesh.design, shrink) else return :rejected(:folds)
   closest = closest_standoff(mesh, track)
+  excess = mesh.design.tolerances.excess()
 
   var fault = Fault.binds
   for steps in -grid.steps..=grid.steps {
     trim = grid.step * steps
-    least_gap = gap(closest, trim, mesh.design.tolerances.excess())
+    least_gap = gap(closest, trim, excess)
     if least_gap >= min_gap {
       fault = :folds
       profile = Profile.of(mesh.design, Change { shrink, trim }) else continue
       play = worst_play(mesh, profile) else return :rejected(:slips)
+      prove every assembly in mesh.assemblies {
+        every standoff in assembly.standoffs(track) { gap(standoff, trim, excess) >= min_gap }
+      } by {
+        gap_grows(closest, standoff, F64(trim - excess))
+      }
+
       return :runs(Candidate { profile, least_gap, play })
     }
   }
@@ -71,6 +102,10 @@ fn try_shrink(mesh: Mesh, grid: Grid, shrink: Millimeters) -> Trial {
 }
 
 fn closest_standoff(mesh: Mesh, track: Track) -> F64 {
+  claim result.is_nan() or every assembly in mesh.assemblies {
+    every standoff in assembly.standoffs(track) { result <= standoff }
+  }
+
   var closest = F64.infinity()
   for assembly in mesh.assemblies {
     closest = min(closest, assembly.standoffs(track).min() else panic("a shaft has angles"))
@@ -81,6 +116,17 @@ fn closest_standoff(mesh: Mesh, track: Track) -> F64 {
 
 // A tie goes to the earlier trial, which has the smaller shrink.
 fn least_play(trials: [Trial]) -> Candidate? {
+  claim (result is none) == trials.all(trial => trial is :rejected(_))
+  claim if result is some(chosen) {
+    any trial in trials { trial is :runs(same) and identical(same, chosen) }
+  }
+
+  claim if result is some(chosen) {
+    every trial in trials {
+      if trial is :runs(other) { chosen.play <= other.play }
+    }
+  }
+
   var best: Candidate? = none
   for trial in trials {
     :runs(candidate) = trial else continue
@@ -96,4 +142,11 @@ fn least_play(trials: [Trial]) -> Candidate? {
 fn main_fault(trials: [Trial]) -> Fault {
   if trials.any(trial => trial is :rejected(:slips)) { return :slips }
   if trials[0] is :rejected(:folds) { :folds } else { :binds }
+}
+
+// Rounding can't make a pin that stands further off have a smaller gap.
+proof fn gap_grows(closest: F64, standoff: F64, added: F64) {
+  claim if (closest.is_nan() or closest <= standoff) and added.is_finite() {
+    if closest + added >= min_gap { standoff + added >= min_gap }
+  }
 }
