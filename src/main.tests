@@ -37,6 +37,15 @@ test "the profiles are compared, and the best one's outline and chart are writte
   })
 }
 
+test "a load that's too great for the model is pointed out" with scenarios {
+  // The peak force is near 4 x 20000 / (27.5 x 12) N, so these give about 0.14 and 0.5 mm.
+  (stiffness, is_too_soft) = each((2.0, false), (0.5, true))
+  with_tool(() => {
+    printed = run_command("{twelve_pins} {quickly} --stiffness {stiffness}").stdout
+    expect printed.contains("Recommended") and printed.contains("don't rely") == is_too_soft
+  })
+}
+
 fn expect_refusal(arguments: Str, message: Str) {
   refusal = run_command(arguments)
   expect refusal.exit_code == 2 and refusal.stdout == ""

@@ -34,7 +34,17 @@ pub fn report(mesh: Mesh, grid: Grid, duty: Duty, search: Search) -> Text {
     text.add("That's the largest shrink tried, so a larger --max-change may do better.\n")
   }
 
+  if is_overloaded(mesh, duty, best) {
+    text.add("A contact gives by over a tenth of the offset, so don't rely on the loads.\n")
+  }
+
   text
+}
+
+// The springs that stand for the contacts only hold while they give much less than a lobe's height.
+fn is_overloaded(mesh: Mesh, duty: Duty, candidate: Candidate) -> Bool {
+  give = Loads.of(mesh, candidate.profile, duty).peak_force() / duty.stiffness / 1000.0
+  give > F64(mesh.design.offset) / 10.0
 }
 
 pub fn describe(candidate: Candidate) -> Text {
