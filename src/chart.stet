@@ -47,7 +47,8 @@ fn draw_reducer(mesh: Mesh, outline: Outline, loads: Loads) -> List<Html> {
   design = mesh.design
   angle = (-loads.peak_lead()).floor_mod(mesh.shaft.pitch)
   shaft = tau * F64(angle) / F64(mesh.shaft.angles())
-  view = View { radius: F64(design.ring_radius + max(design.pin_radius, design.offset * 2)) }
+  overhang = max(design.pin_radius, design.offset * 2 - design.pin_radius)  // of a pin, or a tip
+  view = View { radius: F64(design.ring_radius + overhang) }
   center = unit(shaft).scale(F64(design.offset))
   spin = unit(-shaft / F64(design.lobes()))
 
