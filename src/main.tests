@@ -37,6 +37,24 @@ test "the profiles are compared, and the best one's outline and chart are writte
   })
 }
 
+test "a rejected shrink is listed with its fault, and left out of the chart" with scenarios {
+  with_tool(() => {
+    printed = run_command("{twelve_pins} --angles 1000 --step 0.005 --max-change 0.02").stdout
+    expect printed.contains("\n         0      binds\n         5         20       5.00 ")
+    expect read_file("out/load.svg") is some(svg) and not svg.contains("trim only")
+  })
+}
+
+test "one size can have a tolerance of its own" with scenarios {
+  size = each("ring", "pin", "offset", "profile")
+  arguments = "{twelve_pins.replace("0.005", "0")} --{size}-tolerance 0.024"
+  with_tool(() => {
+    // With no shrink, each of the four closes the gap by its whole amount.
+    printed = run_command("{arguments} {quickly} --max-change 0.03").stdout
+    expect printed.contains("\n         0         30       6.00 ")
+  })
+}
+
 test "a load that's too great for the model is pointed out" with scenarios {
   // The peak force is near 4 x 20000 / (27.5 x 12) N, so these give about 0.14 and 0.5 mm.
   (stiffness, is_too_soft) = each((2.0, false), (0.5, true))

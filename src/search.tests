@@ -116,6 +116,12 @@ test "a profile that would have less play is passed over if it folds" {
   expect tight.best.profile.change.shrink < roomy.best.profile.change.shrink
 }
 
+test "a shrink that makes the track loop is rejected" {
+  // 12 x 2.5 is 50 - 20.
+  trial = try_shrink(Mesh.new(twelve_pins(), 64), Grid { step: 1, steps: 30 }, each(20, 60))
+  expect trial is :rejected(:folds)
+}
+
 test "it says why nothing runs" {
   expect search_for(Sizes { ..twelve_pins(), tolerances: all_within(0.05) }) fails Fault.binds
   expect search_for(Sizes { ..twelve_pins(), offset: 4.1 }) fails Fault.folds
