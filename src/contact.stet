@@ -4,6 +4,7 @@
 // The track is mirrored at both, so whatever part of it is closest to the pin is on that flank too.
 // The loops find it by halving the flank. Newton's method takes fewer steps, but it goes astray in
 // a deep root, whose radius can be smaller than the change to the profile.
+import arrays
 import math { pi }
 import vectors { vec2 }
 import ./plane { Vector, Vectors, mirrored, turned, unit }
@@ -15,8 +16,11 @@ pub const lanes = 32
 
 // This finds a phase to within 3e-11, which is less than a nanometer along the largest track.
 const halvings = 36
+pub const resolution = pi.ldexp(-halvings)
 
-type Row = [F64; lanes]
+pub type Row = [F64; lanes]
+
+pub const lane_numbers: Row = arrays.filled_by(lane => F64(lane))
 
 // The search moves by turning its two unit vectors through these fixed angles, so it has no
 // trigonometry and no branches. The first move is from the root to the middle of the flank.
@@ -82,16 +86,13 @@ pub simd fn standoffs(track: Track, pins: Vectors) -> List<F64> {
   distances
 }
 
-// The twist of a pin that would pass over the tip.
+// The bearing of a touch, and so the twist, for a pin that would pass over the tip.
 pub const endless = F64.infinity()
 
-// What happens to each pin if the disc is twisted about its own center until the two touch. A twist
-// is given as the tangent of half its angle, which sorts as the angle does and needs no
-// trigonometry.
+// Where each pin meets the flank, if the disc is twisted about its own center until the two touch.
 pub data Touches {
-  uphill: List<F64>,       // The twist that takes the pin up its flank.
-  across_root: List<F64>,  // The twist the other way, over the root and up the neighboring flank.
-  levers: List<F64>,       // How far the line of the touch's force passes from the disc's center.
+  bearings: List<F64>,  // The angle from the root to the pin's center, about the disc's center.
+  levers: List<F64>,    // How far the line of the touch's force passes from the disc's center.
 }
 
 // A pin touches the disc when its center is `depth` inside the track. None may be deeper already.
@@ -100,8 +101,7 @@ pub simd fn touches(track: Track, depth: F64, pins: Vectors) -> Touches {
 
   moves = moves_along(track)
   tip = track.radius + track.offset - depth
-  var uphill = List.filled(pins.size(), 0.0), across_root = List.filled(pins.size(), 0.0)
-  var levers = List.filled(pins.size(), 0.0)
+  var bearings = List.filled(pins.size(), 0.0), levers = List.filled(pins.size(), 0.0)
   for start in 0..pins.size() by lanes {
     first = min(start, pins.size() - lanes)
 
@@ -118,16 +118,10 @@ pub simd fn touches(track: Track, depth: F64, pins: Vectors) -> Touches {
       (place, normal) = (track.place(found.phase(lane)), track.normal(found.phase(lane)))
       touch = turned(place - normal.scale(depth), found.frame(lane))
       misses = pin.dot(pin) >= tip * tip
-      uphill[first + lane] = if misses { endless } else { half_tangent(pin, touch) }
-      across_root[first + lane] = if misses { endless } else { half_tangent(mirrored(pin), touch) }
+      bearings[first + lane] = if misses { endless } else { touch.y.atan2(touch.x) }
       levers[first + lane] = normal.cross(place)
     }
   }
 
-  Touches { uphill, across_root, levers }
-}
-
-// Returns the tangent of half the angle between two vectors of the same length.
-inline fn half_tangent(from: Vector, to: Vector) -> F64 {
-  from.cross(to) / (from.dot(from) + from.dot(to))
+  Touches { bearings, levers }
 }

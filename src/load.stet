@@ -31,7 +31,7 @@ data Stop { lead: Int, twist: F64, lever: F64 }
 // The profile has to run, without binding or slipping.
 pub fn Loads.of(mesh: Mesh, profile: Profile, duty: Duty) -> Loads {
   shaft = mesh.shaft
-  slack = Slack.of(shaft, mesh.as_drawn(), profile, 0)
+  slack = Slack.of(mesh.as_drawn(), profile, 0)
   var by_lead = List.filled(shaft.angles(), Burden {}), fewest_pins = shaft.pins, most_pins = 0
 
   // After one pitch, each pin takes the place of its neighbor.

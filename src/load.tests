@@ -15,7 +15,7 @@ test "the pins carry the whole torque, and none pulls" (recipe: Recipe, duty: Du
   change = Change { ..recipe.change(), trim: recipe.change().trim.abs() + 0.000_001 }
   profile = Profile.of(design, change) else return
   mesh = Mesh.new(design, 200)
-  slack = Slack.of(mesh.shaft, mesh.as_drawn(), profile, 0)
+  slack = Slack.of(mesh.as_drawn(), profile, 0)
   if slack.play() is none { return }
 
   loads = Loads.of(mesh, profile, duty)

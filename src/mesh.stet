@@ -30,8 +30,11 @@ pub fn Shaft.folded(self, lead: Int) -> Int { min(lead, @angles() - lead) }
 
 // A ring and a shaft as the shop might make them.
 pub type Assembly {
+  pub readonly shaft: Shaft,
   pub readonly ring_error: Millimeters,
   pub readonly offset_error: Millimeters,
+  pub readonly ring: F64,  // These two include their errors.
+  pub readonly offset: F64,
 
   // A pin's center for each lead up to half a turn, as seen from the disc. The picture is mirrored,
   // to put these on the track's first flank.
@@ -59,10 +62,15 @@ pub fn Mesh.new(design: Design, angles: AngleCount) -> Mesh {
   var assemblies = List<Assembly>()
   for ring_error in tested_errors(design.tolerances.ring) {
     for offset_error in tested_errors(design.tolerances.offset) {
-      ring = vec2(F64(design.ring_radius + ring_error), 0.0)
+      ring = F64(design.ring_radius + ring_error)
       offset = F64(design.offset + offset_error)
-      centers = List.filled_by(leads.size, i => turned(ring - phases[i].scale(offset), frames[i]))
-      assemblies.push(Assembly { ring_error, offset_error, centers: Vectors.of(centers) })
+      centers = Vectors.of(
+        List.filled_by(
+          leads.size,
+          i => turned(vec2(ring, 0.0) - phases[i].scale(offset), frames[i]),
+        )
+      )
+      assemblies.push(Assembly { shaft, ring_error, offset_error, ring, offset, centers })
     }
   }
 
@@ -70,6 +78,10 @@ pub fn Mesh.new(design: Design, angles: AngleCount) -> Mesh {
 }
 
 pub fn Mesh.as_drawn(self) -> read Assembly { @assemblies[0] }
+
+pub fn Assembly.centers_at(self, folded_leads: [Int]) -> Vectors {
+  Vectors.of(folded_leads.map(lead => @centers.at(lead)))
+}
 
 // Returns how far a pin's center stands outside the track, for each folded lead.
 pub fn Assembly.standoffs(self, track: Track) -> List<F64> { contact.standoffs(track, @centers) }

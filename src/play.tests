@@ -6,7 +6,7 @@ import ./samples { Recipe, all_within, twelve_pins }
 
 fn drawn_slack(mesh: Mesh, change: Change) -> Slack {
   profile = Profile.of(mesh.design, change) else panic("it doesn't fold")
-  Slack.of(mesh.shaft, mesh.as_drawn(), profile, 0)
+  Slack.of(mesh.as_drawn(), profile, 0)
 }
 
 fn check_twists(recipe: Recipe, pick: u32) {

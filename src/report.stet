@@ -57,7 +57,7 @@ fn row(mesh: Mesh, duty: Duty, shrink: Millimeters, trial: Trial) -> Text {
   match trial {
     :rejected(fault) => columns([micrometers(shrink), fault.name])
     :runs(candidate) => {
-      slack = Slack.of(mesh.shaft, mesh.as_drawn(), candidate.profile, 0)
+      slack = Slack.of(mesh.as_drawn(), candidate.profile, 0)
       drawn_play = slack.play() else panic("a candidate doesn't slip, even with less metal")
       loads = Loads.of(mesh, candidate.profile, duty)
       columns([

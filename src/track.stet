@@ -16,7 +16,8 @@ pub type Track {
   pub readonly lobes: Int,
   pub readonly radius: F64,
   pub readonly offset: F64,
-  k: F64,  // This is e N / R, which textbooks call the short-width coefficient. It's below 1.
+  // This is e N / R, which textbooks call the short-width coefficient. It's below 1.
+  pub readonly k: F64,
 }
 
 // Returns the track of a ring that's smaller than the design's by `shrink`, or none if it has loops
