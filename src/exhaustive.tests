@@ -1,6 +1,6 @@
 // The program's answers with none of its shortcuts. This measures every lead by halving.
 import ./contact
-import ./mesh { Assembly }
+import ./mesh { Assembly, Mesh }
 import ./track { Track }
 
 // `twists` has one for every lead, and `levers` for every folded lead.
@@ -8,7 +8,7 @@ pub data Twists { twists: List<F64>, levers: List<F64> }
 
 pub fn twists(assembly: Assembly, track: Track, depth: F64) -> Twists {
   angles = assembly.shaft.angles()
-  centers = assembly.centers_at(List.filled_by(angles / 2 + 1, lead => lead))
+  centers = assembly.centers(List.filled_by(angles / 2 + 1, lead => lead))
   touches = contact.touches(track, depth, centers)
   by_lead = List.filled_by(angles, lead => {
     folded = min(lead, angles - lead)
@@ -17,4 +17,14 @@ pub fn twists(assembly: Assembly, track: Track, depth: F64) -> Twists {
   })
 
   Twists { twists: by_lead, levers: touches.levers }
+}
+
+pub fn standoffs(assembly: Assembly, track: Track) -> List<F64> {
+  leads = List.filled_by(assembly.shaft.angles() / 2 + 1, lead => lead)
+  contact.standoffs(track, assembly.centers(leads))
+}
+
+pub fn closest_standoff(mesh: Mesh, track: Track) -> F64 {
+  mesh.assemblies.flat_map(assembly => standoffs(assembly, track)).min()
+    else panic("there are pins")
 }

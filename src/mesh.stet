@@ -6,7 +6,7 @@ import math { tau }
 import vectors { vec2 }
 import ./contact
 import ./design { Design, Millimeters, Tolerance }
-import ./plane { Vectors, turned, unit }
+import ./plane { Vector, Vectors, turned, unit }
 import ./track { Track }
 
 pub type AngleCount = Int where 2 * contact.lanes <= it <= 1_000_000
@@ -35,10 +35,6 @@ pub type Assembly {
   pub readonly offset_error: Millimeters,
   pub readonly ring: F64,  // These two include their errors.
   pub readonly offset: F64,
-
-  // A pin's center for each lead up to half a turn, as seen from the disc. The picture is mirrored,
-  // to put these on the track's first flank.
-  pub readonly centers: Vectors,
 }
 
 // The errors in the pin's radius and in the outline aren't here, since they only add to each gap.
@@ -46,6 +42,11 @@ pub type Mesh {
   pub readonly design: Design,
   pub readonly shaft: Shaft,
   pub readonly assemblies: List<Assembly>,
+
+  // At each lead, one of the tightest has the least gap, and one of the loosest has the greatest
+  // gap and twist.
+  pub readonly tightest: List<Assembly>,
+  pub readonly loosest: List<Assembly>,
 }
 
 // Each size is tested as drawn, and at both ends of its tolerance.
@@ -55,36 +56,47 @@ pub fn tested_errors(tolerance: Tolerance) -> List<Millimeters> {
 
 pub fn Mesh.new(design: Design, angles: AngleCount) -> Mesh {
   shaft = Shaft.new(design, angles)
-  leads = List.filled_by(shaft.angles() / 2 + 1, lead => tau * F64(lead) / F64(shaft.angles()))
-  phases = leads.map(unit)
-  frames = leads.map(lead => unit(lead / F64(design.lobes())))
-
   var assemblies = List<Assembly>()
   for ring_error in tested_errors(design.tolerances.ring) {
     for offset_error in tested_errors(design.tolerances.offset) {
       ring = F64(design.ring_radius + ring_error)
       offset = F64(design.offset + offset_error)
-      centers = Vectors.of(
-        List.filled_by(
-          leads.size,
-          i => turned(vec2(ring, 0.0) - phases[i].scale(offset), frames[i]),
-        )
-      )
-      assemblies.push(Assembly { shaft, ring_error, offset_error, ring, offset, centers })
+      assemblies.push(Assembly { shaft, ring_error, offset_error, ring, offset })
     }
   }
 
-  Mesh { design, shaft, assemblies }
+  is_ordered = larger_ring_is_looser(design)
+  tightest = assemblies.filter(each => not is_ordered or each.ring_error == -design.tolerances.ring)
+  loosest = assemblies.filter(each => not is_ordered or each.ring_error == design.tolerances.ring)
+  Mesh { design, shaft, assemblies, tightest, loosest }
 }
 
-pub fn Mesh.as_drawn(self) -> read Assembly { @assemblies[0] }
+// A larger ring moves each pin along a line that passes within the offset of the disc's center, and
+// the outline's normals pass within offset x lobes of it. If the two can't be at right angles where
+// the pin is, it moves away from the outline. That fails only for a track that nearly has cusps.
+fn larger_ring_is_looser(design: Design) -> Bool {
+  offset = F64(design.offset + design.tolerances.offset)
+  nearest = F64(design.ring_radius - design.tolerances.ring) - offset
+  offset.hypot(F64(design.offset * design.lobes())) < 0.99 * nearest
+}
 
-pub fn Assembly.centers_at(self, folded_leads: [Int]) -> Vectors {
-  Vectors.of(folded_leads.map(lead => @centers.at(lead)))
+pub fn Mesh.as_drawn(self) -> Assembly { @assemblies[0] }
+
+// Returns a pin's center as seen from the disc, for a lead of up to half a turn. The picture is
+// mirrored, to put it on the track's first flank.
+pub fn Assembly.center(self, lead: Int) -> Vector {
+  angle = tau * F64(lead) / F64(@shaft.angles())
+  turned(vec2(@ring, 0.0) - unit(angle).scale(@offset), unit(angle / F64(@shaft.pins - 1)))
+}
+
+pub fn Assembly.centers(self, leads: [Int]) -> Vectors {
+  Vectors.of(leads.map(lead => @center(lead)))
 }
 
 // Returns how far a pin's center stands outside the track, for each folded lead.
-pub fn Assembly.standoffs(self, track: Track) -> List<F64> { contact.standoffs(track, @centers) }
+pub fn Assembly.standoffs(self, track: Track) -> List<F64> {
+  contact.standoffs(track, @centers(List.filled_by(@shaft.angles() / 2 + 1, lead => lead)))
+}
 
 // Returns the gap between a pin and the outline. `excess` is the metal that the two have beyond
 // their drawings, which is the pin's error plus the profile's.

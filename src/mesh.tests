@@ -70,3 +70,27 @@ test "the ring and the offset are tested in every combination" {
   errors: List<Millimeters> = [-0.005, 0, 0.005]
   expect tested.size == 9 and errors.all(ring => errors.all(offset => tested.has((ring, offset))))
 }
+
+test "no assembly is tighter than the tightest, or looser than the loosest" (recipe: Recipe) {
+  profile = Profile.of(recipe.design(), recipe.change()) else return
+  mesh = Mesh.new(recipe.design(), 64)
+  noise = 1e-13 * profile.track.radius
+  for assembly in mesh.assemblies {
+    (tight, loose) = (same_offset(mesh.tightest, assembly), same_offset(mesh.loosest, assembly))
+    standoffs = assembly.standoffs(profile.track)
+    for i, other in tight.standoffs(profile.track) { expect other <= standoffs[i] + noise }
+    for i, other in loose.standoffs(profile.track) { expect other >= standoffs[i] - noise }
+  }
+}
+
+// Returns the assembly itself if it's listed, and otherwise the one that stands in for it.
+fn same_offset(listed: [Assembly], assembly: Assembly) -> Assembly {
+  if listed.has(assembly) { return assembly }
+  listed.first_where(other => other.offset == assembly.offset) else panic("every offset is listed")
+}
+
+test "the ring's size settles which is looser, unless the track nearly has cusps" {
+  expect Mesh.new(twelve_pins(), 64).loosest.map(each => each.ring) == [50.005, 50.005, 50.005]
+  expect Mesh.new(twelve_pins(), 64).tightest.map(each => each.ring) == [49.995, 49.995, 49.995]
+  expect Mesh.new(Sizes { ..twelve_pins(), offset: 4.15 }.checked(), 64).loosest.size == 9
+}

@@ -68,7 +68,7 @@ simd fn first_stops(twists: [F64], pitch: Size) -> List<F64> {
 // always means more play, so only the smallest pins and the deepest cut are tried in each assembly.
 pub fn worst_play(mesh: Mesh, profile: Profile) -> F64? {
   var most = 0.0
-  for assembly in mesh.assemblies {
+  for assembly in mesh.loosest {
     slack = Slack.of(assembly, profile, -mesh.design.tolerances.excess())
     most = max(most, try slack.play())
   }

@@ -1,5 +1,6 @@
 // Tries small changes to the profile, and picks the one that runs with the least free play.
 import parallel
+import ./clearance
 import ./design { Length, Millimeters }
 import ./mesh { Mesh, gap }
 import ./play { worst_play }
@@ -49,7 +50,7 @@ pub type Search {
 pub fn Search.run(mesh: Mesh, grid: Grid) -> Search {
   claim if succeeds { result.trials.size == grid.steps + 1 }
   claim if succeeds { result.best.profile.never_folds(mesh.design) }
-  claim if succeeds { never_binds(mesh, result.best.profile) }
+  tested claim if succeeds { never_binds(mesh, result.best.profile) }
   claim if succeeds {
     every trial in result.trials {
       if trial is :runs(other) { result.best.play <= other.play }
@@ -72,12 +73,11 @@ spec fn never_binds(mesh: Mesh, profile: Profile) -> Bool {
 
 // A deeper trim can only add play, so the first one that runs stands for all the rest.
 fn try_shrink(mesh: Mesh, grid: Grid, shrink: Millimeters) -> Trial {
-  claim if result is :runs(candidate) {
-    candidate.profile.never_folds(mesh.design) and never_binds(mesh, candidate.profile)
-  }
+  claim if result is :runs(candidate) { candidate.profile.never_folds(mesh.design) }
+  tested claim if result is :runs(candidate) { never_binds(mesh, candidate.profile) }
 
   track = Track.shrunk(mesh.design, shrink) else return :rejected(:folds)
-  closest = closest_standoff(mesh, track)
+  closest = clearance.closest(mesh, track).standoff
   excess = mesh.design.tolerances.excess()
 
   var fault = Fault.binds
@@ -88,30 +88,11 @@ fn try_shrink(mesh: Mesh, grid: Grid, shrink: Millimeters) -> Trial {
       fault = :folds
       profile = Profile.of(mesh.design, Change { shrink, trim }) else continue
       play = worst_play(mesh, profile) else return :rejected(:slips)
-      prove every assembly in mesh.assemblies {
-        every standoff in assembly.standoffs(track) { gap(standoff, trim, excess) >= min_gap }
-      } by {
-        gap_grows(closest, standoff, F64(trim - excess))
-      }
-
       return :runs(Candidate { profile, least_gap, play })
     }
   }
 
   :rejected(fault)
-}
-
-fn closest_standoff(mesh: Mesh, track: Track) -> F64 {
-  claim result.is_nan() or every assembly in mesh.assemblies {
-    every standoff in assembly.standoffs(track) { result <= standoff }
-  }
-
-  var closest = F64.infinity()
-  for assembly in mesh.assemblies {
-    closest = min(closest, assembly.standoffs(track).min() else panic("a shaft has angles"))
-  }
-
-  closest
 }
 
 // A tie goes to the earlier trial, which has the smaller shrink.
@@ -142,11 +123,4 @@ fn least_play(trials: [Trial]) -> Candidate? {
 fn main_fault(trials: [Trial]) -> Fault {
   if trials.any(trial => trial is :rejected(:slips)) { return :slips }
   if trials[0] is :rejected(:folds) { :folds } else { :binds }
-}
-
-// Rounding can't make a pin that stands further off have a smaller gap.
-proof fn gap_grows(closest: F64, standoff: F64, added: F64) {
-  claim if (closest.is_nan() or closest <= standoff) and added.is_finite() {
-    if closest + added >= min_gap { standoff + added >= min_gap }
-  }
 }

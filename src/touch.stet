@@ -184,7 +184,7 @@ inline fn Fit.speeds(self, reaches: Row, limit: F64) -> Row {
 fn Fit.solve_by_halving(self, leads: Row, edit touches: Row, edit levers: Row) {
   hint.no_inline()
   folded = leads.map(lead => lead.abs().to_int() else panic("a lead is a whole number"))
-  found = contact.touches(@track, @depth, @assembly.centers_at(folded))
+  found = contact.touches(@track, @depth, @assembly.centers(folded))
   for lane in 0..lanes {
     if touches[lane].is_nan() {
       (touches[lane], levers[lane]) = (found.bearings[lane], found.levers[lane])

@@ -60,16 +60,17 @@ pub inline fn Track.curvature(self, speed: F64) -> F64 {
     / (2.0 * @radius * speed * speed * speed)
 }
 
+// The curvature rises from the root, and peaks at the tip if it hasn't done so sooner.
+pub fn Track.greatest_curvature(self) -> F64 {
+  lobes = F64(@lobes)
+  speed_at_peak = (3.0 * lobes * (1.0 - @k * @k) / (lobes + 2.0)).sqrt()
+  @curvature(min(speed_at_peak, 1.0 + @k))
+}
+
 // Returns whether the curve that runs `depth` inside the track has a cusp or crosses itself, which
 // happens when the depth reaches the radius of a bend. This uses the exact extremes of the
 // curvature, since samples could miss a narrow peak.
 pub fn Track.folds_at(self, depth: F64) -> Bool {
-  lobes = F64(@lobes)
-  speed_at_root = 1.0 - @k
-  speed_at_peak = (3.0 * lobes * (1.0 - @k * @k) / (lobes + 2.0)).sqrt()
-
-  // The curvature rises from the root, and peaks at the tip if it hasn't done so sooner. A negative
-  // depth is outside the track, where it's the hollow at the root that folds first.
-  sharpest = if depth < 0.0 { speed_at_root } else { min(speed_at_peak, 1.0 + @k) }
-  depth * @curvature(sharpest) >= 1.0
+  // A negative depth is outside the track, where it's the hollow at the root that folds first.
+  depth * (if depth < 0.0 { @curvature(1.0 - @k) } else { @greatest_curvature() }) >= 1.0
 }
