@@ -1,6 +1,7 @@
 // The program's answers with none of its shortcuts. This measures every lead by halving.
 import ./contact
 import ./mesh { Assembly, Mesh }
+import ./profile { Profile }
 import ./track { Track }
 
 // `twists` has one for every lead, and `levers` for every folded lead.
@@ -27,4 +28,25 @@ pub fn standoffs(assembly: Assembly, track: Track) -> List<F64> {
 pub fn closest_standoff(mesh: Mesh, track: Track) -> F64 {
   mesh.assemblies.flat_map(assembly => standoffs(assembly, track)).min()
     else panic("there are pins")
+}
+
+// It's infinite if the disc slips.
+pub fn worst_play(mesh: Mesh, profile: Profile) -> F64 {
+  shaft = mesh.shaft
+  var most = 0.0
+  for assembly in mesh.assemblies {
+    depth = F64(profile.change.trim + mesh.design.tolerances.excess())
+    by_lead = twists(assembly, profile.track, depth).twists
+    for angle in 0..shaft.pitch {
+      var forward = F64.infinity(), backward = F64.infinity()
+      for pin in 0..shaft.pins {
+        forward = min(forward, by_lead[shaft.lead(angle, pin)])
+        backward = min(backward, by_lead[shaft.lead(-angle, -pin)])
+      }
+
+      most = max(most, forward + backward)
+    }
+  }
+
+  most
 }

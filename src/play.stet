@@ -11,8 +11,8 @@ pub type Slack { pub readonly shaft: Shaft, twists: List<F64>, levers: List<F64>
 
 // The profile mustn't bind in this assembly.
 pub fn Slack.of(assembly: Assembly, profile: Profile, excess: Millimeters) -> Slack {
-  fit = Fit.of(assembly, profile.track, F64(profile.change.trim - excess))
   shaft = assembly.shaft
+  fit = fit_of(assembly, profile, excess)
   folded = shaft.angles() / 2 + 1
   var twists = List.filled(shaft.angles(), 0.0), levers = List.filled(folded, 0.0)
   for first in 0..folded by lanes {
@@ -28,6 +28,10 @@ pub fn Slack.of(assembly: Assembly, profile: Profile, excess: Millimeters) -> Sl
   Slack { shaft, twists, levers }
 }
 
+fn fit_of(assembly: Assembly, profile: Profile, excess: Millimeters) -> Fit {
+  Fit.of(assembly, profile.track, F64(profile.change.trim - excess))
+}
+
 // In radians. It's none if that pin would pass over the tips.
 pub fn Slack.twist(self, lead: Int) -> F64? { unless_endless(@twists[lead]) }
 
@@ -40,17 +44,10 @@ fn unless_endless(twist: F64) -> F64? {
 
 // Returns the most play at any tested shaft angle, in radians. It's none if the disc can slip past
 // all of its pins at some angle.
-pub fn Slack.play(self) -> F64? {
-  stops = first_stops(@twists, @shaft.pitch)
-  var most = 0.0
-  for lead in 0..=@shaft.pitch / 2 {
-    counterclockwise = try unless_endless(stops[lead])
-    clockwise = try unless_endless(stops[(@shaft.pitch - lead) % @shaft.pitch])
-    most = max(most, counterclockwise + clockwise)
-  }
+pub fn Slack.play(self) -> F64? { unless_endless(@widest().0) }
 
-  most
-}
+// Returns the most play, and the lead of a pin at the shaft angle that has it.
+fn Slack.widest(self) -> (F64, Int) { widest(first_stops(@twists, @shaft.pitch), 0) }
 
 // At any one shaft angle the pins' leads are a pitch apart, and the least twist stops the disc.
 simd fn first_stops(twists: [F64], pitch: Size) -> List<F64> {
@@ -64,14 +61,100 @@ simd fn first_stops(twists: [F64], pitch: Size) -> List<F64> {
   stops
 }
 
-// Returns the most play at any tested tolerance, or none if the disc slips at one. Less metal
-// always means more play, so only the smallest pins and the deepest cut are tried in each assembly.
-pub fn worst_play(mesh: Mesh, profile: Profile) -> F64? {
-  var most = 0.0
-  for assembly in mesh.loosest {
-    slack = Slack.of(assembly, profile, -mesh.design.tolerances.excess())
-    most = max(most, try slack.play())
+// Takes a counterclockwise twist for each lead in one pitch, beginning with `first`. Adds to each
+// the twist of its opposite lead, and returns the greatest sum and its lead.
+fn widest(stops: [F64], first: Int) -> (F64, Int) {
+  var most = 0.0, at = 0, opposite = (-2 * first).floor_mod(stops.size)
+  for i, stop in stops {
+    if stop + stops[opposite] > most { (most, at) = (stop + stops[opposite], i) }
+    opposite = if opposite == 0 { stops.size - 1 } else { opposite - 1 }
   }
 
-  most
+  (most, first + at)
 }
+
+// How far the disc twists each way at one shaft angle, and the lead of the pin that stops it going
+// counterclockwise.
+pub data Stops { forward: F64, backward: F64, lead: Int }
+
+// Measures every pin, at the shaft angle where one has this lead.
+pub fn stops_at(fit: Fit, lead: Int) -> Stops {
+  (pins, pitch) = (fit.assembly.shaft.pins, fit.assembly.shaft.pitch)
+  var stops = Stops { forward: endless, backward: endless, lead: lead.floor_mod(pitch) }
+  for pin in 0..pins by lanes {
+    (first, count) = (lead.floor_mod(pitch) + pin * pitch, min(lanes, pins - pin))
+    touches = fit.touches(first, pitch, count)
+    for lane in 0..count {
+      if touches.forward[lane] < stops.forward {
+        (stops.forward, stops.lead) = (touches.forward[lane], first + lane * pitch)
+      }
+
+      if touches.backward[lane] < stops.backward { stops.backward = touches.backward[lane] }
+    }
+  }
+
+  stops
+}
+
+// The play in one assembly, at the shaft angle where a pin has this lead. It's `endless` if the
+// disc slips there.
+pub data Play { radians: F64, assembly: Assembly, lead: Int }
+
+fn wider(a: Play, b: Play) -> Play {
+  if b.radians > a.radians { b } else { a }
+}
+
+// Returns the last lead before a pin takes over from the one that's a pitch ahead of it, in
+// stopping the disc. There can be several, and then it's any of them.
+fn handover(fit: Fit) -> Int {
+  pitch = fit.assembly.shaft.pitch
+  var high = stops_at(fit, 0).lead, low = high - pitch
+  while high - low > 1 {
+    stride = (high - low).ceil_div(lanes)
+    count = (high - low - 1) / stride
+    behind = fit.touches(low + stride, stride, count).forward
+    ahead = fit.touches(low + stride + pitch, stride, count).forward
+    var passed = 0
+    while passed < count and behind[passed] > ahead[passed] { passed += 1 }
+    (low, high) = (low + passed * stride, min(low + (passed + 1) * stride, high))
+  }
+
+  low
+}
+
+// The play nearly always peaks at a handover, since neither pin is then at its closest.
+fn play_at_handover(fit: Fit, handover: Int) -> Play {
+  wider(play_at(fit, handover), play_at(fit, handover + 1))
+}
+
+fn play_at(fit: Fit, lead: Int) -> Play {
+  stops = stops_at(fit, lead)
+  Play { radians: stops.forward + stops.backward, assembly: fit.assembly, lead }
+}
+
+// Returns the most play at any tested tolerance and shaft angle. Less metal always means more play,
+// so only the smallest pins and the deepest cut are tried in each assembly.
+pub fn worst_play(mesh: Mesh, profile: Profile) -> Play {
+  excess = -mesh.design.tolerances.excess()
+  plays = mesh.loosest.map(assembly => {
+    fit = fit_of(assembly, profile, excess)
+    lead = handover(fit)
+    play = play_at_handover(fit, lead)
+
+    // Any one pin limits the twist, so following one for a pitch limits the play at every angle.
+    var twists = List<F64>()
+    for done in 0..mesh.shaft.pitch by lanes {
+      count = min(lanes, mesh.shaft.pitch - done)
+      twists.extend(fit.touches(lead + 1 + done, 1, count).forward[..count])
+    }
+
+    if widest(twists, lead + 1).0 <= play.radians { return play }
+    (radians, widest_lead) = Slack.of(assembly, profile, excess).widest()
+    Play { radians, assembly, lead: widest_lead }
+  })
+
+  plays.max_by(play => play.radians) else panic("a mesh has assemblies")
+}
+
+// In radians. It's none if the disc slips.
+pub fn Play.amount(self) -> F64? { unless_endless(@radians) }

@@ -1,5 +1,6 @@
 import math { tau }
-import ./design { Sizes }
+import ./design { Design, Sizes }
+import ./exhaustive
 import ./plain { Errors, Reducer, every_error }
 import ./profile { Change }
 import ./samples { Recipe, all_within, twelve_pins }
@@ -80,7 +81,8 @@ test "the worst play is the plain version's, at the worst of all 81 tolerances" 
   }
 
   profile = Profile.of(design, change) else panic("it doesn't fold")
-  expect worst_play(Mesh.new(design, 64), profile) is some(play) and play.is_near(most, 1e-8)
+  expect worst_play(Mesh.new(design, 64), profile).amount() is some(play)
+    and play.is_near(most, 1e-8)
 }
 
 test "a disc whose tips clear the pins slips" {
@@ -91,4 +93,45 @@ test "a disc whose tips clear the pins slips" {
 
   // Halfway between two pins, the disc reaches 0.05 x (1 - cos 15 degrees) less far toward them.
   expect drawn_slack(mesh, Change { shrink: 0, trim: 0.099 }).play() is none
+}
+
+fn compare_worst_play(design: Design, change: Change, angles: Int) {
+  profile = Profile.of(design, change) else return
+  mesh = Mesh.new(design, angles)
+  found = worst_play(mesh, profile)
+  expected = exhaustive.worst_play(mesh, profile)
+  expect found.radians == expected or found.radians.is_near(expected, 1e-9)
+
+  // It has that play where it says, and no assembly has more at any angle.
+  excess = -design.tolerances.excess()
+  expect play_at(fit_of(found.assembly, profile, excess), found.lead).radians == found.radians
+  for assembly in mesh.assemblies {
+    expect Slack.of(assembly, profile, excess).widest().0 <= found.radians
+  }
+}
+
+test "the worst play is the worst of every pin, angle and assembly" (recipe: Recipe, pick: u8) {
+  // This trim leaves a gap in any assembly.
+  tolerances = recipe.design().tolerances
+  trim = recipe.change().trim.abs() + tolerances.ring + tolerances.offset + 0.000_1
+  compare_worst_play(recipe.design(), Change { ..recipe.change(), trim }, 64 + 2 * Int(pick))
+}
+
+test "so it is at many angles, up to where the disc slips" {
+  set_time_limit(120s)
+  (pins, offset) = each((3, 12), (4, 1), (12, 4))
+  design = Sizes {
+    ..twelve_pins(),
+    pins,
+    pin_radius: 1,
+    offset: Millimeters.units(offset * 1_000_000),
+  }
+
+  change = each(
+    Change { shrink: 0, trim: 0.02 },
+    Change { shrink: 0.5, trim: 0 },
+    Change { shrink: 0, trim: 1.9 },
+    Change { shrink: 1.5, trim: 1 },
+  )
+  compare_worst_play(design.checked(), change, 1200)
 }

@@ -87,7 +87,7 @@ fn try_shrink(mesh: Mesh, grid: Grid, shrink: Millimeters) -> Trial {
     if least_gap >= min_gap {
       fault = :folds
       profile = Profile.of(mesh.design, Change { shrink, trim }) else continue
-      play = worst_play(mesh, profile) else return :rejected(:slips)
+      play = worst_play(mesh, profile).amount() else return :rejected(:slips)
       return :runs(Candidate { profile, least_gap, play })
     }
   }

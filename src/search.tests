@@ -55,7 +55,7 @@ fn least_play_of_all(mesh: Mesh, grid: Grid) -> F64? {
     for trim in -grid.steps..=grid.steps {
       change = Change { shrink: grid.step * shrink, trim: grid.step * trim }
       profile = Profile.of(mesh.design, change) else continue
-      if not binds_anywhere(mesh, profile) and worst_play(mesh, profile) is some(play) {
+      if not binds_anywhere(mesh, profile) and worst_play(mesh, profile).amount() is some(play) {
         plays.push(play)
       }
     }
