@@ -20,7 +20,8 @@ const pale_blue = "#cfe0f2"
 const pin_colors = ["#f2b566", "#7fc4a8", "#8db4e2", "#ec9a9a", "#b9a3dc", "#c6d377", "#7fd0dc"]
 fn pin_color(pin: Int) -> Str { pin_colors[pin % pin_colors.size] }
 
-pub fn chart(mesh: Mesh, duty: Duty, search: Search, outline: Outline) -> Text {
+pub fn chart(search: Search, duty: Duty, outline: Outline) -> Text {
+  mesh = search.mesh
   loads = Loads.of(mesh, search.best.profile, duty)
   title = "Pins sharing {duty.torque} N m: {loads.pins_text()} of {mesh.design.pins}"
   var parts: List<Html> = [
@@ -30,16 +31,16 @@ pub fn chart(mesh: Mesh, duty: Duty, search: Search, outline: Outline) -> Text {
 
   parts.append(draw_reducer(mesh, outline, loads))
   parts.append(draw_shares(loads))
-  parts.append(draw_forces(loads, trim_only_loads(mesh, duty, search)))
+  parts.append(draw_forces(loads, trim_only_loads(search, duty)))
   parts.append(draw_gaps(mesh, search.best.profile))
   svg.document(1200, 1010, title, parts)
 }
 
 // A profile with no shrink is the usual one to compare with.
-fn trim_only_loads(mesh: Mesh, duty: Duty, search: Search) -> Loads? {
+fn trim_only_loads(search: Search, duty: Duty) -> Loads? {
   if search.best.profile.change.shrink == 0 { return none }
-  :runs(candidate) = search.trials[0] else return none
-  Loads.of(mesh, candidate.profile, duty)
+  :runs(candidate) = search.trial(0) else return none
+  Loads.of(search.mesh, candidate.profile, duty)
 }
 
 // Draws the disc in its ring, at the first shaft angle where a pin bears the peak force.

@@ -18,7 +18,7 @@ test "the chart names the pins that bear the load, and their shares fill the gra
   mesh = Mesh.new(twelve_pins(), 240)
   duty = Duty { torque: 200.0, stiffness: 500.0 }
   search = Search.run(mesh, Grid { step: 0.005, steps: 12 })
-  picture = chart(mesh, duty, search, Outline.of(search.best.profile))
+  picture = chart(search, duty, Outline.of(search.best.profile))
   expect picture.contains("<title>Pins sharing 200 N m: 2-3 of 12</title>")
   expect picture.contains(">pin 4<") and not picture.contains(">pin 9<")
   expect picture.contains("trim only")
@@ -38,7 +38,7 @@ test "any recommendation can be drawn, with all of its pins" (recipe: Recipe, du
     return
   }
 
-  picture = chart(mesh, duty, search, Outline.of(search.best.profile)).lower_ascii()
+  picture = chart(search, duty, Outline.of(search.best.profile)).lower_ascii()
   expect not picture.contains("nan") and not picture.contains("inf")
   expect picture.count("<circle") == recipe.pins + 1  // One marks the disc's center.
 }

@@ -8,7 +8,7 @@ import arrays
 import math { pi }
 import vectors { vec2 }
 import ./plane { Vector, Vectors, mirrored, turned, unit }
-import ./track { Track }
+import ./track { Track, Tracks }
 
 // The loops work on this many pins side by side, and need at least that many. Each step of a search
 // waits for the last, so it takes several vectors to keep the processor busy.
@@ -24,12 +24,12 @@ pub const lane_numbers: Row = arrays.filled_by(lane => F64(lane))
 
 // The search moves by turning its two unit vectors through these fixed angles, so it has no
 // trigonometry and no branches. The first move is from the root to the middle of the flank.
-data Move { phase: Vector, frame: Vector }
+pub type Move { phase: Vector, frame: Vector }
 
-fn moves_along(track: Track) -> List<Move> {
+pub fn moves_along(lobes: Int) -> List<Move> {
   List.filled_by(halvings + 1, i => {
     angle = pi.ldexp(-i - 1)
-    Move { phase: unit(angle), frame: unit(angle / F64(track.lobes)) }
+    Move { phase: unit(angle), frame: unit(angle / F64(lobes)) }
   })
 }
 
@@ -65,25 +65,41 @@ inline fn toward(track: Track, phase: Vector, frame: Vector, pin: Vector) -> Vec
   turned(pin, mirrored(frame)) - track.place(phase)
 }
 
-// Returns how far each pin's center stands outside the track, which is negative if it's inside.
-pub simd fn standoffs(track: Track, pins: Vectors) -> List<F64> {
-  require pins.size() >= lanes
+// Returns how far the pin's center stands outside the track in each lane. It's negative if it's
+// inside.
+inline fn measure(moves: [Move], track: fn(Int) -> Track, pin: fn(Int) -> Vector) -> Row {
+  nearest = bisect(moves, (lane, phase, frame) => {
+    track(lane).outward(phase).cross(toward(track(lane), phase, frame, pin(lane))) > 0.0
+  })
 
-  moves = moves_along(track)
-  var distances = List.filled(pins.size(), 0.0)
-  for start in 0..pins.size() by lanes {
-    first = min(start, pins.size() - lanes)  // The last group overlaps the one before it.
-    nearest = bisect(moves, (lane, phase, frame) => {
-      track.outward(phase).cross(toward(track, phase, frame, pins.at(first + lane))) > 0.0
-    })
-
-    for lane in 0..lanes {
-      way = toward(track, nearest.phase(lane), nearest.frame(lane), pins.at(first + lane))
-      distances[first + lane] = way.dot(track.normal(nearest.phase(lane)))
-    }
+  var distances = [0.0; lanes]
+  for lane in 0..lanes {
+    way = toward(track(lane), nearest.phase(lane), nearest.frame(lane), pin(lane))
+    distances[lane] = way.dot(track(lane).normal(nearest.phase(lane)))
   }
 
   distances
+}
+
+// Measures many pins against one track.
+pub simd fn standoffs(track: Track, pins: Vectors) -> List<F64> {
+  require pins.size() >= lanes
+
+  moves = moves_along(track.lobes)
+  var distances = List.filled(pins.size(), 0.0)
+  for start in 0..pins.size() by lanes {
+    first = min(start, pins.size() - lanes)  // The last group overlaps the one before it.
+    distances[first..first + lanes].copy_from(
+      measure(moves, _ => track, lane => pins.at(first + lane))
+    )
+  }
+
+  distances
+}
+
+// Measures one pin against a row of tracks.
+pub simd fn standoffs_from(moves: [Move], tracks: Tracks<lanes>, pin: Vector) -> Row {
+  measure(moves, lane => tracks.at(lane), _ => pin)
 }
 
 // The bearing of a touch, and so the twist, for a pin that would pass over the tip.
@@ -99,7 +115,7 @@ pub data Touches {
 pub simd fn touches(track: Track, depth: F64, pins: Vectors) -> Touches {
   require pins.size() >= lanes
 
-  moves = moves_along(track)
+  moves = moves_along(track.lobes)
   tip = track.radius + track.offset - depth
   var bearings = List.filled(pins.size(), 0.0), levers = List.filled(pins.size(), 0.0)
   for start in 0..pins.size() by lanes {

@@ -70,10 +70,10 @@ fn main() -> u8 {
   mesh = Mesh.new(design, options.angles)
   search = Search.run(mesh, grid) catch fault { return io.report(1, "disc: {fault.advice}") }
   outline = Outline.of(search.best.profile)
-  save(options.out.path(), outline.csv(), chart(mesh, duty, search, outline)) catch e {
+  save(options.out.path(), outline.csv(), chart(search, duty, outline)) catch e {
     return io.report(3, "disc: {e}")
   }
 
-  io.write_stdout(report(mesh, grid, duty, search)) catch e { return io.report(3, "disc: {e}") }
+  io.write_stdout(report(search, duty)) catch e { return io.report(3, "disc: {e}") }
   0
 }

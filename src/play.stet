@@ -156,5 +156,16 @@ pub fn worst_play(mesh: Mesh, profile: Profile) -> Play {
   plays.max_by(play => play.radians) else panic("a mesh has assemblies")
 }
 
+// Returns the most play at a handover. That's never above the worst play, and is nearly always
+// equal.
+pub fn likely_worst_play(mesh: Mesh, profile: Profile) -> Play {
+  plays = mesh.loosest.map(assembly => {
+    fit = fit_of(assembly, profile, -mesh.design.tolerances.excess())
+    play_at_handover(fit, handover(fit))
+  })
+
+  plays.max_by(play => play.radians) else panic("a mesh has assemblies")
+}
+
 // In radians. It's none if the disc slips.
 pub fn Play.amount(self) -> F64? { unless_endless(@radians) }

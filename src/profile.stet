@@ -29,6 +29,13 @@ pub fn Profile.of(design: Design, change: Change) -> Profile? {
   Profile { change, track, depth }
 }
 
+// Returns whether this change folds the profile, and so does any with a deeper trim.
+pub fn is_too_deep(design: Design, change: Change) -> Bool {
+  track = Track.shrunk(design, change.shrink) else return true
+  deepest = F64(design.pin_radius + change.trim) + F64(design.tolerances.profile)
+  deepest > 0.0 and track.folds_at(deepest)
+}
+
 // The profile doesn't fold when it's cut to either end of its tolerance.
 pub spec fn Profile.never_folds(self, design: Design) -> Bool {
   error = F64(design.tolerances.profile)

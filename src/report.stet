@@ -3,12 +3,12 @@ import ./design { Millimeters }
 import ./load { Duty, Loads }
 import ./mesh { Mesh }
 import ./play { Slack }
-import ./search { Candidate, Grid, Search, Trial }
+import ./search { Candidate, Search, Trial }
 
-pub fn report(mesh: Mesh, grid: Grid, duty: Duty, search: Search) -> Text {
+pub fn report(search: Search, duty: Duty) -> Text {
+  (mesh, grid, best) = (search.mesh, search.grid, search.best)
   design = mesh.design
-  best = search.best
-  shrinks = search.trials.size.with_noun("shrink", "shrinks")
+  shrinks = (grid.steps + 1).with_noun("shrink", "shrinks")
   var text = """
     {design.pins} pins, {design.lobes()} lobes, ratio {design.lobes()}:1
     Tried {shrinks}, each with the least trim that runs, at {mesh.shaft.angles()} shaft angles.
@@ -21,10 +21,11 @@ pub fn report(mesh: Mesh, grid: Grid, duty: Duty, search: Search) -> Text {
 
   // About ten evenly spaced trials are enough to show the trend.
   spacing = max(grid.steps.ceil_div(10), 1)
-  for steps, trial in search.trials {
+  for steps in 0..=grid.steps {
     shrink = grid.step * steps
     is_best = shrink == best.profile.change.shrink
     if is_best or steps % spacing == 0 {
+      trial: Trial = if is_best { :runs(best) } else { search.trial(steps) }
       text.add("{row(mesh, duty, shrink, trial)}{if is_best { "  <- best" } else { "" }}\n")
     }
   }

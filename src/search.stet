@@ -1,10 +1,10 @@
 // Tries small changes to the profile, and picks the one that runs with the least free play.
-import parallel
 import ./clearance
 import ./design { Length, Millimeters }
 import ./mesh { Mesh, gap }
-import ./play { worst_play }
-import ./profile { Change, Profile }
+import ./play { Play, likely_worst_play, worst_play }
+import ./profile { Change, Profile, is_too_deep }
+import ./prospect { Prospect }
 import ./track { Track }
 
 // A smaller gap than this counts as binding. It covers the error in a gap, and the metal that the
@@ -22,6 +22,16 @@ pub fn Grid.up_to(max_change: Millimeters, step: Length) -> Grid? {
 }
 
 pub fn Grid.max_change(self) -> Millimeters { @step * @steps }
+
+// Returns the least trim, in steps, that leaves a wide enough gap at a pin with this standoff. It's
+// one past the end of the grid if there's none.
+pub fn Grid.least_trim(self, standoff: F64, excess: Millimeters) -> Int {
+  // Start just short of it, so that a gap that's right at the limit is judged by `gap` alone.
+  estimate = (min_gap - standoff + F64(excess)) / F64(@step)
+  var trim = (estimate - 0.01).ceil().to_int_clamped(-@steps, @steps + 1)
+  while trim <= @steps and not (gap(standoff, @step * trim, excess) >= min_gap) { trim += 1 }
+  trim
+}
 
 pub type Radians = F64 where it >= 0.0
 
@@ -41,26 +51,30 @@ pub table Fault | advice: LogLine {
 // What came of one shrink.
 pub type Trial = runs(Candidate) | rejected(Fault)
 
-pub type Search {
-  pub readonly trials: List<Trial>,  // There's one for each shrink, in order.
-  pub readonly best: Candidate,
-}
+pub type Search { pub readonly mesh: Mesh, pub readonly grid: Grid, pub readonly best: Candidate }
 
 // Fails with the reason if no change on the grid gives a profile that runs.
 pub fn Search.run(mesh: Mesh, grid: Grid) -> Search {
-  claim if succeeds { result.trials.size == grid.steps + 1 }
   claim if succeeds { result.best.profile.never_folds(mesh.design) }
   tested claim if succeeds { never_binds(mesh, result.best.profile) }
-  claim if succeeds {
-    every trial in result.trials {
-      if trial is :runs(other) { result.best.play <= other.play }
+  tested claim if succeeds {
+    every shrink in 0..=grid.steps {
+      if result.trial(shrink) is :runs(other) { result.best.play <= other.play }
     }
   }
 
-  trials = parallel.filled_by(grid.steps + 1, steps => try_shrink(mesh, grid, grid.step * steps))
-  best = least_play(trials) else fail main_fault(trials)
-  Search { trials, best }
+  // No shrink has less than its likely play, so if the likely winner has just that, it has won.
+  likely = least_play(mesh, grid, :likely)
+  if try_shrink(mesh, grid, likely.profile.change.shrink) is :runs(best)
+      and best.play == likely.play {
+    return Search { mesh, grid, best }
+  }
+
+  Search { mesh, grid, best: least_play(mesh, grid, :worst) }
 }
+
+// The shrink is in steps.
+pub fn Search.trial(self, shrink: Int) -> Trial { try_shrink(@mesh, @grid, @grid.step * shrink) }
 
 // Every gap is wide enough, in every assembly, with the largest pins and the fullest outline.
 spec fn never_binds(mesh: Mesh, profile: Profile) -> Bool {
@@ -71,56 +85,108 @@ spec fn never_binds(mesh: Mesh, profile: Profile) -> Bool {
   }
 }
 
-// A deeper trim can only add play, so the first one that runs stands for all the rest.
 fn try_shrink(mesh: Mesh, grid: Grid, shrink: Millimeters) -> Trial {
   claim if result is :runs(candidate) { candidate.profile.never_folds(mesh.design) }
   tested claim if result is :runs(candidate) { never_binds(mesh, candidate.profile) }
 
   track = Track.shrunk(mesh.design, shrink) else return :rejected(:folds)
-  closest = clearance.closest(mesh, track).standoff
-  excess = mesh.design.tolerances.excess()
-
-  var fault = Fault.binds
-  for steps in -grid.steps..=grid.steps {
-    trim = grid.step * steps
-    least_gap = gap(closest, trim, excess)
-    if least_gap >= min_gap {
-      fault = :folds
-      profile = Profile.of(mesh.design, Change { shrink, trim }) else continue
-      play = worst_play(mesh, profile).amount() else return :rejected(:slips)
-      return :runs(Candidate { profile, least_gap, play })
-    }
-  }
-
-  :rejected(fault)
+  measure_trial(mesh, grid, shrink, clearance.closest(mesh, track).standoff, :worst).0
 }
 
-// A tie goes to the earlier trial, which has the smaller shrink.
-fn least_play(trials: [Trial]) -> Candidate? {
-  claim (result is none) == trials.all(trial => trial is :rejected(_))
-  claim if result is some(chosen) {
-    any trial in trials { trial is :runs(same) and identical(same, chosen) }
-  }
+// Which play a trial goes by.
+type Measure = likely | worst
 
-  claim if result is some(chosen) {
-    every trial in trials {
-      if trial is :runs(other) { chosen.play <= other.play }
+// A deeper trim can only add play, so the first one that runs stands for all the rest. This also
+// returns where its play is, if it gets that far.
+fn measure_trial(
+  mesh: Mesh,
+  grid: Grid,
+  shrink: Millimeters,
+  closest: F64,
+  measure: Measure,
+) -> (Trial, Play?) {
+  excess = mesh.design.tolerances.excess()
+  least_trim = grid.least_trim(closest, excess)
+  for steps in least_trim..=grid.steps {
+    change = Change { shrink, trim: grid.step * steps }
+    if is_too_deep(mesh.design, change) { break }
+    profile = Profile.of(mesh.design, change) else continue
+    found = match measure {
+      :likely => likely_worst_play(mesh, profile)
+      :worst => worst_play(mesh, profile)
     }
+
+    play = found.amount() else return (:rejected(:slips), found)
+    return (:runs(Candidate { profile, least_gap: gap(closest, change.trim, excess), play }), found)
   }
 
-  var best: Candidate? = none
-  for trial in trials {
-    :runs(candidate) = trial else continue
-    if best is some(earlier) and earlier.play <= candidate.play { continue }
-    best = candidate
+  (:rejected(if least_trim > grid.steps { :binds } else { :folds }), none)
+}
+
+// What the trials have found so far.
+data Standings { leader: Candidate? = none, has_slipped: Bool = false }
+
+// A tie goes to the smaller shrink.
+fn Standings.add(edit self, trial: Trial) {
+  if trial is :rejected(:slips) { @has_slipped = true }
+  :runs(candidate) = trial else return
+  if @leader is some(leader) and leader.rank() <= candidate.rank() { return }
+  @leader = candidate
+}
+
+fn Candidate.rank(self) -> (F64, Millimeters) { (@play, @profile.change.shrink) }
+
+// Fails with the fault of the trial that came nearest to running. One that slips has neither bound
+// nor folded. One that folds may only have been shrunk too far, so it's blamed only if the first
+// did.
+fn least_play(mesh: Mesh, grid: Grid, measure: Measure) -> Candidate {
+  var standings = Standings {}
+  explore(mesh, grid, measure, prospect.prospects(mesh, grid), edit standings)
+  if standings.leader is some(leader) { return leader }
+  if standings.has_slipped { fail Fault.slips }
+  fail if try_shrink(mesh, grid, 0) is :rejected(:folds) { Fault.folds } else { Fault.binds }
+}
+
+// Tries one of the prospects, and holds the rest to what went worst for it. Then explores those on
+// each side of it that could still take the lead.
+fn explore(
+  mesh: Mesh,
+  grid: Grid,
+  measure: Measure,
+  take open: List<Prospect>,
+  edit standings: Standings,
+) {
+  // Only a trial that ran or slipped shows that others slip, so dropping those loses no fault.
+  to_beat = standings.leader?.play else F64.max_value()
+  open.retain(each => each.trim <= grid.steps and each.play <= to_beat)
+  if open.is_empty() { return }
+
+  at = most_promising(open)
+  chosen = open.remove(at)
+  shrink = grid.step * chosen.shrink
+  if not is_too_deep(mesh.design, Change { shrink, trim: grid.step * chosen.trim }) {
+    track = Track.shrunk(mesh.design, shrink) else panic("a prospect's track has no loops")
+    closest = clearance.closest(mesh, track)
+    (trial, play) = measure_trial(mesh, grid, shrink, closest.standoff, measure)
+    standings.add(trial)
+    prospect.clear_pin(edit open, mesh, grid, closest.center)
+    if play is some(where_worst) { prospect.measure_play(edit open, mesh, grid, where_worst) }
+  }
+
+  var later = open.split_off(at)
+  if least_of(later) < least_of(open) { swap(edit open, edit later) }
+  explore(mesh, grid, measure, open, edit standings)
+  explore(mesh, grid, measure, later, edit standings)
+}
+
+// Chooses from the middle half, so that the recursion stays shallow.
+fn most_promising(open: [Prospect]) -> Int {
+  var best = open.size / 2
+  for at in open.size / 4..open.size - open.size / 4 {
+    if open[at].play < open[best].play { best = at }
   }
 
   best
 }
 
-// Returns the fault of the trial that came nearest to running. One that slips has neither bound nor
-// folded. One that folds may only have been shrunk too far, so it's blamed only if the first did.
-fn main_fault(trials: [Trial]) -> Fault {
-  if trials.any(trial => trial is :rejected(:slips)) { return :slips }
-  if trials[0] is :rejected(:folds) { :folds } else { :binds }
-}
+fn least_of(open: [Prospect]) -> F64 { open.min_by(each => each.play)?.play else F64.infinity() }

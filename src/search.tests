@@ -95,7 +95,7 @@ test "a shrink with a negative trim beats any trim alone" {
   search = search_for(twelve_pins())
   expect search.best.profile.change.trim < 0
   expect search.best.play == least_play_of_all(Mesh.new(twelve_pins(), 64), coarse)
-  expect search.trials[0] is :runs(trim_only) and search.best.play < 0.9 * trim_only.play
+  expect search.trial(0) is :runs(trim_only) and search.best.play < 0.9 * trim_only.play
 }
 
 test "a perfect reducer gets a small gap, and not none" {
@@ -112,7 +112,7 @@ test "a profile that would have less play is passed over if it folds" {
   // The sharpest bend's radius is 5.1474, and a shrink takes more than its own size from that.
   roomy = search_for(Sizes { ..twelve_pins(), offset: 4, pin_radius: 5 })
   tight = search_for(Sizes { ..twelve_pins(), offset: 4, pin_radius: 5.115 })
-  expect tight.trials[0] is :runs(_) and tight.trials[12] is :rejected(:folds)
+  expect tight.trial(0) is :runs(_) and tight.trial(12) is :rejected(:folds)
   expect tight.best.profile.change.shrink < roomy.best.profile.change.shrink
 }
 
@@ -132,4 +132,59 @@ test "a grid stops at or below the largest change" {
   expect Grid.up_to(0.1, 0.03) == Grid { step: 0.03, steps: 3 }
   expect Grid.up_to(0.1, 0.000_01) == Grid { step: 0.000_01, steps: 10_000 }
   expect Grid.up_to(0.100_01, 0.000_01) is none
+}
+
+// Tries every shrink, and for each of them every trim in turn, until one runs.
+fn try_in_turn(mesh: Mesh, grid: Grid) -> List<Trial> {
+  List.filled_by(grid.steps + 1, steps => {
+    shrink = grid.step * steps
+    track = Track.shrunk(mesh.design, shrink) else return Trial.rejected(:folds)
+    closest = clearance.closest(mesh, track).standoff
+    var fault = Fault.binds
+    for trim in -grid.steps..=grid.steps {
+      least_gap = gap(closest, grid.step * trim, mesh.design.tolerances.excess())
+      if least_gap < min_gap { continue }
+      fault = :folds
+      profile = Profile.of(mesh.design, Change { shrink, trim: grid.step * trim }) else continue
+      play = worst_play(mesh, profile).amount() else return :rejected(:slips)
+      return :runs(Candidate { profile, least_gap, play })
+    }
+
+    :rejected(fault)
+  })
+}
+
+fn compare_search(mesh: Mesh, grid: Grid) {
+  trials = try_in_turn(mesh, grid)
+  for steps, trial in trials { expect try_shrink(mesh, grid, grid.step * steps) == trial }
+
+  candidates = trials.filter_map(trial => if trial is :runs(candidate) { candidate } else { none })
+  if candidates.min_by(candidate => candidate.play) is some(best) {
+    expect Search.run(mesh, grid).best == best and least_play(mesh, grid, :worst) == best
+  } else if trials.has(:rejected(:slips)) {
+    expect Search.run(mesh, grid) fails Fault.slips
+  } else if trials[0] is :rejected(:folds) {
+    expect Search.run(mesh, grid) fails Fault.folds
+  } else {
+    expect Search.run(mesh, grid) fails Fault.binds
+  }
+}
+
+test "passing over shrinks changes neither the winner nor the fault" (recipe: Recipe, pick: u8) {
+  set_time_limit(120s)
+  step = recipe.grain() * (1 + 3 * (Int(pick) % 4)) + 0.000_005
+  compare_search(Mesh.new(recipe.design(), 64 + Int(pick)), Grid { step, steps: 40 })
+}
+
+test "nor does it in a fine search, or one that goes on until the profile folds or slips" {
+  set_time_limit(120s)
+  (sizes, grid) = each(
+    (twelve_pins(), Grid { step: 0.000_5, steps: 300 }),
+    (Sizes { ..twelve_pins(), tolerances: all_within(0) }, Grid { step: 0.000_01, steps: 200 }),
+    (Sizes { ..twelve_pins(), pin_radius: 0.1 }, Grid { step: 0.2, steps: 120 }),
+    (Sizes { ..twelve_pins(), offset: 4, pin_radius: 5.115 }, Grid { step: 0.001, steps: 100 }),
+    (Sizes { ..twelve_pins(), offset: 0.03 }, Grid { step: 0.001, steps: 100 }),
+  )
+
+  compare_search(Mesh.new(sizes.checked(), 240), grid)
 }

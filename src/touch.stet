@@ -144,7 +144,7 @@ inline fn Fit.speeds(self, reaches: Row, limit: F64) -> Row {
   Cubic { square, constant, scale, shift } = @cubic
 
   // The first guess is exact where the flank is steepest.
-  steepest = (1.0 - @track.k * @track.k).sqrt()
+  steepest = @track.steepest_speed()
   head_start = square * steepest + constant / steepest
   var linears = [0.0; lanes], speeds = [0.0; lanes], moving = [0.0; lanes]
   for lane in 0..lanes {

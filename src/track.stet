@@ -53,6 +53,10 @@ pub inline fn Track.normal(self, phase: Vector) -> Vector {
   @outward(phase).scale(1.0 / @speed(phase))
 }
 
+// This is the speed where the normal leans furthest from the frame, and also the cosine of that
+// lean.
+pub inline fn Track.steepest_speed(self) -> F64 { (1.0 - @k * @k).sqrt() }
+
 // The curvature depends only on the speed. It's positive where the track bulges outward.
 pub inline fn Track.curvature(self, speed: F64) -> F64 {
   lobes = F64(@lobes)
@@ -73,4 +77,18 @@ pub fn Track.greatest_curvature(self) -> F64 {
 pub fn Track.folds_at(self, depth: F64) -> Bool {
   // A negative depth is outside the track, where it's the hollow at the root that folds first.
   depth * (if depth < 0.0 { @curvature(1.0 - @k) } else { @greatest_curvature() }) >= 1.0
+}
+
+// Tracks that differ only in their shrinks, laid out for a vector loop.
+pub type Tracks<n> { first: Track, radii: [F64; n], ks: [F64; n] }
+
+// Spare lanes repeat the first track.
+pub inline fn Tracks.of<n>(tracks: [Track]) -> Tracks<n> {
+  var row = Tracks { first: tracks[0], radii: [tracks[0].radius; n], ks: [tracks[0].k; n] }
+  for lane, track in tracks { (row.radii[lane], row.ks[lane]) = (track.radius, track.k) }
+  row
+}
+
+pub inline fn Tracks.at<n>(self, lane: Int) -> Track {
+  Track { ..@first, radius: @radii[lane], k: @ks[lane] }
 }
