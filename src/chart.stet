@@ -22,7 +22,8 @@ fn pin_color(pin: Int) -> Str { pin_colors[pin % pin_colors.size] }
 
 pub fn chart(search: Search, duty: Duty, outline: Outline) -> Text {
   mesh = search.mesh
-  loads = Loads.of(mesh, search.best.profile, duty)
+  var loads = Loads.of(mesh, search.best.profile, duty)
+  loads.settle_lone_pins(mesh, search.best.profile, duty)
   title = "Pins sharing {duty.torque} N m: {loads.pins_text()} of {mesh.design.pins}"
   var parts: List<Html> = [
     label(vec2(70.0, 44.0), title, size: 24),
@@ -46,7 +47,7 @@ fn trim_only_loads(search: Search, duty: Duty) -> Loads? {
 // Draws the disc in its ring, at the first shaft angle where a pin bears the peak force.
 fn draw_reducer(mesh: Mesh, outline: Outline, loads: Loads) -> List<Html> {
   design = mesh.design
-  angle = (-loads.peak_lead()).floor_mod(mesh.shaft.pitch)
+  angle = (-loads.peak_lead).floor_mod(mesh.shaft.pitch)
   shaft = tau * F64(angle) / F64(mesh.shaft.angles())
   overhang = max(design.pin_radius, design.offset * 2 - design.pin_radius)  // of a pin, or a tip
   view = View { radius: F64(design.ring_radius + overhang) }
@@ -127,11 +128,11 @@ fn draw_forces(loads: Loads, trim_only: Loads?) -> List<Html> {
   plot = panel(0, 1, vec2(360.0, round_limit(peak)))
   var parts = plot.axes("Force on pin 1, in N", shaft_title)
   if trim_only is some(other) {
-    parts.push(line(history(plot, other.shaft, lead => other.by_lead[lead].force), orange, 2.0))
+    parts.push(line(history(plot, other.shaft, lead => other.at_lead(lead).force), orange, 2.0))
     parts.append(plot.key(1, orange, "trim only, with no shrink"))
   }
 
-  parts.push(line(history(plot, loads.shaft, lead => loads.by_lead[lead].force), blue, 2.0))
+  parts.push(line(history(plot, loads.shaft, lead => loads.at_lead(lead).force), blue, 2.0))
   parts + plot.key(0, blue, "recommended")
 }
 

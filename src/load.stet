@@ -3,6 +3,8 @@
 // The shaft turns counterclockwise, so the disc turns clockwise, and the torque twists it back. A
 // pin takes no load until that twist has closed its gap, and from there on it acts as a linear
 // spring.
+import math { tau }
+import ./contact { endless, lanes }
 import ./mesh { Mesh, Shaft }
 import ./play { Slack }
 import ./profile { Profile }
@@ -18,76 +20,177 @@ pub data Duty {
 // What one pin bears. The force is in newtons, and the share is its fraction of the torque.
 pub data Burden { force: F64 = 0.0, share: F64 = 0.0 }
 
-pub type Loads {
-  pub readonly shaft: Shaft,
-  pub readonly by_lead: List<Burden>,
-  pub readonly fewest_pins: Int,  // These count the pins that bear a load at one time.
-  pub readonly most_pins: Int,
+// The arithmetic is in newtons and millimeters.
+inline fn Duty.newton_millimeters(self) -> F64 { @torque * 1000.0 }
+
+// Returns the torque for each radian that a pin gives.
+inline fn Duty.rigidity(self, lever: F64) -> F64 { @stiffness * 1000.0 * lever * lever }
+
+inline fn Duty.burden(self, lever: F64, give: F64) -> Burden {
+  force = @stiffness * 1000.0 * lever * give
+  Burden { force, share: force * lever / @newton_millimeters() }
 }
 
-// A pin that the disc can reach.
-data Stop { lead: Int, twist: F64, lever: F64 }
+pub type Loads {
+  pub readonly shaft: Shaft,
+  pub readonly fewest_pins: Int,  // These count the pins that bear a load at one time.
+  pub readonly most_pins: Int,
+  pub readonly peak_lead: Int,  // This is the lead at which a pin's force is greatest.
+
+  // There's a list for each pitch of leads, which is empty if none of them bears a load.
+  pub readonly by_pitch: List<List<Burden>>,
+}
 
 // The profile has to run, without binding or slipping.
 pub fn Loads.of(mesh: Mesh, profile: Profile, duty: Duty) -> Loads {
-  shaft = mesh.shaft
-  slack = Slack.of(mesh.as_drawn(), profile, 0)
-  var by_lead = List.filled(shaft.angles(), Burden {}), fewest_pins = shaft.pins, most_pins = 0
+  Loads.from(Slack.of(mesh.as_drawn(), profile, 0), duty)
+}
 
-  // After one pitch, each pin takes the place of its neighbor.
-  for angle in 0..shaft.pitch {
-    var stops = List<Stop>()
-    for pin in 0..shaft.pins {
-      lead = shaft.lead(angle, pin)
-      if slack.twist(lead) is some(twist) {
-        stops.push(Stop { lead, twist, lever: slack.lever(lead) })
+// After one pitch, each pin takes the place of its neighbor. So this solves the shaft angles of one
+// pitch side by side, and each of its lists has an item for each of those.
+pub simd fn Loads.from(slack: Slack, duty: Duty) -> Loads {
+  pitch = slack.shaft.pitch
+  met = Met.under(slack, duty)
+
+  // Measure from the last stop that's met, so that the torque isn't lost in a subtraction.
+  var lasts = List.filled(pitch, 0.0), counts = List.filled(pitch, 0.0)
+  var rigidities = List.filled(pitch, 0.0), spares = List.filled(pitch, duty.newton_millimeters())
+  met.visit(slack, (i, stop) => {
+    lasts[i] = if stop.twist > lasts[i] { stop.twist } else { lasts[i] }
+    counts[i] += stop.count
+  })
+
+  met.visit(slack, (i, stop) => {
+    rigidities[i] += duty.rigidity(stop.lever)
+    spares[i] -= duty.rigidity(stop.lever) * (lasts[i] - stop.twist)
+  })
+
+  // Rounding can leave a hair less than nothing for a pin that has only just been met.
+  rests = List.filled_by(pitch, i => max(spares[i], 0.0) / rigidities[i])
+
+  var by_pitch = List.filled(slack.shaft.pins, List<Burden>()), peak = 0.0, peak_lead = 0
+  for pin in met.pins {
+    var burdens = List.filled(pitch, Burden {})
+    met.visit_pin(slack, pin, (i, stop) => {
+      burdens[i] = duty.burden(stop.lever, lasts[i] - stop.twist + rests[i])
+    })
+
+    for i, burden in burdens {
+      if burden.force > peak { (peak, peak_lead) = (burden.force, pin * pitch + i) }
+    }
+
+    by_pitch[pin] = burdens
+  }
+
+  Loads {
+    shaft: slack.shaft,
+    fewest_pins: counts.min()?.to_int() else panic("a pitch has angles"),
+    most_pins: counts.max()?.to_int() else panic("a pitch has angles"),
+    peak_lead,
+    by_pitch,
+  }
+}
+
+// The stops that the disc meets. At each angle it turns to the first, and then `reach` further.
+data Met {
+  pins: List<Int>,  // No other pin is met at any of the angles.
+  firsts: List<F64>,
+  reaches: List<F64>,
+}
+
+// The twist is from the first stop. All three are 0 for a stop that isn't met.
+data Stop { count: F64, twist: F64, lever: F64 }
+
+inline fn Met.visit(self, slack: Slack, visit: fn(Int, Stop)) {
+  for pin in @pins { @visit_pin(slack, pin, visit) }
+}
+
+inline fn Met.visit_pin(self, slack: Slack, pin: Int, visit: fn(Int, Stop)) {
+  pitch = slack.shaft.pitch
+  (twists, levers) = (slack.twists[pin * pitch..][..pitch], slack.levers[pin * pitch..][..pitch])
+  (firsts, reaches) = (@firsts[..pitch], @reaches[..pitch])
+  for i in 0..pitch {
+    (twist, lever) = (twists[i] - firsts[i], levers[i])
+    is_met = twist <= reaches[i]
+    visit(i, Stop {
+      count: if is_met { 1.0 } else { 0.0 },
+      twist: if is_met { twist } else { 0.0 },
+      lever: if is_met { lever } else { 0.0 },
+    })
+  }
+}
+
+// Starts from how far the first stop would give by itself, which is too far if there are others.
+// Then finds how far the stops within that reach would give together, until none drops out.
+simd fn Met.under(slack: Slack, duty: Duty) -> Met {
+  (pitch, torque) = (slack.shaft.pitch, duty.newton_millimeters())
+  var firsts = List.filled(pitch, endless), first_levers = List.filled(pitch, 0.0)
+  for pin in 0..slack.shaft.pins {
+    (twists, levers) = (slack.twists[pin * pitch..][..pitch], slack.levers[pin * pitch..][..pitch])
+    for i in 0..pitch {
+      (twist, lever, first, first_lever) = (twists[i], levers[i], firsts[i], first_levers[i])
+      (firsts[i], first_levers[i]) = if twist < first {
+        (twist, lever)
+      } else {
+        (first, first_lever)
       }
     }
-
-    stops.sort_by(stop => stop.twist)
-    burdens = share_out(stops, duty)
-    for i, burden in burdens { by_lead[stops[i].lead] = burden }
-    fewest_pins = min(fewest_pins, burdens.size)
-    most_pins = max(most_pins, burdens.size)
   }
 
-  Loads { shaft, by_lead, fewest_pins, most_pins }
-}
+  // No twist that meets a pin is as much as a turn.
+  reaches = first_levers.map(lever => min(torque / duty.rigidity(lever), tau))
+  var met = Met { pins: List.filled_by(slack.shaft.pins, pin => pin), firsts, reaches }
+  var rigidities = List.filled(pitch, 0.0), moments = List.filled(pitch, 0.0), last_count = 0
+  loop {
+    rigidities.fill(0.0)
+    moments.fill(torque)
+    var still_met = List<Int>(), count = 0
+    for pin in met.pins {
+      var angles = 0
+      met.visit_pin(slack, pin, (i, stop) => {
+        rigidities[i] += duty.rigidity(stop.lever)
+        moments[i] += duty.rigidity(stop.lever) * stop.twist
+        angles += Int(stop.count > 0.0)
+      })
 
-// Takes the stops in the order that the disc meets them, and returns a burden for each that it
-// does.
-fn share_out(stops: [Stop], duty: Duty) -> List<Burden> {
-  torque = duty.torque * 1000.0  // Work in newtons and millimeters.
-  stiffness = duty.stiffness * 1000.0
-
-  // Twist the disc from one stop to the next, until the next would take more than the torque.
-  var met = 0, rigidity = 0.0, spare_torque = torque
-  for i, stop in stops {
-    if i > 0 {
-      needed = rigidity * (stop.twist - stops[i - 1].twist)
-      if needed >= spare_torque { break }
-      spare_torque -= needed
+      if angles > 0 { still_met.push(pin) }
+      count += angles
     }
 
-    met += 1
-    rigidity += stiffness * stop.lever * stop.lever
+    met.pins = still_met
+    if count == last_count { return met }
+    last_count = count
+    for i in 0..pitch {
+      met.reaches[i] = min(met.reaches[i], moments[i] / rigidities[i])
+    }
   }
-
-  stops[..met].map(stop => {
-    twist = stops[met - 1].twist - stop.twist + spare_torque / rigidity
-    force = stiffness * stop.lever * twist
-    Burden { force, share: force * stop.lever / torque }
-  })
 }
 
-pub fn Loads.at(self, angle: Int, pin: Int) -> Burden { @by_lead[@shaft.lead(angle, pin)] }
-
-// Returns the lead at which a pin's force is greatest.
-pub fn Loads.peak_lead(self) -> Int {
-  @by_lead.find_max_by(burden => burden.force) else panic("a shaft has angles")
+// A pin that's alone has a share of 1 but for rounding, and the chart numbers it where that's
+// greatest. Halving gives its lever to the last bit, so the number's place doesn't depend on how
+// the touch was found.
+pub fn Loads.settle_lone_pins(edit self, mesh: Mesh, profile: Profile, duty: Duty) {
+  if @fewest_pins > 1 { return }
+  pitch = @shaft.pitch
+  for pin, edit burdens in @by_pitch {
+    var lone = List.filled_by(burdens.size, i => i).filter(i => burdens[i].share > 1.0 - 1e-14)
+    if lone.is_empty() { continue }
+    lone.grow_to(lanes, lone[0])
+    centers = mesh.as_drawn().centers(lone.map(i => mesh.shaft.folded(pin * pitch + i)))
+    for at, lever in contact.touches(profile.track, F64(profile.change.trim), centers).levers {
+      burdens[lone[at]] = duty.burden(lever, duty.newton_millimeters() / duty.rigidity(lever))
+    }
+  }
 }
 
-pub fn Loads.peak_force(self) -> F64 { @by_lead[@peak_lead()].force }
+pub fn Loads.at_lead(self, lead: Int) -> Burden {
+  burdens = @by_pitch[lead / @shaft.pitch]
+  if burdens.is_empty() { Burden {} } else { burdens[lead % @shaft.pitch] }
+}
+
+pub fn Loads.at(self, angle: Int, pin: Int) -> Burden { @at_lead(@shaft.lead(angle, pin)) }
+
+pub fn Loads.peak_force(self) -> F64 { @at_lead(@peak_lead).force }
 
 // As in "3" or "3-4".
 pub fn Loads.pins_text(self) -> Text {

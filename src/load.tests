@@ -19,7 +19,7 @@ test "the pins carry the whole torque, and none pulls" (recipe: Recipe, duty: Du
   if slack.play() is none { return }
 
   loads = Loads.of(mesh, profile, duty)
-  expect loads.by_lead.all(burden => burden.force >= 0.0 and burden.share >= 0.0)
+  expect loads.by_pitch.flatten().all(burden => burden.force >= 0.0 and burden.share >= 0.0)
   for angle in 0..mesh.shaft.pitch {
     var torque = 0.0, shares = 0.0, loaded = 0
     for pin in 0..design.pins {
@@ -88,4 +88,70 @@ test "more torque brings in more pins, and more shrink leaves fewer" {
 
   shrunk = twelve_pin_loads(Change { shrink: 0.4, trim: -0.3 }, heavy)
   expect shrunk.most_pins < even.most_pins and shrunk.peak_force() > even.peak_force()
+}
+
+// A pin that the disc can reach.
+data PlainStop { lead: Int, twist: F64, lever: F64 }
+
+// Takes the stops in the order that the disc meets them, and returns a burden for each that it
+// does.
+fn share_out(stops: [PlainStop], duty: Duty) -> List<Burden> {
+  torque = duty.torque * 1000.0  // Work in newtons and millimeters.
+  stiffness = duty.stiffness * 1000.0
+
+  // Twist the disc from one stop to the next, until the next would take more than the torque.
+  var met = 0, rigidity = 0.0, spare_torque = torque
+  for i, stop in stops {
+    if i > 0 {
+      needed = rigidity * (stop.twist - stops[i - 1].twist)
+      if needed >= spare_torque { break }
+      spare_torque -= needed
+    }
+
+    met += 1
+    rigidity += stiffness * stop.lever * stop.lever
+  }
+
+  stops[..met].map(stop => {
+    twist = stops[met - 1].twist - stop.twist + spare_torque / rigidity
+    force = stiffness * stop.lever * twist
+    Burden { force, share: force * stop.lever / torque }
+  })
+}
+
+test "the loads are those of twisting the disc from one stop to the next" (
+  recipe: Recipe,
+  duty: Duty,
+  is_usual: Bool,
+) {
+  change = Change { ..recipe.change(), trim: recipe.change().trim.abs() + 0.000_001 }
+  profile = Profile.of(recipe.design(), change) else return
+  mesh = Mesh.new(recipe.design(), 200)
+  slack = Slack.of(mesh.as_drawn(), profile, 0)
+  if slack.play() is none { return }
+
+  chosen = if is_usual { usual } else { duty }
+  loads = Loads.from(slack, chosen)
+  var counts = List<Int>(), peak = 0.0
+  for angle in 0..mesh.shaft.pitch {
+    var stops = List<PlainStop>()
+    for pin in 0..recipe.pins {
+      lead = mesh.shaft.lead(angle, pin)
+      if slack.twist(lead) is some(twist) {
+        stops.push(PlainStop { lead, twist, lever: slack.lever(lead) })
+      }
+    }
+
+    stops.sort_by(stop => stop.twist)
+    burdens = share_out(stops, chosen)
+    counts.push(burdens.size)
+    for i, stop in stops {
+      expected = burdens.get(i) else Burden {}
+      expect loads.at_lead(stop.lead).share.is_near(expected.share, 1e-12)
+      peak = max(peak, expected.force)
+    }
+  }
+
+  expect loads.fewest_pins == counts.min() and loads.most_pins == counts.max()
+  expect (loads.peak_force() / peak).is_near(1.0, 1e-12)
 }

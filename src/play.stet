@@ -7,24 +7,34 @@ import ./touch { Fit }
 
 // For each lead, the counterclockwise twist that brings the disc against a pin with that lead. By
 // symmetry, the clockwise twist is that of the opposite lead.
-pub type Slack { pub readonly shaft: Shaft, twists: List<F64>, levers: List<F64> }
+pub type Slack {
+  pub readonly shaft: Shaft,
+  pub readonly twists: List<F64>,
+  pub readonly levers: List<F64>,
+}
 
 // The profile mustn't bind in this assembly.
-pub fn Slack.of(assembly: Assembly, profile: Profile, excess: Millimeters) -> Slack {
+pub simd fn Slack.of(assembly: Assembly, profile: Profile, excess: Millimeters) -> Slack {
   shaft = assembly.shaft
   fit = fit_of(assembly, profile, excess)
-  folded = shaft.angles() / 2 + 1
-  var twists = List.filled(shaft.angles(), 0.0), levers = List.filled(folded, 0.0)
-  for first in 0..folded by lanes {
-    count = min(lanes, folded - first)
-    touches = fit.touches(first, 1, count)
-    for lane in 0..count {
-      twists[(shaft.angles() - first - lane) % shaft.angles()] = touches.backward[lane]
-      twists[first + lane] = touches.forward[lane]
-      levers[first + lane] = touches.levers[lane]
+  (turn, half) = (shaft.angles(), shaft.angles() / 2)
+  var twists = List.filled(turn, 0.0), levers = List.filled(turn, 0.0)
+  for start in 1..=half by lanes {
+    first = min(start, half + 1 - lanes)  // The last row overlaps the one before it.
+    touches = fit.touches(first, 1, lanes)
+    edit mirror_twists = twists[turn + 1 - first - lanes..turn + 1 - first]
+    edit mirror_levers = levers[turn + 1 - first - lanes..turn + 1 - first]
+    for lane in 0..lanes {
+      mirror_twists[lane] = touches.backward[lanes - 1 - lane]
+      mirror_levers[lane] = touches.levers[lanes - 1 - lane]
     }
+
+    twists[first..first + lanes].copy_from(touches.forward)
+    levers[first..first + lanes].copy_from(touches.levers)
   }
 
+  in_root = fit.touches(0, 1, 1)
+  (twists[0], levers[0]) = (in_root.forward[0], in_root.levers[0])
   Slack { shaft, twists, levers }
 }
 
@@ -36,7 +46,7 @@ fn fit_of(assembly: Assembly, profile: Profile, excess: Millimeters) -> Fit {
 pub fn Slack.twist(self, lead: Int) -> F64? { unless_endless(@twists[lead]) }
 
 // In millimeters.
-pub fn Slack.lever(self, lead: Int) -> F64 { @levers[@shaft.folded(lead)] }
+pub fn Slack.lever(self, lead: Int) -> F64 { @levers[lead] }
 
 fn unless_endless(twist: F64) -> F64? {
   if twist == endless { none } else { twist }

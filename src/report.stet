@@ -60,7 +60,7 @@ fn row(mesh: Mesh, duty: Duty, shrink: Millimeters, trial: Trial) -> Text {
     :runs(candidate) => {
       slack = Slack.of(mesh.as_drawn(), candidate.profile, 0)
       drawn_play = slack.play() else panic("a candidate doesn't slip, even with less metal")
-      loads = Loads.of(mesh, candidate.profile, duty)
+      loads = Loads.from(slack, duty)
       columns([
         micrometers(shrink),
         micrometers(candidate.profile.change.trim),

@@ -15,3 +15,6 @@ check 24 45 3 1.3 0.003 150 '4099707095 1354715567 1931730522'
 check 40 64 3 1.3 0.002 400 '2707691950 728499432 309905564'
 check 60 95 2.5 1.2 0.004 1200 '381739997 1662495923 1476010959'
 check 88 130 2.5 1.25 0.005 3000 '3257137000 3190119403 1927652252'
+
+# At times one pin bears all of this torque.
+check 12 130 8 7 0.005 100 '2173732978 1188696008 2929917544'
