@@ -2,14 +2,16 @@
 import markup
 import math { tau }
 import vectors { vec2 }
+import ./design { Millimeters }
 import ./load { Duty, Loads }
-import ./mesh { Mesh, Shaft, gap }
+import ./mesh { Assembly, Mesh, Shaft, gap }
 import ./outline { Outline }
 import ./plane { Vector, mirrored, turned, unit }
 import ./profile { Profile }
 import ./report { describe }
 import ./search { Search }
 import ./svg { Plot, area, arrow, circle, ink, label, line, round_limit }
+import ./sweep
 
 const blue = "#2b6cb0"
 const orange = "#dd7a1f"
@@ -138,19 +140,10 @@ fn draw_forces(loads: Loads, trim_only: Loads?) -> List<Html> {
 
 fn draw_gaps(mesh: Mesh, profile: Profile) -> List<Html> {
   shaft = mesh.shaft
-  standoffs = mesh.assemblies.map(assembly => assembly.standoffs(profile.track))
   excess = mesh.design.tolerances.excess()
-  var drawn = List<F64>(), least = List<F64>(), most = List<F64>()
-  for lead, standoff in mesh.as_drawn().standoffs(profile.track) {
-    var low = standoff, high = standoff
-    for others in standoffs {
-      (low, high) = (min(low, others[lead]), max(high, others[lead]))
-    }
-
-    drawn.push(1000.0 * gap(standoff, profile.change.trim, 0))
-    least.push(1000.0 * gap(low, profile.change.trim, excess))
-    most.push(1000.0 * gap(high, profile.change.trim, -excess))
-  }
+  drawn = gaps([mesh.as_drawn()], profile, 0, min)
+  least = gaps(mesh.tightest, profile, excess, min)
+  most = gaps(mesh.loosest, profile, -excess, max)
 
   // The room above the band is for the key.
   plot = panel(1, 1, vec2(360.0, round_limit(1.2 * (most.max() else panic("a shaft has angles")))))
@@ -160,6 +153,27 @@ fn draw_gaps(mesh: Mesh, profile: Profile) -> List<Html> {
   parts.push(area(top + bottom.reversed(), pale_blue))
   parts.push(line(history(plot, shaft, lead => drawn[shaft.folded(lead)]), blue, 2.0))
   parts + plot.key(0, blue, "as drawn") + plot.key(1, pale_blue, "at the tested tolerances")
+}
+
+// Returns a gap in micrometers for each folded lead, from the assembly that `choose` prefers there.
+fn gaps(
+  assemblies: [Assembly],
+  profile: Profile,
+  excess: Millimeters,
+  choose: fn(F64, F64) -> F64,
+) -> List<F64> {
+  var chosen = sweep.standoffs(assemblies[0], profile.track)
+  for assembly in assemblies[1..] {
+    for lead, standoff in sweep.standoffs(assembly, profile.track) {
+      chosen[lead] = choose(chosen[lead], standoff)
+    }
+  }
+
+  for edit standoff in chosen {
+    standoff = 1000.0 * gap(standoff, profile.change.trim, excess)
+  }
+
+  chosen
 }
 
 const shaft_title = "input shaft angle, in degrees"

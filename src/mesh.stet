@@ -7,7 +7,6 @@ import vectors { vec2 }
 import ./contact
 import ./design { Design, Millimeters, Tolerance }
 import ./plane { Vector, Vectors, turned, unit }
-import ./track { Track }
 
 pub type AngleCount = Int where 2 * contact.lanes <= it <= 1_000_000
 
@@ -91,11 +90,6 @@ pub fn Assembly.center(self, lead: Int) -> Vector {
 
 pub fn Assembly.centers(self, leads: [Int]) -> Vectors {
   Vectors.of(leads.map(lead => @center(lead)))
-}
-
-// Returns how far a pin's center stands outside the track, for each folded lead.
-pub fn Assembly.standoffs(self, track: Track) -> List<F64> {
-  contact.standoffs(track, @centers(List.filled_by(@shaft.angles() / 2 + 1, lead => lead)))
 }
 
 // Returns the gap between a pin and the outline. `excess` is the metal that the two have beyond

@@ -1,14 +1,18 @@
 import ./design { Sizes }
+import ./exhaustive
 import ./plain { Errors, Reducer }
 import ./profile { Change, Profile }
 import ./samples { Recipe, all_within, twelve_pins }
+import ./sweep
+import ./track { Track }
 
 const stated_tolerance = 0.000_001
 
 // Compares the gaps of the given pins, at the given shaft angles, in one assembly.
 fn compare_gaps(mesh: Mesh, profile: Profile, assembly: Assembly, cases: [(Int, Int)]) {
   tolerances = mesh.design.tolerances
-  standoffs = assembly.standoffs(profile.track)
+  halved = exhaustive.standoffs(assembly, profile.track)
+  swept = sweep.standoffs(assembly, profile.track)
   for i, (angle, pin) in cases {
     pin_error = tolerances.pin * (i % 3 - 1)
     profile_error = tolerances.profile * (i / 3 % 3 - 1)
@@ -20,9 +24,12 @@ fn compare_gaps(mesh: Mesh, profile: Profile, assembly: Assembly, cases: [(Int, 
     }
 
     reducer = Reducer.of(mesh.design, profile.change, errors)
-    standoff = standoffs[mesh.shaft.folded(mesh.shaft.lead(angle, pin))]
-    expect gap(standoff, profile.change.trim, pin_error + profile_error)
-      .is_near(reducer.gap(F64(angle) / F64(mesh.shaft.angles()), pin), stated_tolerance)
+    expected = reducer.gap(F64(angle) / F64(mesh.shaft.angles()), pin)
+    lead = mesh.shaft.folded(mesh.shaft.lead(angle, pin))
+    for standoff in [halved[lead], swept[lead]] {
+      expect gap(standoff, profile.change.trim, pin_error + profile_error)
+        .is_near(expected, stated_tolerance)
+    }
   }
 }
 
@@ -54,7 +61,7 @@ test "so do gaps in a root that's too narrow for the pin to reach its bottom" {
     compare_gaps(mesh, profile, assembly, List.filled_by(40, i => (i, 0)))
   }
 
-  expect mesh.assemblies[0].standoffs(profile.track)[0] < 0.35
+  expect exhaustive.standoffs(mesh.assemblies[0], profile.track)[0] < 0.35
 }
 
 test "the ideal disc touches every ideal pin" {
@@ -62,7 +69,7 @@ test "the ideal disc touches every ideal pin" {
   track = Track.shrunk(design, 0) else panic("it has no loops")
   mesh = Mesh.new(design, 1000)
   expect mesh.assemblies.size == 1 and mesh.shaft.angles() == 1008
-  expect mesh.assemblies[0].standoffs(track).all(standoff => standoff.abs() < 1e-12)
+  expect exhaustive.standoffs(mesh.assemblies[0], track).all(standoff => standoff.abs() < 1e-12)
 }
 
 test "the ring and the offset are tested in every combination" {
@@ -77,9 +84,14 @@ test "no assembly is tighter than the tightest, or looser than the loosest" (rec
   noise = 1e-13 * profile.track.radius
   for assembly in mesh.assemblies {
     (tight, loose) = (same_offset(mesh.tightest, assembly), same_offset(mesh.loosest, assembly))
-    standoffs = assembly.standoffs(profile.track)
-    for i, other in tight.standoffs(profile.track) { expect other <= standoffs[i] + noise }
-    for i, other in loose.standoffs(profile.track) { expect other >= standoffs[i] - noise }
+    standoffs = exhaustive.standoffs(assembly, profile.track)
+    for i, other in exhaustive.standoffs(tight, profile.track) {
+      expect other <= standoffs[i] + noise
+    }
+
+    for i, other in exhaustive.standoffs(loose, profile.track) {
+      expect other >= standoffs[i] - noise
+    }
   }
 }
 

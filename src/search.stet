@@ -1,5 +1,6 @@
 // Tries small changes to the profile, and picks the one that runs with the least free play.
 import ./clearance
+import ./contact
 import ./design { Length, Millimeters }
 import ./mesh { Mesh, gap }
 import ./play { Play, likely_worst_play, worst_play }
@@ -78,8 +79,9 @@ pub fn Search.trial(self, shrink: Int) -> Trial { try_shrink(@mesh, @grid, @grid
 
 // Every gap is wide enough, in every assembly, with the largest pins and the fullest outline.
 spec fn never_binds(mesh: Mesh, profile: Profile) -> Bool {
+  leads = List.filled_by(mesh.shaft.angles() / 2 + 1, lead => lead)
   every assembly in mesh.assemblies {
-    every standoff in assembly.standoffs(profile.track) {
+    every standoff in contact.standoffs(profile.track, assembly.centers(leads)) {
       gap(standoff, profile.change.trim, mesh.design.tolerances.excess()) >= min_gap
     }
   }

@@ -1,4 +1,5 @@
 import ./design { Design, Sizes }
+import ./exhaustive
 import ./plain { Disc, Reducer, every_error }
 import ./samples { Recipe, all_within, twelve_pins }
 
@@ -67,7 +68,7 @@ fn least_play_of_all(mesh: Mesh, grid: Grid) -> F64? {
 fn binds_anywhere(mesh: Mesh, profile: Profile) -> Bool {
   tolerances = mesh.design.tolerances
   for assembly in mesh.assemblies {
-    standoffs = assembly.standoffs(profile.track)
+    standoffs = exhaustive.standoffs(assembly, profile.track)
     for i in 0..9 {
       excess = tolerances.pin * (i % 3 - 1) + tolerances.profile * (i / 3 - 1)
       if standoffs.any(standoff => gap(standoff, profile.change.trim, excess) < 0.000_1) {

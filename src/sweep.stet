@@ -1,0 +1,99 @@
+// Measures a pin's standoff at every tested shaft angle.
+//
+// The nearest place on the track moves smoothly with the pin, so each row of leads can guess it
+// from the rows before, and Newton's method seldom needs a second step. The sweep runs from the
+// tip, where the first guess is easy, down to the root. A row that doesn't converge is left to
+// halving.
+import math { pi, tau }
+import vectors { vec2 }
+import ./contact { Row, lanes }
+import ./mesh { Assembly }
+import ./plane { turned }
+import ./series { upper_unit }
+import ./track { Track }
+
+const max_steps = 6
+
+// Returns how far a pin's center stands outside the track, for each folded lead.
+pub simd fn standoffs(assembly: Assembly, track: Track) -> List<F64> {
+  size = assembly.shaft.angles() / 2 + 1
+  var distances = List.filled(size, 0.0)
+
+  // A lag is the phase of the nearest place, less the pin's own.
+  var lags = [0.0; lanes], trends = [0.0; lanes]
+  for done in 0..size by lanes {
+    first = max(size - done - lanes, 0)  // The last row overlaps the one before it.
+    var guesses = [0.0; lanes]
+    for lane in 0..lanes { guesses[lane] = lags[lane] + trends[lane] }
+
+    // A pin at a root or a tip is level with a place that needn't be the nearest.
+    is_inner = done > 0 and first > 0
+    if is_inner and newton(assembly, track, first, edit guesses) is some(row) {
+      distances[first..first + lanes].copy_from(row)
+      for lane in 0..lanes { trends[lane] = guesses[lane] - lags[lane] }
+      lags = guesses
+    } else {
+      centers = assembly.centers(List.filled_by(lanes, lane => first + lane))
+      distances[first..first + lanes].copy_from(contact.standoffs(track, centers))
+      (lags, trends) = ([0.0; lanes], [0.0; lanes])
+    }
+  }
+
+  distances
+}
+
+// Improves the lags of the leads from `first` on, and returns their standoffs if all converge.
+inline fn newton(assembly: Assembly, track: Track, first: Int, edit lags: Row) -> Row? {
+  lead_angle = tau / F64(assembly.shaft.angles())
+  lobes = F64(track.lobes)
+  per_lobe = 1.0 / lobes
+  per_length = lobes / track.radius
+  var angles = [0.0; lanes], pin_xs = [0.0; lanes], pin_ys = [0.0; lanes]
+  for lane in 0..lanes {
+    angles[lane] = (F64(first) + contact.lane_numbers[lane]) * lead_angle
+    pin = vec2(assembly.ring, 0.0) - upper_unit(angles[lane]).scale(assembly.offset)
+    (pin_xs[lane], pin_ys[lane]) = (pin.x, pin.y)
+  }
+
+  // The curvature times the cube of the speed is linear in the square of the speed.
+  bend_slope = (lobes + 2.0) / (2.0 * track.radius)
+  bend_shift = -lobes * (1.0 - track.k * track.k) / (2.0 * track.radius)
+
+  for _ in 0..max_steps {
+    // These are the pin's distances along the track and out from it, both times the speed.
+    var alongs = [0.0; lanes], outs = [0.0; lanes], squares = [0.0; lanes]
+    for lane in 0..lanes {
+      phase = upper_unit(angles[lane] + lags[lane])
+      frame = upper_unit(lags[lane].mul_add(per_lobe, pi / 2.0))  // It's a quarter turn ahead.
+      way = turned(vec2(pin_xs[lane], pin_ys[lane]), vec2(frame.y, frame.x)) - track.place(phase)
+      outward = track.outward(phase)
+      (alongs[lane], outs[lane], squares[lane]) =
+        (outward.cross(way), outward.dot(way), outward.dot(outward))
+    }
+
+    var distances = [0.0; lanes], unsettled = 0
+    for lane in 0..lanes {
+      // Step to the nearest place on the circle that fits the track here.
+      (along, out, square) = (alongs[lane], outs[lane], squares[lane])
+      bend = square.mul_add(bend_slope, bend_shift)
+      firmness = square * square + bend * out
+      stride = along / firmness
+      step = stride * square * per_length
+      distances[lane] = (out + 0.5 * bend * along * stride) / square.sqrt()
+
+      // Only one place inside the flank is nearer than its neighbors. The error in the distance to
+      // it goes as the cube of the step.
+      phase = angles[lane] + lags[lane]
+      is_settled = (firmness > 0.0)
+        & (step * step < 4e-10 * square)
+        & (step.abs() < phase)
+        & (phase + step.abs() < pi)
+      unsettled += Int(not is_settled)
+      lags[lane] += step
+    }
+
+    if unsettled == 0 { return distances }
+  }
+
+  none
+}

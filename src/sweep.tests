@@ -1,0 +1,30 @@
+import ./design { Design, Millimeters, Sizes }
+import ./exhaustive
+import ./mesh { Mesh }
+import ./samples { Recipe, twelve_pins }
+
+fn compare_sweep(design: Design, shrink: Millimeters, angles: Int, pick: Int) {
+  track = Track.shrunk(design, shrink) else return
+  assemblies = Mesh.new(design, angles).assemblies
+  assembly = assemblies[pick % assemblies.size]
+  halved = exhaustive.standoffs(assembly, track)
+  swept = standoffs(assembly, track)
+  expect swept.size == halved.size
+  for lead, standoff in swept { expect standoff.is_near(halved[lead], 1e-13 * track.radius) }
+}
+
+test "a sweep finds the standoffs that halving does" (recipe: Recipe, pick: u8) {
+  compare_sweep(recipe.design(), recipe.change().shrink, 64 + 8 * Int(pick), pick)
+}
+
+test "so it does at many angles, down into a root that's too narrow for the pin" {
+  design = Sizes { ..twelve_pins(), offset: each(2.5, 4, 4.15) }.checked()
+  compare_sweep(design, each(0, 0.1, 1.9, 15), 6000, 4)
+}
+
+test "in a usual reducer, Newton's method converges from no guess at all" {
+  track = Track.shrunk(twelve_pins(), 0.1) else panic("it has no loops")
+  var lags = [0.0; lanes]
+  expect newton(Mesh.new(twelve_pins(), 1200).as_drawn(), track, each(1, 100, 560), edit lags)
+    is not none
+}
