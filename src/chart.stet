@@ -60,7 +60,13 @@ fn draw_reducer(mesh: Mesh, outline: Outline, loads: Loads) -> List<Html> {
   title = "Peak force: {peak.to_fixed(1)} N, at {shaft.to_degrees().to_fixed(1)} degrees"
   var parts: List<Html> = [
     label(vec2(70.0, 114.0), title, size: 16),
-    area(outline.points.map(point => view.at(center + turned(point.place, spin))), "#eef1f4", ink),
+    area(
+      outline.arcs.flat_map(
+        arc => List.filled_by(arc.size, i => view.at(center + turned(outline.place(arc, i), spin)))
+      ),
+      "#eef1f4",
+      ink,
+    ),
     line([view.at(Vector.zero()), view.at(center)], ink, 2.0),
     circle(view.at(center), 3.0, ink),
   ]

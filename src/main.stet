@@ -2,6 +2,7 @@
 import cli
 import io
 import ./chart { chart }
+import ./csv { write_csv }
 import ./design { Length, PinCount, Sizes, Tolerance, Tolerances }
 import ./load { Duty, Positive }
 import ./mesh { Mesh }
@@ -47,9 +48,9 @@ fn Options.sizes(self) -> Sizes {
   }
 }
 
-fn save(folder: Path, csv: Str, svg: Str) {
+fn save(folder: Path, outline: Outline, svg: Str) {
   io.make_folders(folder)
-  io.save("{folder}/outline.csv", csv)
+  io.save_with("{folder}/outline.csv", add => write_csv(outline, add))
   io.save("{folder}/load.svg", svg)
 }
 
@@ -70,7 +71,7 @@ fn main() -> u8 {
   mesh = Mesh.new(design, options.angles)
   search = Search.run(mesh, grid) catch fault { return io.report(1, "disc: {fault.advice}") }
   outline = Outline.of(search.best.profile)
-  save(options.out.path(), outline.csv(), chart(search, duty, outline)) catch e {
+  save(options.out.path(), outline, chart(search, duty, outline)) catch e {
     return io.report(3, "disc: {e}")
   }
 

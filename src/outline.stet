@@ -8,43 +8,48 @@ import ./track { Track }
 pub const max_sag = 0.000_05
 
 // The curvature is per millimeter, and is positive where the disc bulges.
-pub data Point { place: Vector, curvature: F64 }
+data Point { place: Vector, curvature: F64 }
 
-// The points run counterclockwise about the disc's center, from a root on the x axis.
-pub type Outline { pub readonly points: List<Point> }
+// Half of a lobe, without its last point, which is where the next half begins.
+pub data Flank { places: Vectors, curvatures: List<F64> }
+
+// The first `size` points of one of the outline's flanks, turned about the disc's center.
+pub data Arc { flank: Int, turn: Vector, size: Int }
+
+// The arcs run counterclockwise about the disc's center, from a root on the x axis.
+pub type Outline { pub readonly flanks: [Flank; 2], pub readonly arcs: List<Arc> }
   // The outline closes.
-  claim @points.size > 1 and identical(@points[0], @points[@points.size - 1])
+  claim @arcs.size > 1 and identical(@arcs[@arcs.size - 1], Arc { ..@arcs[0], size: 1 })
 
 pub fn Outline.of(profile: Profile) -> Outline {
-  flank = trace_flank(profile)
-  lobes = profile.track.lobes
-  var points = List<Point>()
-  for lobe in 0..lobes {
-    root = unit(tau * F64(lobe) / F64(lobes))
-    for point in flank[..flank.size - 1] {
-      points.push(Point { ..point, place: turned(point.place, root) })
-    }
+  points = trace_flank(profile)
+  size = points.size - 1
 
-    // The way down is the mirror image of the way up from the next root.
-    next_root = unit(tau * F64(lobe + 1) / F64(lobes))
-    for point in reverse flank[1..] {
-      points.push(Point { ..point, place: turned(mirrored(point.place), next_root) })
-    }
+  // The way down is the mirror image of the way up from the next root.
+  up = Flank.of(points[..size])
+  down =
+    Flank.of(points[1..].reversed().map(point => Point { ..point, place: mirrored(point.place) }))
+
+  lobes = profile.track.lobes
+  var arcs = List<Arc>()
+  for lobe in 0..lobes {
+    arcs.push(Arc { flank: 0, turn: unit(tau * F64(lobe) / F64(lobes)), size })
+    arcs.push(Arc { flank: 1, turn: unit(tau * F64(lobe + 1) / F64(lobes)), size })
   }
 
-  points.push(points[0])
-  Outline { points }
+  arcs.push(Arc { ..arcs[0], size: 1 })
+  Outline { flanks: [up, down], arcs }
 }
 
-pub fn Outline.csv(self) -> Text {
-  var csv = "x_mm,y_mm,curvature_per_mm\n"
-  for point in @points {
-    csv.add(
-      "{point.place.x.to_fixed(9)},{point.place.y.to_fixed(9)},{point.curvature.to_fixed(9)}\n"
-    )
+fn Flank.of(points: [Point]) -> Flank {
+  Flank {
+    places: Vectors.of(points.map(point => point.place)),
+    curvatures: points.map(point => point.curvature),
   }
+}
 
-  csv
+pub inline fn Outline.place(self, arc: Arc, i: Int) -> Vector {
+  turned(@flanks[arc.flank].places.at(i), arc.turn)
 }
 
 // Returns the points from the first root to the first tip. It halves each side until it's close

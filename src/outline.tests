@@ -5,14 +5,14 @@ import ./samples { Recipe, twelve_pins }
 
 const unchanged = Change { shrink: 0, trim: 0 }
 
-fn twelve_pin_outline() -> Outline {
-  Outline.of(Profile.of(twelve_pins(), unchanged) else panic("it doesn't fold"))
+fn Outline.places(self) -> List<Vector> {
+  @arcs.flat_map(arc => List.filled_by(arc.size, i => @place(arc, i)))
 }
 
 // Checks that the outline goes round its center once without turning back, so that it can't cross
 // itself, and returns how many times its radius peaks on the way.
 fn count_lobes(outline: Outline) -> Int {
-  places = outline.points.map(point => point.place)
+  places = outline.places()
   expect places.first() == places.last()
 
   var swept = 0.0, peaks = 0, is_rising = false, always_advances = true
@@ -48,11 +48,11 @@ test "its points are on the plain outline, and its sides are close to it" (
 ) {
   set_time_limit(120s)
   profile = Profile.of(recipe.design(), recipe.change()) else return
-  points = Outline.of(profile).points
+  points = Outline.of(profile).places()
   disc = Disc.of(recipe.design(), recipe.change())
   for attempt in 0..10 {
     i = (Int(pick) + attempt * 7919) % (points.size - 1)
-    (from, to) = (points[i].place, points[i + 1].place)
+    (from, to) = (points[i], points[i + 1])
     expect disc.distance_to(Spot { x: from.x, y: from.y }) < 1e-6
     expect disc.distance_to(Spot { x: (from.x + to.x) / 2.0, y: (from.y + to.y) / 2.0 }) < 0.000_05
   }
@@ -70,11 +70,4 @@ test "the curvature is that of a circle through three close points of the plain 
     circle = 2.0 * twice_area / (a.distance_to(b) * b.distance_to(c) * a.distance_to(c))
     expect samples.curvatures[i].is_near(circle, 1e-6)
   }
-}
-
-test "the CSV starts and ends at a root" {
-  // A root is 50 - 2.5 - 5 from the center. Its radius is 5 + 50 x 0.4^2 / (12 x 0.6 - 1).
-  csv = twelve_pin_outline().csv()
-  expect csv.starts_with("x_mm,y_mm,curvature_per_mm\n42.500000000,0.000000000,-0.158974359\n")
-  expect csv.ends_with("\n42.500000000,0.000000000,-0.158974359\n")
 }
