@@ -10,8 +10,9 @@ import ./plane { Vector, mirrored, turned, unit }
 import ./profile { Profile }
 import ./report { describe }
 import ./search { Search }
-import ./svg { Plot, area, arrow, circle, ink, label, line, round_limit }
+import ./svg { Drawing, Plot, circle, ink, label, round_limit }
 import ./sweep
+import ./trail { Trail }
 
 const blue = "#2b6cb0"
 const orange = "#dd7a1f"
@@ -22,21 +23,22 @@ const pale_blue = "#cfe0f2"
 const pin_colors = ["#f2b566", "#7fc4a8", "#8db4e2", "#ec9a9a", "#b9a3dc", "#c6d377", "#7fd0dc"]
 fn pin_color(pin: Int) -> Str { pin_colors[pin % pin_colors.size] }
 
-pub fn chart(search: Search, duty: Duty, outline: Outline) -> Text {
+// Passes the SVG to `write`, a piece at a time.
+pub fn write_chart<E>(search: Search, duty: Duty, outline: Outline, write: fn([u8]) fails E) {
   mesh = search.mesh
+  trim_only = trim_only_loads(search, duty)
   var loads = Loads.of(mesh, search.best.profile, duty)
   loads.settle_lone_pins(mesh, search.best.profile, duty)
-  title = "Pins sharing {duty.torque} N m: {loads.pins_text()} of {mesh.design.pins}"
-  var parts: List<Html> = [
-    label(vec2(70.0, 44.0), title, size: 24),
-    label(vec2(70.0, 70.0), "Recommended: {describe(search.best)}.", size: 15),
-  ]
 
-  parts.append(draw_reducer(mesh, outline, loads))
-  parts.append(draw_shares(loads))
-  parts.append(draw_forces(loads, trim_only_loads(search, duty)))
-  parts.append(draw_gaps(mesh, search.best.profile))
-  svg.document(1200, 1010, title, parts)
+  title = "Pins sharing {duty.torque} N m: {loads.pins_text()} of {mesh.design.pins}"
+  var drawing = Drawing.new(1200, 1010, title)
+  drawing.add(label(vec2(70.0, 44.0), title, size: 24))
+  drawing.add(label(vec2(70.0, 70.0), "Recommended: {describe(search.best)}.", size: 15))
+  draw_reducer(edit drawing, mesh, outline, loads, write)
+  draw_shares(edit drawing, loads, write)
+  draw_forces(edit drawing, loads, trim_only, write)
+  draw_gaps(edit drawing, mesh, search.best.profile, write)
+  drawing.finish(write)
 }
 
 // A profile with no shrink is the usual one to compare with.
@@ -47,7 +49,13 @@ fn trim_only_loads(search: Search, duty: Duty) -> Loads? {
 }
 
 // Draws the disc in its ring, at the first shaft angle where a pin bears the peak force.
-fn draw_reducer(mesh: Mesh, outline: Outline, loads: Loads) -> List<Html> {
+fn draw_reducer<E>(
+  edit drawing: Drawing,
+  mesh: Mesh,
+  outline: Outline,
+  loads: Loads,
+  write: fn([u8]) fails E,
+) {
   design = mesh.design
   angle = (-loads.peak_lead).floor_mod(mesh.shaft.pitch)
   shaft = tau * F64(angle) / F64(mesh.shaft.angles())
@@ -58,18 +66,21 @@ fn draw_reducer(mesh: Mesh, outline: Outline, loads: Loads) -> List<Html> {
 
   peak = loads.peak_force()
   title = "Peak force: {peak.to_fixed(1)} N, at {shaft.to_degrees().to_fixed(1)} degrees"
-  var parts: List<Html> = [
-    label(vec2(70.0, 114.0), title, size: 16),
-    area(
-      outline.arcs.flat_map(
-        arc => List.filled_by(arc.size, i => view.at(center + turned(outline.place(arc, i), spin)))
-      ),
-      "#eef1f4",
-      ink,
-    ),
-    line([view.at(Vector.zero()), view.at(center)], ink, 2.0),
-    circle(view.at(center), 3.0, ink),
-  ]
+  drawing.add(label(vec2(70.0, 114.0), title, size: 16))
+  drawing.region("#eef1f4", ink, (edit disc, edit trail) => {
+    for arc in outline.arcs {
+      places = outline.flanks[arc.flank].places
+      disc.trace(
+        edit trail,
+        arc.size,
+        i => view.at(center + turned(turned(places.at(i), arc.turn), spin)),
+      )
+      disc.spill(write)
+    }
+  })
+
+  drawing.line(view.at(Vector.zero()), view.at(center), ink, 2.0)
+  drawing.add(circle(view.at(center), 3.0, ink))
 
   // Every contact's force points at the spot that the disc is rolling about.
   pivot = center.scale(F64(design.pins))
@@ -78,22 +89,20 @@ fn draw_reducer(mesh: Mesh, outline: Outline, loads: Loads) -> List<Html> {
     seat = outward.scale(F64(design.ring_radius))
     force = loads.at(angle, pin).force
     color = if force > 0.0 { pin_color(pin) } else { gray }
-    parts.push(circle(view.at(seat), F64(design.pin_radius) * view.scale(), color))
+    drawing.add(circle(view.at(seat), F64(design.pin_radius) * view.scale(), color))
     if force > 0.0 {
       push = (pivot - seat).scale(1.0 / (pivot - seat).length())
       contact = seat + push.scale(F64(design.pin_radius))
-      parts.push(arrow(view.at(contact), mirrored(push).scale(70.0 * force / peak), color))
+      drawing.arrow(view.at(contact), mirrored(push).scale(70.0 * force / peak), color)
     }
 
     // A crowded ring only has room for some of its pins' numbers.
     if pin % design.pins.ceil_div(40) == 0 {
-      parts.push(
+      drawing.add(
         label(view.at(outward.scale(1.07 * view.radius)) + vec2(0.0, 4.0), "{pin + 1}", :middle, 11)
       )
     }
   }
-
-  parts
 }
 
 // Fits a circle of this many millimeters into the drawing.
@@ -103,62 +112,118 @@ fn View.scale(self) -> F64 { 175.0 / @radius }
 fn View.at(self, place: Vector) -> Vector { vec2(305.0, 325.0) + mirrored(place).scale(@scale()) }
 
 // Stacks the pins' shares of the torque. The pattern repeats at every pin, so three are enough.
-fn draw_shares(loads: Loads) -> List<Html> {
+fn draw_shares<E>(edit drawing: Drawing, loads: Loads, write: fn([u8]) fails E) {
   shaft = loads.shaft
   last_angle = 3 * shaft.pitch
   plot = panel(1, 0, vec2(degrees(shaft, last_angle), 100.0))
-  var parts = plot.axes("Each pin's share of the torque, in percent", shaft_title)
-  var floor = List.filled_by(last_angle + 1, angle => plot.at(degrees(shaft, angle), 0.0))
+  drawing.axes(plot, "Each pin's share of the torque, in percent", shaft_title)
+  xs = List.filled_by(last_angle + 1, angle => plot.across(degrees(shaft, angle)))
+  var floor = List.filled(xs.size, plot.down(0.0))
   var numbers = List<Html>()
   for pin in 0..shaft.pins {
-    heights = List.filled_by(floor.size, angle => loads.at(angle, pin).share * plot.size.y)
+    heights = loads.history(pin, last_angle, burden => burden.share * plot.size.y) else continue
     if heights.all(height => height == 0.0) { continue }
-    ceiling = List.filled_by(floor.size, angle => floor[angle] - vec2(0.0, heights[angle]))
-    parts.push(area(ceiling + floor.reversed(), pin_color(pin)))
+    drawing.region(pin_color(pin), "none", (edit band, edit trail) => {
+      band.trace(edit trail, xs.size, angle => vec2(xs[angle], floor[angle] - heights[angle]))
+      band.trace(edit trail, xs.size, i => vec2(xs[last_angle - i], floor[last_angle - i]))
+    })
+
+    drawing.spill(write)
 
     // The pin's number goes where its band is thickest, away from the edges, if it fits there.
     margin = last_angle / 20
     inner = heights[margin..last_angle - margin]
     if inner.find_max_by(height => height) is some(i) and inner[i] > 14.0 {
-      numbers.push(
-        label(floor[margin + i] + vec2(0.0, 4.0 - inner[i] / 2.0), "pin {pin + 1}", :middle)
-      )
+      at = vec2(xs[margin + i], floor[margin + i] + (4.0 - inner[i] / 2.0))
+      numbers.push(label(at, "pin {pin + 1}", :middle))
     }
 
-    floor = ceiling
+    for angle, height in heights { floor[angle] -= height }
   }
 
-  parts + numbers
+  for number in numbers { drawing.add(number) }
 }
 
-fn draw_forces(loads: Loads, trim_only: Loads?) -> List<Html> {
+fn draw_forces<E>(edit drawing: Drawing, loads: Loads, trim_only: Loads?, write: fn([u8]) fails E) {
   peak = max(loads.peak_force(), trim_only?.peak_force() else 0.0)
   plot = panel(0, 1, vec2(360.0, round_limit(peak)))
-  var parts = plot.axes("Force on pin 1, in N", shaft_title)
+  drawing.axes(plot, "Force on pin 1, in N", shaft_title)
   if trim_only is some(other) {
-    parts.push(line(history(plot, other.shaft, lead => other.at_lead(lead).force), orange, 2.0))
-    parts.append(plot.key(1, orange, "trim only, with no shrink"))
+    draw_force(edit drawing, plot, other, orange)
+    drawing.key(plot, 1, orange, "trim only, with no shrink")
+    drawing.spill(write)
   }
 
-  parts.push(line(history(plot, loads.shaft, lead => loads.at_lead(lead).force), blue, 2.0))
-  parts + plot.key(0, blue, "recommended")
+  draw_force(edit drawing, plot, loads, blue)
+  drawing.key(plot, 0, blue, "recommended")
+  drawing.spill(write)
 }
 
-fn draw_gaps(mesh: Mesh, profile: Profile) -> List<Html> {
+// Follows the first pin through a turn of the shaft.
+fn draw_force(edit drawing: Drawing, plot: Plot, loads: Loads, color: Str) {
+  shaft = loads.shaft
+  forces = loads.history(0, shaft.angles(), burden => burden.force) else panic("a pin has its turn")
+  drawing.curve(color, 2.0, (edit curve, edit trail) => {
+    curve.trace(edit trail, forces.size, angle => plot.at(degrees(shaft, angle), forces[angle]))
+  })
+}
+
+fn draw_gaps<E>(edit drawing: Drawing, mesh: Mesh, profile: Profile, write: fn([u8]) fails E) {
   shaft = mesh.shaft
   excess = mesh.design.tolerances.excess()
-  drawn = gaps([mesh.as_drawn()], profile, 0, min)
-  least = gaps(mesh.tightest, profile, excess, min)
   most = gaps(mesh.loosest, profile, -excess, max)
 
   // The room above the band is for the key.
   plot = panel(1, 1, vec2(360.0, round_limit(1.2 * (most.max() else panic("a shaft has angles")))))
-  top = history(plot, shaft, lead => most[shaft.folded(lead)])
-  bottom = history(plot, shaft, lead => least[shaft.folded(lead)])
-  var parts = plot.axes("Gap at pin 1 with no load, in um", shaft_title)
-  parts.push(area(top + bottom.reversed(), pale_blue))
-  parts.push(line(history(plot, shaft, lead => drawn[shaft.folded(lead)]), blue, 2.0))
-  parts + plot.key(0, blue, "as drawn") + plot.key(1, pale_blue, "at the tested tolerances")
+  drawing.axes(plot, "Gap at pin 1 with no load, in um", shaft_title)
+  drawing.region(pale_blue, "none", (edit band, edit trail) => {
+    trace_gaps(edit band, edit trail, plot, shaft, most, :forward)
+    band.spill(write)
+    trace_gaps(
+      edit band,
+      edit trail,
+      plot,
+      shaft,
+      gaps(mesh.tightest, profile, excess, min),
+      :backward,
+    )
+  })
+
+  drawing.spill(write)
+  drawing.curve(blue, 2.0, (edit curve, edit trail) => {
+    trace_gaps(
+      edit curve,
+      edit trail,
+      plot,
+      shaft,
+      gaps([mesh.as_drawn()], profile, 0, min),
+      :forward,
+    )
+  })
+
+  drawing.key(plot, 0, blue, "as drawn")
+  drawing.key(plot, 1, pale_blue, "at the tested tolerances")
+}
+
+type Direction = forward | backward
+
+// Follows the first pin through a turn, in which its folded lead rises and then falls again.
+fn trace_gaps(
+  edit drawing: Drawing,
+  edit trail: Trail,
+  plot: Plot,
+  shaft: Shaft,
+  by_lead: [F64],
+  direction: Direction,
+) {
+  half = by_lead.size - 1
+  (start, step) = if direction is :forward { (0, 1) } else { (2 * half, -1) }
+  drawing.trace(edit trail, half, i => plot.at(degrees(shaft, start + step * i), by_lead[i]))
+  drawing.trace(
+    edit trail,
+    half + 1,
+    i => plot.at(degrees(shaft, half + step * i), by_lead[half - i]),
+  )
 }
 
 // Returns a gap in micrometers for each folded lead, from the assembly that `choose` prefers there.
@@ -193,11 +258,3 @@ fn panel(column: Int, row: Int, limit: Vector) -> Plot {
 }
 
 fn degrees(shaft: Shaft, angle: Int) -> F64 { 360.0 * F64(angle) / F64(shaft.angles()) }
-
-// Follows the first pin through a turn of the shaft. `value` takes that pin's lead.
-fn history(plot: Plot, shaft: Shaft, value: fn(Int) -> F64) -> List<Vector> {
-  List.filled_by(
-    shaft.angles() + 1,
-    angle => plot.at(degrees(shaft, angle), value(shaft.lead(angle, 0))),
-  )
-}

@@ -1,9 +1,15 @@
 import ./samples { Recipe, twelve_pins }
 import ./search { Grid }
 
+fn chart(search: Search, duty: Duty, outline: Outline) -> Text {
+  var bytes = List<u8>()
+  write_chart(search, duty, outline, piece => bytes.extend(piece))
+  bytes.into_text() else panic("it's text")
+}
+
 // Returns the area of the polygon in this element, or 0 if it's another kind.
-fn polygon_area(element: Html) -> F64 {
-  rest = element.text().strip_prefix("<polygon points='") else return 0.0
+fn polygon_area(element: Str) -> F64 {
+  rest = element.strip_prefix("<polygon points='") else return 0.0
   corners = rest.cut('\'').0.split(' ').map(pair => {
     (x, some(y)) = pair.cut(',') else panic("a corner has two numbers")
     vec2(x.to_float() else panic("x is a number"), y.to_float() else panic("y is a number"))
@@ -23,10 +29,10 @@ test "the chart names the pins that bear the load, and their shares fill the gra
   expect picture.contains(">pin 4<") and not picture.contains(">pin 9<")
   expect picture.contains("trim only")
 
-  var covered = 0.0
-  for part in draw_shares(Loads.of(mesh, search.best.profile, duty)) {
-    covered += polygon_area(part)
-  }
+  var drawing = Drawing.new(1200, 1010, "shares"), bytes = List<u8>(), covered = 0.0
+  draw_shares(edit drawing, Loads.of(mesh, search.best.profile, duty), piece => bytes.extend(piece))
+  drawing.finish(piece => bytes.extend(piece))
+  for element in bytes.utf8_lossy().lines() { covered += polygon_area(element) }
 
   expect covered.is_near(490.0 * 350.0, 20.0)
 }

@@ -50,7 +50,19 @@ pub inline fn nine_places(number: F64) -> (Word, u64) {
   padded = ((digits >> 8) & 0xffff_ffff_ffff) | (u64('.') << 48) | (digits & (0xff << 56))
 
   // There's always a zero to spare, which becomes the sign.
-  size = 2 + digit_count((tenths * 0.1 + 0.05).floor()) + u64(number < 0.0)
+  size = 2 + digit_count(divide(tenths, 10.0).0) + u64(number < 0.0)
   text = padded >> ((64 -% 8 * size) & 63)
   (Word { text: text ^ (if number < 0.0 { u64('0' ^ '-') } else { 0 }), size }, eight_digits(rest))
+}
+
+pub const two_places_limit = 9_999.0
+
+// Writes a number from 0 to `two_places_limit`, and then one more character.
+pub inline fn two_places(number: F64, suffix: u64) -> Word {
+  hundredths = scaled(number, 100.0)
+  digits = eight_digits(hundredths)
+  padded =
+    ((digits >> 16) & 0xffff_ffff) | (u64('.') << 32) | ((digits >> 48) << 40) | (suffix <<% 56)
+  size = 4 + digit_count(divide(hundredths, 100.0).0)
+  Word { text: padded >> ((64 -% 8 * size) & 63), size }
 }

@@ -22,3 +22,19 @@ test "so are zeros, exact ties, and numbers that round up to another digit" {
     expect_nine_places(sign * number)
   }
 }
+
+test "two places are written as to_fixed writes them" (units: u32, nudge: u8) {
+  tie = (F64(units % 999_900) + 0.5) / 100.0
+  for number in [
+    0.0,
+    0.125,
+    9.995,
+    999.999,
+    tie,
+    tie.nextafter(0.0),
+    tie.nextafter(1e4),
+    tie * F64(nudge) / 255.0,
+  ] {
+    expect two_places(number, ',').bytes().into_text() == "{number.to_fixed(2)},"
+  }
+}

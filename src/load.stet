@@ -190,6 +190,24 @@ pub fn Loads.at_lead(self, lead: Int) -> Burden {
 
 pub fn Loads.at(self, angle: Int, pin: Int) -> Burden { @at_lead(@shaft.lead(angle, pin)) }
 
+// Returns a value for what this pin bears at each shaft angle up to `last`, or none if it bears
+// nothing.
+pub inline fn Loads.history(self, pin: Int, last: Int, value: fn(Burden) -> F64) -> List<F64>? {
+  // The pin's lead falls by one at each angle, so it enters another pitch at angle 1.
+  pitch = @shaft.pitch
+  passed = List.filled_by(last.ceil_div(pitch), done => (pin - 1 - done).floor_mod(@shaft.pins))
+  if @by_pitch[pin].is_empty() and passed.all(each => @by_pitch[each].is_empty()) { return none }
+
+  var values = List.filled(passed.size * pitch + 1, 0.0)
+  values[0] = value(@at(0, pin))
+  for done, each in passed {
+    for i, burden in @by_pitch[each] { values[(done + 1) * pitch - i] = value(burden) }
+  }
+
+  values.truncate(last + 1)
+  values
+}
+
 pub fn Loads.peak_force(self) -> F64 { @at_lead(@peak_lead).force }
 
 // As in "3" or "3-4".

@@ -1,7 +1,7 @@
 // The command line. This is the only module that prints or uses files.
 import cli
 import io
-import ./chart { chart }
+import ./chart { write_chart }
 import ./csv { write_csv }
 import ./design { Length, PinCount, Sizes, Tolerance, Tolerances }
 import ./load { Duty, Positive }
@@ -48,10 +48,11 @@ fn Options.sizes(self) -> Sizes {
   }
 }
 
-fn save(folder: Path, outline: Outline, svg: Str) {
+fn save(folder: Path, search: Search, duty: Duty) {
+  outline = Outline.of(search.best.profile)
   io.make_folders(folder)
   io.save_with("{folder}/outline.csv", add => write_csv(outline, add))
-  io.save("{folder}/load.svg", svg)
+  io.save_with("{folder}/load.svg", add => write_chart(search, duty, outline, add))
 }
 
 fn main() -> u8 {
@@ -70,11 +71,7 @@ fn main() -> u8 {
   duty = Duty { torque: options.torque, stiffness: options.stiffness }
   mesh = Mesh.new(design, options.angles)
   search = Search.run(mesh, grid) catch fault { return io.report(1, "disc: {fault.advice}") }
-  outline = Outline.of(search.best.profile)
-  save(options.out.path(), outline, chart(search, duty, outline)) catch e {
-    return io.report(3, "disc: {e}")
-  }
-
+  save(options.out.path(), search, duty) catch e { return io.report(3, "disc: {e}") }
   io.write_stdout(report(search, duty)) catch e { return io.report(3, "disc: {e}") }
   0
 }

@@ -2,21 +2,42 @@
 import markup
 import vectors { vec2 }
 import ./plane { Vector, turned }
+import ./trail { Trail }
 
 pub const ink = "#22303c"
 pub const faint = "#dde2e7"
 
 pub type Anchor = start | middle | end
 
-pub fn document(width: Int, height: Int, title: Str, parts: [Html]) -> Text {
-  page: Html = """
-    <svg xmlns="http://www.w3.org/2000/svg" viewBox="0 0 {width} {height}" font-family="sans-serif" fill="{ink}">
+// The part of a document that hasn't been passed on yet.
+pub type Drawing { bytes: List<u8> }
+
+pub fn Drawing.new(width: Int, height: Int, title: Str) -> Drawing {
+  var drawing = Drawing { bytes: [] }
+  drawing.bytes.extend(`<svg xmlns="http://www.w3.org/2000/svg" `)
+  drawing.bytes.extend(
+    "viewBox=\"0 0 {width} {height}\" font-family=\"sans-serif\" fill=\"{ink}\">\n"
+  )
+  drawing.add("""
     <title>{title}</title>
     <rect width="{width}" height="{height}" fill="#ffffff"/>
-    {Html.join(parts)}</svg>
 
-    """
-  page.xml()
+    """)
+  drawing
+}
+
+pub fn Drawing.add(edit self, element: Html) { @bytes.extend(element.xml()) }
+
+// Passes on what has been drawn, if there's enough of it to be worth a write.
+pub fn Drawing.spill<E>(edit self, write: fn([u8]) fails E) {
+  if @bytes.size < 32 * 1024 { return }
+  write(@bytes)
+  @bytes.clear()
+}
+
+pub fn Drawing.finish<E>(take self, write: fn([u8]) fails E) {
+  @bytes.extend("</svg>\n")
+  write(@bytes)
 }
 
 pub fn label(at: Vector, text: Str, anchor: Anchor = :start, size: Int = 13) -> Html {
@@ -28,15 +49,43 @@ pub fn circle(center: Vector, radius: F64, fill: Str) -> Html {
   "<circle cx='{pixels(center.x)}' cy='{pixels(center.y)}' r='{pixels(radius)}' fill='{fill}'/>\n"
 }
 
-pub fn line(points: [Vector], color: Str, width: F64 = 1.0) -> Html {
-  "<polyline points='{listed(points)}' fill='none' stroke='{color}' stroke-width='{width}'/>\n"
+// Its points come from `trace`. A color has to be one of the program's own, since it isn't escaped.
+pub fn Drawing.curve<E>(
+  edit self,
+  color: Str,
+  width: F64,
+  trace: fn(edit Drawing, edit Trail) fails E,
+) {
+  @bytes.extend("<polyline points='")
+  var trail = Trail.new()
+  trace(edit self, edit trail)
+  @bytes.extend("' fill='none' stroke='{color}' stroke-width='{width}'/>\n")
 }
 
-pub fn area(points: [Vector], fill: Str, edge: Str = "none") -> Html {
-  "<polygon points='{listed(points)}' fill='{fill}' stroke='{edge}'/>\n"
+pub fn Drawing.region<E>(
+  edit self,
+  fill: Str,
+  edge: Str,
+  trace: fn(edit Drawing, edit Trail) fails E,
+) {
+  @bytes.extend("<polygon points='")
+  var trail = Trail.new()
+  trace(edit self, edit trail)
+  @bytes.extend("' fill='{fill}' stroke='{edge}'/>\n")
 }
 
-pub fn arrow(from: Vector, way: Vector, color: Str) -> Html {
+// Adds `count` points to the curve or the region that's being drawn.
+pub inline fn Drawing.trace(edit self, edit trail: Trail, count: Int, point: fn(Int) -> Vector) {
+  trail.extend(edit @bytes, count, point)
+}
+
+pub fn Drawing.line(edit self, from: Vector, to: Vector, color: Str, width: F64 = 1.0) {
+  @curve(color, width, (edit drawing, edit trail) => {
+    drawing.trace(edit trail, 2, i => if i == 0 { from } else { to })
+  })
+}
+
+pub fn Drawing.arrow(edit self, from: Vector, way: Vector, color: Str) {
   // Each corner is so far along the arrow, and so far to its side.
   corners = [
     (0.0, 0.025),
@@ -47,50 +96,41 @@ pub fn arrow(from: Vector, way: Vector, color: Str) -> Html {
     (0.8, -0.025),
     (0.0, -0.025),
   ]
-  area(corners.map(((along, aside)) => from + turned(vec2(along, aside), way)), color, ink)
+  @region(color, ink, (edit drawing, edit trail) => {
+    drawing.trace(
+      edit trail,
+      corners.size,
+      i => from + turned(vec2(corners[i].0, corners[i].1), way),
+    )
+  })
 }
 
 fn pixels(length: F64) -> Text { length.to_fixed(2) }
 
-// Leaves out each point that's too close to the last one to be seen.
-fn listed(points: [Vector]) -> Text {
-  var shown = List<Vector>()
-  for point in points {
-    if shown.last() is some(last) and (point - last).length() < 0.3 { continue }
-    shown.push(point)
-  }
-
-  shown.map(point => "{pixels(point.x)},{pixels(point.y)}").join(" ")
-}
-
 // A graph whose axes run from 0 to `limit`.
 pub data Plot { corner: Vector, size: Vector, limit: Vector }
 
-pub fn Plot.at(self, x: F64, y: F64) -> Vector {
-  @corner + vec2(@size.x * x / @limit.x, @size.y * (1.0 - y / @limit.y))
-}
+pub inline fn Plot.across(self, x: F64) -> F64 { @corner.x + @size.x * x / @limit.x }
+pub inline fn Plot.down(self, y: F64) -> F64 { @corner.y + @size.y * (1.0 - y / @limit.y) }
+pub inline fn Plot.at(self, x: F64, y: F64) -> Vector { vec2(@across(x), @down(y)) }
 
-pub fn Plot.axes(self, title: Str, x_title: Str) -> List<Html> {
-  var parts: List<Html> = [
-    label(@corner + vec2(0.0, -16.0), title, size: 16),
-    label(@at(@limit.x / 2.0, 0.0) + vec2(0.0, 40.0), x_title, :middle),
-  ]
-
+pub fn Drawing.axes(edit self, plot: Plot, title: Str, x_title: Str) {
+  @add(label(plot.corner + vec2(0.0, -16.0), title, size: 16))
+  @add(label(plot.at(plot.limit.x / 2.0, 0.0) + vec2(0.0, 40.0), x_title, :middle))
   for i in 0..=4 {
-    (x, y) = (@limit.x * F64(i) / 4.0, @limit.y * F64(i) / 4.0)
-    parts.push(line([@at(x, 0.0), @at(x, @limit.y)], faint))
-    parts.push(line([@at(0.0, y), @at(@limit.x, y)], faint))
-    parts.push(label(@at(x, 0.0) + vec2(0.0, 20.0), tick(x), :middle))
-    parts.push(label(@at(0.0, y) + vec2(-8.0, 4.0), tick(y), :end))
+    (x, y) = (plot.limit.x * F64(i) / 4.0, plot.limit.y * F64(i) / 4.0)
+    @line(plot.at(x, 0.0), plot.at(x, plot.limit.y), faint)
+    @line(plot.at(0.0, y), plot.at(plot.limit.x, y), faint)
+    @add(label(plot.at(x, 0.0) + vec2(0.0, 20.0), tick(x), :middle))
+    @add(label(plot.at(0.0, y) + vec2(-8.0, 4.0), tick(y), :end))
   }
-
-  parts
 }
 
 // Says what a color stands for, on one row of the key.
-pub fn Plot.key(self, row: Int, color: Str, meaning: Str) -> List<Html> {
-  start = @corner + vec2(12.0, 18.0 + 20.0 * F64(row))
-  [line([start, start + vec2(24.0, 0.0)], color, 6.0), label(start + vec2(32.0, 4.0), meaning)]
+pub fn Drawing.key(edit self, plot: Plot, row: Int, color: Str, meaning: Str) {
+  start = plot.corner + vec2(12.0, 18.0 + 20.0 * F64(row))
+  @line(start, start + vec2(24.0, 0.0), color, 6.0)
+  @add(label(start + vec2(32.0, 4.0), meaning))
 }
 
 // Rounds to four significant digits.
@@ -110,4 +150,3 @@ pub fn round_limit(value: F64) -> F64 {
 
 expect round_limit(743.8) == 800.0 and round_limit(800.0) == 1000.0 and round_limit(39.0) == 40.0
 expect tick(1500.0) == "1500" and tick(0.1 + 0.2) == "0.3" and tick(270.0 / 7.0) == "38.57"
-expect listed([vec2(0.0, 0.0), vec2(0.1, 0.1), vec2(1.0, 2.5)]) == "0.00,0.00 1.00,2.50"
