@@ -1,5 +1,5 @@
 // Writes an outline as CSV, with nine decimal places.
-import ./digits { nine_places, nine_places_limit }
+import ./digits { batch, nine_places }
 import ./outline { Arc, Flank, Outline }
 
 // The text is passed on in pieces of about this many bytes, so that it stays in the cache.
@@ -21,45 +21,26 @@ pub fn write_csv<E>(outline: Outline, add: fn([u8]) fails E) {
   add(piece)
 }
 
-// Every lobe has the same curvatures, so the end of each line is written just once. They're `width`
-// bytes apart, which is a multiple of 16.
-data Endings { bytes: List<u8>, sizes: List<Int>, width: Int }
+// A line is copied in blocks of these sizes, whose spare bytes the next line writes over. A
+// curvature is below 1e36, since the smallest length is a nanometer and the floats have 16 digits.
+const places_width = 48
+const ending_width = 64
+
+// Every lobe has the same curvatures, so the end of each line is written just once.
+data Endings { bytes: List<u8>, starts: List<Int> }
 
 fn Endings.of(flank: Flank) -> Endings {
-  texts = flank.curvatures.map(curvature => ",{curvature.to_fixed(9)}\n")
-  sizes = texts.map(text => text.size)
-  width = (sizes.max() else panic("a flank has points")).round_up(16)
-  Endings { bytes: texts.map(text => text.pad_end(width)).join("").into_bytes(), sizes, width }
-}
-
-// This many lines are written at a time.
-const batch = 64
-
-// A coordinate of each of those lines, as `nine_places` gives it.
-data Column { heads: [u64; batch], sizes: [u64; batch], tails: [u64; batch] }
-
-inline fn Column.of(numbers: [F64; batch]) -> Column {
-  var heads = [u64(0); batch], sizes = [u64(0); batch], tails = [u64(0); batch], too_long = 0
-  for i in 0..batch {
-    (head, tail) = nine_places(numbers[i])
-    (heads[i], sizes[i], tails[i]) = (head.text, head.size, tail)
-    too_long += Int(not (numbers[i].abs() <= nine_places_limit))
+  var text = "", starts: List<Int> = [0]
+  for curvature in flank.curvatures {
+    text.add(",{curvature.to_fixed(9)}\n")
+    if text.size - starts[starts.size - 1] > ending_width { panic("a curvature fits its block") }
+    starts.push(text.size)
   }
 
-  if too_long > 0 { panic("the limits on sizes keep an outline within 40 m") }
-  Column { heads, sizes, tails }
+  var bytes = text.into_bytes()
+  bytes.grow_by(ending_width, 0)
+  Endings { bytes, starts }
 }
-
-// Writes at `at`, and returns where the number ends.
-inline fn Column.write(self, i: Int, edit line: [u8], at: Int) -> Int {
-  size = Int(@sizes[i] & 15)
-  line.store_le64(at, @heads[i])
-  line.store_le64(at + size, @tails[i])
-  at + size + 8
-}
-
-// Two coordinates and a comma take less than this.
-const places_width = 48
 
 simd fn add_lines(
   edit out: List<u8>,
@@ -77,21 +58,21 @@ simd fn add_lines(
     (xs[i], ys[i]) = (place.x, place.y)
   }
 
-  (x_column, y_column) = (Column.of(xs), Column.of(ys))
+  (x_heads, x_tails) = nine_places(xs) else panic("the limits on sizes keep an outline within 40 m")
+  (y_heads, y_tails) = nine_places(ys) else panic("the limits on sizes keep an outline within 40 m")
+  starts = endings.starts[first..=first + count]
   var end = out.size
-  out.grow_by(count * (places_width + endings.width), 0)
+  out.grow_by(count * places_width + starts[count] - starts[0] + ending_width, 0)
+  edit room = out[..]
   for i in 0..count {
-    edit line = out[end..end + places_width]
-    comma = x_column.write(i, edit line, 0)
-    line[comma] = ','
-    end += y_column.write(i, edit line, comma + 1)
-
-    ending = (first + i) * endings.width
-    for at in 0..endings.width by 16 {
-      out[end + at..][..16].copy_from(endings.bytes[ending + at..][..16])
-    }
-
-    end += endings.sizes[first + i]
+    edit line = room[end..end + places_width + ending_width]
+    x_tail = x_heads.write(i, edit line, 0)
+    line.store_le64(x_tail, x_tails[i])
+    line[x_tail + 8] = ','
+    y_tail = y_heads.write(i, edit line, x_tail + 9)
+    line.store_le64(y_tail, y_tails[i])
+    line[y_tail + 8..][..ending_width].copy_from(endings.bytes[starts[i]..starts[i] + ending_width])
+    end += y_tail + 8 + (starts[i + 1] - starts[i])
   }
 
   out.truncate(end)

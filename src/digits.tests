@@ -1,9 +1,12 @@
-fn Word.bytes(self) -> List<u8> { copy @text.le_bytes()[..Int(@size)] }
+fn Words.bytes(self, i: Int) -> List<u8> { copy @texts[i].le_bytes()[..Int(@sizes[i])] }
 
 fn expect_nine_places(number: F64) {
-  (head, tail) = nine_places(number)
-  expect concat([head.bytes(), tail.le_bytes()]).into_text() == number.to_fixed(9)
+  (heads, tails) = nine_places([number; batch]) else panic("it's in range")
+  expect concat([heads.bytes(5), tails[5].le_bytes()]).into_text() == number.to_fixed(9)
 }
+
+expect nine_places([1e5; batch]) is none and nine_places([F64.nan(); batch]) is none
+expect two_places([1e4; batch], ',') is none and two_places([-0.001; batch], ',') is none
 
 test "nine places are written as to_fixed writes them" (units: Int, nudge: u8, places: u8) {
   // These are ties, and their closest neighbors.
@@ -35,6 +38,6 @@ test "two places are written as to_fixed writes them" (units: u32, nudge: u8) {
     tie.nextafter(1e4),
     tie * F64(nudge) / 255.0,
   ] {
-    expect two_places(number, ',').bytes().into_text() == "{number.to_fixed(2)},"
+    expect two_places([number; batch], ',')?.bytes(5).into_text() == "{number.to_fixed(2)},"
   }
 }

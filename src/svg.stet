@@ -59,6 +59,7 @@ pub fn Drawing.curve<E>(
   @bytes.extend("<polyline points='")
   var trail = Trail.new()
   trace(edit self, edit trail)
+  trail.finish(edit @bytes)
   @bytes.extend("' fill='none' stroke='{color}' stroke-width='{width}'/>\n")
 }
 
@@ -71,6 +72,7 @@ pub fn Drawing.region<E>(
   @bytes.extend("<polygon points='")
   var trail = Trail.new()
   trace(edit self, edit trail)
+  trail.finish(edit @bytes)
   @bytes.extend("' fill='{fill}' stroke='{edge}'/>\n")
 }
 

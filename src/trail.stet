@@ -1,7 +1,7 @@
 // Lists the points of an SVG polyline or polygon, and leaves out each that's too close to the last
 // one to be seen.
 import vectors { vec2 }
-import ./digits { two_places, two_places_limit }
+import ./digits { Numbers, batch, two_places }
 import ./plane { Vector }
 
 // A step is too short if its square is below this, which is when its length is below 0.3 pixels.
@@ -14,18 +14,24 @@ fn least_square_of(length: F64) -> F64 {
   square
 }
 
-// This many points are handled at a time.
-const batch = 256
+pub type Trail {
+  last: Vector = vec2(F64.infinity(), 0.0),  // This is the last point that wasn't left out.
 
-// `last` is the last point that was listed.
-pub type Trail { last: Vector? }
+  // These points are waiting to be written.
+  xs: Numbers = [0.0; batch],
+  ys: Numbers = [0.0; batch],
+  waiting: Int = 0,
+} where 0 <= waiting <= batch
 
-pub fn Trail.new() -> Trail { Trail { last: none } }
+pub fn Trail.new() -> Trail { Trail {} }
+
+// The points are worked out this many at a time, by a loop that can be vectorized.
+const stretch = 128
 
 pub inline fn Trail.extend(edit self, edit out: List<u8>, count: Int, point: fn(Int) -> Vector) {
-  var xs = [0.0; batch], ys = [0.0; batch]
-  for first in 0..count by batch {
-    size = min(batch, count - first)
+  var xs = [0.0; stretch], ys = [0.0; stretch]
+  for first in 0..count by stretch {
+    size = min(stretch, count - first)
     for i in 0..size {
       place = point(first + i)
       (xs[i], ys[i]) = (place.x, place.y)
@@ -35,48 +41,47 @@ pub inline fn Trail.extend(edit self, edit out: List<u8>, count: Int, point: fn(
   }
 }
 
-simd fn Trail.add(edit self, edit out: List<u8>, xs: [F64], ys: [F64]) {
-  require xs.size <= batch, ys.size == xs.size
+fn Trail.add(edit self, edit out: List<u8>, xs: [F64], ys: [F64]) {
+  require ys.size == xs.size
 
-  var numbers = [0.0; 2 * batch], count = 0
-  var last = @last else vec2(F64.infinity(), 0.0)
+  var last = @last, waiting = @waiting
   for i, x in xs {
     if (vec2(x, ys[i]) - last).length_squared() < least_square { continue }
+    if waiting == batch {
+      write_pairs(edit out, @xs, @ys, batch)
+      waiting = 0
+    }
+
     last = vec2(x, ys[i])
-    (numbers[count], numbers[count + 1]) = (last.x, last.y)
-    count += 2
+    (@xs[waiting], @ys[waiting]) = (last.x, last.y)
+    waiting += 1
   }
 
-  if count == 0 { return }
-  if @last is not none { out.push(' ') }
-  @last = last
-  write_pairs(edit out, numbers[..count])
+  (@last, @waiting) = (last, waiting)
 }
 
-// As in "1.00,2.50 3.00,4.00".
-inline fn write_pairs(edit out: List<u8>, numbers: [F64]) {
-  require numbers.size <= 2 * batch
+// Writes the points that are waiting, of which there are some unless the trail is empty.
+pub fn Trail.finish(self, edit out: List<u8>) {
+  if @waiting == 0 { return }
+  write_pairs(edit out, @xs, @ys, @waiting)
+  out.truncate(out.size - 1)
+}
 
-  var texts = [u64(0); 2 * batch], sizes = [u64(0); 2 * batch], off_page = 0
-  for i, number in numbers {
-    word = two_places(number, if i % 2 == 0 { ',' } else { ' ' })
-    (texts[i], sizes[i]) = (word.text, word.size)
-    off_page += Int(not (0.0 <= number <= two_places_limit))
-  }
+// As in "1.00,2.50 3.00,4.00 ".
+simd fn write_pairs(edit out: List<u8>, xs: Numbers, ys: Numbers, count: Int) {
+  require 0 <= count <= batch
 
-  if off_page > 0 {
-    out.extend(
-      numbers.chunks(2).map(pair => "{pair[0].to_fixed(2)},{pair[1].to_fixed(2)}").join(" ")
-    )
+  (some(lefts), some(rights)) = (two_places(xs, ','), two_places(ys, ' ')) else {
+    for i in 0..count { out.extend("{xs[i].to_fixed(2)},{ys[i].to_fixed(2)} ") }
     return
   }
 
   var end = out.size
-  out.grow_by(8 * numbers.size, 0)
-  for i in 0..numbers.size {
-    out.store_le64(end, texts[i])
-    end += Int(sizes[i] & 15)
+  out.grow_by(16 * count, 0)
+  edit room = out[..]
+  for i in 0..count {
+    end = rights.write(i, edit room, lefts.write(i, edit room, end))
   }
 
-  out.truncate(end - 1)
+  out.truncate(end)
 }

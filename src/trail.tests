@@ -2,6 +2,7 @@ fn listed(points: [Vector], cut: Int = 0) -> Text {
   var trail = Trail.new(), out = List<u8>()
   trail.extend(edit out, cut, i => points[i])
   trail.extend(edit out, points.size - cut, i => points[cut + i])
+  trail.finish(edit out)
   out.into_text() else panic("it's ASCII")
 }
 
