@@ -4,70 +4,81 @@
 // the turn, and each round samples what's left more finely, until it's down to single angles.
 import math { tau }
 import ./contact
-import ./mesh { Assembly, Mesh }
+import ./mesh { Mesh }
 import ./plane { Vector, Vectors }
 import ./track { Track }
 
 pub data Closest { standoff: F64, center: Vector }
 
-// Each round cuts a stretch of leads into this many, which takes one more sample than that.
-const pieces = 7
+// Each round samples this many times as finely as the last.
+const refinement = 4
 
-// The leads from `first` on, in one of the mesh's tightest assemblies.
-data Stretch { assembly: Int, first: Int }
+// The first round has no more than about this many samples in each assembly.
+const first_samples = 48
 
 pub fn closest(mesh: Mesh, track: Track) -> Closest {
   last = mesh.shaft.angles() / 2
   var stride = 1
-  while stride * pieces * pieces < last { stride *= pieces }
-  var stretches = List<Stretch>()
-  for assembly in 0..mesh.tightest.size {
-    for first in 0..last by stride * pieces { stretches.push(Stretch { assembly, first }) }
-  }
+  while stride * first_samples < last { stride *= refinement }
 
-  bend = sharpest_bend(mesh, track)
+  // These are the leads to sample in each of the tightest assemblies.
+  var samples = List.filled(mesh.tightest.size, leads_by(stride, last))
+  moves = contact.moves_along(track.lobes)
   loop {
-    centers = sample(mesh.tightest, stretches, stride)
-    standoffs = contact.standoffs(track, centers)
-    nearest = standoffs.find_min_by(standoff => standoff) else panic("the least is never ruled out")
+    // Only the last round's centers have to be right to the last bit.
+    centers = Vectors.joined(List.filled_by(samples.size, i => {
+      assembly = mesh.tightest[i]
+      if stride == 1 { assembly.centers(samples[i]) } else { assembly.rough_centers(samples[i]) }
+    }))
+
+    standoffs = contact.standoffs_with(moves, track, centers)
+    least = standoffs.min() else panic("the least is never ruled out")
     if stride == 1 {
-      return Closest { standoff: standoffs[nearest], center: centers.at(nearest) }
+      at = standoffs.find(least) else panic("a standoff is a number")
+      return Closest { standoff: least, center: centers.at(at) }
     }
 
-    // Between two samples, the standoff sags no lower than a parabola with that bend would.
-    width = tau * F64(stride) / F64(mesh.shaft.angles())
-    limit = standoffs[nearest] + bend * width * width / 8.0 + rounding * track.radius
-    var finer = List<Stretch>()
-    for i, stretch in stretches {
-      for piece in 0..pieces {
-        (at, first) = (i * (pieces + 1) + piece, stretch.first + piece * stride)
-        if first < last and min(standoffs[at], standoffs[at + 1]) <= limit {
-          finer.push(Stretch { ..stretch, first })
-        }
-      }
+    limit = least + sag(mesh, track, stride)
+    var done = 0
+    for edit leads in samples {
+      finer = refine(leads, standoffs[done..done + leads.size], limit, stride)
+      done += leads.size
+      leads = finer
     }
 
-    (stretches, stride) = (finer, stride / pieces)
+    stride /= refinement
   }
+}
+
+// Returns the leads from 0 to `last` that are `stride` apart, and `last` too.
+fn leads_by(stride: Int, last: Int) -> List<Int> {
+  List.filled_by(last.ceil_div(stride) + 1, i => min(i * stride, last))
+}
+
+// Keeps each stretch between neighboring samples that has an end within the limit, and returns the
+// next round's samples of those. Samples that are more than `stride` apart aren't neighbors.
+fn refine(leads: [Int], standoffs: [F64], limit: F64, stride: Int) -> List<Int> {
+  var finer = List<Int>()
+  for i in 1..leads.size {
+    (from, to) = (leads[i - 1], leads[i])
+    if to - from > stride or (standoffs[i - 1] > limit and standoffs[i] > limit) { continue }
+    if finer.last() != from { finer.push(from) }
+    for lead in from + stride / refinement..to by stride / refinement { finer.push(lead) }
+    finer.push(to)
+  }
+
+  finer
+}
+
+// Returns how far a standoff can dip below the lower of two samples that are `stride` apart. That's
+// no further than a parabola with the sharpest bend would.
+fn sag(mesh: Mesh, track: Track, stride: Int) -> F64 {
+  width = tau * F64(stride) / F64(mesh.shaft.angles())
+  sharpest_bend(mesh, track) * width * width / 8.0 + rounding * track.radius
 }
 
 // A computed standoff is off by much less than this share of the radius.
 const rounding = 1e-13
-
-// Returns the centers at the ends of each stretch's pieces, and repeats the last to fill a row.
-fn sample(assemblies: [Assembly], stretches: [Stretch], stride: Int) -> Vectors {
-  count = stretches.size * (pieces + 1)
-  var centers = Vectors.zeros(max(count, contact.lanes))
-  for i in 0..centers.size() {
-    at = min(i, count - 1)
-    stretch = stretches[at / (pieces + 1)]
-    assembly = assemblies[stretch.assembly]
-    lead = min(stretch.first + at % (pieces + 1) * stride, assembly.shaft.angles() / 2)
-    centers.set(i, assembly.center(lead))
-  }
-
-  centers
-}
 
 // Returns a limit on the standoff's second derivative, for each radian of the shaft. It bends
 // upward as the pin accelerates, and as the track curves away from under it.

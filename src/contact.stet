@@ -10,7 +10,7 @@ import vectors { vec2 }
 import ./plane { Vector, Vectors, mirrored, turned, unit }
 import ./track { Track, Tracks }
 
-// The loops work on this many pins side by side, and need at least that many. Each step of a search
+// The loops work on this many pins side by side. Each step of a search
 // waits for the last, so it takes several vectors to keep the processor busy.
 pub const lanes = 32
 
@@ -26,10 +26,13 @@ pub const lane_numbers: Row = arrays.filled_by(lane => F64(lane))
 // trigonometry and no branches. The first move is from the root to the middle of the flank.
 pub type Move { phase: Vector, frame: Vector }
 
+const move_angles: List<F64> = List.filled_by(halvings + 1, i => pi.ldexp(-i - 1))
+const move_phases: List<Vector> = move_angles.map(unit)
+
 pub fn moves_along(lobes: Int) -> List<Move> {
-  List.filled_by(halvings + 1, i => {
-    angle = pi.ldexp(-i - 1)
-    Move { phase: unit(angle), frame: unit(angle / F64(lobes)) }
+  List.filled_by(halvings + 1, i => Move {
+    phase: move_phases[i],
+    frame: unit(move_angles[i] / F64(lobes)),
   })
 }
 
@@ -82,16 +85,20 @@ inline fn measure(moves: [Move], track: fn(Int) -> Track, pin: fn(Int) -> Vector
 }
 
 // Measures many pins against one track.
-pub simd fn standoffs(track: Track, pins: Vectors) -> List<F64> {
-  require pins.size() >= lanes
+pub fn standoffs(track: Track, pins: Vectors) -> List<F64> {
+  standoffs_with(moves_along(track.lobes), track, pins)
+}
 
-  moves = moves_along(track.lobes)
+pub simd fn standoffs_with(moves: [Move], track: Track, pins: Vectors) -> List<F64> {
   var distances = List.filled(pins.size(), 0.0)
-  for start in 0..pins.size() by lanes {
-    first = min(start, pins.size() - lanes)  // The last group overlaps the one before it.
-    distances[first..first + lanes].copy_from(
-      measure(moves, _ => track, lane => pins.at(first + lane))
-    )
+  for first in 0..pins.size() by lanes {
+    // Spare lanes measure the row's first pin again.
+    count = min(lanes, pins.size() - first)
+    var xs = [pins.xs[first]; lanes], ys = [pins.ys[first]; lanes]
+    xs[..count].copy_from(pins.xs[first..first + count])
+    ys[..count].copy_from(pins.ys[first..first + count])
+    row = measure(moves, _ => track, lane => vec2(xs[lane], ys[lane]))
+    distances[first..first + count].copy_from(row[..count])
   }
 
   distances

@@ -7,6 +7,7 @@ import vectors { vec2 }
 import ./contact
 import ./design { Design, Millimeters, Tolerance }
 import ./plane { Vector, Vectors, turned, unit }
+import ./series { upper_unit }
 
 pub type AngleCount = Int where 2 * contact.lanes <= it <= 1_000_000
 
@@ -90,6 +91,21 @@ pub fn Assembly.center(self, lead: Int) -> Vector {
 
 pub fn Assembly.centers(self, leads: [Int]) -> Vectors {
   Vectors.of(leads.map(lead => @center(lead)))
+}
+
+// This is several times quicker than `centers`, and differs only in rounding.
+pub simd fn Assembly.rough_centers(self, leads: [Int]) -> Vectors {
+  (lead_angle, per_lobe) = (tau / F64(@shaft.angles()), 1.0 / F64(@shaft.pins - 1))
+  var centers = Vectors.zeros(leads.size)
+  for i, lead in leads {
+    angle = F64(lead) * lead_angle
+    centers.set(
+      i,
+      turned(vec2(@ring, 0.0) - upper_unit(angle).scale(@offset), upper_unit(angle * per_lobe)),
+    )
+  }
+
+  centers
 }
 
 // Returns the gap between a pin and the outline. `excess` is the metal that the two have beyond

@@ -23,6 +23,16 @@ pub inline fn Vectors.zeros(size: Size) -> Vectors {
   Vectors { xs: List.filled(size, 0.0), ys: List.filled(size, 0.0) }
 }
 
+pub fn Vectors.joined(parts: [Vectors]) -> Vectors {
+  var xs = List<F64>(), ys = List<F64>()
+  for part in parts {
+    xs.extend(part.xs)
+    ys.extend(part.ys)
+  }
+
+  Vectors { xs, ys }
+}
+
 pub inline fn Vectors.size(self) -> Size { @xs.size }
 pub inline fn Vectors.at(self, i: Int) -> Vector { vec2(@xs[i], @ys[i]) }
 
