@@ -4,7 +4,7 @@
 // the turn, and each round samples what's left more finely, until it's down to single angles.
 import math { tau }
 import ./contact
-import ./mesh { Mesh }
+import ./mesh { Assembly, Mesh }
 import ./plane { Vector, Vectors }
 import ./track { Track }
 
@@ -48,6 +48,26 @@ pub fn closest(mesh: Mesh, track: Track) -> Closest {
 
     stride /= refinement
   }
+}
+
+// No standoff from lead `first` to lead `last` is below `standoff`.
+pub data Floor { first: Int, last: Int, standoff: F64 }
+
+// The floors come from no more than this many samples.
+const floor_samples = 96
+
+// Returns floors for all the folded leads of one assembly, in order.
+pub fn floors(mesh: Mesh, assembly: Assembly, track: Track) -> List<Floor> {
+  last = mesh.shaft.angles() / 2
+  stride = last.ceil_div(floor_samples - 1)
+  leads = leads_by(stride, last)
+  standoffs = contact.standoffs(track, assembly.rough_centers(leads))
+  dip = sag(mesh, track, stride)
+  List.filled_by(leads.size - 1, i => Floor {
+    first: leads[i],
+    last: leads[i + 1],
+    standoff: min(standoffs[i], standoffs[i + 1]) - dip,
+  })
 }
 
 // Returns the leads from 0 to `last` that are `stride` apart, and `last` too.

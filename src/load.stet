@@ -6,7 +6,7 @@
 import math { tau }
 import ./contact { endless, lanes }
 import ./mesh { Mesh, Shaft }
-import ./play { Slack }
+import ./play { Slack, widest }
 import ./profile { Profile }
 
 // The limits are far outside any real reducer's, and keep the arithmetic finite.
@@ -33,6 +33,7 @@ inline fn Duty.burden(self, lever: F64, give: F64) -> Burden {
 
 pub type Loads {
   pub readonly shaft: Shaft,
+  pub readonly play: F64,  // This is the free play that the load takes up, at the worst angle.
   pub readonly fewest_pins: Int,  // These count the pins that bear a load at one time.
   pub readonly most_pins: Int,
   pub readonly peak_lead: Int,  // This is the lead at which a pin's force is greatest.
@@ -43,14 +44,23 @@ pub type Loads {
 
 // The profile has to run, without binding or slipping.
 pub fn Loads.of(mesh: Mesh, profile: Profile, duty: Duty) -> Loads {
-  Loads.from(Slack.of(mesh.as_drawn(), profile, 0), duty)
+  // A few angles give a guess at how far the disc turns, which says what pins it can reach.
+  sparse = Slack.of(mesh.as_drawn().with_pitch(4), profile, 0)
+  var limit = 1.08 * Met.under(sparse, duty).furthest()
+  loop {
+    slack = Slack.within(mesh, profile, limit)
+    met = Met.under(slack, duty)
+    if met.furthest() <= limit { return Loads.from(slack, met, duty) }
+
+    // More pins could only stop it sooner, so the next pass is the last.
+    limit = met.furthest() * 1.000_001
+  }
 }
 
 // After one pitch, each pin takes the place of its neighbor. So this solves the shaft angles of one
 // pitch side by side, and each of its lists has an item for each of those.
-pub simd fn Loads.from(slack: Slack, duty: Duty) -> Loads {
+simd fn Loads.from(slack: Slack, met: Met, duty: Duty) -> Loads {
   pitch = slack.shaft.pitch
-  met = Met.under(slack, duty)
 
   // Measure from the last stop that's met, so that the torque isn't lost in a subtraction.
   var lasts = List.filled(pitch, 0.0), counts = List.filled(pitch, 0.0)
@@ -75,15 +85,17 @@ pub simd fn Loads.from(slack: Slack, duty: Duty) -> Loads {
       burdens[i] = duty.burden(stop.lever, lasts[i] - stop.twist + rests[i])
     })
 
+    at = (slack.first_pin + pin).floor_mod(slack.shaft.pins)
     for i, burden in burdens {
-      if burden.force > peak { (peak, peak_lead) = (burden.force, pin * pitch + i) }
+      if burden.force > peak { (peak, peak_lead) = (burden.force, at * pitch + i) }
     }
 
-    by_pitch[pin] = burdens
+    by_pitch[at] = burdens
   }
 
   Loads {
     shaft: slack.shaft,
+    play: widest(met.firsts, 0).0,
     fewest_pins: counts.min()?.to_int() else panic("a pitch has angles"),
     most_pins: counts.max()?.to_int() else panic("a pitch has angles"),
     peak_lead,
@@ -93,9 +105,19 @@ pub simd fn Loads.from(slack: Slack, duty: Duty) -> Loads {
 
 // The stops that the disc meets. At each angle it turns to the first, and then `reach` further.
 data Met {
-  pins: List<Int>,  // No other pin is met at any of the angles.
+  pins: List<Int>,  // These count the slack's pitches. No other is met at any of the angles.
   firsts: List<F64>,
   reaches: List<F64>,
+}
+
+// Returns the greatest twist at any angle.
+fn Met.furthest(self) -> F64 {
+  var most = 0.0
+  for i, first in @firsts {
+    if first + @reaches[i] > most { most = first + @reaches[i] }
+  }
+
+  most
 }
 
 // The twist is from the first stop. All three are 0 for a stop that isn't met.
@@ -125,7 +147,7 @@ inline fn Met.visit_pin(self, slack: Slack, pin: Int, visit: fn(Int, Stop)) {
 simd fn Met.under(slack: Slack, duty: Duty) -> Met {
   (pitch, torque) = (slack.shaft.pitch, duty.newton_millimeters())
   var firsts = List.filled(pitch, endless), first_levers = List.filled(pitch, 0.0)
-  for pin in 0..slack.shaft.pins {
+  for pin in 0..slack.pitches() {
     (twists, levers) = (slack.twists[pin * pitch..][..pitch], slack.levers[pin * pitch..][..pitch])
     for i in 0..pitch {
       (twist, lever, first, first_lever) = (twists[i], levers[i], firsts[i], first_levers[i])
@@ -139,7 +161,7 @@ simd fn Met.under(slack: Slack, duty: Duty) -> Met {
 
   // No twist that meets a pin is as much as a turn.
   reaches = first_levers.map(lever => min(torque / duty.rigidity(lever), tau))
-  var met = Met { pins: List.filled_by(slack.shaft.pins, pin => pin), firsts, reaches }
+  var met = Met { pins: List.filled_by(slack.pitches(), pin => pin), firsts, reaches }
   var rigidities = List.filled(pitch, 0.0), moments = List.filled(pitch, 0.0), last_count = 0
   loop {
     rigidities.fill(0.0)

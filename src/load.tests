@@ -16,7 +16,7 @@ test "the pins carry the whole torque, and none pulls" (recipe: Recipe, duty: Du
   profile = Profile.of(design, change) else return
   mesh = Mesh.new(design, 200)
   slack = Slack.of(mesh.as_drawn(), profile, 0)
-  if slack.play() is none { return }
+  if slack.widest().0 == endless { return }
 
   loads = Loads.of(mesh, profile, duty)
   expect loads.by_pitch.flatten().all(burden => burden.force >= 0.0 and burden.share >= 0.0)
@@ -24,7 +24,7 @@ test "the pins carry the whole torque, and none pulls" (recipe: Recipe, duty: Du
     var torque = 0.0, shares = 0.0, loaded = 0
     for pin in 0..design.pins {
       burden = loads.at(angle, pin)
-      torque += burden.force * slack.lever(mesh.shaft.lead(angle, pin)) / 1000.0
+      torque += burden.force * slack.levers[mesh.shaft.lead(angle, pin)] / 1000.0
       shares += burden.share
       if burden.force > 0.0 { loaded += 1 }
     }
@@ -126,20 +126,19 @@ test "the loads are those of twisting the disc from one stop to the next" (
 ) {
   change = Change { ..recipe.change(), trim: recipe.change().trim.abs() + 0.000_001 }
   profile = Profile.of(recipe.design(), change) else return
-  mesh = Mesh.new(recipe.design(), 200)
+  mesh = Mesh.new(recipe.design(), 200 + 100 * (recipe.pins % 7))
   slack = Slack.of(mesh.as_drawn(), profile, 0)
-  if slack.play() is none { return }
+  if slack.widest().0 == endless { return }
 
   chosen = if is_usual { usual } else { duty }
-  loads = Loads.from(slack, chosen)
+  loads = Loads.of(mesh, profile, chosen)
   var counts = List<Int>(), peak = 0.0
   for angle in 0..mesh.shaft.pitch {
     var stops = List<PlainStop>()
     for pin in 0..recipe.pins {
       lead = mesh.shaft.lead(angle, pin)
-      if slack.twist(lead) is some(twist) {
-        stops.push(PlainStop { lead, twist, lever: slack.lever(lead) })
-      }
+      (twist, lever) = (slack.twists[lead], slack.levers[lead])
+      if twist != endless { stops.push(PlainStop { lead, twist, lever }) }
     }
 
     stops.sort_by(stop => stop.twist)
@@ -152,6 +151,7 @@ test "the loads are those of twisting the disc from one stop to the next" (
     }
   }
 
+  expect loads.play == slack.widest().0
   expect loads.fewest_pins == counts.min() and loads.most_pins == counts.max()
   expect (loads.peak_force() / peak).is_near(1.0, 1e-12)
 }

@@ -82,6 +82,13 @@ fn larger_ring_is_looser(design: Design) -> Bool {
 
 pub fn Mesh.as_drawn(self) -> Assembly { @assemblies[0] }
 
+// Returns the same ring and shaft, with this many tested angles from one pin to the next.
+pub fn Assembly.with_pitch(self, pitch: Int) -> Assembly {
+  require pitch > 0, pitch % 2 == 0
+
+  Assembly { ..self, shaft: Shaft { pins: @shaft.pins, pitch } }
+}
+
 // Returns a pin's center as seen from the disc, for a lead of up to half a turn. The picture is
 // mirrored, to put it on the track's first flank.
 pub fn Assembly.center(self, lead: Int) -> Vector {

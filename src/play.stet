@@ -1,4 +1,6 @@
 // Free play is how far the disc can be twisted about its own center while the input shaft is held.
+import math { tau }
+import ./clearance
 import ./contact { endless, lanes }
 import ./design { Millimeters }
 import ./mesh { Assembly, Mesh, Shaft }
@@ -7,57 +9,72 @@ import ./touch { Fit }
 
 // For each lead, the counterclockwise twist that brings the disc against a pin with that lead. By
 // symmetry, the clockwise twist is that of the opposite lead.
+//
+// The lists have whole pitches of leads, from `first_pin`'s on. A lead that isn't in them, or
+// wasn't measured, counts as one that the disc never meets.
 pub type Slack {
   pub readonly shaft: Shaft,
+  pub readonly first_pin: Int,
   pub readonly twists: List<F64>,
   pub readonly levers: List<F64>,
 }
 
 // The profile mustn't bind in this assembly.
-pub simd fn Slack.of(assembly: Assembly, profile: Profile, excess: Millimeters) -> Slack {
-  shaft = assembly.shaft
-  fit = fit_of(assembly, profile, excess)
-  (turn, half) = (shaft.angles(), shaft.angles() / 2)
-  var twists = List.filled(turn, 0.0), levers = List.filled(turn, 0.0)
-  for start in 1..=half by lanes {
-    first = min(start, half + 1 - lanes)  // The last row overlaps the one before it.
-    touches = fit.touches(first, 1, lanes)
-    edit mirror_twists = twists[turn + 1 - first - lanes..turn + 1 - first]
-    edit mirror_levers = levers[turn + 1 - first - lanes..turn + 1 - first]
-    for lane in 0..lanes {
-      mirror_twists[lane] = touches.backward[lanes - 1 - lane]
-      mirror_levers[lane] = touches.levers[lanes - 1 - lane]
-    }
+pub fn Slack.of(assembly: Assembly, profile: Profile, excess: Millimeters) -> Slack {
+  Slack.over(fit_of(assembly, profile, excess), 0, assembly.shaft.angles() - 1)
+}
 
-    twists[first..first + lanes].copy_from(touches.forward)
-    levers[first..first + lanes].copy_from(touches.levers)
+// Measures the reducer as drawn, but only at the leads that a twist of up to `limit` could meet.
+pub fn Slack.within(mesh: Mesh, profile: Profile, limit: F64) -> Slack {
+  (shaft, drawn, track) = (mesh.shaft, mesh.as_drawn(), profile.track)
+  (trim, lobes) = (F64(profile.change.trim), F64(track.lobes))
+
+  // A pin that's over the root has twice its bearing further to go. That grows at least this fast.
+  per_lead = tau / F64(shaft.angles()) * (1.0 / lobes - drawn.offset / (drawn.ring - drawn.offset))
+  var first = shaft.angles(), last = -shaft.angles()
+  for floor in clearance.floors(mesh, drawn, track) {
+    // No lever is longer than offset x lobes, so closing a gap takes at least this twist.
+    least = (floor.standoff + trim) / (track.offset * lobes)
+    if least <= limit { (first, last) = (min(first, floor.first), floor.last) }
+    if least + 2.0 * per_lead * F64(floor.first) <= limit { first = -floor.last }
   }
 
-  in_root = fit.touches(0, 1, 1)
-  (twists[0], levers[0]) = (in_root.forward[0], in_root.levers[0])
-  Slack { shaft, twists, levers }
+  if last < first or last - first + 2 * shaft.pitch > shaft.angles() {
+    return Slack.of(drawn, profile, 0)
+  }
+
+  Slack.over(fit_of(drawn, profile, 0), first, last)
 }
+
+// Measures the leads from `first` to `last`.
+fn Slack.over(fit: Fit, first: Int, last: Int) -> Slack {
+  shaft = fit.assembly.shaft
+  first_pin = first.floor_div(shaft.pitch)
+  start = first_pin * shaft.pitch
+  size = (last + 1 - start).round_up(shaft.pitch)
+  var twists = List.filled(size, endless), levers = List.filled(size, 0.0)
+  for lead in first..=last by lanes {
+    count = min(lanes, last + 1 - lead)
+    touches = fit.touches(lead, 1, count)
+    twists[lead - start..][..count].copy_from(touches.forward[..count])
+    levers[lead - start..][..count].copy_from(touches.levers[..count])
+  }
+
+  Slack { shaft, first_pin, twists, levers }
+}
+
+pub fn Slack.pitches(self) -> Int { @twists.size / @shaft.pitch }
 
 fn fit_of(assembly: Assembly, profile: Profile, excess: Millimeters) -> Fit {
   Fit.of(assembly, profile.track, F64(profile.change.trim - excess))
 }
 
-// In radians. It's none if that pin would pass over the tips.
-pub fn Slack.twist(self, lead: Int) -> F64? { unless_endless(@twists[lead]) }
-
-// In millimeters.
-pub fn Slack.lever(self, lead: Int) -> F64 { @levers[lead] }
-
 fn unless_endless(twist: F64) -> F64? {
   if twist == endless { none } else { twist }
 }
 
-// Returns the most play at any tested shaft angle, in radians. It's none if the disc can slip past
-// all of its pins at some angle.
-pub fn Slack.play(self) -> F64? { unless_endless(@widest().0) }
-
 // Returns the most play, and the lead of a pin at the shaft angle that has it.
-fn Slack.widest(self) -> (F64, Int) { widest(first_stops(@twists, @shaft.pitch), 0) }
+pub fn Slack.widest(self) -> (F64, Int) { widest(first_stops(@twists, @shaft.pitch), 0) }
 
 // At any one shaft angle the pins' leads are a pitch apart, and the least twist stops the disc.
 simd fn first_stops(twists: [F64], pitch: Size) -> List<F64> {
@@ -73,7 +90,7 @@ simd fn first_stops(twists: [F64], pitch: Size) -> List<F64> {
 
 // Takes a counterclockwise twist for each lead in one pitch, beginning with `first`. Adds to each
 // the twist of its opposite lead, and returns the greatest sum and its lead.
-fn widest(stops: [F64], first: Int) -> (F64, Int) {
+pub fn widest(stops: [F64], first: Int) -> (F64, Int) {
   var most = 0.0, at = 0, opposite = (-2 * first).floor_mod(stops.size)
   for i, stop in stops {
     if stop + stops[opposite] > most { (most, at) = (stop + stops[opposite], i) }

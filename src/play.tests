@@ -5,6 +5,18 @@ import ./plain { Errors, Reducer, every_error }
 import ./profile { Change }
 import ./samples { Recipe, all_within, twelve_pins }
 
+fn Slack.index(self, lead: Int) -> Int {
+  (lead - @first_pin * @shaft.pitch).floor_mod(@shaft.angles())
+}
+
+// It's none if the disc never meets that pin.
+fn Slack.twist(self, lead: Int) -> F64? { unless_endless(try @twists.get(@index(lead))) }
+
+fn Slack.lever(self, lead: Int) -> F64 { @levers[@index(lead)] }
+
+// It's none if the disc can slip past all of its pins at some angle.
+fn Slack.play(self) -> F64? { unless_endless(@widest().0) }
+
 fn drawn_slack(mesh: Mesh, change: Change) -> Slack {
   profile = Profile.of(mesh.design, change) else panic("it doesn't fold")
   Slack.of(mesh.as_drawn(), profile, 0)
@@ -134,4 +146,16 @@ test "so it is at many angles, up to where the disc slips" {
     Change { shrink: 1.5, trim: 1 },
   )
   compare_worst_play(design.checked(), change, 1200)
+}
+
+test "a slack within a limit has every twist that's within it" (recipe: Recipe, pick: u8) {
+  change = Change { ..recipe.change(), trim: recipe.change().trim.abs() + 0.000_1 }
+  profile = Profile.of(recipe.design(), change) else return
+  mesh = Mesh.new(recipe.design(), 64 + 8 * Int(pick))
+  whole = Slack.of(mesh.as_drawn(), profile, 0)
+  limit = (whole.twists.min() else panic("there are pins")) * (1.0 + F64(pick % 16).powi(3) / 100.0)
+  part = Slack.within(mesh, profile, limit)
+  for lead, twist in whole.twists {
+    if twist <= limit and twist != endless { expect part.twist(lead) == twist }
+  }
 }

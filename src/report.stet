@@ -2,7 +2,6 @@
 import ./design { Millimeters }
 import ./load { Duty, Loads }
 import ./mesh { Mesh }
-import ./play { Slack }
 import ./search { Candidate, Search, Trial }
 
 pub fn report(search: Search, duty: Duty) -> Text {
@@ -58,14 +57,12 @@ fn row(mesh: Mesh, duty: Duty, shrink: Millimeters, trial: Trial) -> Text {
   match trial {
     :rejected(fault) => columns([micrometers(shrink), fault.name])
     :runs(candidate) => {
-      slack = Slack.of(mesh.as_drawn(), candidate.profile, 0)
-      drawn_play = slack.play() else panic("a candidate doesn't slip, even with less metal")
-      loads = Loads.from(slack, duty)
+      loads = Loads.of(mesh, candidate.profile, duty)
       columns([
         micrometers(shrink),
         micrometers(candidate.profile.change.trim),
         (candidate.least_gap * 1000.0).to_fixed(2),
-        arcminutes(drawn_play),
+        arcminutes(loads.play),
         arcminutes(candidate.play),
         loads.pins_text(),
         loads.peak_force().to_fixed(1),
