@@ -23,8 +23,13 @@ const pale_blue = "#cfe0f2"
 const pin_colors = ["#f2b566", "#7fc4a8", "#8db4e2", "#ec9a9a", "#b9a3dc", "#c6d377", "#7fd0dc"]
 fn pin_color(pin: Int) -> Str { pin_colors[pin % pin_colors.size] }
 
-// Passes the SVG to `write`, a piece at a time.
-pub fn write_chart<E>(search: Search, duty: Duty, outline: Outline, write: fn([u8]) fails E) {
+// Passes the SVG to `write`, a piece at a time, up to where `last_panel` follows.
+pub fn write_first_panels<E>(
+  search: Search,
+  duty: Duty,
+  outline: Outline,
+  write: fn([u8]) fails E,
+) {
   mesh = search.mesh
   trim_only = trim_only_loads(search, duty)
   var loads = Loads.of(mesh, search.best.profile, duty)
@@ -37,8 +42,15 @@ pub fn write_chart<E>(search: Search, duty: Duty, outline: Outline, write: fn([u
   draw_reducer(edit drawing, mesh, outline, loads, write)
   draw_shares(edit drawing, loads, write)
   draw_forces(edit drawing, loads, trim_only, write)
-  draw_gaps(edit drawing, mesh, search.best.profile, write)
-  drawing.finish(write)
+  write(drawing.into_bytes())
+}
+
+// Returns the rest of the SVG. It needs none of the loads, so it can be drawn at the same time.
+pub fn last_panel(search: Search) -> List<u8> {
+  var drawing = Drawing.continued()
+  draw_gaps(edit drawing, search.mesh, search.best.profile)
+  drawing.close()
+  drawing.into_bytes()
 }
 
 // A profile with no shrink is the usual one to compare with.
@@ -168,7 +180,7 @@ fn draw_force(edit drawing: Drawing, plot: Plot, loads: Loads, color: Str) {
   })
 }
 
-fn draw_gaps<E>(edit drawing: Drawing, mesh: Mesh, profile: Profile, write: fn([u8]) fails E) {
+fn draw_gaps(edit drawing: Drawing, mesh: Mesh, profile: Profile) {
   shaft = mesh.shaft
   excess = mesh.design.tolerances.excess()
   most = gaps(mesh.loosest, profile, -excess, max)
@@ -178,7 +190,6 @@ fn draw_gaps<E>(edit drawing: Drawing, mesh: Mesh, profile: Profile, write: fn([
   drawing.axes(plot, "Gap at pin 1 with no load, in um", shaft_title)
   drawing.region(pale_blue, "none", (edit band, edit trail) => {
     trace_gaps(edit band, edit trail, plot, shaft, most, :forward)
-    band.spill(write)
     trace_gaps(
       edit band,
       edit trail,
@@ -189,7 +200,6 @@ fn draw_gaps<E>(edit drawing: Drawing, mesh: Mesh, profile: Profile, write: fn([
     )
   })
 
-  drawing.spill(write)
   drawing.curve(blue, 2.0, (edit curve, edit trail) => {
     trace_gaps(
       edit curve,

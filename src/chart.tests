@@ -3,7 +3,8 @@ import ./search { Grid }
 
 fn chart(search: Search, duty: Duty, outline: Outline) -> Text {
   var bytes = List<u8>()
-  write_chart(search, duty, outline, piece => bytes.extend(piece))
+  write_first_panels(search, duty, outline, piece => bytes.extend(piece))
+  bytes.append(last_panel(search))
   bytes.into_text() else panic("it's text")
 }
 
@@ -29,9 +30,9 @@ test "the chart names the pins that bear the load, and their shares fill the gra
   expect picture.contains(">pin 4<") and not picture.contains(">pin 9<")
   expect picture.contains("trim only")
 
-  var drawing = Drawing.new(1200, 1010, "shares"), bytes = List<u8>(), covered = 0.0
+  var drawing = Drawing.continued(), bytes = List<u8>(), covered = 0.0
   draw_shares(edit drawing, Loads.of(mesh, search.best.profile, duty), piece => bytes.extend(piece))
-  drawing.finish(piece => bytes.extend(piece))
+  bytes.append(drawing.into_bytes())
   for element in bytes.utf8_lossy().lines() { covered += polygon_area(element) }
 
   expect covered.is_near(490.0 * 350.0, 20.0)

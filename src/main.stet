@@ -1,12 +1,10 @@
-// The command line. This is the only module that prints or uses files.
+// The command line. This is the only module that prints, and only `output` uses files.
 import cli
 import io
-import ./chart { write_chart }
-import ./csv { write_csv }
 import ./design { Length, PinCount, Sizes, Tolerance, Tolerances }
 import ./load { Duty, Positive }
 import ./mesh { Mesh }
-import ./outline { Outline }
+import ./output { save }
 import ./report { report }
 import ./search { Grid, Search }
 
@@ -48,13 +46,6 @@ fn Options.sizes(self) -> Sizes {
   }
 }
 
-fn save(folder: Path, search: Search, duty: Duty) {
-  outline = Outline.of(search.best.profile)
-  io.make_folders(folder)
-  io.save_with("{folder}/outline.csv", add => write_csv(outline, add))
-  io.save_with("{folder}/load.svg", add => write_chart(search, duty, outline, add))
-}
-
 fn main() -> u8 {
   // Nothing is written unless a profile runs.
   claim before save(_, _, _) { Search.run returned _ }
@@ -71,7 +62,7 @@ fn main() -> u8 {
   duty = Duty { torque: options.torque, stiffness: options.stiffness }
   mesh = Mesh.new(design, options.angles)
   search = Search.run(mesh, grid) catch fault { return io.report(1, "disc: {fault.advice}") }
-  save(options.out.path(), search, duty) catch e { return io.report(3, "disc: {e}") }
-  io.write_stdout(report(search, duty)) catch e { return io.report(3, "disc: {e}") }
+  rows = save(options.out.path(), search, duty) catch e { return io.report(3, "disc: {e}") }
+  io.write_stdout(report(search, duty, rows)) catch e { return io.report(3, "disc: {e}") }
   0
 }

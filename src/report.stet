@@ -1,10 +1,22 @@
 // The text that compares the profiles.
 import ./design { Millimeters }
 import ./load { Duty, Loads }
-import ./mesh { Mesh }
 import ./search { Candidate, Search, Trial }
 
-pub fn report(search: Search, duty: Duty) -> Text {
+// Returns the shrinks that the table lists, in steps. About ten evenly spaced ones are enough to
+// show the trend.
+pub fn listed_shrinks(search: Search) -> List<Int> {
+  var shrinks = List<Int>()
+  for steps in 0..=search.grid.steps by max(search.grid.steps.ceil_div(10), 1) {
+    shrinks.push(steps)
+  }
+
+  shrinks.push_unique(search.best.profile.change.shrink.units / search.grid.step.units)
+  shrinks.sorted()
+}
+
+// There has to be a row for each listed shrink, in order.
+pub fn report(search: Search, duty: Duty, rows: [Row]) -> Text {
   (mesh, grid, best) = (search.mesh, search.grid, search.best)
   design = mesh.design
   shrinks = (grid.steps + 1).with_noun("shrink", "shrinks")
@@ -18,15 +30,8 @@ pub fn report(search: Search, duty: Duty) -> Text {
 
     """
 
-  // About ten evenly spaced trials are enough to show the trend.
-  spacing = max(grid.steps.ceil_div(10), 1)
-  for steps in 0..=grid.steps {
-    shrink = grid.step * steps
-    is_best = shrink == best.profile.change.shrink
-    if is_best or steps % spacing == 0 {
-      trial: Trial = if is_best { :runs(best) } else { search.trial(steps) }
-      text.add("{row(mesh, duty, shrink, trial)}{if is_best { "  <- best" } else { "" }}\n")
-    }
+  for row in rows {
+    text.add("{row.cells}{if row.is_best { "  <- best" } else { "" }}\n")
   }
 
   text.add("\nRecommended: {describe(best)}.\n")
@@ -34,17 +39,11 @@ pub fn report(search: Search, duty: Duty) -> Text {
     text.add("That's the largest shrink tried, so a larger --max-change may do better.\n")
   }
 
-  if is_overloaded(mesh, duty, best) {
+  if rows.any(row => row.is_best and row.is_overloaded) {
     text.add("A contact gives by over a tenth of the offset, so don't rely on the loads.\n")
   }
 
   text
-}
-
-// The springs that stand for the contacts only hold while they give much less than a lobe's height.
-fn is_overloaded(mesh: Mesh, duty: Duty, candidate: Candidate) -> Bool {
-  give = Loads.of(mesh, candidate.profile, duty).peak_force() / duty.stiffness / 1000.0
-  give > F64(mesh.design.offset) / 10.0
 }
 
 pub fn describe(candidate: Candidate) -> Text {
@@ -53,12 +52,19 @@ pub fn describe(candidate: Candidate) -> Text {
     + "for at most {arcminutes(candidate.play)} arcmin of free play"
 }
 
-fn row(mesh: Mesh, duty: Duty, shrink: Millimeters, trial: Trial) -> Text {
+// One line of the table.
+pub type Row { cells: Text, is_best: Bool, is_overloaded: Bool = false }
+
+// The shrink is in steps.
+pub fn Row.of(search: Search, duty: Duty, steps: Int) -> Row {
+  shrink = search.grid.step * steps
+  is_best = shrink == search.best.profile.change.shrink
+  trial: Trial = if is_best { :runs(search.best) } else { search.trial(steps) }
   match trial {
-    :rejected(fault) => columns([micrometers(shrink), fault.name])
+    :rejected(fault) => Row { cells: columns([micrometers(shrink), fault.name]), is_best }
     :runs(candidate) => {
-      loads = Loads.of(mesh, candidate.profile, duty)
-      columns([
+      loads = Loads.of(search.mesh, candidate.profile, duty)
+      cells = columns([
         micrometers(shrink),
         micrometers(candidate.profile.change.trim),
         (candidate.least_gap * 1000.0).to_fixed(2),
@@ -67,6 +73,11 @@ fn row(mesh: Mesh, duty: Duty, shrink: Millimeters, trial: Trial) -> Text {
         loads.pins_text(),
         loads.peak_force().to_fixed(1),
       ])
+
+      // The springs that stand for the contacts only hold while they give much less than a lobe's
+      // height.
+      give = loads.peak_force() / duty.stiffness / 1000.0
+      Row { cells, is_best, is_overloaded: give > F64(search.mesh.design.offset) / 10.0 }
     }
   }
 }

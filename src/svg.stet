@@ -26,6 +26,9 @@ pub fn Drawing.new(width: Int, height: Int, title: Str) -> Drawing {
   drawing
 }
 
+// Begins a later part of a document.
+pub fn Drawing.continued() -> Drawing { Drawing { bytes: [] } }
+
 pub fn Drawing.add(edit self, element: Html) { @bytes.extend(element.xml()) }
 
 // Passes on what has been drawn, if there's enough of it to be worth a write.
@@ -35,10 +38,9 @@ pub fn Drawing.spill<E>(edit self, write: fn([u8]) fails E) {
   @bytes.clear()
 }
 
-pub fn Drawing.finish<E>(take self, write: fn([u8]) fails E) {
-  @bytes.extend("</svg>\n")
-  write(@bytes)
-}
+pub fn Drawing.close(edit self) { @bytes.extend("</svg>\n") }
+
+pub fn Drawing.into_bytes(take self) -> List<u8> { @bytes }
 
 pub fn label(at: Vector, text: Str, anchor: Anchor = :start, size: Int = 13) -> Html {
   (x, y, align) = (pixels(at.x), pixels(at.y), anchor.name)

@@ -33,3 +33,14 @@ expect_text err 'ring-radius'
 
 expect_exit 0 "$PROGRAM" --help
 expect_text out usage
+
+# The jobs wait for each other, so see that they finish on one core or two, with the same output.
+expect_exit 0 "$PROGRAM" --pins 12 --ring-radius 50 --pin-radius 5 --offset 2.5 --tolerance 0.005 -o disc
+mv out printed
+for cores in 1 2; do
+  expect_exit 0 env STET_CORES=$cores "$PROGRAM" --pins 12 --ring-radius 50 --pin-radius 5 \
+    --offset 2.5 --tolerance 0.005 -o few
+  cmp out printed
+  cmp few/outline.csv disc/outline.csv
+  cmp few/load.svg disc/load.svg
+done
