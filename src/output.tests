@@ -1,0 +1,26 @@
+import system { FakeDisk }
+import ./mesh { Mesh }
+import ./samples { twelve_pins }
+import ./search { Grid }
+
+with Fs, Disk, FileInfo, FileControl = FakeDisk.new()
+
+test "the chart doesn't take its place until the outline has" {
+  search = Search.run(Mesh.new(twelve_pins(), 64), Grid { step: 0.03, steps: 1 })
+  outline = Outline.of(search.best.profile)
+  duty = Duty { torque: 20.0, stiffness: 500.0 }
+  changed = tasks.Notify.new()
+  with Progress = Board { changed } {
+    Progress.put_panel(last_panel(search))
+    _ = tasks.all(
+      () => save_chart("load.svg", search, duty, outline, changed),
+      () => {
+        _ = tasks.sleep(1m)
+        expect not io.exists("load.svg")
+        Progress.note_outline()
+      },
+    )
+  }
+
+  expect io.read_text("load.svg").ends_with("</svg>\n")
+}
