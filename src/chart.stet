@@ -174,41 +174,43 @@ fn draw_forces<E>(edit drawing: Drawing, loads: Loads, trim_only: Loads?, write:
 // Follows the first pin through a turn of the shaft.
 fn draw_force(edit drawing: Drawing, plot: Plot, loads: Loads, color: Str) {
   shaft = loads.shaft
-  forces = loads.history(0, shaft.angles(), burden => burden.force) else panic("a pin has its turn")
   drawing.curve(color, 2.0, (edit curve, edit trail) => {
-    curve.trace(edit trail, forces.size, angle => plot.at(degrees(shaft, angle), forces[angle]))
+    curve.trace(edit trail, 1, _ => plot.at(0.0, loads.at_lead(0).force))
+
+    // The pin's lead falls as the shaft turns.
+    for pin, burdens in reverse loads.by_pitch {
+      (start, last) = (shaft.angles() - (pin + 1) * shaft.pitch + 1, shaft.pitch - 1)
+      if burdens.is_empty() {
+        curve.trace(edit trail, shaft.pitch, i => plot.at(degrees(shaft, start + i), 0.0))
+      } else {
+        curve.trace(
+          edit trail,
+          shaft.pitch,
+          i => plot.at(degrees(shaft, start + i), burdens[last - i].force),
+        )
+      }
+    }
   })
 }
 
 fn draw_gaps(edit drawing: Drawing, mesh: Mesh, profile: Profile) {
   shaft = mesh.shaft
   excess = mesh.design.tolerances.excess()
-  most = gaps(mesh.loosest, profile, -excess, max)
+  var gaps = List.filled(shaft.angles() / 2 + 1, 0.0)
+  measure_gaps(mesh.loosest, profile, -excess, :greatest, edit gaps)
 
   // The room above the band is for the key.
-  plot = panel(1, 1, vec2(360.0, round_limit(1.2 * (most.max() else panic("a shaft has angles")))))
+  plot = panel(1, 1, vec2(360.0, round_limit(1.2 * (gaps.max() else panic("a shaft has angles")))))
   drawing.axes(plot, "Gap at pin 1 with no load, in um", shaft_title)
   drawing.region(pale_blue, "none", (edit band, edit trail) => {
-    trace_gaps(edit band, edit trail, plot, shaft, most, :forward)
-    trace_gaps(
-      edit band,
-      edit trail,
-      plot,
-      shaft,
-      gaps(mesh.tightest, profile, excess, min),
-      :backward,
-    )
+    trace_gaps(edit band, edit trail, plot, shaft, gaps, :forward)
+    measure_gaps(mesh.tightest, profile, excess, :least, edit gaps)
+    trace_gaps(edit band, edit trail, plot, shaft, gaps, :backward)
   })
 
+  measure_gaps([mesh.as_drawn()], profile, 0, :least, edit gaps)
   drawing.curve(blue, 2.0, (edit curve, edit trail) => {
-    trace_gaps(
-      edit curve,
-      edit trail,
-      plot,
-      shaft,
-      gaps([mesh.as_drawn()], profile, 0, min),
-      :forward,
-    )
+    trace_gaps(edit curve, edit trail, plot, shaft, gaps, :forward)
   })
 
   drawing.key(plot, 0, blue, "as drawn")
@@ -236,25 +238,17 @@ fn trace_gaps(
   )
 }
 
-// Returns a gap in micrometers for each folded lead, from the assembly that `choose` prefers there.
-fn gaps(
+// Sets a gap in micrometers for each folded lead.
+fn measure_gaps(
   assemblies: [Assembly],
   profile: Profile,
   excess: Millimeters,
-  choose: fn(F64, F64) -> F64,
-) -> List<F64> {
-  var chosen = sweep.standoffs(assemblies[0], profile.track)
-  for assembly in assemblies[1..] {
-    for lead, standoff in sweep.standoffs(assembly, profile.track) {
-      chosen[lead] = choose(chosen[lead], standoff)
-    }
-  }
-
-  for edit standoff in chosen {
-    standoff = 1000.0 * gap(standoff, profile.change.trim, excess)
-  }
-
-  chosen
+  extreme: sweep.Extreme,
+  edit gaps: [F64],
+) {
+  sweep.standoffs(assemblies, profile.track, extreme, edit gaps)
+  added = gap(0.0, profile.change.trim, excess)
+  for edit each in gaps { each = 1000.0 * (each + added) }
 }
 
 const shaft_title = "input shaft angle, in degrees"

@@ -8,6 +8,7 @@ const piece_size = 64 * 1024
 pub fn write_csv<E>(outline: Outline, add: fn([u8]) fails E) {
   endings = outline.flanks.map(Endings.of)
   var piece = copy "x_mm,y_mm,curvature_per_mm\n".bytes
+  piece.reserve(piece_size + batch * (places_width + ending_width) + ending_width)
   for arc in outline.arcs {
     for first in 0..arc.size by batch {
       add_lines(edit piece, outline, arc, endings[arc.flank], first, min(batch, arc.size - first))

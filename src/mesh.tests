@@ -12,7 +12,8 @@ const stated_tolerance = 0.000_001
 fn compare_gaps(mesh: Mesh, profile: Profile, assembly: Assembly, cases: [(Int, Int)]) {
   tolerances = mesh.design.tolerances
   halved = exhaustive.standoffs(assembly, profile.track)
-  swept = sweep.standoffs(assembly, profile.track)
+  var swept = List.filled(halved.size, 0.0)
+  sweep.standoffs([assembly], profile.track, :least, edit swept)
   for i, (angle, pin) in cases {
     pin_error = tolerances.pin * (i % 3 - 1)
     profile_error = tolerances.profile * (i / 3 % 3 - 1)

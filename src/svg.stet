@@ -13,7 +13,7 @@ pub type Anchor = start | middle | end
 pub type Drawing { bytes: List<u8> }
 
 pub fn Drawing.new(width: Int, height: Int, title: Str) -> Drawing {
-  var drawing = Drawing { bytes: [] }
+  var drawing = Drawing.continued()
   drawing.bytes.extend(`<svg xmlns="http://www.w3.org/2000/svg" `)
   drawing.bytes.extend(
     "viewBox=\"0 0 {width} {height}\" font-family=\"sans-serif\" fill=\"{ink}\">\n"
@@ -27,7 +27,12 @@ pub fn Drawing.new(width: Int, height: Int, title: Str) -> Drawing {
 }
 
 // Begins a later part of a document.
-pub fn Drawing.continued() -> Drawing { Drawing { bytes: [] } }
+pub fn Drawing.continued() -> Drawing {
+  // Room that isn't used takes no memory, but a list that grows leaves its old copies behind.
+  var bytes = List<u8>()
+  bytes.reserve(192 * 1024)
+  Drawing { bytes }
+}
 
 pub fn Drawing.add(edit self, element: Html) { @bytes.extend(element.xml()) }
 

@@ -14,10 +14,19 @@ import ./track { Track }
 
 const max_steps = 6
 
-// Returns how far a pin's center stands outside the track, for each folded lead.
-pub simd fn standoffs(assembly: Assembly, track: Track) -> List<F64> {
-  size = assembly.shaft.angles() / 2 + 1
-  var distances = List.filled(size, 0.0)
+// Which of several assemblies' standoffs to keep at each lead.
+pub type Extreme = least | greatest
+
+// Sets how far a pin's center stands outside the track, for each folded lead.
+pub fn standoffs(assemblies: [Assembly], track: Track, extreme: Extreme, edit distances: [F64]) {
+  distances.fill(if extreme is :least { F64.infinity() } else { -F64.infinity() })
+  for assembly in assemblies { sweep(assembly, track, extreme, edit distances) }
+}
+
+simd fn sweep(assembly: Assembly, track: Track, extreme: Extreme, edit distances: [F64]) {
+  require distances.size == assembly.shaft.angles() / 2 + 1
+
+  size = distances.size
 
   // A lag is the phase of the nearest place, less the pin's own.
   var lags = [0.0; lanes], trends = [0.0; lanes]
@@ -28,18 +37,26 @@ pub simd fn standoffs(assembly: Assembly, track: Track) -> List<F64> {
 
     // A pin at a root or a tip is level with a place that needn't be the nearest.
     is_inner = done > 0 and first > 0
-    if is_inner and newton(assembly, track, first, edit guesses) is some(row) {
-      distances[first..first + lanes].copy_from(row)
+    var row = [0.0; lanes]
+    if is_inner and newton(assembly, track, first, edit guesses) is some(found) {
+      row = copy found
       for lane in 0..lanes { trends[lane] = guesses[lane] - lags[lane] }
       lags = guesses
     } else {
       centers = assembly.centers(List.filled_by(lanes, lane => first + lane))
-      distances[first..first + lanes].copy_from(contact.standoffs(track, centers))
+      row.copy_from(contact.standoffs(track, centers))
       (lags, trends) = ([0.0; lanes], [0.0; lanes])
     }
-  }
 
-  distances
+    edit kept = distances[first..first + lanes]
+    for lane in 0..lanes {
+      kept[lane] = if (row[lane] < kept[lane]) == (extreme is :least) {
+        row[lane]
+      } else {
+        kept[lane]
+      }
+    }
+  }
 }
 
 // Improves the lags of the leads from `first` on, and returns their standoffs if all converge.

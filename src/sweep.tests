@@ -8,8 +8,8 @@ fn compare_sweep(design: Design, shrink: Millimeters, angles: Int, pick: Int) {
   assemblies = Mesh.new(design, angles).assemblies
   assembly = assemblies[pick % assemblies.size]
   halved = exhaustive.standoffs(assembly, track)
-  swept = standoffs(assembly, track)
-  expect swept.size == halved.size
+  var swept = List.filled(halved.size, 0.0)
+  standoffs([assembly], track, :least, edit swept)
   for lead, standoff in swept { expect standoff.is_near(halved[lead], 1e-13 * track.radius) }
 }
 
@@ -27,4 +27,17 @@ test "in a usual reducer, Newton's method converges from no guess at all" {
   var lags = [0.0; lanes]
   expect newton(Mesh.new(twelve_pins(), 1200).as_drawn(), track, each(1, 100, 560), edit lags)
     is not none
+}
+
+test "it keeps the least or the greatest of several assemblies' standoffs" {
+  track = Track.shrunk(twelve_pins(), 0.1) else panic("it has no loops")
+  assemblies = Mesh.new(twelve_pins(), 240).assemblies
+  halved = assemblies.map(assembly => exhaustive.standoffs(assembly, track))
+  extreme = each(Extreme.all)
+  var swept = [0.0; 121]
+  standoffs(assemblies, track, extreme, edit swept)
+  for lead, standoff in swept {
+    in_order = halved.map(list => list[lead]).sorted()
+    expect standoff.is_near(in_order[if extreme is :least { 0 } else { 8 }], 1e-12)
+  }
 }
