@@ -124,12 +124,13 @@ pub simd fn Fit.touches(self, first: Int, stride: Int, count: Int) -> Touches {
 
   if unsolved > 0 { @solve_by_halving(leads, edit touches, edit levers) }
 
-  // A pin on a tip is its own mirror image.
+  // A pin in a root or on a tip is its own mirror image.
   var forward = [0.0; lanes], backward = [0.0; lanes]
   for lane in 0..lanes {
     bearing = if leads[lane] < 0.0 { -bearings[lane] } else { bearings[lane] }
     forward[lane] = touches[lane] - bearing
-    backward[lane] = touches[lane] + (if 2.0 * leads[lane] == turn { -bearing } else { bearing })
+    is_level = (leads[lane] == 0.0) | (2.0 * leads[lane] == turn)
+    backward[lane] = if is_level { forward[lane] } else { touches[lane] + bearing }
   }
 
   Touches { forward, backward, levers }

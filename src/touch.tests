@@ -65,3 +65,9 @@ test "a lead's touch doesn't depend on the others in its row" {
     expect spread.forward[lane] == fit.touches(-100 + 9 * min(lane, 29), 1, 1).forward[0]
   }
 }
+
+test "a pin in a root or on a tip has the same twist both ways" {
+  track = Track.shrunk(twelve_pins(), 0) else panic("it has no loops")
+  touches = Fit.of(Mesh.new(twelve_pins(), 240).as_drawn(), track, 0.01).touches(0, 120, 2)
+  expect touches.forward == touches.backward
+}
