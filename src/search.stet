@@ -57,6 +57,7 @@ pub type Search { pub readonly mesh: Mesh, pub readonly grid: Grid, pub readonly
 // Fails with the reason if no change on the grid gives a profile that runs.
 pub fn Search.run(mesh: Mesh, grid: Grid) -> Search {
   claim if succeeds { result.best.profile.never_folds(mesh.design) }
+  claim if succeeds { result.best.least_gap >= min_gap }
   tested claim if succeeds { never_binds(mesh, result.best.profile) }
   tested claim if succeeds {
     every shrink in 0..=grid.steps {
@@ -71,7 +72,9 @@ pub fn Search.run(mesh: Mesh, grid: Grid) -> Search {
     return Search { mesh, grid, best }
   }
 
-  Search { mesh, grid, best: least_play(mesh, grid, :worst) }
+  shrink = least_play(mesh, grid, :worst).profile.change.shrink
+  :runs(best) = try_shrink(mesh, grid, shrink) else panic("the winner runs")
+  Search { mesh, grid, best }
 }
 
 // The shrink is in steps.
@@ -111,6 +114,8 @@ fn measure_trial(
   least_trim = grid.least_trim(closest, excess)
   for steps in least_trim..=grid.steps {
     change = Change { shrink, trim: grid.step * steps }
+    least_gap = gap(closest, change.trim, excess)
+    if not (least_gap >= min_gap) { continue }
     if is_too_deep(mesh.design, change) { break }
     profile = Profile.of(mesh.design, change) else continue
     found = match measure {
@@ -119,7 +124,7 @@ fn measure_trial(
     }
 
     play = found.amount() else return (:rejected(:slips), found)
-    return (:runs(Candidate { profile, least_gap: gap(closest, change.trim, excess), play }), found)
+    return (:runs(Candidate { profile, least_gap, play }), found)
   }
 
   (:rejected(if least_trim > grid.steps { :binds } else { :folds }), none)

@@ -1,4 +1,4 @@
-import ./design { Design, Sizes }
+import ./design { Design, Sizes, Tolerances }
 import ./exhaustive
 import ./plain { Disc, Reducer, every_error }
 import ./samples { Recipe, all_within, twelve_pins }
@@ -188,4 +188,15 @@ test "nor does it in a fine search, or one that goes on until the profile folds 
   )
 
   compare_search(Mesh.new(sizes.checked(), 240), grid)
+}
+
+test "nor does it if the likely winner's worst play isn't at a handover" {
+  // This takes a track that very nearly has cusps.
+  tolerances = Tolerances { ..all_within(0), offset: 0.000_08 }
+  design = Sizes { pins: 6, ring_radius: 130, pin_radius: 0.3, offset: 21.64, tolerances }
+  (mesh, grid) = (Mesh.new(design.checked(), 1000), Grid { step: 0.000_18, steps: 1 })
+  best = Search.run(mesh, grid).best
+  expect least_play(mesh, grid, :likely).play < 0.99 * best.play
+  expect best.play.is_near(exhaustive.worst_play(mesh, best.profile), 1e-10)
+  compare_search(mesh, grid)
 }
