@@ -13,18 +13,20 @@
 1. The outline closes, and has exactly one lobe fewer than there are pins.
 2. A profile that folds over itself, at any tested tolerance, is never recommended.
 3. A profile that binds, at any tested tolerance and shaft angle, is never recommended.
-4. No profile that was tried and runs freely has less free play than the recommended one.
+4. No profile on the grid that runs freely has less free play than the recommended one.
 5. Every gap is within 0.000001 mm of the plain version's.
 6. The pins in the chart carry the whole torque between them, and none of them pulls.
 
 ## Other rules
-- A gap under 0.0001 mm counts as binding, so even a perfect reducer gets a small reduction.
+- A gap under 0.0001 mm counts as binding, so even a perfect reducer gets a small reduction. One
+  that's exactly 0.0001 mm on paper goes by its computed value, which rounding can put on either side.
 - A profile whose lobes could slip past the pins, at any tested tolerance and angle, isn't recommended.
 - If two profiles have the same play, the smaller shrink wins.
 - Sizes are refused unless, at every tolerance, the pins fit around the ring, the pin radius and the
   offset are above zero, and offset x pins is below the ring radius.
 - There are at least 3 pins and 1,000 shaft angles, and a length has at most 6 decimal places. The number
   of angles is rounded up to a multiple of twice the pin count.
+- The report counts a shrink as tried if it was measured or ruled out.
 - The table shows about ten evenly spaced shrinks, and the best one.
 - The report warns if a contact gives by more than a tenth of the offset, where the spring model fails.
 - The outline runs counterclockwise from a root on the x axis. In the chart, pins are numbered

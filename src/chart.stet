@@ -133,7 +133,8 @@ fn draw_shares<E>(edit drawing: Drawing, loads: Loads, write: fn([u8]) fails E) 
   var floor = List.filled(xs.size, plot.down(0.0))
   var numbers = List<Html>()
   for pin in 0..shaft.pins {
-    heights = loads.history(pin, last_angle, burden => burden.share * plot.size.y) else continue
+    var heights = loads.shares(pin, last_angle) else continue
+    for edit height in heights { height *= plot.size.y }
     if heights.all(height => height == 0.0) { continue }
     drawing.region(pin_color(pin), "none", (edit band, edit trail) => {
       band.trace(edit trail, xs.size, angle => vec2(xs[angle], floor[angle] - heights[angle]))

@@ -1,17 +1,18 @@
-// The hot loops, which measure many positions of a pin against a track.
+// Vector loops that measure any position of a pin against a track.
 //
 // Every pin is given in the sector of the first flank, between the first root and the first tip.
 // The track is mirrored at both, so whatever part of it is closest to the pin is on that flank too.
 // The loops find it by halving the flank. Newton's method takes fewer steps, but it goes astray in
-// a deep root, whose radius can be smaller than the change to the profile.
+// a deep root, whose radius can be smaller than the change to the profile. So the quicker loops in
+// `sweep` and `touch` fall back on these.
 import arrays
 import math { pi }
 import vectors { vec2 }
 import ./plane { Vector, Vectors, mirrored, turned, unit }
 import ./track { Track, Tracks }
 
-// The loops work on this many pins side by side. Each step of a search
-// waits for the last, so it takes several vectors to keep the processor busy.
+// The loops work on this many pins side by side. Each step of a search waits for the last, so it
+// takes several vectors to keep the processor busy.
 pub const lanes = 32
 
 // This finds a phase to within 3e-11, which is less than a nanometer along the largest track.

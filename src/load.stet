@@ -212,22 +212,21 @@ pub fn Loads.at_lead(self, lead: Int) -> Burden {
 
 pub fn Loads.at(self, angle: Int, pin: Int) -> Burden { @at_lead(@shaft.lead(angle, pin)) }
 
-// Returns a value for what this pin bears at each shaft angle up to `last`, or none if it bears
-// nothing.
-pub inline fn Loads.history(self, pin: Int, last: Int, value: fn(Burden) -> F64) -> List<F64>? {
+// Returns this pin's share at each shaft angle up to `last`. It may be none if they're all 0.
+pub fn Loads.shares(self, pin: Int, last: Int) -> List<F64>? {
   // The pin's lead falls by one at each angle, so it enters another pitch at angle 1.
   pitch = @shaft.pitch
   passed = List.filled_by(last.ceil_div(pitch), done => (pin - 1 - done).floor_mod(@shaft.pins))
   if @by_pitch[pin].is_empty() and passed.all(each => @by_pitch[each].is_empty()) { return none }
 
-  var values = List.filled(passed.size * pitch + 1, 0.0)
-  values[0] = value(@at(0, pin))
+  var shares = List.filled(passed.size * pitch + 1, 0.0)
+  shares[0] = @at(0, pin).share
   for done, each in passed {
-    for i, burden in @by_pitch[each] { values[(done + 1) * pitch - i] = value(burden) }
+    for i, burden in @by_pitch[each] { shares[(done + 1) * pitch - i] = burden.share }
   }
 
-  values.truncate(last + 1)
-  values
+  shares.truncate(last + 1)
+  shares
 }
 
 pub fn Loads.peak_force(self) -> F64 { @at_lead(@peak_lead).force }

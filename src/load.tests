@@ -156,11 +156,11 @@ test "the loads are those of twisting the disc from one stop to the next" (
   expect (loads.peak_force() / peak).is_near(1.0, 1e-12)
 }
 
-test "a pin's history is what it bears at each angle" {
+test "a pin's shares are what it bears at each angle" {
   loads = twelve_pin_loads(Change { shrink: 0.04, trim: -0.02 })
   last = each(0, 7, 60, 240)
   for pin in 0..12 {
-    forces = loads.history(pin, last, burden => burden.force) else List.filled(last + 1, 0.0)
-    expect forces == List.filled_by(last + 1, angle => loads.at(angle, pin).force)
+    shares = loads.shares(pin, last) else List.filled(last + 1, 0.0)
+    expect shares == List.filled_by(last + 1, angle => loads.at(angle, pin).share)
   }
 }

@@ -22,7 +22,7 @@ expect_exit 0 "$PROGRAM" --pins 12 --ring-radius 50 --pin-radius 5 --offset 2.5 
 expect_text out '11 lobes'
 expect_text disc/outline.csv x_mm
 
-# The most pins and angles, on the largest ring. slow/largest.sh also tries the most steps.
+# The most pins and angles, on the largest ring. largest.sh also tries the most steps.
 expect_exit 0 "$PROGRAM" --pins 1000 --ring-radius 10000 --pin-radius 15 --offset 7 \
   --tolerance 0.01 --angles 100000 -o large
 expect_text out '999 lobes'

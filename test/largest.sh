@@ -1,5 +1,5 @@
 #!/bin/sh
-# Runs the built program, $PROGRAM, with every size at its limit. It takes about a minute on 4 cores.
+# Runs the built program, $PROGRAM, with every size at its limit. Its outline is 60 MB.
 set -eu
 
 folder=$(mktemp -d)
