@@ -48,6 +48,11 @@ pub type Mesh {
   pub readonly tightest: List<Assembly>,
   pub readonly loosest: List<Assembly>,
 }
+  // The rest all follows from the design and the shaft.
+  claim @shaft.pins == @design.pins
+  claim identical(@assemblies, tested_assemblies(@design, @shaft))
+  claim identical(@tightest, with_ring(@assemblies, @design, -@design.tolerances.ring))
+  claim identical(@loosest, with_ring(@assemblies, @design, @design.tolerances.ring))
 
 // Each size is tested as drawn, and at both ends of its tolerance.
 pub fn tested_errors(tolerance: Tolerance) -> List<Millimeters> {
@@ -56,6 +61,13 @@ pub fn tested_errors(tolerance: Tolerance) -> List<Millimeters> {
 
 pub fn Mesh.new(design: Design, angles: AngleCount) -> Mesh {
   shaft = Shaft.new(design, angles)
+  assemblies = tested_assemblies(design, shaft)
+  tightest = with_ring(assemblies, design, -design.tolerances.ring)
+  loosest = with_ring(assemblies, design, design.tolerances.ring)
+  Mesh { design, shaft, assemblies, tightest, loosest }
+}
+
+fn tested_assemblies(design: Design, shaft: Shaft) -> List<Assembly> {
   var assemblies = List<Assembly>()
   for ring_error in tested_errors(design.tolerances.ring) {
     for offset_error in tested_errors(design.tolerances.offset) {
@@ -65,10 +77,14 @@ pub fn Mesh.new(design: Design, angles: AngleCount) -> Mesh {
     }
   }
 
+  assemblies
+}
+
+// Returns the assemblies with this error in the ring, or all of them if those can't stand for the
+// rest.
+fn with_ring(assemblies: [Assembly], design: Design, ring_error: Millimeters) -> List<Assembly> {
   is_ordered = larger_ring_is_looser(design)
-  tightest = assemblies.filter(each => not is_ordered or each.ring_error == -design.tolerances.ring)
-  loosest = assemblies.filter(each => not is_ordered or each.ring_error == design.tolerances.ring)
-  Mesh { design, shaft, assemblies, tightest, loosest }
+  assemblies.filter(each => not is_ordered or each.ring_error == ring_error)
 }
 
 // A larger ring moves each pin along a line that passes within the offset of the disc's center, and
