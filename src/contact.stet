@@ -5,7 +5,6 @@
 // The loops find it by halving the flank. Newton's method takes fewer steps, but it goes astray in
 // a deep root, whose radius can be smaller than the change to the profile. So the quicker loops in
 // `sweep` and `touch` fall back on these.
-import arrays
 import math { pi }
 import vectors { vec2 }
 import ./plane { Vector, Vectors, mirrored, turned, unit }
@@ -21,7 +20,13 @@ pub const resolution = pi.ldexp(-halvings)
 
 pub type Row = [F64; lanes]
 
-pub const lane_numbers: Row = arrays.filled_by(lane => F64(lane))
+pub const lane_numbers = numbered_lanes()
+
+fn numbered_lanes() -> Row {
+  var row = [0.0; lanes]
+  for lane in 0..lanes { row[lane] = F64(lane) }
+  row
+}
 
 // The search moves by turning its two unit vectors through these fixed angles, so it has no
 // trigonometry and no branches. The first move is from the root to the middle of the flank.

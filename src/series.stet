@@ -1,6 +1,5 @@
 // Trigonometry over short ranges, by Taylor series. These are good to about the last bit, as the
 // library's functions are, and several times quicker in a vector loop.
-import arrays
 import math { pi }
 import vectors { vec2 }
 import ./plane { Vector }
@@ -8,17 +7,23 @@ import ./plane { Vector }
 // This is a little over the tangent of pi / 8.
 pub const max_tangent = 0.4143
 
-fn sign(term: Int) -> F64 {
-  if term % 2 == 0 { 1.0 } else { -1.0 }
+// The terms' signs alternate.
+fn taylor_terms<n>(divisor: fn(Int) -> F64) -> [F64; n] {
+  var terms = [0.0; n]
+  for term in 0..n {
+    terms[term] = (if term % 2 == 0 { 1.0 } else { -1.0 }) / divisor(term)
+  }
+
+  terms
 }
 
 fn factorial(n: Int) -> F64 {
   if n <= 1 { 1.0 } else { F64(n) * factorial(n - 1) }
 }
 
-const atan_terms: [F64; 20] = arrays.filled_by(term => sign(term) / F64(2 * term + 1))
-const sin_terms: [F64; 12] = arrays.filled_by(term => sign(term) / factorial(2 * term + 1))
-const cos_terms: [F64; 12] = arrays.filled_by(term => sign(term) / factorial(2 * term))
+const atan_terms: [F64; 20] = taylor_terms(term => F64(2 * term + 1))
+const sin_terms: [F64; 12] = taylor_terms(term => factorial(2 * term + 1))
+const cos_terms: [F64; 12] = taylor_terms(term => factorial(2 * term))
 
 // Takes four terms at a time, since a chain of one at a time would leave the processor waiting.
 inline fn polynomial<n>(terms: [F64; n], x: F64) -> F64 {

@@ -3,7 +3,6 @@
 // A twist keeps a pin's distance from the center, so the touch is at the place on the flank that's
 // just as far. The square of that distance depends only on the track's speed there, and makes the
 // speed the root of a cubic. A pin for which that doesn't converge is left to contact's halving.
-import hint
 import math { pi, tau }
 import vectors { vec2 }
 import ./contact { Row, endless, lanes }
@@ -183,7 +182,6 @@ inline fn Fit.speeds(self, reaches: Row, limit: F64) -> Row {
 
 // Fills in the lanes whose touch is a NaN.
 fn Fit.solve_by_halving(self, leads: Row, edit touches: Row, edit levers: Row) {
-  hint.no_inline()
   folded = leads.map(lead => lead.abs().to_int() else panic("a lead is a whole number"))
   found = contact.touches(@track, @depth, @assembly.centers(folded))
   for lane in 0..lanes {
