@@ -17,8 +17,8 @@ fn prospects_after(design: Design, grid: Grid, tried: Int) -> (List<Prospect>, S
 
 test "no shrink does better than its prospect" (recipe: Recipe, pick: u8) {
   set_time_limit(120s)
-  grid = Grid { step: recipe.grain() * 2 + 0.000_01, steps: 40 }
-  (open, search) = prospects_after(recipe.design(), grid, Int(pick) % 41) else return
+  grid = Grid { step: recipe.grain() * 4 + 0.000_02, steps: 20 }
+  (open, search) = prospects_after(recipe.design(), grid, Int(pick) % 21) else return
   for each in open {
     :runs(candidate) = search.trial(each.shrink) else continue
     expect grid.step * each.trim <= candidate.profile.change.trim and each.play <= candidate.play

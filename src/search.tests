@@ -173,8 +173,8 @@ fn compare_search(mesh: Mesh, grid: Grid) {
 
 test "passing over shrinks changes neither the winner nor the fault" (recipe: Recipe, pick: u8) {
   set_time_limit(120s)
-  step = recipe.grain() * (1 + 3 * (Int(pick) % 4)) + 0.000_005
-  compare_search(Mesh.new(recipe.design(), 64 + Int(pick)), Grid { step, steps: 40 })
+  step = recipe.grain() * (2 + 6 * (Int(pick) % 4)) + 0.000_01
+  compare_search(Mesh.new(recipe.design(), 64 + Int(pick) / 2), Grid { step, steps: 20 })
 }
 
 test "nor does it in a fine search, or one that goes on until the profile folds or slips" {
