@@ -65,9 +65,6 @@ test "the curvature is that of a circle through three close points of the plain 
   frames = Vectors.of(angles.map(angle => unit(angle / 11.0)))
   samples = sample(profile.track, profile.depth, Vectors.of(angles.map(unit)), frames)
   for i, angle in angles {
-    (a, b, c) = (disc.at(angle / 11.0 - 2e-5), disc.at(angle / 11.0), disc.at(angle / 11.0 + 2e-5))
-    twice_area = (b.x - a.x) * (c.y - b.y) - (b.y - a.y) * (c.x - b.x)
-    circle = 2.0 * twice_area / (a.distance_to(b) * b.distance_to(c) * a.distance_to(c))
-    expect samples.curvatures[i].is_near(circle, 1e-6)
+    expect samples.curvatures[i].is_near(disc.curvature(angle / 11.0, 2e-5), 1e-6)
   }
 }

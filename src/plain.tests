@@ -46,6 +46,13 @@ pub fn Disc.runs_backward(self, samples: Int) -> Bool {
   false
 }
 
+// Returns the curvature of a circle through three close points of the outline.
+pub fn Disc.curvature(self, t: F64, step: F64) -> F64 {
+  (a, b, c) = (@at(t - step), @at(t), @at(t + step))
+  twice_area = (b.x - a.x) * (c.y - b.y) - (b.y - a.y) * (c.x - b.x)
+  2.0 * twice_area / (a.distance_to(b) * b.distance_to(c) * a.distance_to(c))
+}
+
 // Returns the least value of `f` between `low` and `high`. It scans for dips, and narrows each.
 fn least(low: F64, high: F64, f: fn(F64) -> F64) -> F64 {
   step = (high - low) / 120.0
@@ -99,13 +106,17 @@ pub fn every_error(design: Design) -> List<Errors> {
 // `turns` is how far the shaft has gone counterclockwise, and `twist` is how many radians the disc
 // is counterclockwise of where it ideally would be.
 pub fn Reducer.gap(self, turns: F64, pin: Int, twist: F64 = 0.0) -> F64 {
+  @disc.distance_to(@center(turns, pin, twist)) - @pin_radius
+}
+
+// Returns a pin's center, as seen from the disc.
+pub fn Reducer.center(self, turns: F64, pin: Int, twist: F64 = 0.0) -> Spot {
   shaft = 6.283185307179586 * turns
   seat = 6.283185307179586 * F64(pin) / @disc.pins
   x = @ring * seat.cos() - @offset * shaft.cos()
   y = @ring * seat.sin() - @offset * shaft.sin()
   spin = twist - shaft / (@disc.pins - 1.0)
-  center = Spot { x: x * spin.cos() + y * spin.sin(), y: y * spin.cos() - x * spin.sin() }
-  @disc.distance_to(center) - @pin_radius
+  Spot { x: x * spin.cos() + y * spin.sin(), y: y * spin.cos() - x * spin.sin() }
 }
 
 pub fn Reducer.least_gap(self, turns: F64, twist: F64 = 0.0) -> F64 {
