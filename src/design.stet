@@ -20,6 +20,10 @@ pub data Tolerances {
 // The most metal that a pin and the outline can have beyond their drawings, or lack.
 pub fn Tolerances.excess(self) -> Millimeters { @pin + @profile }
 
+// A size is tested at both ends of its tolerance, and as drawn. Claims say which errors they cover
+// with this, and the code doesn't use it.
+pub spec fn ends_and_middle(tolerance: Tolerance) -> [Millimeters] { [-tolerance, 0, tolerance] }
+
 pub data Sizes {
   pins: PinCount,
   ring_radius: Length,  // The pins' centers lie on this circle.

@@ -5,7 +5,7 @@
 import math { tau }
 import vectors { vec2 }
 import ./contact
-import ./design { Design, Millimeters, Tolerance }
+import ./design { Design, Millimeters, Tolerance, ends_and_middle }
 import ./plane { Vector, Vectors, turned, unit }
 import ./series { upper_unit }
 
@@ -13,9 +13,13 @@ pub type AngleCount = Int where 2 * contact.lanes <= it <= 1_000_000
 
 // The tested shaft angles, which are evenly spaced around one turn.
 pub type Shaft { pub readonly pins: Int, pub readonly pitch: Int }
+  claim 3 <= @pins <= 1000, 0 < @pitch <= 1_000_000, @pitch % 2 == 0
 
 // Rounds the count up, so that every pin meets both a root and a tip at a tested angle.
 pub fn Shaft.new(design: Design, at_least: AngleCount) -> Shaft {
+  claim result.pins == design.pins
+  claim at_least <= result.pins * result.pitch < at_least + 2 * design.pins
+
   Shaft { pins: design.pins, pitch: 2 * at_least.ceil_div(2 * design.pins) }
 }
 
@@ -28,6 +32,13 @@ pub fn Shaft.lead(self, angle: Int, pin: Int) -> Int { (pin * @pitch - angle).fl
 // Returns the lead in the first half turn that mirrors this one, or else the lead itself.
 pub fn Shaft.folded(self, lead: Int) -> Int { min(lead, @angles() - lead) }
 
+// Every pin, at every tested angle, has a folded lead in the first half turn.
+pub proof fn half_a_turn_is_enough(shaft: Shaft, angle: Int, pin: Int) {
+  require 0 <= angle < shaft.angles(), 0 <= pin < shaft.pins
+
+  claim 0 <= shaft.folded(shaft.lead(angle, pin)) <= shaft.angles() / 2
+}
+
 // A ring and a shaft as the shop might make them.
 pub type Assembly {
   pub readonly shaft: Shaft,
@@ -35,6 +46,31 @@ pub type Assembly {
   pub readonly offset_error: Millimeters,
   pub readonly ring: F64,  // These two include their errors.
   pub readonly offset: F64,
+}
+
+// The design's ring and shaft, made with these errors.
+pub spec fn made_with(
+  design: Design,
+  shaft: Shaft,
+  ring_error: Millimeters,
+  offset_error: Millimeters,
+) -> Assembly {
+  require -10_000 <= ring_error <= 10_000, -10_000 <= offset_error <= 10_000
+
+  ring = F64(design.ring_radius + ring_error)
+  Assembly { shaft, ring_error, offset_error, ring, offset: F64(design.offset + offset_error) }
+}
+
+// The ring and the offset are each as drawn and at both ends of their tolerances, in every
+// combination.
+pub spec fn has_every_error(assemblies: [Assembly], design: Design, shaft: Shaft) -> Bool {
+  every ring_error in ends_and_middle(design.tolerances.ring) {
+    every offset_error in ends_and_middle(design.tolerances.offset) {
+      any each in assemblies {
+        identical(each, made_with(design, shaft, ring_error, offset_error))
+      }
+    }
+  }
 }
 
 // The errors in the pin's radius and in the outline aren't here, since they only add to each gap.
@@ -48,6 +84,10 @@ pub type Mesh {
   pub readonly tightest: List<Assembly>,
   pub readonly loosest: List<Assembly>,
 }
+  claim has_every_error(@assemblies, @design, @shaft)
+  claim @assemblies.size > 0 and identical(@assemblies[0], made_with(@design, @shaft, 0, 0))
+  claim every each in @assemblies { each.shaft == @shaft }
+  claim every each in @tightest { each.shaft == @shaft }
   // The rest all follows from the design and the shaft.
   claim @shaft.pins == @design.pins
   claim identical(@assemblies, tested_assemblies(@design, @shaft))
@@ -60,6 +100,8 @@ pub fn tested_errors(tolerance: Tolerance) -> List<Millimeters> {
 }
 
 pub fn Mesh.new(design: Design, angles: AngleCount) -> Mesh {
+  claim result.design == design, result.shaft.angles() >= angles
+
   shaft = Shaft.new(design, angles)
   assemblies = tested_assemblies(design, shaft)
   tightest = with_ring(assemblies, design, -design.tolerances.ring)
@@ -68,6 +110,10 @@ pub fn Mesh.new(design: Design, angles: AngleCount) -> Mesh {
 }
 
 fn tested_assemblies(design: Design, shaft: Shaft) -> List<Assembly> {
+  claim has_every_error(result, design, shaft)
+  claim result.size > 0 and identical(result[0], made_with(design, shaft, 0, 0))
+  claim every each in result { each.shaft == shaft }
+
   var assemblies = List<Assembly>()
   for ring_error in tested_errors(design.tolerances.ring) {
     for offset_error in tested_errors(design.tolerances.offset) {
@@ -100,7 +146,7 @@ pub fn Mesh.as_drawn(self) -> Assembly { @assemblies[0] }
 
 // Returns the same ring and shaft, with this many tested angles from one pin to the next.
 pub fn Assembly.with_pitch(self, pitch: Int) -> Assembly {
-  require pitch > 0, pitch % 2 == 0
+  require 0 < pitch <= 1_000_000, pitch % 2 == 0
 
   Assembly { ..self, shaft: Shaft { pins: @shaft.pins, pitch } }
 }
