@@ -9,6 +9,9 @@ pub type PinCount = Int where 3 <= it <= 1000, "has to be from 3 to 1000"
 pub type Length = Millimeters where 0 < it <= 10_000, "has to be above 0 and at most 10000 mm"
 pub type Tolerance = Millimeters where 0 <= it <= 10_000, "has to be from 0 to 10000 mm"
 
+// A shrink or a trim. The search takes up to 10,000 steps, and each is a Length.
+pub type Amount = Millimeters where -100_000_000 <= it <= 100_000_000
+
 // Each size may be off by this much, either way.
 pub data Tolerances {
   ring: Tolerance,

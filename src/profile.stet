@@ -1,14 +1,14 @@
 // A profile is the ideal disc, less a small change.
-import ./design { Design, Millimeters }
+import ./design { Amount, Design }
 import ./track { Track }
 
 // The two reductions that a gear grinder can make.
 pub data Change {
   // Draws the profile for a ring that's this much smaller. That frees the tips and roots most.
-  shrink: Millimeters,
+  shrink: Amount,
 
   // Then takes this much off all round. A negative trim puts some back.
-  trim: Millimeters,
+  trim: Amount,
 }
 
 // A profile that doesn't fold over itself, however it's cut within the profile tolerance.
@@ -20,12 +20,23 @@ pub type Profile {
 
 // Returns none if the profile would fold.
 pub fn Profile.of(design: Design, change: Change) -> Profile? {
-  claim if result is some(profile) { profile.change == change and profile.never_folds(design) }
+  claim if result is some(profile) { profile.change == change and profile.is_drawn_for(design) }
+  claim if result is some(profile) { profile.never_folds(design) }
 
   track = try Track.shrunk(design, change.shrink)
   depth = F64(design.pin_radius + change.trim)
   error = F64(design.tolerances.profile)
   if track.folds_at(depth + error) or track.folds_at(depth - error) { return none }
+  prove -2e8 <= depth <= 2e8, 0.0 <= error <= 2e4
+  prove every part: F64 {
+    if 0.0 <= part <= error {
+      not track.reaches_a_center(depth + part) and not track.reaches_a_center(depth - part)
+    }
+  } by {
+    safe_between(track, depth - error, depth + part, depth + error)
+    safe_between(track, depth - error, depth - part, depth + error)
+  }
+
   Profile { change, track, depth }
 }
 
@@ -36,8 +47,36 @@ pub fn is_too_deep(design: Design, change: Change) -> Bool {
   deepest > 0.0 and track.folds_at(deepest)
 }
 
-// The profile doesn't fold when it's cut to either end of its tolerance.
+// The track is the design's, less the shrink, and the outline runs a pin's radius and the trim
+// inside it.
+pub spec fn Profile.is_drawn_for(self, design: Design) -> Bool {
+  @track.is_of(design, @change.shrink) and identical(@depth, F64(design.pin_radius + @change.trim))
+}
+
+// However the outline is cut within its tolerance, it's short of the center of the track's sharpest
+// bulge, and of the hollow at its root.
 pub spec fn Profile.never_folds(self, design: Design) -> Bool {
-  error = F64(design.tolerances.profile)
-  not @track.folds_at(@depth + error) and not @track.folds_at(@depth - error)
+  every error: F64 {
+    if 0.0 <= error <= F64(design.tolerances.profile) {
+      not @track.reaches_a_center(@depth + error) and not @track.reaches_a_center(@depth - error)
+    }
+  }
+}
+
+proof fn safe_between(track: Track, least: F64, depth: F64, most: F64) {
+  require least <= depth <= most, least.is_finite(), most.is_finite()
+  require not track.reaches_a_center(least), not track.reaches_a_center(most)
+
+  claim not track.reaches_a_center(depth)
+
+  prove if depth < 0.0 { not (least * track.bend_ahead(depth) >= 1.0) }
+  prove if depth >= 0.0 { not (most * track.bend_ahead(depth) >= 1.0) }
+
+  further_reaches(track.bend_ahead(depth), depth, if depth < 0.0 { least } else { most })
+}
+
+proof fn further_reaches(curvature: F64, near: F64, far: F64) {
+  require far <= near <= 0.0 or 0.0 <= near <= far
+
+  claim if near * curvature >= 1.0 { far * curvature >= 1.0 }
 }

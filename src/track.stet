@@ -9,7 +9,7 @@
 // The first factor is the "frame". The methods here leave it out and take `phase` as a unit vector,
 // so they need no trigonometry, and a loop over them can be vectorized.
 import vectors { vec2 }
-import ./design { Design, Millimeters }
+import ./design { Amount, Design }
 import ./plane { Vector }
 
 pub type Track {
@@ -22,7 +22,10 @@ pub type Track {
 
 // Returns the track of a ring that's smaller than the design's by `shrink`, or none if it has loops
 // or cusps.
-pub fn Track.shrunk(design: Design, shrink: Millimeters) -> Track? {
+pub fn Track.shrunk(design: Design, shrink: Amount) -> Track? {
+  claim (result is none) == (design.offset * design.pins >= design.ring_radius - shrink)
+  claim if result is some(track) { track.is_of(design, shrink) }
+
   radius = design.ring_radius - shrink
   if design.offset * design.pins >= radius { return none }
 
@@ -32,6 +35,16 @@ pub fn Track.shrunk(design: Design, shrink: Millimeters) -> Track? {
     offset: F64(design.offset),
     k: F64(design.offset * design.pins) / F64(radius),
   }
+}
+
+// It's the track of the design's pins and offset, in a ring that's smaller by `shrink`.
+pub spec fn Track.is_of(self, design: Design, shrink: Amount) -> Bool {
+  radius = design.ring_radius - shrink
+  @lobes == design.pins - 1
+    and design.offset * design.pins < radius
+    and identical(@radius, F64(radius))
+    and identical(@offset, F64(design.offset))
+    and identical(@k, F64(design.offset * design.pins) / @radius)
 }
 
 pub inline fn Track.place(self, phase: Vector) -> Vector {
@@ -75,8 +88,24 @@ pub fn Track.greatest_curvature(self) -> F64 {
 // happens when the depth reaches the radius of a bend. This uses the exact extremes of the
 // curvature, since samples could miss a narrow peak.
 pub fn Track.folds_at(self, depth: F64) -> Bool {
+  claim result == @reaches_a_center(depth)
+
   // A negative depth is outside the track, where it's the hollow at the root that folds first.
   depth * (if depth < 0.0 { @curvature(1.0 - @k) } else { @greatest_curvature() }) >= 1.0
+}
+
+// A cut this deep reaches the center of a bend.
+pub spec fn Track.reaches_a_center(self, depth: F64) -> Bool { depth * @bend_ahead(depth) >= 1.0 }
+
+// The curvature of the sharpest bend on that side of the track. These are the textbook's formulas,
+// kept apart from the code's so that a slip in those can't change the claims too.
+pub spec fn Track.bend_ahead(self, depth: F64) -> F64 {
+  lobes = F64(@lobes)
+  at_root = 1.0 - @k
+  at_sharpest = min((3.0 * lobes * (1.0 - @k * @k) / (lobes + 2.0)).sqrt(), 1.0 + @k)
+  speed = if depth < 0.0 { at_root } else { at_sharpest }
+  turning = (lobes + 2.0) * speed * speed - lobes * (1.0 - @k * @k)
+  turning / (2.0 * @radius * speed * speed * speed)
 }
 
 // Tracks that differ only in their shrinks, laid out for a vector loop.
