@@ -48,25 +48,39 @@ data Places { phase_x: Row, phase_y: Row, frame_x: Row, frame_y: Row }
 inline fn Places.phase(self, lane: Int) -> Vector { vec2(@phase_x[lane], @phase_y[lane]) }
 inline fn Places.frame(self, lane: Int) -> Vector { vec2(@frame_x[lane], @frame_y[lane]) }
 
-// Finds, in each lane, the place where `is_short(lane, phase, frame)` turns from true to false.
-inline fn bisect(moves: [Move], is_short: fn(Int, Vector, Vector) -> Bool) -> Places {
-  var phase_x = [moves[0].phase.x; lanes], phase_y = [moves[0].phase.y; lanes]
-  var frame_x = [moves[0].frame.x; lanes], frame_y = [moves[0].frame.y; lanes]
-  for move in moves[1..] {
-    for lane in 0..lanes {
-      phase = vec2(phase_x[lane], phase_y[lane])
-      frame = vec2(frame_x[lane], frame_y[lane])
-      goes_on = is_short(lane, phase, frame)
-      next_phase =
-        turned(phase, vec2(move.phase.x, if goes_on { move.phase.y } else { -move.phase.y }))
-      next_frame =
-        turned(frame, vec2(move.frame.x, if goes_on { move.frame.y } else { -move.frame.y }))
-      (phase_x[lane], phase_y[lane]) = (next_phase.x, next_phase.y)
-      (frame_x[lane], frame_y[lane]) = (next_frame.x, next_frame.y)
-    }
+inline fn Places.all_at(start: Move) -> Places {
+  Places {
+    phase_x: [start.phase.x; lanes],
+    phase_y: [start.phase.y; lanes],
+    frame_x: [start.frame.x; lanes],
+    frame_y: [start.frame.y; lanes],
+  }
+}
+
+// Moves each lane on if `is_short(lane, phase, frame)`, and otherwise back. After all the moves,
+// it's at the place where that turns from true to false.
+inline fn Places.halve(edit self, move: Move, is_short: fn(Int, Vector, Vector) -> Bool) {
+  claim every lane in 0..lanes {
+    from = (old self).at(lane)
+    identical(@at(lane), from.moved(move, is_short(lane, from.phase, from.frame)))
   }
 
-  Places { phase_x, phase_y, frame_x, frame_y }
+  for lane in 0..lanes {
+    invariant every each in lane..lanes { identical(@at(each), (old self).at(each)) }
+    invariant every each in 0..lane {
+      from = (old self).at(each)
+      identical(@at(each), from.moved(move, is_short(each, from.phase, from.frame)))
+    }
+
+    (phase, frame) = (@phase(lane), @frame(lane))
+    goes_on = is_short(lane, phase, frame)
+    next_phase =
+      turned(phase, vec2(move.phase.x, if goes_on { move.phase.y } else { -move.phase.y }))
+    next_frame =
+      turned(frame, vec2(move.frame.x, if goes_on { move.frame.y } else { -move.frame.y }))
+    (@phase_x[lane], @phase_y[lane]) = (next_phase.x, next_phase.y)
+    (@frame_x[lane], @frame_y[lane]) = (next_frame.x, next_frame.y)
+  }
 }
 
 // Returns the way from a place on the track to a pin, in that place's frame.
@@ -77,12 +91,27 @@ inline fn toward(track: Track, phase: Vector, frame: Vector, pin: Vector) -> Vec
 // Returns how far the pin's center stands outside the track in each lane. It's negative if it's
 // inside.
 inline fn measure(moves: [Move], track: fn(Int) -> Track, pin: fn(Int) -> Vector) -> Row {
-  nearest = bisect(moves, (lane, phase, frame) => {
-    track(lane).outward(phase).cross(toward(track(lane), phase, frame, pin(lane))) > 0.0
-  })
+  claim every lane in 0..lanes {
+    identical(result[lane], standoff_by(moves, track(lane), pin(lane)))
+  }
+
+  var nearest = Places.all_at(moves[0])
+  for done, move in moves[1..] {
+    invariant every lane in 0..lanes {
+      identical(nearest.at(lane), nearest_after(moves, done, track(lane), pin(lane)))
+    }
+
+    nearest.halve(move, (lane, phase, frame) => {
+      track(lane).outward(phase).cross(toward(track(lane), phase, frame, pin(lane))) > 0.0
+    })
+  }
 
   var distances = [0.0; lanes]
   for lane in 0..lanes {
+    invariant every each in 0..lane {
+      identical(distances[each], standoff_by(moves, track(each), pin(each)))
+    }
+
     way = toward(track(lane), nearest.phase(lane), nearest.frame(lane), pin(lane))
     distances[lane] = way.dot(track(lane).normal(nearest.phase(lane)))
   }
@@ -92,12 +121,22 @@ inline fn measure(moves: [Move], track: fn(Int) -> Track, pin: fn(Int) -> Vector
 
 // Measures many pins against one track.
 pub fn standoffs(track: Track, pins: Vectors) -> List<F64> {
+  claim result.size == pins.size()
+  claim every i in 0..result.size { identical(result[i], standoff(track, pins.at(i))) }
+
   standoffs_with(moves_along(track.lobes), track, pins)
 }
 
 pub simd fn standoffs_with(moves: [Move], track: Track, pins: Vectors) -> List<F64> {
+  claim result.size == pins.size()
+  claim every i in 0..result.size { identical(result[i], standoff_by(moves, track, pins.at(i))) }
+
   var distances = List.filled(pins.size(), 0.0)
   for first in 0..pins.size() by lanes {
+    invariant every i in 0..first {
+      identical(distances[i], standoff_by(moves, track, pins.at(i)))
+    }
+
     // Spare lanes measure the row's first pin again.
     count = min(lanes, pins.size() - first)
     var xs = [pins.xs[first]; lanes], ys = [pins.ys[first]; lanes]
@@ -112,6 +151,10 @@ pub simd fn standoffs_with(moves: [Move], track: Track, pins: Vectors) -> List<F
 
 // Measures one pin against a row of tracks.
 pub simd fn standoffs_from(moves: [Move], tracks: Tracks<lanes>, pin: Vector) -> Row {
+  claim every lane in 0..lanes {
+    identical(result[lane], standoff_by(moves, tracks.at(lane), pin))
+  }
+
   measure(moves, lane => tracks.at(lane), _ => pin)
 }
 
@@ -136,11 +179,14 @@ pub simd fn touches(track: Track, depth: F64, pins: Vectors) -> Touches {
 
     // A twist keeps a pin's distance from the center, so look for the place that's just as far.
     // This is |place - depth * normal| < |pin|, squared and multiplied out to save a division.
-    found = bisect(moves, (lane, phase, _) => {
-      (pin, place) = (pins.at(first + lane), track.place(phase))
-      (place.dot(place) + depth * depth - pin.dot(pin)) * track.speed(phase)
-        < 2.0 * depth * place.dot(track.outward(phase))
-    })
+    var found = Places.all_at(moves[0])
+    for move in moves[1..] {
+      found.halve(move, (lane, phase, _) => {
+        (pin, place) = (pins.at(first + lane), track.place(phase))
+        (place.dot(place) + depth * depth - pin.dot(pin)) * track.speed(phase)
+          < 2.0 * depth * place.dot(track.outward(phase))
+      })
+    }
 
     for lane in 0..lanes {
       pin = pins.at(first + lane)
@@ -153,4 +199,38 @@ pub simd fn touches(track: Track, depth: F64, pins: Vectors) -> Touches {
   }
 
   Touches { bearings, levers }
+}
+
+// One pin's standoff, found by itself with no vectors. It's what the claims mean by a standoff.
+pub spec fn standoff(track: Track, pin: Vector) -> F64 {
+  standoff_by(moves_along(track.lobes), track, pin)
+}
+
+pub spec fn standoff_by(moves: [Move], track: Track, pin: Vector) -> F64 {
+  if moves.size == 0 { return F64.nan() }
+  Move { phase, frame } = nearest_after(moves, moves.size - 1, track, pin)
+  (turned(pin, mirrored(frame)) - track.place(phase)).dot(track.normal(phase))
+}
+
+// Where the search for the place that's nearest to a pin is, after the first move and `done` more.
+spec fn nearest_after(moves: [Move], done: Int, track: Track, pin: Vector) -> Move {
+  require 0 <= done < moves.size
+
+  if done == 0 { return moves[0] }
+  from = nearest_after(moves, done - 1, track, pin)
+  way = turned(pin, mirrored(from.frame)) - track.place(from.phase)
+  from.moved(moves[done], track.outward(from.phase).cross(way) > 0.0)
+}
+
+spec fn Move.moved(self, by: Move, goes_on: Bool) -> Move {
+  Move {
+    phase: turned(@phase, if goes_on { by.phase } else { mirrored(by.phase) }),
+    frame: turned(@frame, if goes_on { by.frame } else { mirrored(by.frame) }),
+  }
+}
+
+spec fn Places.at(self, lane: Int) -> Move {
+  require 0 <= lane < lanes
+
+  Move { phase: @phase(lane), frame: @frame(lane) }
 }
