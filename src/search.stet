@@ -1,16 +1,13 @@
 // Tries small changes to the profile, and picks the one that runs with the least free play.
+import ./binding { clears_every_pin, min_gap }
 import ./clearance
 import ./contact
-import ./design { Length, Millimeters }
+import ./design { Design, Length, Millimeters }
 import ./mesh { Mesh, gap }
 import ./play { Play, likely_worst_play, worst_play }
 import ./profile { Change, Profile, is_too_deep }
 import ./prospect { Prospect }
 import ./track { Track }
-
-// A smaller gap than this counts as binding. It covers the error in a gap, and the metal that the
-// written outline's straight sides add in a hollow.
-pub const min_gap = 0.000_1
 
 pub type StepCount = Int where 0 <= it <= 10_000
 
@@ -43,6 +40,10 @@ pub type Candidate {
   pub readonly play: Radians,
 }
 
+spec fn Candidate.is_sound(self, design: Design) -> Bool {
+  @profile.is_drawn_for(design) and @profile.never_folds(design) and @least_gap >= min_gap
+}
+
 pub table Fault | advice: LogLine {
   binds         | "no profile runs without binding; try tighter tolerances or a larger --max-change"
   folds         | "the profile folds over itself; try smaller pins or a smaller offset"
@@ -53,28 +54,38 @@ pub table Fault | advice: LogLine {
 pub type Trial = runs(Candidate) | rejected(Fault)
 
 pub type Search { pub readonly mesh: Mesh, pub readonly grid: Grid, pub readonly best: Candidate }
+  claim @best.profile.is_drawn_for(@mesh.design)
+  claim @best.profile.never_folds(@mesh.design)
+  claim binding.never_binds(@mesh.design, @mesh.shaft, @best.profile)
+  claim @best.least_gap >= min_gap
 
 // Fails with the reason if no change on the grid gives a profile that runs.
 pub fn Search.run(mesh: Mesh, grid: Grid) -> Search {
-  claim if succeeds { result.best.profile.never_folds(mesh.design) }
-  claim if succeeds { result.best.least_gap >= min_gap }
-  tested claim if succeeds { never_binds(mesh, result.best.profile) }
+  claim if succeeds { identical(result.mesh, mesh) and result.grid == grid }
   tested claim if succeeds {
     every shrink in 0..=grid.steps {
       if result.trial(shrink) is :runs(other) { result.best.play <= other.play }
     }
   }
 
+  best = winner(mesh, grid)
+  if not clears_every_pin(mesh, best.profile) { panic("the search misses no pin that binds") }
+  Search { mesh, grid, best }
+}
+
+fn winner(mesh: Mesh, grid: Grid) -> Candidate {
+  claim if succeeds { result.is_sound(mesh.design) }
+
   // No shrink has less than its likely play, so if the likely winner has just that, it has won.
   likely = least_play(mesh, grid, :likely)
   if try_shrink(mesh, grid, likely.profile.change.shrink) is :runs(best)
       and best.play == likely.play {
-    return Search { mesh, grid, best }
+    return best
   }
 
   shrink = least_play(mesh, grid, :worst).profile.change.shrink
   :runs(best) = try_shrink(mesh, grid, shrink) else panic("the winner runs")
-  Search { mesh, grid, best }
+  best
 }
 
 // The shrink is in steps.
@@ -91,7 +102,7 @@ spec fn never_binds(mesh: Mesh, profile: Profile) -> Bool {
 }
 
 fn try_shrink(mesh: Mesh, grid: Grid, shrink: Millimeters) -> Trial {
-  claim if result is :runs(candidate) { candidate.profile.never_folds(mesh.design) }
+  claim if result is :runs(candidate) { candidate.is_sound(mesh.design) }
   tested claim if result is :runs(candidate) { never_binds(mesh, candidate.profile) }
 
   track = Track.shrunk(mesh.design, shrink) else return :rejected(:folds)
@@ -110,6 +121,8 @@ fn measure_trial(
   closest: F64,
   measure: Measure,
 ) -> (Trial, Play?) {
+  claim if result.0 is :runs(candidate) { candidate.is_sound(mesh.design) }
+
   excess = mesh.design.tolerances.excess()
   least_trim = grid.least_trim(closest, excess)
   for steps in least_trim..=grid.steps {
