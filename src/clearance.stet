@@ -2,6 +2,8 @@
 //
 // As the shaft turns, a pin's standoff can only bend so sharply. So a few samples rule out most of
 // the turn, and each round samples what's left more finely, until it's down to single angles.
+part proofs/clearance
+
 import math { tau }
 import ./contact
 import ./mesh { Assembly, Mesh }
@@ -17,37 +19,70 @@ const refinement = 4
 const first_samples = 48
 
 pub fn closest(mesh: Mesh, track: Track) -> Closest {
+  claim is_a_pin(mesh, result.center)
+  claim if limits_hold(mesh, track) { result.standoff == contact.standoff(track, result.center) }
+  claim if limits_hold(mesh, track) { none_is_below(mesh, track, result.standoff) }
+
   last = mesh.shaft.angles() / 2
   var stride = 1
-  while stride * first_samples < last { stride *= refinement }
+  while stride * first_samples < last {
+    invariant 1 <= stride <= max(last, 1)
+
+    stride *= refinement
+  }
 
   // These are the leads to sample in each of the tightest assemblies.
   var samples = List.filled(mesh.tightest.size, leads_by(stride, last))
   moves = contact.moves_along(track.lobes)
+  spec (which, lowest) = lowest_pin(mesh.tightest, track, last, mesh.tightest.size)
   loop {
-    // Only the last round's centers have to be right to the last bit.
-    centers = Vectors.joined(List.filled_by(samples.size, i => {
-      assembly = mesh.tightest[i]
-      if stride == 1 { assembly.centers(samples[i]) } else { assembly.rough_centers(samples[i]) }
-    }))
+    invariant 1 <= stride <= max(last, 1), samples.size == mesh.tightest.size
+    invariant every leads in samples { are_within(leads, last) }
+    invariant if limits_hold(mesh, track) { surround(samples[which], lowest, stride) }
 
+    centers = centers_of(mesh.tightest, samples, last, stride == 1)
     standoffs = contact.standoffs_with(moves, track, centers)
     least = standoffs.min() else panic("the least is never ruled out")
+    spec round = Round { samples, stride, centers, standoffs, least }
     if stride == 1 {
+      proof if limits_hold(mesh, track) { least_is_lowest(round, mesh, track, which, lowest) }
       at = standoffs.find(least) else panic("a standoff is a number")
       return Closest { standoff: least, center: centers.at(at) }
     }
 
-    limit = least + sag(mesh, track, stride)
-    var done = 0
-    for edit leads in samples {
-      finer = refine(leads, standoffs[done..done + leads.size], limit, stride)
-      done += leads.size
-      leads = finer
-    }
-
+    limit = least + rounding * track.radius + sag(mesh, track, stride)
+    proof if limits_hold(mesh, track) { lowest_is_kept(round, mesh, track, which, lowest) }
+    samples = refine_all(samples, standoffs, limit, stride)
     stride /= refinement
   }
+}
+
+// Puts the samples of all the assemblies in one list, to fill the lanes. Only the last round's
+// centers have to be right to the last bit.
+fn centers_of(assemblies: [Assembly], samples: [List<Int>], last: Int, is_exact: Bool) -> Vectors {
+  proved require samples.size == assemblies.size, every leads in samples { are_within(leads, last) }
+  claim every i, leads in samples {
+    holds_centers(result, start_of(samples, i), assemblies[i], leads, is_exact)
+  }
+
+  claim every at in 0..result.size() { is_center(result.at(at), assemblies, last, is_exact) }
+
+  var centers = Vectors.zeros(0)
+  for i, leads in samples {
+    invariant centers.size() == start_of(samples, i)
+    invariant every each in 0..i {
+      holds_centers(centers, start_of(samples, each), assemblies[each], samples[each], is_exact)
+    }
+
+    invariant every at in 0..centers.size() {
+      is_center(centers.at(at), assemblies, last, is_exact)
+    }
+
+    assembly = assemblies[i]
+    centers.extend(if is_exact { assembly.centers(leads) } else { assembly.rough_centers(leads) })
+  }
+
+  centers
 }
 
 // No standoff from lead `first` to lead `last` is below `standoff`.
@@ -72,22 +107,94 @@ pub fn floors(mesh: Mesh, assembly: Assembly, track: Track) -> List<Floor> {
 
 // Returns the leads from 0 to `last` that are `stride` apart, and `last` too.
 fn leads_by(stride: Int, last: Int) -> List<Int> {
+  require stride > 0, last > 0
+
+  claim are_within(result, last)
+  claim every lead in 0..=last { surround(result, lead, stride) }
+
   List.filled_by(last.ceil_div(stride) + 1, i => min(i * stride, last))
+}
+
+fn refine_all(samples: [List<Int>], standoffs: [F64], limit: F64, stride: Int) -> List<List<Int>> {
+  require stride >= refinement
+
+  claim result.size == samples.size
+  claim every i, leads in samples {
+    refines(result[i], leads, share_of(standoffs, samples, i), limit, stride)
+  }
+
+  var finer = List<List<Int>>(), done = 0
+  for i, leads in samples {
+    invariant done == start_of(samples, i), finer.size == i
+    invariant every each in 0..i {
+      refines(finer[each], samples[each], share_of(standoffs, samples, each), limit, stride)
+    }
+
+    finer.push(refine(leads, standoffs[done..done + leads.size], limit, stride))
+    done += leads.size
+  }
+
+  finer
 }
 
 // Keeps each stretch between neighboring samples that has an end within the limit, and returns the
 // next round's samples of those. Samples that are more than `stride` apart aren't neighbors.
 fn refine(leads: [Int], standoffs: [F64], limit: F64, stride: Int) -> List<Int> {
+  require standoffs.size == leads.size, stride >= refinement
+
+  claim refines(result, leads, standoffs, limit, stride)
+
   var finer = List<Int>()
   for i in 1..leads.size {
+    invariant every last: Int {
+      if are_within(leads, last) { are_within(finer, last) }
+    }
+
+    invariant every lead: Int {
+      every each in 1..i {
+        if keeps(leads, standoffs, limit, stride, each, lead) {
+          surround(finer, lead, stride / refinement)
+        }
+      }
+    }
+
     (from, to) = (leads[i - 1], leads[i])
     if to - from > stride or (standoffs[i - 1] > limit and standoffs[i] > limit) { continue }
-    if finer.last() != from { finer.push(from) }
-    for lead in from + stride / refinement..to by stride / refinement { finer.push(lead) }
-    finer.push(to)
+    add_stretch(edit finer, from, to, stride / refinement)
   }
 
   finer
+}
+
+inline fn add_stretch(edit leads: List<Int>, from: Int, to: Int, stride: Int) {
+  require stride > 0
+
+  claim every lead in from..=to { surround(leads, lead, stride) }
+  claim every lead: Int {
+    if surround(old leads, lead, stride) { surround(leads, lead, stride) }
+  }
+
+  claim (old leads).is_prefix_of(leads)
+  claim every i in old leads.size..leads.size { min(from, to) <= leads[i] <= max(from, to) }
+
+  if leads.last() != from { leads.push(from) }
+  var reached = from
+  while reached + stride < to {
+    invariant from <= reached <= max(from, to),
+      leads.last() == reached,
+      (old leads).is_prefix_of(leads)
+    invariant every lead in from..reached { surround(leads, lead, stride) }
+    invariant every i in old leads.size..leads.size { from <= leads[i] <= max(from, to) }
+
+    reached += stride
+    leads.push(reached)
+    prove every lead in reached - stride..reached {
+      is_between(leads, leads.size - 1, lead, stride)
+    }
+  }
+
+  leads.push(to)
+  prove every lead in reached..=to { is_between(leads, leads.size - 1, lead, stride) }
 }
 
 // Returns how far a standoff can dip below the lower of two samples that are `stride` apart. That's
@@ -116,4 +223,77 @@ fn sharpest_bend(mesh: Mesh, track: Track) -> F64 {
   deepest = F64(tolerances.ring + tolerances.offset)
   if 2.0 * deepest > radius { return F64.infinity() }
   acceleration + speed * speed / (radius - deepest)
+}
+
+// What `closest` takes from geometry. These three facts are only tested.
+pub spec fn limits_hold(mesh: Mesh, track: Track) -> Bool {
+  tightest_are_closest(mesh, track)
+    and rough_is_near(mesh, track)
+    and dips_are_within_sag(mesh, track)
+}
+
+spec fn tightest_are_closest(mesh: Mesh, track: Track) -> Bool {
+  every assembly in mesh.assemblies {
+    every lead in 0..=mesh.shaft.angles() / 2 {
+      any tight in mesh.tightest { exact(tight, track, lead) <= exact(assembly, track, lead) }
+    }
+  }
+}
+
+spec fn rough_is_near(mesh: Mesh, track: Track) -> Bool {
+  every assembly in mesh.tightest {
+    every lead in 0..=mesh.shaft.angles() / 2 {
+      exact(assembly, track, lead) <= rough(assembly, track, lead) + rounding * track.radius
+    }
+  }
+}
+
+spec fn dips_are_within_sag(mesh: Mesh, track: Track) -> Bool {
+  last = mesh.shaft.angles() / 2
+  every assembly in mesh.tightest {
+    every stride in 2..=last {
+      every from in 0..=last {
+        every to in from..=min(from + stride, last) {
+          every lead in from..=to { dips_within(mesh, assembly, track, stride, from, to, lead) }
+        }
+      }
+    }
+  }
+}
+
+spec fn dips_within(
+  mesh: Mesh,
+  assembly: Assembly,
+  track: Track,
+  stride: Int,
+  from: Int,
+  to: Int,
+  lead: Int,
+) -> Bool {
+  raised = exact(assembly, track, lead) + sag(mesh, track, stride)
+  rough(assembly, track, from) <= raised or rough(assembly, track, to) <= raised
+}
+
+pub spec fn none_is_below(mesh: Mesh, track: Track, standoff: F64) -> Bool {
+  every assembly in mesh.assemblies {
+    every lead in 0..=mesh.shaft.angles() / 2 { standoff <= exact(assembly, track, lead) }
+  }
+}
+
+// It's the center of a pin, at a tested tolerance and angle.
+pub spec fn is_a_pin(mesh: Mesh, center: Vector) -> Bool {
+  is_center(center, mesh.assemblies, mesh.shaft.angles() / 2, true)
+}
+
+pub spec fn exact(assembly: Assembly, track: Track, lead: Int) -> F64 {
+  contact.standoff(track, center_at(assembly, lead, true))
+}
+
+spec fn rough(assembly: Assembly, track: Track, lead: Int) -> F64 {
+  contact.standoff(track, center_at(assembly, lead, false))
+}
+
+spec fn center_at(assembly: Assembly, lead: Int, is_exact: Bool) -> Vector {
+  opaque
+  if is_exact { assembly.center(lead) } else { assembly.rough_center(lead) }
 }

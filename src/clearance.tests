@@ -156,3 +156,14 @@ test "the floors cover every lead, and no standoff is below its floor" (recipe: 
 
   expect reached == standoffs.size - 1
 }
+
+test "at each lead, one of the tightest assemblies is at least as close as any" (recipe: Recipe) {
+  track = Track.shrunk(recipe.design(), recipe.change().shrink) else return
+  mesh = Mesh.new(recipe.design(), 64)
+  tightest = mesh.tightest.map(assembly => exhaustive.standoffs(assembly, track))
+  for assembly in mesh.assemblies {
+    for lead, standoff in exhaustive.standoffs(assembly, track) {
+      expect tightest.any(standoffs => standoffs[lead] <= standoff)
+    }
+  }
+}

@@ -203,10 +203,12 @@ pub simd fn touches(track: Track, depth: F64, pins: Vectors) -> Touches {
 
 // One pin's standoff, found by itself with no vectors. It's what the claims mean by a standoff.
 pub spec fn standoff(track: Track, pin: Vector) -> F64 {
+  opaque
   standoff_by(moves_along(track.lobes), track, pin)
 }
 
 pub spec fn standoff_by(moves: [Move], track: Track, pin: Vector) -> F64 {
+  opaque
   if moves.size == 0 { return F64.nan() }
   Move { phase, frame } = nearest_after(moves, moves.size - 1, track, pin)
   (turned(pin, mirrored(frame)) - track.place(phase)).dot(track.normal(phase))

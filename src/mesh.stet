@@ -87,7 +87,10 @@ pub type Mesh {
   claim has_every_error(@assemblies, @design, @shaft)
   claim @assemblies.size > 0 and identical(@assemblies[0], made_with(@design, @shaft, 0, 0))
   claim every each in @assemblies { each.shaft == @shaft }
-  claim every each in @tightest { each.shaft == @shaft }
+  claim every each in @tightest {
+    each.shaft == @shaft and @assemblies.any(other => identical(each, other))
+  }
+  claim every each in @loosest { @assemblies.any(other => identical(each, other)) }
   // The rest all follows from the design and the shaft.
   claim @shaft.pins == @design.pins
   claim identical(@assemblies, tested_assemblies(@design, @shaft))
@@ -159,14 +162,22 @@ pub fn Assembly.center(self, lead: Int) -> Vector {
 }
 
 pub fn Assembly.centers(self, leads: [Int]) -> Vectors {
+  claim result.size() == leads.size
+  claim every i, lead in leads { identical(result.at(i), @center(lead)) }
+
   Vectors.of(leads.map(lead => @center(lead)))
 }
 
 // This is several times quicker than `centers`, and differs only in rounding.
 pub simd fn Assembly.rough_centers(self, leads: [Int]) -> Vectors {
+  claim result.size() == leads.size
+  claim every i, lead in leads { identical(result.at(i), @rough_center(lead)) }
+
   (lead_angle, per_lobe) = (tau / F64(@shaft.angles()), 1.0 / F64(@shaft.pins - 1))
   var centers = Vectors.zeros(leads.size)
   for i, lead in leads {
+    invariant every each in 0..i { identical(centers.at(each), @rough_center(leads[each])) }
+
     angle = F64(lead) * lead_angle
     centers.set(
       i,
@@ -175,6 +186,13 @@ pub simd fn Assembly.rough_centers(self, leads: [Int]) -> Vectors {
   }
 
   centers
+}
+
+pub spec fn Assembly.rough_center(self, lead: Int) -> Vector {
+  opaque
+  angle = F64(lead) * (tau / F64(@shaft.angles()))
+  frame = upper_unit(angle * (1.0 / F64(@shaft.pins - 1)))
+  turned(vec2(@ring, 0.0) - upper_unit(angle).scale(@offset), frame)
 }
 
 // Returns the gap between a pin and the outline. `excess` is the metal that the two have beyond

@@ -23,14 +23,13 @@ pub inline fn Vectors.zeros(size: Size) -> Vectors {
   Vectors { xs: List.filled(size, 0.0), ys: List.filled(size, 0.0) }
 }
 
-pub fn Vectors.joined(parts: [Vectors]) -> Vectors {
-  var xs = List<F64>(), ys = List<F64>()
-  for part in parts {
-    xs.extend(part.xs)
-    ys.extend(part.ys)
-  }
+pub fn Vectors.extend(edit self, more: Vectors) {
+  claim @xs.size == old @xs.size + more.xs.size
+  claim every i in 0..old @xs.size { identical(@at(i), (old self).at(i)) }
+  claim every i in old @xs.size..@xs.size { identical(@at(i), more.at(i - old @xs.size)) }
 
-  Vectors { xs, ys }
+  Vectors { xs, ys } = replace(edit self, Vectors.zeros(0))
+  self = Vectors { xs: xs + more.xs, ys: ys + more.ys }
 }
 
 pub inline fn Vectors.size(self) -> Size { @xs.size }
