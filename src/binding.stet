@@ -3,7 +3,7 @@
 // The search rules out most tolerances and angles by geometry that isn't proved. This check uses
 // none of that. It measures the one profile that wins at all of them.
 import ./contact
-import ./design { Design, Millimeters, ends_and_middle }
+import ./design { Amount, Design, Millimeters, ends_and_middle, floats_keep_order }
 import ./mesh { Assembly, Mesh, Shaft, gap, made_with }
 import ./profile { Profile }
 import ./sweep
@@ -110,7 +110,18 @@ pub proof fn gap_grows(near: F64, far: F64, shallow: Millimeters, deep: Millimet
 
   claim near + F64(shallow) <= far + F64(deep)
 
-  prove -3e8 <= F64(shallow) <= F64(deep) <= 3e8
+  floats_keep_order(shallow, deep)
   prove near + F64(shallow) <= far + F64(shallow)
   prove far + F64(shallow) <= far + F64(deep)
+}
+
+pub proof fn still_clears(near: F64, far: F64, shallow: Amount, deep: Amount, excess: Millimeters) {
+  require not (near > far),
+    near.is_nan() or not far.is_nan(),
+    shallow <= deep,
+    0 <= excess <= 20_000
+
+  claim if gap(near, shallow, excess) >= min_gap { gap(far, deep, excess) >= min_gap }
+
+  if not near.is_nan() { gap_grows(near, far, shallow - excess, deep - excess) }
 }

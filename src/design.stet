@@ -64,3 +64,9 @@ pub fn Sizes.checked(self) -> Design {
 
 // The number of lobes is also the reduction ratio.
 pub fn Sizes.lobes(self) -> Int { @pins - 1 }
+
+pub proof fn floats_keep_order(low: Millimeters, high: Millimeters) {
+  require -200_000_000 <= low <= high <= 200_000_000
+
+  claim -3e8 <= F64(low) <= F64(high) <= 3e8
+}

@@ -5,7 +5,7 @@
 import math { tau }
 import vectors { vec2 }
 import ./contact
-import ./design { Design, Millimeters, Tolerance, ends_and_middle }
+import ./design { Amount, Design, Millimeters, Tolerance, ends_and_middle }
 import ./plane { Vector, Vectors, turned, unit }
 import ./series { upper_unit }
 
@@ -197,6 +197,4 @@ pub spec fn Assembly.rough_center(self, lead: Int) -> Vector {
 
 // Returns the gap between a pin and the outline. `excess` is the metal that the two have beyond
 // their drawings, which is the pin's error plus the profile's.
-pub fn gap(standoff: F64, trim: Millimeters, excess: Millimeters) -> F64 {
-  standoff + F64(trim - excess)
-}
+pub fn gap(standoff: F64, trim: Amount, excess: Amount) -> F64 { standoff + F64(trim - excess) }

@@ -1,5 +1,5 @@
 // A profile is the ideal disc, less a small change.
-import ./design { Amount, Design }
+import ./design { Amount, Design, floats_keep_order }
 import ./track { Track }
 
 // The two reductions that a gear grinder can make.
@@ -60,6 +60,21 @@ pub spec fn Profile.never_folds(self, design: Design) -> Bool {
     if 0.0 <= error <= F64(design.tolerances.profile) {
       not @track.reaches_a_center(@depth + error) and not @track.reaches_a_center(@depth - error)
     }
+  }
+}
+
+pub proof fn deeper_folds_too(design: Design, change: Change, deeper: Change) {
+  require is_too_deep(design, change), deeper.shrink == change.shrink, deeper.trim >= change.trim
+
+  claim Profile.of(design, deeper) is none
+
+  if Track.shrunk(design, change.shrink) is some(track) {
+    (near, far) = (F64(design.pin_radius + change.trim), F64(design.pin_radius + deeper.trim))
+    error = F64(design.tolerances.profile)
+    floats_keep_order(design.pin_radius + change.trim, design.pin_radius + deeper.trim)
+    prove 0.0 <= error <= 2e4
+    prove 0.0 < near + error <= far + error
+    further_reaches(track.bend_ahead(near + error), near + error, far + error)
   }
 }
 

@@ -1,12 +1,14 @@
 // Tries small changes to the profile, and picks the one that runs with the least free play.
-import ./binding { clears_every_pin, min_gap }
-import ./clearance
-import ./contact
-import ./design { Design, Length, Millimeters }
+part proofs/search
+
+import ./binding { clears_every_pin, min_gap, never_binds, still_clears }
+import ./clearance { limits_hold }
+import ./design { Amount, Design, Length, Millimeters }
 import ./mesh { Mesh, gap }
 import ./play { Play, likely_worst_play, worst_play }
-import ./profile { Change, Profile, is_too_deep }
+import ./profile { Change, Profile, deeper_folds_too, is_too_deep }
 import ./prospect { Prospect }
+import ./sweep
 import ./track { Track }
 
 pub type StepCount = Int where 0 <= it <= 10_000
@@ -24,10 +26,27 @@ pub fn Grid.max_change(self) -> Millimeters { @step * @steps }
 // Returns the least trim, in steps, that leaves a wide enough gap at a pin with this standoff. It's
 // one past the end of the grid if there's none.
 pub fn Grid.least_trim(self, standoff: F64, excess: Millimeters) -> Int {
-  // Start just short of it, so that a gap that's right at the limit is judged by `gap` alone.
+  require 0 <= excess <= 20_000
+
+  claim -@steps <= result <= @steps + 1
+  claim result > @steps or gap(standoff, @step * result, excess) >= min_gap
+  claim every trim in -@steps..result { not (gap(standoff, @step * trim, excess) >= min_gap) }
+
+  // The estimate only saves time, so that a gap that's right at the limit is judged by `gap` alone.
   estimate = (min_gap - standoff + F64(excess)) / F64(@step)
-  var trim = (estimate - 0.01).ceil().to_int_clamped(-@steps, @steps + 1)
-  while trim <= @steps and not (gap(standoff, @step * trim, excess) >= min_gap) { trim += 1 }
+  var trim = estimate.ceil().to_int_clamped(-@steps, @steps + 1)
+  while trim > -@steps and gap(standoff, @step * (trim - 1), excess) >= min_gap { trim -= 1 }
+  prove every less in -@steps..trim { not (gap(standoff, @step * less, excess) >= min_gap) } by {
+    still_clears(standoff, standoff, @step * less, @step * (trim - 1), excess)
+  }
+
+  while trim <= @steps and not (gap(standoff, @step * trim, excess) >= min_gap) {
+    invariant -@steps <= trim <= @steps + 1
+    invariant every less in -@steps..trim { not (gap(standoff, @step * less, excess) >= min_gap) }
+
+    trim += 1
+  }
+
   trim
 }
 
@@ -56,7 +75,7 @@ pub type Trial = runs(Candidate) | rejected(Fault)
 pub type Search { pub readonly mesh: Mesh, pub readonly grid: Grid, pub readonly best: Candidate }
   claim @best.profile.is_drawn_for(@mesh.design)
   claim @best.profile.never_folds(@mesh.design)
-  claim binding.never_binds(@mesh.design, @mesh.shaft, @best.profile)
+  claim never_binds(@mesh.design, @mesh.shaft, @best.profile)
   claim @best.least_gap >= min_gap
 
 // Fails with the reason if no change on the grid gives a profile that runs.
@@ -91,22 +110,31 @@ fn winner(mesh: Mesh, grid: Grid) -> Candidate {
 // The shrink is in steps.
 pub fn Search.trial(self, shrink: Int) -> Trial { try_shrink(@mesh, @grid, @grid.step * shrink) }
 
-// Every gap is wide enough, in every assembly, with the largest pins and the fullest outline.
-spec fn never_binds(mesh: Mesh, profile: Profile) -> Bool {
-  leads = List.filled_by(mesh.shaft.angles() / 2 + 1, lead => lead)
-  every assembly in mesh.assemblies {
-    every standoff in contact.standoffs(profile.track, assembly.centers(leads)) {
-      gap(standoff, profile.change.trim, mesh.design.tolerances.excess()) >= min_gap
-    }
-  }
-}
-
-fn try_shrink(mesh: Mesh, grid: Grid, shrink: Millimeters) -> Trial {
+fn try_shrink(mesh: Mesh, grid: Grid, shrink: Amount) -> Trial {
   claim if result is :runs(candidate) { candidate.is_sound(mesh.design) }
-  tested claim if result is :runs(candidate) { never_binds(mesh, candidate.profile) }
+  claim if result is :runs(candidate) and limits_hold(mesh, candidate.profile.track) {
+    has_least_gap(mesh, candidate) and never_binds(mesh.design, mesh.shaft, candidate.profile)
+  }
 
   track = Track.shrunk(mesh.design, shrink) else return :rejected(:folds)
-  measure_trial(mesh, grid, shrink, clearance.closest(mesh, track).standoff, :worst).0
+  closest = clearance.closest(mesh, track).standoff
+  trial = measure_trial(mesh, grid, shrink, closest, :worst).0
+  proof if trial is :runs(candidate) and limits_hold(mesh, track) {
+    closest_clears(mesh, candidate, closest)
+  }
+
+  trial
+}
+
+// No pin has a smaller gap than the one that's reported.
+spec fn has_least_gap(mesh: Mesh, candidate: Candidate) -> Bool {
+  (profile, excess) = (candidate.profile, mesh.design.tolerances.excess())
+  every assembly in mesh.assemblies {
+    every lead in 0..=mesh.shaft.angles() / 2 {
+      standoff = clearance.exact(assembly, profile.track, lead)
+      gap(standoff, profile.change.trim, excess) >= candidate.least_gap
+    }
+  }
 }
 
 // Which play a trial goes by.
@@ -117,30 +145,76 @@ type Measure = likely | worst
 fn measure_trial(
   mesh: Mesh,
   grid: Grid,
-  shrink: Millimeters,
+  shrink: Amount,
   closest: F64,
   measure: Measure,
 ) -> (Trial, Play?) {
-  claim if result.0 is :runs(candidate) { candidate.is_sound(mesh.design) }
-
-  excess = mesh.design.tolerances.excess()
-  least_trim = grid.least_trim(closest, excess)
-  for steps in least_trim..=grid.steps {
-    change = Change { shrink, trim: grid.step * steps }
-    least_gap = gap(closest, change.trim, excess)
-    if not (least_gap >= min_gap) { continue }
-    if is_too_deep(mesh.design, change) { break }
-    profile = Profile.of(mesh.design, change) else continue
-    found = match measure {
-      :likely => likely_worst_play(mesh, profile)
-      :worst => worst_play(mesh, profile)
-    }
-
-    play = found.amount() else return (:rejected(:slips), found)
-    return (:runs(Candidate { profile, least_gap, play }), found)
+  claim if result.0 is :runs(candidate) {
+    change = candidate.profile.change
+    candidate.is_sound(mesh.design)
+      and change.shrink == shrink
+      and candidate.least_gap == gap(closest, change.trim, mesh.design.tolerances.excess())
   }
 
-  (:rejected(if least_trim > grid.steps { :binds } else { :folds }), none)
+  excess = mesh.design.tolerances.excess()
+  profile = first_profile(mesh.design, grid, shrink, closest)
+    else return (
+      :rejected(if grid.least_trim(closest, excess) > grid.steps { :binds } else { :folds }),
+      none,
+    )
+
+  found = match measure {
+    :likely => likely_worst_play(mesh, profile)
+    :worst => worst_play(mesh, profile)
+  }
+
+  play = found.amount() else return (:rejected(:slips), found)
+  (:runs(Candidate { profile, least_gap: gap(closest, profile.change.trim, excess), play }), found)
+}
+
+// Returns the profile with the least trim on the grid that neither binds nor folds.
+fn first_profile(design: Design, grid: Grid, shrink: Amount, closest: F64) -> Profile? {
+  claim if result is some(profile) {
+    profile.change.shrink == shrink
+      and profile.is_drawn_for(design)
+      and profile.never_folds(design)
+      and gap(closest, profile.change.trim, design.tolerances.excess()) >= min_gap
+      and any steps in -grid.steps..=grid.steps { profile.change.trim == grid.step * steps }
+  }
+
+  claim every steps in -grid.steps..=grid.steps {
+    if is_usable(design, Change { shrink, trim: grid.step * steps }, closest) {
+      result is some(profile) and profile.change.trim <= grid.step * steps
+    }
+  }
+
+  excess = design.tolerances.excess()
+  for steps in grid.least_trim(closest, excess)..grid.steps + 1 {
+    invariant every less in -grid.steps..steps {
+      not is_usable(design, Change { shrink, trim: grid.step * less }, closest)
+    }
+
+    change = Change { shrink, trim: grid.step * steps }
+    if not (gap(closest, change.trim, excess) >= min_gap) { continue }
+    if is_too_deep(design, change) {
+      prove every more in steps..=grid.steps {
+        Profile.of(design, Change { shrink, trim: grid.step * more }) is none
+      } by {
+        deeper_folds_too(design, change, Change { shrink, trim: grid.step * more })
+      }
+
+      break
+    }
+
+    if Profile.of(design, change) is some(profile) { return profile }
+  }
+
+  none
+}
+
+spec fn is_usable(design: Design, change: Change, closest: F64) -> Bool {
+  gap(closest, change.trim, design.tolerances.excess()) >= min_gap
+    and Profile.of(design, change) is not none
 }
 
 // What the trials have found so far.

@@ -200,3 +200,13 @@ test "nor does it if the likely winner's worst play isn't at a handover" {
   expect best.play.is_near(exhaustive.worst_play(mesh, best.profile), 1e-10)
   compare_search(mesh, grid)
 }
+
+test "the least trim is the first that leaves a gap, even right at the limit" (
+  pick: u8,
+  nudge: i8,
+) {
+  grid = Grid { step: 0.000_3, steps: 100 }
+  standoff = min_gap - F64(Int(pick) - 128) * 0.000_3 + F64(nudge % 3) * 1e-18
+  clear = List.filled_by(201, i => gap(standoff, grid.step * (i - 100), 0.003) >= min_gap)
+  expect grid.least_trim(standoff, 0.003) == (clear.find(true) else 201) - 100
+}
