@@ -145,6 +145,11 @@ fn larger_ring_is_looser(design: Design) -> Bool {
   offset.hypot(F64(design.offset * design.lobes())) < 0.99 * nearest
 }
 
+// It's one of the tested assemblies.
+pub spec fn Mesh.has(self, assembly: Assembly) -> Bool {
+  any each in @assemblies { identical(each, assembly) }
+}
+
 pub fn Mesh.as_drawn(self) -> Assembly { @assemblies[0] }
 
 // Returns the same ring and shaft, with this many tested angles from one pin to the next.

@@ -162,36 +162,57 @@ fn play_at(fit: Fit, lead: Int) -> Play {
 // Returns the most play at any tested tolerance and shaft angle. Less metal always means more play,
 // so only the smallest pins and the deepest cut are tried in each assembly.
 pub fn worst_play(mesh: Mesh, profile: Profile) -> Play {
+  claim mesh.has(result.assembly)
+  claim if likely_worst_play(mesh, profile) returns likely { not (likely.radians > result.radians) }
+
+  widest_of(mesh.loosest.map(assembly => worst_in(mesh, profile, assembly)))
+}
+
+fn worst_in(mesh: Mesh, profile: Profile, assembly: Assembly) -> Play {
+  claim identical(result.assembly, assembly)
+  claim if likely_in(mesh, profile, assembly) returns likely {
+    likely.radians.is_nan() or likely.radians <= result.radians
+  }
+
   excess = -mesh.design.tolerances.excess()
-  plays = mesh.loosest.map(assembly => {
-    fit = fit_of(assembly, profile, excess)
-    lead = handover(fit)
-    play = play_at_handover(fit, lead)
+  fit = fit_of(assembly, profile, excess)
+  lead = handover(fit)
+  play = play_at_handover(fit, lead)
 
-    // Any one pin limits the twist, so following one for a pitch limits the play at every angle.
-    var twists = List<F64>()
-    for done in 0..mesh.shaft.pitch by lanes {
-      count = min(lanes, mesh.shaft.pitch - done)
-      twists.extend(fit.touches(lead + 1 + done, 1, count).forward[..count])
-    }
+  // Any one pin limits the twist, so following one for a pitch limits the play at every angle.
+  var twists = List<F64>()
+  for done in 0..mesh.shaft.pitch by lanes {
+    count = min(lanes, mesh.shaft.pitch - done)
+    twists.extend(fit.touches(lead + 1 + done, 1, count).forward[..count])
+  }
 
-    if widest(twists, lead + 1).0 <= play.radians { return play }
-    (radians, widest_lead) = Slack.of(assembly, profile, excess).widest()
-    Play { radians, assembly, lead: widest_lead }
-  })
-
-  plays.max_by(play => play.radians) else panic("a mesh has assemblies")
+  if widest(twists, lead + 1).0 <= play.radians { return play }
+  (radians, widest_lead) = Slack.of(assembly, profile, excess).widest()
+  wider(play, Play { radians, assembly, lead: widest_lead })
 }
 
 // Returns the most play at a handover. That's never above the worst play, and is nearly always
 // equal.
 pub fn likely_worst_play(mesh: Mesh, profile: Profile) -> Play {
-  plays = mesh.loosest.map(assembly => {
-    fit = fit_of(assembly, profile, -mesh.design.tolerances.excess())
-    play_at_handover(fit, handover(fit))
-  })
+  claim mesh.has(result.assembly)
 
-  plays.max_by(play => play.radians) else panic("a mesh has assemblies")
+  widest_of(mesh.loosest.map(assembly => likely_in(mesh, profile, assembly)))
+}
+
+fn likely_in(mesh: Mesh, profile: Profile, assembly: Assembly) -> Play {
+  claim identical(result.assembly, assembly)
+
+  fit = fit_of(assembly, profile, -mesh.design.tolerances.excess())
+  play_at_handover(fit, handover(fit))
+}
+
+fn widest_of(plays: [Play]) -> Play {
+  claim any play in plays { identical(play, result) }
+  claim every play in plays { not (play.radians > result.radians) }
+
+  var most = plays.first() else panic("a mesh has assemblies")
+  for play in plays { most = wider(most, play) }
+  most
 }
 
 // In radians. It's none if the disc slips.

@@ -78,6 +78,19 @@ pub proof fn deeper_folds_too(design: Design, change: Change, deeper: Change) {
   }
 }
 
+// A profile is refused only if it folds.
+pub proof fn safe_profile_is_made(design: Design, profile: Profile) {
+  require profile.is_drawn_for(design), profile.never_folds(design)
+
+  claim Profile.of(design, profile.change) is not none
+
+  error = F64(design.tolerances.profile)
+  prove 0.0 <= error <= 2e4
+  prove not profile.track.reaches_a_center(profile.depth + error)
+  prove Track.shrunk(design, profile.change.shrink) is some(track)
+    and identical(track, profile.track)
+}
+
 proof fn safe_between(track: Track, least: F64, depth: F64, most: F64) {
   require least <= depth <= most, least.is_finite(), most.is_finite()
   require not track.reaches_a_center(least), not track.reaches_a_center(most)

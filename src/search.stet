@@ -6,8 +6,8 @@ import ./clearance { limits_hold }
 import ./design { Amount, Design, Length, Millimeters }
 import ./mesh { Mesh, gap }
 import ./play { Play, likely_worst_play, worst_play }
-import ./profile { Change, Profile, deeper_folds_too, is_too_deep }
-import ./prospect { Prospect }
+import ./profile { Change, Profile, deeper_folds_too, is_too_deep, safe_profile_is_made }
+import ./prospect { Prospect, all_hold, in_order, shortcuts_hold }
 import ./sweep
 import ./track { Track }
 
@@ -50,7 +50,7 @@ pub fn Grid.least_trim(self, standoff: F64, excess: Millimeters) -> Int {
   trim
 }
 
-pub type Radians = F64 where it >= 0.0
+pub type Radians = F64 where 0.0 <= it <= F64.max_value()
 
 // A profile that runs. The gap and the play are the worst at any tested tolerance and angle.
 pub type Candidate {
@@ -61,6 +61,23 @@ pub type Candidate {
 
 spec fn Candidate.is_sound(self, design: Design) -> Bool {
   @profile.is_drawn_for(design) and @profile.never_folds(design) and @least_gap >= min_gap
+}
+
+spec fn Candidate.is_on(self, grid: Grid, shrink: Millimeters) -> Bool {
+  @profile.change.shrink == shrink
+    and any steps in -grid.steps..=grid.steps { @profile.change.trim == grid.step * steps }
+}
+
+spec fn Candidate.is_within(self, grid: Grid) -> Bool {
+  any steps in 0..=grid.steps { @is_on(grid, grid.step * steps) }
+}
+
+// It's just what the trial of some shrink on the grid finds, with its worst play and not its
+// likely.
+spec fn Candidate.is_an_outcome(self, mesh: Mesh, grid: Grid) -> Bool {
+  any steps in 0..=grid.steps {
+    outcome(mesh, grid, steps) is some(found) and identical(found, self)
+  }
 }
 
 pub table Fault | advice: LogLine {
@@ -76,15 +93,18 @@ pub type Search { pub readonly mesh: Mesh, pub readonly grid: Grid, pub readonly
   claim @best.profile.is_drawn_for(@mesh.design)
   claim @best.profile.never_folds(@mesh.design)
   claim never_binds(@mesh.design, @mesh.shaft, @best.profile)
-  claim @best.least_gap >= min_gap
+  claim @best.least_gap >= min_gap, @best.is_within(@grid)
 
 // Fails with the reason if no change on the grid gives a profile that runs.
 pub fn Search.run(mesh: Mesh, grid: Grid) -> Search {
   claim if succeeds { identical(result.mesh, mesh) and result.grid == grid }
-  tested claim if succeeds {
-    every shrink in 0..=grid.steps {
-      if result.trial(shrink) is :runs(other) { result.best.play <= other.play }
-    }
+  claim if succeeds { result.best.is_an_outcome(mesh, grid) }
+  claim if succeeds and shortcuts_hold(mesh, grid) {
+    every shrink in 0..=grid.steps { keeps_up(result.best, outcome(mesh, grid, shrink)) }
+  }
+
+  claim if fails and shortcuts_hold(mesh, grid) {
+    every shrink in 0..=grid.steps { outcome(mesh, grid, shrink) is none }
   }
 
   best = winner(mesh, grid)
@@ -92,8 +112,21 @@ pub fn Search.run(mesh: Mesh, grid: Grid) -> Search {
   Search { mesh, grid, best }
 }
 
+// If the other shrink runs, the leader has less play, or as much and no larger a shrink.
+spec fn keeps_up(leader: Candidate?, other: Candidate?) -> Bool {
+  if other is some(rival) {
+    leader is some(best)
+      and (best.play < rival.play
+        or (best.play == rival.play and best.profile.change.shrink <= rival.profile.change.shrink))
+  }
+}
+
 fn winner(mesh: Mesh, grid: Grid) -> Candidate {
-  claim if succeeds { result.is_sound(mesh.design) }
+  claim if succeeds { result.is_sound(mesh.design) and result.is_within(grid) }
+  claim if succeeds { result.is_an_outcome(mesh, grid) }
+  claim if shortcuts_hold(mesh, grid) {
+    is_unbeaten(if succeeds { some(result) } else { none }, mesh, grid)
+  }
 
   // No shrink has less than its likely play, so if the likely winner has just that, it has won.
   likely = least_play(mesh, grid, :likely)
@@ -102,16 +135,30 @@ fn winner(mesh: Mesh, grid: Grid) -> Candidate {
     return best
   }
 
-  shrink = least_play(mesh, grid, :worst).profile.change.shrink
-  :runs(best) = try_shrink(mesh, grid, shrink) else panic("the winner runs")
-  best
+  least_play(mesh, grid, :worst)
 }
 
 // The shrink is in steps.
 pub fn Search.trial(self, shrink: Int) -> Trial { try_shrink(@mesh, @grid, @grid.step * shrink) }
 
+// The candidate for a shrink of this many steps, if it runs. Its trial uses no other shrink's.
+pub fn outcome(mesh: Mesh, grid: Grid, steps: Int) -> Candidate? {
+  claim if result is some(found) {
+    found.is_sound(mesh.design) and found.is_on(grid, grid.step * steps)
+  }
+
+  claim if result is some(found) and limits_hold(mesh, found.profile.track) {
+    has_least_gap(mesh, found)
+  }
+
+  if try_shrink(mesh, grid, grid.step * steps) is :runs(found) { found } else { none }
+}
+
 fn try_shrink(mesh: Mesh, grid: Grid, shrink: Amount) -> Trial {
-  claim if result is :runs(candidate) { candidate.is_sound(mesh.design) }
+  claim if result is :runs(candidate) {
+    candidate.is_sound(mesh.design) and candidate.is_on(grid, shrink)
+  }
+
   claim if result is :runs(candidate) and limits_hold(mesh, candidate.profile.track) {
     has_least_gap(mesh, candidate) and never_binds(mesh.design, mesh.shaft, candidate.profile)
   }
@@ -152,9 +199,11 @@ fn measure_trial(
   claim if result.0 is :runs(candidate) {
     change = candidate.profile.change
     candidate.is_sound(mesh.design)
-      and change.shrink == shrink
+      and candidate.is_on(grid, shrink)
       and candidate.least_gap == gap(closest, change.trim, mesh.design.tolerances.excess())
   }
+
+  claim if result.1 is some(play) { mesh.has(play.assembly) }
 
   excess = mesh.design.tolerances.excess()
   profile = first_profile(mesh.design, grid, shrink, closest)
@@ -222,6 +271,11 @@ data Standings { leader: Candidate? = none, has_slipped: Bool = false }
 
 // A tie goes to the smaller shrink.
 fn Standings.add(edit self, trial: Trial) {
+  claim keeps_up(@leader, (old self).leader)
+  claim if trial is :runs(candidate) { keeps_up(@leader, candidate) }
+  claim identical(@leader, (old self).leader)
+    or (trial is :runs(candidate) and identical(@leader, some(candidate)))
+
   if trial is :rejected(:slips) { @has_slipped = true }
   :runs(candidate) = trial else return
   if @leader is some(leader) and leader.rank() <= candidate.rank() { return }
@@ -234,6 +288,14 @@ fn Candidate.rank(self) -> (F64, Millimeters) { (@play, @profile.change.shrink) 
 // nor folded. One that folds may only have been shrunk too far, so it's blamed only if the first
 // did.
 fn least_play(mesh: Mesh, grid: Grid, measure: Measure) -> Candidate {
+  claim if succeeds {
+    result.is_within(grid) and (measure is :likely or result.is_an_outcome(mesh, grid))
+  }
+
+  claim if shortcuts_hold(mesh, grid) {
+    is_unbeaten(if succeeds { some(result) } else { none }, mesh, grid)
+  }
+
   var standings = Standings {}
   explore(mesh, grid, measure, prospect.prospects(mesh, grid), edit standings)
   if standings.leader is some(leader) { return leader }
@@ -250,27 +312,113 @@ fn explore(
   take open: List<Prospect>,
   edit standings: Standings,
 ) {
-  // Only a trial that ran or slipped shows that others slip, so dropping those loses no fault.
-  to_beat = standings.leader?.play else F64.max_value()
-  open.retain(each => each.trim <= grid.steps and each.play <= to_beat)
-  if open.is_empty() { return }
-
-  at = most_promising(open)
-  chosen = open.remove(at)
-  shrink = grid.step * chosen.shrink
-  if not is_too_deep(mesh.design, Change { shrink, trim: grid.step * chosen.trim }) {
-    track = Track.shrunk(mesh.design, shrink) else panic("a prospect's track has no loops")
-    closest = clearance.closest(mesh, track)
-    (trial, play) = measure_trial(mesh, grid, shrink, closest.standoff, measure)
-    standings.add(trial)
-    prospect.clear_pin(edit open, mesh, grid, closest.center)
-    if play is some(where_worst) { prospect.measure_play(edit open, mesh, grid, where_worst) }
+  proved require in_order(open), every each in open { each.shrink <= grid.steps }
+  proved require standings.are_sound(mesh, grid, measure)
+  claim standings.are_sound(mesh, grid, measure), keeps_up(standings.leader, (old standings).leader)
+  claim if shortcuts_hold(mesh, grid) and all_hold(old open, mesh, grid) {
+    standings.cover(old open, mesh, grid)
   }
 
+  drop_hopeless(edit open, mesh, grid, standings)
+  if open.is_empty() { return }
+
+  spec hopeful = open
+  at = most_promising(open)
+  chosen = open.remove(at)
+  try_prospect(mesh, grid, measure, chosen, edit open, edit standings)
+
+  spec rest = open
   var later = open.split_off(at)
   if least_of(later) < least_of(open) { swap(edit open, edit later) }
+  spec (first, second) = (open, later)
   explore(mesh, grid, measure, open, edit standings)
+  spec halfway = standings
   explore(mesh, grid, measure, later, edit standings)
+  proof if shortcuts_hold(mesh, grid) and all_hold(hopeful, mesh, grid) {
+    prove all_hold(rest, mesh, grid)
+    prove halfway.cover(first, mesh, grid), standings.cover(second, mesh, grid)
+    prove standings.cover(first, mesh, grid)
+    prove standings.cover(rest[..at], mesh, grid), standings.cover(rest[at..], mesh, grid)
+    prove standings.cover(rest, mesh, grid)
+    prove keeps_up(standings.leader, outcome(mesh, grid, chosen.shrink))
+    prove every i, each in hopeful {
+      i == at or each.shrink == rest[if i < at { i } else { i - 1 }].shrink
+    }
+
+    prove standings.cover(hopeful, mesh, grid)
+  }
+}
+
+// Only a trial that ran or slipped shows that others slip, so dropping those loses no fault.
+fn drop_hopeless(edit open: List<Prospect>, mesh: Mesh, grid: Grid, standings: Standings) {
+  proved require in_order(open)
+  claim in_order(open),
+    every each in open {
+      any other in old open { identical(each, other) }
+    }
+
+  claim every each in old open {
+    if each.holds(mesh, grid) {
+      (any kept in open { kept.shrink == each.shrink })
+        or keeps_up(standings.leader, outcome(mesh, grid, each.shrink))
+    }
+  }
+
+  to_beat = standings.leader?.play else F64.max_value()
+  open.retain(each => each.trim <= grid.steps and each.play <= to_beat)
+}
+
+// Tries one prospect, and holds the rest to what went worst for it.
+fn try_prospect(
+  mesh: Mesh,
+  grid: Grid,
+  measure: Measure,
+  chosen: Prospect,
+  edit rest: [Prospect],
+  edit standings: Standings,
+) {
+  proved require in_order(rest),
+    chosen.shrink <= grid.steps,
+    standings.are_sound(mesh, grid, measure)
+  claim prospect.same_shrinks(rest, old rest)
+  claim standings.are_sound(mesh, grid, measure), keeps_up(standings.leader, (old standings).leader)
+  claim if chosen.holds(mesh, grid) {
+    keeps_up(standings.leader, outcome(mesh, grid, chosen.shrink))
+  }
+
+  claim if shortcuts_hold(mesh, grid) and all_hold(old rest, mesh, grid) {
+    all_hold(rest, mesh, grid)
+  }
+
+  shrink = grid.step * chosen.shrink
+  least = Change { shrink, trim: grid.step * chosen.trim }
+  if is_too_deep(mesh.design, least) {
+    proof if chosen.holds(mesh, grid) and outcome(mesh, grid, chosen.shrink) is some(found) {
+      safe_profile_is_made(mesh.design, found.profile)
+      deeper_folds_too(mesh.design, least, found.profile.change)
+    }
+
+    return
+  }
+
+  track = Track.shrunk(mesh.design, shrink) else panic("a prospect's track has no loops")
+  closest = clearance.closest(mesh, track)
+  (trial, play) = measure_trial(mesh, grid, shrink, closest.standoff, measure)
+  proof if outcome(mesh, grid, chosen.shrink) is some(found) {
+    prove first_profile(mesh.design, grid, shrink, closest.standoff) is some(profile)
+      and identical(profile, found.profile)
+    prove worst_play(mesh, found.profile).radians == found.play
+    prove play is some(seen) and not (seen.radians > found.play)
+    prove trial is :runs(candidate) and candidate.play <= found.play
+  }
+
+  prove if measure is :worst and trial is :runs(candidate) {
+    outcome(mesh, grid, chosen.shrink) is some(found) and identical(found, candidate)
+  }
+
+  standings.add(trial)
+  prospect.clear_pin(edit rest, mesh, grid, closest.center)
+  if play is some(where_worst) { prospect.measure_play(edit rest, mesh, grid, where_worst) }
 }
 
 // Chooses from the middle half, so that the recursion stays shallow.

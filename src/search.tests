@@ -190,6 +190,19 @@ test "nor does it in a fine search, or one that goes on until the profile folds 
   compare_search(Mesh.new(sizes.checked(), 240), grid)
 }
 
+test "nor does it in the searches that the command's tests make" {
+  set_time_limit(120s)
+  exact = all_within(0)
+  (tolerances, grid) = each(
+    (all_within(0.005), Grid { step: 0.01, steps: 10 }),
+    (all_within(0.005), Grid { step: 0.005, steps: 4 }),
+    (Tolerances { ..exact, ring: 0.024 }, Grid { step: 0.01, steps: 3 }),
+    (Tolerances { ..exact, offset: 0.024 }, Grid { step: 0.01, steps: 3 }),
+  )
+
+  compare_search(Mesh.new(Sizes { ..twelve_pins(), tolerances }.checked(), 1000), grid)
+}
+
 test "nor does it if the likely winner's worst play isn't at a handover" {
   // This takes a track that very nearly has cusps.
   tolerances = Tolerances { ..all_within(0), offset: 0.000_08 }

@@ -113,6 +113,14 @@ pub type Tracks<n> { first: Track, radii: [F64; n], ks: [F64; n] }
 
 // Spare lanes repeat the first track.
 pub inline fn Tracks.of<n>(tracks: [Track]) -> Tracks<n> {
+  require 0 < tracks.size <= n
+
+  claim every lane, track in tracks {
+    if track.lobes == tracks[0].lobes and identical(track.offset, tracks[0].offset) {
+      identical(result.at(lane), track)
+    }
+  }
+
   var row = Tracks { first: tracks[0], radii: [tracks[0].radius; n], ks: [tracks[0].k; n] }
   for lane, track in tracks { (row.radii[lane], row.ks[lane]) = (track.radius, track.k) }
   row

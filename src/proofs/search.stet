@@ -35,3 +35,17 @@ proof fn closest_clears(mesh: Mesh, candidate: Candidate, closest: F64) {
 
   prove every assembly in mesh.assemblies { binding.clears(mesh.design, assembly, profile) }
 }
+
+spec fn is_unbeaten(leader: Candidate?, mesh: Mesh, grid: Grid) -> Bool {
+  every shrink in 0..=grid.steps { keeps_up(leader, outcome(mesh, grid, shrink)) }
+}
+
+spec fn Standings.are_sound(self, mesh: Mesh, grid: Grid, measure: Measure) -> Bool {
+  if @leader is some(leader) {
+    leader.is_within(grid) and (measure is :likely or leader.is_an_outcome(mesh, grid))
+  }
+}
+
+spec fn Standings.cover(self, prospects: [Prospect], mesh: Mesh, grid: Grid) -> Bool {
+  every each in prospects { keeps_up(@leader, outcome(mesh, grid, each.shrink)) }
+}
