@@ -1,7 +1,7 @@
 import ./design { Sizes }
 import ./plain { Disc, Spot }
 import ./profile { Change }
-import ./samples { Recipe, twelve_pins }
+import ./samples { Recipe, all_within, twelve_pins }
 
 const unchanged = Change { shrink: 0, trim: 0 }
 
@@ -11,7 +11,7 @@ fn Outline.places(self) -> List<Vector> {
 
 // Checks that the outline goes round its center once without turning back, so that it can't cross
 // itself, and returns how many times its radius peaks on the way.
-fn count_lobes(outline: Outline) -> Int {
+fn count_peaks(outline: Outline) -> Int {
   places = outline.places()
   expect places.first() == places.last()
 
@@ -34,12 +34,20 @@ test "the outline closes, with one lobe fewer than there are pins" (recipe: Reci
   set_time_limit(120s)
   design = recipe.design()
   profile = Profile.of(design, recipe.change()) else return
-  expect count_lobes(Outline.of(profile)) == design.pins - 1
+  expect count_peaks(Outline.of(profile)) == design.pins - 1
 }
 
 test "so does one that's about to fold" {
   design = Sizes { ..twelve_pins(), offset: 4, pin_radius: 5.1424 }.checked()
-  expect count_lobes(Outline.of(Profile.of(design, unchanged) else panic("it's just safe"))) == 11
+  expect count_peaks(Outline.of(Profile.of(design, unchanged) else panic("it's just safe"))) == 11
+}
+
+test "lobes that are only two nanometers high are counted, even on the largest ring" {
+  set_time_limit(120s)
+  sizes = Sizes { ..twelve_pins(), pins: each(3, 12), ring_radius: 10_000, offset: 0.000_001 }
+  design = Sizes { ..sizes, tolerances: all_within(0) }.checked()
+  outline = Outline.of(Profile.of(design, unchanged) else panic("it doesn't fold"))
+  expect count_lobes(outline.flanks, outline.arcs, outline.profile) == design.pins - 1
 }
 
 test "its points are on the plain outline, and its sides are close to it" (

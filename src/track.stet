@@ -19,6 +19,7 @@ pub type Track {
   // This is e N / R, which textbooks call the short-width coefficient. It's below 1.
   pub readonly k: F64,
 }
+  claim 2 <= @lobes <= 999
 
 // Returns the track of a ring that's smaller than the design's by `shrink`, or none if it has loops
 // or cusps.
