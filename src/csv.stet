@@ -1,25 +1,43 @@
 // Writes an outline as CSV, with nine decimal places.
+import vectors { vec2 }
 import ./digits { batch, nine_places }
-import ./outline { Arc, Flank, Outline }
+import ./outline { Arc, Flank, Outline, arc_points, fits, points_of }
+import ./plane { Vector }
 
 // The text is passed on in pieces of about this many bytes, so that it stays in the cache.
 const piece_size = 64 * 1024
 
-pub fn write_csv<E>(outline: Outline, add: fn([u8]) fails E) {
+// The result is only for the claim. It's the point on each line, in order.
+pub fn write_csv<E>(outline: Outline, add: fn([u8]) fails E) -> ProofOnly<List<Vector>> {
+  claim if succeeds { identical(result[..], outline.points()) }
+
   endings = outline.flanks.map(Endings.of)
   var piece = copy "x_mm,y_mm,curvature_per_mm\n".bytes
   piece.reserve(piece_size + batch * (places_width + ending_width) + ending_width)
-  for arc in outline.arcs {
+  spec var written = List<Vector>()
+  for done, arc in outline.arcs {
+    spec before = points_of(outline.flanks, outline.arcs[..done])
+
+    invariant identical(written[..], before)
+
+    spec points = arc_points(outline.flanks, arc)
     for first in 0..arc.size by batch {
-      add_lines(edit piece, outline, arc, endings[arc.flank], first, min(batch, arc.size - first))
+      invariant identical(written[..], before + points[..min(first, arc.size)])
+
+      count = min(batch, arc.size - first)
+      _lines = add_lines(edit piece, outline, arc, endings[arc.flank], first, count)
+      spec written += _lines
       if piece.size >= piece_size {
         add(piece)
         piece.clear()
       }
     }
+
+    prove identical(written[..], before + points)
   }
 
   add(piece)
+  proof_only(written)
 }
 
 // A line is copied in blocks of these sizes, whose spare bytes the next line writes over. A
@@ -50,11 +68,17 @@ simd fn add_lines(
   endings: Endings,
   first: Int,
   count: Int,
-) {
+) -> ProofOnly<List<Vector>> {
   require 0 <= count <= batch
+  proved require fits(outline.flanks, arc), 0 <= first <= arc.size - count
+  claim identical(result[..], arc_points(outline.flanks, arc)[first..first + count])
 
   var xs = [0.0; batch], ys = [0.0; batch]
   for i in 0..count {
+    invariant every each in 0..i {
+      identical(vec2(xs[each], ys[each]), outline.place(arc, first + each))
+    }
+
     place = outline.place(arc, first + i)
     (xs[i], ys[i]) = (place.x, place.y)
   }
@@ -77,4 +101,5 @@ simd fn add_lines(
   }
 
   out.truncate(end)
+  proof_only(range_list(0, count).map(i => vec2(xs.get(i) else 0.0, ys.get(i) else 0.0)))
 }

@@ -6,7 +6,7 @@ const unchanged = Change { shrink: 0, trim: 0 }
 
 fn csv_of(outline: Outline) -> Text {
   var bytes = List<u8>()
-  write_csv(outline, piece => bytes.extend(piece))
+  _ = write_csv(outline, piece => bytes.extend(piece))
   bytes.into_text() else panic("it's ASCII")
 }
 

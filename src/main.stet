@@ -1,9 +1,12 @@
 // The command line. This is the only module that prints, and only `output` uses files.
 import cli
 import io
+import ./binding { never_binds }
+import ./csv
 import ./design { Length, PinCount, Sizes, Tolerance, Tolerances }
 import ./load { Duty, Positive }
 import ./mesh { Mesh }
+import ./outline { closes, lobes_in }
 import ./output { save }
 import ./report { report }
 import ./search { Grid, Search }
@@ -47,9 +50,28 @@ fn Options.sizes(self) -> Sizes {
 }
 
 fn main() -> u8 {
+  // The one search is of the sizes, angles and grid that were asked for.
+  claim Search.run.calls.size <= 1
+  claim before Search.run(mesh, grid) {
+    any cli.read<Options>(_, _, _, _, _) returned options { options.ask_for(mesh, grid) }
+  }
+
   // Nothing is written unless a profile runs.
-  claim before save(_, _, _) { Search.run returned _ }
+  claim before save(_, search, _) { was_found(search) }
   claim never uses files except [save]
+
+  // The outline that's written is the recommended profile's, and keeps the rules for that design.
+  claim before report(search, _, _) { was_found(search) and save returned _ }
+  claim before csv.write_csv(outline, _) {
+    any Search.run returned search {
+      design = search.mesh.design
+      identical(outline.profile, search.best.profile)
+        and outline.profile.never_folds(design)
+        and never_binds(design, search.mesh.shaft, outline.profile)
+        and closes(outline.points())
+        and lobes_in(outline.points(), outline.profile) == design.pins - 1
+    }
+  }
 
   options = cli.read<Options>("disc") catch e { return cli.report(e) }
   design = options.sizes().checked() catch flaw {
@@ -65,4 +87,21 @@ fn main() -> u8 {
   rows = save(options.out.path(), search, duty) catch e { return io.report(3, "disc: {e}") }
   io.write_stdout(report(search, duty, rows)) catch e { return io.report(3, "disc: {e}") }
   0
+}
+
+spec fn was_found(search: Search) -> Bool {
+  any Search.run returned found { identical(found, search) }
+}
+
+spec fn Options.ask_for(self, mesh: Mesh, grid: Grid) -> Bool {
+  (design, tolerances) = (mesh.design, mesh.design.tolerances)
+  (design.pins, design.ring_radius) == (@pins, @ring_radius)
+    and (design.pin_radius, design.offset) == (@pin_radius, @offset)
+    and tolerances.ring == (@ring_tolerance else @tolerance)
+    and tolerances.pin == (@pin_tolerance else @tolerance)
+    and tolerances.offset == (@offset_tolerance else @tolerance)
+    and tolerances.profile == (@profile_tolerance else @tolerance)
+    and mesh.shaft.angles() >= @angles
+    and grid.step == @step
+    and grid.step * grid.steps <= @max_change < grid.step * (grid.steps + 1)
 }

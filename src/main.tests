@@ -1,5 +1,9 @@
 // These tests run the real main on a simulated machine.
 import server/scenarios { CommandResult, read_file, run_command, write_file }
+import ./design { Millimeters }
+import ./plain { Disc, Spot }
+import ./profile { Change }
+import ./samples
 
 const twelve_pins =
   "--pins 12 --ring-radius 50 --pin-radius 5 --offset 2.5 --tolerance 0.005 -o out"
@@ -34,6 +38,41 @@ test "the profiles are compared, and the best one's outline and chart are writte
     // A root is 50 - 2.5 - 5 from the center, less the shrink and the trim.
     expect read_file("out/outline.csv") is some(csv) and csv.contains("\n42.470000000,0.000000000,")
     expect read_file("out/load.svg") is some(svg) and svg.contains("shrink 40 um and trim -10 um")
+  })
+}
+
+fn recommended_change(printed: Str) -> Change {
+  (_, some(sentence)) = printed.cut_text("Recommended: ") else panic("one is recommended")
+  ["shrink", shrink, "um", "and", "trim", trim, ..] =
+    sentence.words().list() else panic("it says which")
+  Change { shrink: from_micrometers(shrink), trim: from_micrometers(trim) }
+}
+
+fn from_micrometers(text: Str) -> Millimeters {
+  Millimeters.units(1000 * (text.to_int() else panic("it's a whole number")))
+}
+
+fn spots_in(csv: Str) -> List<Spot> {
+  csv.lines()[1..].map(line => {
+    [some(x), some(y), _] = line.split(',').map(cell => cell.to_float()) else panic("it's a point")
+    Spot { x, y }
+  })
+}
+
+test "the saved outline is the plain version's, for the change that's printed" with scenarios {
+  set_time_limit(120s)
+  with_tool(() => {
+    change = recommended_change(run_command("{twelve_pins} --angles 1000 --step 0.004").stdout)
+    expect 0 < change.shrink < 0.1  // It's neither the first that's tried nor the last.
+
+    spots = spots_in(read_file("out/outline.csv") else panic("it's saved"))
+    disc = Disc.of(samples.twelve_pins(), change)
+    for i in 0..spots.size by 97 { expect disc.distance_to(spots[i]) < 1e-6 }
+
+    radii = spots.map(spot => spot.x.hypot(spot.y))
+    tips =
+      List.filled_by(radii.size - 2, i => radii[i] < radii[i + 1] and radii[i + 1] >= radii[i + 2])
+    expect spots.first() == spots.last() and tips.count(is_tip => is_tip) == 11
   })
 }
 

@@ -34,6 +34,8 @@ fn Board.take_panel(edit self) -> List<u8>? { @panel.take() }
 
 // Replaces outline.csv and then load.svg, each whole. Returns a row for each listed shrink.
 pub fn save(folder: Path, search: Search, duty: Duty) -> List<Row> {
+  claim if succeeds { write_csv returned _ }
+
   outline = Outline.of(search.best.profile)
   io.make_folders(folder)
 
@@ -57,10 +59,10 @@ pub fn save(folder: Path, search: Search, duty: Duty) -> List<Row> {
 }
 
 fn save_outline(path: Path, outline: Outline) {
-  file_changes.save_by_writer(
-    path,
-    (edit file) => write_csv(outline, piece => write(edit file, piece)),
-  )
+  file_changes.save_by_writer(path, (edit file) => {
+    _ = write_csv(outline, piece => write(edit file, piece))
+  })
+
   Progress.note_outline()
 }
 
