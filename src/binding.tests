@@ -1,7 +1,7 @@
 import ./design { Sizes, Tolerances }
 import ./exhaustive
 import ./profile { Change }
-import ./samples { Recipe, all_within, twelve_pins }
+import ./samples { Recipe, all_within, millimeters, twelve_pins }
 
 fn passes(design: Design, change: Change) -> Bool {
   profile = Profile.of(design, change) else panic("it doesn't fold")
@@ -28,8 +28,7 @@ test "a trim that just clears the closest pin passes, and one just short doesn't
   drawn = Profile.of(design, Change { shrink, trim: 0 }) else return
   mesh = Mesh.new(design, 240)
   needed = min_gap - exhaustive.closest_standoff(mesh, drawn.track)
-  trim = (Millimeters.from_float(needed, :half_even) else panic("it's in range"))
-    + design.tolerances.excess()
+  trim = millimeters(needed) + design.tolerances.excess()
   enough = Profile.of(design, Change { shrink, trim: trim + 0.000_001 }) else return
   short = Profile.of(design, Change { shrink, trim: trim - 0.000_001 }) else return
   expect clears_every_pin(mesh, enough) and not clears_every_pin(mesh, short)

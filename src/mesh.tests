@@ -1,8 +1,8 @@
-import ./design { Sizes }
+import ./design { Sizes, Tolerances }
 import ./exhaustive
 import ./plain { Errors, Reducer }
 import ./profile { Change, Profile }
-import ./samples { Recipe, all_within, twelve_pins }
+import ./samples { Recipe, all_within, millimeters, twelve_pins }
 import ./sweep
 import ./track { Track }
 
@@ -63,6 +63,32 @@ test "so do gaps in a root that's too narrow for the pin to reach its bottom" {
   }
 
   expect exhaustive.standoffs(mesh.assemblies[0], profile.track)[0] < 0.35
+}
+
+test "so do gaps with tolerances as large as the lobes, or in a track that nearly has cusps" {
+  set_time_limit(120s)
+  (pins, offset, ring_tolerance, offset_tolerance) = each(
+    (3, 8.0, 3.0, 2.0),
+    (40, 0.1, 0.5, 0.09),
+    (3, 16.666, 0.000_1, 0.000_1),
+    (12, 4.166, 0.001, 0.000_1),
+  )
+
+  tolerances = Tolerances {
+    ..all_within(0),
+    ring: millimeters(ring_tolerance),
+    offset: millimeters(offset_tolerance),
+  }
+
+  sizes = Sizes { pins, ring_radius: 50, pin_radius: 0.1, offset: millimeters(offset), tolerances }
+
+  // The plain version's gaps have no sign, so this trim keeps every pin outside the disc.
+  change = Change { shrink: 0, trim: tolerances.ring + tolerances.offset }
+  profile = Profile.of(sizes.checked(), change) else panic("it's sound")
+  mesh = Mesh.new(sizes.checked(), 1000)
+  for assembly in mesh.assemblies {
+    compare_gaps(mesh, profile, assembly, List.filled_by(23, i => (i * i, 0)))
+  }
 }
 
 test "the ideal disc touches every ideal pin" {

@@ -78,14 +78,34 @@ pub fn Slack.widest(self) -> (F64, Int) { widest(first_stops(@twists, @shaft.pit
 
 // At any one shaft angle the pins' leads are a pitch apart, and the least twist stops the disc.
 simd fn first_stops(twists: [F64], pitch: Size) -> List<F64> {
+  require pitch > 0
+
+  claim result.size == pitch
+  claim every lead in 0..pitch {
+    is_first_stop(result[lead], twists, pitch, lead, twists.size / pitch)
+  }
+
   var stops = List.filled(pitch, endless)
-  for pin in twists.chunks(pitch) {
-    for lead, twist in pin {
+  for pin in 0..twists.size / pitch {
+    invariant every each in 0..pitch { is_first_stop(stops[each], twists, pitch, each, pin) }
+
+    for lead, twist in twists[pin * pitch..][..pitch] {
+      invariant every each in 0..pitch {
+        is_first_stop(stops[each], twists, pitch, each, if each < lead { pin + 1 } else { pin })
+      }
+
       stops[lead] = if twist < stops[lead] { twist } else { stops[lead] }
     }
   }
 
   stops
+}
+
+// It's the least twist of the first `pins` pins at this angle, or `endless` if none of them is met.
+spec fn is_first_stop(stop: F64, twists: [F64], pitch: Int, lead: Int, pins: Int) -> Bool {
+  (every pin in 0..pins {
+    not (twists.get(pin * pitch + lead) is some(twist) and twist < stop)
+  }) and (stop == endless or any pin in 0..pins { twists.get(pin * pitch + lead) == stop })
 }
 
 // Takes a counterclockwise twist for each lead in one pitch, beginning with `first`. Adds to each

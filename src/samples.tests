@@ -31,7 +31,7 @@ pub data Recipe {
   amounts: (Share, Share),                   // of shrink and trim, in threes of grains
 }
 
-fn millimeters(length: F64) -> Millimeters {
+pub fn millimeters(length: F64) -> Millimeters {
   Millimeters.from_float(length, :half_even) else panic("the length is in range")
 }
 

@@ -30,6 +30,13 @@ pub fn standoffs(assemblies: [Assembly], track: Track, extreme: Extreme, edit di
 simd fn keep(extreme: Extreme, swept: [F64], edit kept: [F64]) {
   require kept.size == swept.size
 
+  claim every lead in 0..kept.size {
+    (new, had) = (swept[lead], (old kept)[lead])
+    if not new.is_nan() and not had.is_nan() {
+      kept[lead] == if extreme is :least { min(new, had) } else { max(new, had) }
+    }
+  }
+
   for lead, standoff in swept {
     kept[lead] = if (standoff < kept[lead]) == (extreme is :least) { standoff } else { kept[lead] }
   }

@@ -41,3 +41,21 @@ test "it keeps the least or the greatest of several assemblies' standoffs" {
     expect standoff.is_near(in_order[if extreme is :least { 0 } else { 8 }], 1e-12)
   }
 }
+
+// The claims accept a step that settles from any lag at all, so that has to be enough.
+test "a step that settles is right, however wild the guess was" (
+  recipe: Recipe,
+  pick: u16,
+  lag: i8,
+) {
+  track = Track.shrunk(recipe.design(), recipe.change().shrink) else return
+  assemblies = Mesh.new(recipe.design(), 1000).assemblies
+  assembly = assemblies[Int(pick) % assemblies.size]
+  first = Int(pick) % (assembly.shaft.angles() / 2 + 2 - lanes)
+  var lags = [F64(lag) / 100.0; lanes]
+  found = newton(assembly, track, first, edit lags) else return
+  centers = assembly.centers(List.filled_by(lanes, lane => first + lane))
+  for lane, halved in contact.standoffs(track, centers) {
+    expect found[lane].is_near(halved, 1e-13 * track.radius)
+  }
+}
