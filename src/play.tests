@@ -1,5 +1,5 @@
 import math { tau }
-import ./design { Design, Sizes }
+import ./design { Design, Sizes, Tolerances }
 import ./exhaustive
 import ./plain { Errors, Reducer, every_error }
 import ./profile { Change }
@@ -146,6 +146,17 @@ test "so it is at many angles, up to where the disc slips" {
     Change { shrink: 1.5, trim: 1 },
   )
   compare_worst_play(design.checked(), change, 1200)
+}
+
+test "so it is if it's only just above the play at the handover" {
+  tolerances = Tolerances { ..all_within(0), offset: 0.000_08 }
+  design =
+    Sizes { pins: 6, ring_radius: 130, pin_radius: 0.3, offset: 21.628_83, tolerances }.checked()
+  profile = Profile.of(design, Change { shrink: 0, trim: 0.000_18 }) else panic("it doesn't fold")
+  mesh = Mesh.new(design, 1000)
+  worst = worst_play(mesh, profile).radians
+  expect 1.000_01 < worst / likely_worst_play(mesh, profile).radians < 1.001
+  expect (worst / exhaustive.worst_play(mesh, profile)).is_near(1.0, 0.000_01)
 }
 
 test "a slack within a limit has every twist that's within it" (recipe: Recipe, pick: u8) {

@@ -1,5 +1,5 @@
 import ./clearance
-import ./design { Design }
+import ./design { Design, Sizes }
 import ./play { worst_play }
 import ./samples { Recipe, twelve_pins }
 import ./search { Search }
@@ -70,4 +70,13 @@ test "each shrink whose track has no loops has a prospect" {
   expect prospects(mesh, Grid { step: 1, steps: 30 }).size == 20
   expect prospects(mesh, Grid { step: 0.999_999, steps: 30 }).size == 21
   expect prospects(mesh, Grid { step: 1, steps: 5 }).size == 6
+}
+
+test "a disc that folds is no baseline" {
+  // The sharpest bend's radius is 5.1474.
+  mesh = Mesh.new(Sizes { ..twelve_pins(), offset: 4, pin_radius: 0.1 }.checked(), 64)
+  where_worst = Play { radians: 0.0, assembly: mesh.as_drawn(), lead: 0 }
+  (trim, folds) = each((51, false), (52, true))
+  group = [Prospect { shrink: 0, trim }]
+  expect (Baseline.of(group, mesh, Grid { step: 0.1, steps: 60 }, where_worst) is none) == folds
 }
