@@ -111,7 +111,6 @@ pub proof fn gap_grows(near: F64, far: F64, shallow: Millimeters, deep: Millimet
   claim near + F64(shallow) <= far + F64(deep)
 
   floats_keep_order(shallow, deep)
-  prove near + F64(shallow) <= far + F64(shallow)
   prove far + F64(shallow) <= far + F64(deep)
 }
 

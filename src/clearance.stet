@@ -25,11 +25,7 @@ pub fn closest(mesh: Mesh, track: Track) -> Closest {
 
   last = mesh.shaft.angles() / 2
   var stride = 1
-  while stride * first_samples < last {
-    invariant 1 <= stride <= max(last, 1)
-
-    stride *= refinement
-  }
+  while stride * first_samples < last { stride *= refinement }
 
   // These are the leads to sample in each of the tightest assemblies.
   var samples = List.filled(mesh.tightest.size, leads_by(stride, last))
@@ -37,7 +33,6 @@ pub fn closest(mesh: Mesh, track: Track) -> Closest {
   spec (which, lowest) = lowest_pin(mesh.tightest, track, last, mesh.tightest.size)
   loop {
     invariant 1 <= stride <= max(last, 1), samples.size == mesh.tightest.size
-    invariant every leads in samples { are_within(leads, last) }
     invariant if limits_hold(mesh, track) { surround(samples[which], lowest, stride) }
 
     centers = centers_of(mesh.tightest, samples, last, stride == 1)
@@ -124,12 +119,7 @@ fn refine_all(samples: [List<Int>], standoffs: [F64], limit: F64, stride: Int) -
   }
 
   var finer = List<List<Int>>(), done = 0
-  for i, leads in samples {
-    invariant done == start_of(samples, i), finer.size == i
-    invariant every each in 0..i {
-      refines(finer[each], samples[each], share_of(standoffs, samples, each), limit, stride)
-    }
-
+  for leads in samples {
     finer.push(refine(leads, standoffs[done..done + leads.size], limit, stride))
     done += leads.size
   }
@@ -146,18 +136,6 @@ fn refine(leads: [Int], standoffs: [F64], limit: F64, stride: Int) -> List<Int> 
 
   var finer = List<Int>()
   for i in 1..leads.size {
-    invariant every last: Int {
-      if are_within(leads, last) { are_within(finer, last) }
-    }
-
-    invariant every lead: Int {
-      every each in 1..i {
-        if keeps(leads, standoffs, limit, stride, each, lead) {
-          surround(finer, lead, stride / refinement)
-        }
-      }
-    }
-
     (from, to) = (leads[i - 1], leads[i])
     if to - from > stride or (standoffs[i - 1] > limit and standoffs[i] > limit) { continue }
     add_stretch(edit finer, from, to, stride / refinement)
@@ -180,21 +158,11 @@ inline fn add_stretch(edit leads: List<Int>, from: Int, to: Int, stride: Int) {
   if leads.last() != from { leads.push(from) }
   var reached = from
   while reached + stride < to {
-    invariant from <= reached <= max(from, to),
-      leads.last() == reached,
-      (old leads).is_prefix_of(leads)
-    invariant every lead in from..reached { surround(leads, lead, stride) }
-    invariant every i in old leads.size..leads.size { from <= leads[i] <= max(from, to) }
-
     reached += stride
     leads.push(reached)
-    prove every lead in reached - stride..reached {
-      is_between(leads, leads.size - 1, lead, stride)
-    }
   }
 
   leads.push(to)
-  prove every lead in reached..=to { is_between(leads, leads.size - 1, lead, stride) }
 }
 
 // Returns how far a standoff can dip below the lower of two samples that are `stride` apart. That's

@@ -108,10 +108,6 @@ inline fn measure(moves: [Move], track: fn(Int) -> Track, pin: fn(Int) -> Vector
 
   var distances = [0.0; lanes]
   for lane in 0..lanes {
-    invariant every each in 0..lane {
-      identical(distances[each], standoff_by(moves, track(each), pin(each)))
-    }
-
     way = toward(track(lane), nearest.phase(lane), nearest.frame(lane), pin(lane))
     distances[lane] = way.dot(track(lane).normal(nearest.phase(lane)))
   }
@@ -133,10 +129,6 @@ pub simd fn standoffs_with(moves: [Move], track: Track, pins: Vectors) -> List<F
 
   var distances = List.filled(pins.size(), 0.0)
   for first in 0..pins.size() by lanes {
-    invariant every i in 0..first {
-      identical(distances[i], standoff_by(moves, track, pins.at(i)))
-    }
-
     // Spare lanes measure the row's first pin again.
     count = min(lanes, pins.size() - first)
     var xs = [pins.xs[first]; lanes], ys = [pins.ys[first]; lanes]

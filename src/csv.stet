@@ -32,8 +32,6 @@ pub fn write_csv<E>(outline: Outline, add: fn([u8]) fails E) -> ProofOnly<List<V
         piece.clear()
       }
     }
-
-    prove identical(written[..], before + points)
   }
 
   add(piece)

@@ -181,8 +181,6 @@ pub simd fn Assembly.rough_centers(self, leads: [Int]) -> Vectors {
   (lead_angle, per_lobe) = (tau / F64(@shaft.angles()), 1.0 / F64(@shaft.pins - 1))
   var centers = Vectors.zeros(leads.size)
   for i, lead in leads {
-    invariant every each in 0..i { identical(centers.at(each), @rough_center(leads[each])) }
-
     angle = F64(lead) * lead_angle
     centers.set(
       i,

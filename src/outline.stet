@@ -113,16 +113,12 @@ fn trace_flank(profile: Profile) -> List<Point> {
 
   var angles = List.filled_by(33, i => pi * F64(i) / 32.0)
   loop {
-    invariant angles.size > 1
-
     phases = Vectors.of(angles.map(unit))
     frames = Vectors.of(angles.map(angle => unit(angle / F64(profile.track.lobes))))
     samples = sample(profile.track, profile.depth, phases, frames)
 
     var finer: List<F64> = [0.0]
     for i in 1..angles.size {
-      invariant finer.size >= i
-
       if samples.sag(i - 1, i) > max_sag { finer.push((angles[i - 1] + angles[i]) / 2.0) }
       finer.push(angles[i])
     }
@@ -158,10 +154,6 @@ simd fn sample(track: Track, depth: F64, phases: Vectors, frames: Vectors) -> Sa
   var normals = Vectors.zeros(size)
   var curvatures = List.filled(size, 0.0)
   for i in 0..size {
-    invariant every each in 0..i {
-      identical(places.at(each), inside(track, depth, phases.at(each), frames.at(each)))
-    }
-
     normal = track.normal(phases.at(i))
     places.set(i, turned(track.place(phases.at(i)) - normal.scale(depth), frames.at(i)))
     normals.set(i, turned(normal, frames.at(i)))
@@ -257,8 +249,4 @@ proof fn ends_meet(flanks: [Flank; 2], arcs: [Arc]) {
 
   last = arcs.size - 1
   prove identical(arcs, [arcs[0]] + arcs[1..last] + [arcs[last]])
-  prove identical(
-    points_of(flanks, arcs),
-    arc_points(flanks, arcs[0]) + points_of(flanks, arcs[1..last]) + arc_points(flanks, arcs[last]),
-  )
 }

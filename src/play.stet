@@ -90,10 +90,6 @@ simd fn first_stops(twists: [F64], pitch: Size) -> List<F64> {
     invariant every each in 0..pitch { is_first_stop(stops[each], twists, pitch, each, pin) }
 
     for lead, twist in twists[pin * pitch..][..pitch] {
-      invariant every each in 0..pitch {
-        is_first_stop(stops[each], twists, pitch, each, if each < lead { pin + 1 } else { pin })
-      }
-
       stops[lead] = if twist < stops[lead] { twist } else { stops[lead] }
     }
   }

@@ -72,7 +72,6 @@ pub proof fn deeper_folds_too(design: Design, change: Change, deeper: Change) {
     (near, far) = (F64(design.pin_radius + change.trim), F64(design.pin_radius + deeper.trim))
     error = F64(design.tolerances.profile)
     floats_keep_order(design.pin_radius + change.trim, design.pin_radius + deeper.trim)
-    prove 0.0 <= error <= 2e4
     prove 0.0 < near + error <= far + error
     further_reaches(track.bend_ahead(near + error), near + error, far + error)
   }

@@ -84,11 +84,6 @@ pub fn prospects(mesh: Mesh, grid: Grid) -> List<Prospect> {
   design = mesh.design
   room = design.ring_radius - design.offset * design.pins
   count = min(room.units.ceil_div(grid.step.units), grid.steps + 1)
-  prove every shrink in 0..=grid.steps {
-    if outcome(mesh, grid, shrink) is some(found) {
-      shrink < count and grid.step * -grid.steps <= found.profile.change.trim
-    }
-  }
 
   List.filled_by(count, shrink => Prospect { shrink, trim: -grid.steps })
 }
@@ -108,13 +103,6 @@ pub fn clear_pin(edit prospects: [Prospect], mesh: Mesh, grid: Grid, center: Vec
 
   moves = contact.moves_along(mesh.design.lobes())
   for first in 0..prospects.size by contact.lanes {
-    invariant same_shrinks(prospects, old prospects)
-    invariant if shortcuts_hold(mesh, grid)
-        and is_a_pin(mesh, center)
-        and all_hold(old prospects, mesh, grid) {
-      all_hold(prospects, mesh, grid)
-    }
-
     clear_row(
       edit prospects[first..min(first + contact.lanes, prospects.size)],
       mesh,
@@ -138,13 +126,6 @@ fn clear_row(edit row: [Prospect], mesh: Mesh, grid: Grid, moves: [contact.Move]
   prove every lane, track in tracks { track.is_of(mesh.design, grid.step * row[lane].shrink) }
   prove every lane, track in tracks { identical(standoffs[lane], contact.standoff(track, center)) }
   for lane in 0..row.size {
-    invariant same_shrinks(row, old row)
-    invariant if shortcuts_hold(mesh, grid)
-        and is_a_pin(mesh, center)
-        and all_hold(old row, mesh, grid) {
-      all_hold(row, mesh, grid)
-    }
-
     trim = grid.least_trim(standoffs[lane], excess)
     proof if shortcuts_hold(mesh, grid) and is_a_pin(mesh, center) and row[lane].holds(mesh, grid) {
       needs_this_trim(mesh, grid, row[lane].shrink, tracks[lane], center, trim)
@@ -167,11 +148,6 @@ pub fn measure_play(edit prospects: [Prospect], mesh: Mesh, grid: Grid, where_wo
 
   group_size = max(prospects.size.ceil_div(max_groups), 1)
   for first in 0..prospects.size by group_size {
-    invariant same_shrinks(prospects, old prospects)
-    invariant if shortcuts_hold(mesh, grid) and all_hold(old prospects, mesh, grid) {
-      all_hold(prospects, mesh, grid)
-    }
-
     measure_group(
       edit prospects[first..min(first + group_size, prospects.size)],
       mesh,

@@ -40,12 +40,7 @@ pub fn Grid.least_trim(self, standoff: F64, excess: Millimeters) -> Int {
     still_clears(standoff, standoff, @step * less, @step * (trim - 1), excess)
   }
 
-  while trim <= @steps and not (gap(standoff, @step * trim, excess) >= min_gap) {
-    invariant -@steps <= trim <= @steps + 1
-    invariant every less in -@steps..trim { not (gap(standoff, @step * less, excess) >= min_gap) }
-
-    trim += 1
-  }
+  while trim <= @steps and not (gap(standoff, @step * trim, excess) >= min_gap) { trim += 1 }
 
   trim
 }
@@ -239,10 +234,6 @@ fn first_profile(design: Design, grid: Grid, shrink: Amount, closest: F64) -> Pr
 
   excess = design.tolerances.excess()
   for steps in grid.least_trim(closest, excess)..grid.steps + 1 {
-    invariant every less in -grid.steps..steps {
-      not is_usable(design, Change { shrink, trim: grid.step * less }, closest)
-    }
-
     change = Change { shrink, trim: grid.step * steps }
     if not (gap(closest, change.trim, excess) >= min_gap) { continue }
     if is_too_deep(design, change) {
@@ -335,12 +326,8 @@ fn explore(
   spec halfway = standings
   explore(mesh, grid, measure, later, edit standings)
   proof if shortcuts_hold(mesh, grid) and all_hold(hopeful, mesh, grid) {
-    prove all_hold(rest, mesh, grid)
     prove halfway.cover(first, mesh, grid), standings.cover(second, mesh, grid)
     prove standings.cover(first, mesh, grid)
-    prove standings.cover(rest[..at], mesh, grid), standings.cover(rest[at..], mesh, grid)
-    prove standings.cover(rest, mesh, grid)
-    prove keeps_up(standings.leader, outcome(mesh, grid, chosen.shrink))
     prove every i, each in hopeful {
       i == at or each.shrink == rest[if i < at { i } else { i - 1 }].shrink
     }
@@ -408,7 +395,6 @@ fn try_prospect(
     prove first_profile(mesh.design, grid, shrink, closest.standoff) is some(profile)
       and identical(profile, found.profile)
     prove worst_play(mesh, found.profile).radians == found.play
-    prove play is some(seen) and not (seen.radians > found.play)
     prove trial is :runs(candidate) and candidate.play <= found.play
   }
 

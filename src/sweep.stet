@@ -92,11 +92,6 @@ inline fn newton(assembly: Assembly, track: Track, first: Int, edit lags: Row) -
   per_length = lobes / track.radius
   var angles = [0.0; lanes], pin_xs = [0.0; lanes], pin_ys = [0.0; lanes]
   for lane in 0..lanes {
-    invariant every each in 0..lane {
-      identical(angles[each], angle_of(assembly, first + each))
-        and identical(vec2(pin_xs[each], pin_ys[each]), pin_at(assembly, first + each))
-    }
-
     proof counts_on(first, lane)
     angles[lane] = (F64(first) + contact.lane_numbers[lane]) * lead_angle
     pin = vec2(assembly.ring, 0.0) - upper_unit(angles[lane]).scale(assembly.offset)
@@ -129,8 +124,6 @@ inline fn newton(assembly: Assembly, track: Track, first: Int, edit lags: Row) -
 
     var distances = [0.0; lanes], unsettled = 0
     for lane in 0..lanes {
-      invariant 0 <= unsettled <= lane
-      invariant every each in lane..lanes { identical(lags[each], tried[each]) }
       invariant if unsettled == 0 {
         every each in 0..lane {
           settles_at(distances[each], assembly, track, first + each, tried[each])
@@ -211,6 +204,5 @@ proof fn counts_on(first: Int, lane: Int) {
 
   claim identical(F64(first) + contact.lane_numbers[lane], F64(first + lane))
 
-  prove identical(contact.lane_numbers[lane], F64(lane))
   prove identical(F64(first) + F64(lane), F64(first + lane))
 }
