@@ -85,6 +85,7 @@ pub table Fault | advice: LogLine {
 pub type Trial = runs(Candidate) | rejected(Fault)
 
 pub type Search { pub readonly mesh: Mesh, pub readonly grid: Grid, pub readonly best: Candidate }
+  // The recommended profile is this design's, is on the grid, and neither folds nor binds.
   claim @best.profile.is_drawn_for(@mesh.design)
   claim @best.profile.never_folds(@mesh.design)
   claim never_binds(@mesh.design, @mesh.shaft, @best.profile)
@@ -94,6 +95,8 @@ pub type Search { pub readonly mesh: Mesh, pub readonly grid: Grid, pub readonly
 pub fn Search.run(mesh: Mesh, grid: Grid) -> Search {
   claim if succeeds { identical(result.mesh, mesh) and result.grid == grid }
   claim if succeeds { result.best.is_an_outcome(mesh, grid) }
+
+  // No other shrink has less play, and it fails only if none runs. `shortcuts_hold` is only tested.
   claim if succeeds and shortcuts_hold(mesh, grid) {
     every shrink in 0..=grid.steps { keeps_up(result.best, outcome(mesh, grid, shrink)) }
   }
@@ -199,6 +202,15 @@ fn measure_trial(
   }
 
   claim if result.1 is some(play) { mesh.has(play.assembly) }
+
+  // A usable profile is rejected only if it slips, and otherwise goes by its worst play.
+  claim if measure is :worst and first_profile(mesh.design, grid, shrink, closest) is some(usable) {
+    radians = worst_play(mesh, usable).radians
+    match result.0 {
+      :runs(found) => identical(found.profile, usable) and found.play == radians
+      :rejected(fault) => fault == :slips and radians == F64.infinity()
+    }
+  }
 
   excess = mesh.design.tolerances.excess()
   profile = first_profile(mesh.design, grid, shrink, closest)
