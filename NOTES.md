@@ -16,6 +16,7 @@
 4. No profile on the grid that runs freely has less free play than the recommended one.
 5. Every gap is within 0.000001 mm of the plain version's.
 6. The pins in the chart carry the whole torque between them, and none of them pulls.
+7. The outline that's saved is the recommended profile's.
 
 ## Other rules
 - A gap under 0.0001 mm counts as binding, so even a perfect reducer gets a small reduction. One
