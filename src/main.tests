@@ -1,7 +1,7 @@
 // These tests run the real main on a simulated machine.
 import server/scenarios { CommandResult, read_file, run_command, write_file }
 import ./design { Millimeters }
-import ./plain { Disc, Spot }
+import ./plain { Disc, Errors, Reducer, Spot }
 import ./profile { Change }
 import ./samples
 
@@ -73,6 +73,19 @@ test "the saved outline is the plain version's, for the change that's printed" w
     tips =
       List.filled_by(radii.size - 2, i => radii[i] < radii[i + 1] and radii[i + 1] >= radii[i + 2])
     expect spots.first() == spots.last() and tips.count(is_tip => is_tip) == 11
+  })
+}
+
+test "a pin doesn't bind between two of the angles that were asked for" with scenarios {
+  set_time_limit(120s)
+  tolerances = samples.all_within(0.6)
+  design =
+    Sizes { pins: 3, ring_radius: 200, pin_radius: 17.7, offset: 65.74, tolerances }.checked()
+  sizes = "--pins 3 --ring-radius 200 --pin-radius 17.7 --offset 65.74 --tolerance 0.6"
+  with_tool(() => {
+    change = recommended_change(run_command("{sizes} --max-change 2 --angles 1000 -o out").stdout)
+    tightest = Errors { ring: -0.6, pin: 0.6, offset: 0.6, profile: 0.6 }
+    expect Reducer.of(design, change, tightest).least_gap_in_a_turn() > 0.0
   })
 }
 

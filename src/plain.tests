@@ -129,6 +129,12 @@ pub fn Reducer.least_gap(self, turns: F64, twist: F64 = 0.0) -> F64 {
   gap
 }
 
+// Returns the first pin's least gap at any shaft angle at all. The gap changes fastest near the
+// root, so the scan crowds there.
+pub fn Reducer.least_gap_in_a_turn(self) -> F64 {
+  least(-1.05, 1.05, u => @gap(u * u * u / 2.0, 0))
+}
+
 // Twists the disc each way until it meets a pin. No pin is further from the disc's center than the
 // ring radius plus the offset, so a step of the gap over that can't pass through one.
 pub fn Reducer.play(self, turns: F64) -> F64 {
