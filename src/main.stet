@@ -3,9 +3,8 @@ import cli
 import io
 import ./binding { never_binds }
 import ./csv
-import ./design { Length, PinCount, Sizes, Tolerance, Tolerances }
+import ./design { Design, Length, PinCount, Sizes, Tolerance, Tolerances }
 import ./load { Duty, Positive }
-import ./mesh { Mesh }
 import ./outline { closes, lobes_in }
 import ./output { save }
 import ./report { report }
@@ -51,9 +50,9 @@ fn Options.sizes(self) -> Sizes {
 
 fn main() -> u8 {
   // The one search is of the sizes, angles and grid that were asked for.
-  claim Search.run.calls.size <= 1
-  claim before Search.run(mesh, grid) {
-    any cli.read<Options>(_, _, _, _, _) returned options { options.ask_for(mesh, grid) }
+  claim Search.of.calls.size <= 1
+  claim before Search.of(design, angles, grid) {
+    any cli.read<Options>(_, _, _, _, _) returned options { options.ask_for(design, angles, grid) }
   }
 
   // Nothing is written unless a profile runs.
@@ -63,7 +62,7 @@ fn main() -> u8 {
   // The outline that's written is the recommended profile's, and keeps the rules for that design.
   claim before report(search, _, _) { was_found(search) and save returned _ }
   claim before csv.write_csv(outline, _) {
-    any Search.run returned search {
+    any Search.of returned search {
       design = search.mesh.design
       identical(outline.profile, search.best.profile)
         and outline.profile.never_folds(design)
@@ -82,26 +81,28 @@ fn main() -> u8 {
     else return cli.report(cli.invalid("disc", "--max-change can be at most 10000 steps"))
 
   duty = Duty { torque: options.torque, stiffness: options.stiffness }
-  mesh = Mesh.new(design, options.angles)
-  search = Search.run(mesh, grid) catch fault { return io.report(1, "disc: {fault.advice}") }
+  search = Search.of(design, options.angles, grid) catch fault {
+    return io.report(1, "disc: {fault.advice}")
+  }
+
   rows = save(options.out.path(), search, duty) catch e { return io.report(3, "disc: {e}") }
   io.write_stdout(report(search, duty, rows)) catch e { return io.report(3, "disc: {e}") }
   0
 }
 
 spec fn was_found(search: Search) -> Bool {
-  any Search.run returned found { identical(found, search) }
+  any Search.of returned found { identical(found, search) }
 }
 
-spec fn Options.ask_for(self, mesh: Mesh, grid: Grid) -> Bool {
-  (design, tolerances) = (mesh.design, mesh.design.tolerances)
+spec fn Options.ask_for(self, design: Design, angles: Int, grid: Grid) -> Bool {
+  tolerances = design.tolerances
   (design.pins, design.ring_radius) == (@pins, @ring_radius)
     and (design.pin_radius, design.offset) == (@pin_radius, @offset)
     and tolerances.ring == (@ring_tolerance else @tolerance)
     and tolerances.pin == (@pin_tolerance else @tolerance)
     and tolerances.offset == (@offset_tolerance else @tolerance)
     and tolerances.profile == (@profile_tolerance else @tolerance)
-    and mesh.shaft.angles() >= @angles
+    and angles == @angles
     and grid.step == @step
     and grid.step * grid.steps <= @max_change < grid.step * (grid.steps + 1)
 }

@@ -4,7 +4,7 @@ part proofs/search
 import ./binding { clears_every_pin, min_gap, never_binds, still_clears }
 import ./clearance { limits_hold }
 import ./design { Amount, Design, Length, Millimeters }
-import ./mesh { Mesh, gap }
+import ./mesh { AngleCount, Mesh, gap }
 import ./play { Play, likely_worst_play, worst_play }
 import ./profile { Change, Profile, deeper_folds_too, is_too_deep, safe_profile_is_made }
 import ./prospect { Prospect, all_hold, in_order, shortcuts_hold }
@@ -90,6 +90,20 @@ pub type Search { pub readonly mesh: Mesh, pub readonly grid: Grid, pub readonly
   claim @best.profile.never_folds(@mesh.design)
   claim never_binds(@mesh.design, @mesh.shaft, @best.profile)
   claim @best.least_gap >= min_gap, @best.is_within(@grid)
+
+// Searches at no fewer shaft angles than this.
+pub fn Search.of(design: Design, angles: AngleCount, grid: Grid) -> Search {
+  claim if succeeds {
+    result.mesh.design == design and result.mesh.shaft.angles() >= angles and result.grid == grid
+  }
+
+  claim if succeeds { result.best.is_an_outcome(result.mesh, grid) }
+  claim if succeeds and shortcuts_hold(result.mesh, grid) {
+    is_unbeaten(result.best, result.mesh, grid)
+  }
+
+  Search.run(Mesh.new(design, angles), grid)
+}
 
 // Fails with the reason if no change on the grid gives a profile that runs.
 pub fn Search.run(mesh: Mesh, grid: Grid) -> Search {

@@ -1,7 +1,7 @@
 import ./design { Design, Sizes, Tolerances }
 import ./exhaustive
-import ./plain { Disc, Reducer, every_error }
-import ./samples { Recipe, all_within, twelve_pins }
+import ./plain { Disc, Errors, Reducer, every_error }
+import ./samples { Recipe, all_within, millimeters, twelve_pins }
 
 const coarse = Grid { step: 0.005, steps: 12 }
 
@@ -46,6 +46,29 @@ test "the plain version finds no binding and no fold in a recommendation" (recip
   expect plain_least_gap(design, change, angles, angles / 10) > 0.000_099
   for error in [-1.0, 0.0, 1.0] {
     expect not Disc.of(design, change, error * F64(design.tolerances.profile)).runs_backward(500)
+  }
+}
+
+test "a recommendation clears the pins at every shaft angle, tested or not" (drawn: Recipe) {
+  set_time_limit(120s)
+
+  // A gap dips furthest between samples in a large ring with few pins and angles, and a fine step
+  // leaves no trim to spare.
+  recipe = Recipe { ..drawn, pins: 3 + drawn.pins % 20, scale: :largest }
+  design = recipe.design()
+  grid = Grid { step: millimeters(F64(recipe.grain()) / 100.0) + 0.000_001, steps: 6000 }
+  change = (Search.of(design, 64, grid) catch _ { return }).best.profile.change
+  tolerances = design.tolerances
+  for (ring, offset) in [(-1.0, -1.0), (-1.0, 1.0), (1.0, -1.0), (1.0, 1.0)] {
+    errors = Errors {
+      ring: ring * F64(tolerances.ring),
+      pin: F64(tolerances.pin),
+      offset: offset * F64(tolerances.offset),
+      profile: F64(tolerances.profile),
+    }
+
+    // The saved outline's straight sides can add this much metal.
+    expect Reducer.of(design, change, errors).least_gap_in_a_turn() > 0.000_05
   }
 }
 
