@@ -12,7 +12,7 @@
 ## Rules that must always hold
 1. The outline closes, and has exactly one lobe fewer than there are pins.
 2. A profile that folds over itself, at any tested tolerance, is never recommended.
-3. A profile that binds, at any tested tolerance and shaft angle, is never recommended.
+3. A profile that binds, at any tested tolerance and any shaft angle at all, is never recommended.
 4. No profile on the grid that runs freely has less free play than the recommended one.
 5. Every gap is within 0.000001 mm of the plain version's.
 6. The pins in the chart carry the whole torque between them, and none of them pulls.
@@ -21,6 +21,9 @@
 ## Other rules
 - A gap under 0.0001 mm counts as binding, so even a perfect reducer gets a small reduction. One
   that's exactly 0.0001 mm on paper goes by its computed value, which rounding can put on either side.
+- Between the tested angles a gap may dip to 0.00006 mm, and never to 0.00005 mm. If the winner's dips
+  too far, the search starts again at four times the angles. If 1,000,000 aren't enough, it gives up as
+  if every profile bound.
 - A profile whose lobes could slip past the pins, at any tested tolerance and angle, isn't recommended.
 - If two profiles have the same play, the smaller shrink wins.
 - Sizes are refused unless, at every tolerance, the pins fit around the ring, the pin radius and the

@@ -6,6 +6,7 @@ part proofs/clearance
 
 import math { tau }
 import ./contact
+import ./design { Design }
 import ./mesh { Assembly, Mesh }
 import ./plane { Vector, Vectors }
 import ./track { Track }
@@ -175,22 +176,26 @@ fn sag(mesh: Mesh, track: Track, stride: Int) -> F64 {
 // A computed standoff is off by much less than this share of the radius.
 const rounding = 1e-13
 
-// Returns a limit on the standoff's second derivative, for each radian of the shaft. It bends
-// upward as the pin accelerates, and as the track curves away from under it.
+// The limit for any tested pin. If one could be near the center of a bend, nothing is ruled out.
 fn sharpest_bend(mesh: Mesh, track: Track) -> F64 {
-  (design, tolerances) = (mesh.design, mesh.design.tolerances)
+  deepest = F64(mesh.design.tolerances.ring + mesh.design.tolerances.offset)
+  if 2.0 * deepest > 1.0 / track.greatest_curvature() { return F64.infinity() }
+  sharpest_bend_within(mesh.design, track, deepest)
+}
+
+// Returns a limit on the standoff's second derivative, for each radian of the shaft, while a pin is
+// no more than `depth` inside the track. It bends upward as the pin accelerates, and as the track
+// curves away from under it.
+pub fn sharpest_bend_within(design: Design, track: Track, depth: F64) -> F64 {
+  tolerances = design.tolerances
   (ring, offset) =
     (F64(design.ring_radius + tolerances.ring), F64(design.offset + tolerances.offset))
   (pins, lobes) = (F64(design.pins), F64(design.lobes()))
   speed = (ring + offset * pins) / lobes
   acceleration = (ring + offset * pins * pins) / (lobes * lobes)
 
-  // A pin that's inside the track goes round its bends more sharply. If it could be near the center
-  // of one, nothing is ruled out.
-  radius = 1.0 / track.greatest_curvature()
-  deepest = F64(tolerances.ring + tolerances.offset)
-  if 2.0 * deepest > radius { return F64.infinity() }
-  acceleration + speed * speed / (radius - deepest)
+  // A pin that's inside the track goes round its bends more sharply.
+  acceleration + speed * speed / (1.0 / track.greatest_curvature() - depth)
 }
 
 // What `closest` takes from geometry. These three facts are only tested.

@@ -1,6 +1,7 @@
 // The command line. This is the only module that prints, and only `output` uses files.
 import cli
 import io
+import ./between { stays_clear }
 import ./binding { never_binds }
 import ./csv
 import ./design { Design, Length, PinCount, Sizes, Tolerance, Tolerances }
@@ -67,6 +68,7 @@ fn main() -> u8 {
       identical(outline.profile, search.best.profile)
         and outline.profile.never_folds(design)
         and never_binds(design, search.mesh.shaft, outline.profile)
+        and stays_clear(search.mesh, outline.profile)
         and closes(outline.points())
         and lobes_in(outline.points(), outline.profile) == design.pins - 1
     }

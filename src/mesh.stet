@@ -9,7 +9,9 @@ import ./design { Amount, Design, Millimeters, Tolerance, ends_and_middle }
 import ./plane { Vector, Vectors, turned, unit }
 import ./series { upper_unit }
 
-pub type AngleCount = Int where 2 * contact.lanes <= it <= 1_000_000
+pub const max_angles = 1_000_000
+
+pub type AngleCount = Int where 2 * contact.lanes <= it <= max_angles
 
 // The tested shaft angles, which are evenly spaced around one turn.
 pub type Shaft { pub readonly pins: Int, pub readonly pitch: Int }
@@ -162,7 +164,11 @@ pub fn Assembly.with_pitch(self, pitch: Int) -> Assembly {
 // Returns a pin's center as seen from the disc, for a lead of up to half a turn. The picture is
 // mirrored, to put it on the track's first flank.
 pub fn Assembly.center(self, lead: Int) -> Vector {
-  angle = tau * F64(lead) / F64(@shaft.angles())
+  @center_at(tau * F64(lead) / F64(@shaft.angles()))
+}
+
+// The same, for a lead in radians, which needn't be a tested one.
+pub fn Assembly.center_at(self, angle: F64) -> Vector {
   turned(vec2(@ring, 0.0) - unit(angle).scale(@offset), unit(angle / F64(@shaft.pins - 1)))
 }
 

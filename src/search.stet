@@ -1,10 +1,11 @@
 // Tries small changes to the profile, and picks the one that runs with the least free play.
 part proofs/search
 
+import ./between { stays_clear }
 import ./binding { clears_every_pin, min_gap, never_binds, still_clears }
 import ./clearance { limits_hold }
 import ./design { Amount, Design, Length, Millimeters }
-import ./mesh { AngleCount, Mesh, gap }
+import ./mesh { AngleCount, Mesh, gap, max_angles }
 import ./play { Play, likely_worst_play, worst_play }
 import ./profile { Change, Profile, deeper_folds_too, is_too_deep, safe_profile_is_made }
 import ./prospect { Prospect, all_hold, in_order, shortcuts_hold }
@@ -91,18 +92,26 @@ pub type Search { pub readonly mesh: Mesh, pub readonly grid: Grid, pub readonly
   claim never_binds(@mesh.design, @mesh.shaft, @best.profile)
   claim @best.least_gap >= min_gap, @best.is_within(@grid)
 
-// Searches at no fewer shaft angles than this.
+// Searches at this many shaft angles, and then at more for as long as the winner binds between
+// them.
 pub fn Search.of(design: Design, angles: AngleCount, grid: Grid) -> Search {
   claim if succeeds {
     result.mesh.design == design and result.mesh.shaft.angles() >= angles and result.grid == grid
   }
 
+  claim if succeeds { stays_clear(result.mesh, result.best.profile) }
   claim if succeeds { result.best.is_an_outcome(result.mesh, grid) }
   claim if succeeds and shortcuts_hold(result.mesh, grid) {
     is_unbeaten(result.best, result.mesh, grid)
   }
 
-  Search.run(Mesh.new(design, angles), grid)
+  var count = angles
+  loop {
+    search = Search.run(Mesh.new(design, count), grid)
+    if stays_clear(search.mesh, search.best.profile) { return search }
+    if count == max_angles { fail Fault.binds }
+    count = min(4 * count, max_angles)
+  }
 }
 
 // Fails with the reason if no change on the grid gives a profile that runs.

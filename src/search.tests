@@ -246,3 +246,12 @@ test "the least trim is the first that leaves a gap, even right at the limit" (
   clear = List.filled_by(201, i => gap(standoff, grid.step * (i - 100), 0.003) >= min_gap)
   expect grid.least_trim(standoff, 0.003) == (clear.find(true) else 201) - 100
 }
+
+test "more angles are tested only if the winner would bind between them" {
+  set_time_limit(120s)
+  tolerances = all_within(0.6)
+  deep = Sizes { pins: 3, ring_radius: 200, pin_radius: 17.7, offset: 65.74, tolerances }
+  (sizes, angles) = each((twelve_pins(), 1008), (deep, 4002))
+  search = Search.of(sizes.checked(), 1000, Grid { step: 0.001, steps: 2000 })
+  expect search.mesh.shaft.angles() == angles
+}
