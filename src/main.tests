@@ -107,6 +107,16 @@ test "one size can have a tolerance of its own" with scenarios {
   })
 }
 
+test "a little free play isn't reported as none" with scenarios {
+  set_time_limit(120s)
+  sizes = "--pins 30 --ring-radius 500 --pin-radius 12 --offset 12 --tolerance 0"
+  with_tool(() => {
+    // A gap of 0.00014 each way, on a lever of 12 x 29, is 0.003 arcmin.
+    printed = run_command("{sizes} --angles 1000 --step 0.0002 --max-change 0.0002 -o out").stdout
+    expect printed.contains("shrink 0.2 um and trim 0 um, for at most 0.01 arcmin")
+  })
+}
+
 test "a load that's too great for the model is pointed out" with scenarios {
   // The peak force is near 4 x 20000 / (27.5 x 12) N, so these give about 0.14 and 0.5 mm.
   (stiffness, is_too_soft) = each((2.0, false), (0.5, true))
