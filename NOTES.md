@@ -31,6 +31,7 @@
 - There are at least 3 pins and 1,000 shaft angles, and a length has at most 6 decimal places. The number
   of angles is rounded up to a multiple of twice the pin count.
 - The report counts a shrink as tried if it was measured or ruled out.
+- Plays are printed rounded up and gaps rounded down, so that neither looks better than it is.
 - The table shows about ten evenly spaced shrinks, and the best one.
 - The report warns if a contact gives by more than a tenth of the offset, where the spring model fails.
 - The outline runs counterclockwise from a root on the x axis. In the chart, pins are numbered

@@ -23,11 +23,11 @@ test "the profiles are compared, and the best one's outline and chart are writte
 
             shrink       trim  least gap drawn play worst play     loaded peak force
                 um         um         um     arcmin     arcmin       pins          N
-                 0         30      10.00       7.63      11.29        1-2      741.7
-                10         20      10.00       7.14      10.80        1-2      741.8
-                20         10       9.98       6.65      10.31        1-2      742.7
-                30          0       8.85       6.16       9.81        1-2      742.8
-                40        -10       7.18       5.67       9.32        1-2      743.8  <- best
+                 0         30      10.00       7.64      11.29        1-2      741.7
+                10         20      10.00       7.15      10.81        1-2      741.8
+                20         10       9.97       6.66      10.31        1-2      742.7
+                30          0       8.84       6.17       9.82        1-2      742.8
+                40        -10       7.17       5.67       9.32        1-2      743.8  <- best
 
         Recommended: shrink 40 um and trim -10 um, for at most 9.32 arcmin of free play.
         That's the largest shrink tried, so a larger --max-change may do better.

@@ -67,7 +67,7 @@ pub fn Row.of(search: Search, duty: Duty, steps: Int) -> Row {
       cells = columns([
         micrometers(shrink),
         micrometers(candidate.profile.change.trim),
-        (candidate.least_gap * 1000.0).to_fixed(2),
+        gap_text(candidate.least_gap),
         arcminutes(loads.play),
         arcminutes(candidate.play),
         loads.pins_text(),
@@ -85,4 +85,10 @@ pub fn Row.of(search: Search, duty: Duty, steps: Int) -> Row {
 fn columns(cells: [Text]) -> Text { cells.map(cell => cell.pad_start(10)).join(" ") }
 
 fn micrometers(length: Millimeters) -> Text { (length * 1000).text().without_trailing_zeros() }
-fn arcminutes(radians: F64) -> Text { (radians.to_degrees() * 60.0).to_fixed(2) }
+
+// A play is an upper limit, so it's rounded up.
+fn arcminutes(radians: F64) -> Text { ((radians.to_degrees() * 6000.0).ceil() / 100.0).to_fixed(2) }
+
+// A gap is a lower limit, so it's rounded down, in micrometers. One that's round on paper may be
+// computed a hair short, and still prints as round.
+fn gap_text(gap: F64) -> Text { (((gap + 1e-9) * 1e5).floor() / 100.0).to_fixed(2) }

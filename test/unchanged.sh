@@ -1,6 +1,7 @@
 #!/bin/sh
 # Runs the built program, $PROGRAM, on a fine search for each of a range of reducers. The checksums
-# are of all that it printed and wrote when it still measured every shrink at every shaft angle.
+# are of all that it prints and writes, and its answers are those of measuring every shrink at every
+# shaft angle.
 set -eu
 
 check() {
@@ -10,11 +11,11 @@ check() {
   [ "$(echo $sums)" = "$7" ] || { echo "$1 pins: expected $7, but got" $sums; cat report; exit 1; }
 }
 
-check 12 30 3 1.5 0.002 40 '2490138633 3909344819 2965822990'
-check 24 45 3 1.3 0.003 150 '4099707095 1354715567 1931730522'
-check 40 64 3 1.3 0.002 400 '2707691950 728499432 309905564'
-check 60 95 2.5 1.2 0.004 1200 '381739997 1662495923 1476010959'
-check 88 130 2.5 1.25 0.005 3000 '3257137000 3190119403 1927652252'
+check 12 30 3 1.5 0.002 40 '2483664209 3909344819 3853463031'
+check 24 45 3 1.3 0.003 150 '2544844814 1354715567 2625513073'
+check 40 64 3 1.3 0.002 400 '889210535 728499432 309905564'
+check 60 95 2.5 1.2 0.004 1200 '2606515897 1662495923 1314017083'
+check 88 130 2.5 1.25 0.005 3000 '3713776417 3190119403 2704672803'
 
 # At times one pin bears all of this torque.
-check 12 130 8 7 0.005 100 '2173732978 1188696008 2929917544'
+check 12 130 8 7 0.005 100 '90711958 1188696008 1876487897'
