@@ -21,4 +21,8 @@ test "the largest pins have to fit on the smallest ring" {
   // Six pins touch when their radius is half of the ring's.
   expect Sizes { ..twelve_pins(), pins: 6, pin_radius: 24.993 }.checked() fails :pins_overlap
   expect Sizes { ..twelve_pins(), pins: 6, pin_radius: 24.992 }.flaw() is none
+
+  exact = Sizes { ..twelve_pins(), pins: 6, tolerances: all_within(0) }
+  expect Sizes { ..exact, pin_radius: 25 }.flaw() == :pins_overlap
+  expect Sizes { ..exact, pin_radius: 24.999_999 }.flaw() is none
 }
