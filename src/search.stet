@@ -102,7 +102,7 @@ pub fn Search.of(design: Design, angles: AngleCount, grid: Grid) -> Search {
   claim if succeeds { stays_clear(result.mesh, result.best.profile) }
   claim if succeeds { result.best.is_an_outcome(result.mesh, grid) }
   claim if succeeds and shortcuts_hold(result.mesh, grid) {
-    is_unbeaten(result.best, result.mesh, grid)
+    every shrink in 0..=grid.steps { keeps_up(result.best, outcome(result.mesh, grid, shrink)) }
   }
 
   var count = angles
@@ -120,8 +120,8 @@ pub fn Search.run(mesh: Mesh, grid: Grid) -> Search {
   claim if succeeds { result.best.is_an_outcome(mesh, grid) }
 
   // No other shrink has less play, and it fails only if none runs. `shortcuts_hold` is only tested.
-  claim if succeeds and shortcuts_hold(mesh, grid) {
-    every shrink in 0..=grid.steps { keeps_up(result.best, outcome(mesh, grid, shrink)) }
+  claim if succeeds and shortcuts_hold(result.mesh, grid) {
+    every shrink in 0..=grid.steps { keeps_up(result.best, outcome(result.mesh, grid, shrink)) }
   }
 
   claim if fails and shortcuts_hold(mesh, grid) {

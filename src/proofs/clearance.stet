@@ -188,6 +188,11 @@ proof fn least_is_lowest(round: Round, mesh: Mesh, track: Track, which: Int, low
   }
 
   prove leads.has(lowest)
+  prove any at in 0..round.centers.size() {
+    identical(round.least, contact.standoff(track, round.centers.at(at)))
+      and is_center(round.centers.at(at), mesh.tightest, mesh.shaft.angles() / 2, true)
+  }
+
   prove any other in mesh.tightest {
     any lead in 0..=mesh.shaft.angles() / 2 { identical(round.least, exact(other, track, lead)) }
   }
