@@ -167,7 +167,6 @@ proof fn lowest_is_kept(round: Round, mesh: Mesh, track: Track, which: Int, lowe
   }
 
   prove not low.is_nan()
-  prove low <= high
   sums_keep_order(low, high, dip)
   prove every i in 1..leads.size {
     if is_between(leads, i, lowest, stride) { keeps(leads, share, high + dip, stride, i, lowest) }
