@@ -157,6 +157,7 @@ pub const endless = F64.infinity()
 pub data Touches {
   bearings: List<F64>,  // The angle from the root to the pin's center, about the disc's center.
   levers: List<F64>,    // How far the line of the touch's force passes from the disc's center.
+  speeds: List<F64>,    // The track's speed at the touch, which gives its curvature.
 }
 
 // A pin touches the disc when its center is `depth` inside the track. None may be deeper already.
@@ -166,6 +167,7 @@ pub simd fn touches(track: Track, depth: F64, pins: Vectors) -> Touches {
   moves = moves_along(track.lobes)
   tip = track.radius + track.offset - depth
   var bearings = List.filled(pins.size(), 0.0), levers = List.filled(pins.size(), 0.0)
+  var speeds = List.filled(pins.size(), 0.0)
   for start in 0..pins.size() by lanes {
     first = min(start, pins.size() - lanes)
 
@@ -187,10 +189,11 @@ pub simd fn touches(track: Track, depth: F64, pins: Vectors) -> Touches {
       misses = pin.dot(pin) >= tip * tip
       bearings[first + lane] = if misses { endless } else { touch.y.atan2(touch.x) }
       levers[first + lane] = normal.cross(place)
+      speeds[first + lane] = track.speed(found.phase(lane))
     }
   }
 
-  Touches { bearings, levers }
+  Touches { bearings, levers, speeds }
 }
 
 // One pin's standoff, found by itself with no vectors. It's what the claims mean by a standoff.

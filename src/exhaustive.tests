@@ -4,8 +4,8 @@ import ./mesh { Assembly, Mesh }
 import ./profile { Profile }
 import ./track { Track }
 
-// `twists` has one for every lead, and `levers` for every folded lead.
-pub data Twists { twists: List<F64>, levers: List<F64> }
+// `twists` has one for every lead, and the others for every folded lead.
+pub data Twists { twists: List<F64>, levers: List<F64>, speeds: List<F64> }
 
 pub fn twists(assembly: Assembly, track: Track, depth: F64) -> Twists {
   angles = assembly.shaft.angles()
@@ -17,7 +17,7 @@ pub fn twists(assembly: Assembly, track: Track, depth: F64) -> Twists {
     touches.bearings[folded] + (if lead == folded { -bearing } else { bearing })
   })
 
-  Twists { twists: by_lead, levers: touches.levers }
+  Twists { twists: by_lead, levers: touches.levers, speeds: touches.speeds }
 }
 
 pub fn standoffs(assembly: Assembly, track: Track) -> List<F64> {

@@ -1,4 +1,4 @@
-// Shares the output torque among the pins, with every size as drawn.
+// Shares the output torque among the pins. `Loads` has every size as drawn.
 //
 // The shaft turns counterclockwise, so the disc turns clockwise, and the torque twists it back. A
 // pin takes no load until that twist has closed its gap, and from there on it acts as a linear
@@ -61,29 +61,11 @@ pub fn Loads.of(mesh: Mesh, profile: Profile, duty: Duty) -> Loads {
 // pitch side by side, and each of its lists has an item for each of those.
 simd fn Loads.from(slack: Slack, met: Met, duty: Duty) -> Loads {
   pitch = slack.shaft.pitch
-
-  // Measure from the last stop that's met, so that the torque isn't lost in a subtraction.
-  var lasts = List.filled(pitch, 0.0), counts = List.filled(pitch, 0.0)
-  var rigidities = List.filled(pitch, 0.0), spares = List.filled(pitch, duty.newton_millimeters())
-  met.visit(slack, (i, stop) => {
-    lasts[i] = if stop.twist > lasts[i] { stop.twist } else { lasts[i] }
-    counts[i] += stop.count
-  })
-
-  met.visit(slack, (i, stop) => {
-    rigidities[i] += duty.rigidity(stop.lever)
-    spares[i] -= duty.rigidity(stop.lever) * (lasts[i] - stop.twist)
-  })
-
-  // Rounding can leave a hair less than nothing for a pin that has only just been met.
-  rests = List.filled_by(pitch, i => max(spares[i], 0.0) / rigidities[i])
-
+  balance = Balance.of(slack, met, duty)
   var by_pitch = List.filled(slack.shaft.pins, List<Burden>()), peak = 0.0, peak_lead = 0
   for pin in met.pins {
     var burdens = List.filled(pitch, Burden {})
-    met.visit_pin(slack, pin, (i, stop) => {
-      burdens[i] = duty.burden(stop.lever, lasts[i] - stop.twist + rests[i])
-    })
+    balance.visit_pin(slack, met, duty, pin, (i, burden) => { burdens[i] = burden })
 
     at = (slack.first_pin + pin).floor_mod(slack.shaft.pins)
     for i, burden in burdens {
@@ -96,11 +78,63 @@ simd fn Loads.from(slack: Slack, met: Met, duty: Duty) -> Loads {
   Loads {
     shaft: slack.shaft,
     play: widest(met.firsts, 0).0,
-    fewest_pins: counts.min()?.to_int() else panic("a pitch has angles"),
-    most_pins: counts.max()?.to_int() else panic("a pitch has angles"),
+    fewest_pins: balance.counts.min()?.to_int() else panic("a pitch has angles"),
+    most_pins: balance.counts.max()?.to_int() else panic("a pitch has angles"),
     peak_lead,
     by_pitch,
   }
+}
+
+// Returns the force, in newtons, for each of the slack's twists.
+pub simd fn forces_in(slack: Slack, duty: Duty) -> List<F64> {
+  met = Met.under(slack, duty)
+  balance = Balance.of(slack, met, duty)
+  var forces = List.filled(slack.twists.size, 0.0)
+  for pin in met.pins {
+    edit row = forces[pin * slack.width..][..slack.width]
+    balance.visit_pin(slack, met, duty, pin, (i, burden) => { row[i] = burden.force })
+  }
+
+  forces
+}
+
+// Where the disc comes to rest. At each angle it meets `counts` stops, and turns `rests` past the
+// last of them.
+data Balance { counts: List<F64>, lasts: List<F64>, rests: List<F64> }
+
+inline fn Balance.of(slack: Slack, met: Met, duty: Duty) -> Balance {
+  width = slack.width
+
+  // Measure from the last stop that's met, so that the torque isn't lost in a subtraction.
+  var lasts = List.filled(width, 0.0), counts = List.filled(width, 0.0)
+  var rigidities = List.filled(width, 0.0), spares = List.filled(width, duty.newton_millimeters())
+  met.visit(slack, (i, stop) => {
+    lasts[i] = if stop.twist > lasts[i] { stop.twist } else { lasts[i] }
+    counts[i] += stop.count
+  })
+
+  met.visit(slack, (i, stop) => {
+    rigidities[i] += duty.rigidity(stop.lever)
+    spares[i] -= duty.rigidity(stop.lever) * (lasts[i] - stop.twist)
+  })
+
+  // Rounding can leave a hair less than nothing for a pin that has only just been met.
+  rests = List.filled_by(width, i => max(spares[i], 0.0) / rigidities[i])
+  Balance { counts, lasts, rests }
+}
+
+inline fn Balance.visit_pin(
+  self,
+  slack: Slack,
+  met: Met,
+  duty: Duty,
+  pin: Int,
+  visit: fn(Int, Burden),
+) {
+  (lasts, rests) = (@lasts[..slack.width], @rests[..slack.width])
+  met.visit_pin(slack, pin, (i, stop) => {
+    visit(i, duty.burden(stop.lever, lasts[i] - stop.twist + rests[i]))
+  })
 }
 
 // The stops that the disc meets. At each angle it turns to the first, and then `reach` further.
@@ -128,10 +162,10 @@ inline fn Met.visit(self, slack: Slack, visit: fn(Int, Stop)) {
 }
 
 inline fn Met.visit_pin(self, slack: Slack, pin: Int, visit: fn(Int, Stop)) {
-  pitch = slack.shaft.pitch
-  (twists, levers) = (slack.twists[pin * pitch..][..pitch], slack.levers[pin * pitch..][..pitch])
-  (firsts, reaches) = (@firsts[..pitch], @reaches[..pitch])
-  for i in 0..pitch {
+  width = slack.width
+  (twists, levers) = (slack.twists[pin * width..][..width], slack.levers[pin * width..][..width])
+  (firsts, reaches) = (@firsts[..width], @reaches[..width])
+  for i in 0..width {
     (twist, lever) = (twists[i] - firsts[i], levers[i])
     is_met = twist <= reaches[i]
     visit(i, Stop {
@@ -145,11 +179,11 @@ inline fn Met.visit_pin(self, slack: Slack, pin: Int, visit: fn(Int, Stop)) {
 // Starts from how far the first stop would give by itself, which is too far if there are others.
 // Then finds how far the stops within that reach would give together, until none drops out.
 simd fn Met.under(slack: Slack, duty: Duty) -> Met {
-  (pitch, torque) = (slack.shaft.pitch, duty.newton_millimeters())
-  var firsts = List.filled(pitch, endless), first_levers = List.filled(pitch, 0.0)
+  (width, torque) = (slack.width, duty.newton_millimeters())
+  var firsts = List.filled(width, endless), first_levers = List.filled(width, 0.0)
   for pin in 0..slack.pitches() {
-    (twists, levers) = (slack.twists[pin * pitch..][..pitch], slack.levers[pin * pitch..][..pitch])
-    for i in 0..pitch {
+    (twists, levers) = (slack.twists[pin * width..][..width], slack.levers[pin * width..][..width])
+    for i in 0..width {
       (twist, lever, first, first_lever) = (twists[i], levers[i], firsts[i], first_levers[i])
       (firsts[i], first_levers[i]) = if twist < first {
         (twist, lever)
@@ -162,7 +196,7 @@ simd fn Met.under(slack: Slack, duty: Duty) -> Met {
   // No twist that meets a pin is as much as a turn.
   reaches = first_levers.map(lever => min(torque / duty.rigidity(lever), tau))
   var met = Met { pins: List.filled_by(slack.pitches(), pin => pin), firsts, reaches }
-  var rigidities = List.filled(pitch, 0.0), moments = List.filled(pitch, 0.0), last_count = 0
+  var rigidities = List.filled(width, 0.0), moments = List.filled(width, 0.0), last_count = 0
   loop {
     rigidities.fill(0.0)
     moments.fill(torque)
@@ -182,7 +216,7 @@ simd fn Met.under(slack: Slack, duty: Duty) -> Met {
     met.pins = still_met
     if count == last_count { return met }
     last_count = count
-    for i in 0..pitch {
+    for i in 0..width {
       met.reaches[i] = min(met.reaches[i], moments[i] / rigidities[i])
     }
   }

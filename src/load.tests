@@ -1,5 +1,6 @@
 import ./design { Sizes }
 import ./plain { Reducer }
+import ./play { Stretch }
 import ./profile { Change }
 import ./samples { Recipe, all_within, twelve_pins }
 
@@ -162,5 +163,27 @@ test "a pin's shares are what it bears at each angle" {
   for pin in 0..12 {
     shares = loads.shares(pin, last) else List.filled(last + 1, 0.0)
     expect shares == List.filled_by(last + 1, angle => loads.at(angle, pin).share)
+  }
+}
+
+test "a stretch of the angles has the same forces as the whole pitch" (
+  recipe: Recipe,
+  duty: Duty,
+  pick: u16,
+) {
+  change = Change { ..recipe.change(), trim: recipe.change().trim.abs() + 0.000_001 }
+  profile = Profile.of(recipe.design(), change) else return
+  mesh = Mesh.new(recipe.design(), 600)
+  if Slack.of(mesh.as_drawn(), profile, 0).widest().0 == endless { return }
+
+  pitch = mesh.shaft.pitch
+  first = Int(pick) % pitch
+  width = 1 + Int(pick) / 7 % (pitch - first)
+  loads = Loads.of(mesh, profile, duty)
+  forces = forces_in(Stretch.of(mesh.as_drawn(), profile, 0, first, width).slack, duty)
+  expect forces.size == recipe.pins * width
+  for at, force in forces {
+    expected = loads.at_lead(at / width * pitch + first + at % width).force
+    expect force.is_near(expected, 1e-12 * loads.peak_force())
   }
 }

@@ -10,11 +10,13 @@ import ./touch { Fit }
 // For each lead, the counterclockwise twist that brings the disc against a pin with that lead. By
 // symmetry, the clockwise twist is that of the opposite lead.
 //
-// The lists have whole pitches of leads, from `first_pin`'s on. A lead that isn't in them, or
-// wasn't measured, counts as one that the disc never meets.
+// The lists have `width` leads of each pitch, from `first_pin`'s on. That's the whole pitch, except
+// in a Stretch. A lead that isn't in them, or wasn't measured, counts as one that the disc never
+// meets.
 pub type Slack {
   pub readonly shaft: Shaft,
   pub readonly first_pin: Int,
+  pub readonly width: Int,
   pub readonly twists: List<F64>,
   pub readonly levers: List<F64>,
 }
@@ -60,10 +62,38 @@ fn Slack.over(fit: Fit, first: Int, last: Int) -> Slack {
     levers[lead - start..][..count].copy_from(touches.levers[..count])
   }
 
-  Slack { shaft, first_pin, twists, levers }
+  Slack { shaft, first_pin, width: shaft.pitch, twists, levers }
 }
 
-pub fn Slack.pitches(self) -> Int { @twists.size / @shaft.pitch }
+pub fn Slack.pitches(self) -> Int { @twists.size / @width }
+
+// Every pin, at a run of neighboring shaft angles. There's a speed of the track for each twist.
+pub data Stretch { slack: Slack, speeds: List<F64> }
+
+// Measures `width` leads of each pitch, from its `first` on. The profile mustn't bind here.
+pub fn Stretch.of(
+  assembly: Assembly,
+  profile: Profile,
+  excess: Millimeters,
+  first: Int,
+  width: Int,
+) -> Stretch {
+  (shaft, fit) = (assembly.shaft, fit_of(assembly, profile, excess))
+  size = shaft.pins * width
+  var twists = List.filled(size, endless), levers = List.filled(size, 0.0)
+  var speeds = List.filled(size, 0.0)
+  for pin in 0..shaft.pins {
+    for done in 0..width by lanes {
+      (at, count) = (pin * width + done, min(lanes, width - done))
+      touches = fit.touches(pin * shaft.pitch + first + done, 1, count)
+      twists[at..][..count].copy_from(touches.forward[..count])
+      levers[at..][..count].copy_from(touches.levers[..count])
+      speeds[at..][..count].copy_from(touches.speeds[..count])
+    }
+  }
+
+  Stretch { slack: Slack { shaft, first_pin: 0, width, twists, levers }, speeds }
+}
 
 fn fit_of(assembly: Assembly, profile: Profile, excess: Millimeters) -> Fit {
   Fit.of(assembly, profile.track, F64(profile.change.trim - excess))

@@ -15,6 +15,7 @@ pub data Touches {
   forward: Row,   // This is the counterclockwise twist that brings the disc against the pin.
   backward: Row,  // This is the clockwise one, which is also the opposite lead's forward twist.
   levers: Row,    // This is how far the line of the touch's force passes from the disc's center.
+  speeds: Row,    // This is the track's speed at the touch, if there is one.
 }
 
 // A disc in an assembly. A pin touches it when the pin's center is `depth` inside the track.
@@ -80,7 +81,7 @@ pub simd fn Fit.touches(self, first: Int, stride: Int, count: Int) -> Touches {
     bearings[lane] = leads[lane].abs() * lead_angle * per_lobe + small_atan(bearings[lane])
   }
 
-  speeds = @speeds(reaches, tip * tip)
+  var speeds = @speeds(reaches, tip * tip)
   cosine_scale = 0.5 / track.k
   var cosines = [0.0; lanes], sines = [0.0; lanes], slownesses = [0.0; lanes], angles = [0.0; lanes]
   for lane in 0..lanes {
@@ -121,7 +122,9 @@ pub simd fn Fit.touches(self, first: Int, stride: Int, count: Int) -> Touches {
     unsolved += Int(touches[lane].is_nan())
   }
 
-  if unsolved > 0 { @solve_by_halving(leads, edit touches, edit levers) }
+  if unsolved > 0 {
+    @solve_by_halving(leads, edit touches, edit levers, edit speeds)
+  }
 
   // A pin in a root or on a tip is its own mirror image.
   var forward = [0.0; lanes], backward = [0.0; lanes]
@@ -132,7 +135,7 @@ pub simd fn Fit.touches(self, first: Int, stride: Int, count: Int) -> Touches {
     backward[lane] = if is_level { forward[lane] } else { touches[lane] + bearing }
   }
 
-  Touches { forward, backward, levers }
+  Touches { forward, backward, levers, speeds }
 }
 
 // Most roots take two steps.
@@ -181,12 +184,13 @@ inline fn Fit.speeds(self, reaches: Row, limit: F64) -> Row {
 }
 
 // Fills in the lanes whose touch is a NaN.
-fn Fit.solve_by_halving(self, leads: Row, edit touches: Row, edit levers: Row) {
+fn Fit.solve_by_halving(self, leads: Row, edit touches: Row, edit levers: Row, edit speeds: Row) {
   folded = leads.map(lead => lead.abs().to_int() else panic("a lead is a whole number"))
   found = contact.touches(@track, @depth, @assembly.centers(folded))
   for lane in 0..lanes {
     if touches[lane].is_nan() {
       (touches[lane], levers[lane]) = (found.bearings[lane], found.levers[lane])
+      speeds[lane] = found.speeds[lane]
     }
   }
 }

@@ -29,6 +29,7 @@ fn compare_touches(design: Design, change: Change, angles: Int) -> F64 {
       expect (touches.forward[lane] - twist).abs() * lever < 1e-6
       expect (touches.backward[lane] - opposite).abs() * lever < 1e-6
       expect touches.levers[lane].is_near(lever, 1e-7 * assembly.ring)
+      expect touches.speeds[lane].is_near(halved.speeds[assembly.shaft.folded(lead)], 1e-9)
       same += Int(touches.forward[lane].is_near(twist, 1e-14))
     }
   }
