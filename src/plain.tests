@@ -151,3 +151,69 @@ pub fn Reducer.play(self, turns: F64) -> F64 {
 
   play
 }
+
+// Where a pin first touches the disc, as the disc twists counterclockwise.
+data Touch { twist: F64, lever: F64, curvature: F64 }
+
+// Returns none if the pin passes over the tips.
+fn Reducer.touch(self, turns: F64, pin: Int) -> Touch? {
+  // A pin touches when its center is on this path. A twist takes it clockwise around the disc's
+  // center, so it meets the flank that falls from the tip behind it to the root.
+  path = Disc { ..@disc, roller: @disc.roller - @pin_radius }
+  center = @center(turns, pin)
+  (reach, bearing) = (center.x.hypot(center.y), center.y.atan2(center.x))
+  lobe = 6.283185307179586 / (@disc.pins - 1.0)
+  root = (bearing / lobe + 0.5).floor() * lobe
+  if reach >= path.at(lobe / 2.0).distance_to(Spot { x: 0.0, y: 0.0 }) { return none }
+
+  var high = root - lobe / 2.0, low = root
+  for _ in 0..50 {
+    middle = path.at((high + low) / 2.0)
+    if middle.x.hypot(middle.y) > reach {
+      high = (high + low) / 2.0
+    } else {
+      low = (high + low) / 2.0
+    }
+  }
+
+  (met, spot) = (path.at(low), @disc.at(low))
+  Touch {
+    twist: (met.x * center.y - met.y * center.x).atan2(met.x * center.x + met.y * center.y),
+    lever: (spot.x * met.y - spot.y * met.x).abs() / @pin_radius,
+    curvature: @disc.curvature(low, lobe * 1e-4),
+  }
+}
+
+// The force is in newtons, and the curvatures are the pin's and the outline's together.
+pub data Contact { force: F64, curvatures: F64 }
+
+// Twists the disc until its springs hold the torque. That's in N m, and the stiffness in N/um.
+pub fn Reducer.contacts(self, turns: F64, torque: F64, stiffness: F64) -> List<Contact> {
+  pins = @disc.pins.to_int() else panic("it's a whole number")
+  touches = List.filled_by(pins, pin => @touch(turns, pin)).filter_map(touch => touch)
+  var short = 0.0, far = 1.0
+  while torque_at(far, touches, stiffness) < torque { far *= 2.0 }
+  for _ in 0..80 {
+    middle = (short + far) / 2.0
+    if torque_at(middle, touches, stiffness) < torque { short = middle } else { far = middle }
+  }
+
+  touches.map(touch => Contact {
+    force: touch.force(far, stiffness),
+    curvatures: 1.0 / @pin_radius + touch.curvature,
+  })
+}
+
+fn Touch.force(self, twist: F64, stiffness: F64) -> F64 {
+  stiffness * 1000.0 * @lever * max(twist - @twist, 0.0)
+}
+
+fn torque_at(twist: F64, touches: [Touch], stiffness: F64) -> F64 {
+  touches.sum(touch => touch.force(twist, stiffness) * touch.lever / 1000.0)
+}
+
+// In megapascals, for a width in millimeters and a modulus in gigapascals.
+pub fn Contact.stress(self, width: F64, modulus: F64) -> F64 {
+  pascals = @force * (modulus * 1e9) * (@curvatures * 1e3) / (3.141592653589793 * width * 1e-3)
+  pascals.sqrt() / 1e6
+}

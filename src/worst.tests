@@ -1,0 +1,76 @@
+import ./design { Design, Sizes, Tolerances }
+import ./load { Duty, Loads }
+import ./plain { Reducer, every_error }
+import ./profile { Change }
+import ./rating { Face }
+import ./samples { Recipe, all_within, twelve_pins }
+import ./search { Grid, outcome }
+
+const steel = Face { width: 10, modulus: 115.0 }
+
+// Compares with every pin of the plain version, in all 81 combinations, through one pitch.
+fn compare_peaks(mesh: Mesh, profile: Profile, duty: Duty) {
+  var load = 0.0, stress = 0.0
+  for errors in every_error(mesh.design) {
+    reducer = Reducer.of(mesh.design, profile.change, errors)
+    for angle in 0..mesh.shaft.pitch {
+      turns = F64(angle) / F64(mesh.shaft.angles())
+      for contact in reducer.contacts(turns, duty.torque, duty.stiffness) {
+        load = max(load, contact.force)
+        if contact.force > 0.0 { stress = max(stress, contact.stress(10.0, 115.0)) }
+      }
+    }
+  }
+
+  peaks = worst_peaks(mesh, profile, Rating { duty, face: steel })
+  expect (peaks.load / load).is_near(1.0, 1e-6)
+  expect (peaks.stress / stress).is_near(1.0, 1e-4)
+}
+
+fn compare_change(design: Design, change: Change, angles: Int, duty: Duty) {
+  profile = Profile.of(design, change) else panic("it doesn't fold")
+  compare_peaks(Mesh.new(design, angles), profile, duty)
+}
+
+test "the worst load and stress are the plain version's" (recipe: Recipe, softness: u8) {
+  set_time_limit(120s)
+
+  // The loads run from one that a lone pin bears to one that every pin in reach shares.
+  few = Recipe { ..recipe, pins: 3 + recipe.pins % 20 }
+  mesh = Mesh.new(few.design(), 64)
+  grid = Grid { step: few.grain() * 6 + 0.000_05, steps: 10 }
+  found = outcome(mesh, grid, few.amounts.0) else return
+  give = F64(mesh.design.offset) * (10.0).powi(-Int(softness % 5))
+  torque = 500.0 * give * F64(mesh.design.offset * mesh.design.lobes())
+  compare_peaks(mesh, found.profile, Duty { torque, stiffness: 500.0 })
+}
+
+test "so they are if the angles are split among sites, or the tolerances are large and unequal" {
+  set_time_limit(120s)
+  uneven = Tolerances { ring: 0.03, pin: 0.2, offset: 0.05, profile: 0.3 }
+  (sizes, change, angles) = each(
+    (Sizes { ..twelve_pins(), pins: 4, offset: 8 }, Change { shrink: 0.05, trim: 0 }, 400),
+    (Sizes { ..twelve_pins(), tolerances: uneven }, Change { shrink: 0.1, trim: 0.55 }, 64),
+  )
+
+  duty = Duty { torque: each(1.0, 2000.0), stiffness: 500.0 }
+  compare_change(sizes.checked(), change, angles, duty)
+}
+
+test "so they are if a pin is too large for the bottom of a root" {
+  set_time_limit(120s)
+
+  // The track's root has a radius of 0.005, and the trim puts back more than that.
+  design = Sizes { ..twelve_pins(), offset: 4, pin_radius: 3, tolerances: all_within(0) }.checked()
+  duty = Duty { torque: each(1.0, 20_000.0), stiffness: 500.0 }
+  compare_change(design, Change { shrink: 0.4, trim: -0.06 }, 600, duty)
+}
+
+test "with no tolerances, the worst load is the peak force" (recipe: Recipe, duty: Duty) {
+  mesh = Mesh.new(Recipe { ..recipe, tolerances: (0, 0, 0, 0) }.design(), 600)
+  found =
+    outcome(mesh, Grid { step: recipe.grain() + 0.000_1, steps: 10 }, recipe.amounts.0) else return
+  peaks = worst_peaks(mesh, found.profile, Rating { duty })
+  expect (peaks.load / Loads.of(mesh, found.profile, duty).peak_force()).is_near(1.0, 1e-12)
+  expect peaks.stress == 0.0
+}
