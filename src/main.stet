@@ -8,6 +8,7 @@ import ./design { Design, Length, PinCount, Sizes, Tolerance, Tolerances }
 import ./load { Duty, Positive }
 import ./outline { closes, lobes_in }
 import ./output { save }
+import ./rating { Face, Rating }
 import ./report { report }
 import ./search { Grid, Search }
 
@@ -26,11 +27,13 @@ data Options {
   profile_tolerance: Tolerance?,  // replaces --tolerance for the disc's outline
   torque: Positive = 20.0,        // output torque on this disc, in N m
   stiffness: Positive = 500.0,    // stiffness of one pin's contact, in N/um
+  width: Length?,                 // thickness of the disc, to report its contact stress
+  modulus: Positive?,             // contact modulus of pin and disc, in GPa; 115 if left out
   step: Length = 0.001,           // difference between the changes that are tried
   max_change: Tolerance = 0.1,    // largest shrink or trim to try
   angles: Angles = 4096,          // how many shaft angles to test, at least
   out: cli.File,                  // folder to write outline.csv and load.svg in
-}
+} where modulus is none or width is not none, "--modulus needs --width"
 
 Options is cli.Cli { out as "-o --out FOLDER" }
 
@@ -46,6 +49,15 @@ fn Options.sizes(self) -> Sizes {
       offset: @offset_tolerance else @tolerance,
       profile: @profile_tolerance else @tolerance,
     },
+  }
+}
+
+const steel_on_steel = 115.0
+
+fn Options.rating(self) -> Rating {
+  Rating {
+    duty: Duty { torque: @torque, stiffness: @stiffness },
+    face: @width.map(width => Face { width, modulus: @modulus else steel_on_steel }),
   }
 }
 
@@ -82,13 +94,13 @@ fn main() -> u8 {
   grid = Grid.up_to(options.max_change, options.step)
     else return cli.report(cli.invalid("disc", "--max-change can be at most 10000 steps"))
 
-  duty = Duty { torque: options.torque, stiffness: options.stiffness }
+  rating = options.rating()
   search = Search.of(design, options.angles, grid) catch fault {
     return io.report(1, "disc: {fault.advice}")
   }
 
-  rows = save(options.out.path(), search, duty) catch e { return io.report(3, "disc: {e}") }
-  io.write_stdout(report(search, duty, rows)) catch e { return io.report(3, "disc: {e}") }
+  rows = save(options.out.path(), search, rating) catch e { return io.report(3, "disc: {e}") }
+  io.write_stdout(report(search, rating, rows)) catch e { return io.report(3, "disc: {e}") }
   0
 }
 

@@ -126,6 +126,36 @@ test "a load that's too great for the model is pointed out" with scenarios {
   })
 }
 
+test "a width adds the worst load and the stress, and the warning goes by that load"
+    with scenarios {
+  sizes = "--pins 16 --ring-radius 40 --pin-radius 3 --offset 1.5 --tolerance 0.05 -o out"
+  plastic = "--torque 15 --stiffness 1.8 --width 8 --modulus 3.5"
+  with_tool(() => {
+    expect run_command("{sizes} {plastic} --angles 1000 --step 0.08 --max-change 0.32")
+      == CommandResult {
+        stdout: """
+          16 pins, 15 lobes, ratio 15:1
+          Tried 5 shrinks, each with the least trim that runs, at 1024 shaft angles.
+          Loads are for 15 N m, on contacts of 1.8 N/um.
+          Stress is for a width of 8 mm and a modulus of 3.5 GPa.
+
+              shrink       trim  least gap drawn play worst play     loaded peak force worst load     stress
+                  um         um         um     arcmin     arcmin       pins          N          N        MPa
+                   0        240      40.00      74.12     118.88        4-5      234.5      264.4        128
+                  80        160      40.00      69.32     114.10        4-5      236.8      266.3        129
+                 160         80      40.00      64.51     109.33        4-5      238.9      268.2        129
+                 240          0      35.65      59.69     104.57        4-5      241.0      270.1        130
+                 320        -80      23.41      54.86      99.79        4-5      243.0      272.0        131  <- best
+
+          Recommended: shrink 320 um and trim -80 um, for at most 99.79 arcmin of free play.
+          That's the largest shrink tried, so a larger --max-change may do better.
+          A contact gives by over a tenth of the offset, so don't rely on the loads.
+
+          """,
+      }
+  })
+}
+
 fn expect_refusal(arguments: Str, message: Str) {
   refusal = run_command(arguments)
   expect refusal.exit_code == 2 and refusal.stdout == ""
@@ -141,6 +171,9 @@ test "sizes that describe no reducer are refused" with scenarios {
     expect_refusal(twelve_pins.replace("0.005", "-0.005"), "from 0 to")
     expect_refusal("{twelve_pins} --torque 0", "from 1e-9 to 1e9")
     expect_refusal("{twelve_pins} --angles 999", "from 1000 to 100000")
+    expect_refusal("{twelve_pins} --width 0", "above 0")
+    expect_refusal("{twelve_pins} --width 10 --modulus 0", "from 1e-9 to 1e9")
+    expect_refusal("{twelve_pins} --modulus 115", "--width")
     expect_refusal("{twelve_pins} --step 0.000001", "at most 10000 steps")
     expect_refusal("{twelve_pins} --pin-tolerance 5", "pin radius has to be above")
     expect_refusal("{twelve_pins} --offset-tolerance 2.5", "offset has to be above")

@@ -7,6 +7,7 @@ import ./chart { last_panel, write_first_panels }
 import ./csv { write_csv }
 import ./load { Duty }
 import ./outline { Outline }
+import ./rating { Rating }
 import ./report { Row, listed_shrinks }
 import ./search { Search }
 
@@ -33,7 +34,7 @@ fn Board.has_panel(self) -> Bool { @panel is not none }
 fn Board.take_panel(edit self) -> List<u8>? { @panel.take() }
 
 // Replaces outline.csv and then load.svg, each whole. Returns a row for each listed shrink.
-pub fn save(folder: Path, search: Search, duty: Duty) -> List<Row> {
+pub fn save(folder: Path, search: Search, rating: Rating) -> List<Row> {
   claim if succeeds { write_csv returned _ }
 
   outline = Outline.of(search.best.profile)
@@ -47,8 +48,8 @@ pub fn save(folder: Path, search: Search, duty: Duty) -> List<Row> {
       match job {
         :outline => save_outline("{folder}/outline.csv", outline)
         :last_panel => Progress.put_panel(last_panel(search))
-        :chart => save_chart("{folder}/load.svg", search, duty, outline, changed)
-        :row(steps) => return some(Row.of(search, duty, steps))
+        :chart => save_chart("{folder}/load.svg", search, rating.duty, outline, changed)
+        :row(steps) => return some(Row.of(search, rating, steps))
       }
 
       none

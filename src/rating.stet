@@ -17,6 +17,9 @@ pub fn Face.stress(self, crowding: F64) -> F64 {
 
 pub data Rating { duty: Duty, face: Face? = none }
 
+// Without a reason to, the worst load isn't measured or shown.
+pub fn Rating.needs_peaks(self) -> Bool { @face is not none }
+
 pub type Figure = F64 where 0.0 <= it <= F64.max_value()
 
 // The greatest force on a pin, in newtons, and the greatest stress, in megapascals. They needn't be

@@ -1,7 +1,9 @@
 // The text that compares the profiles.
 import ./design { Millimeters }
-import ./load { Duty, Loads }
+import ./load { Loads }
+import ./rating { Rating }
 import ./search { Candidate, Search, Trial }
+import ./worst { worst_peaks }
 
 // Returns the shrinks that the table lists, in steps. About ten evenly spaced ones are enough to
 // show the trend.
@@ -16,20 +18,23 @@ pub fn listed_shrinks(search: Search) -> List<Int> {
 }
 
 // There has to be a row for each listed shrink, in order.
-pub fn report(search: Search, duty: Duty, rows: [Row]) -> Text {
+pub fn report(search: Search, rating: Rating, rows: [Row]) -> Text {
   (mesh, grid, best) = (search.mesh, search.grid, search.best)
-  design = mesh.design
+  (design, duty) = (mesh.design, rating.duty)
   shrinks = (grid.steps + 1).with_noun("shrink", "shrinks")
   var text = """
     {design.pins} pins, {design.lobes()} lobes, ratio {design.lobes()}:1
     Tried {shrinks}, each with the least trim that runs, at {mesh.shaft.angles()} shaft angles.
     Loads are for {duty.torque} N m, on contacts of {duty.stiffness} N/um.
 
-    {columns(["shrink", "trim", "least gap", "drawn play", "worst play", "loaded", "peak force"])}
-    {columns(["um", "um", "um", "arcmin", "arcmin", "pins", "N"])}
-
     """
 
+  if rating.face is some(face) {
+    width = face.width.text().without_trailing_zeros()
+    text.add("Stress is for a width of {width} mm and a modulus of {face.modulus} GPa.\n")
+  }
+
+  text.add("\n{headings(rating)}")
   for row in rows {
     text.add("{row.cells}{if row.is_best { "  <- best" } else { "" }}\n")
   }
@@ -46,6 +51,24 @@ pub fn report(search: Search, duty: Duty, rows: [Row]) -> Text {
   text
 }
 
+fn headings(rating: Rating) -> Text {
+  var names: List<Text> = [
+    "shrink", "trim", "least gap", "drawn play", "worst play", "loaded", "peak force",
+  ]
+  var units: List<Text> = ["um", "um", "um", "arcmin", "arcmin", "pins", "N"]
+  if rating.needs_peaks() {
+    names.push("worst load")
+    units.push("N")
+  }
+
+  if rating.face is not none {
+    names.push("stress")
+    units.push("MPa")
+  }
+
+  "{columns(names)}\n{columns(units)}\n"
+}
+
 pub fn describe(candidate: Candidate) -> Text {
   change = candidate.profile.change
   "shrink {micrometers(change.shrink)} um and trim {micrometers(change.trim)} um, "
@@ -56,15 +79,15 @@ pub fn describe(candidate: Candidate) -> Text {
 pub type Row { cells: Text, is_best: Bool, is_overloaded: Bool = false }
 
 // The shrink is in steps.
-pub fn Row.of(search: Search, duty: Duty, steps: Int) -> Row {
+pub fn Row.of(search: Search, rating: Rating, steps: Int) -> Row {
   shrink = search.grid.step * steps
   is_best = shrink == search.best.profile.change.shrink
   trial: Trial = if is_best { :runs(search.best) } else { search.trial(steps) }
   match trial {
     :rejected(fault) => Row { cells: columns([micrometers(shrink), fault.name]), is_best }
     :runs(candidate) => {
-      loads = Loads.of(search.mesh, candidate.profile, duty)
-      cells = columns([
+      loads = Loads.of(search.mesh, candidate.profile, rating.duty)
+      var cells: List<Text> = [
         micrometers(shrink),
         micrometers(candidate.profile.change.trim),
         gap_text(candidate.least_gap),
@@ -72,12 +95,21 @@ pub fn Row.of(search: Search, duty: Duty, steps: Int) -> Row {
         arcminutes(candidate.play),
         loads.pins_text(),
         loads.peak_force().to_fixed(1),
-      ])
+      ]
+
+      var force = loads.peak_force()
+      if rating.needs_peaks() {
+        peaks = worst_peaks(search.mesh, candidate.profile, rating)
+        force = peaks.load
+        cells.push(newtons(peaks.load))
+        if rating.face is not none { cells.push(megapascals(peaks.stress)) }
+      }
 
       // The springs that stand for the contacts only hold while they give much less than a lobe's
       // height.
-      give = loads.peak_force() / duty.stiffness / 1000.0
-      Row { cells, is_best, is_overloaded: give > F64(search.mesh.design.offset) / 10.0 }
+      give = force / rating.duty.stiffness / 1000.0
+      is_overloaded = give > F64(search.mesh.design.offset) / 10.0
+      Row { cells: columns(cells), is_best, is_overloaded }
     }
   }
 }
@@ -88,6 +120,10 @@ fn micrometers(length: Millimeters) -> Text { (length * 1000).text().without_tra
 
 // A play is an upper limit, so it's rounded up.
 fn arcminutes(radians: F64) -> Text { ((radians.to_degrees() * 6000.0).ceil() / 100.0).to_fixed(2) }
+
+// So are the worst load and the stress.
+fn newtons(load: F64) -> Text { ((load * 10.0).ceil() / 10.0).to_fixed(1) }
+fn megapascals(stress: F64) -> Text { stress.ceil().to_fixed(0) }
 
 // A gap is a lower limit, so it's rounded down, in micrometers. One that's round on paper may be
 // computed a hair short, and still prints as round.

@@ -1,3 +1,4 @@
+import ./load { Duty }
 import ./mesh { Mesh }
 import ./samples { Recipe }
 import ./search { Grid }
@@ -15,7 +16,7 @@ test "no printed play or gap looks better than it is" (recipe: Recipe) {
   duty = Duty { torque: 20.0, stiffness: 500.0 }
   for steps in 0..=grid.steps {
     :runs(candidate) = search.trial(steps) else continue
-    row = Row.of(search, duty, steps)
+    row = Row.of(search, Rating { duty }, steps)
     [_, _, least_gap, drawn_play, worst_play, ..] =
       row.cells.words().list() else panic("it has seven cells")
     expect_play(drawn_play, Loads.of(search.mesh, candidate.profile, duty).play)
@@ -26,4 +27,10 @@ test "no printed play or gap looks better than it is" (recipe: Recipe) {
     gap = 1000.0 * candidate.least_gap
     expect least_gap.to_float() is some(printed) and gap - 0.01 < printed < gap + 0.001
   }
+}
+
+test "no printed load or stress looks better than it is" (thousandths: u32) {
+  figure = F64(thousandths) / 1000.0
+  expect newtons(figure).to_float() is some(load) and figure <= load < figure + 0.1
+  expect megapascals(figure).to_int() is some(stress) and figure <= F64(stress) < figure + 1.0
 }
