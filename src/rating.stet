@@ -1,4 +1,4 @@
-// What the reducer has to bear.
+// What the reducer has to bear, and the limits on what that may do to its pins.
 import math { pi }
 import ./design { Length }
 import ./load { Duty, Positive }
@@ -15,10 +15,17 @@ pub fn Face.stress(self, crowding: F64) -> F64 {
   (crowding * @modulus * 1000.0 / (pi * F64(@width))).sqrt()
 }
 
-pub data Rating { duty: Duty, face: Face? = none }
+pub data Rating {
+  duty: Duty,
+  face: Face? = none,
+  max_load: Positive? = none,    // This is in newtons.
+  max_stress: Positive? = none,  // This is in megapascals.
+} where max_stress is none or face is not none
+
+pub fn Rating.has_limits(self) -> Bool { @max_load is not none or @max_stress is not none }
 
 // Without a reason to, the worst load isn't measured or shown.
-pub fn Rating.needs_peaks(self) -> Bool { @face is not none }
+pub fn Rating.needs_peaks(self) -> Bool { @face is not none or @has_limits() }
 
 pub type Figure = F64 where 0.0 <= it <= F64.max_value()
 
@@ -28,4 +35,20 @@ pub data Peaks { load: Figure = 0.0, stress: Figure = 0.0 }
 
 pub fn Peaks.with_those_of(self, other: Peaks) -> Peaks {
   Peaks { load: max(@load, other.load), stress: max(@stress, other.stress) }
+}
+
+// This doesn't go by `ratio`, which is rounded.
+pub fn Rating.allows(self, peaks: Peaks) -> Bool {
+  if @max_load is some(limit) and peaks.load > limit { return false }
+  if @max_stress is some(limit) and peaks.stress > limit { return false }
+  true
+}
+
+// Returns the greatest ratio of a figure to its limit, or 0 if there's no limit.
+pub fn Rating.ratio(self, peaks: Peaks) -> F64 {
+  max(share_of(@max_load, peaks.load), share_of(@max_stress, peaks.stress))
+}
+
+fn share_of(limit: Positive?, figure: Figure) -> F64 {
+  if limit is some(most) { figure / most } else { 0.0 }
 }

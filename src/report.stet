@@ -3,7 +3,7 @@ import ./design { Millimeters }
 import ./load { Loads }
 import ./rating { Rating }
 import ./search { Candidate, Search, Trial }
-import ./worst { worst_peaks }
+import ./worst { Worst }
 
 // Returns the shrinks that the table lists, in steps. About ten evenly spaced ones are enough to
 // show the trend.
@@ -99,7 +99,7 @@ pub fn Row.of(search: Search, rating: Rating, steps: Int) -> Row {
 
       var force = loads.peak_force()
       if rating.needs_peaks() {
-        peaks = worst_peaks(search.mesh, candidate.profile, rating)
+        peaks = Worst.of(search.mesh, candidate.profile, rating).peaks
         force = peaks.load
         cells.push(newtons(peaks.load))
         if rating.face is not none { cells.push(megapascals(peaks.stress)) }

@@ -1,7 +1,9 @@
 // Designs for the tests of every module.
 import math { pi }
 import ./design { Design, Millimeters, PinCount, Sizes, Tolerance, Tolerances }
+import ./load { Duty }
 import ./profile { Change }
+import ./rating { Face }
 
 pub fn all_within(tolerance: Tolerance) -> Tolerances {
   Tolerances { ring: tolerance, pin: tolerance, offset: tolerance, profile: tolerance }
@@ -64,4 +66,13 @@ pub fn Recipe.design(self) -> Design {
 
 pub fn Recipe.change(self) -> Change {
   Change { shrink: @grain() * 3 * @amounts.0, trim: @grain() * 3 * (@amounts.1 - 3) }
+}
+
+pub const steel = Face { width: 10, modulus: 115.0 }
+
+// The duties run from one that a lone pin bears to one that every pin in reach shares. With up to
+// 22 pins, the torque is in range for any recipe.
+pub fn duty_for(design: Design, pick: u8) -> Duty {
+  (stiffness, give) = (5.0, F64(design.offset) * (10.0).powi(-Int(pick % 5)))
+  Duty { torque: stiffness * give * F64(design.offset * design.lobes()), stiffness }
 }

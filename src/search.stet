@@ -3,14 +3,17 @@ part proofs/search
 
 import ./between { stays_clear }
 import ./binding { clears_every_pin, min_gap, never_binds, still_clears }
+import ./choice { Contender, choose }
 import ./clearance { limits_hold }
 import ./design { Amount, Design, Length, Millimeters }
 import ./mesh { AngleCount, Mesh, gap, max_angles }
 import ./play { Play, likely_worst_play, worst_play }
 import ./profile { Change, Profile, deeper_folds_too, is_too_deep, safe_profile_is_made }
 import ./prospect { Prospect, all_hold, in_order, shortcuts_hold }
+import ./rating { Rating }
 import ./sweep
 import ./track { Track }
+import ./worst { Worst }
 
 pub type StepCount = Int where 0 <= it <= 10_000
 
@@ -82,6 +85,9 @@ pub table Fault | advice: LogLine {
   slips         | "the lobes slip past the pins; try tighter tolerances or a larger offset"
 }
 
+// Shrinks run, but none is within the limits.
+pub data Exceeded { closest: Contender }
+
 // What came of one shrink.
 pub type Trial = runs(Candidate) | rejected(Fault)
 
@@ -128,7 +134,22 @@ pub fn Search.run(mesh: Mesh, grid: Grid) -> Search {
     every shrink in 0..=grid.steps { outcome(mesh, grid, shrink) is none }
   }
 
-  best = winner(mesh, grid)
+  Search.checked(mesh, grid, winner(mesh, grid))
+}
+
+// Keeps the winner if it's within the limits, and otherwise finds the least play that is.
+pub fn Search.within(self, rating: Rating) -> Search {
+  if not rating.has_limits() { return self }
+  if rating.allows(Worst.of(@mesh, @best.profile, rating).peaks) { return self }
+
+  chosen = choose(@mesh, @grid, rating) else panic("the winner runs")
+  if not rating.allows(chosen.peaks) { fail Exceeded { closest: chosen } }
+  Search.checked(@mesh, @grid, chosen.candidate)
+}
+
+fn Search.checked(mesh: Mesh, grid: Grid, best: Candidate) -> Search {
+  proved require best.is_sound(mesh.design), best.is_within(grid)
+
   if not clears_every_pin(mesh, best.profile) { panic("the search misses no pin that binds") }
   Search { mesh, grid, best }
 }

@@ -63,12 +63,16 @@ pub fn peaks_at(site: Site, mesh: Mesh, profile: Profile, rating: Rating) -> Pea
   Peaks { load, stress: if rating.face is some(face) { face.stress(crowding) } else { 0.0 } }
 }
 
-// The profile has to run, without binding or slipping.
-pub fn worst_peaks(mesh: Mesh, profile: Profile, rating: Rating) -> Peaks {
-  var peaks = Peaks {}
-  for each in parallel.map(sites_of(mesh), site => peaks_at(site, mesh, profile, rating)) {
-    peaks = peaks.with_those_of(each)
-  }
+// A profile's peaks over all the sites, and the site where it's furthest toward a limit or past
+// one.
+pub data Worst { peaks: Peaks, hardest: Site }
 
-  peaks
+// The profile has to run, without binding or slipping.
+pub fn Worst.of(mesh: Mesh, profile: Profile, rating: Rating) -> Worst {
+  sites = sites_of(mesh)
+  by_site = parallel.map(sites, site => peaks_at(site, mesh, profile, rating))
+  var peaks = Peaks {}
+  for each in by_site { peaks = peaks.with_those_of(each) }
+  at = by_site.find_max_by(each => rating.ratio(each)) else panic("a mesh has sites")
+  Worst { peaks, hardest: sites[at] }
 }

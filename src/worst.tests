@@ -2,11 +2,8 @@ import ./design { Design, Sizes, Tolerances }
 import ./load { Duty, Loads }
 import ./plain { Reducer, every_error }
 import ./profile { Change }
-import ./rating { Face }
-import ./samples { Recipe, all_within, twelve_pins }
+import ./samples { Recipe, all_within, duty_for, steel, twelve_pins }
 import ./search { Grid, outcome }
-
-const steel = Face { width: 10, modulus: 115.0 }
 
 // Compares with every pin of the plain version, in all 81 combinations, through one pitch.
 fn compare_peaks(mesh: Mesh, profile: Profile, duty: Duty) {
@@ -22,7 +19,7 @@ fn compare_peaks(mesh: Mesh, profile: Profile, duty: Duty) {
     }
   }
 
-  peaks = worst_peaks(mesh, profile, Rating { duty, face: steel })
+  peaks = Worst.of(mesh, profile, Rating { duty, face: steel }).peaks
   expect (peaks.load / load).is_near(1.0, 1e-6)
   expect (peaks.stress / stress).is_near(1.0, 1e-4)
 }
@@ -34,15 +31,11 @@ fn compare_change(design: Design, change: Change, angles: Int, duty: Duty) {
 
 test "the worst load and stress are the plain version's" (recipe: Recipe, softness: u8) {
   set_time_limit(120s)
-
-  // The loads run from one that a lone pin bears to one that every pin in reach shares.
   few = Recipe { ..recipe, pins: 3 + recipe.pins % 20 }
   mesh = Mesh.new(few.design(), 64)
   grid = Grid { step: few.grain() * 6 + 0.000_05, steps: 10 }
   found = outcome(mesh, grid, few.amounts.0) else return
-  give = F64(mesh.design.offset) * (10.0).powi(-Int(softness % 5))
-  torque = 500.0 * give * F64(mesh.design.offset * mesh.design.lobes())
-  compare_peaks(mesh, found.profile, Duty { torque, stiffness: 500.0 })
+  compare_peaks(mesh, found.profile, duty_for(mesh.design, softness))
 }
 
 test "so they are if the angles are split among sites, or the tolerances are large and unequal" {
@@ -70,7 +63,7 @@ test "with no tolerances, the worst load is the peak force" (recipe: Recipe, dut
   mesh = Mesh.new(Recipe { ..recipe, tolerances: (0, 0, 0, 0) }.design(), 600)
   found =
     outcome(mesh, Grid { step: recipe.grain() + 0.000_1, steps: 10 }, recipe.amounts.0) else return
-  peaks = worst_peaks(mesh, found.profile, Rating { duty })
+  peaks = Worst.of(mesh, found.profile, Rating { duty }).peaks
   expect (peaks.load / Loads.of(mesh, found.profile, duty).peak_force()).is_near(1.0, 1e-12)
   expect peaks.stress == 0.0
 }

@@ -1,0 +1,91 @@
+import ./design { Sizes }
+import ./load { Duty, Positive }
+import ./samples { Recipe, duty_for, steel, twelve_pins }
+import ./search { Search }
+
+// Measures every shrink that runs, in order.
+fn measure_all(mesh: Mesh, grid: Grid, rating: Rating) -> List<Contender> {
+  List.filled_by(grid.steps + 1, steps => outcome(mesh, grid, steps)).filter_map(found => {
+    candidate = try found
+    Contender { candidate, peaks: Worst.of(mesh, candidate.profile, rating).peaks }
+  })
+}
+
+// Chooses as the ticket says to. `min_by` takes the first of a tie, which is the smaller shrink.
+fn compare_choice(search: Search, all: [Contender], rating: Rating) {
+  (load, stress) = (rating.max_load else F64.infinity(), rating.max_stress else F64.infinity())
+  within = all.filter(each => each.peaks.load <= load and each.peaks.stress <= stress)
+  if within.min_by(each => each.candidate.play) is some(best) {
+    expect search.within(rating).best == best.candidate
+    expect choose(search.mesh, search.grid, rating) == best
+  } else {
+    closest = all.min_by(each => max(each.peaks.load / load, each.peaks.stress / stress))
+      else panic("one runs")
+    _ = search.within(rating) catch e {
+      expect e.closest == closest
+      return
+    }
+
+    panic("none is within the limits")
+  }
+}
+
+// Each limit is some shrink's very figure, or a hair below that, or far below, or isn't given.
+fn limit_from(figures: [F64], pick: u8) -> Positive? {
+  figure = figures[Int(pick) / 4 % figures.size]
+  limit = match pick % 4 {
+    0 => figure
+    1 => figure.nextafter(0.0)
+    2 => figure * 0.9
+    else => return none
+  }
+
+  Positive.of(limit)
+}
+
+fn compare_limits(mesh: Mesh, grid: Grid, duty: Duty, picks: [(u8, u8)]) {
+  search = Search.run(mesh, grid) catch _ { return }
+  all = measure_all(mesh, grid, Rating { duty, face: steel })
+  for (load_pick, stress_pick) in picks {
+    compare_choice(search, all, Rating {
+      duty,
+      face: steel,
+      max_load: limit_from(all.map(each => each.peaks.load), load_pick),
+      max_stress: limit_from(all.map(each => each.peaks.stress), stress_pick),
+    })
+  }
+}
+
+test "the choice is that of measuring every shrink" (
+  recipe: Recipe,
+  softness: u8,
+  picks: [(u8, u8); 3],
+) {
+  set_time_limit(120s)
+  few = Recipe { ..recipe, pins: 3 + recipe.pins % 12 }
+  mesh = Mesh.new(few.design(), 64 + Int(softness))
+  grid = Grid { step: few.grain() * 4 + 0.000_05, steps: 10 }
+  compare_limits(mesh, grid, duty_for(mesh.design, softness), picks)
+}
+
+test "so it is in a fine search, or one that goes on until the profile folds or slips" {
+  set_time_limit(120s)
+  (sizes, grid) = each(
+    (twelve_pins(), Grid { step: 0.001, steps: 60 }),
+    (Sizes { ..twelve_pins(), offset: 4, pin_radius: 5.115 }, Grid { step: 0.002, steps: 40 }),
+    (Sizes { ..twelve_pins(), offset: 0.03 }, Grid { step: 0.002, steps: 40 }),
+  )
+
+  // One pin bears the lighter load, which then jumps about from one shrink to the next.
+  duty = Duty { torque: each(0.01, 200.0), stiffness: 500.0 }
+  picks = List.filled_by(12, i => (u8(21 * i), u8(255 - 22 * i)))
+  compare_limits(Mesh.new(sizes.checked(), 120), grid, duty, picks)
+}
+
+test "a tie goes to the smaller shrink among those that are over the limits" {
+  (mesh, grid) = (Mesh.new(twelve_pins(), 64), Grid { step: 0.03, steps: 1 })
+  rating = Rating { duty: Duty { torque: 20.0, stiffness: 500.0 }, max_load: 100.0 }
+  [smaller, larger] = measure_all(mesh, grid, rating) else panic("both run")
+  tied = Contender { ..larger, peaks: smaller.peaks }
+  expect smaller.beats(tied, rating) and not tied.beats(smaller, rating)
+}
