@@ -1,6 +1,7 @@
 // The command line. This is the only module that prints, and only `output` uses files.
 import cli
 import io
+import system
 import ./between { stays_clear }
 import ./binding { never_binds }
 import ./csv
@@ -9,8 +10,8 @@ import ./load { Duty, Positive }
 import ./outline { closes, lobes_in }
 import ./output { save }
 import ./rating { Face, Rating }
-import ./report { report }
-import ./search { Grid, Search }
+import ./report { describe_closest, report }
+import ./search { Exceeded, Fault, Grid, Search }
 
 type Angles = Int where 1000 <= it <= 100_000, "has to be from 1000 to 100000"
 
@@ -29,11 +30,15 @@ data Options {
   stiffness: Positive = 500.0,    // stiffness of one pin's contact, in N/um
   width: Length?,                 // thickness of the disc, to report its contact stress
   modulus: Positive?,             // contact modulus of pin and disc, in GPa; 115 if left out
+  max_load: Positive?,            // most force that any pin may bear, in N
+  max_stress: Positive?,          // most contact stress that any pin may have, in MPa
   step: Length = 0.001,           // difference between the changes that are tried
   max_change: Tolerance = 0.1,    // largest shrink or trim to try
   angles: Angles = 4096,          // how many shaft angles to test, at least
   out: cli.File,                  // folder to write outline.csv and load.svg in
-} where modulus is none or width is not none, "--modulus needs --width"
+}
+  where width is not none or (max_stress is none and modulus is none),
+    "--max-stress and --modulus need --width"
 
 Options is cli.Cli { out as "-o --out FOLDER" }
 
@@ -58,13 +63,15 @@ fn Options.rating(self) -> Rating {
   Rating {
     duty: Duty { torque: @torque, stiffness: @stiffness },
     face: @width.map(width => Face { width, modulus: @modulus else steel_on_steel }),
+    max_load: @max_load,
+    max_stress: @max_stress,
   }
 }
 
 fn main() -> u8 {
   // The one search is of the sizes, angles and grid that were asked for.
   claim Search.of.calls.size <= 1
-  claim before Search.of(design, angles, grid) {
+  claim before Search.of(design, angles, grid, _) {
     any cli.read<Options>(_, _, _, _, _) returned options { options.ask_for(design, angles, grid) }
   }
 
@@ -95,8 +102,14 @@ fn main() -> u8 {
     else return cli.report(cli.invalid("disc", "--max-change can be at most 10000 steps"))
 
   rating = options.rating()
-  search = Search.of(design, options.angles, grid) catch fault {
-    return io.report(1, "disc: {fault.advice}")
+  search = Search.of(design, options.angles, grid, rating) catch e {
+    return match e {
+      Fault(fault) => io.report(1, "disc: {fault.advice}")
+      Exceeded(exceeded) => {
+        closest = system.unquoted_line(describe_closest(exceeded.closest, rating))
+        io.report(1, "disc: no profile is within the limits; the closest is {closest}")
+      }
+    }
   }
 
   rows = save(options.out.path(), search, rating) catch e { return io.report(3, "disc: {e}") }

@@ -1,4 +1,5 @@
 // The text that compares the profiles.
+import ./choice { Contender }
 import ./design { Millimeters }
 import ./load { Loads }
 import ./rating { Rating }
@@ -34,9 +35,11 @@ pub fn report(search: Search, rating: Rating, rows: [Row]) -> Text {
     text.add("Stress is for a width of {width} mm and a modulus of {face.modulus} GPa.\n")
   }
 
+  if rating.has_limits() { text.add("Limits: {limits_text(rating)}.\n") }
   text.add("\n{headings(rating)}")
   for row in rows {
-    text.add("{row.cells}{if row.is_best { "  <- best" } else { "" }}\n")
+    mark = if row.is_best { "  <- best" } else if row.is_over { "  over" } else { "" }
+    text.add("{row.cells}{mark}\n")
   }
 
   text.add("\nRecommended: {describe(best)}.\n")
@@ -49,6 +52,13 @@ pub fn report(search: Search, rating: Rating, rows: [Row]) -> Text {
   }
 
   text
+}
+
+fn limits_text(rating: Rating) -> Text {
+  var limits = List<Text>()
+  if rating.max_load is some(load) { limits.push("{load} N") }
+  if rating.max_stress is some(stress) { limits.push("{stress} MPa") }
+  limits.join(" and ")
 }
 
 fn headings(rating: Rating) -> Text {
@@ -75,8 +85,14 @@ pub fn describe(candidate: Candidate) -> Text {
     + "for at most {arcminutes(candidate.play)} arcmin of free play"
 }
 
-// One line of the table.
-pub type Row { cells: Text, is_best: Bool, is_overloaded: Bool = false }
+pub fn describe_closest(closest: Contender, rating: Rating) -> Text {
+  (shrink, peaks) = (closest.candidate.profile.change.shrink, closest.peaks)
+  stress = if rating.face is none { "" } else { " and {megapascals(peaks.stress)} MPa" }
+  "shrink {micrometers(shrink)} um, at {newtons(peaks.load)} N{stress}"
+}
+
+// One line of the table. It's over if it exceeds a limit, and overloaded if the spring model fails.
+pub type Row { cells: Text, is_best: Bool, is_over: Bool = false, is_overloaded: Bool = false }
 
 // The shrink is in steps.
 pub fn Row.of(search: Search, rating: Rating, steps: Int) -> Row {
@@ -97,10 +113,10 @@ pub fn Row.of(search: Search, rating: Rating, steps: Int) -> Row {
         loads.peak_force().to_fixed(1),
       ]
 
-      var force = loads.peak_force()
+      var force = loads.peak_force(), is_over = false
       if rating.needs_peaks() {
         peaks = Worst.of(search.mesh, candidate.profile, rating).peaks
-        force = peaks.load
+        (force, is_over) = (peaks.load, not rating.allows(peaks))
         cells.push(newtons(peaks.load))
         if rating.face is not none { cells.push(megapascals(peaks.stress)) }
       }
@@ -109,7 +125,7 @@ pub fn Row.of(search: Search, rating: Rating, steps: Int) -> Row {
       // height.
       give = force / rating.duty.stiffness / 1000.0
       is_overloaded = give > F64(search.mesh.design.offset) / 10.0
-      Row { cells: columns(cells), is_best, is_overloaded }
+      Row { cells: columns(cells), is_best, is_over, is_overloaded }
     }
   }
 }

@@ -100,7 +100,7 @@ pub type Search { pub readonly mesh: Mesh, pub readonly grid: Grid, pub readonly
 
 // Searches at this many shaft angles, and then at more for as long as the winner binds between
 // them.
-pub fn Search.of(design: Design, angles: AngleCount, grid: Grid) -> Search {
+pub fn Search.of(design: Design, angles: AngleCount, grid: Grid, rating: Rating) -> Search {
   claim if succeeds {
     result.mesh.design == design and result.mesh.shaft.angles() >= angles and result.grid == grid
   }
@@ -113,7 +113,7 @@ pub fn Search.of(design: Design, angles: AngleCount, grid: Grid) -> Search {
 
   var count = angles
   loop {
-    search = Search.run(Mesh.new(design, count), grid)
+    search = Search.run(Mesh.new(design, count), grid).within(rating)
     if stays_clear(search.mesh, search.best.profile) { return search }
     if count == max_angles { fail Fault.binds }
     count = min(4 * count, max_angles)

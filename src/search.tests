@@ -1,9 +1,11 @@
 import ./design { Design, Sizes, Tolerances }
 import ./exhaustive
+import ./load { Duty }
 import ./plain { Disc, Errors, Reducer, every_error }
 import ./samples { Recipe, all_within, millimeters, twelve_pins }
 
 const coarse = Grid { step: 0.005, steps: 12 }
+const unlimited = Rating { duty: Duty { torque: 20.0, stiffness: 500.0 } }
 
 fn search_for(sizes: Sizes, grid: Grid = coarse) -> Search {
   Search.run(Mesh.new(sizes.checked(), 64), grid)
@@ -57,7 +59,7 @@ test "a recommendation clears the pins at every shaft angle, tested or not" (dra
   recipe = Recipe { ..drawn, pins: 3 + drawn.pins % 20, scale: :largest }
   design = recipe.design()
   grid = Grid { step: millimeters(F64(recipe.grain()) / 100.0) + 0.000_001, steps: 6000 }
-  change = (Search.of(design, 64, grid) catch _ { return }).best.profile.change
+  change = (Search.of(design, 64, grid, unlimited) catch _ { return }).best.profile.change
   tolerances = design.tolerances
   for (ring, offset) in [(-1.0, -1.0), (-1.0, 1.0), (1.0, -1.0), (1.0, 1.0)] {
     errors = Errors {
@@ -252,6 +254,18 @@ test "more angles are tested only if the winner would bind between them" {
   tolerances = all_within(0.6)
   deep = Sizes { pins: 3, ring_radius: 200, pin_radius: 17.7, offset: 65.74, tolerances }
   (sizes, angles) = each((twelve_pins(), 1008), (deep, 4002))
-  search = Search.of(sizes.checked(), 1000, Grid { step: 0.001, steps: 2000 })
+  search = Search.of(sizes.checked(), 1000, Grid { step: 0.001, steps: 2000 }, unlimited)
   expect search.mesh.shaft.angles() == angles
+}
+
+test "a search that's repeated at more angles keeps the limits" {
+  set_time_limit(120s)
+  tolerances = all_within(0.6)
+  deep = Sizes { pins: 3, ring_radius: 200, pin_radius: 17.7, offset: 65.8, tolerances }.checked()
+  (grid, rating) = (Grid { step: 0.001, steps: 1300 }, Rating { ..unlimited, max_load: 415.0 })
+  search = Search.of(deep, 1000, grid, rating)
+  expect search.mesh.shaft.angles() == 4002
+  expect Worst.of(search.mesh, search.best.profile, rating).peaks.load <= 415.0
+  expect Worst.of(search.mesh, Search.run(search.mesh, grid).best.profile, rating).peaks.load
+    > 415.0
 }
