@@ -12,6 +12,7 @@ import ./output { save }
 import ./rating { Face, Rating }
 import ./report { describe_closest, report }
 import ./search { Exceeded, Fault, Grid, Search }
+import ./worst { never_exceeds }
 
 type Angles = Int where 1000 <= it <= 100_000, "has to be from 1000 to 100000"
 
@@ -69,10 +70,12 @@ fn Options.rating(self) -> Rating {
 }
 
 fn main() -> u8 {
-  // The one search is of the sizes, angles and grid that were asked for.
+  // The one search is of the sizes, angles, grid and limits that were asked for.
   claim Search.of.calls.size <= 1
-  claim before Search.of(design, angles, grid, _) {
-    any cli.read<Options>(_, _, _, _, _) returned options { options.ask_for(design, angles, grid) }
+  claim before Search.of(design, angles, grid, rating) {
+    any cli.read<Options>(_, _, _, _, _) returned options {
+      options.ask_for(design, angles, grid) and options.ask_to_bear(rating)
+    }
   }
 
   // Nothing is written unless a profile runs.
@@ -91,6 +94,13 @@ fn main() -> u8 {
         and closes(outline.points())
         and lobes_in(outline.points(), outline.profile) == design.pins - 1
     }
+  }
+
+  // It's within the limits that the search was given.
+  claim before save(_, search, rating) {
+    any Search.of(_, _, _, asked) returned found {
+      identical(found, search) and identical(asked, rating)
+    } and never_exceeds(search.mesh, search.best.profile, rating)
   }
 
   options = cli.read<Options>("disc") catch e { return cli.report(e) }
@@ -132,4 +142,11 @@ spec fn Options.ask_for(self, design: Design, angles: Int, grid: Grid) -> Bool {
     and angles == @angles
     and grid.step == @step
     and grid.step * grid.steps <= @max_change < grid.step * (grid.steps + 1)
+}
+
+spec fn Options.ask_to_bear(self, rating: Rating) -> Bool {
+  (rating.duty.torque, rating.duty.stiffness) == (@torque, @stiffness)
+    and (rating.max_load, rating.max_stress) == (@max_load, @max_stress)
+    and rating.face?.width == @width
+    and if rating.face is some(face) { face.modulus == (@modulus else 115.0) }
 }

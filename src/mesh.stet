@@ -106,6 +106,7 @@ pub fn tested_errors(tolerance: Tolerance) -> List<Millimeters> {
 
 pub fn Mesh.new(design: Design, angles: AngleCount) -> Mesh {
   claim result.design == design, result.shaft.angles() >= angles
+  claim result.is_for(design, angles)
 
   shaft = Shaft.new(design, angles)
   assemblies = tested_assemblies(design, shaft)
@@ -145,6 +146,11 @@ fn larger_ring_is_looser(design: Design) -> Bool {
   offset = F64(design.offset + design.tolerances.offset)
   nearest = F64(design.ring_radius - design.tolerances.ring) - offset
   offset.hypot(F64(design.offset * design.lobes())) < 0.99 * nearest
+}
+
+// It's this design's, at this many angles once they're rounded up.
+pub spec fn Mesh.is_for(self, design: Design, angles: Int) -> Bool {
+  @design == design and angles <= @shaft.angles() < angles + 2 * design.pins
 }
 
 // It's one of the tested assemblies.

@@ -45,6 +45,7 @@ pub spec fn same_shrinks(prospects: [Prospect], others: [Prospect]) -> Bool {
 
 // What the search takes from geometry. Both parts are only tested.
 pub spec fn shortcuts_hold(mesh: Mesh, grid: Grid) -> Bool {
+  opaque
   closest_pins_are_found(mesh, grid) and baselines_hold(mesh, grid)
 }
 
@@ -120,6 +121,7 @@ fn clear_row(edit row: [Prospect], mesh: Mesh, grid: Grid, moves: [contact.Move]
     all_hold(row, mesh, grid)
   }
 
+  proof unfold shortcuts_hold(mesh, grid)
   excess = mesh.design.tolerances.excess()
   tracks = row.map(each => each.track(mesh, grid))
   standoffs = contact.standoffs_from(moves, Tracks.of(tracks), center)
@@ -165,6 +167,7 @@ fn measure_group(edit group: [Prospect], mesh: Mesh, grid: Grid, where_worst: Pl
   }
 
   baseline = Baseline.of(group, mesh, grid, where_worst) else return
+  proof unfold shortcuts_hold(mesh, grid)
   prove if shortcuts_hold(mesh, grid) and all_hold(group, mesh, grid) {
     is_group(group, mesh, grid) and every each in group {
       if outcome(mesh, grid, each.shrink) is some(found) { baseline.play_of(each) <= found.play }

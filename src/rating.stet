@@ -34,11 +34,26 @@ pub type Figure = F64 where 0.0 <= it <= F64.max_value()
 pub data Peaks { load: Figure = 0.0, stress: Figure = 0.0 }
 
 pub fn Peaks.with_those_of(self, other: Peaks) -> Peaks {
+  claim @are_at_most(result), other.are_at_most(result)
+  claim result.load == @load or result.load == other.load
+  claim result.stress == @stress or result.stress == other.stress
+
   Peaks { load: max(@load, other.load), stress: max(@stress, other.stress) }
+}
+
+pub spec fn Peaks.are_at_most(self, other: Peaks) -> Bool {
+  @load <= other.load and @stress <= other.stress
+}
+
+pub spec fn Peaks.are_within(self, rating: Rating) -> Bool {
+  @load <= (rating.max_load else F64.infinity())
+    and @stress <= (rating.max_stress else F64.infinity())
 }
 
 // This doesn't go by `ratio`, which is rounded.
 pub fn Rating.allows(self, peaks: Peaks) -> Bool {
+  claim result == peaks.are_within(self)
+
   if @max_load is some(limit) and peaks.load > limit { return false }
   if @max_stress is some(limit) and peaks.stress > limit { return false }
   true
@@ -46,9 +61,27 @@ pub fn Rating.allows(self, peaks: Peaks) -> Bool {
 
 // Returns the greatest ratio of a figure to its limit, or 0 if there's no limit.
 pub fn Rating.ratio(self, peaks: Peaks) -> F64 {
+  claim result >= 0.0
+
   max(share_of(@max_load, peaks.load), share_of(@max_stress, peaks.stress))
 }
 
 fn share_of(limit: Positive?, figure: Figure) -> F64 {
   if limit is some(most) { figure / most } else { 0.0 }
+}
+
+// Rounding can't give greater peaks a smaller ratio.
+pub proof fn ratio_grows(rating: Rating, low: Peaks, high: Peaks) {
+  require low.are_at_most(high)
+
+  claim rating.ratio(low) <= rating.ratio(high)
+
+  share_grows(rating.max_load, low.load, high.load)
+  share_grows(rating.max_stress, low.stress, high.stress)
+}
+
+proof fn share_grows(limit: Positive?, low: Figure, high: Figure) {
+  require low <= high
+
+  claim 0.0 <= share_of(limit, low) <= share_of(limit, high)
 }

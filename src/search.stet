@@ -3,7 +3,7 @@ part proofs/search
 
 import ./between { stays_clear }
 import ./binding { clears_every_pin, min_gap, never_binds, still_clears }
-import ./choice { Contender, choose }
+import ./choice { Contender, choose, leads_all }
 import ./clearance { limits_hold }
 import ./design { Amount, Design, Length, Millimeters }
 import ./mesh { AngleCount, Mesh, gap, max_angles }
@@ -13,7 +13,7 @@ import ./prospect { Prospect, all_hold, in_order, shortcuts_hold }
 import ./rating { Rating }
 import ./sweep
 import ./track { Track }
-import ./worst { Worst }
+import ./worst { Worst, never_exceeds }
 
 pub type StepCount = Int where 0 <= it <= 10_000
 
@@ -73,7 +73,7 @@ spec fn Candidate.is_within(self, grid: Grid) -> Bool {
 
 // It's just what the trial of some shrink on the grid finds, with its worst play and not its
 // likely.
-spec fn Candidate.is_an_outcome(self, mesh: Mesh, grid: Grid) -> Bool {
+pub spec fn Candidate.is_an_outcome(self, mesh: Mesh, grid: Grid) -> Bool {
   any steps in 0..=grid.steps {
     outcome(mesh, grid, steps) is some(found) and identical(found, self)
   }
@@ -107,17 +107,109 @@ pub fn Search.of(design: Design, angles: AngleCount, grid: Grid, rating: Rating)
 
   claim if succeeds { stays_clear(result.mesh, result.best.profile) }
   claim if succeeds { result.best.is_an_outcome(result.mesh, grid) }
-  claim if succeeds and shortcuts_hold(result.mesh, grid) {
-    every shrink in 0..=grid.steps { keeps_up(result.best, outcome(result.mesh, grid, shrink)) }
+  claim if succeeds { never_exceeds(result.mesh, result.best.profile, rating) }
+  claim if succeeds and shortcuts_hold(result.mesh, result.grid) {
+    has_least_play(result.best, result.mesh, result.grid, rating)
+  }
+
+  // It fails only if it comes to a pass in which no shrink runs within the limits, or if even the
+  // winner at the most angles binds between them.
+  claim if fails {
+    any last: Int { gives_up_at(last, design, angles, grid, rating) }
   }
 
   var count = angles
+  spec var pass = 0
   loop {
-    search = Search.run(Mesh.new(design, count), grid).within(rating)
-    if stays_clear(search.mesh, search.best.profile) { return search }
+    invariant 0 <= pass < count, count == angles_in(pass, angles), count >= angles
+    invariant comes_to(pass, design, angles, grid, rating)
+
+    proof next_pass(pass, design, angles, count, grid, rating)
+    if Search.pass(design, count, grid, rating) is some(search) { return search }
     if count == max_angles { fail Fault.binds }
     count = min(4 * count, max_angles)
+    spec pass += 1
   }
+}
+
+spec fn gives_up_at(
+  last: Int,
+  design: Design,
+  angles: AngleCount,
+  grid: Grid,
+  rating: Rating,
+) -> Bool {
+  count = angles_in(last, angles)
+  comes_to(last, design, angles, grid, rating)
+    and (has_no_winner(design, count, grid, rating)
+      or (count == 1_000_000 and winner_binds(design, count, grid, rating)))
+}
+
+spec fn comes_to(
+  pass: Int,
+  design: Design,
+  angles: AngleCount,
+  grid: Grid,
+  rating: Rating,
+) -> Bool {
+  pass >= 0 and every earlier in 0..pass {
+    winner_binds(design, angles_in(earlier, angles), grid, rating)
+  }
+}
+
+// Passes count from 0, and each has four times the angles of the last.
+spec fn angles_in(pass: Int, first: AngleCount) -> AngleCount {
+  if pass <= 0 { first } else { min(4 * angles_in(pass - 1, first), 1_000_000) }
+}
+
+// No shrink runs within the limits.
+spec fn has_no_winner(design: Design, count: AngleCount, grid: Grid, rating: Rating) -> Bool {
+  opaque
+  any mesh: Mesh {
+    mesh.is_for(design, count)
+      and if shortcuts_hold(mesh, grid) { has_least_play(none, mesh, grid, rating) }
+  }
+}
+
+// The least play within the limits belongs to a profile that binds between the tested angles.
+spec fn winner_binds(design: Design, count: AngleCount, grid: Grid, rating: Rating) -> Bool {
+  opaque
+  any search: Search {
+    search.mesh.is_for(design, count)
+      and search.grid == grid
+      and search.is_won(rating)
+      and not stays_clear(search.mesh, search.best.profile)
+  }
+}
+
+// Its best has the least play of the shrinks that run within the limits.
+spec fn Search.is_won(self, rating: Rating) -> Bool {
+  @best.is_an_outcome(@mesh, @grid)
+    and never_exceeds(@mesh, @best.profile, rating)
+    and if shortcuts_hold(@mesh, @grid) { has_least_play(@best, @mesh, @grid, rating) }
+}
+
+// Returns none if the winner binds between the tested angles.
+fn Search.pass(design: Design, count: AngleCount, grid: Grid, rating: Rating) -> Search? {
+  claim if succeeds and result is some(search) {
+    search.mesh.design == design
+      and search.mesh.shaft.angles() >= count
+      and search.grid == grid
+      and search.is_won(rating)
+      and stays_clear(search.mesh, search.best.profile)
+  }
+
+  claim if succeeds and result is none { winner_binds(design, count, grid, rating) }
+  claim if fails { has_no_winner(design, count, grid, rating) }
+
+  mesh = Mesh.new(design, count)
+  proof none_wins(mesh, design, count, grid, rating)
+  unlimited = Search.run(mesh, grid)
+  proof none_wins(unlimited.mesh, design, count, unlimited.grid, rating)
+  search = unlimited.within(rating)
+  proof keeps_the_win(unlimited, search, rating)
+  proof binds_here(search, design, count, rating)
+  if stays_clear(search.mesh, search.best.profile) { search } else { none }
 }
 
 // Fails with the reason if no change on the grid gives a profile that runs.
@@ -139,12 +231,41 @@ pub fn Search.run(mesh: Mesh, grid: Grid) -> Search {
 
 // Keeps the winner if it's within the limits, and otherwise finds the least play that is.
 pub fn Search.within(self, rating: Rating) -> Search {
+  proved require @best.is_an_outcome(@mesh, @grid)
+  claim if rating.max_load is none and rating.max_stress is none {
+    succeeds and identical(result, self)
+  }
+
+  claim if succeeds { identical(result.mesh, @mesh) and result.grid == @grid }
+  claim if succeeds { result.best.is_an_outcome(@mesh, @grid) }
+  claim if succeeds { never_exceeds(@mesh, result.best.profile, rating) }
+  claim if succeeds and is_unbeaten(@best, @mesh, @grid) {
+    has_least_play(result.best, @mesh, @grid, rating)
+  }
+
+  claim if fails { has_least_play(none, @mesh, @grid, rating) }
+  claim if fails Exceeded(exceeded) {
+    exceeded.closest.is_measured(@mesh, @grid, rating)
+      and leads_all(exceeded.closest, @mesh, @grid, rating)
+  }
+
   if not rating.has_limits() { return self }
   if rating.allows(Worst.of(@mesh, @best.profile, rating).peaks) { return self }
 
   chosen = choose(@mesh, @grid, rating) else panic("the winner runs")
+  proof first_in_rank_wins(chosen, @mesh, @grid, rating)
   if not rating.allows(chosen.peaks) { fail Exceeded { closest: chosen } }
   Search.checked(@mesh, @grid, chosen.candidate)
+}
+
+// The leader keeps up with every shrink that runs within the limits. If it's none, no shrink does.
+spec fn has_least_play(leader: Candidate?, mesh: Mesh, grid: Grid, rating: Rating) -> Bool {
+  opaque
+  every shrink in 0..=grid.steps {
+    if outcome(mesh, grid, shrink) is some(rival) and never_exceeds(mesh, rival.profile, rating) {
+      keeps_up(leader, rival)
+    }
+  }
 }
 
 fn Search.checked(mesh: Mesh, grid: Grid, best: Candidate) -> Search {

@@ -4,7 +4,7 @@
 // are measured in every combination.
 import parallel
 import ./contact { lanes }
-import ./design { Millimeters }
+import ./design { Millimeters, ends_and_middle }
 import ./load { forces_in }
 import ./mesh { Assembly, Mesh, tested_errors }
 import ./play { Stretch }
@@ -25,22 +25,100 @@ pub data Site {
 const max_stretches = 16
 
 // After one pitch, each pin takes the place of its neighbor. So a pitch of angles stands for all.
-fn sites_of(mesh: Mesh) -> List<Site> {
-  (pitch, tolerances) = (mesh.shaft.pitch, mesh.design.tolerances)
-  stride = pitch.ceil_div(max_stretches).round_up(lanes)
+pub fn sites_of(mesh: Mesh) -> List<Site> {
+  claim every assembly in mesh.assemblies { have_every_error(result, mesh, assembly) }
+
   var sites = List<Site>()
-  for assembly in mesh.assemblies {
-    for pin_error in tested_errors(tolerances.pin) {
-      for profile_error in tested_errors(tolerances.profile) {
-        for first in 0..pitch by stride {
-          width = min(stride, pitch - first)
-          sites.push(Site { assembly, pin_error, profile_error, first, width })
-        }
+  for done, assembly in mesh.assemblies {
+    invariant every each in mesh.assemblies[..done] { have_every_error(sites, mesh, each) }
+
+    sites.append(sites_in(mesh, assembly))
+  }
+
+  sites
+}
+
+fn sites_in(mesh: Mesh, assembly: Assembly) -> List<Site> {
+  claim have_every_error(result, mesh, assembly)
+
+  tolerances = mesh.design.tolerances
+  (pin_errors, profile_errors) = (tested_errors(tolerances.pin), tested_errors(tolerances.profile))
+  var sites = List<Site>()
+  for i, pin_error in pin_errors {
+    invariant every pin in pin_errors[..i] {
+      every profile in profile_errors { have_every_angle(sites, mesh, assembly, pin, profile) }
+    }
+
+    for j, profile_error in profile_errors {
+      invariant every pin in pin_errors[..i] {
+        every profile in profile_errors { have_every_angle(sites, mesh, assembly, pin, profile) }
       }
+
+      invariant every profile in profile_errors[..j] {
+        have_every_angle(sites, mesh, assembly, pin_error, profile)
+      }
+
+      sites.append(stretches_of(mesh, assembly, pin_error, profile_error))
     }
   }
 
   sites
+}
+
+fn stretches_of(
+  mesh: Mesh,
+  assembly: Assembly,
+  pin_error: Millimeters,
+  profile_error: Millimeters,
+) -> List<Site> {
+  claim have_every_angle(result, mesh, assembly, pin_error, profile_error)
+
+  pitch = mesh.shaft.pitch
+  stride = pitch.ceil_div(max_stretches).round_up(lanes)
+  var sites = List<Site>()
+  for first in 0..pitch by stride {
+    invariant every lead in 0..min(first, pitch) {
+      any site in sites { site.has(assembly, pin_error, profile_error, lead) }
+    }
+
+    width = min(stride, pitch - first)
+    sites.push(Site { assembly, pin_error, profile_error, first, width })
+  }
+
+  sites
+}
+
+// The pin and the outline are each as drawn and at both ends of their tolerances, at every angle.
+spec fn have_every_error(sites: [Site], mesh: Mesh, assembly: Assembly) -> Bool {
+  every pin_error in ends_and_middle(mesh.design.tolerances.pin) {
+    every profile_error in ends_and_middle(mesh.design.tolerances.profile) {
+      have_every_angle(sites, mesh, assembly, pin_error, profile_error)
+    }
+  }
+}
+
+spec fn have_every_angle(
+  sites: [Site],
+  mesh: Mesh,
+  assembly: Assembly,
+  pin_error: Millimeters,
+  profile_error: Millimeters,
+) -> Bool {
+  every lead in 0..mesh.shaft.pitch {
+    any site in sites { site.has(assembly, pin_error, profile_error, lead) }
+  }
+}
+
+spec fn Site.has(
+  self,
+  assembly: Assembly,
+  pin_error: Millimeters,
+  profile_error: Millimeters,
+  lead: Int,
+) -> Bool {
+  identical(@assembly, assembly)
+    and (@pin_error, @profile_error) == (pin_error, profile_error)
+    and @first <= lead < @first + @width
 }
 
 // The profile has to run, without binding or slipping.
@@ -69,10 +147,42 @@ pub data Worst { peaks: Peaks, hardest: Site }
 
 // The profile has to run, without binding or slipping.
 pub fn Worst.of(mesh: Mesh, profile: Profile, rating: Rating) -> Worst {
+  claim are_worst(result.peaks, mesh, profile, rating)
+  claim result.peaks.are_within(rating) == never_exceeds(mesh, profile, rating)
+  claim any site in sites_of(mesh) { identical(site, result.hardest) }
+
   sites = sites_of(mesh)
   by_site = parallel.map(sites, site => peaks_at(site, mesh, profile, rating))
   var peaks = Peaks {}
-  for each in by_site { peaks = peaks.with_those_of(each) }
+  for done, each in by_site {
+    invariant every i in 0..done { by_site[i].are_at_most(peaks) }
+    invariant peaks.load == 0.0 or any i in 0..done { by_site[i].load == peaks.load }
+    invariant peaks.stress == 0.0 or any i in 0..done { by_site[i].stress == peaks.stress }
+
+    peaks = peaks.with_those_of(each)
+  }
+
   at = by_site.find_max_by(each => rating.ratio(each)) else panic("a mesh has sites")
   Worst { peaks, hardest: sites[at] }
+}
+
+// No site has a greater load or stress.
+pub spec fn are_worst(peaks: Peaks, mesh: Mesh, profile: Profile, rating: Rating) -> Bool {
+  are_reached(peaks, mesh, profile, rating)
+    and every site in sites_of(mesh) { peaks_at(site, mesh, profile, rating).are_at_most(peaks) }
+}
+
+// Each figure is that of some site, or is still 0.
+pub spec fn are_reached(peaks: Peaks, mesh: Mesh, profile: Profile, rating: Rating) -> Bool {
+  sites = sites_of(mesh)
+  (peaks.load == 0.0
+      or any site in sites { peaks_at(site, mesh, profile, rating).load == peaks.load })
+    and (peaks.stress == 0.0
+      or any site in sites { peaks_at(site, mesh, profile, rating).stress == peaks.stress })
+}
+
+// No limit is exceeded, at any tested tolerance and angle.
+pub spec fn never_exceeds(mesh: Mesh, profile: Profile, rating: Rating) -> Bool {
+  (rating.max_load is none and rating.max_stress is none)
+    or every site in sites_of(mesh) { peaks_at(site, mesh, profile, rating).are_within(rating) }
 }
