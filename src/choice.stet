@@ -91,6 +91,8 @@ fn first_among(outcomes: [Candidate?], mesh: Mesh, rating: Rating) -> Contender?
   var leader: Contender? = none
   loop {
     invariant if leader is some(best) { best.is_among(outcomes, mesh, rating) }
+
+    // Each shrink that runs is either still open, or is known not to beat the leader.
     invariant account_for(open, leader, outcomes, mesh, rating)
 
     (at, candidate) = most_promising(open, rating) else return leader
@@ -117,12 +119,6 @@ fn most_promising(open: [Contender?], rating: Rating) -> (Int, Candidate)? {
 
   var first: (Int, Contender)? = none
   for at, place in open {
-    invariant if first is none {
-      every i in 0..at { open[i] is none }
-    }
-
-    invariant if first is some((i, held)) { 0 <= i < at and identical(open[i], some(held)) }
-
     each = place else continue
     if first is some((_, held)) and held.beats(each, rating) { continue }
     first = (at, each)

@@ -77,6 +77,8 @@ pub proof fn ratio_grows(rating: Rating, low: Peaks, high: Peaks) {
   claim rating.ratio(low) <= rating.ratio(high)
 
   share_grows(rating.max_load, low.load, high.load)
+
+  // The same goes for the stress.
   share_grows(rating.max_stress, low.stress, high.stress)
 }
 

@@ -122,6 +122,8 @@ pub fn Search.of(design: Design, angles: AngleCount, grid: Grid, rating: Rating)
   spec var pass = 0
   loop {
     invariant 0 <= pass < count, count == angles_in(pass, angles), count >= angles
+
+    // Every earlier pass had a winner that binds between its angles.
     invariant comes_to(pass, design, angles, grid, rating)
 
     proof next_pass(pass, design, angles, count, grid, rating)
@@ -205,7 +207,6 @@ fn Search.pass(design: Design, count: AngleCount, grid: Grid, rating: Rating) ->
   mesh = Mesh.new(design, count)
   proof none_wins(mesh, design, count, grid, rating)
   unlimited = Search.run(mesh, grid)
-  proof none_wins(unlimited.mesh, design, count, unlimited.grid, rating)
   search = unlimited.within(rating)
   proof keeps_the_win(unlimited, search, rating)
   proof binds_here(search, design, count, rating)

@@ -29,11 +29,7 @@ pub fn sites_of(mesh: Mesh) -> List<Site> {
   claim every assembly in mesh.assemblies { have_every_error(result, mesh, assembly) }
 
   var sites = List<Site>()
-  for done, assembly in mesh.assemblies {
-    invariant every each in mesh.assemblies[..done] { have_every_error(sites, mesh, each) }
-
-    sites.append(sites_in(mesh, assembly))
-  }
+  for assembly in mesh.assemblies { sites.append(sites_in(mesh, assembly)) }
 
   sites
 }
@@ -45,10 +41,6 @@ fn sites_in(mesh: Mesh, assembly: Assembly) -> List<Site> {
   (pin_errors, profile_errors) = (tested_errors(tolerances.pin), tested_errors(tolerances.profile))
   var sites = List<Site>()
   for i, pin_error in pin_errors {
-    invariant every pin in pin_errors[..i] {
-      every profile in profile_errors { have_every_angle(sites, mesh, assembly, pin, profile) }
-    }
-
     for j, profile_error in profile_errors {
       invariant every pin in pin_errors[..i] {
         every profile in profile_errors { have_every_angle(sites, mesh, assembly, pin, profile) }
@@ -77,10 +69,6 @@ fn stretches_of(
   stride = pitch.ceil_div(max_stretches).round_up(lanes)
   var sites = List<Site>()
   for first in 0..pitch by stride {
-    invariant every lead in 0..min(first, pitch) {
-      any site in sites { site.has(assembly, pin_error, profile_error, lead) }
-    }
-
     width = min(stride, pitch - first)
     sites.push(Site { assembly, pin_error, profile_error, first, width })
   }

@@ -82,8 +82,6 @@ proof fn none_wins(mesh: Mesh, design: Design, count: AngleCount, grid: Grid, ra
       or has_least_play(none, mesh, grid, rating) {
     has_no_winner(design, count, grid, rating)
   }
-
-  prove if is_unbeaten(none, mesh, grid) { has_least_play(none, mesh, grid, rating) }
 }
 
 proof fn binds_here(search: Search, design: Design, count: AngleCount, rating: Rating) {
