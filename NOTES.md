@@ -15,8 +15,8 @@ None.
 8. The recommended profile never exceeds a limit that was given, at any tested tolerance and angle.
 9. A search fails only if no shrink runs within the limits, at the angles that it has come to, or if the
    winner at 1,000,000 angles still binds between them.
-10. Without `--max-load`, `--max-stress`, `--width` and `--modulus`, those features change no answer or
-    file, and cost no time.
+10. A run without `--max-load`, `--max-stress`, `--width` and `--modulus` measures no worst load or stress,
+    so they change none of its answers or files, and cost it no time.
 
 ## Other rules
 - A gap under 0.0001 mm counts as binding, so even a perfect reducer gets a small reduction. A gap
