@@ -1,7 +1,13 @@
 # Notes
 
 ## Open questions
-None.
+- **Is a refusal right when `--decimals` is too coarse for the disc?** The ticket names no such failure, but
+  rules 1 to 3 outrank it. If no rounding is found that keeps them, nothing is written and the exit code is 1.
+- **Should the report allow for the rounding?** It's rounded into the metal, by up to 0.014 mm at two places,
+  which adds play and shifts load between the pins. The ticket keeps the report as it is, so its figures
+  and the limits are for the exact profile.
+- **May `--decimals 9` write `-0.000000000`?** A run without the option sometimes does. The ticket forbids a
+  minus zero, but also wants those two runs alike and the old one unchanged, so at nine places it stays.
 
 ## Rules that must always hold
 1. The outline closes, and has exactly one lobe fewer than there are pins.
@@ -17,6 +23,12 @@ None.
    winner at 1,000,000 angles still binds between them.
 10. A run without `--max-load`, `--max-stress`, `--width` and `--modulus` measures no worst load or stress,
     so they change none of its answers or files, and cost it no time.
+11. Rules 1 to 3 hold for the outline as it's written, to any number of places: it closes, keeps its lobes,
+    doesn't cross or touch itself, and touches no pin.
+12. With `--decimals N`, every x and y has exactly N decimal places, and is within one unit in the last
+    place of its point on the profile. With N below 9, no two neighboring lines have the same x and y.
+13. `--decimals` changes neither the recommendation nor the chart. Without it, or with 9, nothing is
+    rounded further, and the files and the speed are the same.
 
 ## Other rules
 - A gap under 0.0001 mm counts as binding, so even a perfect reducer gets a small reduction. A gap
@@ -43,5 +55,9 @@ None.
   That goes by the worst load if it's shown, and otherwise by the peak force.
 - The outline runs counterclockwise from a root on the x axis. In the chart, pins are numbered
   counterclockwise from the x axis, and the input shaft turns that way too.
-- A run replaces outline.csv and then load.svg, each whole. One that finds no profile leaves an earlier
-  run's files as they were.
+- Below nine places, a point goes to the nearest place that adds no more than 0.000001 mm of metal, if
+  that keeps rule 11. A side that does add metal has to leave a gap of 0.00005 mm.
+- Of neighboring lines with the same x and y, the first stays, with its curvature. Below nine places, a
+  curvature of zero has no minus sign either.
+- A run replaces outline.csv and then load.svg, each whole. One that finds no profile, or no rounding,
+  leaves an earlier run's files as they were.
