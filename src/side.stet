@@ -1,4 +1,4 @@
-// The straight sides of an outline, and whether they meet the pins.
+// The straight sides of an outline, and whether they meet each other or the pins.
 import math { tau }
 import ./mesh { Assembly, Mesh }
 import ./plane { Vector }
@@ -24,6 +24,27 @@ fn Side.distance_to(self, other: Side) -> F64 {
     min(@squared_distance_to(other.from), @squared_distance_to(other.to)),
     min(other.squared_distance_to(@from), other.squared_distance_to(@to)),
   ).sqrt()
+}
+
+fn Side.low(self) -> Vector { @from.min(@to) }
+fn Side.high(self) -> Vector { @from.max(@to) }
+
+// Returns whether two sides of a closed polygon cross or touch, other than where one follows the
+// other. There are at least four sides, and the corners are whole numbers.
+pub fn meets_itself(corners: [Vector]) -> Bool {
+  var sides =
+    List.filled_by(corners.size - 1, i => (i, Side { from: corners[i], to: corners[i + 1] }))
+  sides.sort_by(((_, side)) => side.low().x)
+  for done, (i, side) in sides {
+    for (j, other) in sides[done + 1..] {
+      if other.low().x > side.high().x { break }
+      if other.low().y > side.high().y or other.high().y < side.low().y { continue }
+      are_neighbors = (i - j).abs() == 1 or (i - j).abs() == sides.size - 1
+      if not are_neighbors and side.distance_to(other) == 0.0 { return true }
+    }
+  }
+
+  false
 }
 
 // A gap that's within twice this of enough may be judged too small.

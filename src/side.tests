@@ -23,6 +23,41 @@ test "the distance between two sides is from an end of one, unless they cross" {
   expect level.distance_to(other) == distance and other.distance_to(level) == distance
 }
 
+fn closed(corners: [(Int, Int)]) -> List<Vector> {
+  (corners + [corners[0]]).map(((x, y)) => vec2(F64(x), F64(y)))
+}
+
+expect not meets_itself(closed([(0, 0), (1, 0), (2, 0), (2, 1), (1, 1), (1, 2), (0, 2)]))
+expect meets_itself(closed([(0, 0), (1, 1), (1, 0), (0, 1)]))
+
+// One touches its own side, and one doubles back where it closes.
+expect meets_itself(closed([(0, 0), (4, 0), (4, 4), (2, 0), (0, 4)]))
+expect meets_itself(closed([(0, 0), (1, 0), (3, 3), (3, -3), (1, 0)]))
+
+// The textbook's test: their boxes overlap, and each reaches the other's line.
+fn plainly_meet(a: Side, b: Side) -> Bool {
+  low = a.from.min(a.to).max(b.from.min(b.to))
+  high = a.from.max(a.to).min(b.from.max(b.to))
+  low.x <= high.x and low.y <= high.y and straddles(a, b) and straddles(b, a)
+}
+
+fn straddles(a: Side, b: Side) -> Bool {
+  (a.to - a.from).cross(b.from - a.from) * (a.to - a.from).cross(b.to - a.from) <= 0.0
+}
+
+test "a polygon meets itself just when trying every pair of sides says so" (picks: [u8; 6]) {
+  corners = closed(picks[..].map(pick => (Int(pick % 5), Int(pick / 5 % 5))))
+  sides = List.filled_by(6, i => Side { from: corners[i], to: corners[i + 1] })
+  var meets = false
+  for i in 0..6 {
+    for j in i + 2..min(i + 5, 6) {
+      if plainly_meet(sides[i], sides[j]) { meets = true }
+    }
+  }
+
+  expect meets_itself(corners) == meets
+}
+
 test "any point of the plain outline has the gap that its trim leaves" (recipe: Recipe, pick: u16) {
   tolerances = Tolerances { ..recipe.design().tolerances, ring: 0, offset: 0 }
   design = Sizes { ..recipe.design(), tolerances }.checked()
