@@ -92,7 +92,7 @@ simd fn count_lobes(flanks: [Flank; 2], arcs: [Arc], profile: Profile) -> Int {
   lobes
 }
 
-inline fn reaches(place: Vector, radius: F64) -> Bool { place.dot(place) >= radius * radius }
+pub inline fn reaches(place: Vector, radius: F64) -> Bool { place.dot(place) >= radius * radius }
 
 fn Flank.of(points: [Point]) -> Flank {
   Flank {
@@ -103,6 +103,10 @@ fn Flank.of(points: [Point]) -> Flank {
 
 pub inline fn Outline.place(self, arc: Arc, i: Int) -> Vector {
   turned(@flanks[arc.flank].places.at(i), arc.turn)
+}
+
+pub fn Outline.places(self) -> List<Vector> {
+  @arcs.flat_map(arc => List.filled_by(arc.size, i => @place(arc, i)))
 }
 
 // Returns the points from the first root to the first tip. It halves each side until it's close

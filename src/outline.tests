@@ -5,10 +5,6 @@ import ./samples { Recipe, all_within, twelve_pins }
 
 const unchanged = Change { shrink: 0, trim: 0 }
 
-fn Outline.places(self) -> List<Vector> {
-  @arcs.flat_map(arc => List.filled_by(arc.size, i => @place(arc, i)))
-}
-
 // Checks that the outline goes round its center once without turning back, so that it can't cross
 // itself, and returns how many times its radius peaks on the way.
 fn count_peaks(outline: Outline) -> Int {

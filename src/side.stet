@@ -8,6 +8,9 @@ pub data Side { from: Vector, to: Vector }
 // It's positive if the point is to the left of the side's line, and negative if it's to the right.
 fn Side.turn_to(self, point: Vector) -> F64 { (@to - @from).cross(point - @from) }
 
+// An outline runs counterclockwise, so this is positive outside the disc.
+pub fn Side.height_of(self, point: Vector) -> F64 { -@turn_to(point) / (@to - @from).length() }
+
 fn Side.squared_distance_to(self, point: Vector) -> F64 {
   (along, toward) = (@to - @from, point - @from)
   (reached, whole) = (toward.dot(along), along.length_squared())

@@ -1,0 +1,171 @@
+// Rounds an outline to fewer decimal places, so that the disc that's cut from it still runs.
+//
+// The last place can be a hundred times the gap, so rounding to the nearest would bind. Each point
+// goes to a corner of the square that it's in, and to one in the metal wherever that will do.
+import vectors { vec2 }
+import ./mesh { Mesh }
+import ./outline { Outline, max_sag, reaches }
+import ./plane { Vector }
+import ./side { Side, meets_itself }
+
+pub type FewerPlaces = Int where 2 <= it <= 8
+
+// A point that can be written. Its coordinates count units of the last place.
+pub data Node { x: Int, y: Int }
+
+// There's a node for each of the outline's points, so neighbors can be the same.
+pub type Rounded {
+  pub readonly outline: Outline,
+  pub readonly decimals: FewerPlaces,
+  pub readonly nodes: List<Node>,
+}
+
+// No rounding was found that closes, keeps the lobes, and meets neither itself nor a pin.
+pub data TooCoarse { decimals: FewerPlaces }
+
+pub fn Rounded.of(mesh: Mesh, outline: Outline, decimals: FewerPlaces) -> Rounded {
+  nodes = Course.of(mesh, outline, decimals).follow() else fail TooCoarse { decimals }
+  if count_lobes(nodes, outline, decimals) != mesh.design.lobes() or folds(nodes) {
+    fail TooCoarse { decimals }
+  }
+
+  Rounded { outline, decimals, nodes }
+}
+
+fn count_lobes(nodes: [Node], outline: Outline, decimals: FewerPlaces) -> Int {
+  middle = outline.profile.track.radius - outline.profile.depth
+  var lobes = 0
+  for i in 1..nodes.size {
+    (from, to) = (nodes[i - 1].place(decimals), nodes[i].place(decimals))
+    if reaches(to, middle) and not reaches(from, middle) { lobes += 1 }
+  }
+
+  lobes
+}
+
+fn folds(nodes: [Node]) -> Bool {
+  var corners = nodes.map(node => vec2(F64(node.x), F64(node.y)))
+  corners.dedup()
+  meets_itself(corners)
+}
+
+fn Node.place(self, decimals: FewerPlaces) -> Vector {
+  units = F64(10.pow(decimals))
+  vec2(F64(@x) / units, F64(@y) / units)
+}
+
+// Returns the units below and above a length. Going by its nine places leaves a round one as it is.
+fn units_around(length: F64, decimals: FewerPlaces) -> (Int, Int) {
+  (digits, unit) = (billionths(length), 10.pow(9 - decimals))
+  (digits.floor_div(unit), digits.ceil_div(unit))
+}
+
+fn billionths(length: F64) -> Int {
+  (length * 1e9).round().to_int() else panic("the limits on sizes keep an outline within 40 m")
+}
+
+// A node that's no further than this outside the exact outline adds no metal to speak of. That lets
+// six places and more go to the nearest.
+const leeway = 0.000_001
+
+// A move keeps within 70 degrees of the exact side, so that the outline doesn't double back.
+const least_cosine = 0.34
+
+// The exact outline, which the nodes have to follow. Its side `at` ends at point `at`.
+data Course {
+  mesh: Mesh,
+  decimals: FewerPlaces,
+  places: List<Vector>,
+  middle: F64,  // This is the radius that's halfway between the roots and the tips.
+
+  // It's true for each side of a lobe that can be rounded in any way that adds no metal.
+  has_room: List<Bool>,
+}
+
+fn Course.of(mesh: Mesh, outline: Outline, decimals: FewerPlaces) -> Course {
+  places = outline.places()
+  reach = 1.5 / F64(10.pow(decimals))
+  has_room = List.filled_by((places.size - 1) / outline.profile.track.lobes, i => {
+    leaves_room(mesh, Side { from: places[i], to: places[i + 1] }, reach)
+  })
+
+  middle = outline.profile.track.radius - outline.profile.depth
+  Course { mesh, decimals, places, middle, has_room }
+}
+
+// Checks a thick side that covers all that's within `reach` of this one, and adds no metal to it.
+fn leaves_room(mesh: Mesh, side: Side, reach: F64) -> Bool {
+  along = (side.to - side.from).normalize()?.scale(reach) else return false
+  inward = vec2(-along.y, along.x)
+  Side { from: side.from - along + inward, to: side.to + along + inward }.clears_the_pins(
+    mesh,
+    reach + 2.0 * leeway,
+  )
+}
+
+// Takes the best node that each point allows, and backs out of any that leads nowhere.
+fn Course.follow(self) -> List<Node>? {
+  start = @choices(0)[0]
+  var nodes: List<Node> = [start], dead_ends = Set<(Int, Node)>()
+  while nodes.size < @places.size {
+    (at, from) = (nodes.size, try nodes.last())
+    choices = @choices(at)
+    next = choices.first_where(
+      to => not dead_ends.has((at, to))
+        and (at < @places.size - 1 or to == start)
+        and (to == from or @allows_move(at, from, to))
+    )
+    if next is some(to) {
+      nodes.push(to)
+    } else {
+      dead_ends.add((at - 1, from))
+      _ = nodes.pop()
+    }
+  }
+
+  nodes
+}
+
+// Returns the corners of a point's square: those that add no metal first, and then the nearest.
+fn Course.choices(self, at: Int) -> List<Node> {
+  exact = @places[at]
+  ((left, right), (bottom, top)) =
+    (units_around(exact.x, @decimals), units_around(exact.y, @decimals))
+  var corners = List<Node>()
+  for (x, y) in [(left, bottom), (left, top), (right, bottom), (right, top)] {
+    corners.push_unique(Node { x, y })
+  }
+
+  (before, after) = (@side(max(at, 1)), @side(min(at + 1, @places.size - 1)))
+  corners.sorted_by(node => {
+    place = node.place(@decimals)
+    (adds_metal(before, place) or adds_metal(after, place), (place - exact).length_squared())
+  })
+}
+
+fn Course.side(self, at: Int) -> Side { Side { from: @places[at - 1], to: @places[at] } }
+
+fn adds_metal(exact: Side, place: Vector) -> Bool { not (exact.height_of(place) <= leeway) }
+
+fn Course.allows_move(self, at: Int, from: Node, to: Node) -> Bool {
+  (exact, side) = (@side(at), Side { from: from.place(@decimals), to: to.place(@decimals) })
+  goes_along(side, exact) and @adds_no_lobe(side, exact) and @is_clear(side, at)
+}
+
+fn goes_along(side: Side, exact: Side) -> Bool {
+  (move, along) = (side.to - side.from, exact.to - exact.from)
+  move.dot(along) > least_cosine * move.length() * along.length()
+}
+
+// It crosses the middle circle only in the direction that the flank does.
+fn Course.adds_no_lobe(self, side: Side, exact: Side) -> Bool {
+  (was_high, is_high) = (reaches(side.from, @middle), reaches(side.to, @middle))
+  is_high == was_high or is_high == (exact.to.length_squared() > exact.from.length_squared())
+}
+
+// Every lobe has the same room, so few sides need a check of their own. One that does has to leave
+// the gap that the profile itself always has.
+fn Course.is_clear(self, side: Side, at: Int) -> Bool {
+  stays_inside = not adds_metal(@side(at), side.from) and not adds_metal(@side(at), side.to)
+  (stays_inside and @has_room[(at - 1) % @has_room.size]) or side.clears_the_pins(@mesh, max_sag)
+}
