@@ -1,8 +1,11 @@
-// Writes an outline as CSV, with nine decimal places.
+// Writes an outline as CSV, with nine decimal places or as it was rounded.
 import vectors { vec2 }
 import ./digits { batch, nine_places }
 import ./outline { Arc, Flank, Outline, arc_points, fits, points_of }
 import ./plane { Vector }
+import ./rounding { FewerPlaces, Node, Rounded }
+
+const header = "x_mm,y_mm,curvature_per_mm\n"
 
 // The text is passed on in pieces of about this many bytes, so that it stays in the cache.
 const piece_size = 64 * 1024
@@ -12,7 +15,7 @@ pub fn write_csv<E>(outline: Outline, add: fn([u8]) fails E) -> ProofOnly<List<V
   claim if succeeds { identical(result[..], outline.points()) }
 
   endings = outline.flanks.map(Endings.of)
-  var piece = copy "x_mm,y_mm,curvature_per_mm\n".bytes
+  var piece = copy header.bytes
   piece.reserve(piece_size + batch * (places_width + ending_width) + ending_width)
   spec var written = List<Vector>()
   for done, arc in outline.arcs {
@@ -100,4 +103,32 @@ simd fn add_lines(
 
   out.truncate(end)
   proof_only(range_list(0, count).map(i => vec2(xs.get(i) else 0.0, ys.get(i) else 0.0)))
+}
+
+// Leaves out a line that wouldn't move from the one before it.
+pub fn write_rounded<E>(rounded: Rounded, add: fn([u8]) fails E) {
+  (outline, nodes) = (rounded.outline, rounded.nodes)
+  curvatures = outline.arcs.flat_map(arc => copy outline.flanks[arc.flank].curvatures[..arc.size])
+  var piece: Text = header
+  for at, node in nodes {
+    if at > 0 and node == nodes[at - 1] { continue }
+    piece.add(line_of(node, rounded.decimals, curvatures[at]))
+    if piece.size >= piece_size {
+      add(piece)
+      piece.clear()
+    }
+  }
+
+  add(piece)
+}
+
+fn line_of(node: Node, decimals: FewerPlaces, curvature: F64) -> Text {
+  digits = curvature.to_fixed(9)
+  ending = if digits == "-0.000000000" { digits[1..] } else { digits[..] }
+  "{coordinate(node.x, decimals)},{coordinate(node.y, decimals)},{ending}\n"
+}
+
+fn coordinate(units: Int, decimals: FewerPlaces) -> Text {
+  (size, one) = (units.abs(), 10.pow(decimals))
+  "{if units < 0 { "-" } else { "" }}{size / one}.{(size % one).zero_pad(decimals)}"
 }

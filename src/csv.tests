@@ -1,4 +1,5 @@
 import ./design { Design, Sizes }
+import ./mesh { Mesh }
 import ./profile { Change, Profile }
 import ./samples { Recipe, twelve_pins }
 
@@ -48,4 +49,39 @@ test "so it is with curvatures of many digits, and with coordinates of five" {
     Change { shrink: 0, trim: -5.0026 },
   )
   compare_csv(Sizes { ..twelve_pins(), pins: 3, ring_radius: 10_000, offset: 2000 }, unchanged)
+}
+
+expect coordinate(0, 3) == "0.000" and coordinate(-7, 2) == "-0.07"
+expect coordinate(4247, 2) == "42.47" and coordinate(-1_200_000_000_000, 8) == "-12000.00000000"
+expect line_of(Node { x: 100, y: 0 }, 2, -1e-12) == "1.00,0.00,0.000000000\n"
+
+// Writes every node by to_fixed, and leaves out the repeats by their text.
+fn plain_rounded_csv(rounded: Rounded) -> Text {
+  (exact, decimals) = (plain_csv(rounded.outline), rounded.decimals)
+  lines = exact.lines()
+  var csv = "{lines[0]}\n", last = ""
+  for i, node in rounded.nodes {
+    place = [node.x, node.y][..]
+      .map(units => (F64(units) / (10.0).powi(decimals)).to_fixed(decimals))
+      .join(",")
+    (_, some(curvature)) = lines[i + 1].cut_last(',') else panic("it has three cells")
+    if place != last { csv.add("{place},{curvature}\n") }
+    last = place
+  }
+
+  csv
+}
+
+test "a rounded outline has a line for each move, with its point's curvature" {
+  set_time_limit(120s)
+  design = Sizes { ..twelve_pins(), pins: 5, ring_radius: 4, pin_radius: 1, offset: 0.5 }.checked()
+  profile = Profile.of(design, Change { shrink: 0, trim: 0.021 }) else panic("it doesn't fold")
+  rounded = Rounded.of(Mesh.new(design, 64), Outline.of(profile), each(2..=8))
+  var bytes = List<u8>()
+  write_rounded(rounded, piece => bytes.extend(piece))
+  csv = bytes.into_text() else panic("it's ASCII")
+  expect csv == plain_rounded_csv(rounded)
+
+  // Only two places are coarse enough to make repeats here.
+  expect (csv.lines().size - 1 < rounded.nodes.size) == (rounded.decimals == 2)
 }
