@@ -11,6 +11,7 @@ import ./outline { closes, lobes_in }
 import ./output { save }
 import ./rating { Face, Rating }
 import ./report { describe_closest, report }
+import ./rounding { Decimals, TooCoarse }
 import ./search { Exceeded, Fault, Grid, Search }
 import ./worst { never_exceeds }
 
@@ -36,6 +37,7 @@ data Options {
   step: Length = 0.001,           // difference between the changes that are tried
   max_change: Tolerance = 0.1,    // largest shrink or trim to try
   angles: Angles = 4096,          // how many shaft angles to test, at least
+  decimals: Decimals?,            // decimal places of x and y in outline.csv; 9 if left out
   out: cli.File,                  // folder to write outline.csv and load.svg in
 }
   where width is not none or (max_stress is none and modulus is none),
@@ -79,11 +81,11 @@ fn main() -> u8 {
   }
 
   // Nothing is written unless a profile runs.
-  claim before save(_, search, _) { was_found(search) }
+  claim before save(_, search, _, _) { was_found(search) }
   claim never uses files except [save]
 
   // The outline that's written is the recommended profile's, and keeps the rules for that design.
-  claim before report(search, _, _) { was_found(search) and save returned _ }
+  claim before report(search, _, _, _) { was_found(search) and save returned _ }
   claim before csv.write_csv(outline, _) {
     any Search.of returned search {
       design = search.mesh.design
@@ -97,7 +99,7 @@ fn main() -> u8 {
   }
 
   // It's within the limits that the search was given.
-  claim before save(_, search, rating) {
+  claim before save(_, search, rating, _) {
     any Search.of(_, _, _, asked) returned found {
       identical(found, search) and identical(asked, rating)
     } and never_exceeds(search.mesh, search.best.profile, rating)
@@ -122,8 +124,15 @@ fn main() -> u8 {
     }
   }
 
-  rows = save(options.out.path(), search, rating) catch e { return io.report(3, "disc: {e}") }
-  io.write_stdout(report(search, rating, rows)) catch e { return io.report(3, "disc: {e}") }
+  rows = save(options.out.path(), search, rating, options.decimals else 9) catch e {
+    return match e {
+      TooCoarse(coarse) => io.report(1, "disc: {coarse}")
+      io.Error(reason) => io.report(3, "disc: {reason}")
+    }
+  }
+
+  text = report(search, rating, options.decimals, rows)
+  io.write_stdout(text) catch e { return io.report(3, "disc: {e}") }
   0
 }
 

@@ -300,6 +300,165 @@ test "if no profile is within the limits, the closest is named and nothing is wr
   })
 }
 
+const up_to_48 = "--torque 200 --angles 1000 --step 0.012 --max-change 0.048"
+
+test "nine decimal places add a line to the heading" with scenarios {
+  with_tool(() => {
+    expect run_command("{twelve_pins} {up_to_48} --decimals 9") == CommandResult {
+      stdout: """
+        12 pins, 11 lobes, ratio 11:1
+        Tried 5 shrinks, each with the least trim that runs, at 1008 shaft angles.
+        Loads are for 200 N m, on contacts of 500 N/um.
+        The outline is written to 9 decimal places.
+
+            shrink       trim  least gap drawn play worst play     loaded peak force
+                um         um         um     arcmin     arcmin       pins          N
+                 0         24       4.00       6.11       9.73        2-3     4450.5
+                12         12       4.00       5.52       9.14        2-3     4550.3
+                24          0       3.65       4.94       8.58        2-3     4633.5
+                36        -12       1.87       4.35       8.01        2-3     4730.3  <- best
+                48        -12      11.72       6.81      10.45        2-3     5283.4
+
+        Recommended: shrink 36 um and trim -12 um, for at most 8.01 arcmin of free play.
+
+        """,
+    }
+  })
+}
+
+test "so do six" with scenarios {
+  options = "--profile-tolerance 0.005006 --decimals 6"
+  with_tool(() => {
+    expect run_command("{twelve_pins} {up_to_48} {options}") == CommandResult {
+      stdout: """
+        12 pins, 11 lobes, ratio 11:1
+        Tried 5 shrinks, each with the least trim that runs, at 1008 shaft angles.
+        Loads are for 200 N m, on contacts of 500 N/um.
+        The outline is written to 6 decimal places.
+
+            shrink       trim  least gap drawn play worst play     loaded peak force
+                um         um         um     arcmin     arcmin       pins          N
+                 0         24       3.99       6.11       9.73        2-3     4450.5
+                12         12       3.99       5.52       9.14        2-3     4550.3
+                24          0       3.64       4.94       8.59        2-3     4633.5
+                36        -12       1.86       4.35       8.01        2-3     4730.3  <- best
+                48        -12      11.71       6.81      10.45        2-3     5283.4
+
+        Recommended: shrink 36 um and trim -12 um, for at most 8.01 arcmin of free play.
+
+        """,
+    }
+
+    expect read_file("out/outline.csv") is some(csv) and csv.contains("\n42.476000,0.000000,")
+  })
+}
+
+test "that line comes after the limits" with scenarios {
+  set_time_limit(120s)
+  grid = "--torque 400 --angles 1000 --step 0.004 --max-change 0.012"
+  options = "--width 15 --max-load 1975 --profile-tolerance 0.002073 --decimals 7"
+  with_tool(() => {
+    expect run_command("{forty_pins} {grid} {options}") == CommandResult {
+      stdout: """
+        40 pins, 39 lobes, ratio 39:1
+        Tried 4 shrinks, each with the least trim that runs, at 1040 shaft angles.
+        Loads are for 400 N m, on contacts of 500 N/um.
+        Stress is for a width of 15 mm and a modulus of 115 GPa.
+        Limits: 1975 N.
+        The outline is written to 7 decimal places.
+
+            shrink       trim  least gap drawn play worst play     loaded peak force worst load     stress
+                um         um         um     arcmin     arcmin       pins          N          N        MPa
+                 0         12       3.92       1.64       2.35        8-9     1505.8     1857.5       1758
+                 4          8       3.92       1.41       2.12          8     1578.6     1901.3       1773
+                 8          4       3.11       1.19       1.90        7-8     1636.8     1950.2       1785  <- best
+                12          0       1.56       0.96       1.67        7-8     1700.0     1999.9       1796  over
+
+        Recommended: shrink 8 um and trim 4 um, for at most 1.90 arcmin of free play.
+
+        """,
+    }
+  })
+}
+
+test "a loose disc can be written to eight places" with scenarios {
+  sizes = "--pins 16 --ring-radius 40 --pin-radius 3 --offset 1.5 --tolerance 0.05 -o out"
+  grid = "--torque 15 --angles 1000 --step 0.08 --max-change 0.32"
+  options = "--profile-tolerance 0.050005 --decimals 8"
+  with_tool(() => {
+    expect run_command("{sizes} {grid} {options}") == CommandResult {
+      stdout: """
+        16 pins, 15 lobes, ratio 15:1
+        Tried 5 shrinks, each with the least trim that runs, at 1024 shaft angles.
+        Loads are for 15 N m, on contacts of 500 N/um.
+        The outline is written to 8 decimal places.
+
+            shrink       trim  least gap drawn play worst play     loaded peak force
+                um         um         um     arcmin     arcmin       pins          N
+                 0        240      39.99      74.12     118.88        1-2      685.6
+                80        160      39.99      69.32     114.10        1-2      686.3
+               160         80      39.99      64.51     109.33        1-2      687.1
+               240          0      35.64      59.69     104.57        1-2      687.9
+               320        -80      23.41      54.86      99.80        1-2      689.5  <- best
+
+        Recommended: shrink 320 um and trim -80 um, for at most 99.80 arcmin of free play.
+        That's the largest shrink tried, so a larger --max-change may do better.
+
+        """,
+    }
+  })
+}
+
+fn saved_files() -> (Text, Text) {
+  (some(csv), some(svg)) =
+    (read_file("out/outline.csv"), read_file("out/load.svg")) else panic("both are saved")
+  (csv, svg)
+}
+
+test "the places change only the outline, and nine don't change that" with scenarios {
+  set_time_limit(120s)
+  decimals = each(2, 9)
+
+  // A tip of this disc is at an x of -0.000000000.
+  sizes = "--pins 21 --ring-radius 40 --pin-radius 3 --offset 1.2 --tolerance 0.005 -o out"
+  with_tool(() => {
+    printed = run_command("{sizes} {quickly}").stdout
+    (csv, svg) = saved_files()
+    expect csv.contains("\n-0.000000000,")
+
+    line = "The outline is written to {decimals} decimal places."
+    expect run_command("{sizes} {quickly} --decimals {decimals}")
+      == CommandResult { stdout: printed.replace("N/um.\n", "N/um.\n{line}\n") }
+    (rounded, chart) = saved_files()
+    expect chart == svg and (rounded == csv) == (decimals == 9)
+    expect not rounded.contains("-0.00,")
+  })
+}
+
+test "with fewer places, nothing is written either if no profile is found" with scenarios {
+  options = "--max-load 1000 --profile-tolerance 0.005126 --decimals 7"
+  with_tool(() => {
+    expect run_command("{twelve_pins} {up_to_20} {options}") == CommandResult {
+      exit_code: 1,
+      stderr: "disc: no profile is within the limits; the closest is shrink 5 um, at 5398.7 N\n",
+    }
+
+    expect read_file("out/outline.csv") is none and read_file("out/load.svg") is none
+  })
+}
+
+test "too few places for the lobes are refused, and the old files stay" with scenarios {
+  sizes = "--pins 5 --ring-radius 4 --pin-radius 1 --offset 0.002 --tolerance 0 -o out"
+  problem = "at 2 places the outline would bind, fold or lose its lobes; try a larger --decimals"
+  with_tool(() => {
+    write_file("out/outline.csv", "old")
+    write_file("out/load.svg", "old")
+    expect run_command("{sizes} --angles 1000 --step 0.0002 --max-change 0.001 --decimals 2")
+      == CommandResult { exit_code: 1, stderr: "disc: {problem}\n" }
+    expect saved_files() == ("old", "old")
+  })
+}
+
 fn expect_refusal(arguments: Str, message: Str) {
   refusal = run_command(arguments)
   expect refusal.exit_code == 2 and refusal.stdout == ""
@@ -326,6 +485,16 @@ test "sizes that describe no reducer are refused" with scenarios {
     expect_refusal("{twelve_pins} --offset-tolerance 2.5", "offset has to be above")
     expect_refusal("{twelve_pins} --ring-tolerance 20", "below the ring radius")
     expect_refusal(twelve_pins.replace("--pin-radius 5", "--pin-radius 13"), "too large to fit")
+  })
+}
+
+test "the places have to be a whole number from 2 to 9, and the help lists them" with scenarios {
+  with_tool(() => {
+    for wrong in ["1", "10", "4.5", "-3", "four"] {
+      expect_refusal("{twelve_pins} --torque 200 --angles 1000 --decimals {wrong}", "--decimals")
+    }
+
+    expect run_command("--help").stdout.contains("--decimals")
   })
 }
 

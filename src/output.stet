@@ -4,11 +4,12 @@ import file_changes { Writer }
 import io
 import tasks
 import ./chart { last_panel, write_first_panels }
-import ./csv { write_csv }
+import ./csv { write_csv, write_rounded }
 import ./load { Duty }
 import ./outline { Outline }
 import ./rating { Rating }
 import ./report { Row, listed_shrinks }
+import ./rounding { Decimals, FewerPlaces, Rounded }
 import ./search { Search }
 
 // The chart waits for the two jobs above it, so these also work in order on one core.
@@ -34,10 +35,13 @@ fn Board.has_panel(self) -> Bool { @panel is not none }
 fn Board.take_panel(edit self) -> List<u8>? { @panel.take() }
 
 // Replaces outline.csv and then load.svg, each whole. Returns a row for each listed shrink.
-pub fn save(folder: Path, search: Search, rating: Rating) -> List<Row> {
-  claim if succeeds { write_csv returned _ }
+pub fn save(folder: Path, search: Search, rating: Rating, decimals: Decimals) -> List<Row> {
+  claim if succeeds {
+    if decimals == 9 { write_csv returned _ } else { write_rounded returned _ }
+  }
 
   outline = Outline.of(search.best.profile)
+  rounded = FewerPlaces.of(decimals).map(places => Rounded.of(search.mesh, outline, places))
   io.make_folders(folder)
 
   var jobs: List<Job> = [:outline, :last_panel, :chart]
@@ -46,7 +50,7 @@ pub fn save(folder: Path, search: Search, rating: Rating) -> List<Row> {
   with Progress = Board { changed } {
     rows = cores.map(jobs, job => {
       match job {
-        :outline => save_outline("{folder}/outline.csv", outline)
+        :outline => save_outline("{folder}/outline.csv", outline, rounded)
         :last_panel => Progress.put_panel(last_panel(search))
         :chart => save_chart("{folder}/load.svg", search, rating.duty, outline, changed)
         :row(steps) => return some(Row.of(search, rating, steps))
@@ -59,9 +63,13 @@ pub fn save(folder: Path, search: Search, rating: Rating) -> List<Row> {
   }
 }
 
-fn save_outline(path: Path, outline: Outline) {
+fn save_outline(path: Path, outline: Outline, rounded: Rounded?) {
   file_changes.save_by_writer(path, (edit file) => {
-    _ = write_csv(outline, piece => write(edit file, piece))
+    if rounded is some(fewer) {
+      write_rounded(fewer, piece => write(edit file, piece))
+    } else {
+      _ = write_csv(outline, piece => write(edit file, piece))
+    }
   })
 
   Progress.note_outline()

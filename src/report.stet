@@ -3,6 +3,7 @@ import ./choice { Contender }
 import ./design { Millimeters }
 import ./load { Loads }
 import ./rating { Rating }
+import ./rounding { Decimals }
 import ./search { Candidate, Search, Trial }
 import ./worst { Worst }
 
@@ -19,7 +20,7 @@ pub fn listed_shrinks(search: Search) -> List<Int> {
 }
 
 // There has to be a row for each listed shrink, in order.
-pub fn report(search: Search, rating: Rating, rows: [Row]) -> Text {
+pub fn report(search: Search, rating: Rating, decimals: Decimals?, rows: [Row]) -> Text {
   (mesh, grid, best) = (search.mesh, search.grid, search.best)
   (design, duty) = (mesh.design, rating.duty)
   shrinks = (grid.steps + 1).with_noun("shrink", "shrinks")
@@ -36,6 +37,10 @@ pub fn report(search: Search, rating: Rating, rows: [Row]) -> Text {
   }
 
   if rating.has_limits() { text.add("Limits: {limits_text(rating)}.\n") }
+  if decimals is some(places) {
+    text.add("The outline is written to {places} decimal places.\n")
+  }
+
   text.add("\n{headings(rating)}")
   for row in rows {
     mark = if row.is_best { "  <- best" } else if row.is_over { "  over" } else { "" }

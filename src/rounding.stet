@@ -8,6 +8,9 @@ import ./outline { Outline, max_sag, reaches }
 import ./plane { Vector }
 import ./side { Side, meets_itself }
 
+pub type Decimals = Int where 2 <= it <= 9, "has to be from 2 to 9"
+
+// Nine places are written as they are.
 pub type FewerPlaces = Int where 2 <= it <= 8
 
 // A point that can be written. Its coordinates count units of the last place.
@@ -22,6 +25,12 @@ pub type Rounded {
 
 // No rounding was found that closes, keeps the lobes, and meets neither itself nor a pin.
 pub data TooCoarse { decimals: FewerPlaces }
+
+pub TooCoarse is Shown {
+  fn text(self) -> LogLine {
+    "at {@decimals} places the outline would bind, fold or lose its lobes; try a larger --decimals"
+  }
+}
 
 pub fn Rounded.of(mesh: Mesh, outline: Outline, decimals: FewerPlaces) -> Rounded {
   nodes = Course.of(mesh, outline, decimals).follow() else fail TooCoarse { decimals }
