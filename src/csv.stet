@@ -105,14 +105,25 @@ simd fn add_lines(
   proof_only(range_list(0, count).map(i => vec2(xs.get(i) else 0.0, ys.get(i) else 0.0)))
 }
 
-// Leaves out a line that wouldn't move from the one before it.
-pub fn write_rounded<E>(rounded: Rounded, add: fn([u8]) fails E) {
+// Leaves out a line that wouldn't move from the one before it. The result is only for the claims.
+// It's the node on each line, in order.
+pub fn write_rounded<E>(rounded: Rounded, add: fn([u8]) fails E) -> ProofOnly<List<Node>> {
+  claim if succeeds { result[..] == rounded.nodes.deduped() }
+  claim if succeeds {
+    every at in 1..result.size { result[at] != result[at - 1] }
+  }
+
   (outline, nodes) = (rounded.outline, rounded.nodes)
   curvatures = outline.arcs.flat_map(arc => copy outline.flanks[arc.flank].curvatures[..arc.size])
   var piece: Text = header
+  spec var written = List<Node>()
   for at, node in nodes {
+    invariant written[..] == nodes[..at].deduped(), written.last() == nodes[..at].last()
+    invariant every each in 1..written.size { written[each] != written[each - 1] }
+
     if at > 0 and node == nodes[at - 1] { continue }
     piece.add(line_of(node, rounded.decimals, curvatures[at]))
+    spec written += [node]
     if piece.size >= piece_size {
       add(piece)
       piece.clear()
@@ -120,6 +131,7 @@ pub fn write_rounded<E>(rounded: Rounded, add: fn([u8]) fails E) {
   }
 
   add(piece)
+  proof_only(written)
 }
 
 fn line_of(node: Node, decimals: FewerPlaces, curvature: F64) -> Text {
@@ -129,6 +141,10 @@ fn line_of(node: Node, decimals: FewerPlaces, curvature: F64) -> Text {
 }
 
 fn coordinate(units: Int, decimals: FewerPlaces) -> Text {
+  claim result.size > decimals + 1 and result[result.size - decimals - 1] == '.'
+  claim every at in result.size - decimals..result.size { '0' <= result[at] <= '9' }
+  claim (result[0] == '-') == (units < 0)
+
   (size, one) = (units.abs(), 10.pow(decimals))
   "{if units < 0 { "-" } else { "" }}{size / one}.{(size % one).zero_pad(decimals)}"
 }

@@ -78,7 +78,7 @@ test "a rounded outline has a line for each move, with its point's curvature" {
   profile = Profile.of(design, Change { shrink: 0, trim: 0.021 }) else panic("it doesn't fold")
   rounded = Rounded.of(Mesh.new(design, 64), Outline.of(profile), each(2..=8))
   var bytes = List<u8>()
-  write_rounded(rounded, piece => bytes.extend(piece))
+  _ = write_rounded(rounded, piece => bytes.extend(piece))
   csv = bytes.into_text() else panic("it's ASCII")
   expect csv == plain_rounded_csv(rounded)
 

@@ -98,6 +98,18 @@ fn main() -> u8 {
     }
   }
 
+  // So is a rounded one. Its type has the rules for closing, lobes, folds and binding.
+  claim before csv.write_rounded(rounded, _) {
+    any Search.of returned search {
+      identical(rounded.outline.profile, search.best.profile)
+        and identical(rounded.mesh, search.mesh)
+    }
+  }
+
+  // It has the places that were asked for.
+  claim before csv.write_csv(_, _) { asked_for_places(9) }
+  claim before csv.write_rounded(rounded, _) { asked_for_places(rounded.decimals) }
+
   // It's within the limits that the search was given.
   claim before save(_, search, rating, _) {
     any Search.of(_, _, _, asked) returned found {
@@ -138,6 +150,10 @@ fn main() -> u8 {
 
 spec fn was_found(search: Search) -> Bool {
   any Search.of returned found { identical(found, search) }
+}
+
+spec fn asked_for_places(decimals: Int) -> Bool {
+  any cli.read<Options>(_, _, _, _, _) returned options { decimals == (options.decimals else 9) }
 }
 
 spec fn Options.ask_for(self, design: Design, angles: Int, grid: Grid) -> Bool {

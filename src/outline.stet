@@ -106,6 +106,8 @@ pub inline fn Outline.place(self, arc: Arc, i: Int) -> Vector {
 }
 
 pub fn Outline.places(self) -> List<Vector> {
+  claim identical(result[..], @points())
+
   @arcs.flat_map(arc => List.filled_by(arc.size, i => @place(arc, i)))
 }
 

@@ -66,7 +66,7 @@ pub fn save(folder: Path, search: Search, rating: Rating, decimals: Decimals) ->
 fn save_outline(path: Path, outline: Outline, rounded: Rounded?) {
   file_changes.save_by_writer(path, (edit file) => {
     if rounded is some(fewer) {
-      write_rounded(fewer, piece => write(edit file, piece))
+      _ = write_rounded(fewer, piece => write(edit file, piece))
     } else {
       _ = write_csv(outline, piece => write(edit file, piece))
     }

@@ -4,7 +4,7 @@
 // goes to a corner of the square that it's in, and to one in the metal wherever that will do.
 import vectors { vec2 }
 import ./mesh { Mesh }
-import ./outline { Outline, max_sag, reaches }
+import ./outline { Outline, lobes_in, max_sag, reaches }
 import ./plane { Vector }
 import ./side { Side, meets_itself }
 
@@ -18,9 +18,28 @@ pub data Node { x: Int, y: Int }
 
 // There's a node for each of the outline's points, so neighbors can be the same.
 pub type Rounded {
+  pub readonly mesh: Mesh,
   pub readonly outline: Outline,
   pub readonly decimals: FewerPlaces,
   pub readonly nodes: List<Node>,
+}
+  claim @nodes.size == @outline.points().size
+  claim every at, node in @nodes { node.is_near(@outline.points()[at], @decimals) }
+  // It closes, has the profile's lobes, and doesn't meet itself.
+  claim @nodes.size > 1 and @nodes[0] == @nodes[@nodes.size - 1]
+  claim lobes_in(places_of(@nodes, @decimals), @outline.profile) == @outline.profile.track.lobes
+  claim not folds(@nodes)
+  // Every move has passed the check against the pins.
+  claim Course.of(@mesh, @outline, @decimals).is_cleared_by(@nodes)
+
+// It's less than a unit from the point's nine places, in x and in y.
+spec fn Node.is_near(self, point: Vector, decimals: FewerPlaces) -> Bool {
+  unit = 10.pow(9 - decimals)
+  (@x * unit - billionths(point.x)).abs() < unit and (@y * unit - billionths(point.y)).abs() < unit
+}
+
+spec fn places_of(nodes: [Node], decimals: FewerPlaces) -> [Vector] {
+  nodes.map(node => node.place(decimals))
 }
 
 // No rounding was found that closes, keeps the lobes, and meets neither itself nor a pin.
@@ -33,18 +52,30 @@ pub TooCoarse is Shown {
 }
 
 pub fn Rounded.of(mesh: Mesh, outline: Outline, decimals: FewerPlaces) -> Rounded {
-  nodes = Course.of(mesh, outline, decimals).follow() else fail TooCoarse { decimals }
-  if count_lobes(nodes, outline, decimals) != mesh.design.lobes() or folds(nodes) {
+  claim if succeeds {
+    identical(result.outline, outline) and result.decimals == decimals
+  }
+
+  claim if succeeds { identical(result.mesh, mesh) }
+
+  course = Course.of(mesh, outline, decimals)
+  nodes = course.follow() else fail TooCoarse { decimals }
+  if not course.is_cleared_by(nodes) { panic("no move is taken that binds") }
+  if count_lobes(nodes, outline, decimals) != outline.profile.track.lobes or folds(nodes) {
     fail TooCoarse { decimals }
   }
 
-  Rounded { outline, decimals, nodes }
+  Rounded { mesh, outline, decimals, nodes }
 }
 
 fn count_lobes(nodes: [Node], outline: Outline, decimals: FewerPlaces) -> Int {
+  claim result == lobes_in(places_of(nodes, decimals), outline.profile)
+
   middle = outline.profile.track.radius - outline.profile.depth
   var lobes = 0
   for i in 1..nodes.size {
+    invariant lobes == lobes_in(places_of(nodes, decimals)[..min(i, nodes.size)], outline.profile)
+
     (from, to) = (nodes[i - 1].place(decimals), nodes[i].place(decimals))
     if reaches(to, middle) and not reaches(from, middle) { lobes += 1 }
   }
@@ -92,6 +123,8 @@ data Course {
 }
 
 fn Course.of(mesh: Mesh, outline: Outline, decimals: FewerPlaces) -> Course {
+  claim identical(result.places[..], outline.points()), result.decimals == decimals
+
   places = outline.places()
   reach = 1.5 / F64(10.pow(decimals))
   has_room = List.filled_by((places.size - 1) / outline.profile.track.lobes, i => {
@@ -114,15 +147,27 @@ fn leaves_room(mesh: Mesh, side: Side, reach: F64) -> Bool {
 
 // Takes the best node that each point allows, and backs out of any that leads nowhere.
 fn Course.follow(self) -> List<Node>? {
+  claim if result is some(nodes) {
+    nodes.size == @places.size
+      and nodes[0] == nodes[nodes.size - 1]
+      and every at, node in nodes { node.is_near(@places[at], @decimals) }
+  }
+
   start = @choices(0)[0]
   var nodes: List<Node> = [start], dead_ends = Set<(Int, Node)>()
   while nodes.size < @places.size {
+    invariant nodes.size <= @places.size
+    invariant every at, node in nodes { node.is_near(@places[at], @decimals) }
+    invariant if nodes.size > 0 { nodes[0] == start }
+    invariant if nodes.size == @places.size { nodes.last() == start }
+
     (at, from) = (nodes.size, try nodes.last())
     choices = @choices(at)
     next = choices.first_where(
       to => not dead_ends.has((at, to))
         and (at < @places.size - 1 or to == start)
-        and (to == from or @allows_move(at, from, to))
+        and (to == from or @keeps_the_shape(at, from, to))
+        and @is_clear(at, from, to)
     )
     if next is some(to) {
       nodes.push(to)
@@ -137,6 +182,8 @@ fn Course.follow(self) -> List<Node>? {
 
 // Returns the corners of a point's square: those that add no metal first, and then the nearest.
 fn Course.choices(self, at: Int) -> List<Node> {
+  claim every node in result { node.is_near(@places[at], @decimals) }
+
   exact = @places[at]
   ((left, right), (bottom, top)) =
     (units_around(exact.x, @decimals), units_around(exact.y, @decimals))
@@ -156,9 +203,9 @@ fn Course.side(self, at: Int) -> Side { Side { from: @places[at - 1], to: @place
 
 fn adds_metal(exact: Side, place: Vector) -> Bool { not (exact.height_of(place) <= leeway) }
 
-fn Course.allows_move(self, at: Int, from: Node, to: Node) -> Bool {
+fn Course.keeps_the_shape(self, at: Int, from: Node, to: Node) -> Bool {
   (exact, side) = (@side(at), Side { from: from.place(@decimals), to: to.place(@decimals) })
-  goes_along(side, exact) and @adds_no_lobe(side, exact) and @is_clear(side, at)
+  goes_along(side, exact) and @adds_no_lobe(side, exact)
 }
 
 fn goes_along(side: Side, exact: Side) -> Bool {
@@ -172,9 +219,19 @@ fn Course.adds_no_lobe(self, side: Side, exact: Side) -> Bool {
   is_high == was_high or is_high == (exact.to.length_squared() > exact.from.length_squared())
 }
 
+fn Course.is_cleared_by(self, nodes: [Node]) -> Bool {
+  for at in 1..nodes.size {
+    if not @is_clear(at, nodes[at - 1], nodes[at]) { return false }
+  }
+
+  true
+}
+
 // Every lobe has the same room, so few sides need a check of their own. One that does has to leave
 // the gap that the profile itself always has.
-fn Course.is_clear(self, side: Side, at: Int) -> Bool {
+fn Course.is_clear(self, at: Int, from: Node, to: Node) -> Bool {
+  if to == from { return true }
+  side = Side { from: from.place(@decimals), to: to.place(@decimals) }
   stays_inside = not adds_metal(@side(at), side.from) and not adds_metal(@side(at), side.to)
   (stays_inside and @has_room[(at - 1) % @has_room.size]) or side.clears_the_pins(@mesh, max_sag)
 }
