@@ -77,3 +77,16 @@ test "lobes that are lower than the last place are refused" {
   expect Rounded.of(mesh, outline, 2) fails TooCoarse { decimals: 2 }
   expect_to_run(mesh, Rounded.of(mesh, outline, 6), 1)
 }
+
+test "an outline is refused if every rounding of it binds" {
+  set_time_limit(120s)
+  change = Change { shrink: 0, trim: -0.000_2 }
+  outline = Outline.of(Profile.of(small.checked(), change) else panic("it doesn't fold"))
+  expect Rounded.of(Mesh.new(small.checked(), 64), outline, 4) fails TooCoarse { decimals: 4 }
+}
+
+test "a repeated node isn't a fold, but a step back is" {
+  square = [(0, 0), (2, 0), (2, 0), (2, 2), (0, 2), (0, 0)][..].map(((x, y)) => Node { x, y })
+  expect not folds(square)
+  expect folds(square[..2] + [Node { x: 3, y: 0 }] + square[2..])
+}
