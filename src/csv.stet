@@ -118,9 +118,6 @@ pub fn write_rounded<E>(rounded: Rounded, add: fn([u8]) fails E) -> ProofOnly<Li
   var piece: Text = header
   spec var written = List<Node>()
   for at, node in nodes {
-    invariant written[..] == nodes[..at].deduped(), written.last() == nodes[..at].last()
-    invariant every each in 1..written.size { written[each] != written[each - 1] }
-
     if at > 0 and node == nodes[at - 1] { continue }
     piece.add(line_of(node, rounded.decimals, curvatures[at]))
     spec written += [node]

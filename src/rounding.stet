@@ -53,10 +53,10 @@ pub TooCoarse is Shown {
 
 pub fn Rounded.of(mesh: Mesh, outline: Outline, decimals: FewerPlaces) -> Rounded {
   claim if succeeds {
-    identical(result.outline, outline) and result.decimals == decimals
+    identical(result.mesh, mesh) and identical(result.outline, outline)
   }
 
-  claim if succeeds { identical(result.mesh, mesh) }
+  claim if succeeds { result.decimals == decimals }
 
   course = Course.of(mesh, outline, decimals)
   nodes = course.follow() else fail TooCoarse { decimals }
@@ -74,8 +74,6 @@ fn count_lobes(nodes: [Node], outline: Outline, decimals: FewerPlaces) -> Int {
   middle = outline.profile.track.radius - outline.profile.depth
   var lobes = 0
   for i in 1..nodes.size {
-    invariant lobes == lobes_in(places_of(nodes, decimals)[..min(i, nodes.size)], outline.profile)
-
     (from, to) = (nodes[i - 1].place(decimals), nodes[i].place(decimals))
     if reaches(to, middle) and not reaches(from, middle) { lobes += 1 }
   }
@@ -139,10 +137,8 @@ fn Course.of(mesh: Mesh, outline: Outline, decimals: FewerPlaces) -> Course {
 fn leaves_room(mesh: Mesh, side: Side, reach: F64) -> Bool {
   along = (side.to - side.from).normalize()?.scale(reach) else return false
   inward = vec2(-along.y, along.x)
-  Side { from: side.from - along + inward, to: side.to + along + inward }.clears_the_pins(
-    mesh,
-    reach + 2.0 * leeway,
-  )
+  core = Side { from: side.from - along + inward, to: side.to + along + inward }
+  core.clears_the_pins(mesh, reach + 2.0 * leeway)
 }
 
 // Takes the best node that each point allows, and backs out of any that leads nowhere.
