@@ -33,8 +33,8 @@
 
 2. **A limit can be exceeded between the tested angles.** `--pins 250 --ring-radius 150 --pin-radius 1
    --offset 0.4 --tolerance 0.02 --torque 2 --width 10 --step 0.1 --max-change 0.1 --max-stress 335` passes at
-   332 MPa with `--angles 1000`. With `--angles 100000` the same profile has 346 MPa, and is refused. At the
-   default angles, the most that I saw in 183 designs was 1.1% more load.
+   332 MPa with `--angles 1000`. With `--angles 100000` the same profile has 346 MPa, and another is chosen.
+   At the default angles, the most that I saw in 183 designs was 1.1% more load.
 3. **`--decimals 9` can write a minus zero,** which the ticket forbids, though it also wants the file to be
    the one that's written without the option. `--pins 13 --ring-radius 50 --pin-radius 5 --offset 2.5
    --tolerance 0.005 --decimals 9` has `-0.000000000` on line 8336.
