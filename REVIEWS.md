@@ -54,3 +54,44 @@
   panic. The slowest took 10 s when it was run alone.
 - **Options and files.** The 16 given cases, odd spellings of `--decimals` and `--max-load`, a linked folder or
   file, a folder in a file's place, and a full standard output.
+
+## 2027-01-09, a second look: the chart, the table, the choice and interrupted saves
+
+I found no new bug. The code hasn't changed since the review above, so its bug and gaps still stand.
+
+### Known gaps that could hurt, for the owner to decide
+1. **"No profile is within the limits" can be untrue of the grid that was asked for,** since each shrink is
+   judged at its least trim only, and a deeper trim can bear much less load.
+
+       disc --pins 11 --ring-radius 40 --pin-radius 4 --offset 1.9 --tolerance 0.02 \
+         --torque 10 --max-load 700 -o out
+
+   This exits with 1, and says that the closest is shrink 100 um, at 1030.5 N. With `--step 0.02`, it
+   recommends shrink 100 um and trim 0 um, at 674.1 N, which is on the default grid too. Of 398 ordinary
+   designs, a coarser step beat the "closest" load by over 1% in 84, and by over 10% in 30. `--max-change 1`
+   did at least as well in all 84, but the refusal suggests neither. Should deeper trims count, or should the
+   message give advice?
+2. **A limit can be exceeded by parts that are inside their tolerances,** since the load can peak between the
+   81 combinations. `--pins 40 --ring-radius 150 --pin-radius 7 --offset 1.7 --tolerance 0.02 --max-load 335`
+   passes at 330.4 N. With the ring at 149.98, the offset at 1.72, and the pins and outline each 0.015 oversize,
+   the same springs give 350.3 N in my model, which agrees with the 330.4 N. More angles don't find it. It was
+   over 1% in 4 of the 398 designs, and this 6% was the most. README.md warns of angles between the tested
+   ones, but not of sizes.
+3. **Ctrl-C or a kill can leave the new outline beside the old chart,** as in 40 of 300 interrupted runs. No
+   file was torn. Most also left hidden `.saving~` files, which the next run removed.
+
+### Tried, with no fault found
+- **The table and the choice,** on about 3,500 designs, against a separate model of a round pin on the cut
+  outline that tries every shrink: each row's trim, least gap, plays, loaded pins and peak force, its `binds`,
+  `folds` or `slips`, the best row, and each refusal. They had unequal and zero tolerances, near cusps, and
+  changes larger than the pins.
+- **The chart,** for 1,149 designs: the loaded pins, the shares and their labels, both force curves, the gap
+  and its band, the force axis and the peak's angle all matched the model. I viewed two, without their lettering.
+- **The outline.** In those designs, sampled points, curvatures and sides matched the curve. In 299 rounded
+  files, each line had its own point's curvature.
+- **Between the tested angles.** None of 2,470 recommended profiles, with rings of up to 10 m, had a gap under
+  0.00005 mm, and 94 of them came from a search that started again. None of those 3,400 runs panicked or took
+  3 s. I didn't reach the give-up at 1,000,000 angles. In the 398 designs, play was at most 0.004% over the
+  report's at eight times the angles.
+- **Saving.** One to four cores gave the same bytes, and didn't hang when a save failed. A limit on file size
+  left the old files whole. Odd folder names, a hard link and a pipe in a file's place did no harm.
