@@ -435,6 +435,15 @@ test "the places change only the outline, and nine don't change that" with scena
   })
 }
 
+test "a zero in the outline has no minus sign" with scenarios {
+  set_time_limit(120s)
+  with_tool(() => {
+    expect run_command(twelve_pins.replace("--pins 12", "--pins 13")).exit_code == 0
+    csv = saved_files().0
+    expect csv.lines()[8335].starts_with("0.000000000,") and not csv.contains("-0.000000000")
+  })
+}
+
 test "with fewer places, nothing is written either if no profile is found" with scenarios {
   options = "--max-load 1000 --profile-tolerance 0.005126 --decimals 7"
   with_tool(() => {
