@@ -1,5 +1,6 @@
 import ./design { Design, Sizes }
 import ./mesh { Mesh }
+import ./plane
 import ./profile { Change, Profile }
 import ./samples { Recipe, twelve_pins }
 
@@ -84,4 +85,30 @@ test "a rounded outline has a line for each move, with its point's curvature" {
 
   // Only two places are coarse enough to make repeats here.
   expect (csv.lines().size - 1 < rounded.nodes.size) == (rounded.decimals == 2)
+}
+
+fn expect_no_minus_zero(lines: Str) {
+  for line in lines.lines() {
+    for cell in line.split(',') {
+      expect cell.starts_with("-") == (cell.to_float() is some(number) and number < 0.0)
+    }
+  }
+}
+
+test "an x or a y has a minus sign only if it reads as below zero" (
+  recipe: Recipe,
+  decimals: FewerPlaces,
+) {
+  set_time_limit(120s)
+  few_pins = Recipe { ..recipe, pins: 3 + recipe.pins % 10 }
+  outline = Outline.of(Profile.of(few_pins.design(), few_pins.change()) else return)
+  expect_no_minus_zero(csv_of(outline))
+  expect_no_minus_zero(line_of(Node { x: 0, y: -recipe.amounts.0 }, decimals, 1.0))
+}
+
+test "so has a curvature, however slight it is" (digits: i16, places: u8) {
+  curvature = F64(digits) / (10.0).powi(Int(places) % 20)
+  endings = Endings.of(Flank { places: plane.Vectors.zeros(1), curvatures: [curvature] })
+  expect_no_minus_zero(endings.bytes[..endings.starts[1]].utf8() else panic("it's ASCII"))
+  expect_no_minus_zero(line_of(Node { x: 1, y: 1 }, 2, curvature))
 }
