@@ -6,8 +6,6 @@
 - **Should the report allow for the rounding?** It's rounded into the metal, by up to 0.014 mm at two places,
   which adds play and shifts load between the pins. The ticket keeps the report as it is, so its figures
   and the limits are for the exact profile.
-- **May `--decimals 9` write `-0.000000000`?** A run without the option sometimes does. The ticket forbids a
-  minus zero, but also wants those two runs alike and the old one unchanged, so at nine places it stays.
 
 ## Rules that must always hold
 1. The outline closes, and has exactly one lobe fewer than there are pins.
@@ -29,6 +27,7 @@
     place of its point on the profile. With N below 9, no two neighboring lines have the same x and y.
 13. `--decimals` changes neither the recommendation nor the chart. Without it, or with 9, nothing is
     rounded further, and the files and the speed are the same.
+14. No zero in outline.csv has a minus sign, in any column and at any number of places.
 
 ## Other rules
 - A gap under 0.0001 mm counts as binding, so even a perfect reducer gets a small reduction. A gap
@@ -57,7 +56,6 @@
   counterclockwise from the x axis, and the input shaft turns that way too.
 - Below nine places, a point goes to the nearest place that adds no more than 0.000001 mm of metal, if
   that keeps rule 11. A side that does add metal has to leave a gap of 0.00005 mm.
-- Of neighboring lines with the same x and y, the first stays, with its curvature. Below nine places, a
-  curvature of zero has no minus sign either.
+- Of neighboring lines with the same x and y, the first stays, with its curvature.
 - A run replaces outline.csv and then load.svg, each whole. One that finds no profile, or no rounding,
   leaves an earlier run's files as they were.

@@ -52,7 +52,7 @@ data Endings { bytes: List<u8>, starts: List<Int> }
 fn Endings.of(flank: Flank) -> Endings {
   var text = "", starts: List<Int> = [0]
   for curvature in flank.curvatures {
-    text.add(",{curvature.to_fixed(9)}\n")
+    text.add(",{curvature_text(curvature)}\n")
     if text.size - starts[starts.size - 1] > ending_width { panic("a curvature fits its block") }
     starts.push(text.size)
   }
@@ -132,9 +132,12 @@ pub fn write_rounded<E>(rounded: Rounded, add: fn([u8]) fails E) -> ProofOnly<Li
 }
 
 fn line_of(node: Node, decimals: FewerPlaces, curvature: F64) -> Text {
+  "{coordinate(node.x, decimals)},{coordinate(node.y, decimals)},{curvature_text(curvature)}\n"
+}
+
+fn curvature_text(curvature: F64) -> Text {
   digits = curvature.to_fixed(9)
-  ending = if digits == "-0.000000000" { digits[1..] } else { digits[..] }
-  "{coordinate(node.x, decimals)},{coordinate(node.y, decimals)},{ending}\n"
+  if digits == "-0.000000000" { "0.000000000" } else { digits }
 }
 
 fn coordinate(units: Int, decimals: FewerPlaces) -> Text {

@@ -21,7 +21,7 @@ fn plain_csv(outline: Outline) -> Text {
     }
   }
 
-  csv
+  csv.replace("-0.000000000", "0.000000000")
 }
 
 fn compare_csv(design: Design, change: Change) {
@@ -36,7 +36,7 @@ test "the CSV starts and ends at a root" {
   expect csv.ends_with("\n42.500000000,0.000000000,-0.158974359\n")
 }
 
-test "it's what to_fixed would write" (recipe: Recipe) {
+test "it's what to_fixed would write, but for the sign of a zero" (recipe: Recipe) {
   set_time_limit(120s)
   few_pins = Recipe { ..recipe, pins: 3 + recipe.pins % 10 }
   compare_csv(few_pins.design(), few_pins.change())

@@ -1,5 +1,5 @@
 // Turns a batch of floats into decimal digits, in vector loops. The text is exactly what `to_fixed`
-// gives.
+// gives, except that a zero has no minus sign.
 
 pub const batch = 64
 
@@ -90,8 +90,9 @@ pub inline fn nine_places(numbers: Numbers) -> (Words, [u64; batch])? {
     padded = ((texts[i] >> 8) & 0xffff_ffff_ffff) | (u64('.') << 48) | (texts[i] & (0xff << 56))
 
     // There's always a zero to spare, which becomes the sign.
-    sizes[i] = u64(numbers[i] < 0.0) + digit_count(tenths[i], 10.0) + 2
-    texts[i] = last_of(padded, sizes[i]) ^ (if numbers[i] < 0.0 { u64('0' ^ '-') } else { 0 })
+    has_sign = (numbers[i] < 0.0) & (tenths[i] + rests[i] > 0.0)
+    sizes[i] = u64(has_sign) + digit_count(tenths[i], 10.0) + 2
+    texts[i] = last_of(padded, sizes[i]) ^ (if has_sign { u64('0' ^ '-') } else { 0 })
   }
 
   (Words { texts, sizes }, eight_digits(rests))

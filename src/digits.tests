@@ -2,7 +2,8 @@ fn Words.bytes(self, i: Int) -> List<u8> { copy @texts[i].le_bytes()[..Int(@size
 
 fn expect_nine_places(number: F64) {
   (heads, tails) = nine_places([number; batch]) else panic("it's in range")
-  expect concat([heads.bytes(5), tails[5].le_bytes()]).into_text() == number.to_fixed(9)
+  expected = number.to_fixed(9).replace("-0.000000000", "0.000000000")
+  expect concat([heads.bytes(5), tails[5].le_bytes()]).into_text() == expected
 }
 
 expect nine_places([1e5; batch]) is none and nine_places([F64.nan(); batch]) is none
@@ -19,8 +20,8 @@ test "nine places are written as to_fixed writes them" (units: Int, nudge: u8, p
 test "so are zeros, exact ties, and numbers that round up to another digit" {
   sign = each(1.0, -1.0)
   for number in [
-    0.0, 1e-30, 0.000_976_562_5, 0.999_999_999_5, 9.999_999_999_9, 9_999.999_999_999_9, 10.0,
-    99_999.0,
+    0.0, 1e-30, 4.9e-10, 5.1e-10, 0.1, 0.000_976_562_5, 0.999_999_999_5, 9.999_999_999_9,
+    9_999.999_999_999_9, 10.0, 99_999.0,
   ] {
     expect_nine_places(sign * number)
   }

@@ -419,12 +419,12 @@ test "the places change only the outline, and nine don't change that" with scena
   set_time_limit(120s)
   decimals = each(2, 9)
 
-  // A tip of this disc is at an x of -0.000000000.
+  // A tip of this disc is at an x that's a hair below zero.
   sizes = "--pins 21 --ring-radius 40 --pin-radius 3 --offset 1.2 --tolerance 0.005 -o out"
   with_tool(() => {
     printed = run_command("{sizes} {quickly}").stdout
     (csv, svg) = saved_files()
-    expect csv.contains("\n-0.000000000,")
+    expect csv.contains("\n0.000000000,")
 
     line = "The outline is written to {decimals} decimal places."
     expect run_command("{sizes} {quickly} --decimals {decimals}")
