@@ -300,6 +300,24 @@ test "if no profile is within the limits, the closest is named and nothing is wr
   })
 }
 
+const only_least_trims =
+  "only each shrink's least trim was tried, so a larger --max-change or --step may do better"
+
+const eleven_pins = "--pins 11 --ring-radius 40 --pin-radius 4 --offset 1.9 --tolerance 0.02 -o out"
+
+test "that refusal says how a deeper trim can be tried, and one is within the limits"
+    with scenarios {
+  set_time_limit(120s)
+  arguments = "{eleven_pins} --torque 10 --max-load 700 --angles 1000"
+  problem = "no profile is within the limits; the closest is shrink 100 um, at 851.8 N"
+  with_tool(() => {
+    expect run_command("{arguments} --step 0.005")
+      == CommandResult { exit_code: 1, stderr: "disc: {problem}; {only_least_trims}\n" }
+    expect run_command("{arguments} --step 0.02").exit_code == 0
+    expect run_command("{arguments} --step 0.005 --max-change 1").exit_code == 0
+  })
+}
+
 const up_to_48 = "--torque 200 --angles 1000 --step 0.012 --max-change 0.048"
 
 test "nine decimal places add a line to the heading" with scenarios {
