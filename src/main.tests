@@ -3,7 +3,7 @@ import server/scenarios { CommandResult, read_file, run_command, write_file }
 import ./design { Millimeters }
 import ./plain { Disc, Errors, Reducer, Spot }
 import ./profile { Change }
-import ./samples
+import ./samples { Recipe }
 
 const twelve_pins =
   "--pins 12 --ring-radius 50 --pin-radius 5 --offset 2.5 --tolerance 0.005 -o out"
@@ -12,6 +12,15 @@ fn with_tool(scene: fn()) { scenarios.run(main, autostart: false, scene) }
 
 // A small search, since tests run unoptimized.
 const quickly = "--angles 1000 --step 0.01"
+
+// A search of five shrinks, whose trims are enough for the recipe's tolerances.
+fn arguments_for(recipe: Recipe) -> Text {
+  (design, step) = (recipe.design(), recipe.grain() * 11 + 0.000_1)
+  Tolerances { ring, pin, offset, profile } = design.tolerances
+  "--pins {design.pins} --ring-radius {design.ring_radius} --pin-radius {design.pin_radius} "
+    + "--offset {design.offset} --tolerance {profile} --ring-tolerance {ring} --pin-tolerance {pin} "
+    + "--offset-tolerance {offset} --angles 1000 --step {step} --max-change {step * 4} -o out"
+}
 
 test "the profiles are compared, and the best one's outline and chart are written" with scenarios {
   with_tool(() => {
@@ -315,6 +324,25 @@ test "that refusal says how a deeper trim can be tried, and one is within the li
       == CommandResult { exit_code: 1, stderr: "disc: {problem}; {only_least_trims}\n" }
     expect run_command("{arguments} --step 0.02").exit_code == 0
     expect run_command("{arguments} --step 0.005 --max-change 1").exit_code == 0
+  })
+}
+
+test "so does every refusal for the limits, whatever the disc, the limits and the places" (
+  recipe: Recipe,
+  limits: u8,
+  decimals: Decimals,
+) with scenarios {
+  set_time_limit(120s)
+  few = Recipe { ..recipe, pins: 3 + recipe.pins % 10 }
+  too_low = [
+    "--max-load 1e-9",
+    "--width 1 --max-stress 1e-9",
+    "--width 1 --max-load 1e-9 --max-stress 1e9",
+  ][Int(limits) % 3]
+  with_tool(() => {
+    refusal = run_command("{arguments_for(few)} {too_low} --decimals {decimals}")
+    expect refusal.exit_code == 1
+    expect refusal.stderr.ends_with("; {only_least_trims}\n") == refusal.stderr.contains("limits")
   })
 }
 
