@@ -71,6 +71,10 @@ fn Options.rating(self) -> Rating {
   }
 }
 
+// A deeper trim than the least can bear much less load.
+const try_deeper: LogLine =
+  "only each shrink's least trim was tried, so a larger --max-change or --step may do better"
+
 fn main() -> u8 {
   // The one search is of the sizes, angles, grid and limits that were asked for.
   claim Search.of.calls.size <= 1
@@ -131,7 +135,10 @@ fn main() -> u8 {
       Fault(fault) => io.report(1, "disc: {fault.advice}")
       Exceeded(exceeded) => {
         closest = system.unquoted_line(describe_closest(exceeded.closest, rating))
-        io.report(1, "disc: no profile is within the limits; the closest is {closest}")
+        io.report(
+          1,
+          "disc: no profile is within the limits; the closest is {closest}; {try_deeper}",
+        )
       }
     }
   }

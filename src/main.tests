@@ -291,6 +291,9 @@ test "the stress can be limited alone, and a shrink that binds isn't over" with 
   })
 }
 
+const only_least_trims =
+  "only each shrink's least trim was tried, so a larger --max-change or --step may do better"
+
 test "if no profile is within the limits, the closest is named and nothing is written"
     with scenarios {
   (limits, figures) = each(
@@ -299,18 +302,13 @@ test "if no profile is within the limits, the closest is named and nothing is wr
     ("--max-load 5000", "5391.7 N"),
   )
 
+  problem = "no profile is within the limits; the closest is shrink 5 um, at {figures}"
   with_tool(() => {
-    expect run_command("{twelve_pins} {up_to_20} {limits}") == CommandResult {
-      exit_code: 1,
-      stderr: "disc: no profile is within the limits; the closest is shrink 5 um, at {figures}\n",
-    }
-
+    expect run_command("{twelve_pins} {up_to_20} {limits}")
+      == CommandResult { exit_code: 1, stderr: "disc: {problem}; {only_least_trims}\n" }
     expect read_file("out/outline.csv") is none and read_file("out/load.svg") is none
   })
 }
-
-const only_least_trims =
-  "only each shrink's least trim was tried, so a larger --max-change or --step may do better"
 
 const eleven_pins = "--pins 11 --ring-radius 40 --pin-radius 4 --offset 1.9 --tolerance 0.02 -o out"
 
@@ -492,12 +490,10 @@ test "a zero in the outline has no minus sign" with scenarios {
 
 test "with fewer places, nothing is written either if no profile is found" with scenarios {
   options = "--max-load 1000 --profile-tolerance 0.005126 --decimals 7"
+  problem = "no profile is within the limits; the closest is shrink 5 um, at 5398.7 N"
   with_tool(() => {
-    expect run_command("{twelve_pins} {up_to_20} {options}") == CommandResult {
-      exit_code: 1,
-      stderr: "disc: no profile is within the limits; the closest is shrink 5 um, at 5398.7 N\n",
-    }
-
+    expect run_command("{twelve_pins} {up_to_20} {options}")
+      == CommandResult { exit_code: 1, stderr: "disc: {problem}; {only_least_trims}\n" }
     expect read_file("out/outline.csv") is none and read_file("out/load.svg") is none
   })
 }
