@@ -1,6 +1,6 @@
 import ./design { Design, Sizes, Tolerances }
 import ./load { Duty, Loads }
-import ./plain { Reducer, every_error }
+import ./plain { Errors, Reducer, every_error }
 import ./profile { Change }
 import ./samples { Recipe, all_within, duty_for, steel, twelve_pins }
 import ./search { Grid, outcome }
@@ -66,4 +66,26 @@ test "with no tolerances, the worst load is the peak force" (recipe: Recipe, dut
   peaks = Worst.of(mesh, found.profile, Rating { duty }).peaks
   expect (peaks.load / Loads.of(mesh, found.profile, duty).peak_force()).is_near(1.0, 1e-12)
   expect peaks.stress == 0.0
+}
+
+test "parts between the 81 combinations can bear more, as in README.md's example" {
+  set_time_limit(120s)
+  tolerances = all_within(0.02)
+  design = Sizes { pins: 40, ring_radius: 150, pin_radius: 7, offset: 1.7, tolerances }.checked()
+  (mesh, change) = (Mesh.new(design, 4096), Change { shrink: 0.1, trim: -0.019 })
+  profile = Profile.of(design, change) else panic("it doesn't fold")
+  duty = Duty { torque: 20.0, stiffness: 500.0 }
+  expect 330.3 < Worst.of(mesh, profile, Rating { duty }).peaks.load <= 330.4
+
+  between = Errors { ring: -0.02, pin: 0.015, offset: 0.02, profile: 0.015 }
+  reducer = Reducer.of(design, change, between)
+  var load = 0.0
+  for angle in 0..mesh.shaft.pitch {
+    turns = F64(angle) / F64(mesh.shaft.angles())
+    for contact in reducer.contacts(turns, duty.torque, duty.stiffness) {
+      load = max(load, contact.force)
+    }
+  }
+
+  expect load.is_near(350.3, 0.1)
 }
