@@ -153,7 +153,7 @@ pub fn Reducer.play(self, turns: F64) -> F64 {
 }
 
 // Where a pin first touches the disc, as the disc twists counterclockwise.
-data Touch { twist: F64, lever: F64, curvature: F64 }
+pub data Touch { twist: F64, lever: F64, curvature: F64 }
 
 // Returns none if the pin passes over the tips.
 fn Reducer.touch(self, turns: F64, pin: Int) -> Touch? {
@@ -216,4 +216,65 @@ fn torque_at(twist: F64, touches: [Touch], stiffness: F64) -> F64 {
 pub fn Contact.stress(self, width: F64, modulus: F64) -> F64 {
   pascals = @force * (modulus * 1e9) * (@curvatures * 1e3) / (3.141592653589793 * width * 1e-3)
   pascals.sqrt() / 1e6
+}
+
+// A disc that's cut from a file, whose last corner is its first. A pin touches it when the pin's
+// center is `reach` outside it.
+pub data Cut { corners: List<Spot>, reach: F64 }
+
+// Returns how far a spot is outside the polygon. It's negative inside.
+fn Cut.height_of(self, spot: Spot) -> F64 {
+  var nearest = F64.infinity(), is_inside = false
+  for i in 1..@corners.size {
+    (a, b) = (@corners[i - 1], @corners[i])
+    (x, y) = (b.x - a.x, b.y - a.y)
+    share = (((spot.x - a.x) * x + (spot.y - a.y) * y) / (x * x + y * y)).clamp(0.0, 1.0)
+    nearest = min(nearest, (a.x + share * x - spot.x).powi(2) + (a.y + share * y - spot.y).powi(2))
+    if (a.y > spot.y) != (b.y > spot.y) and spot.x < a.x + (spot.y - a.y) / y * x {
+      is_inside = not is_inside
+    }
+  }
+
+  if is_inside { -nearest.sqrt() } else { nearest.sqrt() }
+}
+
+// Returns each bearing at which a center that's this far out is `reach` from a corner, or from a
+// side's face, with the lever there.
+fn Cut.crossings(self, radius: F64) -> List<(F64, F64)> {
+  var crossings = List<(F64, F64)>()
+  for i in 1..@corners.size {
+    (a, b) = (@corners[i - 1], @corners[i])
+    (far, length) = (a.x.hypot(a.y), a.distance_to(b))
+    if (far - radius).abs() > @reach.abs() + length { continue }
+
+    (corner, facing) = (a.y.atan2(a.x), (a.x - b.x).atan2(b.y - a.y))
+    around = ((radius * radius + far * far - @reach * @reach) / (2.0 * radius * far)).acos()
+    across = ((far * (corner - facing).cos() + @reach) / radius).acos()
+    for sign in [1.0, -1.0] {
+      if not around.is_nan() {
+        crossings.push((corner + sign * around, radius * far * around.sin() / @reach.abs()))
+      }
+
+      if 0.0 <= radius * (sign * across).sin() - far * (corner - facing).sin() <= length {
+        crossings.push((facing + sign * across, radius * across.sin()))
+      }
+    }
+  }
+
+  crossings
+}
+
+// Carries a pin's center all the way round the disc, counterclockwise if `direction` is 1.
+pub fn Cut.touch(self, center: Spot, direction: F64) -> Touch? {
+  (radius, start) = (center.x.hypot(center.y), center.y.atan2(center.x))
+  touches = @crossings(radius).map(((bearing, lever)) => {
+    turns = direction * (bearing - start) / 6.283185307179586
+    Touch { twist: 6.283185307179586 * (turns - turns.floor()), lever, curvature: 0.0 }
+  })
+
+  touches.sorted_by(touch => touch.twist).first_where(touch => {
+    bearing = start + direction * touch.twist
+    spot = Spot { x: radius * bearing.cos(), y: radius * bearing.sin() }
+    @height_of(spot) < @reach + 1e-11 * radius
+  })
 }

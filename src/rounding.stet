@@ -68,6 +68,8 @@ pub fn Rounded.of(mesh: Mesh, outline: Outline, decimals: FewerPlaces) -> Rounde
   Rounded { mesh, outline, decimals, nodes }
 }
 
+pub fn Rounded.places(self) -> List<Vector> { @nodes.map(node => node.place(@decimals)) }
+
 fn count_lobes(nodes: [Node], outline: Outline, decimals: FewerPlaces) -> Int {
   claim result == lobes_in(places_of(nodes, decimals), outline.profile)
 

@@ -1,9 +1,15 @@
 // Designs for the tests of every module.
 import math { pi }
+import ./between
 import ./design { Design, Millimeters, PinCount, Sizes, Tolerance, Tolerances }
 import ./load { Duty }
+import ./mesh { Mesh }
+import ./outline { Outline }
+import ./plain { Cut, Errors, Spot }
 import ./profile { Change }
 import ./rating { Face }
+import ./rounding { FewerPlaces, Rounded }
+import ./search { Grid, outcome }
 
 pub fn all_within(tolerance: Tolerance) -> Tolerances {
   Tolerances { ring: tolerance, pin: tolerance, offset: tolerance, profile: tolerance }
@@ -75,4 +81,43 @@ pub const steel = Face { width: 10, modulus: 115.0 }
 pub fn duty_for(design: Design, pick: u8) -> Duty {
   (stiffness, give) = (5.0, F64(design.offset) * (10.0).powi(-Int(pick % 5)))
   Duty { torque: stiffness * give * F64(design.offset * design.lobes()), stiffness }
+}
+
+// Discs whose outlines have few enough corners for the plain version.
+pub table Miniature | pins: PinCount | pin_radius: F64 | offset: F64 | tolerance: F64 {
+  ordinary          | 5              | 1.0             | 0.5         | 0.005
+  two_lobes         | 3              | 2.0             | 0.6         | 0.01
+  steep             | 6              | 0.4             | 0.62        | 0.002
+  shallow           | 7              | 0.8             | 0.1         | 0.01
+
+  // The outline's tolerance is as much as a pin's radius, or more.
+  thin_pins         | 4              | 0.05            | 0.5         | 0.025
+  thinner_pins      | 4              | 0.03            | 0.5         | 0.025
+}
+
+pub fn Miniature.rounded(self, decimals: FewerPlaces) -> Rounded {
+  (ring_radius, tolerance) = (millimeters(4.0), millimeters(@tolerance))
+  (pin_radius, offset) = (millimeters(@pin_radius), millimeters(@offset))
+  design = Sizes { pins: @pins, ring_radius, pin_radius, offset, tolerances: all_within(tolerance) }
+  rounded_on(Mesh.new(design.checked(), 64), Grid { step: 0.001, steps: 200 }, 10, decimals)
+    else panic("it runs")
+}
+
+// It's none if the shrink doesn't run, or the places are too few.
+pub fn rounded_on(mesh: Mesh, grid: Grid, shrink: Int, decimals: FewerPlaces) -> Rounded? {
+  profile = (try outcome(mesh, grid, shrink)).profile
+  if not between.stays_clear(mesh, profile) { return none }
+  Rounded.of(mesh, Outline.of(profile), decimals) catch _ { return none }
+}
+
+pub fn Recipe.rounded(self, decimals: FewerPlaces) -> Rounded? {
+  grid = Grid { step: @grain() * 6 + 0.000_05, steps: 10 }
+  rounded_on(Mesh.new(@design(), 64), grid, @amounts.0, decimals)
+}
+
+pub fn plain_cut(rounded: Rounded, errors: Errors) -> Cut {
+  unit = (0.1).powi(rounded.decimals)
+  var corners = rounded.nodes.map(node => Spot { x: F64(node.x) * unit, y: F64(node.y) * unit })
+  corners.dedup()
+  Cut { corners, reach: F64(rounded.mesh.design.pin_radius) + errors.pin + errors.profile }
 }

@@ -11,7 +11,7 @@ fn Side.turn_to(self, point: Vector) -> F64 { (@to - @from).cross(point - @from)
 // An outline runs counterclockwise, so this is positive outside the disc.
 pub fn Side.height_of(self, point: Vector) -> F64 { -@turn_to(point) / (@to - @from).length() }
 
-fn Side.squared_distance_to(self, point: Vector) -> F64 {
+pub fn Side.squared_distance_to(self, point: Vector) -> F64 {
   (along, toward) = (@to - @from, point - @from)
   (reached, whole) = (toward.dot(along), along.length_squared())
   if reached <= 0.0 { return toward.length_squared() }
