@@ -278,3 +278,20 @@ pub fn Cut.touch(self, center: Spot, direction: F64) -> Touch? {
     @height_of(spot) < @reach + 1e-11 * radius
   })
 }
+
+// Returns the touch of each pin that meets the cut disc within a lobe.
+pub fn Reducer.touches_of(self, cut: Cut, turns: F64, direction: F64) -> List<(Int, Touch)> {
+  pins = @disc.pins.to_int() else panic("it's a whole number")
+  List.filled_by(pins, pin => pin).filter_map(pin => {
+    touch = try cut.touch(@center(turns, pin), direction)
+    if touch.twist < @lobe() { (pin, touch) } else { none }
+  })
+}
+
+pub fn Reducer.lobe(self) -> F64 { 6.283185307179586 / (@disc.pins - 1.0) }
+
+pub fn Reducer.play_of(self, cut: Cut, turns: F64) -> F64 {
+  [1.0, -1.0][..].sum(direction => {
+    @touches_of(cut, turns, direction).map(((_, touch)) => touch.twist).min() else F64.infinity()
+  })
+}

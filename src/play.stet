@@ -95,7 +95,7 @@ pub fn Stretch.of(
   Stretch { slack: Slack { shaft, first_pin: 0, width, twists, levers }, speeds }
 }
 
-fn fit_of(assembly: Assembly, profile: Profile, excess: Millimeters) -> Fit {
+pub fn fit_of(assembly: Assembly, profile: Profile, excess: Millimeters) -> Fit {
   Fit.of(assembly, profile.track, F64(profile.change.trim - excess))
 }
 

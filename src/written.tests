@@ -1,0 +1,76 @@
+import ./design { Sizes }
+import ./mesh { Mesh }
+import ./plain { Errors, Reducer, every_error }
+import ./rounding { FewerPlaces }
+import ./samples { Miniature, Recipe, all_within, plain_cut, rounded_on }
+import ./search { Grid, Search }
+
+// The reducer looks as it began once the shaft has turned a pitch for each lobe.
+fn every_position(mesh: Mesh) -> List<F64> {
+  List.filled_by(mesh.shaft.pitch * mesh.design.lobes(), i => F64(i) / F64(mesh.shaft.angles()))
+}
+
+fn pins_at(assembly: Assembly, angle: Int) -> List<Pin> {
+  pitch = assembly.shaft.pitch
+  List.filled_by(assembly.shaft.pins, i => Pin.of(assembly, angle + i * pitch).after(angle / pitch))
+}
+
+fn compare_play(rounded: Rounded, combinations: [Errors]) {
+  design = rounded.mesh.design
+  var most = 0.0
+  for errors in combinations {
+    (reducer, cut) =
+      (Reducer.of(design, rounded.outline.profile.change, errors), plain_cut(rounded, errors))
+    for turns in every_position(rounded.mesh) { most = max(most, reducer.play_of(cut, turns)) }
+  }
+
+  if play_of(rounded) is some(play) {
+    expect play.is_near(most, 1e-8)
+  } else {
+    expect most >= tau / F64(design.lobes())
+  }
+}
+
+test "the play is the plain version's, over all 81 combinations" {
+  set_time_limit(120s)
+  rounded = Miniature.two_lobes.rounded(2)
+  compare_play(rounded, every_error(rounded.mesh.design))
+}
+
+test "so it is for other shapes, with the least metal" {
+  set_time_limit(120s)
+  rounded = each(Miniature.all).rounded(2)
+  least = every_error(rounded.mesh.design).filter(each => each.pin < 0.0 and each.profile < 0.0)
+  compare_play(rounded, least)
+}
+
+test "it's that of measuring every pin at every angle" (recipe: Recipe, decimals: FewerPlaces) {
+  set_time_limit(120s)
+  rounded = Recipe { ..recipe, pins: 3 + recipe.pins % 20 }.rounded(decimals) else return
+  (mesh, lobes) = (rounded.mesh, rounded.mesh.design.lobes())
+  [polygon, mirror] = Polygon.both_ways(rounded, -mesh.design.tolerances.excess())
+  var most = 0.0
+  for assembly in mesh.assemblies {
+    for angle in 0..mesh.shaft.pitch * lobes {
+      pins = pins_at(assembly, angle)
+      forward = pins.map(pin => polygon.touch(pin).twist).min() else panic("there are pins")
+      backward =
+        pins.map(pin => mirror.touch(pin.mirrored()).twist).min() else panic("so there are")
+      most = max(most, forward + backward)
+    }
+  }
+
+  expect play_of(rounded) == if most < tau / F64(lobes) { some(most) } else { none }
+}
+
+test "a disc that nearly slips does so once it's rounded, as in the plain version" {
+  set_time_limit(120s)
+  (decimals, slips) = each((2, true), (3, true), (4, false))
+  tolerances = all_within(0.0174)
+  design = Sizes { pins: 30, ring_radius: 10, pin_radius: 0.5, offset: 0.07, tolerances }.checked()
+  (mesh, grid) = (Mesh.new(design, 64), Grid { step: 0.001, steps: 100 })
+  shrink = Search.run(mesh, grid).best.profile.change.shrink.units / grid.step.units
+  rounded = rounded_on(mesh, grid, shrink, decimals) else panic("it runs")
+  expect (play_of(rounded) is none) == slips
+  compare_play(rounded, [Errors { ring: 0.0174, pin: -0.0174, offset: -0.0174, profile: -0.0174 }])
+}
