@@ -510,6 +510,20 @@ test "too few places for the lobes are refused, and the old files stay" with sce
   })
 }
 
+test "so are places at which the disc would slip past the pins" with scenarios {
+  set_time_limit(120s)
+  sizes = "--pins 30 --ring-radius 20 --pin-radius 1 --offset 0.201 --tolerance 0.05 -o out"
+  arguments = "{sizes} --max-change 0.5 --angles 1000"
+  decimals = each(2, 3)
+  problem = "at {decimals} places the outline would slip past the pins; try a larger --decimals"
+  with_tool(() => {
+    expect run_command("{arguments} --decimals {decimals}")
+      == CommandResult { exit_code: 1, stderr: "disc: {problem}\n" }
+    expect read_file("out/outline.csv") is none and read_file("out/load.svg") is none
+    expect run_command("{arguments} --decimals 4").exit_code == 0
+  })
+}
+
 fn expect_refusal(arguments: Str, message: Str) {
   refusal = run_command(arguments)
   expect refusal.exit_code == 2 and refusal.stdout == ""
