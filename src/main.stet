@@ -14,6 +14,7 @@ import ./report { describe_closest, report }
 import ./rounding { Decimals, TooCoarse }
 import ./search { Exceeded, Fault, Grid, Search }
 import ./worst { never_exceeds }
+import ./written { play_of }
 
 type Angles = Int where 1000 <= it <= 100_000, "has to be from 1000 to 100000"
 
@@ -109,6 +110,9 @@ fn main() -> u8 {
         and identical(rounded.mesh, search.mesh)
     }
   }
+
+  // The disc that's cut from it doesn't slip past the pins.
+  claim before csv.write_rounded(rounded, _) { play_of(rounded) is not none }
 
   // It has the places that were asked for.
   claim before csv.write_csv(_, _) { asked_for_places(9) }
