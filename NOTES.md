@@ -22,7 +22,7 @@
 10. A run without `--max-load`, `--max-stress`, `--width` and `--modulus` measures no worst load or stress,
     so they change none of its answers or files, and cost it no time.
 11. Rules 1 to 3 hold for the outline as it's written, to any number of places: it closes, keeps its lobes,
-    doesn't cross or touch itself, and touches no pin.
+    doesn't cross or touch itself, and touches no pin. Nor does it slip, at any tested tolerance and angle.
 12. With `--decimals N`, every x and y has exactly N decimal places, and is within one unit in the last
     place of its point on the profile. With N below 9, no two neighboring lines have the same x and y.
 13. `--decimals` changes neither the recommendation nor the chart. Without it, or with 9, nothing is
@@ -56,6 +56,7 @@
   counterclockwise from the x axis, and the input shaft turns that way too.
 - Below nine places, a point goes to the nearest place that adds no more than 0.000001 mm of metal, if
   that keeps rule 11. A side that does add metal has to leave a gap of 0.00005 mm.
+- A rounded outline slips if its free play is a whole lobe or more, counting both ways from where it sits.
 - Of neighboring lines with the same x and y, the first stays, with its curvature.
 - A run replaces outline.csv and then load.svg, each whole. One that finds no profile, or no rounding,
   leaves an earlier run's files as they were.

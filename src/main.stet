@@ -14,7 +14,7 @@ import ./report { describe_closest, report }
 import ./rounding { Decimals, TooCoarse }
 import ./search { Exceeded, Fault, Grid, Search }
 import ./worst { never_exceeds }
-import ./written { play_of }
+import ./written { Slips, play_of }
 
 type Angles = Int where 1000 <= it <= 100_000, "has to be from 1000 to 100000"
 
@@ -150,6 +150,7 @@ fn main() -> u8 {
   rows = save(options.out.path(), search, rating, options.decimals else 9) catch e {
     return match e {
       TooCoarse(coarse) => io.report(1, "disc: {coarse}")
+      Slips(slips) => io.report(1, "disc: {slips}")
       io.Error(reason) => io.report(3, "disc: {reason}")
     }
   }

@@ -11,6 +11,7 @@ import ./rating { Rating }
 import ./report { Row, listed_shrinks }
 import ./rounding { Decimals, FewerPlaces, Rounded }
 import ./search { Search }
+import ./written { Slips, play_of }
 
 // The chart waits for the two jobs above it, so these also work in order on one core.
 type Job = outline | last_panel | chart | row(Int)
@@ -42,6 +43,7 @@ pub fn save(folder: Path, search: Search, rating: Rating, decimals: Decimals) ->
 
   outline = Outline.of(search.best.profile)
   rounded = FewerPlaces.of(decimals).map(places => Rounded.of(search.mesh, outline, places))
+  if rounded is some(fewer) and play_of(fewer) is none { fail Slips { decimals: fewer.decimals } }
   io.make_folders(folder)
 
   var jobs: List<Job> = [:outline, :last_panel, :chart]

@@ -5,8 +5,16 @@ import ./contact { endless }
 import ./mesh { Assembly }
 import ./play { fit_of, stops_at }
 import ./polygon { Pin, Polygon }
-import ./rounding { Rounded }
+import ./rounding { FewerPlaces, Rounded }
 import ./search { Radians }
+
+pub data Slips { decimals: FewerPlaces }
+
+pub Slips is Shown {
+  fn text(self) -> LogLine {
+    "at {@decimals} places the outline would slip past the pins; try a larger --decimals"
+  }
+}
 
 // Returns the most free play, or none if the disc can turn through a whole lobe without touching a
 // pin. Less metal always means more play, so only the smallest pins and the deepest cut are tried.
