@@ -85,8 +85,11 @@ simd fn Loads.from(slack: Slack, met: Met, duty: Duty) -> Loads {
   }
 }
 
-// Returns the force, in newtons, for each of the slack's twists.
-pub simd fn forces_in(slack: Slack, duty: Duty) -> List<F64> {
+// There's a force, in newtons, for each of a slack's twists. No pin with a twist over `furthest`
+// bears any.
+pub data Strain { forces: List<F64>, furthest: F64 }
+
+pub simd fn Strain.of(slack: Slack, duty: Duty) -> Strain {
   met = Met.under(slack, duty)
   balance = Balance.of(slack, met, duty)
   var forces = List.filled(slack.twists.size, 0.0)
@@ -95,7 +98,7 @@ pub simd fn forces_in(slack: Slack, duty: Duty) -> List<F64> {
     balance.visit_pin(slack, met, duty, pin, (i, burden) => { row[i] = burden.force })
   }
 
-  forces
+  Strain { forces, furthest: met.furthest() }
 }
 
 // Where the disc comes to rest. At each angle it meets `counts` stops, and turns `rests` past the

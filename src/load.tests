@@ -180,7 +180,7 @@ test "a stretch of the angles has the same forces as the whole pitch" (
   first = Int(pick) % pitch
   width = 1 + Int(pick) / 7 % (pitch - first)
   loads = Loads.of(mesh, profile, duty)
-  forces = forces_in(Stretch.of(mesh.as_drawn(), profile, 0, first, width).slack, duty)
+  forces = Strain.of(Stretch.of(mesh.as_drawn(), profile, 0, first, width).slack, duty).forces
   expect forces.size == recipe.pins * width
   for at, force in forces {
     expected = loads.at_lead(at / width * pitch + first + at % width).force

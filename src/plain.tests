@@ -191,6 +191,10 @@ pub data Contact { force: F64, curvatures: F64 }
 pub fn Reducer.contacts(self, turns: F64, torque: F64, stiffness: F64) -> List<Contact> {
   pins = @disc.pins.to_int() else panic("it's a whole number")
   touches = List.filled_by(pins, pin => @touch(turns, pin)).filter_map(touch => touch)
+  @contacts_at(touches, torque, stiffness)
+}
+
+fn Reducer.contacts_at(self, touches: [Touch], torque: F64, stiffness: F64) -> List<Contact> {
   var short = 0.0, far = 1.0
   while torque_at(far, touches, stiffness) < torque { far *= 2.0 }
   for _ in 0..80 {
@@ -294,4 +298,22 @@ pub fn Reducer.play_of(self, cut: Cut, turns: F64) -> F64 {
   [1.0, -1.0][..].sum(direction => {
     @touches_of(cut, turns, direction).map(((_, touch)) => touch.twist).min() else F64.infinity()
   })
+}
+
+// The curvature is that of the pin's touch on the exact disc, or the tip's if it has none.
+pub fn Reducer.contacts_of(
+  self,
+  cut: Cut,
+  turns: F64,
+  direction: F64,
+  torque: F64,
+  stiffness: F64,
+) -> List<Contact> {
+  at_tip = @disc.curvature(@lobe() / 2.0, @lobe() * 1e-4)
+  touches = @touches_of(cut, turns, direction).map(((pin, touch)) => {
+    // The exact disc's touch is the same either way.
+    Touch { ..touch, curvature: @touch(turns, pin)?.curvature else at_tip }
+  })
+
+  @contacts_at(touches, torque, stiffness)
 }

@@ -4,6 +4,7 @@ import ./clearance
 import ./contact { endless, lanes }
 import ./design { Millimeters }
 import ./mesh { Assembly, Mesh, Shaft }
+import ./polygon { Touch }
 import ./profile { Profile }
 import ./touch { Fit }
 
@@ -63,6 +64,19 @@ fn Slack.over(fit: Fit, first: Int, last: Int) -> Slack {
   }
 
   Slack { shaft, first_pin, width: shaft.pitch, twists, levers }
+}
+
+// Measures `width` neighboring shaft angles for each of these pins, by the pin and the angle.
+pub fn Slack.by(shaft: Shaft, pins: [Int], width: Int, touch: fn(Int, Int) -> Touch) -> Slack {
+  var twists = List.filled(pins.size * width, endless), levers = List.filled(pins.size * width, 0.0)
+  for row, pin in pins {
+    for i in 0..width {
+      found = touch(pin, i)
+      (twists[row * width + i], levers[row * width + i]) = (found.twist, found.lever)
+    }
+  }
+
+  Slack { shaft, first_pin: 0, width, twists, levers }
 }
 
 pub fn Slack.pitches(self) -> Int { @twists.size / @width }

@@ -3,6 +3,7 @@
 // The last place can be a hundred times the gap, so rounding to the nearest would bind. Each point
 // goes to a corner of the square that it's in, and to one in the metal wherever that will do.
 import vectors { vec2 }
+import ./design { Millimeters }
 import ./mesh { Mesh }
 import ./outline { Outline, lobes_in, max_sag, reaches }
 import ./plane { Vector }
@@ -69,6 +70,13 @@ pub fn Rounded.of(mesh: Mesh, outline: Outline, decimals: FewerPlaces) -> Rounde
 }
 
 pub fn Rounded.places(self) -> List<Vector> { @nodes.map(node => node.place(@decimals)) }
+
+// No part of it is further than this from the true curve. A point moves by less than a unit in x
+// and in y, and the exact sides stray by `max_sag`.
+pub fn Rounded.greatest_stray(self) -> Millimeters {
+  Millimeters.units((1_500_000).ceil_div(10.pow(@decimals)))
+    + (Millimeters.from_float(max_sag, :ceiling) else panic("it's small"))
+}
 
 fn count_lobes(nodes: [Node], outline: Outline, decimals: FewerPlaces) -> Int {
   claim result == lobes_in(places_of(nodes, decimals), outline.profile)

@@ -5,7 +5,7 @@
 import parallel
 import ./contact { lanes }
 import ./design { Millimeters, ends_and_middle }
-import ./load { forces_in }
+import ./load { Strain }
 import ./mesh { Assembly, Mesh, tested_errors }
 import ./play { Stretch }
 import ./profile { Profile }
@@ -20,6 +20,8 @@ pub data Site {
   first: Int,
   width: Int,
 }
+
+pub fn Site.excess(self) -> Millimeters { @pin_error + @profile_error }
 
 // Each combination's angles are split among no more than this many sites.
 const max_stretches = 16
@@ -111,9 +113,26 @@ spec fn Site.has(
 
 // The profile has to run, without binding or slipping.
 pub fn peaks_at(site: Site, mesh: Mesh, profile: Profile, rating: Rating) -> Peaks {
-  excess = site.pin_error + site.profile_error
-  stretch = Stretch.of(site.assembly, profile, excess, site.first, site.width)
-  forces = forces_in(stretch.slack, rating.duty)
+  stretch = Stretch.of(site.assembly, profile, site.excess(), site.first, site.width)
+  peaks_from(
+    Strain.of(stretch.slack, rating.duty).forces,
+    stretch.speeds,
+    site,
+    mesh,
+    profile,
+    rating,
+  )
+}
+
+// For each force, `speeds` has the track's speed where that pin touches the profile.
+pub fn peaks_from(
+  forces: [F64],
+  speeds: [F64],
+  site: Site,
+  mesh: Mesh,
+  profile: Profile,
+  rating: Rating,
+) -> Peaks {
   pin_curvature = 1.0 / F64(mesh.design.pin_radius + site.pin_error)
   depth = profile.depth - F64(site.profile_error)
   var load = 0.0, crowding = 0.0
@@ -121,7 +140,7 @@ pub fn peaks_at(site: Site, mesh: Mesh, profile: Profile, rating: Rating) -> Pea
     if force == 0.0 { continue }
 
     // The outline runs `depth` inside the track, so the radius of its bend is that much less.
-    bend = profile.track.curvature(stretch.speeds[at])
+    bend = profile.track.curvature(speeds[at])
     load = max(load, force)
     crowding = max(crowding, force * (pin_curvature + bend / (1.0 - depth * bend)))
   }

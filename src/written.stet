@@ -2,11 +2,14 @@
 import math { tau }
 import parallel
 import ./contact { endless }
+import ./load { Duty, Strain }
 import ./mesh { Assembly }
-import ./play { fit_of, stops_at }
-import ./polygon { Pin, Polygon }
+import ./play { Slack, Stretch, fit_of, stops_at }
+import ./polygon { Pin, Polygon, Touch }
+import ./rating { Peaks, Rating }
 import ./rounding { FewerPlaces, Rounded }
 import ./search { Radians }
+import ./worst { Site, peaks_from }
 
 pub data Slips { decimals: FewerPlaces }
 
@@ -56,4 +59,85 @@ fn pins_around(assembly: Assembly, lead: Int) -> List<Pin> {
     away = if i % 2 == 0 { i / 2 } else { -(i + 1) / 2 }
     Pin.of(assembly, lead + away * assembly.shaft.pitch)
   })
+}
+
+// Returns the greatest load and stress at these sites. The outline mustn't slip.
+pub fn peaks_over(sites: [Site], rounded: Rounded, rating: Rating) -> Peaks {
+  var peaks = Peaks {}
+  for excess, alike in sites.group_by(site => site.excess()) {
+    polygons = Polygon.both_ways(rounded, excess)
+    for each in parallel.map(alike, site => peaks_at(site, rounded, polygons, rating)) {
+      peaks = peaks.with_those_of(each)
+    }
+  }
+
+  peaks
+}
+
+// A corner has no curvature, so the stress goes by that of the pin's contact with the exact
+// profile. For a pin that has none, it's the tip's.
+fn peaks_at(site: Site, rounded: Rounded, polygons: [Polygon; 2], rating: Rating) -> Peaks {
+  profile = rounded.outline.profile
+  exact = Stretch.of(site.assembly, profile, site.excess(), site.first, site.width)
+  speeds = List.filled_by(exact.speeds.size, at => {
+    if exact.slack.twists[at] == endless { 1.0 + profile.track.k } else { exact.speeds[at] }
+  })
+
+  guess = Strain.of(exact.slack, rating.duty).furthest
+  forces = forces_at(site, rounded, polygons, rating.duty, guess)
+  peaks_from(forces, speeds, site, rounded.mesh, profile, rating)
+}
+
+// Returns the greatest force at each of the site's leads, on any lobe and either way. It measures
+// only the pins that the disc could reach, and `guess` is a first guess at how far it twists.
+fn forces_at(
+  site: Site,
+  rounded: Rounded,
+  polygons: [Polygon; 2],
+  duty: Duty,
+  guess: F64,
+) -> List<F64> {
+  (assembly, shaft, width) = (site.assembly, site.assembly.shaft, site.width)
+  pins = List.filled_by(shaft.pins * width, at => {
+    Pin.of(assembly, at / width * shaft.pitch + site.first + at % width)
+  })
+
+  // No pin touches the outline before it would touch a profile with this much more metal.
+  excess = site.excess() + rounded.greatest_stray()
+  floors = Stretch.of(assembly, rounded.outline.profile, excess, site.first, width).slack.twists
+  var forces = List.filled(pins.size, 0.0), limit = guess, rows = rows_within(limit, floors, width)
+  for polygon in polygons {
+    var pitches = 0
+    while pitches < rounded.mesh.design.lobes() {
+      slack = Slack.by(shaft, rows, width, (row, i) => {
+        at = row * width + i
+        if floors[at] > limit { Touch {} } else { polygon.touch(pins[at].after(pitches)) }
+      })
+
+      strain = Strain.of(slack, duty)
+      if strain.furthest > limit {
+        // More pins could only stop it sooner, so this lobe is measured just once more.
+        limit = strain.furthest * 1.000_001
+        rows = rows_within(limit, floors, width)
+        continue
+      }
+
+      for done, row in rows {
+        for i, edit force in forces[row * width..][..width] {
+          force = max(force, strain.forces[done * width + i])
+        }
+      }
+
+      pitches += 1
+    }
+  }
+
+  forces
+}
+
+// Returns the rows in which some floor is no more than the limit.
+fn rows_within(limit: F64, floors: [F64], width: Int) -> List<Int> {
+  List
+    .filled_by(floors.size / width, row => row)
+    .filter(row => floors[row * width..][..width].any(floor => floor <= limit))
 }

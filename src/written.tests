@@ -2,8 +2,9 @@ import ./design { Sizes }
 import ./mesh { Mesh }
 import ./plain { Errors, Reducer, every_error }
 import ./rounding { FewerPlaces }
-import ./samples { Miniature, Recipe, all_within, plain_cut, rounded_on }
+import ./samples { Miniature, Recipe, all_within, duty_for, plain_cut, rounded_on, steel }
 import ./search { Grid, Search }
+import ./worst { sites_of }
 
 // The reducer looks as it began once the shaft has turned a pitch for each lobe.
 fn every_position(mesh: Mesh) -> List<F64> {
@@ -73,4 +74,66 @@ test "a disc that nearly slips does so once it's rounded, as in the plain versio
   rounded = rounded_on(mesh, grid, shrink, decimals) else panic("it runs")
   expect (play_of(rounded) is none) == slips
   compare_play(rounded, [Errors { ring: 0.0174, pin: -0.0174, offset: -0.0174, profile: -0.0174 }])
+}
+
+fn compare_peaks(rounded: Rounded, duty: Duty, combinations: [Errors]) {
+  var load = 0.0, stress = 0.0
+  for errors in combinations {
+    reducer = Reducer.of(rounded.mesh.design, rounded.outline.profile.change, errors)
+    cut = plain_cut(rounded, errors)
+    for turns in every_position(rounded.mesh) {
+      for direction in [1.0, -1.0] {
+        for contact in reducer.contacts_of(cut, turns, direction, duty.torque, duty.stiffness) {
+          load = max(load, contact.force)
+          if contact.force > 0.0 { stress = max(stress, contact.stress(10.0, 115.0)) }
+        }
+      }
+    }
+  }
+
+  sites = sites_of(rounded.mesh).filter(site => {
+    (ring, offset) = (F64(site.assembly.ring_error), F64(site.assembly.offset_error))
+    combinations.has(Errors {
+      ring,
+      pin: F64(site.pin_error),
+      offset,
+      profile: F64(site.profile_error),
+    })
+  })
+
+  peaks = peaks_over(sites, rounded, Rating { duty, face: steel })
+  expect (peaks.load / load).is_near(1.0, 1e-6)
+  expect (peaks.stress / stress).is_near(1.0, 1e-4)
+}
+
+test "the load and the stress are the plain version's, over all 81 combinations" {
+  set_time_limit(120s)
+  rounded = Miniature.two_lobes.rounded(2)
+  compare_peaks(rounded, duty_for(rounded.mesh.design, 2), every_error(rounded.mesh.design))
+}
+
+test "so they are for other shapes, places and torques" {
+  set_time_limit(120s)
+  rounded = each(Miniature.all).rounded(each(2, 4))
+  some_errors = every_error(rounded.mesh.design).chunks(27).map(errors => errors[0])
+  compare_peaks(rounded, duty_for(rounded.mesh.design, each(1, 3)), some_errors)
+}
+
+test "the forces are those of measuring every pin, on any disc" (
+  recipe: Recipe,
+  decimals: FewerPlaces,
+  softness: u8,
+  pick: u16,
+) {
+  set_time_limit(120s)
+  rounded = Recipe { ..recipe, pins: 3 + recipe.pins % 20 }.rounded(decimals) else return
+  if play_of(rounded) is none { return }
+  (sites, duty) = (sites_of(rounded.mesh), duty_for(rounded.mesh.design, softness))
+  site = sites[Int(pick) % sites.size]
+  polygons = Polygon.both_ways(rounded, site.excess())
+  all = forces_at(site, rounded, polygons, duty, endless)
+  most = all.max() else panic("there are pins")
+  for at, force in forces_at(site, rounded, polygons, duty, 0.0) {
+    expect force.is_near(all[at], 1e-9 * most)
+  }
 }
