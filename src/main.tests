@@ -419,6 +419,7 @@ test "that line comes after the limits" with scenarios {
                 12          0       1.56       0.96       1.67        7-8     1700.0     1999.9       1796  over
 
         Recommended: shrink 8 um and trim 4 um, for at most 1.90 arcmin of free play.
+        As written, it bears at most 1950.2 N and 1786 MPa.
 
         """,
     }
@@ -494,6 +495,167 @@ test "with fewer places, nothing is written either if no profile is found" with 
   with_tool(() => {
     expect run_command("{twelve_pins} {up_to_20} {options}")
       == CommandResult { exit_code: 1, stderr: "disc: {problem}; {only_least_trims}\n" }
+    expect read_file("out/outline.csv") is none and read_file("out/load.svg") is none
+  })
+}
+
+test "a shrink whose file exceeds a limit is passed over" with scenarios {
+  set_time_limit(120s)
+  grid = "--torque 400 --angles 1000 --max-change 0.01"
+  with_tool(() => {
+    expect run_command("{forty_pins} {grid} --width 15 --max-load 1915 --decimals 3")
+      == CommandResult {
+        stdout: """
+          40 pins, 39 lobes, ratio 39:1
+          Tried 11 shrinks, each with the least trim that runs, at 1040 shaft angles.
+          Loads are for 400 N m, on contacts of 500 N/um.
+          Stress is for a width of 15 mm and a modulus of 115 GPa.
+          Limits: 1915 N.
+          The outline is written to 3 decimal places.
+
+              shrink       trim  least gap drawn play worst play     loaded peak force worst load     stress
+                  um         um         um     arcmin     arcmin       pins          N          N        MPa
+                   0          9       1.00       1.23       1.93       9-10     1404.0     1788.3       1728
+                   1          8       1.00       1.17       1.88        8-9     1425.4     1803.5       1734  <- best
+                   2          7       1.00       1.12       1.82        8-9     1443.1     1816.5       1739  over when rounded
+                   3          6       1.00       1.06       1.76        8-9     1462.1     1829.4       1744  over when rounded
+                   4          5       1.00       1.00       1.71        8-9     1479.7     1841.2       1748  over when rounded
+                   5          4       1.00       0.95       1.65        8-9     1498.1     1850.7       1751  over when rounded
+                   6          3       0.83       0.89       1.59        8-9     1516.1     1863.8       1754  over when rounded
+                   7          2       0.53       0.83       1.54        8-9     1533.7     1874.3       1758  over when rounded
+                   8          1       0.18       0.78       1.48        8-9     1552.5     1885.9       1761  over when rounded
+                   9          1       0.81       0.86       1.56        7-8     1600.4     1918.9       1773  over
+                  10          0       0.43       0.80       1.50        7-8     1615.1     1932.2       1776  over
+
+          Recommended: shrink 1 um and trim 8 um, for at most 1.94 arcmin of free play.
+          As written, it bears at most 1912.0 N and 1823 MPa.
+
+          """,
+      }
+
+    // A root is 64 - 1.3 - 3 from the center, less the shrink and the trim.
+    (csv, svg) = saved_files()
+    expect csv.contains("\n59.691,0.000,")
+    expect svg.contains("shrink 1 um and trim 8 um, for at most 1.88 arcmin")
+  })
+}
+
+test "the play that's promised allows for the rounding" with scenarios {
+  set_time_limit(120s)
+  with_tool(() => {
+    expect run_command("{twelve_pins} {up_to_48} --decimals 2") == CommandResult {
+      stdout: """
+        12 pins, 11 lobes, ratio 11:1
+        Tried 5 shrinks, each with the least trim that runs, at 1008 shaft angles.
+        Loads are for 200 N m, on contacts of 500 N/um.
+        The outline is written to 2 decimal places.
+
+            shrink       trim  least gap drawn play worst play     loaded peak force
+                um         um         um     arcmin     arcmin       pins          N
+                 0         24       4.00       6.11       9.73        2-3     4450.5
+                12         12       4.00       5.52       9.14        2-3     4550.3
+                24          0       3.65       4.94       8.58        2-3     4633.5
+                36        -12       1.87       4.35       8.01        2-3     4730.3  <- best
+                48        -12      11.72       6.81      10.45        2-3     5283.4
+
+        Recommended: shrink 36 um and trim -12 um, for at most 9.21 arcmin of free play.
+
+        """,
+    }
+  })
+}
+
+test "the rounding can put a shrink over the stress alone" with scenarios {
+  set_time_limit(120s)
+  options = "--width 10 --max-stress 2180 --decimals 3"
+  with_tool(() => {
+    expect run_command("{twelve_pins} {up_to_48} {options}") == CommandResult {
+      stdout: """
+        12 pins, 11 lobes, ratio 11:1
+        Tried 5 shrinks, each with the least trim that runs, at 1008 shaft angles.
+        Loads are for 200 N m, on contacts of 500 N/um.
+        Stress is for a width of 10 mm and a modulus of 115 GPa.
+        Limits: 2180 MPa.
+        The outline is written to 3 decimal places.
+
+            shrink       trim  least gap drawn play worst play     loaded peak force worst load     stress
+                um         um         um     arcmin     arcmin       pins          N          N        MPa
+                 0         24       4.00       6.11       9.73        2-3     4450.5     5319.5       2106
+                12         12       4.00       5.52       9.14        2-3     4550.3     5407.7       2130  <- best
+                24          0       3.65       4.94       8.58        2-3     4633.5     5495.2       2153  over when rounded
+                36        -12       1.87       4.35       8.01        2-3     4730.3     5585.3       2176  over when rounded
+                48        -12      11.72       6.81      10.45        2-3     5283.4     6112.2       2302  over
+
+        Recommended: shrink 12 um and trim 12 um, for at most 9.30 arcmin of free play.
+        As written, it bears at most 5499.4 N and 2163 MPa.
+
+        """,
+    }
+  })
+}
+
+test "the winner stays if its file is within the limit too" with scenarios {
+  set_time_limit(120s)
+  with_tool(() => {
+    expect run_command("{twelve_pins} {up_to_48} --max-load 5600 --decimals 4") == CommandResult {
+      stdout: """
+        12 pins, 11 lobes, ratio 11:1
+        Tried 5 shrinks, each with the least trim that runs, at 1008 shaft angles.
+        Loads are for 200 N m, on contacts of 500 N/um.
+        Limits: 5600 N.
+        The outline is written to 4 decimal places.
+
+            shrink       trim  least gap drawn play worst play     loaded peak force worst load
+                um         um         um     arcmin     arcmin       pins          N          N
+                 0         24       4.00       6.11       9.73        2-3     4450.5     5319.5
+                12         12       4.00       5.52       9.14        2-3     4550.3     5407.7
+                24          0       3.65       4.94       8.58        2-3     4633.5     5495.2
+                36        -12       1.87       4.35       8.01        2-3     4730.3     5585.3  <- best
+                48        -12      11.72       6.81      10.45        2-3     5283.4     6112.2  over
+
+        Recommended: shrink 36 um and trim -12 um, for at most 8.02 arcmin of free play.
+        As written, it bears at most 5590.4 N.
+
+        """,
+    }
+  })
+}
+
+test "a shrink with more play than the recommended one isn't passed over" with scenarios {
+  set_time_limit(120s)
+  options = "--width 10 --max-load 6200 --decimals 2"
+  with_tool(() => {
+    expect run_command("{twelve_pins} {up_to_48} {options}") == CommandResult {
+      stdout: """
+        12 pins, 11 lobes, ratio 11:1
+        Tried 5 shrinks, each with the least trim that runs, at 1008 shaft angles.
+        Loads are for 200 N m, on contacts of 500 N/um.
+        Stress is for a width of 10 mm and a modulus of 115 GPa.
+        Limits: 6200 N.
+        The outline is written to 2 decimal places.
+
+            shrink       trim  least gap drawn play worst play     loaded peak force worst load     stress
+                um         um         um     arcmin     arcmin       pins          N          N        MPa
+                 0         24       4.00       6.11       9.73        2-3     4450.5     5319.5       2106
+                12         12       4.00       5.52       9.14        2-3     4550.3     5407.7       2130
+                24          0       3.65       4.94       8.58        2-3     4633.5     5495.2       2153  <- best
+                36        -12       1.87       4.35       8.01        2-3     4730.3     5585.3       2176  over when rounded
+                48        -12      11.72       6.81      10.45        2-3     5283.4     6112.2       2302
+
+        Recommended: shrink 24 um and trim 0 um, for at most 9.66 arcmin of free play.
+        As written, it bears at most 6125.5 N and 2351 MPa.
+
+        """,
+    }
+  })
+}
+
+test "if every shrink is passed over, nothing is written" with scenarios {
+  set_time_limit(120s)
+  problem = "at 2 places no outline is within the limits; try a larger --decimals"
+  with_tool(() => {
+    expect run_command("{twelve_pins} {up_to_48} --max-load 6000 --decimals 2")
+      == CommandResult { exit_code: 1, stderr: "disc: {problem}\n" }
     expect read_file("out/outline.csv") is none and read_file("out/load.svg") is none
   })
 }
