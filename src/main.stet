@@ -14,7 +14,7 @@ import ./report { describe_closest, report }
 import ./rounding { Decimals, TooCoarse }
 import ./search { Exceeded, Fault, Grid, Search }
 import ./worst { never_exceeds }
-import ./written { Slips, play_of }
+import ./written { Slips, keeps_the_limits, play_of }
 
 type Angles = Int where 1000 <= it <= 100_000, "has to be from 1000 to 100000"
 
@@ -113,6 +113,11 @@ fn main() -> u8 {
 
   // The disc that's cut from it doesn't slip past the pins.
   claim before csv.write_rounded(rounded, _) { play_of(rounded) is not none }
+
+  // Nor does it exceed a limit, on any lobe, at any tested tolerance and angle.
+  claim before csv.write_rounded(rounded, _) {
+    any Search.of(_, _, _, rating) returned _ { keeps_the_limits(rounded, rating) }
+  }
 
   // It has the places that were asked for.
   claim before csv.write_csv(_, _) { asked_for_places(9) }

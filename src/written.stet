@@ -9,7 +9,7 @@ import ./polygon { Pin, Polygon, Touch }
 import ./rating { Peaks, Rating }
 import ./rounding { FewerPlaces, Rounded }
 import ./search { Radians }
-import ./worst { Site, peaks_from }
+import ./worst { Site, peaks_from, sites_of }
 
 pub data Slips { decimals: FewerPlaces }
 
@@ -140,4 +140,14 @@ fn rows_within(limit: F64, floors: [F64], width: Int) -> List<Int> {
   List
     .filled_by(floors.size / width, row => row)
     .filter(row => floors[row * width..][..width].any(floor => floor <= limit))
+}
+
+// No limit is exceeded, at any tested tolerance and angle.
+pub spec fn keeps_the_limits(rounded: Rounded, rating: Rating) -> Bool {
+  (rating.max_load is none and rating.max_stress is none)
+    or every site in sites_of(rounded.mesh) { site_peaks(site, rounded, rating).are_within(rating) }
+}
+
+spec fn site_peaks(site: Site, rounded: Rounded, rating: Rating) -> Peaks {
+  peaks_at(site, rounded, Polygon.both_ways(rounded, site.excess()), rating)
 }
