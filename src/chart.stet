@@ -38,7 +38,8 @@ pub fn write_first_panels<E>(
   title = "Pins sharing {duty.torque} N m: {loads.pins_text()} of {mesh.design.pins}"
   var drawing = Drawing.new(1200, 1010, title)
   drawing.add(label(vec2(70.0, 44.0), title, size: 24))
-  drawing.add(label(vec2(70.0, 70.0), "Recommended: {describe(search.best)}.", size: 15))
+  advice = describe(search.best.profile.change, search.best.play)
+  drawing.add(label(vec2(70.0, 70.0), "Recommended: {advice}.", size: 15))
   draw_reducer(edit drawing, mesh, outline, loads, write)
   draw_shares(edit drawing, loads, write)
   draw_forces(edit drawing, loads, trim_only, write)

@@ -10,11 +10,12 @@ import ./load { Duty, Positive }
 import ./outline { closes, lobes_in }
 import ./output { save }
 import ./rating { Face, Rating }
+import ./recommendation { AllOver, Recommendation }
 import ./report { describe_closest, report }
 import ./rounding { Decimals, TooCoarse }
-import ./search { Exceeded, Fault, Grid, Search }
+import ./search { Exceeded, Fault, Grid }
 import ./worst { never_exceeds }
-import ./written { Slips, keeps_the_limits, play_of }
+import ./written { Slips, has_play_within, keeps_the_limits }
 
 type Angles = Int where 1000 <= it <= 100_000, "has to be from 1000 to 100000"
 
@@ -77,23 +78,25 @@ const try_deeper: LogLine =
   "only each shrink's least trim was tried, so a larger --max-change or --step may do better"
 
 fn main() -> u8 {
-  // The one search is of the sizes, angles, grid and limits that were asked for.
-  claim Search.of.calls.size <= 1
-  claim before Search.of(design, angles, grid, rating) {
+  // The one recommendation is for the sizes, angles, grid, limits and places that were asked for.
+  claim Recommendation.of.calls.size <= 1
+  claim before Recommendation.of(design, angles, grid, rating, decimals) {
     any cli.read<Options>(_, _, _, _, _) returned options {
-      options.ask_for(design, angles, grid) and options.ask_to_bear(rating)
+      options.ask_for(design, angles, grid)
+        and options.ask_to_bear(rating)
+        and decimals == (options.decimals else 9)
     }
   }
 
   // Nothing is written unless a profile runs.
-  claim before save(_, search, _, _) { was_found(search) }
+  claim before save(_, recommendation, _) { was_found(recommendation) }
   claim never uses files except [save]
 
   // The outline that's written is the recommended profile's, and keeps the rules for that design.
-  claim before report(search, _, _, _) { was_found(search) and save returned _ }
+  claim before report(recommendation, _, _, _) { was_found(recommendation) and save returned _ }
   claim before csv.write_csv(outline, _) {
-    any Search.of returned search {
-      design = search.mesh.design
+    any Recommendation.of returned found {
+      (search, design) = (found.search, found.search.mesh.design)
       identical(outline.profile, search.best.profile)
         and outline.profile.never_folds(design)
         and never_binds(design, search.mesh.shaft, outline.profile)
@@ -105,29 +108,34 @@ fn main() -> u8 {
 
   // So is a rounded one. Its type has the rules for closing, lobes, folds and binding.
   claim before csv.write_rounded(rounded, _) {
-    any Search.of returned search {
-      identical(rounded.outline.profile, search.best.profile)
-        and identical(rounded.mesh, search.mesh)
+    any Recommendation.of returned found {
+      identical(rounded.outline.profile, found.search.best.profile)
+        and identical(rounded.mesh, found.search.mesh)
     }
   }
 
-  // The disc that's cut from it doesn't slip past the pins.
-  claim before csv.write_rounded(rounded, _) { play_of(rounded) is not none }
-
-  // Nor does it exceed a limit, on any lobe, at any tested tolerance and angle.
+  // The disc that's cut from it doesn't slip, or exceed a limit or the play that's promised.
   claim before csv.write_rounded(rounded, _) {
-    any Search.of(_, _, _, rating) returned _ { keeps_the_limits(rounded, rating) }
+    any Recommendation.of returned found {
+      found.written is some(file) and identical(file.rounded, rounded)
+    }
+  }
+
+  claim before save(_, recommendation, rating) {
+    if recommendation.written is some(file) {
+      has_play_within(file.rounded, file.play) and keeps_the_limits(file.rounded, rating)
+    }
   }
 
   // It has the places that were asked for.
   claim before csv.write_csv(_, _) { asked_for_places(9) }
   claim before csv.write_rounded(rounded, _) { asked_for_places(rounded.decimals) }
 
-  // It's within the limits that the search was given.
-  claim before save(_, search, rating, _) {
-    any Search.of(_, _, _, asked) returned found {
-      identical(found, search) and identical(asked, rating)
-    } and never_exceeds(search.mesh, search.best.profile, rating)
+  // The profile is within the limits that were asked for.
+  claim before save(_, recommendation, rating) {
+    any Recommendation.of(_, _, _, asked, _) returned found {
+      identical(found, recommendation) and identical(asked, rating)
+    } and never_exceeds(recommendation.search.mesh, recommendation.search.best.profile, rating)
   }
 
   options = cli.read<Options>("disc") catch e { return cli.report(e) }
@@ -139,7 +147,8 @@ fn main() -> u8 {
     else return cli.report(cli.invalid("disc", "--max-change can be at most 10000 steps"))
 
   rating = options.rating()
-  search = Search.of(design, options.angles, grid, rating) catch e {
+  decimals = options.decimals else 9
+  recommendation = Recommendation.of(design, options.angles, grid, rating, decimals) catch e {
     return match e {
       Fault(fault) => io.report(1, "disc: {fault.advice}")
       Exceeded(exceeded) => {
@@ -149,24 +158,23 @@ fn main() -> u8 {
           "disc: no profile is within the limits; the closest is {closest}; {try_deeper}",
         )
       }
-    }
-  }
-
-  rows = save(options.out.path(), search, rating, options.decimals else 9) catch e {
-    return match e {
       TooCoarse(coarse) => io.report(1, "disc: {coarse}")
       Slips(slips) => io.report(1, "disc: {slips}")
-      io.Error(reason) => io.report(3, "disc: {reason}")
+      AllOver(over) => io.report(1, "disc: {over}")
     }
   }
 
-  text = report(search, rating, options.decimals, rows)
+  rows = save(options.out.path(), recommendation, rating) catch e {
+    return io.report(3, "disc: {e}")
+  }
+
+  text = report(recommendation, rating, options.decimals, rows)
   io.write_stdout(text) catch e { return io.report(3, "disc: {e}") }
   0
 }
 
-spec fn was_found(search: Search) -> Bool {
-  any Search.of returned found { identical(found, search) }
+spec fn was_found(recommendation: Recommendation) -> Bool {
+  any Recommendation.of returned found { identical(found, recommendation) }
 }
 
 spec fn asked_for_places(decimals: Int) -> Bool {

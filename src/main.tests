@@ -460,9 +460,10 @@ fn saved_files() -> (Text, Text) {
   (csv, svg)
 }
 
-test "the places change only the outline, and nine don't change that" with scenarios {
+test "with no limits, the places change only the outline and the promised play, and nine neither"
+    with scenarios {
   set_time_limit(120s)
-  decimals = each(2, 9)
+  (decimals, play) = each((2, "9.80"), (9, "8.87"))
 
   // A tip of this disc is at an x that's a hair below zero.
   sizes = "--pins 21 --ring-radius 40 --pin-radius 3 --offset 1.2 --tolerance 0.005 -o out"
@@ -472,8 +473,8 @@ test "the places change only the outline, and nine don't change that" with scena
     expect csv.contains("\n0.000000000,")
 
     line = "The outline is written to {decimals} decimal places."
-    expect run_command("{sizes} {quickly} --decimals {decimals}")
-      == CommandResult { stdout: printed.replace("N/um.\n", "N/um.\n{line}\n") }
+    stdout = printed.replace("N/um.\n", "N/um.\n{line}\n").replace("most 8.87", "most {play}")
+    expect run_command("{sizes} {quickly} --decimals {decimals}") == CommandResult { stdout }
     (rounded, chart) = saved_files()
     expect chart == svg and (rounded == csv) == (decimals == 9)
     expect not rounded.contains("-0.00,")

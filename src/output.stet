@@ -8,10 +8,10 @@ import ./csv { write_csv, write_rounded }
 import ./load { Duty }
 import ./outline { Outline }
 import ./rating { Rating }
+import ./recommendation { Recommendation }
 import ./report { Row, listed_shrinks }
-import ./rounding { Decimals, FewerPlaces, Rounded }
 import ./search { Search }
-import ./written { Slips, play_of }
+import ./written { Written }
 
 // The chart waits for the two jobs above it, so these also work in order on one core.
 type Job = outline | last_panel | chart | row(Int)
@@ -36,14 +36,13 @@ fn Board.has_panel(self) -> Bool { @panel is not none }
 fn Board.take_panel(edit self) -> List<u8>? { @panel.take() }
 
 // Replaces outline.csv and then load.svg, each whole. Returns a row for each listed shrink.
-pub fn save(folder: Path, search: Search, rating: Rating, decimals: Decimals) -> List<Row> {
+pub fn save(folder: Path, recommendation: Recommendation, rating: Rating) -> List<Row> {
   claim if succeeds {
-    if decimals == 9 { write_csv returned _ } else { write_rounded returned _ }
+    if recommendation.written is none { write_csv returned _ } else { write_rounded returned _ }
   }
 
+  (search, written) = (recommendation.search, recommendation.written)
   outline = Outline.of(search.best.profile)
-  rounded = FewerPlaces.of(decimals).map(places => Rounded.of(search.mesh, outline, places))
-  if rounded is some(fewer) and play_of(fewer) is none { fail Slips { decimals: fewer.decimals } }
   io.make_folders(folder)
 
   var jobs: List<Job> = [:outline, :last_panel, :chart]
@@ -52,7 +51,7 @@ pub fn save(folder: Path, search: Search, rating: Rating, decimals: Decimals) ->
   with Progress = Board { changed } {
     rows = cores.map(jobs, job => {
       match job {
-        :outline => save_outline("{folder}/outline.csv", outline, rounded)
+        :outline => save_outline("{folder}/outline.csv", outline, written)
         :last_panel => Progress.put_panel(last_panel(search))
         :chart => save_chart("{folder}/load.svg", search, rating.duty, outline, changed)
         :row(steps) => return some(Row.of(search, rating, steps))
@@ -65,10 +64,10 @@ pub fn save(folder: Path, search: Search, rating: Rating, decimals: Decimals) ->
   }
 }
 
-fn save_outline(path: Path, outline: Outline, rounded: Rounded?) {
+fn save_outline(path: Path, outline: Outline, written: Written?) {
   file_changes.save_by_writer(path, (edit file) => {
-    if rounded is some(fewer) {
-      _ = write_rounded(fewer, piece => write(edit file, piece))
+    if written is some(fewer) {
+      _ = write_rounded(fewer.rounded, piece => write(edit file, piece))
     } else {
       _ = write_csv(outline, piece => write(edit file, piece))
     }

@@ -41,6 +41,23 @@ pub fn Peaks.with_those_of(self, other: Peaks) -> Peaks {
   Peaks { load: max(@load, other.load), stress: max(@stress, other.stress) }
 }
 
+pub fn greatest_of(found: [Peaks]) -> Peaks {
+  claim every each in found { each.are_at_most(result) }
+  claim result.load == 0.0 or any each in found { each.load == result.load }
+  claim result.stress == 0.0 or any each in found { each.stress == result.stress }
+
+  var peaks = Peaks {}
+  for done, each in found {
+    invariant every i in 0..done { found[i].are_at_most(peaks) }
+    invariant peaks.load == 0.0 or any i in 0..done { found[i].load == peaks.load }
+    invariant peaks.stress == 0.0 or any i in 0..done { found[i].stress == peaks.stress }
+
+    peaks = peaks.with_those_of(each)
+  }
+
+  peaks
+}
+
 pub spec fn Peaks.are_at_most(self, other: Peaks) -> Bool {
   @load <= other.load and @stress <= other.stress
 }

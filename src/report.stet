@@ -2,9 +2,11 @@
 import ./choice { Contender }
 import ./design { Millimeters }
 import ./load { Loads }
-import ./rating { Rating }
+import ./profile { Change }
+import ./rating { Peaks, Rating }
+import ./recommendation { Recommendation }
 import ./rounding { Decimals }
-import ./search { Candidate, Search, Trial }
+import ./search { Search, Trial }
 import ./worst { Worst }
 
 // Returns the shrinks that the table lists, in steps. About ten evenly spaced ones are enough to
@@ -20,7 +22,13 @@ pub fn listed_shrinks(search: Search) -> List<Int> {
 }
 
 // There has to be a row for each listed shrink, in order.
-pub fn report(search: Search, rating: Rating, decimals: Decimals?, rows: [Row]) -> Text {
+pub fn report(
+  recommendation: Recommendation,
+  rating: Rating,
+  decimals: Decimals?,
+  rows: [Row],
+) -> Text {
+  (search, written) = (recommendation.search, recommendation.written)
   (mesh, grid, best) = (search.mesh, search.grid, search.best)
   (design, duty) = (mesh.design, rating.duty)
   shrinks = (grid.steps + 1).with_noun("shrink", "shrinks")
@@ -43,11 +51,14 @@ pub fn report(search: Search, rating: Rating, decimals: Decimals?, rows: [Row]) 
 
   text.add("\n{headings(rating)}")
   for row in rows {
-    mark = if row.is_best { "  <- best" } else if row.is_over { "  over" } else { "" }
-    text.add("{row.cells}{mark}\n")
+    text.add("{row.cells}{row.mark(recommendation.passed_over)}\n")
   }
 
-  text.add("\nRecommended: {describe(best)}.\n")
+  text.add("\nRecommended: {describe(best.profile.change, written?.play else best.play)}.\n")
+  if written is some(file) and file.peaks is some(peaks) {
+    text.add("As written, it bears at most {peaks_text(peaks, rating)}.\n")
+  }
+
   if best.profile.change.shrink == grid.max_change() {
     text.add("That's the largest shrink tried, so a larger --max-change may do better.\n")
   }
@@ -84,20 +95,35 @@ fn headings(rating: Rating) -> Text {
   "{columns(names)}\n{columns(units)}\n"
 }
 
-pub fn describe(candidate: Candidate) -> Text {
-  change = candidate.profile.change
+pub fn describe(change: Change, play: F64) -> Text {
   "shrink {micrometers(change.shrink)} um and trim {micrometers(change.trim)} um, "
-    + "for at most {arcminutes(candidate.play)} arcmin of free play"
+    + "for at most {arcminutes(play)} arcmin of free play"
 }
 
 pub fn describe_closest(closest: Contender, rating: Rating) -> Text {
-  (shrink, peaks) = (closest.candidate.profile.change.shrink, closest.peaks)
+  shrink = closest.candidate.profile.change.shrink
+  "shrink {micrometers(shrink)} um, at {peaks_text(closest.peaks, rating)}"
+}
+
+fn peaks_text(peaks: Peaks, rating: Rating) -> Text {
   stress = if rating.face is none { "" } else { " and {megapascals(peaks.stress)} MPa" }
-  "shrink {micrometers(shrink)} um, at {newtons(peaks.load)} N{stress}"
+  "{newtons(peaks.load)} N{stress}"
 }
 
 // One line of the table. It's over if it exceeds a limit, and overloaded if the spring model fails.
-pub type Row { cells: Text, is_best: Bool, is_over: Bool = false, is_overloaded: Bool = false }
+pub type Row {
+  shrink: Millimeters,
+  cells: Text,
+  is_best: Bool,
+  is_over: Bool = false,
+  is_overloaded: Bool = false,
+}
+
+fn Row.mark(self, passed_over: [Millimeters]) -> Str {
+  if @is_best { return "  <- best" }
+  if @is_over { return "  over" }
+  if passed_over.has(@shrink) { "  over when rounded" } else { "" }
+}
 
 // The shrink is in steps.
 pub fn Row.of(search: Search, rating: Rating, steps: Int) -> Row {
@@ -105,7 +131,7 @@ pub fn Row.of(search: Search, rating: Rating, steps: Int) -> Row {
   is_best = shrink == search.best.profile.change.shrink
   trial: Trial = if is_best { :runs(search.best) } else { search.trial(steps) }
   match trial {
-    :rejected(fault) => Row { cells: columns([micrometers(shrink), fault.name]), is_best }
+    :rejected(fault) => Row { shrink, cells: columns([micrometers(shrink), fault.name]), is_best }
     :runs(candidate) => {
       loads = Loads.of(search.mesh, candidate.profile, rating.duty)
       var cells: List<Text> = [
@@ -130,7 +156,7 @@ pub fn Row.of(search: Search, rating: Rating, steps: Int) -> Row {
       // height.
       give = force / rating.duty.stiffness / 1000.0
       is_overloaded = give > F64(search.mesh.design.offset) / 10.0
-      Row { cells: columns(cells), is_best, is_over, is_overloaded }
+      Row { shrink, cells: columns(cells), is_best, is_over, is_overloaded }
     }
   }
 }

@@ -21,7 +21,8 @@ test "no printed play or gap looks better than it is" (recipe: Recipe) {
       row.cells.words().list() else panic("it has seven cells")
     expect_play(drawn_play, Loads.of(search.mesh, candidate.profile, duty).play)
     expect_play(worst_play, candidate.play)
-    expect describe(candidate).contains("at most {worst_play} arcmin")
+    expect describe(candidate.profile.change, candidate.play)
+      .contains("at most {worst_play} arcmin")
 
     // A gap is only stated to within a thousandth of a micrometer.
     gap = 1000.0 * candidate.least_gap

@@ -260,13 +260,21 @@ pub fn Search.within(self, rating: Rating) -> Search {
 }
 
 // The leader keeps up with every shrink that runs within the limits. If it's none, no shrink does.
-spec fn has_least_play(leader: Candidate?, mesh: Mesh, grid: Grid, rating: Rating) -> Bool {
+pub spec fn has_least_play(leader: Candidate?, mesh: Mesh, grid: Grid, rating: Rating) -> Bool {
   opaque
   every shrink in 0..=grid.steps {
     if outcome(mesh, grid, shrink) is some(rival) and never_exceeds(mesh, rival.profile, rating) {
       keeps_up(leader, rival)
     }
   }
+}
+
+// The same search, with another of its shrinks in the winner's place.
+pub fn Search.with_best(self, best: Candidate) -> Search {
+  proved require best.is_an_outcome(@mesh, @grid)
+  claim identical(result.mesh, @mesh), result.grid == @grid, identical(result.best, best)
+
+  Search.checked(@mesh, @grid, best)
 }
 
 fn Search.checked(mesh: Mesh, grid: Grid, best: Candidate) -> Search {
@@ -277,7 +285,7 @@ fn Search.checked(mesh: Mesh, grid: Grid, best: Candidate) -> Search {
 }
 
 // If the other shrink runs, the leader has less play, or as much and no larger a shrink.
-spec fn keeps_up(leader: Candidate?, other: Candidate?) -> Bool {
+pub spec fn keeps_up(leader: Candidate?, other: Candidate?) -> Bool {
   if other is some(rival) {
     leader is some(best)
       and (best.play < rival.play
@@ -451,7 +459,7 @@ fn Standings.add(edit self, trial: Trial) {
   @leader = candidate
 }
 
-fn Candidate.rank(self) -> (F64, Millimeters) { (@play, @profile.change.shrink) }
+pub fn Candidate.rank(self) -> (F64, Millimeters) { (@play, @profile.change.shrink) }
 
 // Fails with the fault of the trial that came nearest to running. One that slips has neither bound
 // nor folded. One that folds may only have been shrunk too far, so it's blamed only if the first

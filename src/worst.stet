@@ -9,7 +9,7 @@ import ./load { Strain }
 import ./mesh { Assembly, Mesh, tested_errors }
 import ./play { Stretch }
 import ./profile { Profile }
-import ./rating { Peaks, Rating }
+import ./rating { Peaks, Rating, greatest_of }
 
 // One combination of the tolerances, at `width` neighboring shaft angles. Those are the angles at
 // which a pin has a lead from `first` on.
@@ -22,6 +22,10 @@ pub data Site {
 }
 
 pub fn Site.excess(self) -> Millimeters { @pin_error + @profile_error }
+
+pub fn Site.has_the_errors_of(self, other: Site) -> Bool {
+  (@assembly, @pin_error, @profile_error) == (other.assembly, other.pin_error, other.profile_error)
+}
 
 // Each combination's angles are split among no more than this many sites.
 const max_stretches = 16
@@ -160,17 +164,8 @@ pub fn Worst.of(mesh: Mesh, profile: Profile, rating: Rating) -> Worst {
 
   sites = sites_of(mesh)
   by_site = parallel.map(sites, site => peaks_at(site, mesh, profile, rating))
-  var peaks = Peaks {}
-  for done, each in by_site {
-    invariant every i in 0..done { by_site[i].are_at_most(peaks) }
-    invariant peaks.load == 0.0 or any i in 0..done { by_site[i].load == peaks.load }
-    invariant peaks.stress == 0.0 or any i in 0..done { by_site[i].stress == peaks.stress }
-
-    peaks = peaks.with_those_of(each)
-  }
-
   at = by_site.find_max_by(each => rating.ratio(each)) else panic("a mesh has sites")
-  Worst { peaks, hardest: sites[at] }
+  Worst { peaks: greatest_of(by_site), hardest: sites[at] }
 }
 
 // No site has a greater load or stress.

@@ -2,14 +2,57 @@
 import math { tau }
 import parallel
 import ./contact { endless }
+import ./design { Millimeters }
 import ./load { Duty, Strain }
 import ./mesh { Assembly }
 import ./play { Slack, Stretch, fit_of, stops_at }
 import ./polygon { Pin, Polygon, Touch }
-import ./rating { Peaks, Rating }
+import ./rating { Peaks, Rating, greatest_of }
 import ./rounding { FewerPlaces, Rounded }
 import ./search { Radians }
-import ./worst { Site, peaks_from, sites_of }
+import ./worst { Site, Worst, peaks_from, sites_of }
+
+// A rounded outline that may be saved. Each figure is the greater of its own and its profile's.
+pub type Written {
+  pub readonly rounded: Rounded,
+  pub readonly play: Radians,
+  pub readonly peaks: Peaks?,  // This is none if the rating needs none.
+}
+  claim has_play_within(@rounded, @play)
+
+// Returns none if it exceeds a limit. `play` and `worst` are the exact profile's.
+pub fn Written.of(rounded: Rounded, play: Radians, worst: Worst?, rating: Rating) -> Written? {
+  proved require (worst is not none) == rating.needs_peaks()
+  claim if succeeds and result is some(written) {
+    identical(written.rounded, rounded)
+      and keeps_the_limits(rounded, rating)
+      and play <= written.play
+  }
+
+  claim if succeeds and result is some(written) and worst is some(exact) {
+    written.peaks is some(most)
+      and exact.peaks.are_at_most(most)
+      and bears_at_most(rounded, most, rating)
+  }
+
+  // It's refused only if it slips or exceeds a limit.
+  claim fails == (play_of(rounded) is none)
+  claim if succeeds and result is none { not keeps_the_limits(rounded, rating) }
+
+  own_play = play_of(rounded) else fail Slips { decimals: rounded.decimals }
+  exact = worst else return Written { rounded, play: max(play, own_play), peaks: none }
+
+  // A file that's over is usually so at the tolerances that are hardest on its profile.
+  sites = sites_of(rounded.mesh)
+  suspects = sites.filter(site => site.has_the_errors_of(exact.hardest))
+  if rating.has_limits() and not rating.allows(peaks_over(suspects, rounded, rating)) {
+    return none
+  }
+
+  peaks = peaks_over(sites, rounded, rating)
+  if not rating.allows(peaks) { return none }
+  Written { rounded, play: max(play, own_play), peaks: peaks.with_those_of(exact.peaks) }
+}
 
 pub data Slips { decimals: FewerPlaces }
 
@@ -21,7 +64,7 @@ pub Slips is Shown {
 
 // Returns the most free play, or none if the disc can turn through a whole lobe without touching a
 // pin. Less metal always means more play, so only the smallest pins and the deepest cut are tried.
-pub fn play_of(rounded: Rounded) -> Radians? {
+fn play_of(rounded: Rounded) -> Radians? {
   mesh = rounded.mesh
   polygons = Polygon.both_ways(rounded, -mesh.design.tolerances.excess())
   plays = parallel.map(mesh.assemblies, assembly => play_in(assembly, rounded, polygons))
@@ -62,16 +105,39 @@ fn pins_around(assembly: Assembly, lead: Int) -> List<Pin> {
 }
 
 // Returns the greatest load and stress at these sites. The outline mustn't slip.
-pub fn peaks_over(sites: [Site], rounded: Rounded, rating: Rating) -> Peaks {
-  var peaks = Peaks {}
-  for excess, alike in sites.group_by(site => site.excess()) {
-    polygons = Polygon.both_ways(rounded, excess)
-    for each in parallel.map(alike, site => peaks_at(site, rounded, polygons, rating)) {
-      peaks = peaks.with_those_of(each)
+fn peaks_over(sites: [Site], rounded: Rounded, rating: Rating) -> Peaks {
+  claim every site in sites { site_peaks(site, rounded, rating).are_at_most(result) }
+  claim if all_are_within(sites, rounded, rating) { result.are_within(rating) }
+
+  var excesses = List<Millimeters>(), peaks = Peaks {}
+  for done, site in sites {
+    invariant every each in sites[..done] { excesses.has(each.excess()) }
+    invariant every each in sites {
+      if excesses.has(each.excess()) { site_peaks(each, rounded, rating).are_at_most(peaks) }
     }
+
+    invariant if all_are_within(sites, rounded, rating) { peaks.are_within(rating) }
+
+    if excesses.has(site.excess()) { continue }
+    excesses.push(site.excess())
+    peaks = peaks.with_those_of(peaks_with(site.excess(), sites, rounded, rating))
   }
 
   peaks
+}
+
+// Measures just the sites that have this excess, since they share their polygons.
+fn peaks_with(excess: Millimeters, sites: [Site], rounded: Rounded, rating: Rating) -> Peaks {
+  claim every site in sites {
+    if site.excess() == excess { site_peaks(site, rounded, rating).are_at_most(result) }
+  }
+
+  claim if all_are_within(sites, rounded, rating) { result.are_within(rating) }
+
+  polygons = Polygon.both_ways(rounded, excess)
+  greatest_of(parallel.map(sites, site => {
+    if site.excess() == excess { peaks_at(site, rounded, polygons, rating) } else { Peaks {} }
+  }))
 }
 
 // A corner has no curvature, so the stress goes by that of the pin's contact with the exact
@@ -142,10 +208,23 @@ fn rows_within(limit: F64, floors: [F64], width: Int) -> List<Int> {
     .filter(row => floors[row * width..][..width].any(floor => floor <= limit))
 }
 
+// It doesn't slip, and has no more play than this.
+pub spec fn has_play_within(rounded: Rounded, most: Radians) -> Bool {
+  play_of(rounded) is some(play) and play <= most
+}
+
+spec fn bears_at_most(rounded: Rounded, most: Peaks, rating: Rating) -> Bool {
+  every site in sites_of(rounded.mesh) { site_peaks(site, rounded, rating).are_at_most(most) }
+}
+
 // No limit is exceeded, at any tested tolerance and angle.
 pub spec fn keeps_the_limits(rounded: Rounded, rating: Rating) -> Bool {
   (rating.max_load is none and rating.max_stress is none)
-    or every site in sites_of(rounded.mesh) { site_peaks(site, rounded, rating).are_within(rating) }
+    or all_are_within(sites_of(rounded.mesh), rounded, rating)
+}
+
+spec fn all_are_within(sites: [Site], rounded: Rounded, rating: Rating) -> Bool {
+  every site in sites { site_peaks(site, rounded, rating).are_within(rating) }
 }
 
 spec fn site_peaks(site: Site, rounded: Rounded, rating: Rating) -> Peaks {

@@ -16,7 +16,8 @@ def run(arguments):
     with open("disc/outline.csv") as file:
         header, *lines = file.read().splitlines()
     assert header == "x_mm,y_mm,curvature_per_mm"
-    return printed.split("\n\n", 1)[1], lines
+    table, play, notes = re.split(r"for at most (\S+) arcmin", printed.split("\n\n", 1)[1])
+    return table + notes, float(play), lines
 
 
 def billionths(lines, decimals):
@@ -78,11 +79,12 @@ def least_distance(points, pins, ring, offset, step):
 def check(pins, ring, pin_radius, offset, tolerance, options="", places=(2, 3, 4, 5)):
     sizes = f"--pins {pins} --ring-radius {ring} --pin-radius {pin_radius} --offset {offset}"
     arguments = f"{sizes} --tolerance {tolerance} {options}"
-    table, exact = run(arguments)
+    table, least_play, exact = run(arguments)
     middle = float(exact[0].split(",")[0]) + offset
     for decimals in places:
-        same_table, lines = run(f"{arguments} --decimals {decimals}")
+        same_table, play, lines = run(f"{arguments} --decimals {decimals}")
         assert same_table == table, "the recommendation changed"
+        assert play >= least_play, "less play is promised than the profile has"
         number = rf"(?!-0\.0*,)-?(0|[1-9]\d*)\.\d{{{decimals}}}"
         assert all(re.fullmatch(rf"{number},{number},-?\d+\.\d{{9}}", line) for line in lines), "wrong digits"
         check_order(lines, exact, decimals)
