@@ -28,6 +28,12 @@ expect_exit 0 "$PROGRAM" --pins 1000 --ring-radius 10000 --pin-radius 15 --offse
 expect_text out '999 lobes'
 [ "$(sed -n 2p large/outline.csv)" = "$(tail -n 1 large/outline.csv)" ]
 
+# At three places, the files of eight shrinks exceed this limit, though their profiles don't.
+expect_exit 0 "$PROGRAM" --pins 40 --ring-radius 64 --pin-radius 3 --offset 1.3 --tolerance 0.002 \
+  --torque 400 --max-load 1900 --decimals 3 -o rounded
+expect_text out 'Recommended: shrink 0 um and trim 9 um, for at most 1.99 arcmin'
+expect_text out 'As written, it bears at most 1886.5 N.'
+
 expect_exit 2 "$PROGRAM" --pins 12
 expect_text err 'ring-radius'
 

@@ -1,0 +1,121 @@
+import ./design { Length, Sizes }
+import ./load { Duty, Positive }
+import ./rating { Peaks }
+import ./rounding { TooCoarse }
+import ./samples { Recipe, all_within, duty_for, steel }
+import ./written { Slips }
+
+// How a run ends. A recommended shrink comes with those that were passed over.
+type Ending = recommends(Millimeters, List<Millimeters>) | too_coarse | slips | all_over | other
+
+fn ending_of(design: Design, grid: Grid, rating: Rating, decimals: FewerPlaces) -> Ending {
+  found = Recommendation.of(design, 64, grid, rating, decimals) catch e {
+    return match e {
+      TooCoarse(_) => :too_coarse
+      Slips(_) => :slips
+      AllOver(_) => :all_over
+      else => :other
+    }
+  }
+
+  :recommends(found.search.best.profile.change.shrink, found.passed_over)
+}
+
+// Measures the file in full, with no limit to stop it.
+fn peaks_as_written(candidate: Candidate, mesh: Mesh, duty: Duty, decimals: FewerPlaces) -> Peaks {
+  rating = Rating { duty, face: steel }
+  rounded = Rounded.of(mesh, Outline.of(candidate.profile), decimals)
+  worst = Worst.of(mesh, candidate.profile, rating)
+  Written.of(rounded, candidate.play, worst, rating)?.peaks else panic("there's no limit")
+}
+
+// Chooses as the ticket says to. The sort is stable, so a tie goes to the smaller shrink.
+fn plain_ending(
+  design: Design,
+  angles: AngleCount,
+  grid: Grid,
+  rating: Rating,
+  decimals: FewerPlaces,
+) -> Ending {
+  mesh = Search.of(design, angles, grid, rating).mesh catch _ { return :other }
+  in_order = List
+    .filled_by(grid.steps + 1, steps => outcome(mesh, grid, steps))
+    .filter_map(found => found)
+    .filter(each => rating.allows(Worst.of(mesh, each.profile, rating).peaks))
+    .sorted_by(each => each.play)
+  shrinks = in_order.map(each => each.profile.change.shrink)
+  for at, candidate in in_order {
+    if not stays_clear(mesh, candidate.profile) {
+      return plain_ending(design, 4 * angles, grid, rating, decimals)
+    }
+
+    peaks = peaks_as_written(candidate, mesh, rating.duty, decimals) catch e {
+      return if e is Slips(_) { :slips } else { :too_coarse }
+    }
+
+    if rating.allows(peaks) { return :recommends(shrinks[at], copy shrinks[..at]) }
+  }
+
+  :all_over
+}
+
+test "the choice is that of measuring each shrink's file in turn" (
+  recipe: Recipe,
+  decimals: FewerPlaces,
+  softness: u8,
+  pick: u8,
+) {
+  set_time_limit(120s)
+  few = Recipe { ..recipe, pins: 3 + recipe.pins % 6, scale: :watch }
+  (design, grid) = (few.design(), Grid { step: few.grain() * 6 + 0.000_05, steps: 6 })
+  (mesh, duty) = (Mesh.new(design, 64), duty_for(design, softness))
+
+  // The limit is some file's very load or stress, or a hair below that.
+  candidate = outcome(mesh, grid, Int(pick) / 4 % 7) else return
+  if not stays_clear(mesh, candidate.profile) { return }
+  peaks = peaks_as_written(candidate, mesh, duty, decimals) catch _ { return }
+  figure = if pick % 2 == 0 { peaks.load } else { peaks.stress }
+  limit = Positive.of(if pick % 4 < 2 { figure } else { figure.nextafter(0.0) })
+  rating = if pick % 2 == 0 {
+    Rating { duty, face: steel, max_load: limit }
+  } else {
+    Rating { duty, face: steel, max_stress: limit }
+  }
+
+  expect ending_of(design, grid, rating, decimals)
+    == plain_ending(design, 64, grid, rating, decimals)
+}
+
+// Its track nearly has cusps, so the gaps dip between a few angles, and the loads jump about.
+fn sharp_disc(offset: Length) -> Design {
+  Sizes { pins: 5, ring_radius: 21, pin_radius: 1, offset, tolerances: all_within(0.01) }.checked()
+}
+
+const fine = Grid { step: 0.002, steps: 40 }
+const usual = Duty { torque: 20.0, stiffness: 500.0 }
+
+test "so it is if many shrinks are passed over" {
+  set_time_limit(120s)
+  (design, rating) = (sharp_disc(3.9), Rating { duty: usual, max_load: 1647.0 })
+  ending = ending_of(design, fine, rating, 2)
+  expect ending is :recommends(_, passed_over) and passed_over.size == 8
+  expect ending == plain_ending(design, 64, fine, rating, 2)
+}
+
+test "it starts again at more angles if a runner-up binds between them" {
+  set_time_limit(120s)
+  (design, rating) = (sharp_disc(4.1), Rating { duty: usual, max_load: 1495.0 })
+  expect Search.of(design, 64, fine, rating).mesh.shaft.angles() == 70
+  expect Recommendation.of(design, 64, fine, rating, 3).search.mesh.shaft.angles() == 260
+  expect ending_of(design, fine, rating, 3) == plain_ending(design, 64, fine, rating, 3)
+}
+
+test "a file that slips is refused as such, even if there's a limit" {
+  set_time_limit(120s)
+  tolerances = all_within(0.0174)
+  design = Sizes { pins: 30, ring_radius: 10, pin_radius: 0.5, offset: 0.07, tolerances }.checked()
+  grid = Grid { step: 0.001, steps: 100 }
+  search = Search.of(design, 64, grid, Rating { duty: usual })
+  load = Worst.of(search.mesh, search.best.profile, Rating { duty: usual }).peaks.load
+  expect ending_of(design, grid, Rating { duty: usual, max_load: load }, 2) == :slips
+}
