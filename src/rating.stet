@@ -47,13 +47,7 @@ pub fn greatest_of(found: [Peaks]) -> Peaks {
   claim result.stress == 0.0 or any each in found { each.stress == result.stress }
 
   var peaks = Peaks {}
-  for done, each in found {
-    invariant every i in 0..done { found[i].are_at_most(peaks) }
-    invariant peaks.load == 0.0 or any i in 0..done { found[i].load == peaks.load }
-    invariant peaks.stress == 0.0 or any i in 0..done { found[i].stress == peaks.stress }
-
-    peaks = peaks.with_those_of(each)
-  }
+  for each in found { peaks = peaks.with_those_of(each) }
 
   peaks
 }

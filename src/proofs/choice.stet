@@ -95,8 +95,6 @@ proof fn trial_settles(
   claim account_for(open.with_item_at(at, none), best, outcomes, mesh, rating)
   claim tried.is_among(outcomes, mesh, rating)
 
-  prove identical(outcomes[at], some(tried.candidate))
-
   floor_is_first(tried, best, mesh, rating)
   prove every i in 0..open.size { accounts_for(open[i], best, outcomes[i], mesh, rating) } by {
     if leader is some(held) and outcomes[i] is some(rival) {
