@@ -98,6 +98,127 @@ test "a pin doesn't bind between two of the angles that were asked for" with sce
   })
 }
 
+test "README.md's first example prints what it shows" with scenarios {
+  set_time_limit(120s)
+  with_tool(() => {
+    expect run_command("{twelve_pins} --torque 200") == CommandResult {
+      stdout: """
+        12 pins, 11 lobes, ratio 11:1
+        Tried 101 shrinks, each with the least trim that runs, at 4104 shaft angles.
+        Loads are for 200 N m, on contacts of 500 N/um.
+
+            shrink       trim  least gap drawn play worst play     loaded peak force
+                um         um         um     arcmin     arcmin       pins          N
+                 0         21       1.00       5.35       8.97        3-4     4326.4
+                10         11       1.00       4.86       8.48        2-3     4418.6
+                20          1       0.97       4.37       7.99        2-3     4493.5
+                30         -8       0.84       4.13       7.77        2-3     4611.0
+                40        -17       0.17       3.90       7.56        2-3     4725.8
+                50        -25       0.34       3.92       7.57        2-3     4882.9
+                60        -33       0.45       3.93       7.58        2-3     5041.4
+                67        -39       0.10       3.84       7.48        2-3     5135.0  <- best
+                70        -41       0.52       3.95       7.59        2-3     5193.5
+                80        -49       0.56       3.97       7.60        2-3     5350.6
+                90        -57       0.59       3.98       7.61        2-3     5505.0
+               100        -65       0.62       4.00       7.62        2-3     5655.4
+
+        Recommended: shrink 67 um and trim -39 um, for at most 7.48 arcmin of free play.
+
+        """,
+    }
+  })
+}
+
+test "the shrinks that fold are listed as such" with scenarios {
+  set_time_limit(120s)
+  sizes = "--pins 12 --ring-radius 50 --pin-radius 5.1 --offset 4 --tolerance 0.002 -o out"
+  tolerances = "--ring-tolerance 0.004 --pin-tolerance 0.001 --offset-tolerance 0.003"
+  grid = "--angles 1000 --step 0.012 --max-change 0.072"
+  with_tool(() => {
+    expect run_command("{sizes} {tolerances} --torque 200 {grid}") == CommandResult {
+      stdout: """
+        12 pins, 11 lobes, ratio 11:1
+        Tried 7 shrinks, each with the least trim that runs, at 1008 shaft angles.
+        Loads are for 200 N m, on contacts of 500 N/um.
+
+            shrink       trim  least gap drawn play worst play     loaded peak force
+                um         um         um     arcmin     arcmin       pins          N
+                 0         12       2.00       1.92       2.69        3-4     2716.1
+                12         12      11.04       2.56       3.33        2-3     3578.1
+                24          0       2.48       1.29       2.06        2-3     3967.7  <- best
+                36      folds
+                48      folds
+                60      folds
+                72      folds
+
+        Recommended: shrink 24 um and trim 0 um, for at most 2.06 arcmin of free play.
+
+        """,
+    }
+  })
+}
+
+test "a shrink that slips is listed as such" with scenarios {
+  set_time_limit(120s)
+  sizes = "--pins 16 --ring-radius 10 --pin-radius 1.5 --offset 0.31 --tolerance 0.071 -o out"
+  grid = "--angles 1000 --step 0.073 --max-change 0.438"
+  with_tool(() => {
+    expect run_command("{sizes} --torque 2 {grid}") == CommandResult {
+      stdout: """
+        16 pins, 15 lobes, ratio 15:1
+        Tried 7 shrinks, each with the least trim that runs, at 1024 shaft angles.
+        Loads are for 2 N m, on contacts of 500 N/um.
+
+            shrink       trim  least gap drawn play worst play     loaded peak force
+                um         um         um     arcmin     arcmin       pins          N
+                 0        292       8.00     454.16    1075.69        1-2      518.3
+                73        219       8.00     442.39    1071.12        1-2      523.3
+               146        146       8.00     430.64    1067.01        1-2      526.9
+               219         73       8.00     418.92    1062.57        1-2      530.6
+               292          0       8.00     406.56    1058.44        1-2      535.7
+               365        -73       4.65     393.32    1054.06        1-2      539.5  <- best
+               438      slips
+
+        Recommended: shrink 365 um and trim -73 um, for at most 1054.06 arcmin of free play.
+
+        """,
+    }
+  })
+}
+
+test "a narrow dip between two angles is found, and the search is run again at more"
+    with scenarios {
+  set_time_limit(120s)
+  sizes = "--pins 4 --ring-radius 3000 --pin-radius 27.2 --offset 745.27 --tolerance 2 -o out"
+  with_tool(() => {
+    expect run_command("{sizes} --angles 1000 --step 0.008 --max-change 40") == CommandResult {
+      stdout: """
+        4 pins, 3 lobes, ratio 3:1
+        Tried 5,001 shrinks, each with the least trim that runs, at 4000 shaft angles.
+        Loads are for 20 N m, on contacts of 500 N/um.
+
+            shrink       trim  least gap drawn play worst play     loaded peak force
+                um         um         um     arcmin     arcmin       pins          N
+                 0       8008       8.00      28.70      47.97          1       11.9
+              4000       4008       8.00      20.27      39.59          1       11.8
+              4080       3952       0.30      20.18      39.51          1       11.8  <- best
+              8000       3528       7.21      24.26      43.54          1       11.6
+             12000       3192       4.84      28.75      47.98          1       11.5
+             16000       2856       2.43      33.23      52.44          1       11.4
+             20000      folds
+             24000      folds
+             28000      folds
+             32000      folds
+             36000      folds
+             40000      folds
+
+        Recommended: shrink 4080 um and trim 3952 um, for at most 39.51 arcmin of free play.
+
+        """,
+    }
+  })
+}
+
 test "a rejected shrink is listed with its fault, and left out of the chart" with scenarios {
   with_tool(() => {
     printed = run_command("{twelve_pins} --angles 1000 --step 0.005 --max-change 0.02").stdout
