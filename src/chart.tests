@@ -1,6 +1,6 @@
+import ./grid { Grid }
 import ./plain { Reducer, every_error }
 import ./samples { Recipe, twelve_pins }
-import ./search { Grid }
 
 fn chart(search: Search, duty: Duty, outline: Outline) -> Text {
   var bytes = List<u8>()

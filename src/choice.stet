@@ -8,9 +8,10 @@ part proofs/choice
 
 import parallel
 import ./design { Millimeters }
+import ./grid { Grid }
 import ./mesh { Mesh }
 import ./rating { Peaks, Rating, ratio_grows }
-import ./search { Candidate, Grid, outcome }
+import ./search { Candidate, outcome }
 import ./worst { Site, Worst, are_reached, are_worst, never_exceeds, peaks_at, sites_of }
 
 // A profile that runs, with the greatest load and stress that it's been found to have.

@@ -6,6 +6,7 @@ import ./between { stays_clear }
 import ./binding { never_binds }
 import ./csv
 import ./design { Design, Length, PinCount, Sizes, Tolerance, Tolerances }
+import ./grid { Grid }
 import ./load { Duty, Positive }
 import ./outline { closes, lobes_in }
 import ./output { save }
@@ -13,7 +14,7 @@ import ./rating { Face, Rating }
 import ./recommendation { AllOver, Recommendation }
 import ./report { describe_closest, report }
 import ./rounding { Decimals, TooCoarse }
-import ./search { Exceeded, Fault, Grid }
+import ./search { Exceeded, Fault }
 import ./worst { never_exceeds }
 import ./written { Slips, has_play_within, keeps_the_limits }
 

@@ -1,7 +1,7 @@
 import system { FakeDisk }
+import ./grid { Grid }
 import ./mesh { Mesh }
 import ./samples { twelve_pins }
-import ./search { Grid }
 
 with Fs, Disk, FileInfo, FileControl = FakeDisk.new()
 

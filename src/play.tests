@@ -1,7 +1,7 @@
 import math { tau }
 import ./design { Design, Sizes, Tolerances }
 import ./exhaustive
-import ./plain { Errors, Reducer, every_error }
+import ./plain { Reducer, every_error }
 import ./profile { Change }
 import ./samples { Recipe, all_within, twelve_pins }
 

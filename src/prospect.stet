@@ -5,10 +5,11 @@ part proofs/prospect
 import ./binding { min_gap }
 import ./clearance { is_a_pin, limits_hold }
 import ./contact
+import ./grid { Grid, StepCount }
 import ./mesh { Mesh, gap }
 import ./plane { Vector }
 import ./play { Play, stops_at }
-import ./search { Grid, StepCount, outcome }
+import ./search { outcome }
 import ./touch { Fit }
 import ./track { Track, Tracks }
 

@@ -2,12 +2,13 @@
 import parallel
 import ./between { stays_clear }
 import ./design { Design, Millimeters }
+import ./grid { Grid }
 import ./mesh { AngleCount, Mesh, max_angles }
 import ./outline { Outline }
 import ./prospect { shortcuts_hold }
 import ./rating { Rating }
 import ./rounding { Decimals, FewerPlaces, Rounded }
-import ./search { Candidate, Fault, Grid, Search, has_least_play, keeps_up, outcome }
+import ./search { Candidate, Fault, Search, has_least_play, keeps_up, outcome }
 import ./worst { Site, Worst, never_exceeds, peaks_at, sites_of }
 import ./written { Written, keeps_the_limits }
 

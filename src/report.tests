@@ -1,7 +1,7 @@
+import ./grid { Grid }
 import ./load { Duty }
 import ./mesh { Mesh }
 import ./samples { Recipe }
-import ./search { Grid }
 
 // Expects the figure to be no less than this play, and within a hundredth of it.
 fn expect_play(figure: Str, radians: F64) {

@@ -2,6 +2,7 @@
 import math { pi }
 import ./between
 import ./design { Design, Millimeters, PinCount, Sizes, Tolerance, Tolerances }
+import ./grid { Grid }
 import ./load { Duty }
 import ./mesh { Mesh }
 import ./outline { Outline }
@@ -9,7 +10,7 @@ import ./plain { Cut, Errors, Spot }
 import ./profile { Change }
 import ./rating { Face }
 import ./rounding { FewerPlaces, Rounded }
-import ./search { Grid, outcome }
+import ./search { outcome }
 
 pub fn all_within(tolerance: Tolerance) -> Tolerances {
   Tolerances { ring: tolerance, pin: tolerance, offset: tolerance, profile: tolerance }

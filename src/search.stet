@@ -2,10 +2,11 @@
 part proofs/search
 
 import ./between { stays_clear }
-import ./binding { clears_every_pin, min_gap, never_binds, still_clears }
+import ./binding { clears_every_pin, min_gap, never_binds }
 import ./choice { Contender, choose, leads_all }
 import ./clearance { limits_hold }
-import ./design { Amount, Design, Length, Millimeters }
+import ./design { Amount, Design, Millimeters }
+import ./grid { Grid }
 import ./mesh { AngleCount, Mesh, gap, max_angles }
 import ./play { Play, likely_worst_play, worst_play }
 import ./profile { Change, Profile, deeper_folds_too, is_too_deep, safe_profile_is_made }
@@ -14,40 +15,6 @@ import ./rating { Rating }
 import ./sweep
 import ./track { Track }
 import ./worst { Worst, never_exceeds }
-
-pub type StepCount = Int where 0 <= it <= 10_000
-
-// Shrinks run from 0 to `steps` steps, and trims as far as that either way.
-pub data Grid { step: Length, steps: StepCount }
-
-// Returns none if it would take too many steps.
-pub fn Grid.up_to(max_change: Millimeters, step: Length) -> Grid? {
-  Grid { step, steps: try StepCount.of(max_change.units / step.units) }
-}
-
-pub fn Grid.max_change(self) -> Millimeters { @step * @steps }
-
-// Returns the least trim, in steps, that leaves a wide enough gap at a pin with this standoff. It's
-// one past the end of the grid if there's none.
-pub fn Grid.least_trim(self, standoff: F64, excess: Millimeters) -> Int {
-  require 0 <= excess <= 20_000
-
-  claim -@steps <= result <= @steps + 1
-  claim result > @steps or gap(standoff, @step * result, excess) >= min_gap
-  claim every trim in -@steps..result { not (gap(standoff, @step * trim, excess) >= min_gap) }
-
-  // The estimate only saves time, so that a gap that's right at the limit is judged by `gap` alone.
-  estimate = (min_gap - standoff + F64(excess)) / F64(@step)
-  var trim = estimate.ceil().to_int_clamped(-@steps, @steps + 1)
-  while trim > -@steps and gap(standoff, @step * (trim - 1), excess) >= min_gap { trim -= 1 }
-  prove every less in -@steps..trim { not (gap(standoff, @step * less, excess) >= min_gap) } by {
-    still_clears(standoff, standoff, @step * less, @step * (trim - 1), excess)
-  }
-
-  while trim <= @steps and not (gap(standoff, @step * trim, excess) >= min_gap) { trim += 1 }
-
-  trim
-}
 
 pub type Radians = F64 where 0.0 <= it <= F64.max_value()
 

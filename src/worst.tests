@@ -1,9 +1,10 @@
 import ./design { Design, Sizes, Tolerances }
+import ./grid { Grid }
 import ./load { Duty, Loads }
 import ./plain { Errors, Reducer, every_error }
 import ./profile { Change }
 import ./samples { Recipe, all_within, duty_for, steel, twelve_pins }
-import ./search { Grid, outcome }
+import ./search { outcome }
 
 // Compares with every pin of the plain version, in all 81 combinations, through one pitch.
 fn compare_peaks(mesh: Mesh, profile: Profile, duty: Duty) {

@@ -1,9 +1,10 @@
 import ./design { Sizes }
+import ./grid { Grid }
 import ./mesh { Mesh }
 import ./plain { Errors, Reducer, every_error }
 import ./rounding { FewerPlaces }
 import ./samples { Miniature, Recipe, all_within, duty_for, plain_cut, rounded_on, steel }
-import ./search { Grid, Search }
+import ./search { Search }
 
 // The reducer looks as it began once the shaft has turned a pitch for each lobe.
 fn every_position(mesh: Mesh) -> List<F64> {
