@@ -11,7 +11,7 @@ import ./design { Millimeters }
 import ./grid { Grid }
 import ./mesh { Mesh }
 import ./rating { Peaks, Rating, ratio_grows }
-import ./search { Candidate, outcome }
+import ./trial { Candidate, outcome }
 import ./worst { Site, Worst, are_reached, are_worst, never_exceeds, peaks_at, sites_of }
 
 // A profile that runs, with the greatest load and stress that it's been found to have.

@@ -14,7 +14,8 @@ import ./rating { Face, Rating }
 import ./recommendation { AllOver, Recommendation }
 import ./report { describe_closest, report }
 import ./rounding { Decimals, TooCoarse }
-import ./search { Exceeded, Fault }
+import ./search { Exceeded }
+import ./trial { Fault }
 import ./worst { never_exceeds }
 import ./written { Slips, has_play_within, keeps_the_limits }
 

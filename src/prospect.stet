@@ -9,9 +9,9 @@ import ./grid { Grid, StepCount }
 import ./mesh { Mesh, gap }
 import ./plane { Vector }
 import ./play { Play, stops_at }
-import ./search { outcome }
 import ./touch { Fit }
 import ./track { Track, Tracks }
+import ./trial { outcome }
 
 // The shrink and the trim are in steps. If this shrink runs, it takes at least that trim, and has
 // at least that play.

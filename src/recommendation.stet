@@ -8,7 +8,8 @@ import ./outline { Outline }
 import ./prospect { shortcuts_hold }
 import ./rating { Rating }
 import ./rounding { Decimals, FewerPlaces, Rounded }
-import ./search { Candidate, Fault, Search, has_least_play, keeps_up, outcome }
+import ./search { Search, has_least_play }
+import ./trial { Candidate, Fault, keeps_up, outcome }
 import ./worst { Site, Worst, never_exceeds, peaks_at, sites_of }
 import ./written { Written, keeps_the_limits }
 

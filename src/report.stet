@@ -6,7 +6,8 @@ import ./profile { Change }
 import ./rating { Peaks, Rating }
 import ./recommendation { Recommendation }
 import ./rounding { Decimals }
-import ./search { Search, Trial }
+import ./search { Search }
+import ./trial { Trial }
 import ./worst { Worst }
 
 // Returns the shrinks that the table lists, in steps. About ten evenly spaced ones are enough to

@@ -10,7 +10,7 @@ import ./plain { Cut, Errors, Spot }
 import ./profile { Change }
 import ./rating { Face }
 import ./rounding { FewerPlaces, Rounded }
-import ./search { outcome }
+import ./trial { outcome }
 
 pub fn all_within(tolerance: Tolerance) -> Tolerances {
   Tolerances { ring: tolerance, pin: tolerance, offset: tolerance, profile: tolerance }

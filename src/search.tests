@@ -1,8 +1,11 @@
 import ./design { Design, Sizes, Tolerances }
 import ./exhaustive
 import ./load { Duty }
+import ./mesh { gap }
 import ./plain { Disc, Errors, Reducer, every_error }
+import ./profile { Profile }
 import ./samples { Recipe, all_within, millimeters, twelve_pins }
+import ./trial { try_in_turn }
 
 const coarse = Grid { step: 0.005, steps: 12 }
 const unlimited = Rating { duty: Duty { torque: 20.0, stiffness: 500.0 } }
@@ -142,36 +145,10 @@ test "a profile that would have less play is passed over if it folds" {
   expect tight.best.profile.change.shrink < roomy.best.profile.change.shrink
 }
 
-test "a shrink that makes the track loop is rejected" {
-  // 12 x 2.5 is 50 - 20.
-  trial = try_shrink(Mesh.new(twelve_pins(), 64), Grid { step: 1, steps: 30 }, each(20, 60))
-  expect trial is :rejected(:folds)
-}
-
 test "it says why nothing runs" {
   expect search_for(Sizes { ..twelve_pins(), tolerances: all_within(0.05) }) fails Fault.binds
   expect search_for(Sizes { ..twelve_pins(), offset: 4.1 }) fails Fault.folds
   expect search_for(Sizes { ..twelve_pins(), offset: 0.01 }) fails Fault.slips
-}
-
-// Tries every shrink, and for each of them every trim in turn, until one runs.
-fn try_in_turn(mesh: Mesh, grid: Grid) -> List<Trial> {
-  List.filled_by(grid.steps + 1, steps => {
-    shrink = grid.step * steps
-    track = Track.shrunk(mesh.design, shrink) else return Trial.rejected(:folds)
-    closest = clearance.closest(mesh, track).standoff
-    var fault = Fault.binds
-    for trim in -grid.steps..=grid.steps {
-      least_gap = gap(closest, grid.step * trim, mesh.design.tolerances.excess())
-      if least_gap < min_gap { continue }
-      fault = :folds
-      profile = Profile.of(mesh.design, Change { shrink, trim: grid.step * trim }) else continue
-      play = worst_play(mesh, profile).amount() else return :rejected(:slips)
-      return :runs(Candidate { profile, least_gap, play })
-    }
-
-    :rejected(fault)
-  })
 }
 
 fn compare_search(mesh: Mesh, grid: Grid) {

@@ -4,7 +4,7 @@ import ./load { Duty, Loads }
 import ./plain { Errors, Reducer, every_error }
 import ./profile { Change }
 import ./samples { Recipe, all_within, duty_for, steel, twelve_pins }
-import ./search { outcome }
+import ./trial { outcome }
 
 // Compares with every pin of the plain version, in all 81 combinations, through one pitch.
 fn compare_peaks(mesh: Mesh, profile: Profile, duty: Duty) {

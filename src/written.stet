@@ -9,7 +9,7 @@ import ./play { Slack, Stretch, fit_of, stops_at }
 import ./polygon { Pin, Polygon, Touch }
 import ./rating { Peaks, Rating, greatest_of }
 import ./rounding { FewerPlaces, Rounded }
-import ./search { Radians }
+import ./trial { Radians }
 import ./worst { Site, Worst, peaks_from, sites_of }
 
 // A rounded outline that may be saved. Each figure is the greater of its own and its profile's.
