@@ -1,9 +1,10 @@
 // Writes an outline as CSV, with nine decimal places or as it was rounded.
 import vectors { vec2 }
+import ./decimals { FewerPlaces }
 import ./digits { batch, nine_places }
 import ./outline { Arc, Flank, Outline, arc_points, fits, points_of }
 import ./plane { Vector }
-import ./rounding { FewerPlaces, Node, Rounded }
+import ./rounding { Node, Rounded }
 
 const header = "x_mm,y_mm,curvature_per_mm\n"
 

@@ -5,19 +5,19 @@ import system
 import ./between { stays_clear }
 import ./binding { never_binds }
 import ./csv
+import ./decimals { Decimals, FewerPlaces, TooFewPlaces }
 import ./design { Design, Length, PinCount, Sizes, Tolerance, Tolerances }
 import ./grid { Grid }
 import ./load { Duty, Positive }
 import ./outline { closes, lobes_in }
 import ./output { save }
 import ./rating { Face, Rating }
-import ./recommendation { AllOver, Recommendation }
+import ./recommendation { Recommendation }
 import ./report { describe_closest, report }
-import ./rounding { Decimals, TooCoarse }
 import ./search { Exceeded }
 import ./trial { Fault }
 import ./worst { never_exceeds }
-import ./written { Slips, has_play_within, keeps_the_limits }
+import ./written { has_play_within, keeps_the_limits }
 
 type Angles = Int where 1000 <= it <= 100_000, "has to be from 1000 to 100000"
 
@@ -64,6 +64,8 @@ fn Options.sizes(self) -> Sizes {
   }
 }
 
+fn Options.fewer_places(self) -> FewerPlaces? { FewerPlaces.of(try @decimals) }
+
 const steel_on_steel = 115.0
 
 fn Options.rating(self) -> Rating {
@@ -86,7 +88,7 @@ fn main() -> u8 {
     any cli.read<Options>(_, _, _, _, _) returned options {
       options.ask_for(design, angles, grid)
         and options.ask_to_bear(rating)
-        and decimals == (options.decimals else 9)
+        and options.ask_to_round_to(decimals)
     }
   }
 
@@ -108,21 +110,15 @@ fn main() -> u8 {
     }
   }
 
-  // So is a rounded one. Its type has the rules for closing, lobes, folds and binding.
-  claim before csv.write_rounded(rounded, _) {
-    any Recommendation.of returned found {
-      identical(rounded.outline.profile, found.search.best.profile)
-        and identical(rounded.mesh, found.search.mesh)
-    }
-  }
-
-  // The disc that's cut from it doesn't slip, or exceed a limit or the play that's promised.
+  // So is a rounded one. Its types say that it's that profile's, and have the rules for closing,
+  // lobes, folds and binding.
   claim before csv.write_rounded(rounded, _) {
     any Recommendation.of returned found {
       found.written is some(file) and identical(file.rounded, rounded)
     }
   }
 
+  // The disc that's cut from it doesn't slip, or exceed a limit or the play that's promised.
   claim before save(_, recommendation, rating) {
     if recommendation.written is some(file) {
       has_play_within(file.rounded, file.play) and keeps_the_limits(file.rounded, rating)
@@ -130,7 +126,7 @@ fn main() -> u8 {
   }
 
   // It has the places that were asked for.
-  claim before csv.write_csv(_, _) { asked_for_places(9) }
+  claim before csv.write_csv(_, _) { asked_for_places(none) }
   claim before csv.write_rounded(rounded, _) { asked_for_places(rounded.decimals) }
 
   // The profile is within the limits that were asked for.
@@ -149,7 +145,7 @@ fn main() -> u8 {
     else return cli.report(cli.invalid("disc", "--max-change can be at most 10000 steps"))
 
   rating = options.rating()
-  decimals = options.decimals else 9
+  decimals = options.fewer_places()
   recommendation = Recommendation.of(design, options.angles, grid, rating, decimals) catch e {
     return match e {
       Fault(fault) => io.report(1, "disc: {fault.advice}")
@@ -160,9 +156,7 @@ fn main() -> u8 {
           "disc: no profile is within the limits; the closest is {closest}; {try_deeper}",
         )
       }
-      TooCoarse(coarse) => io.report(1, "disc: {coarse}")
-      Slips(slips) => io.report(1, "disc: {slips}")
-      AllOver(over) => io.report(1, "disc: {over}")
+      TooFewPlaces(refusal) => io.report(1, "disc: {refusal}")
     }
   }
 
@@ -179,8 +173,12 @@ spec fn was_found(recommendation: Recommendation) -> Bool {
   any Recommendation.of returned found { identical(found, recommendation) }
 }
 
-spec fn asked_for_places(decimals: Int) -> Bool {
-  any cli.read<Options>(_, _, _, _, _) returned options { decimals == (options.decimals else 9) }
+spec fn asked_for_places(decimals: FewerPlaces?) -> Bool {
+  any cli.read<Options>(_, _, _, _, _) returned options { options.ask_to_round_to(decimals) }
+}
+
+spec fn Options.ask_to_round_to(self, decimals: FewerPlaces?) -> Bool {
+  if decimals is some(fewer) { @decimals == fewer } else { @decimals is none or @decimals == 9 }
 }
 
 spec fn Options.ask_for(self, design: Design, angles: Int, grid: Grid) -> Bool {

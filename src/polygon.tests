@@ -1,5 +1,5 @@
+import ./decimals { FewerPlaces }
 import ./plain { Errors, Reducer, every_error }
-import ./rounding { FewerPlaces }
 import ./samples { Miniature, Recipe, millimeters, plain_cut }
 
 // Compares each pin's touch with the plain version's, both ways, at one tested angle in `stride`.

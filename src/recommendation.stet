@@ -1,13 +1,14 @@
 // Settles on the profile to save. Below nine places, its file has to be within the limits too.
 import parallel
 import ./between { stays_clear }
+import ./decimals { FewerPlaces, TooFewPlaces }
 import ./design { Design, Millimeters }
 import ./grid { Grid }
 import ./mesh { AngleCount, Mesh, max_angles }
 import ./outline { Outline }
 import ./prospect { shortcuts_hold }
 import ./rating { Rating }
-import ./rounding { Decimals, FewerPlaces, Rounded }
+import ./rounding { Rounded }
 import ./search { Search, has_least_play }
 import ./trial { Candidate, Fault, keeps_up, outcome }
 import ./worst { Site, Worst, never_exceeds, peaks_at, sites_of }
@@ -15,7 +16,7 @@ import ./written { Written, keeps_the_limits }
 
 pub type Recommendation {
   pub readonly search: Search,     // Its best is the recommended profile.
-  pub readonly written: Written?,  // This is none at nine places.
+  pub readonly written: Written?,  // This is none if nothing is rounded.
 
   // These shrinks are within the limits, and come before the best, but their files aren't.
   pub readonly passed_over: List<Millimeters> = [],
@@ -27,7 +28,7 @@ pub type Recommendation {
   }
 
 // Neither the profile nor its file binds or exceeds a limit, and the file has these places.
-spec fn Recommendation.is_sound(self, rating: Rating, decimals: Decimals) -> Bool {
+spec fn Recommendation.is_sound(self, rating: Rating, decimals: FewerPlaces?) -> Bool {
   (mesh, best) = (@search.mesh, @search.best)
   best.is_an_outcome(mesh, @search.grid)
     and stays_clear(mesh, best.profile)
@@ -35,17 +36,8 @@ spec fn Recommendation.is_sound(self, rating: Rating, decimals: Decimals) -> Boo
     and if @written is some(file) {
       file.rounded.decimals == decimals and keeps_the_limits(file.rounded, rating)
     } else {
-      decimals == 9
+      decimals is none
     }
-}
-
-// Every shrink that's within the limits was passed over.
-pub data AllOver { decimals: FewerPlaces }
-
-pub AllOver is Shown {
-  fn text(self) -> LogLine {
-    "at {@decimals} places no outline is within the limits; try a larger --decimals"
-  }
 }
 
 // As a search does, this starts again at more angles if it comes to a shrink that binds between
@@ -55,7 +47,7 @@ pub fn Recommendation.of(
   angles: AngleCount,
   grid: Grid,
   rating: Rating,
-  decimals: Decimals,
+  decimals: FewerPlaces?,
 ) -> Recommendation {
   claim if succeeds {
     (mesh, search) = (result.search.mesh, result.search)
@@ -74,20 +66,20 @@ pub fn Recommendation.of(
     sizes == design
       and steps == grid
       and identical(limits, rating)
-      and (count == angles or decimals < 9)
+      and (count == angles or decimals is not none)
   }
 
-  claim if succeeds and decimals == 9 {
+  claim if succeeds and decimals is none {
     any Search.of returned found { identical(found, result.search) }
   }
 
   var count = angles
   loop {
-    invariant count >= angles, count == angles or decimals < 9
+    invariant count >= angles, count == angles or decimals is not none
 
     search = Search.of(design, count, grid, rating)
     proof unfold has_least_play(search.best, search.mesh, search.grid, rating)
-    places = FewerPlaces.of(decimals) else return Recommendation { search, written: none }
+    places = decimals else return Recommendation { search, written: none }
     if first_to_hold(search, rating, places) is some(found) { return found }
     if count == max_angles { fail Fault.binds }
     count = min(4 * count, max_angles)
@@ -106,7 +98,7 @@ fn first_to_hold(search: Search, rating: Rating, decimals: FewerPlaces) -> Recom
         or comes_first(found.search.best, search.mesh, search.grid, rating, decimals))
   }
 
-  claim if fails AllOver(_) {
+  claim if fails TooFewPlaces(refusal) and refusal.harm == :all_over {
     comes_first(none, search.mesh, search.grid, rating, decimals)
   }
 
@@ -125,7 +117,7 @@ fn first_to_hold(search: Search, rating: Rating, decimals: FewerPlaces) -> Recom
       is_kept_or_out(place, outcome(mesh, grid, steps), mesh, rating, decimals)
     }
 
-    (at, candidate) = least_play(open) else fail AllOver { decimals }
+    (at, candidate) = least_play(open) else fail TooFewPlaces { decimals, harm: :all_over }
     match judge(candidate, mesh, rating, decimals) {
       :holds(written) => {
         return Recommendation { search: search.with_best(candidate), written, passed_over }
@@ -205,7 +197,12 @@ fn judge(candidate: Candidate, mesh: Mesh, rating: Rating, decimals: FewerPlaces
   :holds(Written.of(rounded, candidate.play, exact, rating) else return :over_when_rounded)
 }
 
-spec fn is_rounding_of(rounded: Rounded, candidate: Candidate, mesh: Mesh, decimals: Int) -> Bool {
+spec fn is_rounding_of(
+  rounded: Rounded,
+  candidate: Candidate,
+  mesh: Mesh,
+  decimals: FewerPlaces?,
+) -> Bool {
   identical(rounded.outline.profile, candidate.profile)
     and identical(rounded.mesh, mesh)
     and rounded.decimals == decimals
@@ -215,7 +212,7 @@ spec fn is_over_when_rounded(
   candidate: Candidate,
   mesh: Mesh,
   rating: Rating,
-  decimals: Int,
+  decimals: FewerPlaces?,
 ) -> Bool {
   any rounded: Rounded {
     is_rounding_of(rounded, candidate, mesh, decimals) and not keeps_the_limits(rounded, rating)
@@ -223,7 +220,7 @@ spec fn is_over_when_rounded(
 }
 
 // Its profile or its file exceeds a limit.
-spec fn is_out(candidate: Candidate, mesh: Mesh, rating: Rating, decimals: Int) -> Bool {
+spec fn is_out(candidate: Candidate, mesh: Mesh, rating: Rating, decimals: FewerPlaces?) -> Bool {
   not never_exceeds(mesh, candidate.profile, rating)
     or is_over_when_rounded(candidate, mesh, rating, decimals)
 }
@@ -233,7 +230,7 @@ spec fn is_kept_or_out(
   found: Candidate?,
   mesh: Mesh,
   rating: Rating,
-  decimals: Int,
+  decimals: FewerPlaces?,
 ) -> Bool {
   identical(place, found)
     or (place is none and found is some(rival) and is_out(rival, mesh, rating, decimals))
@@ -245,7 +242,7 @@ spec fn comes_first(
   mesh: Mesh,
   grid: Grid,
   rating: Rating,
-  decimals: Int,
+  decimals: FewerPlaces?,
 ) -> Bool {
   every steps in 0..=grid.steps {
     if outcome(mesh, grid, steps) is some(rival) {

@@ -1,21 +1,15 @@
+import ./decimals { Harm }
 import ./design { Length, Sizes }
 import ./load { Duty, Positive }
 import ./rating { Peaks }
-import ./rounding { TooCoarse }
 import ./samples { Recipe, all_within, duty_for, steel }
-import ./written { Slips }
 
 // How a run ends. A recommended shrink comes with those that were passed over.
-type Ending = recommends(Millimeters, List<Millimeters>) | too_coarse | slips | all_over | other
+type Ending = recommends(Millimeters, List<Millimeters>) | refused(Harm) | other
 
 fn ending_of(design: Design, grid: Grid, rating: Rating, decimals: FewerPlaces) -> Ending {
   found = Recommendation.of(design, 64, grid, rating, decimals) catch e {
-    return match e {
-      TooCoarse(_) => :too_coarse
-      Slips(_) => :slips
-      AllOver(_) => :all_over
-      else => :other
-    }
+    return if e is TooFewPlaces(refusal) { :refused(refusal.harm) } else { :other }
   }
 
   :recommends(found.search.best.profile.change.shrink, found.passed_over)
@@ -50,13 +44,13 @@ fn plain_ending(
     }
 
     peaks = peaks_as_written(candidate, mesh, rating.duty, decimals) catch e {
-      return if e is Slips(_) { :slips } else { :too_coarse }
+      return :refused(e.harm)
     }
 
     if rating.allows(peaks) { return :recommends(shrinks[at], copy shrinks[..at]) }
   }
 
-  :all_over
+  :refused(:all_over)
 }
 
 test "the choice is that of measuring each shrink's file in turn" (
@@ -117,5 +111,6 @@ test "a file that slips is refused as such, even if there's a limit" {
   grid = Grid { step: 0.001, steps: 100 }
   search = Search.of(design, 64, grid, Rating { duty: usual })
   load = Worst.of(search.mesh, search.best.profile, Rating { duty: usual }).peaks.load
-  expect ending_of(design, grid, Rating { duty: usual, max_load: load }, 2) == :slips
+  expect ending_of(design, grid, Rating { duty: usual, max_load: load }, 2)
+    == :refused(:skips_a_lobe)
 }

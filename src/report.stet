@@ -1,11 +1,11 @@
 // The text that compares the profiles.
 import ./choice { Contender }
+import ./decimals { Decimals }
 import ./design { Millimeters }
 import ./load { Loads }
 import ./profile { Change }
 import ./rating { Peaks, Rating }
 import ./recommendation { Recommendation }
-import ./rounding { Decimals }
 import ./search { Search }
 import ./trial { Trial }
 import ./worst { Worst }
@@ -22,11 +22,12 @@ pub fn listed_shrinks(search: Search) -> List<Int> {
   shrinks.sorted()
 }
 
-// There has to be a row for each listed shrink, in order.
+// There has to be a row for each listed shrink, in order. The heading repeats `--decimals` if it
+// was given, even as 9.
 pub fn report(
   recommendation: Recommendation,
   rating: Rating,
-  decimals: Decimals?,
+  given_decimals: Decimals?,
   rows: [Row],
 ) -> Text {
   (search, written) = (recommendation.search, recommendation.written)
@@ -46,7 +47,7 @@ pub fn report(
   }
 
   if rating.has_limits() { text.add("Limits: {limits_text(rating)}.\n") }
-  if decimals is some(places) {
+  if given_decimals is some(places) {
     text.add("The outline is written to {places} decimal places.\n")
   }
 

@@ -3,16 +3,12 @@
 // The last place can be a hundred times the gap, so rounding to the nearest would bind. Each point
 // goes to a corner of the square that it's in, and to one in the metal wherever that will do.
 import vectors { vec2 }
+import ./decimals { FewerPlaces, TooFewPlaces }
 import ./design { Millimeters }
 import ./mesh { Mesh }
 import ./outline { Outline, lobes_in, max_sag, reaches }
 import ./plane { Vector }
 import ./side { Side, meets_itself }
-
-pub type Decimals = Int where 2 <= it <= 9, "has to be from 2 to 9"
-
-// Nine places are written as they are.
-pub type FewerPlaces = Int where 2 <= it <= 8
 
 // A point that can be written. Its coordinates count units of the last place.
 pub data Node { x: Int, y: Int }
@@ -43,15 +39,7 @@ spec fn places_of(nodes: [Node], decimals: FewerPlaces) -> [Vector] {
   nodes.map(node => node.place(decimals))
 }
 
-// No rounding was found that closes, keeps the lobes, and meets neither itself nor a pin.
-pub data TooCoarse { decimals: FewerPlaces }
-
-pub TooCoarse is Shown {
-  fn text(self) -> LogLine {
-    "at {@decimals} places the outline would bind, fold or lose its lobes; try a larger --decimals"
-  }
-}
-
+// Fails if no rounding is found that closes, keeps the lobes, and meets neither itself nor a pin.
 pub fn Rounded.of(mesh: Mesh, outline: Outline, decimals: FewerPlaces) -> Rounded {
   claim if succeeds {
     identical(result.mesh, mesh) and identical(result.outline, outline)
@@ -60,10 +48,10 @@ pub fn Rounded.of(mesh: Mesh, outline: Outline, decimals: FewerPlaces) -> Rounde
   claim if succeeds { result.decimals == decimals }
 
   course = Course.of(mesh, outline, decimals)
-  nodes = course.follow() else fail TooCoarse { decimals }
+  nodes = course.follow() else fail TooFewPlaces { decimals, harm: :misshapen }
   if not course.is_cleared_by(nodes) { panic("no move is taken that binds") }
   if count_lobes(nodes, outline, decimals) != outline.profile.track.lobes or folds(nodes) {
-    fail TooCoarse { decimals }
+    fail TooFewPlaces { decimals, harm: :misshapen }
   }
 
   Rounded { mesh, outline, decimals, nodes }

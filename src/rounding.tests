@@ -74,7 +74,7 @@ test "a root that's a round number stays as it is" {
 test "lobes that are lower than the last place are refused" {
   design = Sizes { ..small, offset: 0.002 }.checked()
   (mesh, outline) = (Mesh.new(design, 64), tight_outline(design) else panic("it doesn't fold"))
-  expect Rounded.of(mesh, outline, 2) fails TooCoarse { decimals: 2 }
+  expect Rounded.of(mesh, outline, 2) fails TooFewPlaces { decimals: 2, harm: :misshapen }
   expect_to_run(mesh, Rounded.of(mesh, outline, 6), 1)
 }
 
@@ -82,7 +82,10 @@ test "an outline is refused if every rounding of it binds" {
   set_time_limit(120s)
   change = Change { shrink: 0, trim: -0.000_2 }
   outline = Outline.of(Profile.of(small.checked(), change) else panic("it doesn't fold"))
-  expect Rounded.of(Mesh.new(small.checked(), 64), outline, 4) fails TooCoarse { decimals: 4 }
+  expect Rounded.of(Mesh.new(small.checked(), 64), outline, 4) fails TooFewPlaces {
+    decimals: 4,
+    harm: :misshapen,
+  }
 }
 
 test "a repeated node isn't a fold, but a step back is" {

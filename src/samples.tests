@@ -1,6 +1,7 @@
 // Designs for the tests of every module.
 import math { pi }
 import ./between
+import ./decimals { FewerPlaces }
 import ./design { Design, Millimeters, PinCount, Sizes, Tolerance, Tolerances }
 import ./grid { Grid }
 import ./load { Duty }
@@ -9,7 +10,7 @@ import ./outline { Outline }
 import ./plain { Cut, Errors, Spot }
 import ./profile { Change }
 import ./rating { Face }
-import ./rounding { FewerPlaces, Rounded }
+import ./rounding { Rounded }
 import ./trial { outcome }
 
 pub fn all_within(tolerance: Tolerance) -> Tolerances {

@@ -2,13 +2,14 @@
 import math { tau }
 import parallel
 import ./contact { endless }
+import ./decimals { TooFewPlaces }
 import ./design { Millimeters }
 import ./load { Duty, Strain }
 import ./mesh { Assembly }
 import ./play { Slack, Stretch, fit_of, stops_at }
 import ./polygon { Pin, Polygon, Touch }
 import ./rating { Peaks, Rating, greatest_of }
-import ./rounding { FewerPlaces, Rounded }
+import ./rounding { Rounded }
 import ./trial { Radians }
 import ./worst { Site, Worst, peaks_from, sites_of }
 
@@ -39,7 +40,8 @@ pub fn Written.of(rounded: Rounded, play: Radians, worst: Worst?, rating: Rating
   claim fails == (play_of(rounded) is none)
   claim if succeeds and result is none { not keeps_the_limits(rounded, rating) }
 
-  own_play = play_of(rounded) else fail Slips { decimals: rounded.decimals }
+  own_play = play_of(rounded)
+    else fail TooFewPlaces { decimals: rounded.decimals, harm: :skips_a_lobe }
   exact = worst else return Written { rounded, play: max(play, own_play), peaks: none }
 
   // A file that's over is usually so at the tolerances that are hardest on its profile.
@@ -52,14 +54,6 @@ pub fn Written.of(rounded: Rounded, play: Radians, worst: Worst?, rating: Rating
   peaks = peaks_over(sites, rounded, rating)
   if not rating.allows(peaks) { return none }
   Written { rounded, play: max(play, own_play), peaks: peaks.with_those_of(exact.peaks) }
-}
-
-pub data Slips { decimals: FewerPlaces }
-
-pub Slips is Shown {
-  fn text(self) -> LogLine {
-    "at {@decimals} places the outline would slip past the pins; try a larger --decimals"
-  }
 }
 
 // Returns the most free play, or none if the disc can turn through a whole lobe without touching a

@@ -1,8 +1,8 @@
+import ./decimals { FewerPlaces }
 import ./design { Sizes }
 import ./grid { Grid }
 import ./mesh { Mesh }
 import ./plain { Errors, Reducer, every_error }
-import ./rounding { FewerPlaces }
 import ./samples { Miniature, Recipe, all_within, duty_for, plain_cut, rounded_on, steel }
 import ./search { Search }
 
