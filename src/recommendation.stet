@@ -1,6 +1,9 @@
 // Settles on the profile to save. Below nine places, its file has to be within the limits too.
+part proofs/recommendation
+
 import parallel
 import ./between { stays_clear }
+import ./binding { never_binds }
 import ./decimals { FewerPlaces, TooFewPlaces }
 import ./design { Design, Millimeters }
 import ./grid { Grid }
@@ -40,8 +43,8 @@ spec fn Recommendation.is_sound(self, rating: Rating, decimals: FewerPlaces?) ->
     }
 }
 
-// As a search does, this starts again at more angles if it comes to a shrink that binds between
-// them.
+// Searches at this many shaft angles, and then at more for as long as it comes to a shrink that
+// binds between them.
 pub fn Recommendation.of(
   design: Design,
   angles: AngleCount,
@@ -61,29 +64,58 @@ pub fn Recommendation.of(
     comes_first(result.search.best, result.search.mesh, grid, rating, decimals)
   }
 
-  // At nine places, the answer is that of one search for what was asked.
-  claim before Search.of(sizes, count, steps, limits) {
-    sizes == design
-      and steps == grid
-      and identical(limits, rating)
-      and (count == angles or decimals is not none)
-  }
-
-  claim if succeeds and decimals is none {
-    any Search.of returned found { identical(found, result.search) }
+  // Unless it's for too few places, it fails only if it comes to a pass in which no shrink runs
+  // within the limits, or if even the winner at the most angles binds between them.
+  claim if fails TooFewPlaces(refusal) { decimals == refusal.decimals }
+  claim if fails and not fails TooFewPlaces(_) {
+    any last: Int { gives_up_at(last, design, angles, grid, rating, decimals) }
   }
 
   var count = angles
+  spec var pass = 0
   loop {
-    invariant count >= angles, count == angles or decimals is not none
+    invariant 0 <= pass < count, count == angles_in(pass, angles), count >= angles
 
-    search = Search.of(design, count, grid, rating)
-    proof unfold has_least_play(search.best, search.mesh, search.grid, rating)
-    places = decimals else return Recommendation { search, written: none }
-    if first_to_hold(search, rating, places) is some(found) { return found }
+    // Every earlier pass had a winner that binds between its angles.
+    invariant comes_to(pass, design, angles, grid, rating, decimals)
+
+    mesh = Mesh.new(design, count)
+    proof next_pass(pass, design, angles, count, grid, rating, decimals)
+    proof ends_of_a_pass(mesh, design, count, grid, rating, decimals)
+    if Recommendation.on(mesh, grid, rating, decimals) is some(found) { return found }
     if count == max_angles { fail Fault.binds }
     count = min(4 * count, max_angles)
+    spec pass += 1
   }
+}
+
+// Makes one pass, at this mesh's angles. Returns none if it comes to a shrink that binds between
+// them.
+fn Recommendation.on(
+  mesh: Mesh,
+  grid: Grid,
+  rating: Rating,
+  decimals: FewerPlaces?,
+) -> Recommendation? {
+  claim if succeeds and result is some(found) {
+    identical(found.search.mesh, mesh)
+      and found.search.grid == grid
+      and found.is_sound(rating, decimals)
+      and if shortcuts_hold(mesh, grid) {
+        comes_first(found.search.best, mesh, grid, rating, decimals)
+      }
+  }
+
+  claim if succeeds and result is none { winner_binds_on(mesh, grid, rating, decimals) }
+  claim if fails TooFewPlaces(refusal) { decimals == refusal.decimals }
+  claim if fails and not fails TooFewPlaces(_) and shortcuts_hold(mesh, grid) {
+    has_least_play(none, mesh, grid, rating)
+  }
+
+  search = Search.run(mesh, grid).within(rating)
+  if not stays_clear(mesh, search.best.profile) { return none }
+  places = decimals else return Recommendation { search, written: none }
+  first_to_hold(search, rating, places)
 }
 
 // Takes the shrinks that are within the limits in order of their play, until one's file is too.
@@ -248,5 +280,71 @@ spec fn comes_first(
     if outcome(mesh, grid, steps) is some(rival) {
       keeps_up(leader, rival) or is_out(rival, mesh, rating, decimals)
     }
+  }
+}
+
+spec fn gives_up_at(
+  last: Int,
+  design: Design,
+  angles: AngleCount,
+  grid: Grid,
+  rating: Rating,
+  decimals: FewerPlaces?,
+) -> Bool {
+  count = angles_in(last, angles)
+  comes_to(last, design, angles, grid, rating, decimals)
+    and (has_no_winner(design, count, grid, rating)
+      or (count == 1_000_000 and winner_binds(design, count, grid, rating, decimals)))
+}
+
+spec fn comes_to(
+  pass: Int,
+  design: Design,
+  angles: AngleCount,
+  grid: Grid,
+  rating: Rating,
+  decimals: FewerPlaces?,
+) -> Bool {
+  pass >= 0 and every earlier in 0..pass {
+    winner_binds(design, angles_in(earlier, angles), grid, rating, decimals)
+  }
+}
+
+// Passes count from 0, and each has four times the angles of the last.
+spec fn angles_in(pass: Int, first: AngleCount) -> AngleCount {
+  if pass <= 0 { first } else { min(4 * angles_in(pass - 1, first), 1_000_000) }
+}
+
+// No shrink runs within the limits.
+spec fn has_no_winner(design: Design, count: AngleCount, grid: Grid, rating: Rating) -> Bool {
+  opaque
+  any mesh: Mesh {
+    mesh.is_for(design, count)
+      and if shortcuts_hold(mesh, grid) { has_least_play(none, mesh, grid, rating) }
+  }
+}
+
+spec fn winner_binds(
+  design: Design,
+  count: AngleCount,
+  grid: Grid,
+  rating: Rating,
+  decimals: FewerPlaces?,
+) -> Bool {
+  opaque
+  any mesh: Mesh {
+    mesh.is_for(design, count) and winner_binds_on(mesh, grid, rating, decimals)
+  }
+}
+
+// The shrink that comes first is within the limits, and binds only between the tested angles.
+spec fn winner_binds_on(mesh: Mesh, grid: Grid, rating: Rating, decimals: FewerPlaces?) -> Bool {
+  opaque
+  any best: Candidate {
+    best.is_an_outcome(mesh, grid)
+      and never_exceeds(mesh, best.profile, rating)
+      and never_binds(mesh.design, mesh.shaft, best.profile)
+      and not stays_clear(mesh, best.profile)
+      and if shortcuts_hold(mesh, grid) { comes_first(best, mesh, grid, rating, decimals) }
   }
 }

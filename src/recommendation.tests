@@ -1,8 +1,9 @@
 import ./decimals { Harm }
 import ./design { Length, Sizes }
 import ./load { Duty, Positive }
+import ./plain { Errors, Reducer }
 import ./rating { Peaks }
-import ./samples { Recipe, all_within, duty_for, steel }
+import ./samples { Recipe, all_within, duty_for, millimeters, steel, twelve_pins }
 
 // How a run ends. A recommended shrink comes with those that were passed over.
 type Ending = recommends(Millimeters, List<Millimeters>) | refused(Harm) | other
@@ -31,12 +32,14 @@ fn plain_ending(
   rating: Rating,
   decimals: FewerPlaces,
 ) -> Ending {
-  mesh = Search.of(design, angles, grid, rating).mesh catch _ { return :other }
+  mesh = Mesh.new(design, angles)
   in_order = List
     .filled_by(grid.steps + 1, steps => outcome(mesh, grid, steps))
     .filter_map(found => found)
     .filter(each => rating.allows(Worst.of(mesh, each.profile, rating).peaks))
     .sorted_by(each => each.play)
+  if in_order.is_empty() { return :other }
+
   shrinks = in_order.map(each => each.profile.change.shrink)
   for at, candidate in in_order {
     if not stays_clear(mesh, candidate.profile) {
@@ -87,6 +90,7 @@ fn sharp_disc(offset: Length) -> Design {
 
 const fine = Grid { step: 0.002, steps: 40 }
 const usual = Duty { torque: 20.0, stiffness: 500.0 }
+const unlimited = Rating { duty: usual }
 
 test "so it is if many shrinks are passed over" {
   set_time_limit(120s)
@@ -99,7 +103,7 @@ test "so it is if many shrinks are passed over" {
 test "it starts again at more angles if a runner-up binds between them" {
   set_time_limit(120s)
   (design, rating) = (sharp_disc(4.1), Rating { duty: usual, max_load: 1495.0 })
-  expect Search.of(design, 64, fine, rating).mesh.shaft.angles() == 70
+  expect Recommendation.of(design, 64, fine, rating, none).search.mesh.shaft.angles() == 70
   expect Recommendation.of(design, 64, fine, rating, 3).search.mesh.shaft.angles() == 260
   expect ending_of(design, fine, rating, 3) == plain_ending(design, 64, fine, rating, 3)
 }
@@ -109,8 +113,61 @@ test "a file that slips is refused as such, even if there's a limit" {
   tolerances = all_within(0.0174)
   design = Sizes { pins: 30, ring_radius: 10, pin_radius: 0.5, offset: 0.07, tolerances }.checked()
   grid = Grid { step: 0.001, steps: 100 }
-  search = Search.of(design, 64, grid, Rating { duty: usual })
-  load = Worst.of(search.mesh, search.best.profile, Rating { duty: usual }).peaks.load
+  search = Recommendation.of(design, 64, grid, unlimited, none).search
+  load = Worst.of(search.mesh, search.best.profile, unlimited).peaks.load
   expect ending_of(design, grid, Rating { duty: usual, max_load: load }, 2)
     == :refused(:skips_a_lobe)
+}
+
+test "a recommendation clears the pins at every shaft angle, tested or not" (drawn: Recipe) {
+  set_time_limit(120s)
+
+  // A gap dips furthest between samples in a large ring with few pins and angles, and a fine step
+  // leaves no trim to spare.
+  recipe = Recipe { ..drawn, pins: 3 + drawn.pins % 20, scale: :largest }
+  design = recipe.design()
+  grid = Grid { step: millimeters(F64(recipe.grain()) / 100.0) + 0.000_001, steps: 6000 }
+  change = (Recommendation.of(design, 64, grid, unlimited, none).search catch _ {
+    return
+  }).best.profile.change
+
+  tolerances = design.tolerances
+  for (ring, offset) in [(-1.0, -1.0), (-1.0, 1.0), (1.0, -1.0), (1.0, 1.0)] {
+    errors = Errors {
+      ring: ring * F64(tolerances.ring),
+      pin: F64(tolerances.pin),
+      offset: offset * F64(tolerances.offset),
+      profile: F64(tolerances.profile),
+    }
+
+    // The saved outline's straight sides can add this much metal.
+    expect Reducer.of(design, change, errors).least_gap_in_a_turn() > 0.000_05
+  }
+}
+
+test "more angles are tested only if the winner would bind between them" {
+  set_time_limit(120s)
+  tolerances = all_within(0.6)
+  deep = Sizes { pins: 3, ring_radius: 200, pin_radius: 17.7, offset: 65.74, tolerances }
+  (sizes, angles) = each((twelve_pins(), 1008), (deep, 4002))
+  search = Recommendation.of(
+    sizes.checked(),
+    1000,
+    Grid { step: 0.001, steps: 2000 },
+    unlimited,
+    none,
+  ).search
+  expect search.mesh.shaft.angles() == angles
+}
+
+test "a search that's repeated at more angles keeps the limits" {
+  set_time_limit(120s)
+  tolerances = all_within(0.6)
+  deep = Sizes { pins: 3, ring_radius: 200, pin_radius: 17.7, offset: 65.8, tolerances }.checked()
+  (grid, rating) = (Grid { step: 0.001, steps: 1300 }, Rating { ..unlimited, max_load: 415.0 })
+  search = Recommendation.of(deep, 1000, grid, rating, none).search
+  expect search.mesh.shaft.angles() == 4002
+  expect Worst.of(search.mesh, search.best.profile, rating).peaks.load <= 415.0
+  expect Worst.of(search.mesh, Search.run(search.mesh, grid).best.profile, rating).peaks.load
+    > 415.0
 }

@@ -1,13 +1,11 @@
 // Tries small changes to the profile, and picks the one that runs with the least free play.
 part proofs/search
 
-import ./between { stays_clear }
 import ./binding { clears_every_pin, min_gap, never_binds }
 import ./choice { Contender, choose, leads_all }
 import ./clearance
-import ./design { Design }
 import ./grid { Grid }
-import ./mesh { AngleCount, Mesh, max_angles }
+import ./mesh { Mesh }
 import ./play { worst_play }
 import ./profile { Change, deeper_folds_too, is_too_deep, safe_profile_is_made }
 import ./prospect { Prospect, all_hold, in_order, shortcuts_hold }
@@ -27,121 +25,6 @@ pub type Search { pub readonly mesh: Mesh, pub readonly grid: Grid, pub readonly
   claim @best.profile.never_folds(@mesh.design)
   claim never_binds(@mesh.design, @mesh.shaft, @best.profile)
   claim @best.least_gap >= min_gap, @best.is_within(@grid)
-
-// Searches at this many shaft angles, and then at more for as long as the winner binds between
-// them.
-pub fn Search.of(design: Design, angles: AngleCount, grid: Grid, rating: Rating) -> Search {
-  claim if succeeds {
-    result.mesh.design == design and result.mesh.shaft.angles() >= angles and result.grid == grid
-  }
-
-  claim if succeeds { stays_clear(result.mesh, result.best.profile) }
-  claim if succeeds { result.best.is_an_outcome(result.mesh, grid) }
-  claim if succeeds { never_exceeds(result.mesh, result.best.profile, rating) }
-  claim if succeeds and shortcuts_hold(result.mesh, result.grid) {
-    has_least_play(result.best, result.mesh, result.grid, rating)
-  }
-
-  // It fails only if it comes to a pass in which no shrink runs within the limits, or if even the
-  // winner at the most angles binds between them.
-  claim if fails {
-    any last: Int { gives_up_at(last, design, angles, grid, rating) }
-  }
-
-  var count = angles
-  spec var pass = 0
-  loop {
-    invariant 0 <= pass < count, count == angles_in(pass, angles), count >= angles
-
-    // Every earlier pass had a winner that binds between its angles.
-    invariant comes_to(pass, design, angles, grid, rating)
-
-    proof next_pass(pass, design, angles, count, grid, rating)
-    if Search.pass(design, count, grid, rating) is some(search) { return search }
-    if count == max_angles { fail Fault.binds }
-    count = min(4 * count, max_angles)
-    spec pass += 1
-  }
-}
-
-spec fn gives_up_at(
-  last: Int,
-  design: Design,
-  angles: AngleCount,
-  grid: Grid,
-  rating: Rating,
-) -> Bool {
-  count = angles_in(last, angles)
-  comes_to(last, design, angles, grid, rating)
-    and (has_no_winner(design, count, grid, rating)
-      or (count == 1_000_000 and winner_binds(design, count, grid, rating)))
-}
-
-spec fn comes_to(
-  pass: Int,
-  design: Design,
-  angles: AngleCount,
-  grid: Grid,
-  rating: Rating,
-) -> Bool {
-  pass >= 0 and every earlier in 0..pass {
-    winner_binds(design, angles_in(earlier, angles), grid, rating)
-  }
-}
-
-// Passes count from 0, and each has four times the angles of the last.
-spec fn angles_in(pass: Int, first: AngleCount) -> AngleCount {
-  if pass <= 0 { first } else { min(4 * angles_in(pass - 1, first), 1_000_000) }
-}
-
-// No shrink runs within the limits.
-spec fn has_no_winner(design: Design, count: AngleCount, grid: Grid, rating: Rating) -> Bool {
-  opaque
-  any mesh: Mesh {
-    mesh.is_for(design, count)
-      and if shortcuts_hold(mesh, grid) { has_least_play(none, mesh, grid, rating) }
-  }
-}
-
-// The least play within the limits belongs to a profile that binds between the tested angles.
-spec fn winner_binds(design: Design, count: AngleCount, grid: Grid, rating: Rating) -> Bool {
-  opaque
-  any search: Search {
-    search.mesh.is_for(design, count)
-      and search.grid == grid
-      and search.is_won(rating)
-      and not stays_clear(search.mesh, search.best.profile)
-  }
-}
-
-// Its best has the least play of the shrinks that run within the limits.
-spec fn Search.is_won(self, rating: Rating) -> Bool {
-  @best.is_an_outcome(@mesh, @grid)
-    and never_exceeds(@mesh, @best.profile, rating)
-    and if shortcuts_hold(@mesh, @grid) { has_least_play(@best, @mesh, @grid, rating) }
-}
-
-// Returns none if the winner binds between the tested angles.
-fn Search.pass(design: Design, count: AngleCount, grid: Grid, rating: Rating) -> Search? {
-  claim if succeeds and result is some(search) {
-    search.mesh.design == design
-      and search.mesh.shaft.angles() >= count
-      and search.grid == grid
-      and search.is_won(rating)
-      and stays_clear(search.mesh, search.best.profile)
-  }
-
-  claim if succeeds and result is none { winner_binds(design, count, grid, rating) }
-  claim if fails { has_no_winner(design, count, grid, rating) }
-
-  mesh = Mesh.new(design, count)
-  proof none_wins(mesh, design, count, grid, rating)
-  unlimited = Search.run(mesh, grid)
-  search = unlimited.within(rating)
-  proof keeps_the_win(unlimited, search, rating)
-  proof binds_here(search, design, count, rating)
-  if stays_clear(search.mesh, search.best.profile) { search } else { none }
-}
 
 // Fails with the reason if no change on the grid gives a profile that runs.
 pub fn Search.run(mesh: Mesh, grid: Grid) -> Search {

@@ -1,14 +1,12 @@
 import ./design { Design, Sizes, Tolerances }
 import ./exhaustive
-import ./load { Duty }
 import ./mesh { gap }
-import ./plain { Disc, Errors, Reducer, every_error }
+import ./plain { Disc, Reducer, every_error }
 import ./profile { Profile }
-import ./samples { Recipe, all_within, millimeters, twelve_pins }
+import ./samples { Recipe, all_within, twelve_pins }
 import ./trial { try_in_turn }
 
 const coarse = Grid { step: 0.005, steps: 12 }
-const unlimited = Rating { duty: Duty { torque: 20.0, stiffness: 500.0 } }
 
 fn search_for(sizes: Sizes, grid: Grid = coarse) -> Search {
   Search.run(Mesh.new(sizes.checked(), 64), grid)
@@ -51,29 +49,6 @@ test "the plain version finds no binding and no fold in a recommendation" (recip
   expect plain_least_gap(design, change, angles, angles / 10) > 0.000_099
   for error in [-1.0, 0.0, 1.0] {
     expect not Disc.of(design, change, error * F64(design.tolerances.profile)).runs_backward(500)
-  }
-}
-
-test "a recommendation clears the pins at every shaft angle, tested or not" (drawn: Recipe) {
-  set_time_limit(120s)
-
-  // A gap dips furthest between samples in a large ring with few pins and angles, and a fine step
-  // leaves no trim to spare.
-  recipe = Recipe { ..drawn, pins: 3 + drawn.pins % 20, scale: :largest }
-  design = recipe.design()
-  grid = Grid { step: millimeters(F64(recipe.grain()) / 100.0) + 0.000_001, steps: 6000 }
-  change = (Search.of(design, 64, grid, unlimited) catch _ { return }).best.profile.change
-  tolerances = design.tolerances
-  for (ring, offset) in [(-1.0, -1.0), (-1.0, 1.0), (1.0, -1.0), (1.0, 1.0)] {
-    errors = Errors {
-      ring: ring * F64(tolerances.ring),
-      pin: F64(tolerances.pin),
-      offset: offset * F64(tolerances.offset),
-      profile: F64(tolerances.profile),
-    }
-
-    // The saved outline's straight sides can add this much metal.
-    expect Reducer.of(design, change, errors).least_gap_in_a_turn() > 0.000_05
   }
 }
 
@@ -208,25 +183,4 @@ test "nor does it if the likely winner's worst play isn't at a handover" {
   expect least_play(mesh, grid, :likely).play < 0.99 * best.play
   expect best.play.is_near(exhaustive.worst_play(mesh, best.profile), 1e-10)
   compare_search(mesh, grid)
-}
-
-test "more angles are tested only if the winner would bind between them" {
-  set_time_limit(120s)
-  tolerances = all_within(0.6)
-  deep = Sizes { pins: 3, ring_radius: 200, pin_radius: 17.7, offset: 65.74, tolerances }
-  (sizes, angles) = each((twelve_pins(), 1008), (deep, 4002))
-  search = Search.of(sizes.checked(), 1000, Grid { step: 0.001, steps: 2000 }, unlimited)
-  expect search.mesh.shaft.angles() == angles
-}
-
-test "a search that's repeated at more angles keeps the limits" {
-  set_time_limit(120s)
-  tolerances = all_within(0.6)
-  deep = Sizes { pins: 3, ring_radius: 200, pin_radius: 17.7, offset: 65.8, tolerances }.checked()
-  (grid, rating) = (Grid { step: 0.001, steps: 1300 }, Rating { ..unlimited, max_load: 415.0 })
-  search = Search.of(deep, 1000, grid, rating)
-  expect search.mesh.shaft.angles() == 4002
-  expect Worst.of(search.mesh, search.best.profile, rating).peaks.load <= 415.0
-  expect Worst.of(search.mesh, Search.run(search.mesh, grid).best.profile, rating).peaks.load
-    > 415.0
 }

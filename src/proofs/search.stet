@@ -37,51 +37,3 @@ proof fn wins_on_play(first: Contender, rival: Candidate, mesh: Mesh, rating: Ra
 
   claim first.peaks.are_within(rating), keeps_up(first.candidate, rival)
 }
-
-proof fn none_wins(mesh: Mesh, design: Design, count: AngleCount, grid: Grid, rating: Rating) {
-  require mesh.is_for(design, count)
-
-  claim if not shortcuts_hold(mesh, grid)
-      or is_unbeaten(none, mesh, grid)
-      or has_least_play(none, mesh, grid, rating) {
-    has_no_winner(design, count, grid, rating)
-  }
-}
-
-proof fn binds_here(search: Search, design: Design, count: AngleCount, rating: Rating) {
-  require search.mesh.is_for(design, count), search.is_won(rating)
-
-  claim stays_clear(search.mesh, search.best.profile)
-    or winner_binds(design, count, search.grid, rating)
-}
-
-proof fn keeps_the_win(unlimited: Search, search: Search, rating: Rating) {
-  require identical(search.mesh, unlimited.mesh), identical(search.grid, unlimited.grid)
-  require if shortcuts_hold(unlimited.mesh, unlimited.grid) {
-    has_least_play(search.best, unlimited.mesh, unlimited.grid, rating)
-  }
-
-  claim if shortcuts_hold(search.mesh, search.grid) {
-    has_least_play(search.best, search.mesh, search.grid, rating)
-  }
-}
-
-proof fn next_pass(
-  pass: Int,
-  design: Design,
-  angles: AngleCount,
-  count: AngleCount,
-  grid: Grid,
-  rating: Rating,
-) {
-  require comes_to(pass, design, angles, grid, rating), count == angles_in(pass, angles)
-
-  claim if has_no_winner(design, count, grid, rating)
-      or (count == max_angles and winner_binds(design, count, grid, rating)) {
-    gives_up_at(pass, design, angles, grid, rating)
-  }
-
-  claim if winner_binds(design, count, grid, rating) {
-    comes_to(pass + 1, design, angles, grid, rating)
-  }
-}
