@@ -1,6 +1,6 @@
 import ./grid { Grid }
 import ./plain { Reducer, every_error }
-import ./samples { Recipe, twelve_pins }
+import ./samples { Recipe, best_on, twelve_pins }
 
 fn chart(search: Search, duty: Duty, outline: Outline) -> Text {
   var bytes = List<u8>()
@@ -29,7 +29,7 @@ fn polygon_area(element: Str) -> F64 {
 test "the chart names the pins that bear the load, and their shares fill the graph" {
   mesh = Mesh.new(twelve_pins(), 240)
   duty = Duty { torque: 200.0, stiffness: 500.0 }
-  search = Search.run(mesh, Grid { step: 0.005, steps: 12 })
+  search = best_on(mesh, Grid { step: 0.005, steps: 12 })
   picture = chart(search, duty, Outline.of(search.best.profile))
   expect picture.contains("<title>Pins sharing 200 N m: 2-3 of 12</title>")
   expect picture.contains(">pin 4<") and not picture.contains(">pin 9<")
@@ -46,9 +46,7 @@ test "the chart names the pins that bear the load, and their shares fill the gra
 test "any recommendation can be drawn, with all of its pins" (recipe: Recipe, duty: Duty) {
   set_time_limit(120s)
   mesh = Mesh.new(recipe.design(), 64)
-  search = Search.run(mesh, Grid { step: recipe.grain() * 20 + 0.000_1, steps: 3 }) catch _ {
-    return
-  }
+  search = best_on(mesh, Grid { step: recipe.grain() * 20 + 0.000_1, steps: 3 }) catch _ { return }
 
   picture = chart(search, duty, Outline.of(search.best.profile)).lower_ascii()
   expect not picture.contains("nan") and not picture.contains("inf")
@@ -57,7 +55,7 @@ test "any recommendation can be drawn, with all of its pins" (recipe: Recipe, du
 
 test "the gaps that are drawn are the plain version's, as drawn and at all 81 tolerances" {
   set_time_limit(120s)
-  search = Search.run(Mesh.new(twelve_pins(), 64), Grid { step: 0.005, steps: 12 })
+  search = best_on(Mesh.new(twelve_pins(), 64), Grid { step: 0.005, steps: 12 })
   change = search.best.profile.change
   reducers = every_error(twelve_pins()).map(errors => Reducer.of(twelve_pins(), change, errors))
   by_angle = List.filled_by(73, angle => {

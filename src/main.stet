@@ -14,7 +14,7 @@ import ./output { save }
 import ./rating { Face, Rating }
 import ./recommendation { Recommendation }
 import ./report { describe_closest, report }
-import ./search { Exceeded }
+import ./shortlist { Exceeded }
 import ./trial { Fault }
 import ./worst { never_exceeds }
 import ./written { has_play_within, keeps_the_limits }

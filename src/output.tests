@@ -1,12 +1,12 @@
 import system { FakeDisk }
 import ./grid { Grid }
 import ./mesh { Mesh }
-import ./samples { twelve_pins }
+import ./samples { best_on, twelve_pins }
 
 with Fs, Disk, FileInfo, FileControl = FakeDisk.new()
 
 test "the chart doesn't take its place until the outline has" {
-  search = Search.run(Mesh.new(twelve_pins(), 64), Grid { step: 0.03, steps: 1 })
+  search = best_on(Mesh.new(twelve_pins(), 64), Grid { step: 0.03, steps: 1 })
   outline = Outline.of(search.best.profile)
   duty = Duty { torque: 20.0, stiffness: 500.0 }
   changed = tasks.Notify.new()

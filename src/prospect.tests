@@ -1,13 +1,13 @@
 import ./clearance
 import ./design { Design, Sizes }
 import ./play { worst_play }
-import ./samples { Recipe, twelve_pins }
+import ./samples { Recipe, best_on, twelve_pins }
 import ./search { Search }
 
 // Holds every prospect to what went worst for one shrink, and returns them with the search.
 fn prospects_after(design: Design, grid: Grid, tried: Int) -> (List<Prospect>, Search)? {
   mesh = Mesh.new(design, 240)
-  search = Search.run(mesh, grid) catch _ { return none }
+  search = best_on(mesh, grid) catch _ { return none }
   :runs(candidate) = search.trial(tried) else return none
   var open = prospects(mesh, grid)
   clear_pin(edit open, mesh, grid, clearance.closest(mesh, candidate.profile.track).center)

@@ -1,7 +1,6 @@
 // Settles on the profile to save. Below nine places, its file has to be within the limits too.
 part proofs/recommendation
 
-import parallel
 import ./between { stays_clear }
 import ./binding { never_binds }
 import ./decimals { FewerPlaces, TooFewPlaces }
@@ -12,9 +11,10 @@ import ./outline { Outline }
 import ./prospect { shortcuts_hold }
 import ./rating { Rating }
 import ./rounding { Rounded }
-import ./search { Search, has_least_play }
+import ./search { Search }
+import ./shortlist { Shortlist, has_least_play }
 import ./trial { Candidate, Fault, keeps_up, outcome }
-import ./worst { Site, Worst, never_exceeds, peaks_at, sites_of }
+import ./worst { Worst, never_exceeds }
 import ./written { Written, keeps_the_limits }
 
 pub type Recommendation {
@@ -82,7 +82,11 @@ pub fn Recommendation.of(
     mesh = Mesh.new(design, count)
     proof next_pass(pass, design, angles, count, grid, rating, decimals)
     proof ends_of_a_pass(mesh, design, count, grid, rating, decimals)
-    if Recommendation.on(mesh, grid, rating, decimals) is some(found) { return found }
+    if Recommendation.on(mesh, grid, rating, decimals) is some(found) {
+      proof keeps_its_place(found.search, mesh, grid, rating, decimals)
+      return found
+    }
+
     if count == max_angles { fail Fault.binds }
     count = min(4 * count, max_angles)
     spec pass += 1
@@ -108,125 +112,62 @@ fn Recommendation.on(
 
   claim if succeeds and result is none { winner_binds_on(mesh, grid, rating, decimals) }
   claim if fails TooFewPlaces(refusal) { decimals == refusal.decimals }
-  claim if fails and not fails TooFewPlaces(_) and shortcuts_hold(mesh, grid) {
-    has_least_play(none, mesh, grid, rating)
-  }
-
-  search = Search.run(mesh, grid).within(rating)
-  if not stays_clear(mesh, search.best.profile) { return none }
-  places = decimals else return Recommendation { search, written: none }
-  first_to_hold(search, rating, places)
-}
-
-// Takes the shrinks that are within the limits in order of their play, until one's file is too.
-// Returns none if it comes to one that binds between the tested angles.
-fn first_to_hold(search: Search, rating: Rating, decimals: FewerPlaces) -> Recommendation? {
-  proved require search.best.is_an_outcome(search.mesh, search.grid)
-  claim if succeeds and result is some(found) {
-    identical(found.search.mesh, search.mesh)
-      and found.search.grid == search.grid
-      and found.is_sound(rating, decimals)
-      and (identical(found.search.best, search.best)
-        or comes_first(found.search.best, search.mesh, search.grid, rating, decimals))
-  }
-
   claim if fails TooFewPlaces(refusal) and refusal.harm == :all_over {
-    comes_first(none, search.mesh, search.grid, rating, decimals)
+    comes_first(none, mesh, grid, rating, decimals)
   }
 
-  // The winner usually holds, and then no other shrink has to be tried.
-  (mesh, grid) = (search.mesh, search.grid)
-  if judge(search.best, mesh, rating, decimals) is :holds(written) {
-    return Recommendation { search, written }
+  claim if fails and not fails TooFewPlaces(_) and shortcuts_hold(mesh, grid) {
+    has_least_play(none, [], mesh, grid, rating)
   }
 
-  // There's a place for each shrink, which is emptied once it's ruled out.
-  var open = parallel.filled_by(grid.steps + 1, steps => outcome(mesh, grid, steps))
-  var passed_over = List<Millimeters>()
+  var shortlist = Shortlist.of(mesh, grid, rating)
   loop {
-    invariant open.size == grid.steps + 1
-    invariant every steps, place in open {
-      is_kept_or_out(place, outcome(mesh, grid, steps), mesh, rating, decimals)
+    invariant shortlist.is_sound(mesh, grid, rating)
+    invariant are_over_when_rounded(shortlist.passed_over, mesh, grid, rating, decimals)
+    invariant if shortcuts_hold(mesh, grid) {
+      has_least_play(shortlist.first, shortlist.passed_over, mesh, grid, rating)
     }
 
-    (at, candidate) = least_play(open) else fail TooFewPlaces { decimals, harm: :all_over }
-    match judge(candidate, mesh, rating, decimals) {
-      :holds(written) => {
-        return Recommendation { search: search.with_best(candidate), written, passed_over }
-      }
-      :binds_between => return none
-      :over_when_rounded => passed_over.push(candidate.profile.change.shrink)
-
-      // The site that's hardest on one shrink rules out most of the others that are over.
-      :over(site) => {
-        open = parallel.filled_by(open.size, i => unless_over_at(site, open[i], mesh, rating))
-      }
+    search = Search.checked(mesh, grid, shortlist.first)
+    proof least_of_the_rest(search.best, shortlist.passed_over, mesh, grid, rating, decimals)
+    proof binds_here(search.best, mesh, grid, rating, decimals)
+    if not stays_clear(mesh, search.best.profile) { return none }
+    places = decimals else return Recommendation { search, written: none }
+    if file_for(search.best, shortlist.worst, mesh, rating, places) is some(written) {
+      return Recommendation { search, written, passed_over: shortlist.passed_over }
     }
 
-    open[at] = none
+    spec passed = shortlist.passed_over + [shortlist.first.profile.change.shrink]
+    proof least_of_the_rest(none, passed, mesh, grid, rating, decimals)
+    shortlist = shortlist.rest(mesh, grid, rating)
+      else fail TooFewPlaces { decimals: places, harm: :all_over }
   }
 }
 
-fn least_play(open: [Candidate?]) -> (Int, Candidate)? {
-  claim if result is none {
-    every place in open { place is none }
+// Rounds the outline and measures it. Returns none if it exceeds a limit, and fails if the rounding
+// is too coarse or slips. `measured` is the profile's worst, if that's already known.
+fn file_for(
+  candidate: Candidate,
+  measured: Worst?,
+  mesh: Mesh,
+  rating: Rating,
+  decimals: FewerPlaces,
+) -> Written? {
+  claim if succeeds and result is some(file) {
+    is_rounding_of(file.rounded, candidate, mesh, decimals)
+      and keeps_the_limits(file.rounded, rating)
+      and candidate.play <= file.play
   }
 
-  claim if result is some((at, candidate)) {
-    0 <= at < open.size
-      and identical(open[at], some(candidate))
-      and every place in open { keeps_up(candidate, place) }
-  }
-
-  var least: (Int, Candidate)? = none
-  for at, place in open {
-    candidate = place else continue
-    if least is some((_, held)) and held.rank() <= candidate.rank() { continue }
-    least = (at, candidate)
-  }
-
-  least
-}
-
-fn unless_over_at(site: Site, place: Candidate?, mesh: Mesh, rating: Rating) -> Candidate? {
-  proved require any each in sites_of(mesh) { identical(each, site) }
-  claim identical(result, place)
-    or (result is none and place is some(rival) and not never_exceeds(mesh, rival.profile, rating))
-
-  candidate = try place
-  if rating.allows(peaks_at(site, mesh, candidate.profile, rating)) { place } else { none }
-}
-
-// What comes of a shrink that runs. One that's over has the site that's hardest on its profile.
-type Verdict = over(Site) | binds_between | over_when_rounded | holds(Written)
-
-// Fails if the rounding is too coarse, or else if it slips.
-fn judge(candidate: Candidate, mesh: Mesh, rating: Rating, decimals: FewerPlaces) -> Verdict {
-  claim if succeeds {
-    match result {
-      :over(site) => {
-        not never_exceeds(mesh, candidate.profile, rating)
-          and any each in sites_of(mesh) { identical(each, site) }
-      }
-      :binds_between => not stays_clear(mesh, candidate.profile)
-      :over_when_rounded => is_over_when_rounded(candidate, mesh, rating, decimals)
-      :holds(file) => {
-        is_rounding_of(file.rounded, candidate, mesh, decimals)
-          and stays_clear(mesh, candidate.profile)
-          and never_exceeds(mesh, candidate.profile, rating)
-          and keeps_the_limits(file.rounded, rating)
-          and candidate.play <= file.play
-      }
-    }
+  claim if succeeds and result is none { is_over_when_rounded(candidate, mesh, rating, decimals) }
+  claim if fails TooFewPlaces(refusal) {
+    refusal.decimals == decimals and refusal.harm != :all_over
   }
 
   profile = candidate.profile
-  exact = if rating.needs_peaks() { some(Worst.of(mesh, profile, rating)) } else { none }
-  if exact is some(worst) and not rating.allows(worst.peaks) { return :over(worst.hardest) }
-  if not stays_clear(mesh, profile) { return :binds_between }
-
   rounded = Rounded.of(mesh, Outline.of(profile), decimals)
-  :holds(Written.of(rounded, candidate.play, exact, rating) else return :over_when_rounded)
+  if not rating.needs_peaks() { return Written.of(rounded, candidate.play, none, rating) }
+  Written.of(rounded, candidate.play, some(measured else Worst.of(mesh, profile, rating)), rating)
 }
 
 spec fn is_rounding_of(
@@ -246,6 +187,7 @@ spec fn is_over_when_rounded(
   rating: Rating,
   decimals: FewerPlaces?,
 ) -> Bool {
+  opaque
   any rounded: Rounded {
     is_rounding_of(rounded, candidate, mesh, decimals) and not keeps_the_limits(rounded, rating)
   }
@@ -257,17 +199,6 @@ spec fn is_out(candidate: Candidate, mesh: Mesh, rating: Rating, decimals: Fewer
     or is_over_when_rounded(candidate, mesh, rating, decimals)
 }
 
-spec fn is_kept_or_out(
-  place: Candidate?,
-  found: Candidate?,
-  mesh: Mesh,
-  rating: Rating,
-  decimals: FewerPlaces?,
-) -> Bool {
-  identical(place, found)
-    or (place is none and found is some(rival) and is_out(rival, mesh, rating, decimals))
-}
-
 // The leader keeps up with every shrink that runs and isn't out. If it's none, they all are.
 spec fn comes_first(
   leader: Candidate?,
@@ -276,6 +207,7 @@ spec fn comes_first(
   rating: Rating,
   decimals: FewerPlaces?,
 ) -> Bool {
+  opaque
   every steps in 0..=grid.steps {
     if outcome(mesh, grid, steps) is some(rival) {
       keeps_up(leader, rival) or is_out(rival, mesh, rating, decimals)
@@ -320,7 +252,7 @@ spec fn has_no_winner(design: Design, count: AngleCount, grid: Grid, rating: Rat
   opaque
   any mesh: Mesh {
     mesh.is_for(design, count)
-      and if shortcuts_hold(mesh, grid) { has_least_play(none, mesh, grid, rating) }
+      and if shortcuts_hold(mesh, grid) { has_least_play(none, [], mesh, grid, rating) }
   }
 }
 
@@ -337,14 +269,25 @@ spec fn winner_binds(
   }
 }
 
-// The shrink that comes first is within the limits, and binds only between the tested angles.
+// The winner binds between the tested angles.
 spec fn winner_binds_on(mesh: Mesh, grid: Grid, rating: Rating, decimals: FewerPlaces?) -> Bool {
   opaque
   any best: Candidate {
-    best.is_an_outcome(mesh, grid)
-      and never_exceeds(mesh, best.profile, rating)
-      and never_binds(mesh.design, mesh.shaft, best.profile)
-      and not stays_clear(mesh, best.profile)
-      and if shortcuts_hold(mesh, grid) { comes_first(best, mesh, grid, rating, decimals) }
+    wins(best, mesh, grid, rating, decimals) and not stays_clear(mesh, best.profile)
   }
+}
+
+// It comes first, is within the limits, and clears the pins at the tested angles.
+spec fn wins(
+  best: Candidate,
+  mesh: Mesh,
+  grid: Grid,
+  rating: Rating,
+  decimals: FewerPlaces?,
+) -> Bool {
+  opaque
+  best.is_an_outcome(mesh, grid)
+    and never_exceeds(mesh, best.profile, rating)
+    and never_binds(mesh.design, mesh.shaft, best.profile)
+    and if shortcuts_hold(mesh, grid) { comes_first(best, mesh, grid, rating, decimals) }
 }

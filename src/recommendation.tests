@@ -3,7 +3,7 @@ import ./design { Length, Sizes }
 import ./load { Duty, Positive }
 import ./plain { Errors, Reducer }
 import ./rating { Peaks }
-import ./samples { Recipe, all_within, duty_for, millimeters, steel, twelve_pins }
+import ./samples { Recipe, all_within, best_on, duty_for, millimeters, steel, twelve_pins }
 
 // How a run ends. A recommended shrink comes with those that were passed over.
 type Ending = recommends(Millimeters, List<Millimeters>) | refused(Harm) | other
@@ -168,6 +168,5 @@ test "a search that's repeated at more angles keeps the limits" {
   search = Recommendation.of(deep, 1000, grid, rating, none).search
   expect search.mesh.shaft.angles() == 4002
   expect Worst.of(search.mesh, search.best.profile, rating).peaks.load <= 415.0
-  expect Worst.of(search.mesh, Search.run(search.mesh, grid).best.profile, rating).peaks.load
-    > 415.0
+  expect Worst.of(search.mesh, best_on(search.mesh, grid).best.profile, rating).peaks.load > 415.0
 }

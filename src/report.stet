@@ -1,5 +1,4 @@
 // The text that compares the profiles.
-import ./choice { Contender }
 import ./decimals { Decimals }
 import ./design { Millimeters }
 import ./load { Loads }
@@ -7,6 +6,7 @@ import ./profile { Change }
 import ./rating { Peaks, Rating }
 import ./recommendation { Recommendation }
 import ./search { Search }
+import ./shortlist { Contender }
 import ./trial { Trial }
 import ./worst { Worst }
 

@@ -1,7 +1,7 @@
 import ./grid { Grid }
 import ./load { Duty }
 import ./mesh { Mesh }
-import ./samples { Recipe }
+import ./samples { Recipe, best_on }
 
 // Expects the figure to be no less than this play, and within a hundredth of it.
 fn expect_play(figure: Str, radians: F64) {
@@ -12,7 +12,7 @@ fn expect_play(figure: Str, radians: F64) {
 test "no printed play or gap looks better than it is" (recipe: Recipe) {
   set_time_limit(120s)
   grid = Grid { step: recipe.grain() * 11 + 0.000_1, steps: 4 }
-  search = Search.run(Mesh.new(recipe.design(), 64), grid) catch _ { return }
+  search = best_on(Mesh.new(recipe.design(), 64), grid) catch _ { return }
   duty = Duty { torque: 20.0, stiffness: 500.0 }
   for steps in 0..=grid.steps {
     :runs(candidate) = search.trial(steps) else continue

@@ -11,6 +11,7 @@ import ./plain { Cut, Errors, Spot }
 import ./profile { Change }
 import ./rating { Face }
 import ./rounding { Rounded }
+import ./search { Search, least_play }
 import ./trial { outcome }
 
 pub fn all_within(tolerance: Tolerance) -> Tolerances {
@@ -74,6 +75,11 @@ pub fn Recipe.design(self) -> Design {
 
 pub fn Recipe.change(self) -> Change {
   Change { shrink: @grain() * 3 * @amounts.0, trim: @grain() * 3 * (@amounts.1 - 3) }
+}
+
+// The least play of all, at just the mesh's angles.
+pub fn best_on(mesh: Mesh, grid: Grid) -> Search {
+  Search.checked(mesh, grid, least_play(mesh, grid))
 }
 
 pub const steel = Face { width: 10, modulus: 115.0 }

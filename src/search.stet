@@ -2,22 +2,16 @@
 part proofs/search
 
 import ./binding { clears_every_pin, min_gap, never_binds }
-import ./choice { Contender, choose, leads_all }
 import ./clearance
 import ./grid { Grid }
 import ./mesh { Mesh }
 import ./play { worst_play }
 import ./profile { Change, deeper_folds_too, is_too_deep, safe_profile_is_made }
 import ./prospect { Prospect, all_hold, in_order, shortcuts_hold }
-import ./rating { Rating }
 import ./track { Track }
 import ./trial {
   Candidate, Fault, Measure, Trial, first_profile, keeps_up, measure_trial, outcome, try_shrink,
 }
-import ./worst { Worst, never_exceeds }
-
-// Shrinks run, but none is within the limits.
-pub data Exceeded { closest: Contender }
 
 pub type Search { pub readonly mesh: Mesh, pub readonly grid: Grid, pub readonly best: Candidate }
   // The recommended profile is this design's, is on the grid, and neither folds nor binds.
@@ -26,92 +20,35 @@ pub type Search { pub readonly mesh: Mesh, pub readonly grid: Grid, pub readonly
   claim never_binds(@mesh.design, @mesh.shaft, @best.profile)
   claim @best.least_gap >= min_gap, @best.is_within(@grid)
 
-// Fails with the reason if no change on the grid gives a profile that runs.
-pub fn Search.run(mesh: Mesh, grid: Grid) -> Search {
-  claim if succeeds { identical(result.mesh, mesh) and result.grid == grid }
-  claim if succeeds { result.best.is_an_outcome(mesh, grid) }
-
-  // No other shrink has less play, and it fails only if none runs. `shortcuts_hold` is only tested.
-  claim if succeeds and shortcuts_hold(result.mesh, grid) {
-    every shrink in 0..=grid.steps { keeps_up(result.best, outcome(result.mesh, grid, shrink)) }
-  }
-
-  claim if fails and shortcuts_hold(mesh, grid) {
-    every shrink in 0..=grid.steps { outcome(mesh, grid, shrink) is none }
-  }
-
-  Search.checked(mesh, grid, winner(mesh, grid))
-}
-
-// Keeps the winner if it's within the limits, and otherwise finds the least play that is.
-pub fn Search.within(self, rating: Rating) -> Search {
-  proved require @best.is_an_outcome(@mesh, @grid)
-  claim if rating.max_load is none and rating.max_stress is none {
-    succeeds and identical(result, self)
-  }
-
-  claim if succeeds { identical(result.mesh, @mesh) and result.grid == @grid }
-  claim if succeeds { result.best.is_an_outcome(@mesh, @grid) }
-  claim if succeeds { never_exceeds(@mesh, result.best.profile, rating) }
-  claim if succeeds and is_unbeaten(@best, @mesh, @grid) {
-    has_least_play(result.best, @mesh, @grid, rating)
-  }
-
-  claim if fails { has_least_play(none, @mesh, @grid, rating) }
-  claim if fails Exceeded(exceeded) {
-    exceeded.closest.is_measured(@mesh, @grid, rating)
-      and leads_all(exceeded.closest, @mesh, @grid, rating)
-  }
-
-  if not rating.has_limits() { return self }
-  if rating.allows(Worst.of(@mesh, @best.profile, rating).peaks) { return self }
-
-  chosen = choose(@mesh, @grid, rating) else panic("the winner runs")
-  proof first_in_rank_wins(chosen, @mesh, @grid, rating)
-  if not rating.allows(chosen.peaks) { fail Exceeded { closest: chosen } }
-  Search.checked(@mesh, @grid, chosen.candidate)
-}
-
-// The leader keeps up with every shrink that runs within the limits. If it's none, no shrink does.
-pub spec fn has_least_play(leader: Candidate?, mesh: Mesh, grid: Grid, rating: Rating) -> Bool {
-  opaque
-  every shrink in 0..=grid.steps {
-    if outcome(mesh, grid, shrink) is some(rival) and never_exceeds(mesh, rival.profile, rating) {
-      keeps_up(leader, rival)
-    }
-  }
-}
-
-// The same search, with another of its shrinks in the winner's place.
-pub fn Search.with_best(self, best: Candidate) -> Search {
-  proved require best.is_an_outcome(@mesh, @grid)
-  claim identical(result.mesh, @mesh), result.grid == @grid, identical(result.best, best)
-
-  Search.checked(@mesh, @grid, best)
-}
-
-fn Search.checked(mesh: Mesh, grid: Grid, best: Candidate) -> Search {
-  proved require best.is_sound(mesh.design), best.is_within(grid)
+pub fn Search.checked(mesh: Mesh, grid: Grid, best: Candidate) -> Search {
+  proved require best.is_an_outcome(mesh, grid)
+  claim identical(result.mesh, mesh), result.grid == grid, identical(result.best, best)
 
   if not clears_every_pin(mesh, best.profile) { panic("the search misses no pin that binds") }
   Search { mesh, grid, best }
 }
 
-fn winner(mesh: Mesh, grid: Grid) -> Candidate {
-  claim if succeeds { result.is_sound(mesh.design) and result.is_within(grid) }
+// Fails with the reason if no change on the grid gives a profile that runs.
+pub fn least_play(mesh: Mesh, grid: Grid) -> Candidate {
   claim if succeeds { result.is_an_outcome(mesh, grid) }
+
+  // No other shrink has less play, and it fails only if none runs. `shortcuts_hold` is only tested.
   claim if shortcuts_hold(mesh, grid) {
     is_unbeaten(if succeeds { some(result) } else { none }, mesh, grid)
   }
 
   // No shrink has less than its likely play, so if the likely winner has just that, it has won.
-  likely = least_play(mesh, grid, :likely)
+  likely = least_by(mesh, grid, :likely)
   if try_shrink(mesh, grid, likely.profile.change.shrink) is :runs(best)
       and best.play == likely.play {
     return best
   }
 
-  least_play(mesh, grid, :worst)
+  least_by(mesh, grid, :worst)
+}
+
+pub spec fn is_unbeaten(leader: Candidate?, mesh: Mesh, grid: Grid) -> Bool {
+  every shrink in 0..=grid.steps { keeps_up(leader, outcome(mesh, grid, shrink)) }
 }
 
 // The shrink is in steps.
@@ -136,7 +73,7 @@ fn Standings.add(edit self, trial: Trial) {
 // Fails with the fault of the trial that came nearest to running. One that slips has neither bound
 // nor folded. One that folds may only have been shrunk too far, so it's blamed only if the first
 // did.
-fn least_play(mesh: Mesh, grid: Grid, measure: Measure) -> Candidate {
+fn least_by(mesh: Mesh, grid: Grid, measure: Measure) -> Candidate {
   claim if succeeds {
     result.is_within(grid) and (measure is :likely or result.is_an_outcome(mesh, grid))
   }

@@ -3,13 +3,13 @@ import ./exhaustive
 import ./mesh { gap }
 import ./plain { Disc, Reducer, every_error }
 import ./profile { Profile }
-import ./samples { Recipe, all_within, twelve_pins }
+import ./samples { Recipe, all_within, best_on, twelve_pins }
 import ./trial { try_in_turn }
 
 const coarse = Grid { step: 0.005, steps: 12 }
 
 fn search_for(sizes: Sizes, grid: Grid = coarse) -> Search {
-  Search.run(Mesh.new(sizes.checked(), 64), grid)
+  best_on(Mesh.new(sizes.checked(), 64), grid)
 }
 
 fn change_for(sizes: Sizes, grid: Grid = coarse) -> Change {
@@ -40,9 +40,7 @@ test "the plain version finds no binding and no fold in a recommendation" (recip
   set_time_limit(120s)
   design = recipe.design()
   mesh = Mesh.new(design, 64)
-  search = Search.run(mesh, Grid { step: recipe.grain() * 8 + 0.000_05, steps: 8 }) catch _ {
-    return
-  }
+  search = best_on(mesh, Grid { step: recipe.grain() * 8 + 0.000_05, steps: 8 }) catch _ { return }
 
   change = search.best.profile.change
   angles = mesh.shaft.angles()
@@ -89,9 +87,9 @@ test "no change on the grid runs with less play, and it fails only if none runs"
   grid = Grid { step: recipe.grain() * 6 + 0.000_05, steps: 3 }
   least = least_play_of_all(mesh, grid)
   if least is some(play) {
-    expect Search.run(mesh, grid).best.play == play
+    expect best_on(mesh, grid).best.play == play
   } else {
-    expect Search.run(mesh, grid) fails _
+    expect best_on(mesh, grid) fails _
   }
 }
 
@@ -132,13 +130,13 @@ fn compare_search(mesh: Mesh, grid: Grid) {
 
   candidates = trials.filter_map(trial => if trial is :runs(candidate) { candidate } else { none })
   if candidates.min_by(candidate => candidate.play) is some(best) {
-    expect Search.run(mesh, grid).best == best and least_play(mesh, grid, :worst) == best
+    expect best_on(mesh, grid).best == best and least_by(mesh, grid, :worst) == best
   } else if trials.has(:rejected(:slips)) {
-    expect Search.run(mesh, grid) fails Fault.slips
+    expect best_on(mesh, grid) fails Fault.slips
   } else if trials[0] is :rejected(:folds) {
-    expect Search.run(mesh, grid) fails Fault.folds
+    expect best_on(mesh, grid) fails Fault.folds
   } else {
-    expect Search.run(mesh, grid) fails Fault.binds
+    expect best_on(mesh, grid) fails Fault.binds
   }
 }
 
@@ -179,8 +177,8 @@ test "nor does it if the likely winner's worst play isn't at a handover" {
   tolerances = Tolerances { ..all_within(0), offset: 0.000_08 }
   design = Sizes { pins: 6, ring_radius: 130, pin_radius: 0.3, offset: 21.64, tolerances }
   (mesh, grid) = (Mesh.new(design.checked(), 1000), Grid { step: 0.000_18, steps: 1 })
-  best = Search.run(mesh, grid).best
-  expect least_play(mesh, grid, :likely).play < 0.99 * best.play
+  best = best_on(mesh, grid).best
+  expect least_by(mesh, grid, :likely).play < 0.99 * best.play
   expect best.play.is_near(exhaustive.worst_play(mesh, best.profile), 1e-10)
   compare_search(mesh, grid)
 }

@@ -3,8 +3,7 @@ import ./design { Sizes }
 import ./grid { Grid }
 import ./mesh { Mesh }
 import ./plain { Errors, Reducer, every_error }
-import ./samples { Miniature, Recipe, all_within, duty_for, plain_cut, rounded_on, steel }
-import ./search { Search }
+import ./samples { Miniature, Recipe, all_within, best_on, duty_for, plain_cut, rounded_on, steel }
 
 // The reducer looks as it began once the shaft has turned a pitch for each lobe.
 fn every_position(mesh: Mesh) -> List<F64> {
@@ -70,7 +69,7 @@ test "a disc that nearly slips does so once it's rounded, as in the plain versio
   tolerances = all_within(0.0174)
   design = Sizes { pins: 30, ring_radius: 10, pin_radius: 0.5, offset: 0.07, tolerances }.checked()
   (mesh, grid) = (Mesh.new(design, 64), Grid { step: 0.001, steps: 100 })
-  shrink = Search.run(mesh, grid).best.profile.change.shrink.units / grid.step.units
+  shrink = best_on(mesh, grid).best.profile.change.shrink.units / grid.step.units
   rounded = rounded_on(mesh, grid, shrink, decimals) else panic("it runs")
   expect (play_of(rounded) is none) == slips
   compare_play(rounded, [Errors { ring: 0.0174, pin: -0.0174, offset: -0.0174, profile: -0.0174 }])

@@ -1,6 +1,6 @@
 import ./design { Sizes }
 import ./load { Duty, Positive }
-import ./samples { Recipe, duty_for, steel, twelve_pins }
+import ./samples { Recipe, best_on, duty_for, steel, twelve_pins }
 import ./search { Search }
 
 // Measures every shrink that runs, in order.
@@ -11,23 +11,37 @@ fn measure_all(mesh: Mesh, grid: Grid, rating: Rating) -> List<Contender> {
   })
 }
 
-// Chooses as the ticket says to. `min_by` takes the first of a tie, which is the smaller shrink.
-fn compare_choice(search: Search, all: [Contender], rating: Rating) {
+// The sort is stable and `min_by` takes the first of a tie, so a tie goes to the smaller shrink.
+fn compare_shortlist(mesh: Mesh, grid: Grid, all: [Contender], rating: Rating) {
   (load, stress) = (rating.max_load else F64.infinity(), rating.max_stress else F64.infinity())
-  within = all.filter(each => each.peaks.load <= load and each.peaks.stress <= stress)
-  if within.min_by(each => each.candidate.play) is some(best) {
-    expect search.within(rating).best == best.candidate
-    expect choose(search.mesh, search.grid, rating) == best
-  } else {
+  in_order = all
+    .filter(each => each.peaks.load <= load and each.peaks.stress <= stress)
+    .sorted_by(each => each.candidate.play)
+  if in_order.is_empty() {
     closest = all.min_by(each => max(each.peaks.load / load, each.peaks.stress / stress))
       else panic("one runs")
-    _ = search.within(rating) catch e {
-      expect e.closest == closest
+    _ = Shortlist.of(mesh, grid, rating) catch Exceeded(exceeded) {
+      expect exceeded.closest == closest
       return
     }
 
     panic("none is within the limits")
   }
+
+  // The first is usually found without ranking them, so that's tried by itself too.
+  var slots = every_shrink(mesh, grid, rating)
+  expect first_in_rank(edit slots, [], mesh, grid, rating) is some((first, _))
+    and first == in_order[0]
+
+  var shortlist: Shortlist? = Shortlist.of(mesh, grid, rating)
+  for expected in in_order.first_items(3) {
+    listed = shortlist else panic("another is within the limits")
+    expect Search.checked(mesh, grid, listed.first).best == expected.candidate
+    if rating.has_limits() { expect listed.worst?.peaks == expected.peaks }
+    shortlist = listed.rest(mesh, grid, rating)
+  }
+
+  expect (shortlist is none) == (in_order.size <= 3)
 }
 
 // Each limit is some shrink's very figure, or a hair below that, or far below, or isn't given.
@@ -44,10 +58,10 @@ fn limit_from(figures: [F64], pick: u8) -> Positive? {
 }
 
 fn compare_limits(mesh: Mesh, grid: Grid, duty: Duty, picks: [(u8, u8)]) {
-  search = Search.run(mesh, grid) catch _ { return }
+  _ = best_on(mesh, grid) catch _ { return }
   all = measure_all(mesh, grid, Rating { duty, face: steel })
   for (load_pick, stress_pick) in picks {
-    compare_choice(search, all, Rating {
+    compare_shortlist(mesh, grid, all, Rating {
       duty,
       face: steel,
       max_load: limit_from(all.map(each => each.peaks.load), load_pick),
@@ -56,7 +70,7 @@ fn compare_limits(mesh: Mesh, grid: Grid, duty: Duty, picks: [(u8, u8)]) {
   }
 }
 
-test "the choice is that of measuring every shrink" (
+test "the shortlist is that of measuring every shrink" (
   recipe: Recipe,
   softness: u8,
   picks: [(u8, u8); 3],
