@@ -2,6 +2,7 @@
 import markup
 import math { tau }
 import vectors { vec2 }
+import ./choice { Choice }
 import ./design { Millimeters }
 import ./load { Duty, Loads }
 import ./mesh { Assembly, Mesh, Shaft, gap }
@@ -9,7 +10,6 @@ import ./outline { Outline }
 import ./plane { Vector, mirrored, turned, unit }
 import ./profile { Profile }
 import ./report { describe }
-import ./search { Search }
 import ./svg { Drawing, Plot, circle, ink, label, round_limit }
 import ./sweep
 import ./trail { Trail }
@@ -25,20 +25,20 @@ fn pin_color(pin: Int) -> Str { pin_colors[pin % pin_colors.size] }
 
 // Passes the SVG to `write`, a piece at a time, up to where `last_panel` follows.
 pub fn write_first_panels<E>(
-  search: Search,
+  choice: Choice,
   duty: Duty,
   outline: Outline,
   write: fn([u8]) fails E,
 ) {
-  mesh = search.mesh
-  trim_only = trim_only_loads(search, duty)
-  var loads = Loads.of(mesh, search.best.profile, duty)
-  loads.settle_lone_pins(mesh, search.best.profile, duty)
+  mesh = choice.mesh
+  trim_only = trim_only_loads(choice, duty)
+  var loads = Loads.of(mesh, choice.best.profile, duty)
+  loads.settle_lone_pins(mesh, choice.best.profile, duty)
 
   title = "Pins sharing {duty.torque} N m: {loads.pins_text()} of {mesh.design.pins}"
   var drawing = Drawing.new(1200, 1010, title)
   drawing.add(label(vec2(70.0, 44.0), title, size: 24))
-  advice = describe(search.best.profile.change, search.best.play)
+  advice = describe(choice.best.profile.change, choice.best.play)
   drawing.add(label(vec2(70.0, 70.0), "Recommended: {advice}.", size: 15))
   draw_reducer(edit drawing, mesh, outline, loads, write)
   draw_shares(edit drawing, loads, write)
@@ -47,18 +47,18 @@ pub fn write_first_panels<E>(
 }
 
 // Returns the rest of the SVG. It needs none of the loads, so it can be drawn at the same time.
-pub fn last_panel(search: Search) -> List<u8> {
+pub fn last_panel(choice: Choice) -> List<u8> {
   var drawing = Drawing.continued()
-  draw_gaps(edit drawing, search.mesh, search.best.profile)
+  draw_gaps(edit drawing, choice.mesh, choice.best.profile)
   drawing.close()
   drawing.into_bytes()
 }
 
 // A profile with no shrink is the usual one to compare with.
-fn trim_only_loads(search: Search, duty: Duty) -> Loads? {
-  if search.best.profile.change.shrink == 0 { return none }
-  :runs(candidate) = search.trial(0) else return none
-  Loads.of(search.mesh, candidate.profile, duty)
+fn trim_only_loads(choice: Choice, duty: Duty) -> Loads? {
+  if choice.best.profile.change.shrink == 0 { return none }
+  :runs(candidate) = choice.trial(0) else return none
+  Loads.of(choice.mesh, candidate.profile, duty)
 }
 
 // Draws the disc in its ring, at the first shaft angle where a pin bears the peak force.

@@ -2,10 +2,10 @@ import ./grid { Grid }
 import ./plain { Reducer, every_error }
 import ./samples { Recipe, best_on, twelve_pins }
 
-fn chart(search: Search, duty: Duty, outline: Outline) -> Text {
+fn chart(choice: Choice, duty: Duty, outline: Outline) -> Text {
   var bytes = List<u8>()
-  write_first_panels(search, duty, outline, piece => bytes.extend(piece))
-  bytes.append(last_panel(search))
+  write_first_panels(choice, duty, outline, piece => bytes.extend(piece))
+  bytes.append(last_panel(choice))
   bytes.into_text() else panic("it's text")
 }
 
@@ -29,14 +29,14 @@ fn polygon_area(element: Str) -> F64 {
 test "the chart names the pins that bear the load, and their shares fill the graph" {
   mesh = Mesh.new(twelve_pins(), 240)
   duty = Duty { torque: 200.0, stiffness: 500.0 }
-  search = best_on(mesh, Grid { step: 0.005, steps: 12 })
-  picture = chart(search, duty, Outline.of(search.best.profile))
+  choice = best_on(mesh, Grid { step: 0.005, steps: 12 })
+  picture = chart(choice, duty, Outline.of(choice.best.profile))
   expect picture.contains("<title>Pins sharing 200 N m: 2-3 of 12</title>")
   expect picture.contains(">pin 4<") and not picture.contains(">pin 9<")
   expect picture.contains("trim only")
 
   var drawing = Drawing.continued(), bytes = List<u8>(), covered = 0.0
-  draw_shares(edit drawing, Loads.of(mesh, search.best.profile, duty), piece => bytes.extend(piece))
+  draw_shares(edit drawing, Loads.of(mesh, choice.best.profile, duty), piece => bytes.extend(piece))
   bytes.append(drawing.into_bytes())
   for element in bytes.utf8_lossy().lines() { covered += polygon_area(element) }
 
@@ -46,24 +46,24 @@ test "the chart names the pins that bear the load, and their shares fill the gra
 test "any recommendation can be drawn, with all of its pins" (recipe: Recipe, duty: Duty) {
   set_time_limit(120s)
   mesh = Mesh.new(recipe.design(), 64)
-  search = best_on(mesh, Grid { step: recipe.grain() * 20 + 0.000_1, steps: 3 }) catch _ { return }
+  choice = best_on(mesh, Grid { step: recipe.grain() * 20 + 0.000_1, steps: 3 }) catch _ { return }
 
-  picture = chart(search, duty, Outline.of(search.best.profile)).lower_ascii()
+  picture = chart(choice, duty, Outline.of(choice.best.profile)).lower_ascii()
   expect not picture.contains("nan") and not picture.contains("inf")
   expect picture.count("<circle") == recipe.pins + 1  // One marks the disc's center.
 }
 
 test "the gaps that are drawn are the plain version's, as drawn and at all 81 tolerances" {
   set_time_limit(120s)
-  search = best_on(Mesh.new(twelve_pins(), 64), Grid { step: 0.005, steps: 12 })
-  change = search.best.profile.change
+  choice = best_on(Mesh.new(twelve_pins(), 64), Grid { step: 0.005, steps: 12 })
+  change = choice.best.profile.change
   reducers = every_error(twelve_pins()).map(errors => Reducer.of(twelve_pins(), change, errors))
   by_angle = List.filled_by(73, angle => {
     reducers.map(reducer => 1000.0 * reducer.gap(F64(angle) / 72.0, 0)).sorted()
   })
 
   plot = panel(1, 1, vec2(360.0, round_limit(1.2 * by_angle[0][80])))
-  elements = last_panel(search).utf8_lossy().lines().map(line => "{line}")
+  elements = last_panel(choice).utf8_lossy().lines().map(line => "{line}")
   band = elements.filter_map(element => points_in(element, "polygon"))[0]
   curve = elements
     .filter(element => element.contains(blue))

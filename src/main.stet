@@ -100,11 +100,11 @@ fn main() -> u8 {
   claim before report(recommendation, _, _, _) { was_found(recommendation) and save returned _ }
   claim before csv.write_csv(outline, _) {
     any Recommendation.of returned found {
-      (search, design) = (found.search, found.search.mesh.design)
-      identical(outline.profile, search.best.profile)
+      (choice, design) = (found.choice, found.choice.mesh.design)
+      identical(outline.profile, choice.best.profile)
         and outline.profile.never_folds(design)
-        and never_binds(design, search.mesh.shaft, outline.profile)
-        and stays_clear(search.mesh, outline.profile)
+        and never_binds(design, choice.mesh.shaft, outline.profile)
+        and stays_clear(choice.mesh, outline.profile)
         and closes(outline.points())
         and lobes_in(outline.points(), outline.profile) == design.pins - 1
     }
@@ -133,7 +133,7 @@ fn main() -> u8 {
   claim before save(_, recommendation, rating) {
     any Recommendation.of(_, _, _, asked, _) returned found {
       identical(found, recommendation) and identical(asked, rating)
-    } and never_exceeds(recommendation.search.mesh, recommendation.search.best.profile, rating)
+    } and never_exceeds(recommendation.choice.mesh, recommendation.choice.best.profile, rating)
   }
 
   options = cli.read<Options>("disc") catch e { return cli.report(e) }

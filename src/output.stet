@@ -4,13 +4,13 @@ import file_changes { Writer }
 import io
 import tasks
 import ./chart { last_panel, write_first_panels }
+import ./choice { Choice }
 import ./csv { write_csv, write_rounded }
 import ./load { Duty }
 import ./outline { Outline }
 import ./rating { Rating }
 import ./recommendation { Recommendation }
 import ./report { Row, listed_shrinks }
-import ./search { Search }
 import ./written { Written }
 
 // The chart waits for the two jobs above it, so these also work in order on one core.
@@ -41,20 +41,20 @@ pub fn save(folder: Path, recommendation: Recommendation, rating: Rating) -> Lis
     if recommendation.written is none { write_csv returned _ } else { write_rounded returned _ }
   }
 
-  (search, written) = (recommendation.search, recommendation.written)
-  outline = Outline.of(search.best.profile)
+  (choice, written) = (recommendation.choice, recommendation.written)
+  outline = Outline.of(choice.best.profile)
   io.make_folders(folder)
 
   var jobs: List<Job> = [:outline, :last_panel, :chart]
-  for steps in listed_shrinks(search) { jobs.push(:row(steps)) }
+  for steps in listed_shrinks(choice) { jobs.push(:row(steps)) }
   changed = tasks.Notify.new()
   with Progress = Board { changed } {
     rows = cores.map(jobs, job => {
       match job {
         :outline => save_outline("{folder}/outline.csv", outline, written)
-        :last_panel => Progress.put_panel(last_panel(search))
-        :chart => save_chart("{folder}/load.svg", search, rating.duty, outline, changed)
-        :row(steps) => return some(Row.of(search, rating, steps))
+        :last_panel => Progress.put_panel(last_panel(choice))
+        :chart => save_chart("{folder}/load.svg", choice, rating.duty, outline, changed)
+        :row(steps) => return some(Row.of(choice, rating, steps))
       }
 
       none
@@ -78,9 +78,9 @@ fn save_outline(path: Path, outline: Outline, written: Written?) {
 
 // Does all but the last step of the save while the outline is being saved. If that fails, the waits
 // here are canceled.
-fn save_chart(path: Path, search: Search, duty: Duty, outline: Outline, changed: tasks.Notify) {
+fn save_chart(path: Path, choice: Choice, duty: Duty, outline: Outline, changed: tasks.Notify) {
   file_changes.save_by_writer(path, (edit file) => {
-    write_first_panels(search, duty, outline, piece => write(edit file, piece))
+    write_first_panels(choice, duty, outline, piece => write(edit file, piece))
     _ = changed.wait_until(() => Progress.has_panel())
     write(edit file, Progress.take_panel() else fail io.error(path, :canceled))
     file.sync()

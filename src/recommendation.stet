@@ -3,6 +3,7 @@ part proofs/recommendation
 
 import ./between { stays_clear }
 import ./binding { never_binds }
+import ./choice { Choice }
 import ./decimals { FewerPlaces, TooFewPlaces }
 import ./design { Design, Millimeters }
 import ./grid { Grid }
@@ -11,29 +12,28 @@ import ./outline { Outline }
 import ./prospect { shortcuts_hold }
 import ./rating { Rating }
 import ./rounding { Rounded }
-import ./search { Search }
 import ./shortlist { Shortlist, has_least_play }
 import ./trial { Candidate, Fault, keeps_up, outcome }
 import ./worst { Worst, never_exceeds }
 import ./written { Written, keeps_the_limits }
 
 pub type Recommendation {
-  pub readonly search: Search,     // Its best is the recommended profile.
+  pub readonly choice: Choice,
   pub readonly written: Written?,  // This is none if nothing is rounded.
 
   // These shrinks are within the limits, and come before the best, but their files aren't.
   pub readonly passed_over: List<Millimeters> = [],
 }
   claim if @written is some(file) {
-    identical(file.rounded.outline.profile, @search.best.profile)
-      and identical(file.rounded.mesh, @search.mesh)
-      and @search.best.play <= file.play
+    identical(file.rounded.outline.profile, @choice.best.profile)
+      and identical(file.rounded.mesh, @choice.mesh)
+      and @choice.best.play <= file.play
   }
 
 // Neither the profile nor its file binds or exceeds a limit, and the file has these places.
 spec fn Recommendation.is_sound(self, rating: Rating, decimals: FewerPlaces?) -> Bool {
-  (mesh, best) = (@search.mesh, @search.best)
-  best.is_an_outcome(mesh, @search.grid)
+  (mesh, best) = (@choice.mesh, @choice.best)
+  best.is_an_outcome(mesh, @choice.grid)
     and stays_clear(mesh, best.profile)
     and never_exceeds(mesh, best.profile, rating)
     and if @written is some(file) {
@@ -53,15 +53,15 @@ pub fn Recommendation.of(
   decimals: FewerPlaces?,
 ) -> Recommendation {
   claim if succeeds {
-    (mesh, search) = (result.search.mesh, result.search)
-    mesh.design == design and mesh.shaft.angles() >= angles and search.grid == grid
+    (mesh, choice) = (result.choice.mesh, result.choice)
+    mesh.design == design and mesh.shaft.angles() >= angles and choice.grid == grid
   }
 
   claim if succeeds { result.is_sound(rating, decimals) }
 
   // A shrink with less play is left out only if its profile or its file exceeds a limit.
-  claim if succeeds and shortcuts_hold(result.search.mesh, grid) {
-    comes_first(result.search.best, result.search.mesh, grid, rating, decimals)
+  claim if succeeds and shortcuts_hold(result.choice.mesh, grid) {
+    comes_first(result.choice.best, result.choice.mesh, grid, rating, decimals)
   }
 
   // Unless it's for too few places, it fails only if it comes to a pass in which no shrink runs
@@ -83,7 +83,7 @@ pub fn Recommendation.of(
     proof next_pass(pass, design, angles, count, grid, rating, decimals)
     proof ends_of_a_pass(mesh, design, count, grid, rating, decimals)
     if Recommendation.on(mesh, grid, rating, decimals) is some(found) {
-      proof keeps_its_place(found.search, mesh, grid, rating, decimals)
+      proof keeps_its_place(found.choice, mesh, grid, rating, decimals)
       return found
     }
 
@@ -102,11 +102,11 @@ fn Recommendation.on(
   decimals: FewerPlaces?,
 ) -> Recommendation? {
   claim if succeeds and result is some(found) {
-    identical(found.search.mesh, mesh)
-      and found.search.grid == grid
+    identical(found.choice.mesh, mesh)
+      and found.choice.grid == grid
       and found.is_sound(rating, decimals)
       and if shortcuts_hold(mesh, grid) {
-        comes_first(found.search.best, mesh, grid, rating, decimals)
+        comes_first(found.choice.best, mesh, grid, rating, decimals)
       }
   }
 
@@ -128,13 +128,13 @@ fn Recommendation.on(
       has_least_play(shortlist.first, shortlist.passed_over, mesh, grid, rating)
     }
 
-    search = Search.checked(mesh, grid, shortlist.first)
-    proof least_of_the_rest(search.best, shortlist.passed_over, mesh, grid, rating, decimals)
-    proof binds_here(search.best, mesh, grid, rating, decimals)
-    if not stays_clear(mesh, search.best.profile) { return none }
-    places = decimals else return Recommendation { search, written: none }
-    if file_for(search.best, shortlist.worst, mesh, rating, places) is some(written) {
-      return Recommendation { search, written, passed_over: shortlist.passed_over }
+    choice = Choice.checked(mesh, grid, shortlist.first)
+    proof least_of_the_rest(choice.best, shortlist.passed_over, mesh, grid, rating, decimals)
+    proof binds_here(choice.best, mesh, grid, rating, decimals)
+    if not stays_clear(mesh, choice.best.profile) { return none }
+    places = decimals else return Recommendation { choice, written: none }
+    if file_for(choice.best, shortlist.worst, mesh, rating, places) is some(written) {
+      return Recommendation { choice, written, passed_over: shortlist.passed_over }
     }
 
     spec passed = shortlist.passed_over + [shortlist.first.profile.change.shrink]

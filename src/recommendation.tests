@@ -13,7 +13,7 @@ fn ending_of(design: Design, grid: Grid, rating: Rating, decimals: FewerPlaces) 
     return if e is TooFewPlaces(refusal) { :refused(refusal.harm) } else { :other }
   }
 
-  :recommends(found.search.best.profile.change.shrink, found.passed_over)
+  :recommends(found.choice.best.profile.change.shrink, found.passed_over)
 }
 
 // Measures the file in full, with no limit to stop it.
@@ -103,8 +103,8 @@ test "so it is if many shrinks are passed over" {
 test "it starts again at more angles if a runner-up binds between them" {
   set_time_limit(120s)
   (design, rating) = (sharp_disc(4.1), Rating { duty: usual, max_load: 1495.0 })
-  expect Recommendation.of(design, 64, fine, rating, none).search.mesh.shaft.angles() == 70
-  expect Recommendation.of(design, 64, fine, rating, 3).search.mesh.shaft.angles() == 260
+  expect Recommendation.of(design, 64, fine, rating, none).choice.mesh.shaft.angles() == 70
+  expect Recommendation.of(design, 64, fine, rating, 3).choice.mesh.shaft.angles() == 260
   expect ending_of(design, fine, rating, 3) == plain_ending(design, 64, fine, rating, 3)
 }
 
@@ -113,8 +113,8 @@ test "a file that slips is refused as such, even if there's a limit" {
   tolerances = all_within(0.0174)
   design = Sizes { pins: 30, ring_radius: 10, pin_radius: 0.5, offset: 0.07, tolerances }.checked()
   grid = Grid { step: 0.001, steps: 100 }
-  search = Recommendation.of(design, 64, grid, unlimited, none).search
-  load = Worst.of(search.mesh, search.best.profile, unlimited).peaks.load
+  choice = Recommendation.of(design, 64, grid, unlimited, none).choice
+  load = Worst.of(choice.mesh, choice.best.profile, unlimited).peaks.load
   expect ending_of(design, grid, Rating { duty: usual, max_load: load }, 2)
     == :refused(:skips_a_lobe)
 }
@@ -127,7 +127,7 @@ test "a recommendation clears the pins at every shaft angle, tested or not" (dra
   recipe = Recipe { ..drawn, pins: 3 + drawn.pins % 20, scale: :largest }
   design = recipe.design()
   grid = Grid { step: millimeters(F64(recipe.grain()) / 100.0) + 0.000_001, steps: 6000 }
-  change = (Recommendation.of(design, 64, grid, unlimited, none).search catch _ {
+  change = (Recommendation.of(design, 64, grid, unlimited, none).choice catch _ {
     return
   }).best.profile.change
 
@@ -150,14 +150,14 @@ test "more angles are tested only if the winner would bind between them" {
   tolerances = all_within(0.6)
   deep = Sizes { pins: 3, ring_radius: 200, pin_radius: 17.7, offset: 65.74, tolerances }
   (sizes, angles) = each((twelve_pins(), 1008), (deep, 4002))
-  search = Recommendation.of(
+  choice = Recommendation.of(
     sizes.checked(),
     1000,
     Grid { step: 0.001, steps: 2000 },
     unlimited,
     none,
-  ).search
-  expect search.mesh.shaft.angles() == angles
+  ).choice
+  expect choice.mesh.shaft.angles() == angles
 }
 
 test "a search that's repeated at more angles keeps the limits" {
@@ -165,8 +165,8 @@ test "a search that's repeated at more angles keeps the limits" {
   tolerances = all_within(0.6)
   deep = Sizes { pins: 3, ring_radius: 200, pin_radius: 17.7, offset: 65.8, tolerances }.checked()
   (grid, rating) = (Grid { step: 0.001, steps: 1300 }, Rating { ..unlimited, max_load: 415.0 })
-  search = Recommendation.of(deep, 1000, grid, rating, none).search
-  expect search.mesh.shaft.angles() == 4002
-  expect Worst.of(search.mesh, search.best.profile, rating).peaks.load <= 415.0
-  expect Worst.of(search.mesh, best_on(search.mesh, grid).best.profile, rating).peaks.load > 415.0
+  choice = Recommendation.of(deep, 1000, grid, rating, none).choice
+  expect choice.mesh.shaft.angles() == 4002
+  expect Worst.of(choice.mesh, choice.best.profile, rating).peaks.load <= 415.0
+  expect Worst.of(choice.mesh, best_on(choice.mesh, grid).best.profile, rating).peaks.load > 415.0
 }

@@ -1,24 +1,24 @@
 // The text that compares the profiles.
+import ./choice { Choice }
 import ./decimals { Decimals }
 import ./design { Millimeters }
 import ./load { Loads }
 import ./profile { Change }
 import ./rating { Peaks, Rating }
 import ./recommendation { Recommendation }
-import ./search { Search }
 import ./shortlist { Contender }
 import ./trial { Trial }
 import ./worst { Worst }
 
 // Returns the shrinks that the table lists, in steps. About ten evenly spaced ones are enough to
 // show the trend.
-pub fn listed_shrinks(search: Search) -> List<Int> {
+pub fn listed_shrinks(choice: Choice) -> List<Int> {
   var shrinks = List<Int>()
-  for steps in 0..=search.grid.steps by max(search.grid.steps.ceil_div(10), 1) {
+  for steps in 0..=choice.grid.steps by max(choice.grid.steps.ceil_div(10), 1) {
     shrinks.push(steps)
   }
 
-  shrinks.push_unique(search.best.profile.change.shrink.units / search.grid.step.units)
+  shrinks.push_unique(choice.best.profile.change.shrink.units / choice.grid.step.units)
   shrinks.sorted()
 }
 
@@ -30,8 +30,8 @@ pub fn report(
   given_decimals: Decimals?,
   rows: [Row],
 ) -> Text {
-  (search, written) = (recommendation.search, recommendation.written)
-  (mesh, grid, best) = (search.mesh, search.grid, search.best)
+  (choice, written) = (recommendation.choice, recommendation.written)
+  (mesh, grid, best) = (choice.mesh, choice.grid, choice.best)
   (design, duty) = (mesh.design, rating.duty)
   shrinks = (grid.steps + 1).with_noun("shrink", "shrinks")
   var text = """
@@ -128,14 +128,14 @@ fn Row.mark(self, passed_over: [Millimeters]) -> Str {
 }
 
 // The shrink is in steps.
-pub fn Row.of(search: Search, rating: Rating, steps: Int) -> Row {
-  shrink = search.grid.step * steps
-  is_best = shrink == search.best.profile.change.shrink
-  trial: Trial = if is_best { :runs(search.best) } else { search.trial(steps) }
+pub fn Row.of(choice: Choice, rating: Rating, steps: Int) -> Row {
+  shrink = choice.grid.step * steps
+  is_best = shrink == choice.best.profile.change.shrink
+  trial: Trial = if is_best { :runs(choice.best) } else { choice.trial(steps) }
   match trial {
     :rejected(fault) => Row { shrink, cells: columns([micrometers(shrink), fault.name]), is_best }
     :runs(candidate) => {
-      loads = Loads.of(search.mesh, candidate.profile, rating.duty)
+      loads = Loads.of(choice.mesh, candidate.profile, rating.duty)
       var cells: List<Text> = [
         micrometers(shrink),
         micrometers(candidate.profile.change.trim),
@@ -148,7 +148,7 @@ pub fn Row.of(search: Search, rating: Rating, steps: Int) -> Row {
 
       var force = loads.peak_force(), is_over = false
       if rating.needs_peaks() {
-        peaks = Worst.of(search.mesh, candidate.profile, rating).peaks
+        peaks = Worst.of(choice.mesh, candidate.profile, rating).peaks
         (force, is_over) = (peaks.load, not rating.allows(peaks))
         cells.push(newtons(peaks.load))
         if rating.face is not none { cells.push(megapascals(peaks.stress)) }
@@ -157,7 +157,7 @@ pub fn Row.of(search: Search, rating: Rating, steps: Int) -> Row {
       // The springs that stand for the contacts only hold while they give much less than a lobe's
       // height.
       give = force / rating.duty.stiffness / 1000.0
-      is_overloaded = give > F64(search.mesh.design.offset) / 10.0
+      is_overloaded = give > F64(choice.mesh.design.offset) / 10.0
       Row { shrink, cells: columns(cells), is_best, is_over, is_overloaded }
     }
   }

@@ -1,6 +1,7 @@
 // Designs for the tests of every module.
 import math { pi }
 import ./between
+import ./choice { Choice }
 import ./decimals { FewerPlaces }
 import ./design { Design, Millimeters, PinCount, Sizes, Tolerance, Tolerances }
 import ./grid { Grid }
@@ -11,7 +12,7 @@ import ./plain { Cut, Errors, Spot }
 import ./profile { Change }
 import ./rating { Face }
 import ./rounding { Rounded }
-import ./search { Search, least_play }
+import ./search { least_play }
 import ./trial { outcome }
 
 pub fn all_within(tolerance: Tolerance) -> Tolerances {
@@ -78,8 +79,8 @@ pub fn Recipe.change(self) -> Change {
 }
 
 // The least play of all, at just the mesh's angles.
-pub fn best_on(mesh: Mesh, grid: Grid) -> Search {
-  Search.checked(mesh, grid, least_play(mesh, grid))
+pub fn best_on(mesh: Mesh, grid: Grid) -> Choice {
+  Choice.checked(mesh, grid, least_play(mesh, grid))
 }
 
 pub const steel = Face { width: 10, modulus: 115.0 }

@@ -1,7 +1,7 @@
-// Tries small changes to the profile, and picks the one that runs with the least free play.
+// Finds the shrink that runs with the least free play, whatever the limits. It tries only those
+// whose prospects could still beat the best so far.
 part proofs/search
 
-import ./binding { clears_every_pin, min_gap, never_binds }
 import ./clearance
 import ./grid { Grid }
 import ./mesh { Mesh }
@@ -11,21 +11,6 @@ import ./prospect { Prospect, all_hold, in_order, shortcuts_hold }
 import ./track { Track }
 import ./trial {
   Candidate, Fault, Measure, Trial, first_profile, keeps_up, measure_trial, outcome, try_shrink,
-}
-
-pub type Search { pub readonly mesh: Mesh, pub readonly grid: Grid, pub readonly best: Candidate }
-  // The recommended profile is this design's, is on the grid, and neither folds nor binds.
-  claim @best.profile.is_drawn_for(@mesh.design)
-  claim @best.profile.never_folds(@mesh.design)
-  claim never_binds(@mesh.design, @mesh.shaft, @best.profile)
-  claim @best.least_gap >= min_gap, @best.is_within(@grid)
-
-pub fn Search.checked(mesh: Mesh, grid: Grid, best: Candidate) -> Search {
-  proved require best.is_an_outcome(mesh, grid)
-  claim identical(result.mesh, mesh), result.grid == grid, identical(result.best, best)
-
-  if not clears_every_pin(mesh, best.profile) { panic("the search misses no pin that binds") }
-  Search { mesh, grid, best }
 }
 
 // Fails with the reason if no change on the grid gives a profile that runs.
@@ -38,21 +23,18 @@ pub fn least_play(mesh: Mesh, grid: Grid) -> Candidate {
   }
 
   // No shrink has less than its likely play, so if the likely winner has just that, it has won.
-  likely = least_by(mesh, grid, :likely)
+  likely = explore_grid(mesh, grid, :likely)
   if try_shrink(mesh, grid, likely.profile.change.shrink) is :runs(best)
       and best.play == likely.play {
     return best
   }
 
-  least_by(mesh, grid, :worst)
+  explore_grid(mesh, grid, :worst)
 }
 
 pub spec fn is_unbeaten(leader: Candidate?, mesh: Mesh, grid: Grid) -> Bool {
   every shrink in 0..=grid.steps { keeps_up(leader, outcome(mesh, grid, shrink)) }
 }
-
-// The shrink is in steps.
-pub fn Search.trial(self, shrink: Int) -> Trial { try_shrink(@mesh, @grid, @grid.step * shrink) }
 
 // What the trials have found so far.
 data Standings { leader: Candidate? = none, has_slipped: Bool = false }
@@ -70,10 +52,12 @@ fn Standings.add(edit self, trial: Trial) {
   @leader = candidate
 }
 
+// Returns the leader by this measure of play.
+//
 // Fails with the fault of the trial that came nearest to running. One that slips has neither bound
 // nor folded. One that folds may only have been shrunk too far, so it's blamed only if the first
 // did.
-fn least_by(mesh: Mesh, grid: Grid, measure: Measure) -> Candidate {
+fn explore_grid(mesh: Mesh, grid: Grid, measure: Measure) -> Candidate {
   claim if succeeds {
     result.is_within(grid) and (measure is :likely or result.is_an_outcome(mesh, grid))
   }
@@ -109,13 +93,13 @@ fn explore(
   if open.is_empty() { return }
 
   spec hopeful = open
-  at = most_promising(open)
+  at = next_to_try(open)
   chosen = open.remove(at)
   try_prospect(mesh, grid, measure, chosen, edit open, edit standings)
 
   spec rest = open
   var later = open.split_off(at)
-  if least_of(later) < least_of(open) { swap(edit open, edit later) }
+  if lowest_floor(later) < lowest_floor(open) { swap(edit open, edit later) }
   spec (first, second) = (open, later)
   explore(mesh, grid, measure, open, edit standings)
   spec halfway = standings
@@ -202,8 +186,9 @@ fn try_prospect(
   if play is some(where_worst) { prospect.measure_play(edit rest, mesh, grid, where_worst) }
 }
 
-// Chooses from the middle half, so that the recursion stays shallow.
-fn most_promising(open: [Prospect]) -> Int {
+// Returns the prospect with the lowest floor. It's from the middle half, so that the recursion
+// stays shallow.
+fn next_to_try(open: [Prospect]) -> Int {
   var best = open.size / 2
   for at in open.size / 4..open.size - open.size / 4 {
     if open[at].play < open[best].play { best = at }
@@ -212,4 +197,6 @@ fn most_promising(open: [Prospect]) -> Int {
   best
 }
 
-fn least_of(open: [Prospect]) -> F64 { open.min_by(each => each.play)?.play else F64.infinity() }
+fn lowest_floor(open: [Prospect]) -> F64 {
+  open.min_by(each => each.play)?.play else F64.infinity()
+}

@@ -1,3 +1,4 @@
+import ./choice { Choice }
 import ./design { Design, Sizes, Tolerances }
 import ./exhaustive
 import ./mesh { gap }
@@ -8,12 +9,12 @@ import ./trial { try_in_turn }
 
 const coarse = Grid { step: 0.005, steps: 12 }
 
-fn search_for(sizes: Sizes, grid: Grid = coarse) -> Search {
+fn choice_for(sizes: Sizes, grid: Grid = coarse) -> Choice {
   best_on(Mesh.new(sizes.checked(), 64), grid)
 }
 
 fn change_for(sizes: Sizes, grid: Grid = coarse) -> Change {
-  search_for(sizes, grid).best.profile.change
+  choice_for(sizes, grid).best.profile.change
 }
 
 // Returns the plain version's least gap at any tolerance, as one pin goes through half a turn.
@@ -31,7 +32,7 @@ fn plain_least_gap(design: Design, change: Change, angles: Int, stride: Int = 1)
 
 test "the least gap is the plain version's, and a step less of trim would bind" {
   set_time_limit(120s)
-  best = search_for(twelve_pins()).best
+  best = choice_for(twelve_pins()).best
   expect plain_least_gap(twelve_pins(), best.profile.change, 72).is_near(best.least_gap, 1e-6)
   expect 0.000_1 <= best.least_gap < 0.005_1
 }
@@ -40,9 +41,9 @@ test "the plain version finds no binding and no fold in a recommendation" (recip
   set_time_limit(120s)
   design = recipe.design()
   mesh = Mesh.new(design, 64)
-  search = best_on(mesh, Grid { step: recipe.grain() * 8 + 0.000_05, steps: 8 }) catch _ { return }
+  choice = best_on(mesh, Grid { step: recipe.grain() * 8 + 0.000_05, steps: 8 }) catch _ { return }
 
-  change = search.best.profile.change
+  change = choice.best.profile.change
   angles = mesh.shaft.angles()
   expect plain_least_gap(design, change, angles, angles / 10) > 0.000_099
   for error in [-1.0, 0.0, 1.0] {
@@ -94,10 +95,10 @@ test "no change on the grid runs with less play, and it fails only if none runs"
 }
 
 test "a shrink with a negative trim beats any trim alone" {
-  search = search_for(twelve_pins())
-  expect search.best.profile.change.trim < 0
-  expect search.best.play == least_play_of_all(Mesh.new(twelve_pins(), 64), coarse)
-  expect search.trial(0) is :runs(trim_only) and search.best.play < 0.9 * trim_only.play
+  choice = choice_for(twelve_pins())
+  expect choice.best.profile.change.trim < 0
+  expect choice.best.play == least_play_of_all(Mesh.new(twelve_pins(), 64), coarse)
+  expect choice.trial(0) is :runs(trim_only) and choice.best.play < 0.9 * trim_only.play
 }
 
 test "a perfect reducer gets a small gap, and not none" {
@@ -106,22 +107,22 @@ test "a perfect reducer gets a small gap, and not none" {
   // A shrink opens the flank by sqrt(1 - 0.6^2) of itself, so this leaves 0.000108.
   expect change_for(perfect, Grid { step: 0.000_06, steps: 2 })
     == Change { shrink: 0.000_06, trim: 0.000_06 }
-  expect search_for(perfect, Grid { step: 0.000_01, steps: 4 }) fails Fault.binds
-  expect search_for(perfect, Grid { step: 1, steps: 0 }) fails Fault.binds
+  expect choice_for(perfect, Grid { step: 0.000_01, steps: 4 }) fails Fault.binds
+  expect choice_for(perfect, Grid { step: 1, steps: 0 }) fails Fault.binds
 }
 
 test "a profile that would have less play is passed over if it folds" {
   // The sharpest bend's radius is 5.1474, and a shrink takes more than its own size from that.
-  roomy = search_for(Sizes { ..twelve_pins(), offset: 4, pin_radius: 5 })
-  tight = search_for(Sizes { ..twelve_pins(), offset: 4, pin_radius: 5.115 })
+  roomy = choice_for(Sizes { ..twelve_pins(), offset: 4, pin_radius: 5 })
+  tight = choice_for(Sizes { ..twelve_pins(), offset: 4, pin_radius: 5.115 })
   expect tight.trial(0) is :runs(_) and tight.trial(12) is :rejected(:folds)
   expect tight.best.profile.change.shrink < roomy.best.profile.change.shrink
 }
 
 test "it says why nothing runs" {
-  expect search_for(Sizes { ..twelve_pins(), tolerances: all_within(0.05) }) fails Fault.binds
-  expect search_for(Sizes { ..twelve_pins(), offset: 4.1 }) fails Fault.folds
-  expect search_for(Sizes { ..twelve_pins(), offset: 0.01 }) fails Fault.slips
+  expect choice_for(Sizes { ..twelve_pins(), tolerances: all_within(0.05) }) fails Fault.binds
+  expect choice_for(Sizes { ..twelve_pins(), offset: 4.1 }) fails Fault.folds
+  expect choice_for(Sizes { ..twelve_pins(), offset: 0.01 }) fails Fault.slips
 }
 
 fn compare_search(mesh: Mesh, grid: Grid) {
@@ -130,7 +131,7 @@ fn compare_search(mesh: Mesh, grid: Grid) {
 
   candidates = trials.filter_map(trial => if trial is :runs(candidate) { candidate } else { none })
   if candidates.min_by(candidate => candidate.play) is some(best) {
-    expect best_on(mesh, grid).best == best and least_by(mesh, grid, :worst) == best
+    expect best_on(mesh, grid).best == best and explore_grid(mesh, grid, :worst) == best
   } else if trials.has(:rejected(:slips)) {
     expect best_on(mesh, grid) fails Fault.slips
   } else if trials[0] is :rejected(:folds) {
@@ -178,7 +179,7 @@ test "nor does it if the likely winner's worst play isn't at a handover" {
   design = Sizes { pins: 6, ring_radius: 130, pin_radius: 0.3, offset: 21.64, tolerances }
   (mesh, grid) = (Mesh.new(design.checked(), 1000), Grid { step: 0.000_18, steps: 1 })
   best = best_on(mesh, grid).best
-  expect least_by(mesh, grid, :likely).play < 0.99 * best.play
+  expect explore_grid(mesh, grid, :likely).play < 0.99 * best.play
   expect best.play.is_near(exhaustive.worst_play(mesh, best.profile), 1e-10)
   compare_search(mesh, grid)
 }

@@ -1,7 +1,7 @@
+import ./choice { Choice }
 import ./design { Sizes }
 import ./load { Duty, Positive }
 import ./samples { Recipe, best_on, duty_for, steel, twelve_pins }
-import ./search { Search }
 
 // Measures every shrink that runs, in order.
 fn measure_all(mesh: Mesh, grid: Grid, rating: Rating) -> List<Contender> {
@@ -36,7 +36,7 @@ fn compare_shortlist(mesh: Mesh, grid: Grid, all: [Contender], rating: Rating) {
   var shortlist: Shortlist? = Shortlist.of(mesh, grid, rating)
   for expected in in_order.first_items(3) {
     listed = shortlist else panic("another is within the limits")
-    expect Search.checked(mesh, grid, listed.first).best == expected.candidate
+    expect Choice.checked(mesh, grid, listed.first).best == expected.candidate
     if rating.has_limits() { expect listed.worst?.peaks == expected.peaks }
     shortlist = listed.rest(mesh, grid, rating)
   }

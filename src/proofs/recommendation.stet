@@ -49,17 +49,17 @@ proof fn binds_here(
 }
 
 proof fn keeps_its_place(
-  search: Search,
+  choice: Choice,
   mesh: Mesh,
   grid: Grid,
   rating: Rating,
   decimals: FewerPlaces?,
 ) {
-  require identical(search.mesh, mesh)
-  require if shortcuts_hold(mesh, grid) { comes_first(search.best, mesh, grid, rating, decimals) }
+  require identical(choice.mesh, mesh)
+  require if shortcuts_hold(mesh, grid) { comes_first(choice.best, mesh, grid, rating, decimals) }
 
-  claim if shortcuts_hold(search.mesh, grid) {
-    comes_first(search.best, search.mesh, grid, rating, decimals)
+  claim if shortcuts_hold(choice.mesh, grid) {
+    comes_first(choice.best, choice.mesh, grid, rating, decimals)
   }
 }
 
