@@ -6,8 +6,8 @@
 import math { tau }
 import ./contact { endless, lanes }
 import ./mesh { Mesh, Shaft }
-import ./play { Slack, widest }
 import ./profile { Profile }
+import ./slack { Slack, widest_play }
 
 // The limits are far outside any real reducer's, and keep the arithmetic finite.
 pub type Positive = F64 where 1e-9 <= it <= 1e9, "has to be from 1e-9 to 1e9"
@@ -77,7 +77,7 @@ simd fn Loads.from(slack: Slack, met: Met, duty: Duty) -> Loads {
 
   Loads {
     shaft: slack.shaft,
-    play: widest(met.firsts, 0).0,
+    play: widest_play(met.firsts, 0).0,
     fewest_pins: balance.counts.min()?.to_int() else panic("a pitch has angles"),
     most_pins: balance.counts.max()?.to_int() else panic("a pitch has angles"),
     peak_lead,

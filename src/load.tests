@@ -1,8 +1,8 @@
 import ./design { Sizes }
 import ./plain { Reducer }
-import ./play { Stretch }
 import ./profile { Change }
 import ./samples { Recipe, all_within, twelve_pins }
+import ./slack { Stretch }
 
 const usual = Duty { torque: 20.0, stiffness: 500.0 }
 

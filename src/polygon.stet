@@ -12,6 +12,7 @@ import ./mesh { Assembly }
 import ./plane { Vector, mirrored, turned, unit }
 import ./rounding { Rounded }
 import ./side { Side }
+import ./slack { Touch }
 
 // A pin's center, as seen from the disc. The bearing is from the nearest root, and roots are
 // numbered counterclockwise from the x axis.
@@ -35,10 +36,6 @@ pub fn Pin.of(assembly: Assembly, lead: Int) -> Pin {
 pub fn Pin.after(self, pitches: Int) -> Pin { Pin { ..self, root: @root + pitches } }
 
 pub fn Pin.mirrored(self) -> Pin { Pin { ..self, bearing: -@bearing, root: -@root } }
-
-// The twist is in radians. The lever is how far the line of the force passes from the disc's
-// center.
-pub data Touch { twist: F64 = endless, lever: F64 = 0.0 }
 
 // An outline, as it's met by pins of one size.
 pub type Polygon { lobes: List<Lobe> }

@@ -6,7 +6,9 @@
 import math { pi, tau }
 import vectors { vec2 }
 import ./contact { Row, endless, lanes }
+import ./design { Millimeters }
 import ./mesh { Assembly }
+import ./profile { Profile }
 import ./series { max_tangent, small_atan, upper_angle, upper_unit }
 import ./track { Track }
 
@@ -45,6 +47,10 @@ pub fn Fit.of(assembly: Assembly, track: Track, depth: F64) -> Fit {
   }
 
   Fit { assembly, track, depth, cubic }
+}
+
+pub fn fit_of(assembly: Assembly, profile: Profile, excess: Millimeters) -> Fit {
+  Fit.of(assembly, profile.track, F64(profile.change.trim - excess))
 }
 
 // Measures `count` pins, whose leads begin at `first` and are `stride` apart. Spare lanes repeat

@@ -7,9 +7,9 @@ import ./contact { lanes }
 import ./design { Millimeters, ends_and_middle }
 import ./load { Strain }
 import ./mesh { Assembly, Mesh, tested_errors }
-import ./play { Stretch }
 import ./profile { Profile }
 import ./rating { Peaks, Rating, greatest_of }
+import ./slack { Stretch }
 
 // One combination of the tolerances, at `width` neighboring shaft angles. Those are the angles at
 // which a pin has a lead from `first` on.

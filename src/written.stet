@@ -6,10 +6,12 @@ import ./decimals { TooFewPlaces }
 import ./design { Millimeters }
 import ./load { Duty, Strain }
 import ./mesh { Assembly }
-import ./play { Slack, Stretch, fit_of, stops_at }
-import ./polygon { Pin, Polygon, Touch }
+import ./play { stops_at }
+import ./polygon { Pin, Polygon }
 import ./rating { Peaks, Rating, greatest_of }
 import ./rounding { Rounded }
+import ./slack { Slack, Stretch, Touch }
+import ./touch { fit_of }
 import ./trial { Radians }
 import ./worst { Site, Worst, peaks_from, sites_of }
 
