@@ -154,14 +154,14 @@ pub simd fn standoffs_from(moves: [Move], tracks: Tracks<lanes>, pin: Vector) ->
 pub const endless = F64.infinity()
 
 // Where each pin meets the flank, if the disc is twisted about its own center until the two touch.
-pub data Touches {
+pub data Landings {
   bearings: List<F64>,  // The angle from the root to the pin's center, about the disc's center.
   levers: List<F64>,    // How far the line of the touch's force passes from the disc's center.
   speeds: List<F64>,    // The track's speed at the touch, which gives its curvature.
 }
 
 // A pin touches the disc when its center is `depth` inside the track. None may be deeper already.
-pub simd fn touches(track: Track, depth: F64, pins: Vectors) -> Touches {
+pub simd fn landings(track: Track, depth: F64, pins: Vectors) -> Landings {
   require pins.size() >= lanes
 
   moves = moves_along(track.lobes)
@@ -193,7 +193,7 @@ pub simd fn touches(track: Track, depth: F64, pins: Vectors) -> Touches {
     }
   }
 
-  Touches { bearings, levers, speeds }
+  Landings { bearings, levers, speeds }
 }
 
 // One pin's standoff, found by itself with no vectors. It's what the claims mean by a standoff.

@@ -10,14 +10,14 @@ pub data Twists { twists: List<F64>, levers: List<F64>, speeds: List<F64> }
 pub fn twists(assembly: Assembly, track: Track, depth: F64) -> Twists {
   angles = assembly.shaft.angles()
   centers = assembly.centers(List.filled_by(angles / 2 + 1, lead => lead))
-  touches = contact.touches(track, depth, centers)
+  landings = contact.landings(track, depth, centers)
   by_lead = List.filled_by(angles, lead => {
     folded = min(lead, angles - lead)
     bearing = centers.at(folded).y.atan2(centers.at(folded).x)
-    touches.bearings[folded] + (if lead == folded { -bearing } else { bearing })
+    landings.bearings[folded] + (if lead == folded { -bearing } else { bearing })
   })
 
-  Twists { twists: by_lead, levers: touches.levers, speeds: touches.speeds }
+  Twists { twists: by_lead, levers: landings.levers, speeds: landings.speeds }
 }
 
 pub fn standoffs(assembly: Assembly, track: Track) -> List<F64> {

@@ -140,18 +140,19 @@ inline fn Balance.visit_pin(
   })
 }
 
-// The stops that the disc meets. At each angle it turns to the first, and then `reach` further.
+// The stops that the disc meets. At each angle it turns to the first, which then gives by a further
+// twist.
 data Met {
   pins: List<Int>,  // These count the slack's pitches. No other is met at any of the angles.
   firsts: List<F64>,
-  reaches: List<F64>,
+  gives: List<F64>,
 }
 
 // Returns the greatest twist at any angle.
 fn Met.furthest(self) -> F64 {
   var most = 0.0
   for i, first in @firsts {
-    if first + @reaches[i] > most { most = first + @reaches[i] }
+    if first + @gives[i] > most { most = first + @gives[i] }
   }
 
   most
@@ -167,10 +168,10 @@ inline fn Met.visit(self, slack: Slack, visit: fn(Int, Stop)) {
 inline fn Met.visit_pin(self, slack: Slack, pin: Int, visit: fn(Int, Stop)) {
   width = slack.width
   (twists, levers) = (slack.twists[pin * width..][..width], slack.levers[pin * width..][..width])
-  (firsts, reaches) = (@firsts[..width], @reaches[..width])
+  (firsts, gives) = (@firsts[..width], @gives[..width])
   for i in 0..width {
     (twist, lever) = (twists[i] - firsts[i], levers[i])
-    is_met = twist <= reaches[i]
+    is_met = twist <= gives[i]
     visit(i, Stop {
       count: if is_met { 1.0 } else { 0.0 },
       twist: if is_met { twist } else { 0.0 },
@@ -180,7 +181,7 @@ inline fn Met.visit_pin(self, slack: Slack, pin: Int, visit: fn(Int, Stop)) {
 }
 
 // Starts from how far the first stop would give by itself, which is too far if there are others.
-// Then finds how far the stops within that reach would give together, until none drops out.
+// Then finds how far the stops within that twist would give together, until none drops out.
 simd fn Met.under(slack: Slack, duty: Duty) -> Met {
   (width, torque) = (slack.width, duty.newton_millimeters())
   var firsts = List.filled(width, endless), first_levers = List.filled(width, 0.0)
@@ -197,8 +198,8 @@ simd fn Met.under(slack: Slack, duty: Duty) -> Met {
   }
 
   // No twist that meets a pin is as much as a turn.
-  reaches = first_levers.map(lever => min(torque / duty.rigidity(lever), tau))
-  var met = Met { pins: List.filled_by(slack.pitches(), pin => pin), firsts, reaches }
+  gives = first_levers.map(lever => min(torque / duty.rigidity(lever), tau))
+  var met = Met { pins: List.filled_by(slack.pitches(), pin => pin), firsts, gives }
   var rigidities = List.filled(width, 0.0), moments = List.filled(width, 0.0), last_count = 0
   loop {
     rigidities.fill(0.0)
@@ -219,9 +220,7 @@ simd fn Met.under(slack: Slack, duty: Duty) -> Met {
     met.pins = still_met
     if count == last_count { return met }
     last_count = count
-    for i in 0..width {
-      met.reaches[i] = min(met.reaches[i], moments[i] / rigidities[i])
-    }
+    for i in 0..width { met.gives[i] = min(met.gives[i], moments[i] / rigidities[i]) }
   }
 }
 
@@ -236,7 +235,7 @@ pub fn Loads.settle_lone_pins(edit self, mesh: Mesh, profile: Profile, duty: Dut
     if lone.is_empty() { continue }
     lone.grow_to(lanes, lone[0])
     centers = mesh.as_drawn().centers(lone.map(i => mesh.shaft.folded(pin * pitch + i)))
-    for at, lever in contact.touches(profile.track, F64(profile.change.trim), centers).levers {
+    for at, lever in contact.landings(profile.track, F64(profile.change.trim), centers).levers {
       burdens[lone[at]] = duty.burden(lever, duty.newton_millimeters() / duty.rigidity(lever))
     }
   }

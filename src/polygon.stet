@@ -90,22 +90,26 @@ fn edges_of(corners: [Vector]) -> List<Edge> {
 const overlap = 0.000_000_1
 
 // Passes on the pin's center and its lever, for each way that it can run into this edge.
-inline fn Edge.meet(self, reach: F64, distance: F64, found: fn(Vector, F64)) {
+inline fn Edge.meet(self, pin_radius: F64, distance: F64, found: fn(Vector, F64)) {
   outward = vec2(@along.y, -@along.x)
-  height = @corner.dot(outward) + reach
+  height = @corner.dot(outward) + pin_radius
   lever = ((distance - height) * (distance + height)).sqrt()
   if -overlap <= lever - @corner.dot(@along) <= @length + overlap {
     found(outward.scale(height) + @along.scale(lever), lever)
   }
 
   // The center is `drop` nearer than its distance along the corner's ray, and `aside` from that.
-  if @bend * reach > 0.0 {
-    radius = @corner.length()
-    drop = (reach * reach - (distance - radius).powi(2)) / (2.0 * radius)
+  if @bend * pin_radius > 0.0 {
+    corner_distance = @corner.length()
+    drop =
+      (pin_radius * pin_radius - (distance - corner_distance).powi(2)) / (2.0 * corner_distance)
     if 0.0 < drop < 2.0 * distance {
       aside = (drop * (2.0 * distance - drop)).sqrt()
-      place = vec2(distance - drop, if reach > 0.0 { -aside } else { aside })
-      found(turned(place, @corner.scale(1.0 / radius)), aside * radius / reach.abs())
+      place = vec2(distance - drop, if pin_radius > 0.0 { -aside } else { aside })
+      found(
+        turned(place, @corner.scale(1.0 / corner_distance)),
+        aside * corner_distance / pin_radius.abs(),
+      )
     }
   }
 }
@@ -116,18 +120,18 @@ fn Edge.side(self) -> Side { Side { from: @corner, to: @corner + @along.scale(@l
 data Hit { edge: Int, rise: F64, lever: F64 }
 
 // One lobe, turned so that the root before it is on the x axis. A pin touches it when the pin's
-// center is `reach` outside it.
+// center is `pin_radius` outside it, and that includes the excess.
 //
 // A pin that's further out is never stopped by an earlier edge. So `marks` has the edge that stops
 // a pin at each of some evenly spaced distances, and any other pin needs only the few edges between
 // two marks.
-data Lobe { edges: List<Edge>, reach: F64, nearest: F64, spacing: F64, marks: List<Int> }
+data Lobe { edges: List<Edge>, pin_radius: F64, nearest: F64, spacing: F64, marks: List<Int> }
 
 // It's for pins from `nearest` to `furthest` from the disc's center.
-fn Lobe.of(take edges: List<Edge>, reach: F64, nearest: F64, furthest: F64) -> Lobe {
+fn Lobe.of(take edges: List<Edge>, pin_radius: F64, nearest: F64, furthest: F64) -> Lobe {
   last = edges.size - 1
   spacing = (furthest - nearest) / F64(last)
-  var lobe = Lobe { edges, reach, nearest, spacing, marks: List.filled(last + 1, last) }
+  var lobe = Lobe { edges, pin_radius, nearest, spacing, marks: List.filled(last + 1, last) }
   lobe.mark(0, 0, last)
   lobe.mark_between(0, last)
   lobe
@@ -155,9 +159,9 @@ fn Lobe.hit(self, distance: F64) -> Hit? {
 fn Lobe.first_hit(self, distance: F64, first: Int, last: Int) -> Hit? {
   var best = Hit { edge: first, rise: endless, lever: 0.0 }
   for edge in first..=last {
-    @edges[edge].meet(@reach, distance, (center, lever) => {
+    @edges[edge].meet(@pin_radius, distance, (center, lever) => {
       rise = center.y / (distance + center.x)
-      if 0.0 < rise < best.rise and (@reach >= 0.0 or @is_deep_enough(center, edge)) {
+      if 0.0 < rise < best.rise and (@pin_radius >= 0.0 or @is_deep_enough(center, edge)) {
         best = Hit { edge, rise, lever }
       }
     })
@@ -169,10 +173,10 @@ fn Lobe.first_hit(self, distance: F64, first: Int, last: Int) -> Hit? {
 // This is far more than the error in a distance on the largest disc.
 const float_error = 0.000_000_001
 
-// The reach is negative if the outline's tolerance is more than a pin's radius. A center then has
-// to sink that far below every side, and not just below the one that it has come to.
+// The radius is negative if the outline's tolerance is more than the pin's drawn radius. A center
+// then has to sink that far below every side, and not just below the one that it has come to.
 fn Lobe.is_deep_enough(self, center: Vector, edge: Int) -> Bool {
-  depth = -@reach
+  depth = -@pin_radius
   for step in [-1, 1] {
     var at = edge
     while @edges.get(at) is some(each) {

@@ -14,7 +14,7 @@ import ./prospect { shortcuts_hold }
 import ./rating { Peaks, Rating, ratio_grows }
 import ./search { least_play }
 import ./trial { Candidate, keeps_up, outcome }
-import ./worst { Site, Worst, are_reached, are_worst, never_exceeds, peaks_at, sites_of }
+import ./worst { Site, Worst, are_reached, are_worst, never_exceeds, profile_peaks, sites_of }
 
 // A profile that runs, with the greatest load and stress that it's been found to have.
 pub data Contender { candidate: Candidate, peaks: Peaks = Peaks {} }
@@ -280,6 +280,6 @@ fn hold_to(
 
   contender = try slot
   if not contender.beats(leader, rating) { return contender }
-  found = peaks_at(site, mesh, contender.candidate.profile, rating)
+  found = profile_peaks(site, mesh, contender.candidate.profile, rating)
   Contender { ..contender, peaks: contender.peaks.with_those_of(found) }
 }

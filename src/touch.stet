@@ -13,7 +13,7 @@ import ./series { max_tangent, small_atan, upper_angle, upper_unit }
 import ./track { Track }
 
 // What happens to the pin in each lane. A twist is in radians, or is `endless`.
-pub data Touches {
+pub data TouchRow {
   forward: Row,   // This is the counterclockwise twist that brings the disc against the pin.
   backward: Row,  // This is the clockwise one, which is also the opposite lead's forward twist.
   levers: Row,    // This is how far the line of the touch's force passes from the disc's center.
@@ -56,7 +56,7 @@ pub fn fit_of(assembly: Assembly, profile: Profile, excess: Millimeters) -> Fit 
 // Measures `count` pins, whose leads begin at `first` and are `stride` apart. Spare lanes repeat
 // the last one. A lead may be up to a turn below 0, or half a turn too high. No pin may be inside
 // the disc.
-pub simd fn Fit.touches(self, first: Int, stride: Int, count: Int) -> Touches {
+pub simd fn Fit.touches(self, first: Int, stride: Int, count: Int) -> TouchRow {
   (track, depth, assembly) = (@track, @depth, @assembly)
   turn = F64(assembly.shaft.angles())
   lead_angle = tau / turn
@@ -65,7 +65,7 @@ pub simd fn Fit.touches(self, first: Int, stride: Int, count: Int) -> Touches {
 
   // The work is split into short loops, so that the processor can overlap their vectors. A pin with
   // a negative lead is the mirror image of one on the first flank.
-  var leads = [0.0; lanes], bearings = [0.0; lanes], reaches = [0.0; lanes]
+  var leads = [0.0; lanes], bearings = [0.0; lanes], squared_distances = [0.0; lanes]
   for lane in 0..lanes {
     place = contact.lane_numbers[lane]
     lead = F64(first) + F64(stride) * (if place < F64(count) { place } else { F64(count - 1) })
@@ -79,7 +79,7 @@ pub simd fn Fit.touches(self, first: Int, stride: Int, count: Int) -> Touches {
 
     angle = leads[lane].abs() * lead_angle
     pin = vec2(assembly.ring, 0.0) - upper_unit(angle).scale(assembly.offset)
-    reaches[lane] = pin.dot(pin)
+    squared_distances[lane] = pin.dot(pin)
     bearings[lane] = pin.y / pin.x
   }
 
@@ -87,7 +87,7 @@ pub simd fn Fit.touches(self, first: Int, stride: Int, count: Int) -> Touches {
     bearings[lane] = leads[lane].abs() * lead_angle * per_lobe + small_atan(bearings[lane])
   }
 
-  var speeds = @speeds(reaches, tip * tip)
+  var speeds = @speeds(squared_distances, tip * tip)
   cosine_scale = 0.5 / track.k
   var cosines = [0.0; lanes], sines = [0.0; lanes], slownesses = [0.0; lanes], angles = [0.0; lanes]
   for lane in 0..lanes {
@@ -109,7 +109,11 @@ pub simd fn Fit.touches(self, first: Int, stride: Int, count: Int) -> Touches {
       .scale(slowness - nudge * (track.k * sine * slowness * slowness * slowness))
     touch = track.place(phase) - normal.scale(depth)
     (angles[lane], xs[lane], ys[lane]) = (angle, touch.x, touch.y)
-    levers[lane] = if reaches[lane] >= tip * tip { 0.0 } else { normal.cross(track.place(phase)) }
+    levers[lane] = if squared_distances[lane] >= tip * tip {
+      0.0
+    } else {
+      normal.cross(track.place(phase))
+    }
   }
 
   var touches = [0.0; lanes], unsolved = 0
@@ -117,7 +121,7 @@ pub simd fn Fit.touches(self, first: Int, stride: Int, count: Int) -> Touches {
     // The comparison is false for a NaN, which is what a root that's off the flank leads to.
     is_solved = ys[lane].abs() < max_tangent * xs[lane]
     bearing = angles[lane] * per_lobe + small_atan(ys[lane] / xs[lane])
-    touches[lane] = if reaches[lane] >= tip * tip {
+    touches[lane] = if squared_distances[lane] >= tip * tip {
       endless
     } else if is_solved {
       bearing
@@ -141,15 +145,15 @@ pub simd fn Fit.touches(self, first: Int, stride: Int, count: Int) -> Touches {
     backward[lane] = if is_level { forward[lane] } else { touches[lane] + bearing }
   }
 
-  Touches { forward, backward, levers, speeds }
+  TouchRow { forward, backward, levers, speeds }
 }
 
 // Most roots take two steps.
 const max_steps = 6
 
-// Solves the cubic by Halley's method, for each square of a pin's distance that's below `limit`. A
+// Solves the cubic by Halley's method, for each pin whose squared distance is below `limit`. A
 // lane that doesn't converge gets a NaN.
-inline fn Fit.speeds(self, reaches: Row, limit: F64) -> Row {
+inline fn Fit.speeds(self, squared_distances: Row, limit: F64) -> Row {
   Cubic { square, constant, scale, shift } = @cubic
 
   // The first guess is exact where the flank is steepest.
@@ -157,9 +161,9 @@ inline fn Fit.speeds(self, reaches: Row, limit: F64) -> Row {
   head_start = square * steepest + constant / steepest
   var linears = [0.0; lanes], speeds = [0.0; lanes], moving = [0.0; lanes]
   for lane in 0..lanes {
-    linears[lane] = reaches[lane].mul_add(scale, shift)
+    linears[lane] = squared_distances[lane].mul_add(scale, shift)
     speeds[lane] = (linears[lane] + head_start).abs().sqrt()
-    moving[lane] = if reaches[lane] < limit { 1.0 } else { 0.0 }
+    moving[lane] = if squared_distances[lane] < limit { 1.0 } else { 0.0 }
   }
 
   for _ in 0..max_steps {
@@ -192,7 +196,7 @@ inline fn Fit.speeds(self, reaches: Row, limit: F64) -> Row {
 // Fills in the lanes whose touch is a NaN.
 fn Fit.solve_by_halving(self, leads: Row, edit touches: Row, edit levers: Row, edit speeds: Row) {
   folded = leads.map(lead => lead.abs().to_int() else panic("a lead is a whole number"))
-  found = contact.touches(@track, @depth, @assembly.centers(folded))
+  found = contact.landings(@track, @depth, @assembly.centers(folded))
   for lane in 0..lanes {
     if touches[lane].is_nan() {
       (touches[lane], levers[lane]) = (found.bearings[lane], found.levers[lane])

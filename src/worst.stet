@@ -115,10 +115,10 @@ spec fn Site.has(
     and @first <= lead < @first + @width
 }
 
-// The profile has to run, without binding or slipping.
-pub fn peaks_at(site: Site, mesh: Mesh, profile: Profile, rating: Rating) -> Peaks {
+// Returns the exact profile's peaks at one site. It has to run, without binding or slipping.
+pub fn profile_peaks(site: Site, mesh: Mesh, profile: Profile, rating: Rating) -> Peaks {
   stretch = Stretch.of(site.assembly, profile, site.excess(), site.first, site.width)
-  peaks_from(
+  peaks_of_forces(
     Strain.of(stretch.slack, rating.duty).forces,
     stretch.speeds,
     site,
@@ -129,7 +129,7 @@ pub fn peaks_at(site: Site, mesh: Mesh, profile: Profile, rating: Rating) -> Pea
 }
 
 // For each force, `speeds` has the track's speed where that pin touches the profile.
-pub fn peaks_from(
+pub fn peaks_of_forces(
   forces: [F64],
   speeds: [F64],
   site: Site,
@@ -163,28 +163,32 @@ pub fn Worst.of(mesh: Mesh, profile: Profile, rating: Rating) -> Worst {
   claim any site in sites_of(mesh) { identical(site, result.hardest) }
 
   sites = sites_of(mesh)
-  by_site = parallel.map(sites, site => peaks_at(site, mesh, profile, rating))
+  by_site = parallel.map(sites, site => profile_peaks(site, mesh, profile, rating))
   at = by_site.find_max_by(each => rating.ratio(each)) else panic("a mesh has sites")
   Worst { peaks: greatest_of(by_site), hardest: sites[at] }
 }
 
 // No site has a greater load or stress.
 pub spec fn are_worst(peaks: Peaks, mesh: Mesh, profile: Profile, rating: Rating) -> Bool {
-  are_reached(peaks, mesh, profile, rating)
-    and every site in sites_of(mesh) { peaks_at(site, mesh, profile, rating).are_at_most(peaks) }
+  are_reached(peaks, mesh, profile, rating) and every site in sites_of(mesh) {
+    profile_peaks(site, mesh, profile, rating).are_at_most(peaks)
+  }
 }
 
 // Each figure is that of some site, or is still 0.
 pub spec fn are_reached(peaks: Peaks, mesh: Mesh, profile: Profile, rating: Rating) -> Bool {
   sites = sites_of(mesh)
-  (peaks.load == 0.0
-      or any site in sites { peaks_at(site, mesh, profile, rating).load == peaks.load })
-    and (peaks.stress == 0.0
-      or any site in sites { peaks_at(site, mesh, profile, rating).stress == peaks.stress })
+  (peaks.load == 0.0 or any site in sites {
+    profile_peaks(site, mesh, profile, rating).load == peaks.load
+  })
+    and (peaks.stress == 0.0 or any site in sites {
+      profile_peaks(site, mesh, profile, rating).stress == peaks.stress
+    })
 }
 
 // No limit is exceeded, at any tested tolerance and angle.
 pub spec fn never_exceeds(mesh: Mesh, profile: Profile, rating: Rating) -> Bool {
-  (rating.max_load is none and rating.max_stress is none)
-    or every site in sites_of(mesh) { peaks_at(site, mesh, profile, rating).are_within(rating) }
+  (rating.max_load is none and rating.max_stress is none) or every site in sites_of(mesh) {
+    profile_peaks(site, mesh, profile, rating).are_within(rating)
+  }
 }

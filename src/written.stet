@@ -13,7 +13,7 @@ import ./rounding { Rounded }
 import ./slack { Slack, Stretch, Touch }
 import ./touch { fit_of }
 import ./trial { Radians }
-import ./worst { Site, Worst, peaks_from, sites_of }
+import ./worst { Site, Worst, peaks_of_forces, sites_of }
 
 // A rounded outline that may be saved. Each figure is the greater of its own and its profile's.
 pub type Written {
@@ -49,11 +49,11 @@ pub fn Written.of(rounded: Rounded, play: Radians, worst: Worst?, rating: Rating
   // A file that's over is usually so at the tolerances that are hardest on its profile.
   sites = sites_of(rounded.mesh)
   suspects = sites.filter(site => site.has_the_errors_of(exact.hardest))
-  if rating.has_limits() and not rating.allows(peaks_over(suspects, rounded, rating)) {
+  if rating.has_limits() and not rating.allows(greatest_peaks(suspects, rounded, rating)) {
     return none
   }
 
-  peaks = peaks_over(sites, rounded, rating)
+  peaks = greatest_peaks(sites, rounded, rating)
   if not rating.allows(peaks) { return none }
   Written { rounded, play: max(play, own_play), peaks: peaks.with_those_of(exact.peaks) }
 }
@@ -101,44 +101,51 @@ fn pins_around(assembly: Assembly, lead: Int) -> List<Pin> {
 }
 
 // Returns the greatest load and stress at these sites. The outline mustn't slip.
-fn peaks_over(sites: [Site], rounded: Rounded, rating: Rating) -> Peaks {
-  claim every site in sites { site_peaks(site, rounded, rating).are_at_most(result) }
+fn greatest_peaks(sites: [Site], rounded: Rounded, rating: Rating) -> Peaks {
+  claim every site in sites { rounded_peaks(site, rounded, rating).are_at_most(result) }
   claim if all_are_within(sites, rounded, rating) { result.are_within(rating) }
 
   var excesses = List<Millimeters>(), peaks = Peaks {}
   for done, site in sites {
     invariant every each in sites[..done] { excesses.has(each.excess()) }
     invariant every each in sites {
-      if excesses.has(each.excess()) { site_peaks(each, rounded, rating).are_at_most(peaks) }
+      if excesses.has(each.excess()) { rounded_peaks(each, rounded, rating).are_at_most(peaks) }
     }
 
     invariant if all_are_within(sites, rounded, rating) { peaks.are_within(rating) }
 
     if excesses.has(site.excess()) { continue }
     excesses.push(site.excess())
-    peaks = peaks.with_those_of(peaks_with(site.excess(), sites, rounded, rating))
+    peaks = peaks.with_those_of(greatest_with_excess(site.excess(), sites, rounded, rating))
   }
 
   peaks
 }
 
 // Measures just the sites that have this excess, since they share their polygons.
-fn peaks_with(excess: Millimeters, sites: [Site], rounded: Rounded, rating: Rating) -> Peaks {
+fn greatest_with_excess(
+  excess: Millimeters,
+  sites: [Site],
+  rounded: Rounded,
+  rating: Rating,
+) -> Peaks {
   claim every site in sites {
-    if site.excess() == excess { site_peaks(site, rounded, rating).are_at_most(result) }
+    if site.excess() == excess { rounded_peaks(site, rounded, rating).are_at_most(result) }
   }
 
   claim if all_are_within(sites, rounded, rating) { result.are_within(rating) }
 
   polygons = Polygon.both_ways(rounded, excess)
   greatest_of(parallel.map(sites, site => {
-    if site.excess() == excess { peaks_at(site, rounded, polygons, rating) } else { Peaks {} }
+    if site.excess() == excess { polygon_peaks(site, rounded, polygons, rating) } else { Peaks {} }
   }))
 }
 
+// Returns the outline's peaks at one site. The polygons have to be for that site's excess.
+//
 // A corner has no curvature, so the stress goes by that of the pin's contact with the exact
 // profile. For a pin that has none, it's the tip's.
-fn peaks_at(site: Site, rounded: Rounded, polygons: [Polygon; 2], rating: Rating) -> Peaks {
+fn polygon_peaks(site: Site, rounded: Rounded, polygons: [Polygon; 2], rating: Rating) -> Peaks {
   profile = rounded.outline.profile
   exact = Stretch.of(site.assembly, profile, site.excess(), site.first, site.width)
   speeds = List.filled_by(exact.speeds.size, at => {
@@ -147,7 +154,7 @@ fn peaks_at(site: Site, rounded: Rounded, polygons: [Polygon; 2], rating: Rating
 
   guess = Strain.of(exact.slack, rating.duty).furthest
   forces = forces_at(site, rounded, polygons, rating.duty, guess)
-  peaks_from(forces, speeds, site, rounded.mesh, profile, rating)
+  peaks_of_forces(forces, speeds, site, rounded.mesh, profile, rating)
 }
 
 // Returns the greatest force at each of the site's leads, on any lobe and either way. It measures
@@ -210,7 +217,7 @@ pub spec fn has_play_within(rounded: Rounded, most: Radians) -> Bool {
 }
 
 spec fn bears_at_most(rounded: Rounded, most: Peaks, rating: Rating) -> Bool {
-  every site in sites_of(rounded.mesh) { site_peaks(site, rounded, rating).are_at_most(most) }
+  every site in sites_of(rounded.mesh) { rounded_peaks(site, rounded, rating).are_at_most(most) }
 }
 
 // No limit is exceeded, at any tested tolerance and angle.
@@ -220,9 +227,9 @@ pub spec fn keeps_the_limits(rounded: Rounded, rating: Rating) -> Bool {
 }
 
 spec fn all_are_within(sites: [Site], rounded: Rounded, rating: Rating) -> Bool {
-  every site in sites { site_peaks(site, rounded, rating).are_within(rating) }
+  every site in sites { rounded_peaks(site, rounded, rating).are_within(rating) }
 }
 
-spec fn site_peaks(site: Site, rounded: Rounded, rating: Rating) -> Peaks {
-  peaks_at(site, rounded, Polygon.both_ways(rounded, site.excess()), rating)
+spec fn rounded_peaks(site: Site, rounded: Rounded, rating: Rating) -> Peaks {
+  polygon_peaks(site, rounded, Polygon.both_ways(rounded, site.excess()), rating)
 }

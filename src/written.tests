@@ -100,7 +100,7 @@ fn compare_peaks(rounded: Rounded, duty: Duty, combinations: [Errors]) {
     })
   })
 
-  peaks = peaks_over(sites, rounded, Rating { duty, face: steel })
+  peaks = greatest_peaks(sites, rounded, Rating { duty, face: steel })
   expect (peaks.load / load).is_near(1.0, 1e-6)
   expect (peaks.stress / stress).is_near(1.0, 1e-4)
 }
