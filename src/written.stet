@@ -4,13 +4,14 @@ import parallel
 import ./contact { endless }
 import ./decimals { TooFewPlaces }
 import ./design { Millimeters }
-import ./load { Duty, Strain }
+import ./load { Strain }
+import ./lobe_loads { forces_at }
 import ./mesh { Assembly }
 import ./play { stops_at }
 import ./polygon { Pin, Polygon }
 import ./rating { Peaks, Rating, greatest_of }
 import ./rounding { Rounded }
-import ./slack { Slack, Stretch, Touch }
+import ./slack { Stretch }
 import ./touch { fit_of }
 import ./trial { Radians }
 import ./worst { Site, Worst, peaks_of_forces, sites_of }
@@ -60,7 +61,7 @@ pub fn Written.of(rounded: Rounded, play: Radians, worst: Worst?, rating: Rating
 
 // Returns the most free play, or none if the disc can turn through a whole lobe without touching a
 // pin. Less metal always means more play, so only the smallest pins and the deepest cut are tried.
-fn play_of(rounded: Rounded) -> Radians? {
+pub fn play_of(rounded: Rounded) -> Radians? {
   mesh = rounded.mesh
   polygons = Polygon.both_ways(rounded, -mesh.design.tolerances.excess())
   plays = parallel.map(mesh.assemblies, assembly => play_in(assembly, rounded, polygons))
@@ -155,60 +156,6 @@ fn polygon_peaks(site: Site, rounded: Rounded, polygons: [Polygon; 2], rating: R
   guess = Strain.of(exact.slack, rating.duty).furthest
   forces = forces_at(site, rounded, polygons, rating.duty, guess)
   peaks_of_forces(forces, speeds, site, rounded.mesh, profile, rating)
-}
-
-// Returns the greatest force at each of the site's leads, on any lobe and either way. It measures
-// only the pins that the disc could reach, and `guess` is a first guess at how far it twists.
-fn forces_at(
-  site: Site,
-  rounded: Rounded,
-  polygons: [Polygon; 2],
-  duty: Duty,
-  guess: F64,
-) -> List<F64> {
-  (assembly, shaft, width) = (site.assembly, site.assembly.shaft, site.width)
-  pins = List.filled_by(shaft.pins * width, at => {
-    Pin.of(assembly, at / width * shaft.pitch + site.first + at % width)
-  })
-
-  // No pin touches the outline before it would touch a profile with this much more metal.
-  excess = site.excess() + rounded.greatest_stray()
-  floors = Stretch.of(assembly, rounded.outline.profile, excess, site.first, width).slack.twists
-  var forces = List.filled(pins.size, 0.0), limit = guess, rows = rows_within(limit, floors, width)
-  for polygon in polygons {
-    var pitches = 0
-    while pitches < rounded.mesh.design.lobes() {
-      slack = Slack.by(shaft, rows, width, (row, i) => {
-        at = row * width + i
-        if floors[at] > limit { Touch {} } else { polygon.touch(pins[at].after(pitches)) }
-      })
-
-      strain = Strain.of(slack, duty)
-      if strain.furthest > limit {
-        // More pins could only stop it sooner, so this lobe is measured just once more.
-        limit = strain.furthest * 1.000_001
-        rows = rows_within(limit, floors, width)
-        continue
-      }
-
-      for done, row in rows {
-        for i, edit force in forces[row * width..][..width] {
-          force = max(force, strain.forces[done * width + i])
-        }
-      }
-
-      pitches += 1
-    }
-  }
-
-  forces
-}
-
-// Returns the rows in which some floor is no more than the limit.
-fn rows_within(limit: F64, floors: [F64], width: Int) -> List<Int> {
-  List
-    .filled_by(floors.size / width, row => row)
-    .filter(row => floors[row * width..][..width].any(floor => floor <= limit))
 }
 
 // It doesn't slip, and has no more play than this.

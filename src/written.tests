@@ -1,6 +1,7 @@
 import ./decimals { FewerPlaces }
 import ./design { Sizes }
 import ./grid { Grid }
+import ./load { Duty }
 import ./mesh { Mesh }
 import ./plain { Errors, Reducer, every_error }
 import ./samples { Miniature, Recipe, all_within, best_on, duty_for, plain_cut, rounded_on, steel }
@@ -116,23 +117,4 @@ test "so they are for other shapes, places and torques" {
   rounded = each(Miniature.all).rounded(each(2, 4))
   some_errors = every_error(rounded.mesh.design).chunks(27).map(errors => errors[0])
   compare_peaks(rounded, duty_for(rounded.mesh.design, each(1, 3)), some_errors)
-}
-
-test "the forces are those of measuring every pin, on any disc" (
-  recipe: Recipe,
-  decimals: FewerPlaces,
-  softness: u8,
-  pick: u16,
-) {
-  set_time_limit(120s)
-  rounded = Recipe { ..recipe, pins: 3 + recipe.pins % 20 }.rounded(decimals) else return
-  if play_of(rounded) is none { return }
-  (sites, duty) = (sites_of(rounded.mesh), duty_for(rounded.mesh.design, softness))
-  site = sites[Int(pick) % sites.size]
-  polygons = Polygon.both_ways(rounded, site.excess())
-  all = forces_at(site, rounded, polygons, duty, endless)
-  most = all.max() else panic("there are pins")
-  for at, force in forces_at(site, rounded, polygons, duty, 0.0) {
-    expect force.is_near(all[at], 1e-9 * most)
-  }
 }
