@@ -42,18 +42,26 @@ pub type Loads {
   pub readonly by_pitch: List<List<Burden>>,
 }
 
+// The disc can turn further between a few angles than at them. With less to spare than this, more
+// guesses would need a second pass, and with more, each would measure more pins. It only affects
+// the speed.
+const guess_margin = 1.08
+
+// Returns the limit for another pass, after one in which the disc twisted this far. More pins could
+// only stop it sooner, so that pass is the last. The millionth to spare is for rounding, which can
+// put the same twist a hair further.
+pub fn limit_after(furthest: F64) -> F64 { furthest * 1.000_001 }
+
 // The profile has to run, without binding or slipping.
 pub fn Loads.of(mesh: Mesh, profile: Profile, duty: Duty) -> Loads {
   // A few angles give a guess at how far the disc turns, which says what pins it can reach.
   sparse = Slack.of(mesh.as_drawn().with_pitch(4), profile, 0)
-  var limit = 1.08 * Met.under(sparse, duty).furthest()
+  var limit = guess_margin * Met.under(sparse, duty).furthest()
   loop {
     slack = Slack.within(mesh, profile, limit)
     met = Met.under(slack, duty)
     if met.furthest() <= limit { return Loads.from(slack, met, duty) }
-
-    // More pins could only stop it sooner, so the next pass is the last.
-    limit = met.furthest() * 1.000_001
+    limit = limit_after(met.furthest())
   }
 }
 

@@ -1,6 +1,6 @@
 // Shares the torque among the pins on a rounded outline. Its lobes are all a little different, so
 // each has loads of its own.
-import ./load { Duty, Strain }
+import ./load { Duty, Strain, limit_after }
 import ./mesh { Shaft }
 import ./polygon { Pin, Polygon }
 import ./rounding { Rounded }
@@ -66,9 +66,7 @@ fn NearPins.settle(edit self, polygon: Polygon, pitches: Int, duty: Duty) -> Str
   loop {
     strain = Strain.of(@slack(polygon, pitches), duty)
     if strain.furthest <= @limit { return strain }
-
-    // More pins could only stop it sooner, so this lobe is measured just once more.
-    @set_limit(strain.furthest * 1.000_001)
+    @set_limit(limit_after(strain.furthest))
   }
 }
 

@@ -68,7 +68,7 @@ simd fn count_lobes(flanks: [Flank; 2], arcs: [Arc], profile: Profile) -> Int {
   proved require every arc in arcs { fits(flanks, arc) }
   claim result == lobes_in(points_of(flanks, arcs), profile)
 
-  middle = profile.track.radius - profile.depth
+  middle = profile.middle_radius()
   var lobes = 0, was_low = false
   for done, arc in arcs {
     spec before = points_of(flanks, arcs[..done])

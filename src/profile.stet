@@ -40,6 +40,9 @@ pub fn Profile.of(design: Design, change: Change) -> Profile? {
   Profile { change, track, depth }
 }
 
+// The radius that's halfway between the roots and the tips.
+pub inline fn Profile.middle_radius(self) -> F64 { @track.radius - @depth }
+
 // Returns whether this change folds the profile, and so does any with a deeper trim.
 pub fn is_too_deep(design: Design, change: Change) -> Bool {
   track = Track.shrunk(design, change.shrink) else return true

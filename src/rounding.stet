@@ -59,17 +59,21 @@ pub fn Rounded.of(mesh: Mesh, outline: Outline, decimals: FewerPlaces) -> Rounde
 
 pub fn Rounded.places(self) -> List<Vector> { @nodes.map(node => node.place(@decimals)) }
 
-// No part of it is further than this from the true curve. A point moves by less than a unit in x
-// and in y, and the exact sides stray by `max_sag`.
+// A point moves by less than a unit of the last place in x and in y, and so by less than the square
+// root of 2 in all. This is a round figure above that, for a unit of one millimeter.
+const most_moved: Millimeters = 1.5
+
+// No part of it is further than this from the true curve. The points move, and the exact sides
+// stray by `max_sag`.
 pub fn Rounded.greatest_stray(self) -> Millimeters {
-  Millimeters.units((1_500_000).ceil_div(10.pow(@decimals)))
+  most_moved.div(10.pow(@decimals), :ceiling)
     + (Millimeters.from_float(max_sag, :ceiling) else panic("it's small"))
 }
 
 fn count_lobes(nodes: [Node], outline: Outline, decimals: FewerPlaces) -> Int {
   claim result == lobes_in(places_of(nodes, decimals), outline.profile)
 
-  middle = outline.profile.track.radius - outline.profile.depth
+  middle = outline.profile.middle_radius()
   var lobes = 0
   for i in 1..nodes.size {
     (from, to) = (nodes[i - 1].place(decimals), nodes[i].place(decimals))
@@ -122,21 +126,21 @@ fn Course.of(mesh: Mesh, outline: Outline, decimals: FewerPlaces) -> Course {
   claim identical(result.places[..], outline.points()), result.decimals == decimals
 
   places = outline.places()
-  reach = 1.5 / F64(10.pow(decimals))
+  move = F64(most_moved) / F64(10.pow(decimals))
   has_room = List.filled_by((places.size - 1) / outline.profile.track.lobes, i => {
-    leaves_room(mesh, Side { from: places[i], to: places[i + 1] }, reach)
+    leaves_room(mesh, Side { from: places[i], to: places[i + 1] }, move)
   })
 
-  middle = outline.profile.track.radius - outline.profile.depth
-  Course { mesh, decimals, places, middle, has_room }
+  Course { mesh, decimals, places, middle: outline.profile.middle_radius(), has_room }
 }
 
-// Checks a thick side that covers all that's within `reach` of this one, and adds no metal to it.
-fn leaves_room(mesh: Mesh, side: Side, reach: F64) -> Bool {
-  along = (side.to - side.from).normalize()?.scale(reach) else return false
+// Checks a thick side that covers all that's within one `move` of this one, and adds no metal to
+// it.
+fn leaves_room(mesh: Mesh, side: Side, move: F64) -> Bool {
+  along = (side.to - side.from).normalize()?.scale(move) else return false
   inward = vec2(-along.y, along.x)
   core = Side { from: side.from - along + inward, to: side.to + along + inward }
-  core.clears_the_pins(mesh, reach + 2.0 * leeway)
+  core.clears_the_pins(mesh, move + 2.0 * leeway)
 }
 
 // Takes the best node that each point allows, and backs out of any that leads nowhere.
