@@ -2,9 +2,7 @@ import ./design { Design, Sizes }
 import ./mesh { Mesh }
 import ./plane
 import ./profile { Change, Profile }
-import ./samples { Recipe, twelve_pins }
-
-const unchanged = Change { shrink: 0, trim: 0 }
+import ./samples { Recipe, twelve_pins, unchanged }
 
 fn csv_of(outline: Outline) -> Text {
   var bytes = List<u8>()
@@ -38,7 +36,7 @@ test "the CSV starts and ends at a root" {
 
 test "it's what to_fixed would write, but for the sign of a zero" (recipe: Recipe) {
   set_time_limit(120s)
-  few_pins = Recipe { ..recipe, pins: 3 + recipe.pins % 10 }
+  few_pins = recipe.with_pins_up_to(12)
   compare_csv(few_pins.design(), few_pins.change())
 }
 
@@ -100,7 +98,7 @@ test "an x or a y has a minus sign only if it reads as below zero" (
   decimals: FewerPlaces,
 ) {
   set_time_limit(120s)
-  few_pins = Recipe { ..recipe, pins: 3 + recipe.pins % 10 }
+  few_pins = recipe.with_pins_up_to(12)
   outline = Outline.of(Profile.of(few_pins.design(), few_pins.change()) else return)
   expect_no_minus_zero(csv_of(outline))
   expect_no_minus_zero(line_of(Node { x: 0, y: -recipe.amounts.0 }, decimals, 1.0))

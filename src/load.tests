@@ -1,19 +1,17 @@
 import ./design { Sizes }
 import ./plain { Reducer }
 import ./profile { Change }
-import ./samples { Recipe, all_within, twelve_pins }
+import ./samples { Recipe, all_within, default_duty, twelve_pins }
 import ./slack { Stretch }
 
-const usual = Duty { torque: 20.0, stiffness: 500.0 }
-
-fn twelve_pin_loads(change: Change, duty: Duty = usual) -> Loads {
+fn twelve_pin_loads(change: Change, duty: Duty = default_duty) -> Loads {
   profile = Profile.of(twelve_pins(), change) else panic("it doesn't fold")
   Loads.of(Mesh.new(twelve_pins(), 240), profile, duty)
 }
 
 test "the pins carry the whole torque, and none pulls" (recipe: Recipe, duty: Duty) {
   design = recipe.design()
-  change = Change { ..recipe.change(), trim: recipe.change().trim.abs() + 0.000_001 }
+  change = recipe.freeing_change()
   profile = Profile.of(design, change) else return
   mesh = Mesh.new(design, 200)
   slack = Slack.of(mesh.as_drawn(), profile, 0)
@@ -80,8 +78,8 @@ test "each force matches how far the plain disc presses into that pin" {
 
 test "more torque brings in more pins, and more shrink leaves fewer" {
   trimmed = Change { shrink: 0, trim: 0.02 }
-  heavy = Duty { ..usual, torque: 500.0 }
-  expect twelve_pin_loads(trimmed, Duty { ..usual, torque: 1e-6 }).pins_text() == "1"
+  heavy = Duty { ..default_duty, torque: 500.0 }
+  expect twelve_pin_loads(trimmed, Duty { ..default_duty, torque: 1e-6 }).pins_text() == "1"
 
   // The disc gives about 0.016, which closes the gaps over 114 degrees of the ring.
   even = twelve_pin_loads(trimmed, heavy)
@@ -125,13 +123,13 @@ test "the loads are those of twisting the disc from one stop to the next" (
   duty: Duty,
   is_usual: Bool,
 ) {
-  change = Change { ..recipe.change(), trim: recipe.change().trim.abs() + 0.000_001 }
+  change = recipe.freeing_change()
   profile = Profile.of(recipe.design(), change) else return
   mesh = Mesh.new(recipe.design(), 200 + 100 * (recipe.pins % 7))
   slack = Slack.of(mesh.as_drawn(), profile, 0)
   if slack.widest().0 == endless { return }
 
-  chosen = if is_usual { usual } else { duty }
+  chosen = if is_usual { default_duty } else { duty }
   loads = Loads.of(mesh, profile, chosen)
   var counts = List<Int>(), peak = 0.0
   for angle in 0..mesh.shaft.pitch {
@@ -171,7 +169,7 @@ test "a stretch of the angles has the same forces as the whole pitch" (
   duty: Duty,
   pick: u16,
 ) {
-  change = Change { ..recipe.change(), trim: recipe.change().trim.abs() + 0.000_001 }
+  change = recipe.freeing_change()
   profile = Profile.of(recipe.design(), change) else return
   mesh = Mesh.new(recipe.design(), 600)
   if Slack.of(mesh.as_drawn(), profile, 0).widest().0 == endless { return }

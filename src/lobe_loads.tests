@@ -11,7 +11,7 @@ test "the forces are those of measuring every pin, on any disc" (
   pick: u16,
 ) {
   set_time_limit(120s)
-  rounded = Recipe { ..recipe, pins: 3 + recipe.pins % 20 }.rounded(decimals) else return
+  rounded = recipe.with_pins_up_to(22).rounded(decimals) else return
   if play_of(rounded) is none { return }
   (sites, duty) = (sites_of(rounded.mesh), duty_for(rounded.mesh.design, softness))
   site = sites[Int(pick) % sites.size]

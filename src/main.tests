@@ -452,7 +452,7 @@ test "so does every refusal for the limits, whatever the disc, the limits and th
   decimals: Decimals,
 ) with scenarios {
   set_time_limit(120s)
-  few = Recipe { ..recipe, pins: 3 + recipe.pins % 10 }
+  few = recipe.with_pins_up_to(12)
   too_low = [
     "--max-load 1e-9",
     "--width 1 --max-stress 1e-9",

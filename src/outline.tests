@@ -1,9 +1,6 @@
 import ./design { Sizes }
 import ./plain { Disc, Spot }
-import ./profile { Change }
-import ./samples { Recipe, all_within, twelve_pins }
-
-const unchanged = Change { shrink: 0, trim: 0 }
+import ./samples { Recipe, all_within, twelve_pins, unchanged }
 
 // Checks that the outline goes round its center once without turning back, so that it can't cross
 // itself, and returns how many times its radius peaks on the way.

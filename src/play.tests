@@ -39,8 +39,8 @@ fn compare_worst_play(design: Design, change: Change, angles: Int) {
 test "the worst play is the worst of every pin, angle and assembly" (recipe: Recipe, pick: u8) {
   // This trim leaves a gap in any assembly.
   tolerances = recipe.design().tolerances
-  trim = recipe.change().trim.abs() + tolerances.ring + tolerances.offset + 0.000_1
-  compare_worst_play(recipe.design(), Change { ..recipe.change(), trim }, 64 + 2 * Int(pick))
+  change = recipe.freeing_change(tolerances.ring + tolerances.offset + 0.000_1)
+  compare_worst_play(recipe.design(), change, 64 + 2 * Int(pick))
 }
 
 test "so it is at many angles, up to where the disc slips" {

@@ -1,8 +1,6 @@
 import ./design { Sizes }
 import ./plain { Disc }
-import ./samples { Recipe, all_within, twelve_pins }
-
-const unchanged = Change { shrink: 0, trim: 0 }
+import ./samples { Recipe, all_within, twelve_pins, unchanged }
 
 // The sharpest bend of this track has a radius of 50 sqrt(27 x 11 x (1 - 0.96^2) / 13^3), or
 // 5.1474.

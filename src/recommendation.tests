@@ -3,7 +3,9 @@ import ./design { Length, Sizes }
 import ./load { Duty, Positive }
 import ./plain { Errors, Reducer }
 import ./rating { Peaks }
-import ./samples { Recipe, all_within, best_on, duty_for, millimeters, steel, twelve_pins }
+import ./samples {
+  Recipe, all_within, best_on, default_duty, duty_for, millimeters, steel, twelve_pins, unlimited,
+}
 
 // How a run ends. A recommended shrink comes with those that were passed over.
 type Ending = recommends(Millimeters, List<Millimeters>) | refused(Harm) | other
@@ -24,7 +26,8 @@ fn peaks_as_written(candidate: Candidate, mesh: Mesh, duty: Duty, decimals: Fewe
   Written.of(rounded, candidate.play, worst, rating)?.peaks else panic("there's no limit")
 }
 
-// Chooses as the ticket says to. The sort is stable, so a tie goes to the smaller shrink.
+// Takes the shrinks that are within the limits in order of their play, and measures each one's file
+// in full. The sort is stable, so a tie goes to the smaller shrink.
 fn plain_ending(
   design: Design,
   angles: AngleCount,
@@ -63,7 +66,7 @@ test "the choice is that of measuring each shrink's file in turn" (
   pick: u8,
 ) {
   set_time_limit(120s)
-  few = Recipe { ..recipe, pins: 3 + recipe.pins % 6, scale: :watch }
+  few = Recipe { ..recipe.with_pins_up_to(8), scale: :watch }
   (design, grid) = (few.design(), Grid { step: few.grain() * 6 + 0.000_05, steps: 6 })
   (mesh, duty) = (Mesh.new(design, 64), duty_for(design, softness))
 
@@ -89,12 +92,10 @@ fn sharp_disc(offset: Length) -> Design {
 }
 
 const fine = Grid { step: 0.002, steps: 40 }
-const usual = Duty { torque: 20.0, stiffness: 500.0 }
-const unlimited = Rating { duty: usual }
 
 test "so it is if many shrinks are passed over" {
   set_time_limit(120s)
-  (design, rating) = (sharp_disc(3.9), Rating { duty: usual, max_load: 1647.0 })
+  (design, rating) = (sharp_disc(3.9), Rating { duty: default_duty, max_load: 1647.0 })
   ending = ending_of(design, fine, rating, 2)
   expect ending is :recommends(_, passed_over) and passed_over.size == 8
   expect ending == plain_ending(design, 64, fine, rating, 2)
@@ -102,7 +103,7 @@ test "so it is if many shrinks are passed over" {
 
 test "it starts again at more angles if a runner-up binds between them" {
   set_time_limit(120s)
-  (design, rating) = (sharp_disc(4.1), Rating { duty: usual, max_load: 1495.0 })
+  (design, rating) = (sharp_disc(4.1), Rating { duty: default_duty, max_load: 1495.0 })
   expect Recommendation.of(design, 64, fine, rating, none).choice.mesh.shaft.angles() == 70
   expect Recommendation.of(design, 64, fine, rating, 3).choice.mesh.shaft.angles() == 260
   expect ending_of(design, fine, rating, 3) == plain_ending(design, 64, fine, rating, 3)
@@ -115,7 +116,7 @@ test "a file that slips is refused as such, even if there's a limit" {
   grid = Grid { step: 0.001, steps: 100 }
   choice = Recommendation.of(design, 64, grid, unlimited, none).choice
   load = Worst.of(choice.mesh, choice.best.profile, unlimited).peaks.load
-  expect ending_of(design, grid, Rating { duty: usual, max_load: load }, 2)
+  expect ending_of(design, grid, Rating { duty: default_duty, max_load: load }, 2)
     == :refused(:skips_a_lobe)
 }
 
@@ -124,7 +125,7 @@ test "a recommendation clears the pins at every shaft angle, tested or not" (dra
 
   // A gap dips furthest between samples in a large ring with few pins and angles, and a fine step
   // leaves no trim to spare.
-  recipe = Recipe { ..drawn, pins: 3 + drawn.pins % 20, scale: :largest }
+  recipe = Recipe { ..drawn.with_pins_up_to(22), scale: :largest }
   design = recipe.design()
   grid = Grid { step: millimeters(F64(recipe.grain()) / 100.0) + 0.000_001, steps: 6000 }
   change = (Recommendation.of(design, 64, grid, unlimited, none).choice catch _ {

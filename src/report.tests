@@ -1,7 +1,6 @@
 import ./grid { Grid }
-import ./load { Duty }
 import ./mesh { Mesh }
-import ./samples { Recipe, best_on }
+import ./samples { Recipe, best_on, default_duty, unlimited }
 
 // Expects the figure to be no less than this play, and within a hundredth of it.
 fn expect_play(figure: Str, radians: F64) {
@@ -13,13 +12,12 @@ test "no printed play or gap looks better than it is" (recipe: Recipe) {
   set_time_limit(120s)
   grid = Grid { step: recipe.grain() * 11 + 0.000_1, steps: 4 }
   choice = best_on(Mesh.new(recipe.design(), 64), grid) catch _ { return }
-  duty = Duty { torque: 20.0, stiffness: 500.0 }
   for steps in 0..=grid.steps {
     :runs(candidate) = choice.trial(steps) else continue
-    row = Row.of(choice, Rating { duty }, steps)
+    row = Row.of(choice, unlimited, steps)
     [_, _, least_gap, drawn_play, worst_play, ..] =
       row.cells.words().list() else panic("it has seven cells")
-    expect_play(drawn_play, Loads.of(choice.mesh, candidate.profile, duty).play)
+    expect_play(drawn_play, Loads.of(choice.mesh, candidate.profile, default_duty).play)
     expect_play(worst_play, candidate.play)
     expect describe(candidate.profile.change, candidate.play)
       .contains("at most {worst_play} arcmin")

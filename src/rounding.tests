@@ -47,7 +47,7 @@ test "so does any other that isn't refused, and none is at six places" (
   decimals: FewerPlaces,
 ) {
   set_time_limit(120s)
-  design = without_errors(Recipe { ..recipe, pins: 3 + recipe.pins % 10 }.design())
+  design = without_errors(recipe.with_pins_up_to(12).design())
   (mesh, outline) = (Mesh.new(design, 64), tight_outline(design) else return)
   rounded = Rounded.of(mesh, outline, decimals) catch _ {
     expect decimals < 6

@@ -8,9 +8,9 @@ import ./grid { Grid }
 import ./load { Duty }
 import ./mesh { Mesh }
 import ./outline { Outline }
-import ./plain { Cut, Errors, Spot }
+import ./plain { Contact, Cut, Errors, Spot }
 import ./profile { Change }
-import ./rating { Face }
+import ./rating { Face, Peaks, Rating }
 import ./rounding { Rounded }
 import ./search { least_play }
 import ./trial { outcome }
@@ -23,6 +23,12 @@ pub fn all_within(tolerance: Tolerance) -> Tolerances {
 pub fn twelve_pins() -> Design {
   Sizes { pins: 12, ring_radius: 50, pin_radius: 5, offset: 2.5, tolerances: all_within(0.005) }
 }
+
+pub const unchanged = Change { shrink: 0, trim: 0 }
+
+// The command's, if it's given no options.
+pub const default_duty = Duty { torque: 20.0, stiffness: 500.0 }
+pub const unlimited = Rating { duty: default_duty }
 
 pub table Scale | ring_radius: F64 {
   usual         | 50.0
@@ -45,6 +51,11 @@ pub data Recipe {
 
 pub fn millimeters(length: F64) -> Millimeters {
   Millimeters.from_float(length, :half_even) else panic("the length is in range")
+}
+
+// It's for a test that would be too slow with many pins.
+pub fn Recipe.with_pins_up_to(self, most: PinCount) -> Recipe {
+  Recipe { ..self, pins: 3 + @pins % (most - 2) }
 }
 
 fn Recipe.offset_size(self) -> F64 { @scale.ring_radius / F64(@pins) * F64(@offset) / 100.0 }
@@ -78,12 +89,29 @@ pub fn Recipe.change(self) -> Change {
   Change { shrink: @grain() * 3 * @amounts.0, trim: @grain() * 3 * (@amounts.1 - 3) }
 }
 
+// Its trim frees the disc as drawn, by at least this gap.
+pub fn Recipe.freeing_change(self, gap: Millimeters = 0.000_001) -> Change {
+  Change { ..@change(), trim: @change().trim.abs() + gap }
+}
+
 // The least play of all, at just the mesh's angles.
 pub fn best_on(mesh: Mesh, grid: Grid) -> Choice {
   Choice.checked(mesh, grid, least_play(mesh, grid))
 }
 
 pub const steel = Face { width: 10, modulus: 115.0 }
+
+// Expects the peaks, on that steel, to be the greatest of the plain version's contacts.
+pub fn expect_peaks_of(contacts: [Contact], peaks: Peaks) {
+  var load = 0.0, stress = 0.0
+  for contact in contacts {
+    load = max(load, contact.force)
+    if contact.force > 0.0 { stress = max(stress, contact.stress(10.0, 115.0)) }
+  }
+
+  expect (peaks.load / load).is_near(1.0, 1e-6)
+  expect (peaks.stress / stress).is_near(1.0, 1e-4)
+}
 
 // The duties run from one that a lone pin bears to one that every pin in reach shares. With up to
 // 22 pins, the torque is in range for any recipe.

@@ -1,7 +1,7 @@
 import ./choice { Choice }
 import ./design { Sizes }
 import ./load { Duty, Positive }
-import ./samples { Recipe, best_on, duty_for, steel, twelve_pins }
+import ./samples { Recipe, best_on, default_duty, duty_for, steel, twelve_pins }
 
 // Measures every shrink that runs, in order.
 fn measure_all(mesh: Mesh, grid: Grid, rating: Rating) -> List<Contender> {
@@ -76,7 +76,7 @@ test "the shortlist is that of measuring every shrink" (
   picks: [(u8, u8); 3],
 ) {
   set_time_limit(120s)
-  few = Recipe { ..recipe, pins: 3 + recipe.pins % 12 }
+  few = recipe.with_pins_up_to(14)
   mesh = Mesh.new(few.design(), 64 + Int(softness))
   grid = Grid { step: few.grain() * 4 + 0.000_05, steps: 10 }
   compare_limits(mesh, grid, duty_for(mesh.design, softness), picks)
@@ -98,7 +98,7 @@ test "so it is in a fine search, or one that goes on until the profile folds or 
 
 test "a tie goes to the smaller shrink among those that are over the limits" {
   (mesh, grid) = (Mesh.new(twelve_pins(), 64), Grid { step: 0.03, steps: 1 })
-  rating = Rating { duty: Duty { torque: 20.0, stiffness: 500.0 }, max_load: 100.0 }
+  rating = Rating { duty: default_duty, max_load: 100.0 }
   [smaller, larger] = measure_all(mesh, grid, rating) else panic("both run")
   tied = Contender { ..larger, peaks: smaller.peaks }
   expect smaller.beats(tied, rating) and not tied.beats(smaller, rating)

@@ -26,7 +26,7 @@ fn drawn_slack(mesh: Mesh, change: Change) -> Slack {
 
 fn check_twists(recipe: Recipe, pick: u32) {
   design = recipe.design()
-  change = Change { ..recipe.change(), trim: recipe.change().trim.abs() + 0.000_001 }  // It's free.
+  change = recipe.freeing_change()
   if Profile.of(design, change) is none { return }
   mesh = Mesh.new(design, 200)
   slack = drawn_slack(mesh, change)
@@ -93,7 +93,7 @@ test "a disc whose tips clear the pins slips" {
 }
 
 test "a slack within a limit has every twist that's within it" (recipe: Recipe, pick: u8) {
-  change = Change { ..recipe.change(), trim: recipe.change().trim.abs() + 0.000_1 }
+  change = recipe.freeing_change(0.000_1)
   profile = Profile.of(recipe.design(), change) else return
   mesh = Mesh.new(recipe.design(), 64 + 8 * Int(pick))
   whole = Slack.of(mesh.as_drawn(), profile, 0)

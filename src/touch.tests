@@ -38,7 +38,7 @@ fn compare_touches(design: Design, change: Change, angles: Int) -> F64 {
 }
 
 test "a touch is where halving finds it" (recipe: Recipe) {
-  change = Change { ..recipe.change(), trim: recipe.change().trim.abs() + 0.000_001 }
+  change = recipe.freeing_change()
   _ = compare_touches(recipe.design(), change, 200)
 }
 

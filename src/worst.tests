@@ -1,42 +1,39 @@
 import ./design { Design, Sizes, Tolerances }
 import ./grid { Grid }
 import ./load { Duty, Loads }
-import ./plain { Errors, Reducer, every_error }
+import ./plain { Contact, Errors, Reducer, every_error }
 import ./profile { Change }
-import ./samples { Recipe, all_within, duty_for, steel, twelve_pins }
+import ./samples {
+  Recipe, all_within, default_duty, duty_for, expect_peaks_of, steel, twelve_pins, unlimited,
+}
 import ./trial { outcome }
 
-// Compares with every pin of the plain version, in all 81 combinations, through one pitch.
-fn compare_peaks(mesh: Mesh, profile: Profile, duty: Duty) {
-  var load = 0.0, stress = 0.0
-  for errors in every_error(mesh.design) {
-    reducer = Reducer.of(mesh.design, profile.change, errors)
-    for angle in 0..mesh.shaft.pitch {
-      turns = F64(angle) / F64(mesh.shaft.angles())
-      for contact in reducer.contacts(turns, duty.torque, duty.stiffness) {
-        load = max(load, contact.force)
-        if contact.force > 0.0 { stress = max(stress, contact.stress(10.0, 115.0)) }
-      }
-    }
-  }
+// Returns every pin's contact in the plain version, at each tested angle of one pitch.
+fn plain_contacts(mesh: Mesh, change: Change, errors: Errors, duty: Duty) -> List<Contact> {
+  reducer = Reducer.of(mesh.design, change, errors)
+  List
+    .filled_by(mesh.shaft.pitch, angle => F64(angle) / F64(mesh.shaft.angles()))
+    .flat_map(turns => reducer.contacts(turns, duty.torque, duty.stiffness))
+}
 
-  peaks = Worst.of(mesh, profile, Rating { duty, face: steel }).peaks
-  expect (peaks.load / load).is_near(1.0, 1e-6)
-  expect (peaks.stress / stress).is_near(1.0, 1e-4)
+fn compare_worst(mesh: Mesh, profile: Profile, duty: Duty) {
+  contacts =
+    every_error(mesh.design).flat_map(errors => plain_contacts(mesh, profile.change, errors, duty))
+  expect_peaks_of(contacts, Worst.of(mesh, profile, Rating { duty, face: steel }).peaks)
 }
 
 fn compare_change(design: Design, change: Change, angles: Int, duty: Duty) {
   profile = Profile.of(design, change) else panic("it doesn't fold")
-  compare_peaks(Mesh.new(design, angles), profile, duty)
+  compare_worst(Mesh.new(design, angles), profile, duty)
 }
 
 test "the worst load and stress are the plain version's" (recipe: Recipe, softness: u8) {
   set_time_limit(120s)
-  few = Recipe { ..recipe, pins: 3 + recipe.pins % 20 }
+  few = recipe.with_pins_up_to(22)
   mesh = Mesh.new(few.design(), 64)
   grid = Grid { step: few.grain() * 6 + 0.000_05, steps: 10 }
   found = outcome(mesh, grid, few.amounts.0) else return
-  compare_peaks(mesh, found.profile, duty_for(mesh.design, softness))
+  compare_worst(mesh, found.profile, duty_for(mesh.design, softness))
 }
 
 test "so they are if the angles are split among sites, or the tolerances are large and unequal" {
@@ -75,18 +72,9 @@ test "parts between the 81 combinations can bear more, as in README.md's example
   design = Sizes { pins: 40, ring_radius: 150, pin_radius: 7, offset: 1.7, tolerances }.checked()
   (mesh, change) = (Mesh.new(design, 4096), Change { shrink: 0.1, trim: -0.019 })
   profile = Profile.of(design, change) else panic("it doesn't fold")
-  duty = Duty { torque: 20.0, stiffness: 500.0 }
-  expect 330.3 < Worst.of(mesh, profile, Rating { duty }).peaks.load <= 330.4
+  expect 330.3 < Worst.of(mesh, profile, unlimited).peaks.load <= 330.4
 
   between = Errors { ring: -0.02, pin: 0.015, offset: 0.02, profile: 0.015 }
-  reducer = Reducer.of(design, change, between)
-  var load = 0.0
-  for angle in 0..mesh.shaft.pitch {
-    turns = F64(angle) / F64(mesh.shaft.angles())
-    for contact in reducer.contacts(turns, duty.torque, duty.stiffness) {
-      load = max(load, contact.force)
-    }
-  }
-
-  expect load.is_near(350.3, 0.1)
+  forces = plain_contacts(mesh, change, between, default_duty).map(contact => contact.force)
+  expect forces.max() is some(load) and load.is_near(350.3, 0.1)
 }

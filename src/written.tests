@@ -3,8 +3,10 @@ import ./design { Sizes }
 import ./grid { Grid }
 import ./load { Duty }
 import ./mesh { Mesh }
-import ./plain { Errors, Reducer, every_error }
-import ./samples { Miniature, Recipe, all_within, best_on, duty_for, plain_cut, rounded_on, steel }
+import ./plain { Contact, Errors, Reducer, every_error }
+import ./samples {
+  Miniature, Recipe, all_within, best_on, duty_for, expect_peaks_of, plain_cut, rounded_on, steel,
+}
 
 // The reducer looks as it began once the shaft has turned a pitch for each lobe.
 fn every_position(mesh: Mesh) -> List<F64> {
@@ -47,7 +49,7 @@ test "so it is for other shapes, with the least metal" {
 
 test "it's that of measuring every pin at every angle" (recipe: Recipe, decimals: FewerPlaces) {
   set_time_limit(120s)
-  rounded = Recipe { ..recipe, pins: 3 + recipe.pins % 20 }.rounded(decimals) else return
+  rounded = recipe.with_pins_up_to(22).rounded(decimals) else return
   (mesh, lobes) = (rounded.mesh, rounded.mesh.design.lobes())
   [polygon, mirror] = Polygon.both_ways(rounded, -mesh.design.tolerances.excess())
   var most = 0.0
@@ -76,17 +78,14 @@ test "a disc that nearly slips does so once it's rounded, as in the plain versio
   compare_play(rounded, [Errors { ring: 0.0174, pin: -0.0174, offset: -0.0174, profile: -0.0174 }])
 }
 
-fn compare_peaks(rounded: Rounded, duty: Duty, combinations: [Errors]) {
-  var load = 0.0, stress = 0.0
+fn compare_lobes(rounded: Rounded, duty: Duty, combinations: [Errors]) {
+  var contacts = List<Contact>()
   for errors in combinations {
     reducer = Reducer.of(rounded.mesh.design, rounded.outline.profile.change, errors)
     cut = plain_cut(rounded, errors)
     for turns in every_position(rounded.mesh) {
       for direction in [1.0, -1.0] {
-        for contact in reducer.contacts_of(cut, turns, direction, duty.torque, duty.stiffness) {
-          load = max(load, contact.force)
-          if contact.force > 0.0 { stress = max(stress, contact.stress(10.0, 115.0)) }
-        }
+        contacts.append(reducer.contacts_of(cut, turns, direction, duty.torque, duty.stiffness))
       }
     }
   }
@@ -101,20 +100,18 @@ fn compare_peaks(rounded: Rounded, duty: Duty, combinations: [Errors]) {
     })
   })
 
-  peaks = greatest_peaks(sites, rounded, Rating { duty, face: steel })
-  expect (peaks.load / load).is_near(1.0, 1e-6)
-  expect (peaks.stress / stress).is_near(1.0, 1e-4)
+  expect_peaks_of(contacts, greatest_peaks(sites, rounded, Rating { duty, face: steel }))
 }
 
 test "the load and the stress are the plain version's, over all 81 combinations" {
   set_time_limit(120s)
   rounded = Miniature.two_lobes.rounded(2)
-  compare_peaks(rounded, duty_for(rounded.mesh.design, 2), every_error(rounded.mesh.design))
+  compare_lobes(rounded, duty_for(rounded.mesh.design, 2), every_error(rounded.mesh.design))
 }
 
 test "so they are for other shapes, places and torques" {
   set_time_limit(120s)
   rounded = each(Miniature.all).rounded(each(2, 4))
   some_errors = every_error(rounded.mesh.design).chunks(27).map(errors => errors[0])
-  compare_peaks(rounded, duty_for(rounded.mesh.design, each(1, 3)), some_errors)
+  compare_lobes(rounded, duty_for(rounded.mesh.design, each(1, 3)), some_errors)
 }
