@@ -26,14 +26,14 @@ test "a gap of 0.000061 passes and one of 0.00005 doesn't, wherever it is" (reci
   try_the_limit(recipe.design(), recipe.change().shrink)
 }
 
-test "so it is in a narrow dip beside the root of a track that nearly has cusps" {
+test "the check between angles finds a narrow dip beside the root of a track that nearly has cusps" {
   set_time_limit(120s)
   tolerances = all_within(0.4)
   sizes = Sizes { pins: 3, ring_radius: 1000, pin_radius: 23.7, offset: 332.25, tolerances }
   try_the_limit(sizes.checked(), each(0.8038, 0.81))
 }
 
-test "so it is if every gap is the same, or the tolerances are too large for the search's limit" {
+test "the check between angles is right for even gaps, and for tolerances too large for the search" {
   set_time_limit(120s)
   tolerances = Tolerances { ..all_within(0), ring: each(0, 12) }
   try_the_limit(Sizes { ..twelve_pins(), pin_radius: 1, offset: 2, tolerances }.checked(), 0)

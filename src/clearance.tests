@@ -16,12 +16,12 @@ test "the closest pin is the closest of them all" (recipe: Recipe, pick: u8) {
   compare_closest(recipe.design(), recipe.change().shrink, 64 + 8 * Int(pick))
 }
 
-test "so it is at many angles, as it moves from the root up the flank" {
+test "the closest pin is found at many angles, as it moves from the root up the flank" {
   set_time_limit(120s)
   compare_closest(twelve_pins(), each(0, 0.01, 0.03, 0.2, 15), 6000)
 }
 
-test "so it is if every pin is as close as any other" {
+test "the closest pin is found if every pin is as close as any other" {
   compare_closest(Sizes { ..twelve_pins(), tolerances: all_within(0) }, 0, 1000)
 }
 
@@ -35,7 +35,7 @@ fn sloppy(
   Sizes { ..twelve_pins(), pins, offset, pin_radius: 1, tolerances }.checked()
 }
 
-test "so it is with tolerances that are as large as the lobes, or with a track that nearly has cusps" {
+test "the closest pin is found with tolerances as large as the lobes, or near a cusp" {
   design = each(
     sloppy(3, 8, 10, 5),
     sloppy(12, 2, 12, 1),
@@ -87,7 +87,7 @@ test "no standoff bends more sharply than the limit" (recipe: Recipe) {
 
 // These are the sharpest that a search of sloppy designs found. So the limit has room to spare, and
 // comparing answers can't show that it has been cut in half. The tests below them can.
-test "the sharpest bends that are known use under half of it" {
+test "the sharpest bends that are known use under half of the limit" {
   expect 0.45 < used_bend(sloppy(41, 0.558, 0, 0.488), 0) < 0.5
   expect 0.1 < used_bend(sloppy(42, 0.233, 0.01, 0), 11) < 0.5
 }
@@ -132,7 +132,7 @@ test "the sag allows for a pin that has the worst of everything" (recipe: Recipe
   expect needed_sag(recipe.design(), recipe.change().shrink, 4 + Int(pick) % 60) <= 1.001
 }
 
-test "it allows for just that, with each of the tolerances" {
+test "the sag allows for no more than the worst pin, with each of the tolerances" {
   design = each(twelve_pins(), sloppy(12, 1, 8, 0), sloppy(12, 1, 0, 0.9), sloppy(3, 4, 10, 3))
   expect needed_sag(design, each(0, 2), 4).is_near(1.0, 0.001)
 }

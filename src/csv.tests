@@ -34,13 +34,13 @@ test "the CSV starts and ends at a root" {
   expect csv.ends_with("\n42.500000000,0.000000000,-0.158974359\n")
 }
 
-test "it's what to_fixed would write, but for the sign of a zero" (recipe: Recipe) {
+test "the CSV is what to_fixed would write, but for the sign of a zero" (recipe: Recipe) {
   set_time_limit(120s)
   few_pins = recipe.with_pins_up_to(12)
   compare_csv(few_pins.design(), few_pins.change())
 }
 
-test "so it is with curvatures of many digits, and with coordinates of five" {
+test "the CSV is right with curvatures of many digits, and with coordinates of five" {
   set_time_limit(120s)
   compare_csv(Sizes { ..twelve_pins(), offset: 4, pin_radius: 5.1424 }, unchanged)
   compare_csv(
@@ -104,7 +104,10 @@ test "an x or a y has a minus sign only if it reads as below zero" (
   expect_no_minus_zero(line_of(Node { x: 0, y: -recipe.amounts.0 }, decimals, 1.0))
 }
 
-test "so has a curvature, however slight it is" (digits: i16, places: u8) {
+test "a curvature has a minus sign only if it reads as below zero, however slight it is" (
+  digits: i16,
+  places: u8,
+) {
   curvature = F64(digits) / (10.0).powi(Int(places) % 20)
   endings = Endings.of(Flank { places: plane.Vectors.zeros(1), curvatures: [curvature] })
   expect_no_minus_zero(endings.bytes[..endings.starts[1]].utf8() else panic("it's ASCII"))

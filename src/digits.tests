@@ -17,7 +17,7 @@ test "nine places are written as to_fixed writes them" (units: Int, nudge: u8, p
   }
 }
 
-test "so are zeros, exact ties, and numbers that round up to another digit" {
+test "zeros, exact ties and numbers that round up to another digit are written as by to_fixed" {
   sign = each(1.0, -1.0)
   for number in [
     0.0, 1e-30, 4.9e-10, 5.1e-10, 0.1, 0.000_976_562_5, 0.999_999_999_5, 9.999_999_999_9,

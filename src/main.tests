@@ -433,7 +433,7 @@ test "if no profile is within the limits, the closest is named and nothing is wr
 
 const eleven_pins = "--pins 11 --ring-radius 40 --pin-radius 4 --offset 1.9 --tolerance 0.02 -o out"
 
-test "that refusal says how a deeper trim can be tried, and one is within the limits"
+test "a refusal for the limits says how to try a deeper trim, and that finds a profile"
     with scenarios {
   set_time_limit(120s)
   arguments = "{eleven_pins} --torque 10 --max-load 700 --angles 1000"
@@ -446,7 +446,7 @@ test "that refusal says how a deeper trim can be tried, and one is within the li
   })
 }
 
-test "so does every refusal for the limits, whatever the disc, the limits and the places" (
+test "every refusal for the limits says what else to try" (
   recipe: Recipe,
   limits: u8,
   decimals: Decimals,
@@ -491,7 +491,8 @@ test "nine decimal places add a line to the heading" with scenarios {
   })
 }
 
-test "so do six" with scenarios {
+test "six decimal places add a line to the heading, and shorten the outline's numbers"
+    with scenarios {
   options = "--profile-tolerance 0.005006 --decimals 6"
   with_tool(() => {
     expect run_command("{twelve_pins} {up_to_48} {options}") == CommandResult {
@@ -518,7 +519,7 @@ test "so do six" with scenarios {
   })
 }
 
-test "that line comes after the limits" with scenarios {
+test "the heading gives the decimal places after the limits" with scenarios {
   set_time_limit(120s)
   grid = "--torque 400 --angles 1000 --step 0.004 --max-change 0.012"
   options = "--width 15 --max-load 1975 --profile-tolerance 0.002073 --decimals 7"
@@ -611,7 +612,8 @@ test "a zero in the outline has no minus sign" with scenarios {
   })
 }
 
-test "with fewer places, nothing is written either if no profile is found" with scenarios {
+test "with fewer places, a refusal for the limits names the closest and writes nothing"
+    with scenarios {
   options = "--max-load 1000 --profile-tolerance 0.005126 --decimals 7"
   problem = "no profile is within the limits; the closest is shrink 5 um, at 5398.7 N"
   with_tool(() => {
@@ -794,7 +796,7 @@ test "too few places for the lobes are refused, and the old files stay" with sce
   })
 }
 
-test "so are places at which the disc would slip past the pins" with scenarios {
+test "places at which the disc would slip past the pins are refused" with scenarios {
   set_time_limit(120s)
   sizes = "--pins 30 --ring-radius 20 --pin-radius 1 --offset 0.201 --tolerance 0.05 -o out"
   arguments = "{sizes} --max-change 0.5 --angles 1000"

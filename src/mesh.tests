@@ -41,7 +41,7 @@ test "every pin's gap at every angle agrees with the plain version" {
   for assembly in mesh.assemblies { compare_gaps(mesh, profile, assembly, cases) }
 }
 
-test "so do gaps in generated designs" (recipe: Recipe, pick: u32) {
+test "gaps agree with the plain version in generated designs" (recipe: Recipe, pick: u32) {
   profile = Profile.of(recipe.design(), recipe.change()) else return
   mesh = Mesh.new(recipe.design(), 200)
   angles = mesh.shaft.angles()
@@ -53,7 +53,7 @@ test "so do gaps in generated designs" (recipe: Recipe, pick: u32) {
   compare_gaps(mesh, profile, mesh.assemblies[Int(pick) % mesh.assemblies.size], cases)
 }
 
-test "so do gaps in a root that's too narrow for the pin to reach its bottom" {
+test "gaps agree with the plain version in a root that's too narrow for the pin" {
   // This root's radius is 0.005 above the pin's, and the trim takes 0.06 from that.
   design = Sizes { ..twelve_pins(), offset: 4, pin_radius: 3 }.checked()
   profile = Profile.of(design, Change { shrink: 0.4, trim: -0.06 }) else panic("it's sound")
@@ -65,7 +65,7 @@ test "so do gaps in a root that's too narrow for the pin to reach its bottom" {
   expect exhaustive.standoffs(mesh.assemblies[0], profile.track)[0] < 0.35
 }
 
-test "so do gaps with tolerances as large as the lobes, or in a track that nearly has cusps" {
+test "gaps agree with the plain version with tolerances as large as the lobes, or near a cusp" {
   set_time_limit(120s)
   (pins, offset, ring_tolerance, offset_tolerance) = each(
     (3, 8.0, 3.0, 2.0),

@@ -30,7 +30,7 @@ test "the outline closes, with one lobe fewer than there are pins" (recipe: Reci
   expect count_peaks(Outline.of(profile)) == design.pins - 1
 }
 
-test "so does one that's about to fold" {
+test "an outline that's about to fold still closes, with all of its lobes" {
   design = Sizes { ..twelve_pins(), offset: 4, pin_radius: 5.1424 }.checked()
   expect count_peaks(Outline.of(Profile.of(design, unchanged) else panic("it's just safe"))) == 11
 }
@@ -43,7 +43,7 @@ test "lobes that are only two nanometers high are counted, even on the largest r
   expect count_lobes(outline.flanks, outline.arcs, outline.profile) == design.pins - 1
 }
 
-test "its points are on the plain outline, and its sides are close to it" (
+test "the outline's points are on the plain one, and its sides are close to it" (
   recipe: Recipe,
   pick: u32,
 ) {

@@ -43,7 +43,7 @@ test "the worst play is the worst of every pin, angle and assembly" (recipe: Rec
   compare_worst_play(recipe.design(), change, 64 + 2 * Int(pick))
 }
 
-test "so it is at many angles, up to where the disc slips" {
+test "the worst play is found at many angles, up to where the disc slips" {
   set_time_limit(120s)
   (pins, offset) = each((3, 12), (4, 1), (12, 4))
   design = Sizes {
@@ -62,7 +62,7 @@ test "so it is at many angles, up to where the disc slips" {
   compare_worst_play(design.checked(), change, 1200)
 }
 
-test "so it is if it's only just above the play at the handover" {
+test "the worst play is found if it's only just above the play at the handover" {
   tolerances = Tolerances { ..all_within(0), offset: 0.000_08 }
   design =
     Sizes { pins: 6, ring_radius: 130, pin_radius: 0.3, offset: 21.628_83, tolerances }.checked()

@@ -36,7 +36,11 @@ test "a pin touches a side or a corner where the plain version's does" {
   }
 }
 
-test "so it does on any disc" (recipe: Recipe, decimals: FewerPlaces, combination: u8) {
+test "a pin touches any rounded disc where the plain version's does" (
+  recipe: Recipe,
+  decimals: FewerPlaces,
+  combination: u8,
+) {
   set_time_limit(120s)
   rounded = recipe.with_pins_up_to(10).rounded(decimals) else return
   compare_touches(rounded, every_error(rounded.mesh.design)[Int(combination) % 81], 17)

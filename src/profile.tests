@@ -13,7 +13,7 @@ test "a profile folds when the pin is as large as the sharpest bend" {
   expect Profile.of(Sizes { ..deep_lobes(), pin_radius: 5.1475 }, unchanged) is none
 }
 
-test "a trim, a shrink or a tolerance can make it fold" {
+test "a trim, a shrink or a tolerance can make a profile fold" {
   expect Profile.of(deep_lobes(), Change { shrink: 0, trim: 0.14 }) is not none
   expect Profile.of(deep_lobes(), Change { shrink: 0, trim: 0.15 }) is none
   expect Profile.of(deep_lobes(), Change { shrink: 0.2, trim: 0 }) is none
@@ -27,7 +27,7 @@ test "an outline outside the track folds at the root" {
   expect Profile.of(deep_lobes(), Change { shrink: 0, trim: -5.008 }) is none
 }
 
-test "it folds just when the plain outline runs backward" (recipe: Recipe) {
+test "a profile folds just when the plain outline runs backward" (recipe: Recipe) {
   design = recipe.design()
   change = recipe.change()
   error = F64(design.tolerances.profile)

@@ -93,7 +93,7 @@ fn sharp_disc(offset: Length) -> Design {
 
 const fine = Grid { step: 0.002, steps: 40 }
 
-test "so it is if many shrinks are passed over" {
+test "the choice is that of measuring each file in turn if many shrinks are passed over" {
   set_time_limit(120s)
   (design, rating) = (sharp_disc(3.9), Rating { duty: default_duty, max_load: 1647.0 })
   ending = ending_of(design, fine, rating, 2)
@@ -101,7 +101,7 @@ test "so it is if many shrinks are passed over" {
   expect ending == plain_ending(design, 64, fine, rating, 2)
 }
 
-test "it starts again at more angles if a runner-up binds between them" {
+test "the search starts again at more angles if a runner-up binds between them" {
   set_time_limit(120s)
   (design, rating) = (sharp_disc(4.1), Rating { duty: default_duty, max_load: 1495.0 })
   expect Recommendation.of(design, 64, fine, rating, none).choice.mesh.shaft.angles() == 70

@@ -42,7 +42,7 @@ test "a tight outline still runs at any number of places" {
   expect_to_run(mesh, Rounded.of(mesh, outline, each(2..=8)), 1)
 }
 
-test "so does any other that isn't refused, and none is at six places" (
+test "any tight outline that isn't refused still runs, and none is refused at six places" (
   recipe: Recipe,
   decimals: FewerPlaces,
 ) {

@@ -119,7 +119,7 @@ test "a profile that would have less play is passed over if it folds" {
   expect tight.best.profile.change.shrink < roomy.best.profile.change.shrink
 }
 
-test "it says why nothing runs" {
+test "the search says why nothing runs" {
   expect choice_for(Sizes { ..twelve_pins(), tolerances: all_within(0.05) }) fails Fault.binds
   expect choice_for(Sizes { ..twelve_pins(), offset: 4.1 }) fails Fault.folds
   expect choice_for(Sizes { ..twelve_pins(), offset: 0.01 }) fails Fault.slips
@@ -141,13 +141,13 @@ fn compare_search(mesh: Mesh, grid: Grid) {
   }
 }
 
-test "passing over shrinks changes neither the winner nor the fault" (recipe: Recipe, pick: u8) {
+test "pruning changes neither the winner nor the fault" (recipe: Recipe, pick: u8) {
   set_time_limit(120s)
   step = recipe.grain() * (2 + 6 * (Int(pick) % 4)) + 0.000_01
   compare_search(Mesh.new(recipe.design(), 64 + Int(pick) / 2), Grid { step, steps: 20 })
 }
 
-test "nor does it in a fine search, or one that goes on until the profile folds or slips" {
+test "pruning changes nothing in a fine search, or one that goes on until it folds or slips" {
   set_time_limit(120s)
   (sizes, grid) = each(
     (twelve_pins(), Grid { step: 0.000_5, steps: 300 }),
@@ -160,7 +160,7 @@ test "nor does it in a fine search, or one that goes on until the profile folds 
   compare_search(Mesh.new(sizes.checked(), 240), grid)
 }
 
-test "nor does it in the searches that the command's tests make" {
+test "pruning changes nothing in the searches that the command's tests make" {
   set_time_limit(120s)
   exact = all_within(0)
   (tolerances, grid) = each(
@@ -173,7 +173,7 @@ test "nor does it in the searches that the command's tests make" {
   compare_search(Mesh.new(Sizes { ..twelve_pins(), tolerances }.checked(), 1000), grid)
 }
 
-test "nor does it if the likely winner's worst play isn't at a handover" {
+test "pruning changes nothing if the likely winner's worst play isn't at a handover" {
   // This takes a track that very nearly has cusps.
   tolerances = Tolerances { ..all_within(0), offset: 0.000_08 }
   design = Sizes { pins: 6, ring_radius: 130, pin_radius: 0.3, offset: 21.64, tolerances }

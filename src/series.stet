@@ -60,7 +60,7 @@ pub inline fn upper_angle(unit: Vector) -> F64 {
   if unit.x < 0.0 { pi - to_axis } else { to_axis }
 }
 
-test "they agree with the library" {
+test "the series agree with the library's functions" {
   for i in 0..=2000 {
     angle = pi * F64(i) / 2000.0
     unit = vec2(angle.cos(), angle.sin())

@@ -82,7 +82,7 @@ test "the shortlist is that of measuring every shrink" (
   compare_limits(mesh, grid, duty_for(mesh.design, softness), picks)
 }
 
-test "so it is in a fine search, or one that goes on until the profile folds or slips" {
+test "the shortlist is right in a fine search, or one that goes on until it folds or slips" {
   set_time_limit(120s)
   (sizes, grid) = each(
     (twelve_pins(), Grid { step: 0.001, steps: 60 }),

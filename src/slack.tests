@@ -48,7 +48,7 @@ test "a twist brings the plain disc just to its pin" (recipe: Recipe, pick: u32)
   check_twists(recipe, pick)
 }
 
-test "so it does across a nanometer's gap in the largest ring" {
+test "a twist is right across a nanometer's gap in the largest ring" {
   recipe = Recipe {
     pins: each(3, 9),
     scale: :largest,

@@ -17,7 +17,7 @@ test "a sweep finds the standoffs that halving does" (recipe: Recipe, pick: u8) 
   compare_sweep(recipe.design(), recipe.change().shrink, 64 + 8 * Int(pick), pick)
 }
 
-test "so it does at many angles, down into a root that's too narrow for the pin" {
+test "a sweep is right at many angles, down into a root that's too narrow for the pin" {
   design = Sizes { ..twelve_pins(), offset: each(2.5, 4, 4.15) }.checked()
   compare_sweep(design, each(0, 0.1, 1.9, 15), 6000, 4)
 }
@@ -29,7 +29,7 @@ test "in a usual reducer, Newton's method converges from no guess at all" {
     is not none
 }
 
-test "it keeps the least or the greatest of several assemblies' standoffs" {
+test "a sweep keeps the least or the greatest of several assemblies' standoffs" {
   track = Track.shrunk(twelve_pins(), 0.1) else panic("it has no loops")
   assemblies = Mesh.new(twelve_pins(), 240).assemblies
   halved = assemblies.map(assembly => exhaustive.standoffs(assembly, track))

@@ -42,12 +42,12 @@ test "a touch is where halving finds it" (recipe: Recipe) {
   _ = compare_touches(recipe.design(), change, 200)
 }
 
-test "in a usual reducer, nearly all of them are at the very same phase" {
+test "in a usual reducer, nearly every touch is at the very phase that halving finds" {
   change = each(Change { shrink: 0, trim: 0.02 }, Change { shrink: 0.2, trim: -0.15 })
   expect compare_touches(twelve_pins(), change, 4000) > 0.995
 }
 
-test "so they are if the profile is about to fold, or has a narrow root, or is cut far too deep" {
+test "touches match halving if the profile nearly folds, has a narrow root or is cut far too deep" {
   (design, change) = each(
     (Sizes { ..twelve_pins(), offset: 4, pin_radius: 0.01 }, Change { shrink: 0, trim: 5.13 }),
     (Sizes { ..twelve_pins(), offset: 4, pin_radius: 3 }, Change { shrink: 0.4, trim: -0.06 }),

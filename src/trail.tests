@@ -20,7 +20,7 @@ expect listed([vec2(0.0, 0.0), vec2(0.1, 0.1), vec2(1.0, 2.5)]) == "0.00,0.00 1.
 expect listed([vec2(-1.0, 0.0), vec2(1.0, 12_345.678)]) == "-1.00,0.00 1.00,12345.68"
 expect listed([]) == ""
 
-test "it lists the points that the plain version does" (
+test "a trail lists the points that the plain version does" (
   steps: List<(u8, u8)>,
   start: u16,
   cut: u16,

@@ -36,7 +36,7 @@ test "the worst load and stress are the plain version's" (recipe: Recipe, softne
   compare_worst(mesh, found.profile, duty_for(mesh.design, softness))
 }
 
-test "so they are if the angles are split among sites, or the tolerances are large and unequal" {
+test "the worst figures are right across several sites, and with large and unequal tolerances" {
   set_time_limit(120s)
   uneven = Tolerances { ring: 0.03, pin: 0.2, offset: 0.05, profile: 0.3 }
   (sizes, change, angles) = each(
@@ -48,7 +48,7 @@ test "so they are if the angles are split among sites, or the tolerances are lar
   compare_change(sizes.checked(), change, angles, duty)
 }
 
-test "so they are if a pin is too large for the bottom of a root" {
+test "the worst figures are right if a pin is too large for the bottom of a root" {
   set_time_limit(120s)
 
   // The track's root has a radius of 0.005, and the trim puts back more than that.

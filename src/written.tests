@@ -34,20 +34,23 @@ fn compare_play(rounded: Rounded, combinations: [Errors]) {
   }
 }
 
-test "the play is the plain version's, over all 81 combinations" {
+test "a file's play is the plain version's, over all 81 combinations" {
   set_time_limit(120s)
   rounded = Miniature.two_lobes.rounded(2)
   compare_play(rounded, every_error(rounded.mesh.design))
 }
 
-test "so it is for other shapes, with the least metal" {
+test "a file's play is the plain version's for other shapes, with the least metal" {
   set_time_limit(120s)
   rounded = each(Miniature.all).rounded(2)
   least = every_error(rounded.mesh.design).filter(each => each.pin < 0.0 and each.profile < 0.0)
   compare_play(rounded, least)
 }
 
-test "it's that of measuring every pin at every angle" (recipe: Recipe, decimals: FewerPlaces) {
+test "a file's play is that of measuring every pin at every angle" (
+  recipe: Recipe,
+  decimals: FewerPlaces,
+) {
   set_time_limit(120s)
   rounded = recipe.with_pins_up_to(22).rounded(decimals) else return
   (mesh, lobes) = (rounded.mesh, rounded.mesh.design.lobes())
@@ -103,13 +106,13 @@ fn compare_lobes(rounded: Rounded, duty: Duty, combinations: [Errors]) {
   expect_peaks_of(contacts, greatest_peaks(sites, rounded, Rating { duty, face: steel }))
 }
 
-test "the load and the stress are the plain version's, over all 81 combinations" {
+test "a file's load and stress are the plain version's, over all 81 combinations" {
   set_time_limit(120s)
   rounded = Miniature.two_lobes.rounded(2)
   compare_lobes(rounded, duty_for(rounded.mesh.design, 2), every_error(rounded.mesh.design))
 }
 
-test "so they are for other shapes, places and torques" {
+test "a file's load and stress are the plain version's for other shapes, places and torques" {
   set_time_limit(120s)
   rounded = each(Miniature.all).rounded(each(2, 4))
   some_errors = every_error(rounded.mesh.design).chunks(27).map(errors => errors[0])
