@@ -71,17 +71,17 @@ fn NearPins.settle(edit self, polygon: Polygon, pitches: Int, duty: Duty) -> Str
 }
 
 fn NearPins.slack(self, polygon: Polygon, pitches: Int) -> Slack {
-  Slack.by(@shaft, @rows, @width, (row, i) => {
-    at = row * @width + i
-    if @floors[at] > @limit { Touch {} } else { polygon.touch(@pins[at].after(pitches)) }
+  (width, limit, floors, pins) = (@width, @limit, @floors[..], @pins[..])
+  Slack.by(@shaft, @rows, width, (row, i) => {
+    at = row * width + i
+    if floors[at] > limit { Touch {} } else { polygon.touch(pins[at].after(pitches)) }
   })
 }
 
 // `forces` has every row, and the strain has just the near ones.
 fn NearPins.keep_greater(self, edit forces: [F64], strain: Strain) {
   for done, row in @rows {
-    for i, edit force in forces[row * @width..][..@width] {
-      force = max(force, strain.forces[done * @width + i])
-    }
+    found = strain.forces[done * @width..][..@width]
+    for i, edit force in forces[row * @width..][..@width] { force = max(force, found[i]) }
   }
 }

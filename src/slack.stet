@@ -97,9 +97,11 @@ pub data Touch { twist: F64 = endless, lever: F64 = 0.0 }
 pub fn Slack.by(shaft: Shaft, pins: [Int], width: Int, touch: fn(Int, Int) -> Touch) -> Slack {
   var slack = Slack.unmeasured(shaft, 0, pins.size, width)
   for row, pin in pins {
+    edit twists = slack.twists[row * width..][..width]
+    edit levers = slack.levers[row * width..][..width]
     for i in 0..width {
       found = touch(pin, i)
-      (slack.twists[row * width + i], slack.levers[row * width + i]) = (found.twist, found.lever)
+      (twists[i], levers[i]) = (found.twist, found.lever)
     }
   }
 
