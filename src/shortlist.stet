@@ -130,6 +130,11 @@ pub fn Shortlist.of(mesh: Mesh, grid: Grid, rating: Rating) -> Shortlist {
     has_least_play(result.first, result.passed_over, mesh, grid, rating)
   }
 
+  // Without limits, it's the least play of all.
+  claim if succeeds and rating.max_load is none and rating.max_stress is none {
+    any least_play returned found { identical(found, result.first) }
+  }
+
   claim if fails and shortcuts_hold(mesh, grid) { has_least_play(none, [], mesh, grid, rating) }
   claim if fails Exceeded(exceeded) {
     (rating.max_load is not none or rating.max_stress is not none)
