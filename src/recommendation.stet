@@ -123,10 +123,12 @@ fn Recommendation.on(
   var shortlist = Shortlist.of(mesh, grid, rating)
   loop {
     invariant shortlist.is_sound(mesh, grid, rating)
-    invariant are_over_when_rounded(shortlist.passed_over, mesh, grid, rating, decimals)
     invariant if shortcuts_hold(mesh, grid) {
       has_least_play(shortlist.first, shortlist.passed_over, mesh, grid, rating)
     }
+
+    // A shrink is passed over only if its file exceeds a limit.
+    invariant are_over_when_rounded(shortlist.passed_over, mesh, grid, rating, decimals)
 
     choice = Choice.checked(mesh, grid, shortlist.first)
     proof least_of_the_rest(choice.best, shortlist.passed_over, mesh, grid, rating, decimals)

@@ -143,9 +143,7 @@ pub fn Shortlist.of(mesh: Mesh, grid: Grid, rating: Rating) -> Shortlist {
       and leads_all(exceeded.closest, [], mesh, grid, rating)
   }
 
-  proof unfold has_least_play(none, [], mesh, grid, rating)
   favorite = least_play(mesh, grid)
-  proof unfold has_least_play(favorite, [], mesh, grid, rating)
   if not rating.has_limits() { return Shortlist { first: favorite, worst: none } }
   worst = Worst.of(mesh, favorite.profile, rating)
   if rating.allows(worst.peaks) { return Shortlist { first: favorite, worst } }
